@@ -1,0 +1,14 @@
+# Notes
+
+## Open questions
+- Is the tolerance absolute or relative? It's absolute here, since terms may cancel to a sum near 0.
+- How many dimensions has an integral? Here it has 1 to 16, over a box with finite bounds.
+- Should a run have a default budget? The spec gives none, so there's only one if she asks for it.
+
+## Rules that always hold
+1. No part of my domain is skipped or counted twice: waiting and in-progress regions cover it exactly once, with whole-number fractions as their boundaries.
+2. A region's error counts until both of its halves are returned.
+3. I'm told of success only when the total estimated error meets my tolerance, with no region still being worked on.
+4. A sharp peak isn't reported as nothing because the samples missed it.
+5. Effort goes to the terms that add the most error to my weighted sum.
+6. The evaluations that I'm told of are the ones that were spent, and never more than my budget.
