@@ -1,0 +1,38 @@
+// The built-in functions. Each is `shape(part(x1) + part(x2) + …)`, so it's defined in any number
+// of dimensions, and points that share a coordinate can share its part.
+
+pub type Positive = F64 where it > 0.0, "must be above 0"
+
+// Below, s is the sum of the coordinates, and r is the distance from (center, center, …).
+pub type Integrand =
+  | gaussian(center: F64, width: Positive)         // exp(-r² / (2 width²))
+  | lorentzian(center: F64, width: Positive)       // 1 / (1 + r² / width²)
+  | breit_wigner(mass: Positive, width: Positive)  // 1 / ((s - mass²)² + mass² width²)
+  | exponential(rate: F64)                         // exp(rate s)
+  | cosine(frequency: F64)                         // cos(frequency s)
+  | power(exponent: F64)                           // s^exponent
+  | log                                            // ln s
+
+pub fn Integrand.part(self, x: F64) -> F64 {
+  match self {
+    :gaussian(center, width) | :lorentzian(center, width) => square((x - center) / width)
+    :breit_wigner(_, _) | :exponential(_) | :cosine(_) | :power(_) | :log => x
+  }
+}
+
+// Replaces each sum of parts with the function's value there.
+pub simd fn Integrand.shape(self, edit sums: [F64]) {
+  match self {
+    :gaussian(_, _) => for edit s in sums { s = (-0.5 * s).exp() }
+    :lorentzian(_, _) => for edit s in sums { s = 1.0 / (1.0 + s) }
+    :breit_wigner(mass, width) => for edit s in sums {
+      s = 1.0 / (square(s - square(mass)) + square(mass * width))
+    }
+    :exponential(rate) => for edit s in sums { s = (rate * s).exp() }
+    :cosine(frequency) => for edit s in sums { s = (frequency * s).cos() }
+    :power(exponent) => for edit s in sums { s = s.pow(exponent) }
+    :log => for edit s in sums { s = s.ln() }
+  }
+}
+
+inline fn square(x: F64) -> F64 { x * x }

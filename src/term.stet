@@ -1,0 +1,95 @@
+// The terms of the sum, and how they're written: `2.5 gaussian(0.3, 0.01) 0..1 0..1`.
+import ./integrand { Integrand, Positive }
+
+// A region in n dimensions takes over 2^n evaluations, so more than this isn't practical.
+pub const max_dimensions = 16
+
+pub data Bounds { low: F64, high: F64 } where low < high
+pub type Domain = List<Bounds> where 1 <= it.size <= max_dimensions
+
+pub data Term {
+  line: Size,
+  name: Text,  // The function, as it was written.
+  weight: F64,
+  integrand: Integrand,
+  domain: Domain,
+}
+
+pub table Mistake | message: LogLine {
+  layout          | "expected WEIGHT FUNCTION(PARAMETERS) LOW..HIGH"
+  number          | "the weight, parameters and bounds must be finite numbers"
+  function        | "no built-in function has that name and number of parameters (see --help)"
+  not_positive    | "a width or a mass must be above 0"
+  bounds          | "expected bounds LOW..HIGH, with LOW below HIGH"
+  dimensions      | "expected 1 to 16 bounds, one for each dimension"
+  negative_bound  | "the bounds of power and log can't be below 0"
+  divergent       | "the integral diverges at 0"
+}
+
+pub data InvalidLine { line: Size, mistake: Mistake }
+
+// Reads one term from each line. A # begins a comment, and blank lines are skipped.
+pub fn parse_terms(text: Str) -> List<Term> {
+  var terms = List<Term>()
+  for index, written in text.lines() {
+    line = index + 1
+    content = written.cut('#').0
+    if content.is_blank() { continue }
+    terms.push(parse_term(content, line) catch mistake { fail InvalidLine { line, mistake } })
+  }
+
+  terms
+}
+
+fn parse_term(text: Str, line: Size) -> Term {
+  (head, some(rest)) = text.cut('(') else fail Mistake.layout
+  (parameters, some(tail)) = rest.cut(')') else fail Mistake.layout
+  [weight, name] = head.words().list() else fail Mistake.layout
+  integrand = parse_integrand(name, parameters)
+  domain = Domain.of(tail.words().map(word => parse_bounds(word))) else fail Mistake.dimensions
+  check_integrable(integrand, domain)
+  Term { line, name: "{name}({parameters})", weight: parse_number(weight), integrand, domain }
+}
+
+fn parse_integrand(name: Str, parameters: Str) -> Integrand {
+  numbers: List<F64> = if parameters.is_blank() {
+    []
+  } else {
+    parameters.split(',').map(text => parse_number(text))
+  }
+
+  match (name, numbers[..]) {
+    ("gaussian", [center, width]) => :gaussian(center, positive(width))
+    ("lorentzian", [center, width]) => :lorentzian(center, positive(width))
+    ("breit_wigner", [mass, width]) => :breit_wigner(positive(mass), positive(width))
+    ("exponential", [rate]) => :exponential(rate)
+    ("cosine", [frequency]) => :cosine(frequency)
+    ("power", [exponent]) => :power(exponent)
+    ("log", []) => :log
+    else => fail Mistake.function
+  }
+}
+
+fn parse_bounds(word: Str) -> Bounds {
+  (from, some(to)) = word.cut_text("..") else fail Mistake.bounds
+  if to.starts_with(".") { fail Mistake.bounds }  // 0...5 could end at 5 or at .5.
+  (low, high) = (parse_number(from), parse_number(to))
+  if not low < high { fail Mistake.bounds }
+  Bounds { low, high }
+}
+
+fn parse_number(text: Str) -> F64 { text.trim().to_float() else fail Mistake.number }
+
+fn positive(number: F64) -> Positive { Positive.of(number) else fail Mistake.not_positive }
+
+fn check_integrable(integrand: Integrand, domain: [Bounds]) {
+  if integrand is :power(_) | :log and domain.any(bounds => bounds.low < 0.0) {
+    fail Mistake.negative_bound
+  }
+
+  if integrand is :power(exponent)
+      and exponent <= -F64(domain.size)
+      and domain.all(bounds => bounds.low == 0.0) {
+    fail Mistake.divergent
+  }
+}

@@ -1,0 +1,44 @@
+test "terms keep their line numbers, past comments and blank lines" {
+  terms = parse_terms("# signal\r\n\n -2.5\tgaussian(0.3, 1e-2) 0..1 -1.5..2 # peak\n1 log() 0..1")
+  expect terms.size == 2
+  expect terms[0] == Term {
+    line: 3,
+    name: "gaussian(0.3, 1e-2)",
+    weight: -2.5,
+    integrand: :gaussian(0.3, 0.01),
+    domain: [Bounds { low: 0.0, high: 1.0 }, Bounds { low: -1.5, high: 2.0 }],
+  }
+
+  expect terms[1].line == 4 and terms[1].integrand == :log
+}
+
+fn mistake_in(text: Str) -> Mistake? {
+  _ = parse_terms(text) catch invalid { return invalid.mistake }
+  none
+}
+
+test mistake_in {
+  "gaussian(0, 1) 0..1"        => :layout
+  "1 log 0..1"                 => :layout
+  "nan log() 0..1"             => :number
+  "1 cosine(1e999) 0..1"       => :number
+  "1 cosine(1,) 0..1"          => :number
+  "1 cosine(1) 0..inf"         => :number
+  "1 sine(1) 0..1"             => :function
+  "1 gaussian(1) 0..1"         => :function
+  "1 lorentzian(1, 0) 0..1"    => :not_positive
+  "1 breit_wigner(-1, 1) 0..1" => :not_positive
+  "1 exponential(1) 1..1"      => :bounds
+  "1 exponential(1) 2..1"      => :bounds
+  "1 exponential(1) 0...5"     => :bounds
+  "1 exponential(1) 0 1"       => :bounds
+  "1 exponential(1)"           => :dimensions
+  "1 log() -1..1"              => :negative_bound
+  "1 power(-1) 0..1"           => :divergent
+  "1 power(-2) 0..1 0..1"      => :divergent
+  "1 power(-1) 0..1 0..1"      => none
+  "1 power(-2) 0..1 1..2"      => none
+}
+
+expect mistake_in("1 log(){" 0..1".repeat(16)}") is none
+expect mistake_in("1 log(){" 0..1".repeat(17)}") == :dimensions
