@@ -1,0 +1,192 @@
+// Integration rules on one box. Each is a pair of rules that share their samples, and the gap
+// between the two estimates the error: Gauss-Kronrod with 7 and 15 points in one dimension, and
+// Genz-Malik of degrees 5 and 7 in more.
+import math
+import ./integrand { Integrand }
+import ./term { max_dimensions }
+
+// One side of a box.
+pub data Side { middle: F64, half_width: F64 }
+
+pub data Estimate {
+  mean: F64,            // The function's mean over the box, by the better rule.
+  gap: F64,             // How far the other rule's mean is from that.
+  lowest: F64,          // The lowest sample.
+  highest: F64,         // The highest sample.
+  roughest_axis: Size,  // The axis along which halving should help most.
+}
+
+// How many times a rule evaluates the function.
+pub fn sample_count(dimensions: Size) -> Size {
+  require 1 <= dimensions <= max_dimensions
+
+  if dimensions == 1 { 15 } else { (1 << dimensions) + 2 * dimensions * (dimensions + 1) + 1 }
+}
+
+// Leaves the function's values in `samples`, which the caller keeps so that no call allocates.
+pub fn estimate(integrand: Integrand, box: [Side], edit samples: List<F64>) -> Estimate {
+  require 1 <= box.size <= max_dimensions
+
+  samples.clear()
+  if box is [side] {
+    gauss_kronrod(integrand, side, edit samples)
+  } else {
+    genz_malik(integrand, box, edit samples)
+  }
+}
+
+pub fn widest_axis(box: [Side]) -> Size {
+  box.find_max_by(side => side.half_width) else panic("a box has a side")
+}
+
+// The parts at the two points that are `offset` half-widths from the middle.
+inline fn Side.parts(self, integrand: Integrand, offset: F64) -> [F64; 2] {
+  reach = offset * @half_width
+  [integrand.part(@middle - reach), integrand.part(@middle + reach)]
+}
+
+data Node { offset: F64, kronrod: F64, gauss: F64 = 0.0 }
+
+const middle_node = Node { offset: 0.0, kronrod: 0.209482141084727828, gauss: 0.417959183673469388 }
+
+const paired_nodes = [
+  Node { offset: 0.991455371120812639, kronrod: 0.022935322010529225 },
+  Node { offset: 0.949107912342758525, kronrod: 0.063092092629978553, gauss: 0.129484966168869693 },
+  Node { offset: 0.864864423359769073, kronrod: 0.104790010322250184 },
+  Node { offset: 0.741531185599394440, kronrod: 0.140653259715525919, gauss: 0.279705391489276668 },
+  Node { offset: 0.586087235467691130, kronrod: 0.169004726639267903 },
+  Node { offset: 0.405845151377397167, kronrod: 0.190350578064785410, gauss: 0.381830050505118945 },
+  Node { offset: 0.207784955007898468, kronrod: 0.204432940075298892 },
+]
+
+fn gauss_kronrod(integrand: Integrand, side: Side, edit samples: List<F64>) -> Estimate {
+  samples.push(integrand.part(side.middle))
+  for node in paired_nodes { samples.extend(side.parts(integrand, node.offset)) }
+  integrand.shape(edit samples)
+
+  var kronrod = middle_node.kronrod * samples[0], gauss = middle_node.gauss * samples[0]
+  for i, node in paired_nodes {
+    pair = samples[2 * i + 1] + samples[2 * i + 2]
+    kronrod += node.kronrod * pair
+    gauss += node.gauss * pair
+  }
+
+  // Each rule's weights add up to 2.
+  Estimate.of(samples, kronrod / 2.0, gauss / 2.0, 0)
+}
+
+const inner_offset = F64(9.0 / 70.0).sqrt()
+const outer_offset = F64(9.0 / 10.0).sqrt()
+const corner_offset = F64(9.0 / 19.0).sqrt()
+
+// From Genz and Malik, "An adaptive algorithm for numerical integration over an N-dimensional
+// rectangular region", 1980.
+fn genz_malik(integrand: Integrand, box: [Side], edit samples: List<F64>) -> Estimate {
+  var buffer = [0.0; max_dimensions]
+  for axis, side in box { buffer[axis] = integrand.part(side.middle) }
+  middles = buffer[..box.size]
+
+  add_corners(integrand, box, edit samples)
+  center_at = samples.size
+  samples.push(math.sum(middles))
+  add_axis_points(integrand, box, middles, inner_offset, edit samples)
+  outer_at = samples.size
+  add_axis_points(integrand, box, middles, outer_offset, edit samples)
+  planes_at = samples.size
+  add_plane_points(integrand, box, middles, edit samples)
+  integrand.shape(edit samples)
+
+  (inner, outer) = (samples[center_at + 1..outer_at], samples[outer_at..planes_at])
+  center = samples[center_at]
+  (inner_sum, outer_sum) = (math.sum(inner), math.sum(outer))
+  plane_sum = math.sum(samples[planes_at..])
+  corner_mean = math.sum(samples[..center_at]) / F64(center_at)
+
+  n = F64(box.size)
+  degree_7 = (12824.0 - 9120.0 * n + 400.0 * n * n) * center
+    + 2940.0 * inner_sum
+    + (1820.0 - 400.0 * n) * outer_sum
+    + 200.0 * plane_sum
+    + 6859.0 * corner_mean
+  degree_5 = (1458.0 - 1900.0 * n + 100.0 * n * n) * center
+    + 735.0 * inner_sum
+    + (265.0 - 100.0 * n) * outer_sum
+    + 50.0 * plane_sum
+  axis = roughest_axis(box, center, inner, outer)
+  Estimate.of(samples, degree_7 / 19683.0, degree_5 / 1458.0, axis)
+}
+
+// Starts the list with the 2^n points that are off center on every axis. Each axis doubles it.
+fn add_corners(integrand: Integrand, box: [Side], edit sums: List<F64>) {
+  require sums.is_empty()
+
+  sums.grow_to(1 << box.size, 0.0)
+  for axis, side in box {
+    [below, above] = side.parts(integrand, corner_offset)
+    done = 1 << axis
+    for i in 0..done {
+      sums[done + i] = sums[i] + above
+      sums[i] += below
+    }
+  }
+}
+
+// Adds the two points on each axis that are `offset` from the center.
+fn add_axis_points(
+  integrand: Integrand,
+  box: [Side],
+  middles: [F64],
+  offset: F64,
+  edit sums: List<F64>,
+) {
+  for axis, side in box {
+    // Subtracting this axis from the center's sum would lose small parts beside a large one.
+    others = math.sum(middles[..axis]) + math.sum(middles[axis + 1..])
+    for part in side.parts(integrand, offset) { sums.push(others + part) }
+  }
+}
+
+// Adds the four points that are off center on each pair of axes.
+fn add_plane_points(integrand: Integrand, box: [Side], middles: [F64], edit sums: List<F64>) {
+  var parts = [[0.0; 2]; max_dimensions]
+  for axis, side in box { parts[axis] = side.parts(integrand, outer_offset) }
+
+  for first in 0..box.size {
+    var earlier = math.sum(middles[..first])
+    for second in first + 1..box.size {
+      others = earlier + math.sum(middles[second + 1..])
+      ([a, b], [c, d]) = (parts[first], parts[second])
+      sums.extend([others + a + c, others + a + d, others + b + c, others + b + d])
+      earlier += middles[second]
+    }
+  }
+}
+
+// Returns the axis with the largest fourth difference, or the widest if no other beats it by more
+// than rounding could.
+fn roughest_axis(box: [Side], center: F64, inner: [F64], outer: [F64]) -> Size {
+  var roughness = [0.0; max_dimensions], noise = 0.0
+  for axis in 0..box.size {
+    inner_bend = inner[2 * axis] + inner[2 * axis + 1] - 2.0 * center
+    outer_bend = outer[2 * axis] + outer[2 * axis + 1] - 2.0 * center
+    roughness[axis] = (inner_bend - outer_bend / 7.0).abs()
+    noise += 16.0 * F64.epsilon() * (outer[2 * axis].abs() + outer[2 * axis + 1].abs())
+  }
+
+  var roughest = widest_axis(box)
+  for axis in 0..box.size {
+    if roughness[axis] > roughness[roughest] + noise { roughest = axis }
+  }
+
+  roughest
+}
+
+simd fn Estimate.of(samples: [F64], mean: F64, rougher_mean: F64, axis: Size) -> Estimate {
+  var lowest = samples[0], highest = samples[0]
+  for sample in samples {
+    if sample < lowest { lowest = sample }
+    if sample > highest { highest = sample }
+  }
+
+  Estimate { mean, gap: (mean - rougher_mean).abs(), lowest, highest, roughest_axis: axis }
+}
