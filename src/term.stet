@@ -15,6 +15,13 @@ pub data Term {
   domain: Domain,
 }
 
+// The weight times the domain's volume, which turns the function's mean into the term's value.
+pub fn Term.scale(self) -> F64 {
+  var scale = @weight
+  for bounds in @domain { scale *= bounds.high - bounds.low }
+  scale
+}
+
 pub table Mistake | message: LogLine {
   layout          | "expected WEIGHT FUNCTION(PARAMETERS) LOW..HIGH"
   number          | "the weight, parameters and bounds must be finite numbers"
@@ -24,6 +31,7 @@ pub table Mistake | message: LogLine {
   dimensions      | "expected 1 to 16 bounds, one for each dimension"
   negative_bound  | "the bounds of power and log can't be below 0"
   divergent       | "the integral diverges at 0"
+  scale           | "the weight times the domain's volume is too large or too small for a double"
 }
 
 pub data InvalidLine { line: Size, mistake: Mistake }
@@ -48,7 +56,19 @@ fn parse_term(text: Str, line: Size) -> Term {
   integrand = parse_integrand(name, parameters)
   domain = Domain.of(tail.words().map(word => parse_bounds(word))) else fail Mistake.dimensions
   check_integrable(integrand, domain)
-  Term { line, name: "{name}({parameters})", weight: parse_number(weight), integrand, domain }
+  term = Term {
+    line,
+    name: "{name}({parameters})",
+    weight: parse_number(weight),
+    integrand,
+    domain,
+  }
+
+  if term.weight != 0.0 and not F64.smallest_normal() <= term.scale().abs() <= F64.max_value() {
+    fail Mistake.scale
+  }
+
+  term
 }
 
 fn parse_integrand(name: Str, parameters: Str) -> Integrand {

@@ -36,6 +36,9 @@ test mistake_in {
   "1 log() -1..1"              => :negative_bound
   "1 power(-1) 0..1"           => :divergent
   "1 power(-2) 0..1 0..1"      => :divergent
+  "1 cosine(1) -1e308..1e308"  => :scale
+  "1e-200 log() 0..1e-200"     => :scale
+  "0 log() 0..1"               => none
   "1 power(-1) 0..1 0..1"      => none
   "1 power(-2) 0..1 1..2"      => none
 }

@@ -1,0 +1,115 @@
+// A region is a cell of one term's domain, with what it adds to the weighted sum.
+import ./cell { Cell }
+import ./rule { Estimate, Side }
+import ./term { Bounds, Term, max_dimensions }
+
+// No list is long enough for a sum of numbers of this size to overflow.
+const max_magnitude = 1e290
+
+// A side is halved only while its half-width is this many times a coordinate's rounding error.
+// Below that, a rule's points would start to fall on each other.
+const min_resolution = 256.0
+
+pub type Region {
+  pub readonly term: Size,  // The term's position in the list of terms.
+  pub readonly cell: Cell,
+  pub readonly value: F64,  // The integral over the cell, times the term's weight.
+  pub readonly error: F64,  // The estimated error of `value`, so it's weighted too.
+  axis: u8?,                // Where to halve it, or none if halving can't help.
+}
+
+// The term on this line has values that doubles can't hold.
+pub data OutOfRange { line: Size }
+
+// Whether the region is as accurate as doubles can make it.
+pub fn Region.is_settled(self) -> Bool { @axis is none }
+
+// The evaluations that halving the region takes.
+pub fn Region.cost(self) -> Int { 2 * rule.sample_count(@cell.spans.size) }
+
+// Measures regions. Each thread has its own.
+pub type Sampler { terms: [Term], samples: List<F64> = [], pub readonly evaluations: Int = 0 }
+
+pub fn Sampler.new(terms: [Term]) -> Sampler { Sampler { terms } }
+
+// Returns one region for each term, which covers its whole domain.
+pub fn Sampler.whole_domains(edit self) -> List<Region> {
+  var regions = List<Region>()
+  for term in 0..@terms.size {
+    regions.push(@measure(term, Cell.whole(@terms[term].domain.size)))
+  }
+
+  regions
+}
+
+pub fn Sampler.halve(edit self, take region: Region) -> (Region, Region) {
+  // The halves cover the region exactly once, in the same term's domain.
+  claim if succeeds {
+    result.0.term == old region.term and result.1.term == old region.term
+  }
+
+  claim if succeeds {
+    every point: [cell.Fraction] {
+      Int(result.0.cell.holds(point)) + Int(result.1.cell.holds(point))
+        == Int((old region.cell).holds(point))
+    }
+  }
+
+  axis = region.axis else panic("a settled region isn't halved")
+  (lower, upper) = (take region.cell).halves(axis)
+  (@measure(region.term, lower), @measure(region.term, upper))
+}
+
+fn Sampler.measure(edit self, index: Size, take place: Cell) -> Region {
+  claim if succeeds { result.term == index and result.cell == old place }
+
+  term = @terms[index]
+  var sides = [Side { middle: 0.0, half_width: 0.0 }; max_dimensions]
+  for axis, bounds in term.domain {
+    (width, span) = (bounds.high - bounds.low, place.spans[axis])
+    sides[axis] = Side {
+      middle: bounds.low + width * span.middle(),
+      half_width: width * span.half_width(),
+    }
+  }
+
+  box = sides[..term.domain.size]
+  estimate = rule.estimate(term.integrand, box, edit @samples)
+  @evaluations += @samples.size
+
+  axis = estimate.roughest_axis
+  noise = rounding_noise(estimate, box, term.domain)
+  can_improve = estimate.gap > noise
+    and place.can_halve(axis)
+    and box[axis].half_width > min_resolution * coordinate_error(box[axis], term.domain[axis])
+
+  // Near a singularity the mean is huge and the volume tiny, so those are multiplied first.
+  (volume, scale) = (place.volume(), term.scale())
+  value = estimate.mean * volume * scale
+  error = max(estimate.gap, noise) * volume * scale.abs()
+  if not (value.abs() <= max_magnitude and error <= max_magnitude) {
+    fail OutOfRange { line: term.line }
+  }
+
+  Region { term: index, cell: place, value, error, axis: if can_improve { u8(axis) } else { none } }
+}
+
+// How far rounding may move a sample along this side.
+fn coordinate_error(side: Side, bounds: Bounds) -> F64 {
+  reach = max(side.middle.abs(), side.middle - bounds.low) + side.half_width
+  max(F64.epsilon() * reach, F64.smallest_normal())
+}
+
+// The error that rounding alone may put in the mean. Part comes from adding up the samples, and
+// part from taking them in slightly wrong places, which matters on a steep slope.
+fn rounding_noise(estimate: Estimate, box: [Side], domain: [Bounds]) -> F64 {
+  var shift = 0.0, width = 0.0
+  for axis, side in box {
+    shift += coordinate_error(side, domain[axis])
+    width += side.half_width
+  }
+
+  largest = max(estimate.lowest.abs(), estimate.highest.abs())
+  from_sums = 16.0 * F64(box.size) * F64.epsilon() * largest
+  from_sums + (estimate.highest - estimate.lowest) * (shift / width)
+}

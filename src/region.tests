@@ -1,0 +1,57 @@
+import math { pi }
+import ./plain
+import ./term { parse_terms }
+
+fn whole(text: Str) -> Region {
+  terms = parse_terms(text)
+  var sampler = Sampler(terms)
+  sampler.whole_domains()[0]
+}
+
+test "refining reaches each known integral, within the estimated error" {
+  (text, exact) = each(
+    ("1 gaussian(0.3, 0.05) -1..2", 0.05 * F64(2.0 * pi).sqrt()),
+    ("1 lorentzian(0, 1) -1..1", pi / 2.0),
+    ("1 breit_wigner(2, 0.5) 3..5", pi / 2.0),
+    ("-3 exponential(1) 0..1 0..1 0..1", -3.0 * F64(1.0).expm1().powi(3)),
+    ("1 cosine(1) -1..1 -2..2", 4.0 * F64(1.0).sin() * F64(2.0).sin()),
+    ("1 power(-0.5) 0..4", 4.0),
+    ("1 log() 0..1", -1.0),
+  )
+  answer = plain.integrate(text, 1e-7)
+  expect (answer.value - exact).abs() <= answer.error <= 1e-7
+}
+
+test "a weight scales the value, and its size scales the error" {
+  (once, weighted) = (whole("1 log() 0..1"), whole("-4 log() 0..1"))
+  expect weighted.value == -4.0 * once.value and weighted.error == 4.0 * once.error
+}
+
+test "a polynomial settles at once, and still reports its rounding error" {
+  dimensions = each(1..=16)
+  region = whole("1 power(1){" 0..1".repeat(dimensions)}")
+  expect region.is_settled() and 0.0 < region.error < 1e-12
+  expect region.value.is_near(F64(dimensions) / 2.0, region.error)
+}
+
+test "with no tolerance, refining ends at an error that covers the rounding" {
+  (text, exact) = each(
+    ("1 lorentzian(1000000, 0.25) 999999..1000001", 0.5 * F64(4.0).atan()),
+    ("1 cosine(1) 1e9..1000000010", F64(1e9 + 10.0).sin() - F64(1e9).sin()),
+  )
+  answer = plain.integrate(text, 0.0)
+  expect (answer.value - exact).abs() <= answer.error < 1e-5
+  expect answer.evaluations < 1000
+}
+
+test "halving takes the evaluations that its cost says" {
+  terms = parse_terms("1 log(){" 0..1".repeat(each(1..=4))}")
+  var sampler = Sampler(terms)
+  region = sampler.whole_domains()[0]
+  before = sampler.evaluations
+  _ = sampler.halve(region)
+  expect sampler.evaluations - before == region.cost()
+}
+
+expect whole("\n1 exponential(1000) 0..1") fails OutOfRange { line: 2 }
+expect whole("1 cosine(1e300) 0..1") fails OutOfRange { line: 1 }
