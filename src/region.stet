@@ -1,4 +1,5 @@
 // A region is a cell of one term's domain, with what it adds to the weighted sum.
+import ./blind_spots
 import ./cell { Cell }
 import ./rule { Estimate, Side }
 import ./term { Bounds, Term, max_dimensions }
@@ -77,16 +78,20 @@ fn Sampler.measure(edit self, index: Size, take place: Cell) -> Region {
   estimate = rule.estimate(term.integrand, box, edit @samples)
   @evaluations += @samples.size
 
-  axis = estimate.roughest_axis
+  (gap, axis) = match blind_spots.unseen_error(term.integrand, box, estimate) {
+    some(bound) => (bound, rule.widest_axis(box))
+    none => (estimate.gap, estimate.roughest_axis)
+  }
+
   noise = rounding_noise(estimate, box, term.domain)
-  can_improve = estimate.gap > noise
+  can_improve = gap > noise
     and place.can_halve(axis)
     and box[axis].half_width > min_resolution * coordinate_error(box[axis], term.domain[axis])
 
   // Near a singularity the mean is huge and the volume tiny, so those are multiplied first.
   (volume, scale) = (place.volume(), term.scale())
   value = estimate.mean * volume * scale
-  error = max(estimate.gap, noise) * volume * scale.abs()
+  error = max(gap, noise) * volume * scale.abs()
   if not (value.abs() <= max_magnitude and error <= max_magnitude) {
     fail OutOfRange { line: term.line }
   }

@@ -1,0 +1,56 @@
+// A rule knows only its samples. If they all miss a narrow peak, its two estimates agree on 0, and
+// the region would never be looked at again. But each built-in function's peak is in a known place,
+// so this module can tell when that has happened.
+import math
+import ./integrand { Integrand }
+import ./rule { Estimate, Side }
+
+// Returns none if the samples saw the function's shape. Otherwise returns a bound on the error of
+// the estimate's mean, which holds whatever lies between them.
+pub fn unseen_error(integrand: Integrand, box: [Side], estimate: Estimate) -> F64? {
+  var lowest_sum = 0.0, highest_sum = 0.0
+  for side in box {
+    lowest_sum += side.low()
+    highest_sum += side.high()
+  }
+
+  sum_at_peak = match integrand {
+    :gaussian(center, _) | :lorentzian(center, _) =>
+      math.sum_of(box, side => integrand.part(center.clamp(side.low(), side.high())))
+    :breit_wigner(mass, _) => (mass * mass).clamp(lowest_sum, highest_sum)
+    :exponential(slope) | :power(slope) => if slope < 0.0 { lowest_sum } else { highest_sum }
+    :cosine(frequency) => return aliasing_error(frequency, box, estimate)
+    :log => return none  // Its singularity is too weak to hide anything.
+  }
+
+  var peak = [sum_at_peak]
+  integrand.shape(edit peak)
+
+  // Samples are further from a box's corners in more dimensions, so more slack is allowed there.
+  if peak[0] <= 2.0 * F64(box.size) * estimate.highest { return none }
+
+  // These functions aren't negative, so the true mean is between 0 and the ceiling.
+  ceiling = min(peak[0], singular_ceiling(integrand, box))
+  max(estimate.mean, ceiling - estimate.mean)
+}
+
+// Samples that span more than a period can make a fast wave look like a slow one.
+fn aliasing_error(frequency: F64, box: [Side], estimate: Estimate) -> F64? {
+  if box.all(side => frequency.abs() * side.half_width <= math.pi) { return none }
+  1.0 + estimate.mean.abs()
+}
+
+// A bound on the mean of a negative power, which is finite even if its peak isn't. It moves the box
+// to the origin, and uses that n coordinates add up to at least n times their geometric mean.
+fn singular_ceiling(integrand: Integrand, box: [Side]) -> F64 {
+  n = F64(box.size)
+  :power(exponent) = integrand else return F64.infinity()
+  if not -n < exponent < 0.0 { return F64.infinity() }
+
+  var ceiling = 1.0
+  for side in box {
+    ceiling *= (2.0 * n * side.half_width).pow(exponent / n) / (1.0 + exponent / n)
+  }
+
+  ceiling
+}

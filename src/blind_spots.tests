@@ -1,0 +1,49 @@
+import math { pi }
+import ./plain
+
+// Whether the tolerance is met, both by the estimate and in truth.
+fn finds(text: Str, exact: F64, share: F64) -> Bool {
+  tolerance = share * exact.abs()
+  answer = plain.integrate(text, tolerance)
+  answer.error <= tolerance and answer.value.is_near(exact, tolerance)
+}
+
+// The integral of a Gaussian from 0 to 1.
+fn gaussian_area(center: F64, width: F64) -> F64 {
+  spread = width * F64(2.0).sqrt()
+  spread * F64(pi).sqrt() / 2.0 * (((1.0 - center) / spread).erf() + (center / spread).erf())
+}
+
+type Thousandths = Int where 0 <= it <= 1000
+type Sharpness = Int where 0 <= it <= 8
+
+test "a peak is found wherever it is, however sharp" (place: Thousandths, sharpness: Sharpness) {
+  (center, width) = (F64(place) / 1000.0, F64.from_decimal(1, -sharpness))
+  expect finds("1 gaussian({center}, {width}) 0..1", gaussian_area(center, width), 1e-5)
+
+  area = width * (((1.0 - center) / width).atan() + (center / width).atan())
+  expect finds("1 lorentzian({center}, {width}) 0..1", area, 1e-5)
+}
+
+test "a peak in two dimensions is found in a corner, on a boundary and between samples" {
+  center = each(0.0, 0.5, 0.3)
+  expect finds("1 gaussian({center}, 1e-6) 0..1 0..1", gaussian_area(center, 1e-6).powi(2), 1e-3)
+}
+
+test "a narrow resonance, a steep edge, a strong singularity and a fast wave are all resolved" {
+  expect finds("1 breit_wigner(3, 1e-7) 0..100", pi / 3e-7, 1e-3)
+  expect finds("1 exponential(-1e7) 0..1", 1e-7, 1e-6)
+  expect finds("1 power(1e6) 0..1", 1.0 / 1_000_001.0, 1e-6)
+  expect finds("1 power(-0.9) 0..1", 10.0, 1e-9)
+  expect finds("1 power(-1.5) 0..1 0..1", 8.0 - 4.0 * F64(2.0).sqrt(), 1e-4)
+  expect finds("1 cosine(1000) 0..1", F64(1000.0).sin() / 1000.0, 0.1)
+}
+
+test "what doubles can't resolve is left in the error" {
+  (text, exact) = each(
+    ("1 gaussian(0.3, 1e-20) 0..1", gaussian_area(0.3, 1e-20)),
+    ("1e-40 gaussian(0.5, 1e-16) 0..1", 1e-40 * gaussian_area(0.5, 1e-16)),
+  )
+  answer = plain.integrate(text, 1e-3 * exact)
+  expect answer.error > 1e-3 * exact and answer.value.is_near(exact, answer.error)
+}
