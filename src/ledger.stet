@@ -1,0 +1,173 @@
+// The coordinator's account of a run: the error of every region, which are being worked on, and
+// whether the run is over. Workers check regions out in batches, and hand in a receipt for each.
+import math { ExactSum }
+import ./region { Region }
+
+// A region is worth halving once its error is this share of the mean. That stops a worker that has
+// only good regions from wasting evaluations, and the worst region of all always qualifies.
+const share_of_mean = 0.9
+
+pub data Goal { tolerance: F64, budget: Int? = none }
+
+pub type Verdict = converged | out_of_budget | out_of_precision
+
+// Errors shrink by many orders of magnitude. A rounded running sum would end up as nothing but the
+// rounding of the first ones, so these sums are exact. An open region is one that hasn't settled.
+type Tally {
+  open_regions: Int = 0,
+  open_error: ExactSum = ExactSum.new(),
+  settled_error: ExactSum = ExactSum.new(),
+}
+
+fn Tally.add(edit self, region: Region) {
+  if region.is_settled() {
+    @settled_error.add(region.error)
+  } else {
+    @open_regions += 1
+    @open_error.add(region.error)
+  }
+}
+
+fn Tally.merge(edit self, other: Tally) {
+  @open_regions += other.open_regions
+  @open_error.merge(other.open_error)
+  @settled_error.merge(other.settled_error)
+}
+
+fn Tally.error(self) -> F64 {
+  var total = copy @open_error
+  total.merge(@settled_error)
+  total.value()
+}
+
+// What a batch changed. A worker adds it up by itself, so handing it in holds the lock briefly.
+pub type Receipt { pub readonly halved: Size = 0, change: Tally = Tally {} }
+
+pub fn Receipt.new() -> Receipt { Receipt {} }
+
+// This is the only way to take an error off the account, and it needs both halves.
+pub fn Receipt.record(edit self, parent_error: F64, lower: Region, upper: Region) {
+  @halved += 1
+  @change.open_regions -= 1
+  @change.open_error.add(-parent_error)
+  @change.add(lower)
+  @change.add(upper)
+}
+
+// The regions that one worker has checked out.
+data Batch { regions: Size = 0, error: F64 = 0.0 }
+
+pub type Ledger {
+  goal: Goal,
+  tally: Tally,              // Every region, whether it's waiting or in progress.
+  in_progress: List<Batch>,  // One for each worker.
+  is_budget_spent: Bool = false,
+  pub readonly evaluations: Int,  // Including those that the batches in progress will take.
+  pub readonly verdict: Verdict? = none,
+}
+  claim if @verdict == :converged { @tally.error() <= @goal.tolerance }
+  claim if @verdict is not none {
+    every batch in @in_progress { batch.regions == 0 }
+  }
+  claim if @goal.budget is some(budget) { @evaluations <= budget }
+
+// The budget doesn't cover one estimate of each term.
+pub data BudgetTooSmall { needed: Int }
+
+// Opens the account with the first regions, and the evaluations that they took.
+pub fn Ledger.new(goal: Goal, workers: Size, regions: [Region], evaluations: Int) -> Ledger {
+  claim if succeeds { identical(result.goal, goal) }
+
+  if goal.budget is some(budget) and evaluations > budget {
+    fail BudgetTooSmall { needed: evaluations }
+  }
+
+  var tally = Tally {}
+  for region in regions { tally.add(region) }
+  var ledger = Ledger { goal, tally, in_progress: List.filled(workers, Batch {}), evaluations }
+  ledger.decide()
+  ledger
+}
+
+// The total estimated error.
+pub fn Ledger.error(self) -> F64 { @tally.error() }
+
+// Takes a worker's most urgent regions, worst first, and returns how many of them it's to halve.
+pub fn Ledger.check_out(edit self, worker: Size, offered: [Region]) -> Size {
+  require @in_progress[worker].regions == 0
+  claim result <= offered.size and @in_progress[worker].regions == result
+
+  // A region's error still counts while it's in progress.
+  claim identical(@tally, old @tally) and identical(@goal, old @goal)
+  claim is_same_for_others(@in_progress, old @in_progress, worker)
+  claim if old @verdict is not none { @verdict == old @verdict }
+
+  if @verdict is not none or @is_budget_spent { return 0 }
+
+  threshold = share_of_mean * @tally.open_error.value() / F64(@tally.open_regions)
+
+  // Once the regions in progress hold all the error that's over the tolerance, no more may be
+  // needed.
+  excess = @error() - @goal.tolerance - math.sum_of(@in_progress, batch => batch.error)
+
+  var batch = Batch {}
+  for at, region in offered {
+    invariant batch.regions == at
+
+    if region.error < threshold or batch.error >= excess { break }
+    evaluations = @evaluations + region.cost()
+    if @goal.budget is some(budget) and evaluations > budget {
+      @is_budget_spent = true
+      break
+    }
+
+    @evaluations = evaluations
+    batch.regions += 1
+    batch.error += region.error
+  }
+
+  @in_progress[worker] = batch
+  if @is_budget_spent { @decide() }
+  batch.regions
+}
+
+// Replaces the errors of a worker's batch with those of their halves.
+pub fn Ledger.hand_in(edit self, worker: Size, receipt: Receipt) {
+  require 0 < receipt.halved, receipt.halved == @in_progress[worker].regions
+  claim @in_progress[worker].regions == 0 and identical(@goal, old @goal)
+  claim is_same_for_others(@in_progress, old @in_progress, worker)
+
+  // Success isn't withheld.
+  claim if @is_idle() and @error() <= @goal.tolerance { @verdict == :converged }
+
+  @tally.merge(receipt.change)
+  @in_progress[worker] = Batch {}
+  @decide()
+}
+
+spec fn is_same_for_others(after: [Batch], before: [Batch], worker: Int) -> Bool {
+  after.size == before.size
+    and every other in 0..after.size { other == worker or identical(after[other], before[other]) }
+}
+
+fn Ledger.is_idle(self) -> Bool { @in_progress.all(batch => batch.regions == 0) }
+
+fn Ledger.decide(edit self) {
+  // Halves may turn out worse than their parent seemed, so nothing is decided until all are back.
+  if not @is_idle() { return }
+
+  if @error() <= @goal.tolerance {
+    @verdict = :converged
+  } else if @is_out_of_precision() {
+    @verdict = :out_of_precision
+  } else if @is_budget_spent {
+    @verdict = :out_of_budget
+  }
+}
+
+// When the settled regions alone exceed the tolerance, it can't be met. The run still goes on until
+// they hold most of the error, so that its answer is about the best that doubles allow.
+fn Ledger.is_out_of_precision(self) -> Bool {
+  settled = @tally.settled_error.value()
+  settled > @goal.tolerance and settled >= @tally.open_error.value()
+}
