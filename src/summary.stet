@@ -1,0 +1,51 @@
+// Adds up a finished run's regions, and checks that they cover each domain.
+import math { ExactSum }
+import ./region { Region }
+import ./rule
+import ./term { Term }
+
+pub data Subtotal { value: F64, error: F64, evaluations: Int }
+
+pub data Summary { terms: List<Subtotal>, total: Subtotal }
+
+type TermSums {
+  value: ExactSum = ExactSum.new(),
+  error: ExactSum = ExactSum.new(),
+  volume: ExactSum = ExactSum.new(),
+  regions: Size = 0,
+}
+
+// The sums are exact, so it doesn't matter how the regions are divided into piles.
+pub fn summarize(terms: [Term], piles: [List<Region>]) -> Summary {
+  var by_term = List.filled(terms.size, TermSums {})
+  for pile in piles {
+    for region in pile {
+      edit sums = by_term[region.term]
+      sums.value.add(region.value)
+      sums.error.add(region.error)
+      sums.volume.add(region.cell.volume())
+      sums.regions += 1
+    }
+  }
+
+  var value = ExactSum.new(), error = ExactSum.new(), subtotals = List<Subtotal>()
+  for index, sums in by_term {
+    if not is_exactly_one(sums.volume) { panic("a term's regions don't add up to its domain") }
+    value.merge(sums.value)
+    error.merge(sums.error)
+
+    // The whole domain was measured once, and each further region took two measurements.
+    evaluations = (2 * sums.regions - 1) * rule.sample_count(terms[index].domain.size)
+    subtotals.push(Subtotal { value: sums.value.value(), error: sums.error.value(), evaluations })
+  }
+
+  spent = subtotals.sum(subtotal => subtotal.evaluations)
+  total = Subtotal { value: value.value(), error: error.value(), evaluations: spent }
+  Summary { terms: subtotals, total }
+}
+
+// Subtracts before rounding, or a tiny region could go missing unnoticed.
+fn is_exactly_one(take sum: ExactSum) -> Bool {
+  sum.add(-1.0)
+  sum.value() == 0.0
+}

@@ -1,0 +1,38 @@
+import sim
+import tasks
+import ./region { Sampler }
+import ./term { parse_terms }
+
+test "each term gets its own regions, and large terms cancel without losing a small one" {
+  terms = parse_terms("1e30 cosine(1) 0..1 0..1\n1 log() 0..1\n-1e30 cosine(1) 0..1 0..1")
+  var sampler = Sampler(terms)
+  wholes = sampler.whole_domains()
+  (lower, upper) = sampler.halve(wholes[1])
+  summary = summarize(terms, [[wholes[0], upper], [], [lower, wholes[2]]])
+  expect summary.terms[1] == Subtotal {
+    value: lower.value + upper.value,
+    error: lower.error + upper.error,
+    evaluations: 45,
+  }
+
+  expect summary.total.value == summary.terms[1].value
+  expect summary.total.error == 2.0 * wholes[0].error
+  expect summary.total.evaluations == sampler.evaluations
+}
+
+test "a lost or doubled region is noticed, however small it is" {
+  terms = parse_terms("1 power(-0.5) 0..1")
+  var sampler = Sampler(terms), pile = List<Region>()
+  var smallest = sampler.whole_domains()[0]
+  for _ in 0..200 {
+    (lower, upper) = sampler.halve(smallest)
+    pile.push(upper)
+    smallest = lower
+  }
+
+  copies = each(0, 1, 2)
+  pile.grow_by(copies, smallest)
+  if copies != 1 { sim.allow_panics(1) }
+  is_accepted = tasks.isolated(() => summarize(terms, [pile]).terms.size == 1) catch _ { false }
+  expect is_accepted == (copies == 1)
+}
