@@ -58,7 +58,7 @@ pub fn Receipt.record(edit self, parent_error: F64, lower: Region, upper: Region
 data Batch { regions: Size = 0, error: F64 = 0.0 }
 
 pub type Ledger {
-  goal: Goal,
+  pub readonly goal: Goal,
   tally: Tally,              // Every region, whether it's waiting or in progress.
   in_progress: List<Batch>,  // One for each worker.
   is_budget_spent: Bool = false,

@@ -1,0 +1,86 @@
+// Runs the workers, each on its own thread, around one coordinator.
+import cores
+import tasks
+import ./ledger { Goal, Ledger, Receipt, Verdict }
+import ./region { Region, Sampler }
+import ./summary { Summary, summarize }
+import ./term { Term }
+import ./worker { Worker }
+
+pub type Threads = Int where 1 <= it <= 256  // The runtime starts no more than this.
+
+pub data Outcome { verdict: Verdict, summary: Summary }
+
+// Wakes idle workers after any change that may have given them something to do.
+const changed = tasks.Notify.new()
+
+locked port Coordinator = Run { check_out, hand_in, abandon, is_over, retire, outcome }
+
+type Run {
+  ledger: Ledger,
+  is_abandoned: Bool = false,      // A worker has failed, so its batch will never come back.
+  piles: List<List<Region>> = [],  // The regions of each worker that has retired.
+}
+
+fn Run.check_out(edit self, worker: Size, offered: [Region]) -> Size {
+  if @is_abandoned { 0 } else { @ledger.check_out(worker, offered) }
+}
+
+fn Run.hand_in(edit self, worker: Size, receipt: Receipt) { @ledger.hand_in(worker, receipt) }
+
+fn Run.abandon(edit self) { @is_abandoned = true }
+
+fn Run.is_over(self) -> Bool { @is_abandoned or @ledger.verdict is not none }
+
+fn Run.retire(edit self, take regions: List<Region>) { @piles.push(regions) }
+
+fn Run.outcome(self, terms: [Term]) -> Outcome {
+  // Success is judged on the very error that's reported.
+  claim if result.verdict == :converged { result.summary.total.error <= @ledger.goal.tolerance }
+  claim if @ledger.goal.budget is some(budget) { result.summary.total.evaluations <= budget }
+
+  verdict = @ledger.verdict else panic("workers retire only after a verdict")
+  summary = summarize(terms, @piles)
+  if summary.total.error != @ledger.error() or summary.total.evaluations != @ledger.evaluations {
+    panic("the ledger doesn't match the regions")
+  }
+
+  Outcome { verdict, summary }
+}
+
+pub fn solve(terms: [Term], goal: Goal, threads: Threads) -> Outcome {
+  var sampler = Sampler(terms)
+  wholes = sampler.whole_domains()
+  with Coordinator = Run { ledger: Ledger(goal, threads, wholes, sampler.evaluations) } {
+    cores.each(threads, id => {
+      var worker = Worker(terms)
+      for index in id..wholes.size by threads { worker.add(wholes[index]) }
+      work(edit worker, id)
+      Coordinator.retire(worker.into_regions())
+    })
+
+    Coordinator.outcome(terms)
+  }
+}
+
+fn work(edit worker: Worker, id: Size) {
+  while changed.wait_for_item(() => next_turn(edit worker, id)) is :ok(:halve) {
+    receipt = worker.finish_batch() catch failure {
+      Coordinator.abandon()  // The failure cancels only the workers that are waiting.
+      fail failure
+    }
+
+    Coordinator.hand_in(id, receipt)
+    changed.wake_all()
+  }
+
+  changed.wake_all()  // This worker's own check-out may have ended the run.
+}
+
+type Turn = halve | stop
+
+// Returns none if the worker has to wait.
+fn next_turn(edit worker: Worker, id: Size) -> Turn? {
+  if worker.start_batch(offered => Coordinator.check_out(id, offered)) { return :halve }
+  if Coordinator.is_over() { :stop } else { none }
+}

@@ -1,0 +1,47 @@
+import ./plain
+import ./region { OutOfRange }
+import ./term { parse_terms }
+
+const mixed = """
+  3 gaussian(0.3, 0.01) 0..1
+  -2 cosine(40) 0..1
+  0.5 exponential(1) 0..1 0..1
+  """
+
+test "threads in any order agree with the textbook algorithm, for about the same work" {
+  threads = each(1, 2, 5)
+  outcome = simulate(only: [], () => solve(parse_terms(mixed), Goal { tolerance: 1e-7 }, threads))
+  (total, expected) = (outcome.summary.total, plain.integrate(mixed, 1e-7))
+  expect outcome.verdict == :converged and total.error <= 1e-7
+  expect total.value.is_near(expected.value, 1e-7)
+  expect total.evaluations <= expected.evaluations * 5 / 4
+}
+
+test "threads in any order stay within the budget" {
+  goal = Goal { tolerance: 1e-12, budget: each(47, 400) }
+  outcome = simulate(only: [], () => solve(parse_terms(mixed), goal, 3))
+  expect outcome.verdict == :out_of_budget
+  expect goal.budget is some(budget) and budget - 34 < outcome.summary.total.evaluations <= budget
+}
+
+test "an overflow that one thread finds stops them all" {
+  // The samples overflow only after several halvings toward the origin.
+  terms = parse_terms("{mixed}\n1e20 power(-1.9) 0..1e-157 0..1e-157")
+  simulate(only: [], () => {
+    expect solve(terms, Goal { tolerance: 1e-7 }, 3) fails OutOfRange { line: 4 }
+  })
+}
+
+test "effort goes to the terms with the most weight, whatever its sign" {
+  terms = parse_terms("1 log() 0..1\n-1e4 log() 0..1\n1e-9 log() 0..1\n0 log() 0..1")
+  outcome = solve(terms, Goal { tolerance: 1e-6 }, each(1, 4))
+  spent = outcome.summary.terms.map(subtotal => subtotal.evaluations)
+  expect 15 < spent[0] < spent[1] and spent[2] == 15 and spent[3] == 15
+}
+
+test "a tolerance that doubles can't meet still gets a good answer" {
+  outcome = solve(parse_terms("1 log() 0..1\n1 power(1) 0..1"), Goal { tolerance: 1e-30 }, 2)
+  total = outcome.summary.total
+  expect outcome.verdict == :out_of_precision
+  expect (total.value + 0.5).abs() <= total.error < 1e-13
+}

@@ -1,0 +1,69 @@
+// One thread's regions. Nothing here is shared, so none of it takes a lock.
+import ./ledger { Receipt }
+import ./region { Region, Sampler }
+import ./term { Term }
+
+// A batch takes about this many evaluations, which is long beside the locking that it needs.
+const batch_evaluations = 8192
+
+// A batch leaves out regions with less than this share of its worst one's error, since that one's
+// halves may well be more urgent than they are.
+const share_of_worst = 0.25
+
+pub type Worker {
+  sampler: Sampler,
+  waiting: Heap<Region> = Heap(),
+  in_progress: List<Region> = [],
+  settled: List<Region> = [],
+}
+
+pub fn Worker.new(terms: [Term]) -> Worker { Worker { sampler: Sampler(terms) } }
+
+fn is_more_urgent(a: Region, b: Region) -> Bool { a.error > b.error }
+
+pub fn Worker.add(edit self, take region: Region) {
+  if region.is_settled() { @settled.push(region) } else { @waiting.push(region, is_more_urgent) }
+}
+
+// Offers the most urgent regions to `check_out`, which says how many of them to start on. Returns
+// whether there were any.
+pub fn Worker.start_batch(edit self, check_out: fn([Region]) -> Size) -> Bool {
+  require @in_progress.is_empty()
+
+  var cost = 0
+  while cost < batch_evaluations and @waiting.peek() is some(next) {
+    if @in_progress.first() is some(worst) and next.error < share_of_worst * worst.error { break }
+    cost += next.cost()
+    @in_progress.push(@take_most_urgent())
+  }
+
+  if @in_progress.is_empty() { return false }
+  granted = check_out(@in_progress)
+  for region in take @in_progress.split_off(granted) { @add(region) }
+  granted > 0
+}
+
+// Halves each region in progress, and keeps the halves.
+pub fn Worker.finish_batch(edit self) -> Receipt {
+  var receipt = Receipt()
+  while @in_progress.pop() is some(region) {
+    error = region.error
+    (lower, upper) = @sampler.halve(region)
+    receipt.record(error, lower, upper)
+    @add(lower)
+    @add(upper)
+  }
+
+  receipt
+}
+
+fn Worker.take_most_urgent(edit self) -> Region {
+  @waiting.pop(is_more_urgent) else panic("a region is waiting")
+}
+
+pub fn Worker.into_regions(take self) -> List<Region> {
+  var regions = (take @waiting).into_list()
+  regions.append(take @in_progress)
+  regions.append(take @settled)
+  regions
+}
