@@ -45,7 +45,8 @@ pub fn summarize(terms: [Term], piles: [List<Region>]) -> Summary {
 }
 
 // Subtracts before rounding, or a tiny region could go missing unnoticed.
-fn is_exactly_one(take sum: ExactSum) -> Bool {
-  sum.add(-1.0)
-  sum.value() == 0.0
+fn is_exactly_one(sum: ExactSum) -> Bool {
+  var excess = copy sum
+  excess.add(-1.0)
+  excess.value() == 0.0
 }
