@@ -1,11 +1,8 @@
 // The coordinator's account of a run: the error of every region, which are being worked on, and
 // whether the run is over. Workers check regions out in batches, and hand in a receipt for each.
 import math { ExactSum }
+import sorted { SortedMap }
 import ./region { Region }
-
-// A region is worth halving once its error is this share of the mean. That stops a worker that has
-// only good regions from wasting evaluations, and the worst region of all always qualifies.
-const share_of_mean = 0.9
 
 pub data Goal { tolerance: F64, budget: Int? = none }
 
@@ -14,22 +11,38 @@ pub type Verdict = converged | out_of_budget | out_of_precision
 // Errors shrink by many orders of magnitude. A rounded running sum would end up as nothing but the
 // rounding of the first ones, so these sums are exact. An open region is one that hasn't settled.
 type Tally {
-  open_regions: Int = 0,
+  open_regions: SortedMap<Int, Int> = SortedMap(),  // How many have an error in each band.
   open_error: ExactSum = ExactSum.new(),
   settled_error: ExactSum = ExactSum.new(),
+}
+
+// An error's band is its binary exponent, so each band's errors are twice those of the one below.
+fn band(error: F64) -> Int { Int(error.bits() >> 52) }
+
+fn Tally.count(edit self, key: Int, change: Int) {
+  edit regions = @open_regions.get_or_insert(key, 0)
+  regions += change
+  if regions == 0 { _ = @open_regions.remove(key) }
+}
+
+// Only a region that's nearly as bad as the worst one anywhere is worth halving. Without this, a
+// worker with only good regions would waste evaluations while it waits for a trade.
+fn Tally.lowest_urgent_band(self) -> Int {
+  worst = @open_regions.last() else panic("a run that isn't over has an open region")
+  worst.key - 1
 }
 
 fn Tally.add(edit self, region: Region) {
   if region.is_settled() {
     @settled_error.add(region.error)
   } else {
-    @open_regions += 1
+    @count(band(region.error), 1)
     @open_error.add(region.error)
   }
 }
 
 fn Tally.merge(edit self, other: Tally) {
-  @open_regions += other.open_regions
+  for entry in other.open_regions.iter() { @count(entry.key, entry.value) }
   @open_error.merge(other.open_error)
   @settled_error.merge(other.settled_error)
 }
@@ -48,7 +61,7 @@ pub fn Receipt.new() -> Receipt { Receipt {} }
 // This is the only way to take an error off the account, and it needs both halves.
 pub fn Receipt.record(edit self, parent_error: F64, lower: Region, upper: Region) {
   @halved += 1
-  @change.open_regions -= 1
+  @change.count(band(parent_error), -1)
   @change.open_error.add(-parent_error)
   @change.add(lower)
   @change.add(upper)
@@ -104,7 +117,7 @@ pub fn Ledger.check_out(edit self, worker: Size, offered: [Region]) -> Size {
 
   if @verdict is not none or @is_budget_spent { return 0 }
 
-  threshold = share_of_mean * @tally.open_error.value() / F64(@tally.open_regions)
+  lowest_band = @tally.lowest_urgent_band()
 
   // Once the regions in progress hold all the error that's over the tolerance, no more may be
   // needed.
@@ -114,7 +127,7 @@ pub fn Ledger.check_out(edit self, worker: Size, offered: [Region]) -> Size {
   for at, region in offered {
     invariant batch.regions == at
 
-    if region.error < threshold or batch.error >= excess { break }
+    if band(region.error) < lowest_band or batch.error >= excess { break }
     evaluations = @evaluations + region.cost()
     if @goal.budget is some(budget) and evaluations > budget {
       @is_budget_spent = true

@@ -50,10 +50,18 @@ test "a huge error leaves no rounding behind, and takes none of a small one with
   expect ledger.error() == plain.total_error([small, small, small]) and ledger.verdict is none
 }
 
-test "regions far below the mean error have to wait" {
+test "regions far below the worst error have to wait" {
   regions = [with_error(10.0), with_error(9.0), with_error(1.0)]
   var ledger = Ledger(Goal { tolerance: 1e-6 }, 2, regions, 45)
   expect ledger.check_out(1, regions[2..]) == 0 and ledger.check_out(0, regions) == 2
+}
+
+test "many tiny errors don't make a middling one urgent, until the worst has been halved" {
+  (worst, middling, tiny) = (with_error(4.1), with_error(1.0), with_error(1e-3))
+  var ledger = Ledger(Goal { tolerance: 1e-6 }, 2, List.filled(50, tiny) + [worst, middling], 780)
+  expect ledger.check_out(0, [worst]) == 1 and ledger.check_out(1, [middling]) == 0
+  ledger.hand_in(0, receipt_for(worst, tiny, tiny))
+  expect ledger.check_out(1, [middling]) == 1
 }
 
 test "no more of several equal regions go out than could meet the tolerance" {

@@ -5,6 +5,7 @@ import ./ledger { Goal, Ledger, Receipt, Verdict }
 import ./region { Region, Sampler }
 import ./summary { Summary, summarize }
 import ./term { Term }
+import ./trading { Mail }
 import ./worker { Worker }
 
 pub type Threads = Int where 1 <= it <= 256  // The runtime starts no more than this.
@@ -51,19 +52,23 @@ fn Run.outcome(self, terms: [Term]) -> Outcome {
 pub fn solve(terms: [Term], goal: Goal, threads: Threads) -> Outcome {
   var sampler = Sampler(terms)
   wholes = sampler.whole_domains()
-  with Coordinator = Run { ledger: Ledger(goal, threads, wholes, sampler.evaluations) } {
+  ledger = Ledger(goal, threads, wholes, sampler.evaluations)
+  with Coordinator = Run { ledger }, Mail = trading.mailboxes(threads) {
     cores.each(threads, id => {
       var worker = Worker(terms)
       for index in id..wholes.size by threads { worker.add(wholes[index]) }
-      work(edit worker, id)
+      work(edit worker, id, threads)
       Coordinator.retire(worker.into_regions())
     })
+
+    // A worker's last trade can reach a neighbor that has already retired.
+    for id in 0..threads { Coordinator.retire(Mail.collect(id, 0.0)) }
 
     Coordinator.outcome(terms)
   }
 }
 
-fn work(edit worker: Worker, id: Size) {
+fn work(edit worker: Worker, id: Size, threads: Threads) {
   while changed.wait_for_item(() => next_turn(edit worker, id)) is :ok(:halve) {
     receipt = worker.finish_batch() catch failure {
       Coordinator.abandon()  // The failure cancels only the workers that are waiting.
@@ -71,6 +76,7 @@ fn work(edit worker: Worker, id: Size) {
     }
 
     Coordinator.hand_in(id, receipt)
+    trading.share(edit worker, id, threads)
     changed.wake_all()
   }
 
@@ -81,6 +87,7 @@ type Turn = halve | stop
 
 // Returns none if the worker has to wait.
 fn next_turn(edit worker: Worker, id: Size) -> Turn? {
+  trading.receive(edit worker, id)
   if worker.start_batch(offered => Coordinator.check_out(id, offered)) { return :halve }
   if Coordinator.is_over() { :stop } else { none }
 }

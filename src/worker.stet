@@ -10,6 +10,11 @@ const batch_evaluations = 8192
 // halves may well be more urgent than they are.
 const share_of_worst = 0.25
 
+// A region is traded only if it's this many times as urgent as any that the neighbor has, so that
+// regions don't go back and forth.
+const trade_margin = 1.25
+const max_traded = 64
+
 pub type Worker {
   sampler: Sampler,
   waiting: Heap<Region> = Heap(),
@@ -55,6 +60,23 @@ pub fn Worker.finish_batch(edit self) -> Receipt {
   }
 
   receipt
+}
+
+// The largest error among the waiting regions, or 0 if there are none.
+pub fn Worker.urgency(self) -> F64 { @waiting.peek()?.error else 0.0 }
+
+// Removes every second one of the regions that are clearly more urgent than a neighbor's, so that
+// both workers are left with urgent work.
+pub fn Worker.give_up_spare(edit self, neighbors_urgency: F64) -> List<Region> {
+  threshold = trade_margin * neighbors_urgency
+  var kept = List<Region>(), spare = List<Region>()
+  while spare.size < max_traded and @urgency() > threshold {
+    region = @take_most_urgent()
+    if kept.size == spare.size { kept.push(region) } else { spare.push(region) }
+  }
+
+  for region in take kept { @add(region) }
+  spare
 }
 
 fn Worker.take_most_urgent(edit self) -> Region {

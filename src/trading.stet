@@ -1,0 +1,53 @@
+// Workers sit in a ring, and pass urgent regions to neighbors that have less urgent ones. Each has
+// a mailbox with its own lock, so a trade holds up nobody else.
+import ./region { Region }
+import ./worker { Worker }
+
+// The first argument of each operation picks the mailbox.
+pub locked port Mail = Mailbox { post, collect, urgency }
+
+pub type Mailbox {
+  regions: List<Region> = [],
+  worst_error: F64 = 0.0,  // Among these regions, and those that the owner had when it last looked.
+}
+
+pub fn mailboxes(workers: Size) -> List<Mailbox> { List.filled(workers, Mailbox {}) }
+
+fn Mailbox.post(edit self, _owner: Int, take regions: List<Region>) {
+  claim identical(@regions, old @regions + old regions)
+
+  @worst_error = max(@worst_error, worst_of(regions))
+  @regions.append(regions)
+}
+
+fn Mailbox.collect(edit self, _owner: Int, owners_urgency: F64) -> List<Region> {
+  claim identical(result, old @regions) and @regions.is_empty()
+
+  @worst_error = max(owners_urgency, worst_of(@regions))
+  replace(edit @regions, [])
+}
+
+fn Mailbox.urgency(self, _owner: Int) -> F64 { @worst_error }
+
+fn worst_of(regions: [Region]) -> F64 { regions.max_by(region => region.error)?.error else 0.0 }
+
+pub fn receive(edit worker: Worker, id: Size) {
+  for region in take Mail.collect(id, worker.urgency()) { worker.add(region) }
+}
+
+// Call this only between batches. If a half left before its receipt was handed in, a neighbor could
+// take its error off the ledger before it was on it.
+pub fn share(edit worker: Worker, id: Size, workers: Size) {
+  for neighbor in neighbors(id, workers) {
+    spare = worker.give_up_spare(Mail.urgency(neighbor))
+    if not spare.is_empty() { Mail.post(neighbor, spare) }
+  }
+}
+
+fn neighbors(id: Size, workers: Size) -> List<Int> {
+  match workers {
+    1 => []
+    2 => [1 - id]
+    else => [(id + 1) % workers, (id - 1).floor_mod(workers)]
+  }
+}

@@ -1,0 +1,90 @@
+import ./cell { Cell, Span }
+import ./ledger { Goal, Ledger }
+import ./plain
+import ./region { Sampler }
+import ./term { parse_terms }
+
+test neighbors {
+  0, 1 => []
+  1, 2 => [0]
+  0, 5 => [1, 4]
+  4, 5 => [0, 3]
+}
+
+test "an idle neighbor gets every second urgent region, and a busier one gets none"
+    with Mail = mailboxes(3) {
+  terms = parse_terms([5, 4, 3, 2, 1].map(weight => "{weight} log() 0..1").join("\n"))
+  var sampler = Sampler(terms), worker = Worker(terms)
+  for region in sampler.whole_domains() { worker.add(region) }
+  _ = Mail.collect(2, worker.urgency())
+
+  share(edit worker, 0, 3)
+  expect Mail.collect(1, 0.0).map(region => region.term) == [1, 3]
+  expect Mail.collect(2, 0.0).is_empty()
+  expect worker.into_regions().map(region => region.term).sorted() == [0, 2, 4]
+}
+
+// A span's ends, in units of 2^-60.
+fn ends(span: Span) -> (Int, Int) {
+  unit = 1 << (60 - span.depth)
+  (span.numerator * unit, (span.numerator + 1) * unit)
+}
+
+fn overlap(a: Span, b: Span) -> Bool { ends(a).0 < ends(b).1 and ends(b).0 < ends(a).1 }
+
+// Cells cover the unit square exactly once if they're inside it, are apart, and have its area.
+fn tile_the_square(cells: [Cell]) -> Bool {
+  var area: i128 = 0
+  for at, cell in cells {
+    [x, y] = cell.spans else return false
+    if ends(x).1 > 1 << 60 or ends(y).1 > 1 << 60 { return false }
+    if cells[..at].any(other => overlap(x, other.spans[0]) and overlap(y, other.spans[1])) {
+      return false
+    }
+
+    area += i128(ends(x).1 - ends(x).0) * (ends(y).1 - ends(y).0)
+  }
+
+  area == i128(1 << 60) * (1 << 60)
+}
+
+fn every_region(workers: [Worker]) -> List<Region> {
+  var regions = List<Region>()
+  for id, worker in workers {
+    in_the_mail = Mail.collect(id, worker.urgency())
+    Mail.post(id, in_the_mail)
+    regions += in_the_mail + (copy worker).into_regions()
+  }
+
+  regions
+}
+
+type WorkerId = Int where 0 <= it < 3
+
+test "in any order of turns, the regions tile each domain and the ledger has all their error" (
+  turns: [WorkerId; 60],
+) with Mail = mailboxes(3) {
+  terms = parse_terms("1 gaussian(0.3, 0.1) 0..1 0..1\n-2 cosine(9) 0..1 0..1")
+  var sampler = Sampler(terms), workers = List.filled_by(3, _ => Worker(terms))
+  wholes = sampler.whole_domains()
+  for region in wholes { workers[0].add(region) }
+  var ledger = Ledger(Goal { tolerance: 1e-3 }, 3, wholes, sampler.evaluations)
+
+  var is_busy = [false; 3]
+  for id in turns {
+    if is_busy[id] {
+      ledger.hand_in(id, workers[id].finish_batch())
+      share(edit workers[id], id, 3)
+      is_busy[id] = false
+    } else {
+      receive(edit workers[id], id)
+      is_busy[id] = workers[id].start_batch(offered => ledger.check_out(id, offered))
+    }
+
+    regions = every_region(workers)
+    expect ledger.error() == plain.total_error(regions)
+    for index in 0..terms.size {
+      expect tile_the_square(regions.filter(it => it.term == index).map(it => it.cell))
+    }
+  }
+}
