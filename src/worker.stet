@@ -1,6 +1,7 @@
 // One thread's regions. Nothing here is shared, so none of it takes a lock.
 import ./ledger { Receipt }
 import ./region { Region, Sampler }
+import ./region_heap { RegionHeap }
 import ./term { Term }
 
 // A batch takes about this many evaluations, which is long beside the locking that it needs.
@@ -17,17 +18,15 @@ const max_traded = 64
 
 pub type Worker {
   sampler: Sampler,
-  waiting: Heap<Region> = Heap(),
+  waiting: RegionHeap = RegionHeap(),
   in_progress: List<Region> = [],
   settled: List<Region> = [],
 }
 
 pub fn Worker.new(terms: [Term]) -> Worker { Worker { sampler: Sampler(terms) } }
 
-fn is_more_urgent(a: Region, b: Region) -> Bool { a.error > b.error }
-
 pub fn Worker.add(edit self, take region: Region) {
-  if region.is_settled() { @settled.push(region) } else { @waiting.push(region, is_more_urgent) }
+  if region.is_settled() { @settled.push(region) } else { @waiting.push(region) }
 }
 
 // Offers the most urgent regions to `check_out`, which says how many of them to start on. Returns
@@ -79,9 +78,7 @@ pub fn Worker.give_up_spare(edit self, neighbors_urgency: F64) -> List<Region> {
   spare
 }
 
-fn Worker.take_most_urgent(edit self) -> Region {
-  @waiting.pop(is_more_urgent) else panic("a region is waiting")
-}
+fn Worker.take_most_urgent(edit self) -> Region { @waiting.pop() else panic("a region is waiting") }
 
 pub fn Worker.into_regions(take self) -> List<Region> {
   var regions = (take @waiting).into_list()

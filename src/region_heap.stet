@@ -1,0 +1,36 @@
+// A priority queue of regions, with the largest error first.
+//
+// One binary heap of millions of regions spends half of a run waiting for memory. So this is many
+// small heaps, each for a narrow range of errors, and the one that's being emptied stays in cache.
+import sorted { SortedMap }
+import ./region { Region }
+
+pub type RegionHeap { heaps: SortedMap<u64, Heap<Region>> }  // None of the heaps is empty.
+
+pub fn RegionHeap.new() -> RegionHeap { RegionHeap { heaps: SortedMap() } }
+
+// An error's exponent and the next six bits, which sort as errors do, since none is negative.
+fn range_of(error: F64) -> u64 { error.bits() >> 46 }
+
+fn is_worse(a: Region, b: Region) -> Bool { a.error > b.error }
+
+pub fn RegionHeap.push(edit self, take region: Region) {
+  edit heap = @heaps.get_or_insert(range_of(region.error), Heap())
+  heap.push(region, is_worse)
+}
+
+pub fn RegionHeap.peek(self) -> read Region? { (try @heaps.last()).value.peek() }
+
+pub fn RegionHeap.pop(edit self) -> Region? {
+  range = (try @heaps.last()).key
+  edit heap = @heaps.get(range) else panic("the last key is in the map")
+  worst = heap.pop(is_worse)
+  if heap.is_empty() { _ = @heaps.pop_last() }
+  worst
+}
+
+pub fn RegionHeap.into_list(take self) -> List<Region> {
+  var regions = List<Region>()
+  while @heaps.pop_last() is some(entry) { regions.append((take entry.value).into_list()) }
+  regions
+}
