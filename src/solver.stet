@@ -3,7 +3,7 @@ import cores
 import tasks
 import ./ledger { Goal, Ledger, Receipt, Verdict }
 import ./region { Region, Sampler }
-import ./summary { Summary, summarize }
+import ./summary { Summary, Sums }
 import ./term { Term }
 import ./trading { Mail }
 import ./worker { Worker }
@@ -19,8 +19,8 @@ locked port Coordinator = Run { check_out, hand_in, abandon, is_over, retire, ou
 
 type Run {
   ledger: Ledger,
-  is_abandoned: Bool = false,      // A worker has failed, so its batch will never come back.
-  piles: List<List<Region>> = [],  // The regions of each worker that has retired.
+  is_abandoned: Bool = false,  // A worker has failed, so its batch will never come back.
+  sums: Sums = Sums.of([]),    // Of the workers that have retired.
 }
 
 fn Run.check_out(edit self, worker: Size, offered: [Region]) -> Size {
@@ -33,7 +33,7 @@ fn Run.abandon(edit self) { @is_abandoned = true }
 
 fn Run.is_over(self) -> Bool { @is_abandoned or @ledger.verdict is not none }
 
-fn Run.retire(edit self, take regions: List<Region>) { @piles.push(regions) }
+fn Run.retire(edit self, sums: Sums) { @sums.merge(sums) }
 
 fn Run.outcome(self, terms: [Term]) -> Outcome {
   // Success is judged on the very error that's reported.
@@ -41,7 +41,7 @@ fn Run.outcome(self, terms: [Term]) -> Outcome {
   claim if @ledger.goal.budget is some(budget) { result.summary.total.evaluations <= budget }
 
   verdict = @ledger.verdict else panic("workers retire only after a verdict")
-  summary = summarize(terms, @piles)
+  summary = @sums.summarize(terms)
   if summary.total.error != @ledger.error() or summary.total.evaluations != @ledger.evaluations {
     panic("the ledger doesn't match the regions")
   }
@@ -58,11 +58,11 @@ pub fn solve(terms: [Term], goal: Goal, threads: Threads) -> Outcome {
       var worker = Worker(terms)
       for index in id..wholes.size by threads { worker.add(wholes[index]) }
       work(edit worker, id, threads)
-      Coordinator.retire(worker.into_regions())
+      Coordinator.retire(Sums.of(worker.into_regions()))
     })
 
     // A worker's last trade can reach a neighbor that has already retired.
-    for id in 0..threads { Coordinator.retire(Mail.collect(id, 0.0)) }
+    for id in 0..threads { Coordinator.retire(Sums.of(Mail.collect(id, 0.0))) }
 
     Coordinator.outcome(terms)
   }

@@ -15,27 +15,42 @@ type TermSums {
   regions: Size = 0,
 }
 
-// The sums are exact, so it doesn't matter how the regions are divided into piles.
-pub fn summarize(terms: [Term], piles: [List<Region>]) -> Summary {
-  var by_term = List.filled(terms.size, TermSums {})
-  for pile in piles {
-    for region in pile {
-      edit sums = by_term[region.term]
-      sums.value.add(region.value)
-      sums.error.add(region.error)
-      sums.volume.add(region.cell.volume())
-      sums.regions += 1
-    }
+// Each worker adds up its own regions. The sums are exact, so it doesn't matter who had which.
+pub type Sums { by_term: Map<Size, TermSums> }
+
+pub fn Sums.of(regions: [Region]) -> Sums {
+  var by_term = Map<Size, TermSums>()
+  for region in regions {
+    edit sums = by_term.get_or_insert_by(region.term, () => TermSums {})
+    sums.value.add(region.value)
+    sums.error.add(region.error)
+    sums.volume.add(region.cell.volume())
+    sums.regions += 1
   }
 
+  Sums { by_term }
+}
+
+pub fn Sums.merge(edit self, other: Sums) {
+  for term, part in other.by_term {
+    edit sums = @by_term.get_or_insert_by(term, () => TermSums {})
+    sums.value.merge(part.value)
+    sums.error.merge(part.error)
+    sums.volume.merge(part.volume)
+    sums.regions += part.regions
+  }
+}
+
+pub fn Sums.summarize(self, terms: [Term]) -> Summary {
   var value = ExactSum.new(), error = ExactSum.new(), subtotals = List<Subtotal>()
-  for index, sums in by_term {
+  for index, term in terms {
+    sums = @by_term.get(index) else panic("a term has no regions")
     if not is_exactly_one(sums.volume) { panic("a term's regions don't add up to its domain") }
     value.merge(sums.value)
     error.merge(sums.error)
 
     // The whole domain was measured once, and each further region took two measurements.
-    evaluations = (2 * sums.regions - 1) * rule.sample_count(terms[index].domain.size)
+    evaluations = (2 * sums.regions - 1) * rule.sample_count(term.domain.size)
     subtotals.push(Subtotal { value: sums.value.value(), error: sums.error.value(), evaluations })
   }
 

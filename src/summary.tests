@@ -8,7 +8,9 @@ test "each term gets its own regions, and large terms cancel without losing a sm
   var sampler = Sampler(terms)
   wholes = sampler.whole_domains()
   (lower, upper) = sampler.halve(wholes[1])
-  summary = summarize(terms, [[wholes[0], upper], [], [lower, wholes[2]]])
+  var sums = Sums.of([wholes[0], upper])
+  sums.merge(Sums.of([lower, wholes[2]]))
+  summary = sums.summarize(terms)
   expect summary.terms[1] == Subtotal {
     value: lower.value + upper.value,
     error: lower.error + upper.error,
@@ -33,6 +35,9 @@ test "a lost or doubled region is noticed, however small it is" {
   copies = each(0, 1, 2)
   pile.grow_by(copies, smallest)
   if copies != 1 { sim.allow_panics(1) }
-  is_accepted = tasks.isolated(() => summarize(terms, [pile]).terms.size == 1) catch _ { false }
+  is_accepted = tasks.isolated(() => Sums.of(pile).summarize(terms).terms.size == 1) catch _ {
+    false
+  }
+
   expect is_accepted == (copies == 1)
 }
