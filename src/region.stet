@@ -11,6 +11,9 @@ const max_magnitude = 1e290
 // Below that, a rule's points would start to fall on each other.
 const min_resolution = 256.0
 
+// Each half's error includes this share of the change that halving made to the value.
+const share_of_change = 0.25
+
 pub type Region {
   pub readonly term: Size,  // The term's position in the list of terms.
   pub readonly cell: Cell,
@@ -57,8 +60,19 @@ pub fn Sampler.halve(edit self, take region: Region) -> (Region, Region) {
   }
 
   axis = region.axis else panic("a settled region isn't halved")
-  (lower, upper) = (take region.cell).halves(axis)
-  (@measure(region.term, lower), @measure(region.term, upper))
+  cells = (take region.cell).halves(axis)
+  var lower = @measure(region.term, take cells.0), upper = @measure(region.term, take cells.1)
+
+  // A pair of rules can agree by accident, so the halves are also compared with their parent.
+  doubt = share_of_change * (lower.value + upper.value - region.value).abs()
+  lower.add_doubt(doubt)
+  upper.add_doubt(doubt)
+  (lower, upper)
+}
+
+// A settled region's rules agreed to the last digits, or else it can't be halved to clear a doubt.
+fn Region.add_doubt(edit self, doubt: F64) {
+  if not @is_settled() { @error += doubt }
 }
 
 fn Sampler.measure(edit self, index: Size, take place: Cell) -> Region {

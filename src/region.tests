@@ -22,6 +22,14 @@ test "refining reaches each known integral, within the estimated error" {
   expect (answer.value - exact).abs() <= answer.error <= 1e-7
 }
 
+test "rules that agree by accident don't end the refining early" {
+  // Without the comparison of halves with their parent, this misses by five times the tolerance.
+  width = 0.002598727706176236
+  bounds = "-0.35778800477012196..0.9647347922684234 -0.5497906234502865..1.612086870768043"
+  answer = plain.integrate("1 gaussian(0.14195722086253443, {width}) {bounds}", 7.5e-8)
+  expect answer.value.is_near(2.0 * pi * width * width, answer.error)
+}
+
 test "a weight scales the value, and its size scales the error" {
   (once, weighted) = (whole("1 log() 0..1"), whole("-4 log() 0..1"))
   expect weighted.value == -4.0 * once.value and weighted.error == 4.0 * once.error
