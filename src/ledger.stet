@@ -6,7 +6,8 @@ import ./region { Region }
 
 pub data Goal { tolerance: F64, budget: Int? = none }
 
-pub type Verdict = converged | out_of_budget | out_of_precision
+pub type Resource = budget | memory | precision
+pub type Verdict = converged | out_of(Resource)
 
 // Errors shrink by many orders of magnitude. A rounded running sum would end up as nothing but the
 // rounding of the first ones, so these sums are exact. An open region is one that hasn't settled.
@@ -72,9 +73,9 @@ data Batch { regions: Size = 0, error: F64 = 0.0 }
 
 pub type Ledger {
   pub readonly goal: Goal,
-  tally: Tally,              // Every region, whether it's waiting or in progress.
-  in_progress: List<Batch>,  // One for each worker.
-  is_budget_spent: Bool = false,
+  tally: Tally,                   // Every region, whether it's waiting or in progress.
+  in_progress: List<Batch>,       // One for each worker.
+  exhausted: Resource? = none,    // Once this is set, no more regions go out.
   pub readonly evaluations: Int,  // Including those that the batches in progress will take.
   pub readonly verdict: Verdict? = none,
 }
@@ -115,7 +116,7 @@ pub fn Ledger.check_out(edit self, worker: Size, offered: [Region]) -> Size {
   claim is_same_for_others(@in_progress, old @in_progress, worker)
   claim if old @verdict is not none { @verdict == old @verdict }
 
-  if @verdict is not none or @is_budget_spent { return 0 }
+  if @verdict is not none or @exhausted is not none { return 0 }
 
   lowest_band = @tally.lowest_urgent_band()
 
@@ -130,7 +131,7 @@ pub fn Ledger.check_out(edit self, worker: Size, offered: [Region]) -> Size {
     if band(region.error) < lowest_band or batch.error >= excess { break }
     evaluations = @evaluations + region.cost()
     if @goal.budget is some(budget) and evaluations > budget {
-      @is_budget_spent = true
+      @exhausted = :budget
       break
     }
 
@@ -140,7 +141,7 @@ pub fn Ledger.check_out(edit self, worker: Size, offered: [Region]) -> Size {
   }
 
   @in_progress[worker] = batch
-  if @is_budget_spent { @decide() }
+  if @exhausted is not none { @decide() }
   batch.regions
 }
 
@@ -158,6 +159,14 @@ pub fn Ledger.hand_in(edit self, worker: Size, receipt: Receipt) {
   @decide()
 }
 
+// Ends the run as soon as the regions in progress are back.
+pub fn Ledger.run_out_of(edit self, resource: Resource) {
+  claim identical(@tally, old @tally) and identical(@goal, old @goal)
+
+  @exhausted = resource
+  @decide()
+}
+
 spec fn is_same_for_others(after: [Batch], before: [Batch], worker: Int) -> Bool {
   after.size == before.size
     and every other in 0..after.size { other == worker or identical(after[other], before[other]) }
@@ -172,9 +181,9 @@ fn Ledger.decide(edit self) {
   if @error() <= @goal.tolerance {
     @verdict = :converged
   } else if @is_out_of_precision() {
-    @verdict = :out_of_precision
-  } else if @is_budget_spent {
-    @verdict = :out_of_budget
+    @verdict = :out_of(:precision)
+  } else if @exhausted is some(resource) {
+    @verdict = :out_of(resource)
   }
 }
 

@@ -76,14 +76,24 @@ test "a budget can be spent exactly, but not exceeded" {
   var ledger = Ledger(goal, 1, [region, region], 30)
   expect ledger.check_out(0, [region, region]) == 1 and ledger.verdict is none
   ledger.hand_in(0, receipt_for(region, region, region))
-  expect ledger.verdict == :out_of_budget and ledger.evaluations == 60
+  expect ledger.verdict == :out_of(:budget) and ledger.evaluations == 60
   expect Ledger(goal, 1, [region], 90) fails BudgetTooSmall { needed: 90 }
 }
 
 test "a budget that runs out with nothing in progress ends the run" {
   region = with_error(1.0)
   var ledger = Ledger(Goal { tolerance: 1e-6, budget: 15 }, 1, [region], 15)
-  expect ledger.check_out(0, [region]) == 0 and ledger.verdict == :out_of_budget
+  expect ledger.check_out(0, [region]) == 0 and ledger.verdict == :out_of(:budget)
+}
+
+test "when memory runs out, nothing more goes out, and the run ends once all is back" {
+  region = with_error(1.0)
+  var ledger = Ledger(Goal { tolerance: 1e-6 }, 2, [region, region], 30)
+  expect ledger.check_out(0, [region]) == 1
+  ledger.run_out_of(:memory)
+  expect ledger.check_out(1, [region]) == 0 and ledger.verdict is none
+  ledger.hand_in(0, receipt_for(region, region, region))
+  expect ledger.verdict == :out_of(:memory)
 }
 
 test "an impossible tolerance is given up only once rounding is most of the error" {
@@ -91,5 +101,5 @@ test "an impossible tolerance is given up only once rounding is most of the erro
   var ledger = Ledger(Goal { tolerance: 1e-30 }, 1, [settled, rough], 30)
   expect ledger.check_out(0, [rough]) == 1
   ledger.hand_in(0, receipt_for(rough, fine, fine))
-  expect ledger.verdict == :out_of_precision
+  expect ledger.verdict == :out_of(:precision)
 }

@@ -29,8 +29,8 @@ pub fn RegionHeap.pop(edit self) -> Region? {
   worst
 }
 
-pub fn RegionHeap.into_list(take self) -> List<Region> {
-  var regions = List<Region>()
-  while @heaps.pop_last() is some(entry) { regions.append((take entry.value).into_list()) }
-  regions
+pub fn RegionHeap.visit(self, visitor: fn(Region)) {
+  for entry in @heaps.iter() {
+    for region in entry.value.unordered() { visitor(region) }
+  }
 }

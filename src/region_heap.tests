@@ -28,5 +28,7 @@ test "it agrees with a sorted list" (steps: List<Step>) {
     expect heap.peek()?.error == errors.last()
   }
 
-  expect heap.into_list().map(region => region.error).sorted_by(error => error) == errors
+  var left = List<F64>()
+  heap.visit(region => left.push(region.error))
+  expect left.sorted_by(error => error) == errors
 }

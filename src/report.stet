@@ -6,9 +6,10 @@ import ./solver { Outcome }
 import ./term { Term }
 
 table status(verdict: Verdict) -> Str {
-  :converged        => "tolerance met"
-  :out_of_budget    => "tolerance NOT met: the budget of evaluations ran out"
-  :out_of_precision => "tolerance NOT met: double precision can't reach it"
+  :converged          => "tolerance met"
+  :out_of(:budget)    => "tolerance NOT met: the budget of evaluations ran out"
+  :out_of(:memory)    => "tolerance NOT met: memory ran low"
+  :out_of(:precision) => "tolerance NOT met: double precision can't reach it"
 }
 
 pub fn format(terms: [Term], outcome: Outcome) -> Text {

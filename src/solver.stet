@@ -1,6 +1,7 @@
 // Runs the workers, each on its own thread, around one coordinator.
 import cores
 import tasks
+import server/config
 import ./ledger { Goal, Ledger, Receipt, Verdict }
 import ./region { Region, Sampler }
 import ./summary { Summary, Sums }
@@ -15,7 +16,15 @@ pub data Outcome { verdict: Verdict, summary: Summary }
 // Wakes idle workers after any change that may have given them something to do.
 const changed = tasks.Notify.new()
 
-locked port Coordinator = Run { check_out, hand_in, abandon, is_over, retire, outcome }
+locked port Coordinator = Run {
+  check_out,
+  hand_in,
+  run_out_of_memory,
+  abandon,
+  is_over,
+  retire,
+  outcome,
+}
 
 type Run {
   ledger: Ledger,
@@ -28,6 +37,8 @@ fn Run.check_out(edit self, worker: Size, offered: [Region]) -> Size {
 }
 
 fn Run.hand_in(edit self, worker: Size, receipt: Receipt) { @ledger.hand_in(worker, receipt) }
+
+fn Run.run_out_of_memory(edit self) { @ledger.run_out_of(:memory) }
 
 fn Run.abandon(edit self) { @is_abandoned = true }
 
@@ -58,7 +69,10 @@ pub fn solve(terms: [Term], goal: Goal, threads: Threads) -> Outcome {
       var worker = Worker(terms)
       for index in id..wholes.size by threads { worker.add(wholes[index]) }
       work(edit worker, id, threads)
-      Coordinator.retire(Sums.of(worker.into_regions()))
+
+      var sums = Sums.of([])
+      worker.visit(region => sums.add(region))
+      Coordinator.retire(sums)
     })
 
     // A worker's last trade can reach a neighbor that has already retired.
@@ -75,6 +89,7 @@ fn work(edit worker: Worker, id: Size, threads: Threads) {
       fail failure
     }
 
+    if not config.has_memory_for_growth() { Coordinator.run_out_of_memory() }
     Coordinator.hand_in(id, receipt)
     trading.share(edit worker, id, threads)
     changed.wake_all()

@@ -20,7 +20,7 @@ test "threads in any order agree with the textbook algorithm, for about the same
 test "threads in any order stay within the budget" {
   goal = Goal { tolerance: 1e-12, budget: each(47, 400) }
   outcome = simulate(only: [], () => solve(parse_terms(mixed), goal, 3))
-  expect outcome.verdict == :out_of_budget
+  expect outcome.verdict == :out_of(:budget)
   expect goal.budget is some(budget) and budget - 34 < outcome.summary.total.evaluations <= budget
 }
 
@@ -42,6 +42,6 @@ test "effort goes to the terms with the most weight, whatever its sign" {
 test "a tolerance that doubles can't meet still gets a good answer" {
   outcome = solve(parse_terms("1 log() 0..1\n1 power(1) 0..1"), Goal { tolerance: 1e-30 }, 2)
   total = outcome.summary.total
-  expect outcome.verdict == :out_of_precision
+  expect outcome.verdict == :out_of(:precision)
   expect (total.value + 0.5).abs() <= total.error < 1e-13
 }

@@ -19,16 +19,17 @@ type TermSums {
 pub type Sums { by_term: Map<Size, TermSums> }
 
 pub fn Sums.of(regions: [Region]) -> Sums {
-  var by_term = Map<Size, TermSums>()
-  for region in regions {
-    edit sums = by_term.get_or_insert_by(region.term, () => TermSums {})
-    sums.value.add(region.value)
-    sums.error.add(region.error)
-    sums.volume.add(region.cell.volume())
-    sums.regions += 1
-  }
+  var sums = Sums { by_term: Map() }
+  for region in regions { sums.add(region) }
+  sums
+}
 
-  Sums { by_term }
+pub fn Sums.add(edit self, region: Region) {
+  edit sums = @by_term.get_or_insert_by(region.term, () => TermSums {})
+  sums.value.add(region.value)
+  sums.error.add(region.error)
+  sums.volume.add(region.cell.volume())
+  sums.regions += 1
 }
 
 pub fn Sums.merge(edit self, other: Sums) {

@@ -21,7 +21,10 @@ test "an idle neighbor gets every second urgent region, and a busier one gets no
   share(edit worker, 0, 3)
   expect Mail.collect(1, 0.0).map(region => region.term) == [1, 3]
   expect Mail.collect(2, 0.0).is_empty()
-  expect worker.into_regions().map(region => region.term).sorted() == [0, 2, 4]
+
+  var held = List<Size>()
+  worker.visit(region => held.push(region.term))
+  expect held.sorted() == [0, 2, 4]
 }
 
 // A span's ends, in units of 2^-60.
@@ -53,7 +56,8 @@ fn every_region(workers: [Worker]) -> List<Region> {
   for id, worker in workers {
     in_the_mail = Mail.collect(id, worker.urgency())
     Mail.post(id, in_the_mail)
-    regions += in_the_mail + (copy worker).into_regions()
+    regions += in_the_mail
+    worker.visit(region => regions.push(region))
   }
 
   regions

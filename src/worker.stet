@@ -80,9 +80,8 @@ pub fn Worker.give_up_spare(edit self, neighbors_urgency: F64) -> List<Region> {
 
 fn Worker.take_most_urgent(edit self) -> Region { @waiting.pop() else panic("a region is waiting") }
 
-pub fn Worker.into_regions(take self) -> List<Region> {
-  var regions = (take @waiting).into_list()
-  regions.append(take @in_progress)
-  regions.append(take @settled)
-  regions
+pub fn Worker.visit(self, visitor: fn(Region)) {
+  @waiting.visit(visitor)
+  for region in @in_progress { visitor(region) }
+  for region in @settled { visitor(region) }
 }

@@ -20,5 +20,8 @@ test "a batch offers the worst regions first, and those that aren't granted go o
   })
 
   expect worker.finish_batch().halved == 2
-  expect worker.into_regions().map(region => region.term).sorted() == [0, 1, 2, 2, 3, 3]
+
+  var held = List<Size>()
+  worker.visit(region => held.push(region.term))
+  expect held.sorted() == [0, 1, 2, 2, 3, 3]
 }
