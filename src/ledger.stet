@@ -106,6 +106,9 @@ pub fn Ledger.new(goal: Goal, workers: Size, regions: [Region], evaluations: Int
 // The total estimated error.
 pub fn Ledger.error(self) -> F64 { @tally.error() }
 
+// Whether a region with this error is worth halving now. Ask only while there's no verdict.
+pub fn Ledger.is_urgent(self, error: F64) -> Bool { band(error) >= @tally.lowest_urgent_band() }
+
 // Takes a worker's most urgent regions, worst first, and returns how many of them it's to halve.
 pub fn Ledger.check_out(edit self, worker: Size, offered: [Region]) -> Size {
   require @in_progress[worker].regions == 0

@@ -1,46 +1,55 @@
 // Runs the workers, each on its own thread, around one coordinator.
 import cores
-import tasks
 import server/config
 import ./ledger { Goal, Ledger, Receipt, Verdict }
 import ./region { Region, Sampler }
 import ./summary { Summary, Sums }
 import ./term { Term }
-import ./trading { Mail }
+import ./trading { Mail, bell }
 import ./worker { Worker }
 
 pub type Threads = Int where 1 <= it <= 256  // The runtime starts no more than this.
 
 pub data Outcome { verdict: Verdict, summary: Summary }
 
-// Wakes idle workers after any change that may have given them something to do.
-const changed = tasks.Notify.new()
-
-locked port Coordinator = Run {
-  check_out,
-  hand_in,
-  run_out_of_memory,
-  abandon,
-  is_over,
-  retire,
-  outcome,
-}
+locked port Coordinator = Run { check_out, hand_in, abandon, is_over, retire, outcome }
 
 type Run {
   ledger: Ledger,
+  turned_away: List<F64?>,     // For each worker that's waiting for a batch, its worst error.
   is_abandoned: Bool = false,  // A worker has failed, so its batch will never come back.
   sums: Sums = Sums.of([]),    // Of the workers that have retired.
 }
 
 fn Run.check_out(edit self, worker: Size, offered: [Region]) -> Size {
-  if @is_abandoned { 0 } else { @ledger.check_out(worker, offered) }
+  if @is_over() { return 0 }
+
+  granted = @ledger.check_out(worker, offered)
+  @turned_away[worker] = if granted == 0 { offered[0].error } else { none }
+  if @is_over() { @wake_workers() }
+  granted
 }
 
-fn Run.hand_in(edit self, worker: Size, receipt: Receipt) { @ledger.hand_in(worker, receipt) }
+fn Run.hand_in(edit self, worker: Size, receipt: Receipt, has_memory: Bool) {
+  @ledger.hand_in(worker, receipt)
+  if not has_memory { @ledger.run_out_of(:memory) }
+  @wake_workers()
+}
 
-fn Run.run_out_of_memory(edit self) { @ledger.run_out_of(:memory) }
+fn Run.abandon(edit self) {
+  @is_abandoned = true
+  @wake_workers()
+}
 
-fn Run.abandon(edit self) { @is_abandoned = true }
+// Wakes those whose regions have become urgent, or all of them if the run is over.
+fn Run.wake_workers(edit self) {
+  for worker in 0..@turned_away.size {
+    if @is_over() or (@turned_away[worker] is some(error) and @ledger.is_urgent(error)) {
+      @turned_away[worker] = none
+      bell(worker).wake_all()
+    }
+  }
+}
 
 fn Run.is_over(self) -> Bool { @is_abandoned or @ledger.verdict is not none }
 
@@ -64,7 +73,8 @@ pub fn solve(terms: [Term], goal: Goal, threads: Threads) -> Outcome {
   var sampler = Sampler(terms)
   wholes = sampler.whole_domains()
   ledger = Ledger(goal, threads, wholes, sampler.evaluations)
-  with Coordinator = Run { ledger }, Mail = trading.mailboxes(threads) {
+  run = Run { ledger, turned_away: List.filled(threads, none) }
+  with Coordinator = run, Mail = trading.mailboxes(threads) {
     cores.each(threads, id => {
       var worker = Worker(terms)
       for index in id..wholes.size by threads { worker.add(wholes[index]) }
@@ -83,19 +93,15 @@ pub fn solve(terms: [Term], goal: Goal, threads: Threads) -> Outcome {
 }
 
 fn work(edit worker: Worker, id: Size, threads: Threads) {
-  while changed.wait_for_item(() => next_turn(edit worker, id)) is :ok(:halve) {
+  while bell(id).wait_for_item(() => next_turn(edit worker, id)) is :ok(:halve) {
     receipt = worker.finish_batch() catch failure {
       Coordinator.abandon()  // The failure cancels only the workers that are waiting.
       fail failure
     }
 
-    if not config.has_memory_for_growth() { Coordinator.run_out_of_memory() }
-    Coordinator.hand_in(id, receipt)
+    Coordinator.hand_in(id, receipt, config.has_memory_for_growth())
     trading.share(edit worker, id, threads)
-    changed.wake_all()
   }
-
-  changed.wake_all()  // This worker's own check-out may have ended the run.
 }
 
 type Turn = halve | stop

@@ -1,10 +1,16 @@
 // Workers sit in a ring, and pass urgent regions to neighbors that have less urgent ones. Each has
 // a mailbox with its own lock, so a trade holds up nobody else.
+import tasks
 import ./region { Region }
 import ./worker { Worker }
 
 // The first argument of each operation picks the mailbox.
 pub locked port Mail = Mailbox { post, collect, urgency }
+
+const bells = tasks.Notify.new()
+
+// What an idle worker waits on. Each has its own, so that one change doesn't wake them all.
+pub fn bell(worker: Int) -> tasks.Notify { bells.derive(worker) }
 
 pub type Mailbox {
   regions: List<Region> = [],
@@ -40,7 +46,9 @@ pub fn receive(edit worker: Worker, id: Size) {
 pub fn share(edit worker: Worker, id: Size, workers: Size) {
   for neighbor in neighbors(id, workers) {
     spare = worker.give_up_spare(Mail.urgency(neighbor))
-    if not spare.is_empty() { Mail.post(neighbor, spare) }
+    if spare.is_empty() { continue }
+    Mail.post(neighbor, spare)
+    bell(neighbor).wake_all()
   }
 }
 
