@@ -12,3 +12,12 @@
 4. A sharp peak isn't reported as nothing because the samples missed it.
 5. Effort goes to the terms that add the most error to my weighted sum.
 6. The evaluations that I'm told of are the ones that were spent, and never more than my budget.
+
+## Other rules
+- Errors add up by their size, so those of terms with opposite signs don't cancel.
+- A region waits while its error is far below the worst one that can still be halved. It qualifies at half of that error, and never at a quarter.
+- A region stops being halved when its error is only rounding, or its halves would be too narrow for doubles. Its error still counts.
+- If such regions alone exceed the tolerance, the run goes on until they hold half of the error, and then gives up.
+- A run gives up when it has used 70% of the memory. That's the machine's, the container's, or what `STET_MEMORY` says, as in `STET_MEMORY=2G`.
+- A term is refused if it diverges, if its bounds aren't in rising order, or if a region's value or error comes to more than 1e290.
+- A budget is refused if it doesn't cover one estimate of each term.
