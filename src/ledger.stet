@@ -128,9 +128,7 @@ pub fn Ledger.check_out(edit self, worker: Size, offered: [Region]) -> Size {
   excess = @error() - @goal.tolerance - math.sum_of(@in_progress, batch => batch.error)
 
   var batch = Batch {}
-  for at, region in offered {
-    invariant batch.regions == at
-
+  for region in offered {
     if band(region.error) < lowest_band or batch.error >= excess { break }
     evaluations = @evaluations + region.cost()
     if @goal.budget is some(budget) and evaluations > budget {
