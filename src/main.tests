@@ -1,5 +1,5 @@
 // These tests run the real main on a simulated machine.
-import server/scenarios { CommandResult, run_command }
+import server/scenarios { CommandResult, run_command, start_command }
 
 fn with_tool(scene: fn()) {
   terms = "# a smooth term and a peak\n3 power(2) 0..2\n-1e3 gaussian(0.3, 1e-4) 0..1\n"
@@ -53,5 +53,13 @@ test "bad input is refused with 2" with scenarios {
     for options in ["", "-t 0", "-t -1", "-t nan", "-t inf", "-t 1 -j 0", "-t 1 -j 257"] {
       expect run_command("terms {options}").exit_code == 2
     }
+  })
+}
+
+test "output that nobody reads exits with 3" with scenarios {
+  with_tool(() => {
+    process = start_command("terms -t 1")
+    process.close_output()
+    expect process.wait_for_exit(1m) == 3
   })
 }

@@ -38,6 +38,13 @@ pub fn Sampler.new(terms: [Term]) -> Sampler { Sampler { terms } }
 
 // Returns one region for each term, which covers its whole domain.
 pub fn Sampler.whole_domains(edit self) -> List<Region> {
+  claim if succeeds { result.size == @terms.size }
+  claim if succeeds {
+    every term, region in result {
+      region.term == term and region.cell == Cell.whole(@terms[term].domain.size)
+    }
+  }
+
   var regions = List<Region>()
   for term in 0..@terms.size {
     regions.push(@measure(term, Cell.whole(@terms[term].domain.size)))

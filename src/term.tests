@@ -20,6 +20,7 @@ fn mistake_in(text: Str) -> Mistake? {
 test mistake_in {
   "gaussian(0, 1) 0..1"        => :layout
   "1 log 0..1"                 => :layout
+  "1 log( 0..1"                => :layout
   "nan log() 0..1"             => :number
   "1 cosine(1e999) 0..1"       => :number
   "1 cosine(1,) 0..1"          => :number
