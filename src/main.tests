@@ -40,6 +40,49 @@ test "a run that misses the tolerance says why, and exits with 1" with scenarios
   })
 }
 
+fn printed_number(stdout: Str, label: Str) -> F64 {
+  line = stdout.lines().first_where(line => line.starts_with(label)) else panic("it's printed")
+  line.trim_prefix(label).trim().to_float() else panic("it's a number")
+}
+
+test "smooth terms whose first two rules agree by accident end within the tolerance"
+    with scenarios {
+  (input, tolerance, exact) = each(
+    ("1 cosine(4.3) 0..1 0..1 0..1", 1e-3, 0.058161101),
+    ("1 lorentzian(0.25, 0.1) 0..1 0..1", 1e-3, 0.095776810),
+    ("1 breit_wigner(1.3, 0.9) 0..1 0..1 0..1", 1e-6, 0.626844312),
+    ("1 gaussian(0.4, 0.65) 0..1 0..1 0..1 0..1 0..1", 1e-6, 0.593083887),
+    (
+      "120 breit_wigner(91.19, 2.495) 0..1e6\n-26.2 cosine(3.3) 0..1 0.1605..1 0..1",
+      3e-4,
+      -1.100730055,
+    ),
+  )
+  threads = each(1, 4)
+  with_tool(() => {
+    run = run_command("-t {tolerance} -j {threads}", input: input)
+    expect run.exit_code == 0 and printed_number(run.stdout, "error") <= tolerance
+    expect printed_number(run.stdout, "total").is_near(exact, tolerance)
+  })
+}
+
+test "a budget of one estimate gets that estimate, with an error that covers its miss"
+    with scenarios {
+  input = "1 cosine(4.3) 0..1 0..1 0..1"
+  with_tool(() => {
+    run = run_command("-t 1e-3 --max-evaluations 33", input: input)
+    expect run.exit_code == 1 and run.stdout.contains("evaluations  33\n")
+    expect run.stdout.ends_with("NOT met: the budget of evaluations ran out\n")
+
+    total = printed_number(run.stdout, "total")
+    expect total.is_near(0.026595283, 1e-9)
+    expect total.is_near(0.058161101, printed_number(run.stdout, "error"))
+
+    expect run_command("-t 1e-3 --max-evaluations 32", input: input)
+      == refusal("--max-evaluations must be at least 33, to sample each term once")
+  })
+}
+
 test "bad input is refused with 2" with scenarios {
   with_tool(() => {
     expect run_command("x -t 1") == refusal("\"x\": no such file or folder")
