@@ -1,6 +1,8 @@
 import math { pi }
+import random
 import ./plain
 import ./term { parse_terms }
+import /test/known
 
 fn whole(text: Str) -> Region {
   terms = parse_terms(text)
@@ -28,6 +30,36 @@ test "rules that agree by accident don't end the refining early" {
   bounds = "-0.35778800477012196..0.9647347922684234 -0.5497906234502865..1.612086870768043"
   answer = plain.integrate("1 gaussian(0.14195722086253443, {width}) {bounds}", 7.5e-8)
   expect answer.value.is_near(2.0 * pi * width * width, answer.error)
+}
+
+test "the known values match ones that were worked out separately" {
+  (text, exact) = each(
+    ("1 cosine(4.3) 0..1 0..1 0..1", 0.058161101),
+    ("1 lorentzian(0.25, 0.1) 0..1 0..1", 0.095776810),
+    ("1 breit_wigner(1.3, 0.9) 0..1 0..1 0..1", 0.626844312),
+    ("1 gaussian(0.4, 0.65) 0..1 0..1 0..1 0..1 0..1", 0.593083887),
+    ("-3 exponential(1) 0..1 0..1", -3.0 * F64(1.0).expm1().powi(2)),
+    ("1 power(-0.5) 0..1 0..1", 8.0 / 3.0 * (F64(2.0).sqrt() - 1.0)),
+    ("1 log() 0..1 0..1", F64(4.0).ln() - 1.5),
+  )
+  expect known.value(parse_terms(text)[0]).is_near(exact, 1e-9)
+}
+
+// A run may end on any term's first estimate, so its error has to be right without any halving.
+fn is_first_error_enough(text: Str) -> Bool {
+  region = whole(text)
+  region.value.is_near(known.value(parse_terms(text)[0]), region.error)
+}
+
+test "the error of any term's first estimate covers its true miss" (seed: Int) {
+  var rng = random.new(seed)
+  texts = List.filled_by(100, _ => known.draw_term(edit rng))
+  expect texts.filter(text => not is_first_error_enough(text)) == []
+}
+
+test "a first estimate's error covers its miss even if the rules agree to the last digits" {
+  expect is_first_error_enough("1 cosine(4.2510756650856765) 0..1 0..1 0..1")
+  expect is_first_error_enough("1 lorentzian(0.44677721822544336, 0.1) 0..1")
 }
 
 test "a weight scales the value, and its size scales the error" {
