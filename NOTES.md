@@ -8,10 +8,11 @@
 ## Rules that always hold
 1. No part of my domain is skipped or counted twice: waiting and in-progress regions cover it exactly once, with whole-number fractions as their boundaries.
 2. A region's error counts until both of its halves are returned.
-3. I'm told of success only when the total estimated error meets my tolerance, with no region still being worked on.
+3. I'm told of success only when the total estimated error that's printed meets my tolerance, with no region still being worked on.
 4. A sharp peak isn't reported as nothing because the samples missed it.
 5. Effort goes to the terms that add the most error to my weighted sum.
 6. The evaluations that I'm told of are the ones that were spent, and never more than my budget.
+7. A term isn't taken as accurate just because its two rules agree on its first estimate.
 
 ## Other rules
 - Errors add up by their size, so those of terms with opposite signs don't cancel.

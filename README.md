@@ -44,6 +44,13 @@ It exits with 0 if the tolerance was met. If the budget, the memory or double pr
 
 A tight tolerance in five or more dimensions can take minutes and gigabytes, so set a budget there.
 
+## How far to trust the error
+A region's error is the gap between two rules, which can agree by accident. So halves are also compared with their parent. A term's first estimate has no parent, and follows this rule:
+
+**Until a term has been halved, its error is at least the distance from its estimated mean to its furthest sample,** times its volume and the size of its weight.
+
+So a term is halved unless it's too small or too flat to matter. Only `power(0)` to `power(7)` with a whole exponent are spared, since those are integrated exactly.
+
 ## How it works
 | File in src/ | |
 |-|-|

@@ -47,6 +47,8 @@ pub fn Cell.whole(dimensions: Size) -> Cell {
 
 fn Cell.halvings(self) -> Int { @spans.sum(span => span.depth) }
 
+pub fn Cell.is_whole(self) -> Bool { @halvings() == 0 }
+
 // The cell's exact share of the unit cube.
 pub fn Cell.volume(self) -> F64 { F64(1.0).ldexp(-@halvings()) }
 

@@ -99,10 +99,14 @@ fn Sampler.measure(edit self, index: Size, take place: Cell) -> Region {
   estimate = rule.estimate(term.integrand, box, edit @samples)
   @evaluations += @samples.size
 
-  (gap, axis) = match blind_spots.unseen_error(term.integrand, box, estimate) {
+  (own_gap, axis) = match blind_spots.unseen_error(term.integrand, box, estimate) {
     some(bound) => (bound, rule.widest_axis(box))
     none => (estimate.gap, estimate.roughest_axis)
   }
+
+  // A whole domain has no parent to be compared with, so its rules' agreement isn't trusted.
+  is_unchecked = place.is_whole() and not rule.is_exact(term.integrand)
+  gap = if is_unchecked { max(own_gap, estimate.spread()) } else { own_gap }
 
   noise = rounding_noise(estimate, box, term.domain)
   can_improve = gap > noise

@@ -20,6 +20,15 @@ pub data Estimate {
   roughest_axis: Size,  // The axis along which halving should help most.
 }
 
+// How far the furthest sample is from the mean. This bounds the mean's error, so long as the true
+// mean is between the lowest sample and the highest.
+pub fn Estimate.spread(self) -> F64 { max(@highest - @mean, @mean - @lowest) }
+
+// Whether the function is a polynomial whose mean the better rule gets exactly, on any box.
+pub fn is_exact(integrand: Integrand) -> Bool {
+  integrand is :power(degree) and 0.0 <= degree <= 7.0 and degree == degree.floor()
+}
+
 // How many times a rule evaluates the function.
 pub fn sample_count(dimensions: Size) -> Size {
   require 1 <= dimensions <= max_dimensions

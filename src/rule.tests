@@ -28,6 +28,15 @@ test "each rule is exact up to its degree" {
   }
 }
 
+test is_exact {
+  :power(0.0)       => true
+  :power(7.0)       => true
+  :power(8.0)       => false
+  :power(2.5)       => false
+  :power(-1.0)      => false
+  :exponential(1.0) => false
+}
+
 test "sample_count is the number of evaluations that are made" {
   var samples = List<F64>()
   for dimensions in 1..=max_dimensions {
