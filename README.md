@@ -15,7 +15,7 @@ Adds up many weighted integrals on all cores. Each thread keeps halving the regi
        8  0.000001  log()                       -1.1370564088763246e-07  4.24e-13         2329
 
     total        1.5547063114206119
-    error        9.9998260131659e-10
+    error        9.999826013178605e-10
     evaluations  6952283
     status       tolerance met
 
@@ -49,7 +49,16 @@ A region's error is the gap between two rules, which can agree by accident. So h
 
 **Until a term has been halved, its error is at least the distance from its estimated mean to its furthest sample,** times its volume and the size of its weight.
 
-So a term is halved unless it's too small or too flat to matter. Only `power(0)` to `power(7)` with a whole exponent are spared, since those are integrated exactly.
+So a term is halved unless it's too small or too flat to matter. Only `power(P)` with a whole P from 0 to 7 is spared, since it's integrated exactly. A term that one estimate would otherwise meet takes three, and one that needs halving anyway takes no more.
+
+The error is still an estimate and not a bound, though it's usually too large. `stet run test/survey.stet` compares single terms with their known values, in one to five dimensions, at tolerances from 1e-2 to 1e-6, on one thread and with a budget of 300,000:
+
+| Terms | Successes | Outside the tolerance | The worst, in tolerances |
+|-|-:|-:|-:|
+| Round parameters on the unit cube | 18,966 | 22 | 3.9 |
+| Random parameters and boxes | 97,599 | 86 | 5.4 |
+
+So about one success in a thousand misses. In a one-off trial on ten times as many random terms, 713 of 983,100 missed, and the worst by 14 times. Leave that much room in your tolerance if it matters. There's no limit for a parameter that's tuned to a dozen digits so that the rules agree on the halves: `1 cosine(4.2510756650856765) 0..2 0..1 0..1` succeeds with 0.022, and is truly 0.041.
 
 ## How it works
 | File in src/ | |
@@ -80,6 +89,5 @@ Workers check regions out and hand them in by batches of up to about 8,000 evalu
 - That heaps and trades neither lose nor double a region, and that the ledger's error is that of all the regions after every turn.
 - That runs end, with the threads in many simulated orders, and take about as many evaluations as the textbook algorithm.
 - That the count of evaluations is the number made, and that effort follows the weights.
+- That the error of a term's first estimate covers its true miss, on random terms in one to five dimensions.
 - Parsing, printing and all of the numerical work, including finding sharp peaks. Results are compared with known integrals.
-
-The error is an estimate and not a bound, though it's usually too large. In a one-off trial on about 4,000 random integrals with known values, the true error was over the tolerance in 6, by up to ten times. The worst were coarse runs in four or five dimensions.
