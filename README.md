@@ -49,7 +49,7 @@ A region's error is the gap between two rules, which can agree by accident. So h
 
 **Until a term has been halved, its error is at least the distance from its estimated mean to its furthest sample,** times its volume and the size of its weight.
 
-So a term is halved unless it's too small or too flat to matter. Only `power(P)` with a whole P from 0 to 7 is spared, since it's integrated exactly. A term that one estimate would otherwise meet takes three, and one that needs halving anyway takes no more.
+So a term is halved unless it's too small or too flat to matter. Only `power(P)` with a whole P from 0 to 7 is spared, since it's integrated exactly. This costs an easy term two more estimates, and a heavy run next to nothing.
 
 The error is still an estimate and not a bound, though it's usually too large. `stet run test/survey.stet` compares single terms with their known values, in one to five dimensions, at tolerances from 1e-2 to 1e-6, on one thread and with a budget of 300,000:
 
