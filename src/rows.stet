@@ -1,0 +1,91 @@
+// A row holds one number for each of many regions, so that vector instructions can work on them all
+// at once. Each region has a lane, which is its position in every row.
+import math { pi, tau }
+
+pub const lanes = 32
+
+pub type Lane = Int where 0 <= it < lanes
+pub type Row = [F64; lanes]
+
+pub const zeros: Row = [0.0; lanes]
+pub const ones: Row = [1.0; lanes]
+
+pub inline fn row(item: fn(Lane) -> F64) -> Row {
+  var items = zeros
+  for k in 0..lanes { items[k] = item(k) }
+  items
+}
+
+// These take one instruction, where max and min take several to pass on a NaN.
+pub inline fn larger(a: F64, b: F64) -> F64 {
+  if a > b { a } else { b }
+}
+
+pub inline fn smaller(a: F64, b: F64) -> F64 {
+  if a < b { a } else { b }
+}
+
+pub inline fn square(x: F64) -> F64 { x * x }
+
+// The largest item, in a row that has no NaN.
+pub inline fn largest(items: Row) -> F64 {
+  var best = [items[0]; 8]
+  for start in 0..lanes by 8 {
+    for k in 0..8 { best[k] = larger(best[k], items[start + k]) }
+  }
+
+  low = larger(larger(best[0], best[1]), larger(best[2], best[3]))
+  larger(low, larger(larger(best[4], best[5]), larger(best[6], best[7])))
+}
+
+// The functions below are several times as fast as the prelude's, since they have no special cases.
+// Outside its stated range, each returns nonsense.
+
+// Adding this rounds a number to a whole one, which is left in the sum's lowest bits.
+const rounder = 6_755_399_441_055_744.0
+
+// A double can't hold these constants closely enough, so each has a second one for the rest.
+const ln_2 = (0.6931471805599453, 2.3190468138462996e-17)
+const tau_rest = 2.4492935982947064e-16
+
+pub const max_exponent = 700.0
+
+// exp(x) within 2 ulps, for an x no larger in size than max_exponent.
+pub inline fn exp(x: F64) -> F64 {
+  biased = x.mul_add(1.0 / ln_2.0, rounder + 1023.0)
+  doublings = biased - (rounder + 1023.0)
+  rest = doublings.mul_add(-ln_2.1, doublings.mul_add(-ln_2.0, x))
+
+  var sum = inverse_factorials[13]
+  for power in reverse 0..13 { sum = sum.mul_add(rest, inverse_factorials[power]) }
+  sum * F64.from_bits(biased.bits() <<% 52)
+}
+
+pub const max_angle = 1e12
+
+// The angle from 0 to π that has the same cosine as x, which is no larger in size than max_angle.
+pub inline fn fold_angle(x: F64) -> F64 {
+  turns = x.mul_add(1.0 / tau, rounder) - rounder
+  turns.mul_add(-tau_rest, turns.mul_add(-tau, x)).abs()
+}
+
+// cos(angle) within 4e-16, for an angle from 0 to π. This is the series for sin(π/2 - angle).
+pub inline fn cos(angle: F64) -> F64 {
+  x = pi / 2.0 - angle + tau_rest / 4.0
+  step = -(x * x)
+  var sum = inverse_factorials[21]
+  for term in reverse 1..10 { sum = sum.mul_add(step, inverse_factorials[2 * term + 1]) }
+  (sum * step).mul_add(x, x)
+}
+
+const inverse_factorials = first_inverse_factorials()
+
+fn first_inverse_factorials() -> [F64; 22] {
+  var inverses = [1.0; 22], factorial = 1.0
+  for n in 1..22 {
+    factorial *= F64(n)
+    inverses[n] = 1.0 / factorial
+  }
+
+  inverses
+}
