@@ -88,9 +88,9 @@ fn gauss_kronrod(integrand: Integrand, side: Side, edit samples: List<F64>) -> E
   Estimate.of(samples, kronrod / 2.0, gauss / 2.0, 0)
 }
 
-const inner_offset = F64(9.0 / 70.0).sqrt()
-const outer_offset = F64(9.0 / 10.0).sqrt()
-const corner_offset = F64(9.0 / 19.0).sqrt()
+pub const inner_offset = F64(9.0 / 70.0).sqrt()
+pub const outer_offset = F64(9.0 / 10.0).sqrt()
+pub const corner_offset = F64(9.0 / 19.0).sqrt()
 
 // From Genz and Malik, "An adaptive algorithm for numerical integration over an N-dimensional
 // rectangular region", 1980.

@@ -1,0 +1,199 @@
+// The Genz-Malik rule and the search for blind spots, on a row of boxes at once. The samples, the
+// weights and the choice of an axis are those of rule and blind_spots, and the results differ from
+// theirs only by rounding. But the rule needs only the sums of its samples, so each function
+// gathers its arithmetic in the way that's quickest for it.
+//
+// Those ways have limits. A lane that's beyond them gets NaN for a mean, and needs the plain rule.
+import math { pi }
+import ./integrand { Integrand }
+import ./rows { Row, lanes, larger, largest, ones, row, smaller, square, zeros }
+import ./rule { corner_offset, inner_offset, outer_offset }
+import ./series
+import ./term { max_dimensions }
+
+part row_products
+
+// Above this the plain rule's sums may overflow, so it has to decide whether the term is refused.
+const max_sample = 1e299
+
+// Like rule's Estimate, with any blind spot already in the gap and the axis.
+pub data Estimates { mean: Row, gap: Row, lowest: Row, highest: Row, axis: Row }
+
+// One row for each of the three distances from the center at which the rule takes samples.
+data ByOffset { inner: Row = zeros, outer: Row = zeros, corner: Row = zeros }
+
+inline fn by_offset(at: fn(F64) -> Row) -> ByOffset {
+  ByOffset { inner: at(inner_offset), outer: at(outer_offset), corner: at(corner_offset) }
+}
+
+data Axis {
+  half_width: Row = zeros,
+  factors: ByOffset = ByOffset {},  // What a function has worked out from the half-width alone.
+  inner_sum: Row = zeros,           // The sum of the two inner samples on this axis.
+  outer_sum: Row = zeros,           // The sum of the two outer ones.
+}
+
+// What a function works out, besides each axis's sums.
+data Samples {
+  center: Row,
+  plane_sum: Row,
+  corner_mean: Row,
+  lowest: Row,
+  highest: Row,
+  peak: Row,  // The function's largest value in the box, or 0 if no peak can hide there.
+}
+
+// Each thread has its own.
+pub type RowRule {
+  integrand: Integrand = :log,
+  axes: List<Axis> = [],
+  dimensions: Size = 0,
+  widest_axis: Row = zeros,
+  widest: Row = zeros,      // The largest half-width.
+  box_reach: Row = zeros,   // How far the sum of the coordinates gets from the center's in the box.
+  rule_reach: Row = zeros,  // How far it gets at the samples.
+}
+
+pub fn RowRule.new() -> RowRule { RowRule {} }
+
+pub fn RowRule.set_function(edit self, integrand: Integrand, dimensions: Size) {
+  require 2 <= dimensions <= max_dimensions
+
+  @integrand = integrand
+  @dimensions = dimensions
+  @axes.grow_to(dimensions, Axis {})
+}
+
+// Takes a row for each axis. A region's halves have the same widths, so they share this work.
+pub simd fn RowRule.set_half_widths(edit self, half_widths: [Row]) {
+  require half_widths.size == @dimensions
+
+  var widest = zeros, second_widest = zeros, widest_axis = zeros, total = zeros
+  for i, half_width in half_widths {
+    @axes[i].half_width = half_width
+    for k in 0..lanes {
+      widest_axis[k] = if half_width[k] > widest[k] { F64(i) } else { widest_axis[k] }
+      second_widest[k] = larger(second_widest[k], smaller(widest[k], half_width[k]))
+      widest[k] = larger(widest[k], half_width[k])
+      total[k] += half_width[k]
+    }
+  }
+
+  @widest_axis = widest_axis
+  @widest = widest
+  @box_reach = total
+  @rule_reach = row(k => {
+    larger(outer_offset * (widest[k] + second_widest[k]), corner_offset * total[k])
+  })
+
+  match @integrand {
+    :gaussian(_, width) => @prepare_gaussian(width)
+    :exponential(rate) => @prepare_exponential(rate)
+    :cosine(frequency) => @prepare_cosine(frequency)
+    :lorentzian(_, _) | :breit_wigner(_, _) | :power(_) | :log => {}
+  }
+}
+
+// Takes a row for each axis, with the middles of boxes whose half-widths have been set.
+pub simd fn RowRule.estimate(edit self, middles: [Row]) -> Estimates {
+  require middles.size == @dimensions
+
+  samples = match @integrand {
+    :gaussian(center, width) => @sample_gaussian(middles, center, width)
+    :exponential(rate) => @sample_exponential(sum_of(middles), rate)
+    :cosine(frequency) => @sample_cosine(sum_of(middles), frequency)
+    :lorentzian(_, _) | :breit_wigner(_, _) | :power(_) | :log => {
+      @multiply_out(row(_ => F64.nan()), zeros, zeros, zeros, (axis, _) => axis.factors)
+    }
+  }
+
+  var estimates = @weigh(samples)
+  @allow_for_blind_spots(edit estimates, samples.peak)
+  estimates
+}
+
+inline fn sum_of(items: [Row]) -> Row {
+  var sum = zeros
+  for item in items { sum = row(k => sum[k] + item[k]) }
+  sum
+}
+
+// Every result that's worked out from a NaN is one too, so this hands a lane to the plain rule.
+inline fn only_if(is_in_range: Bool, value: F64) -> F64 {
+  if is_in_range { value } else { F64.nan() }
+}
+
+inline fn RowRule.weigh(self, samples: Samples) -> Estimates {
+  center = samples.center
+  var inner = zeros, outer = zeros, outer_size = zeros
+  for axis in @axes[..@dimensions] {
+    for k in 0..lanes {
+      inner[k] += axis.inner_sum[k]
+      outer[k] += axis.outer_sum[k]
+      outer_size[k] += axis.outer_sum[k].abs()
+    }
+  }
+
+  n = F64(@dimensions)
+  mean = row(k => {
+    sum = (12824.0 - 9120.0 * n + 400.0 * n * n) * center[k]
+    on_axes = outer[k].mul_add(1820.0 - 400.0 * n, inner[k].mul_add(2940.0, sum))
+    all = samples.corner_mean[k].mul_add(6859.0, samples.plane_sum[k].mul_add(200.0, on_axes))
+    only_if(samples.highest[k] <= max_sample, all * (1.0 / 19683.0))
+  })
+
+  gap = row(k => {
+    sum = (1458.0 - 1900.0 * n + 100.0 * n * n) * center[k]
+    on_axes = outer[k].mul_add(265.0 - 100.0 * n, inner[k].mul_add(735.0, sum))
+    samples.plane_sum[k].mul_add(50.0, on_axes).mul_add(-1.0 / 1458.0, mean[k]).abs()
+  })
+
+  axis = @roughest_axis(center, row(k => 16.0 * F64.epsilon() * outer_size[k]))
+  Estimates { mean, gap, lowest: samples.lowest, highest: samples.highest, axis }
+}
+
+// The axis with the largest fourth difference, or the widest if no other beats it by `noise`.
+inline fn RowRule.roughest_axis(self, center: Row, noise: Row) -> Row {
+  var roughest = @widest_axis, to_beat = zeros
+  for i, axis in @axes[..@dimensions] {
+    for k in 0..lanes {
+      own = axis.roughness(k, center[k]) + noise[k]
+      to_beat[k] = if roughest[k] == F64(i) { own } else { to_beat[k] }
+    }
+  }
+
+  for i, axis in @axes[..@dimensions] {
+    for k in 0..lanes {
+      own = axis.roughness(k, center[k])
+      is_rougher = own > to_beat[k]
+      roughest[k] = if is_rougher { F64(i) } else { roughest[k] }
+      to_beat[k] = if is_rougher { own + noise[k] } else { to_beat[k] }
+    }
+  }
+
+  roughest
+}
+
+inline fn Axis.roughness(self, k: rows.Lane, center: F64) -> F64 {
+  center.mul_add(-12.0 / 7.0, @outer_sum[k].mul_add(-1.0 / 7.0, @inner_sum[k])).abs()
+}
+
+inline fn RowRule.allow_for_blind_spots(self, edit estimates: Estimates, peak: Row) {
+  if @integrand is :cosine(frequency) {
+    for k in 0..lanes {
+      is_aliased = frequency.abs() * @widest[k] > pi
+      estimates.distrust(k, is_aliased, 1.0 + estimates.mean[k].abs(), @widest_axis[k])
+    }
+  } else if @integrand is not :log {
+    for k in 0..lanes {
+      is_unseen = peak[k] > 2.0 * F64(@dimensions) * estimates.highest[k]
+      bound = larger(estimates.mean[k], peak[k] - estimates.mean[k])
+      estimates.distrust(k, is_unseen, bound, @widest_axis[k])
+    }
+  }
+}
+
+inline fn Estimates.distrust(edit self, k: rows.Lane, is_blind: Bool, gap: F64, axis: F64) {
+  @gap[k] = if is_blind { gap } else { @gap[k] }
+  @axis[k] = if is_blind { axis } else { @axis[k] }
+}
