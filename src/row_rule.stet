@@ -6,12 +6,12 @@
 // Those ways have limits. A lane that's beyond them gets NaN for a mean, and needs the plain rule.
 import math { pi }
 import ./integrand { Integrand }
-import ./rows { Row, lanes, larger, largest, ones, row, smaller, square, zeros }
+import ./rows { Lane, Row, lanes, larger, largest, ones, row, smaller, square, zeros }
 import ./rule { corner_offset, inner_offset, outer_offset }
 import ./series
 import ./term { max_dimensions }
 
-part row_products
+part row_products, row_fractions
 
 // Above this the plain rule's sums may overflow, so it has to decide whether the term is refused.
 const max_sample = 1e299
@@ -26,11 +26,16 @@ inline fn by_offset(at: fn(F64) -> Row) -> ByOffset {
   ByOffset { inner: at(inner_offset), outer: at(outer_offset), corner: at(corner_offset) }
 }
 
+// What moving each way along an axis adds to a sum.
+data Steps { below: Row = zeros, above: Row = zeros }
+
 data Axis {
   half_width: Row = zeros,
   factors: ByOffset = ByOffset {},  // What a function has worked out from the half-width alone.
-  inner_sum: Row = zeros,           // The sum of the two inner samples on this axis.
-  outer_sum: Row = zeros,           // The sum of the two outer ones.
+  outer: Steps = Steps {},
+  corner: Steps = Steps {},
+  inner_sum: Row = zeros,  // The sum of the two inner samples on this axis.
+  outer_sum: Row = zeros,  // The sum of the two outer ones.
 }
 
 // What a function works out, besides each axis's sums.
@@ -102,7 +107,9 @@ pub simd fn RowRule.estimate(edit self, middles: [Row]) -> Estimates {
     :gaussian(center, width) => @sample_gaussian(middles, center, width)
     :exponential(rate) => @sample_exponential(sum_of(middles), rate)
     :cosine(frequency) => @sample_cosine(sum_of(middles), frequency)
-    :lorentzian(_, _) | :breit_wigner(_, _) | :power(_) | :log => {
+    :lorentzian(center, width) => @sample_lorentzian(middles, center, width)
+    :breit_wigner(mass, width) => @sample_breit_wigner(sum_of(middles), mass, width)
+    :power(_) | :log => {
       @multiply_out(row(_ => F64.nan()), zeros, zeros, zeros, (axis, _) => axis.factors)
     }
   }
@@ -122,6 +129,54 @@ inline fn sum_of(items: [Row]) -> Row {
 inline fn only_if(is_in_range: Bool, value: F64) -> F64 {
   if is_in_range { value } else { F64.nan() }
 }
+
+// Sets the steps that the coordinates' own sum takes, times `scale`.
+inline fn RowRule.set_even_steps(edit self, scale: Row) {
+  for edit axis in @axes[..@dimensions] {
+    for k in 0..lanes {
+      step = scale[k] * axis.half_width[k]
+      (axis.outer.below[k], axis.outer.above[k]) = (-outer_offset * step, outer_offset * step)
+      (axis.corner.below[k], axis.corner.above[k]) = (-corner_offset * step, corner_offset * step)
+    }
+  }
+}
+
+// Visits the outer steps of each pair of axes.
+inline fn RowRule.each_plane(self, visit: fn(Steps, Steps)) {
+  axes = @axes[..@dimensions]
+  for i, first in axes {
+    for second in axes[i + 1..] { visit(first.outer, second.outer) }
+  }
+}
+
+// Visits the corners four at a time: a sum over the later axes, and the steps of the first two.
+inline fn RowRule.each_corner_plane(self, start: Row, visit: fn(Row, Steps, Steps)) {
+  later = @axes[2..@dimensions]
+  for choices in 0..(1 << later.size) {
+    var sum = start
+    for i, axis in later {
+      if ((choices >> i) & 1) == 0 {
+        sum = row(k => sum[k] + axis.corner.below[k])
+      } else {
+        sum = row(k => sum[k] + axis.corner.above[k])
+      }
+    }
+
+    visit(sum, @axes[0].corner, @axes[1].corner)
+  }
+}
+
+inline fn four_points(k: Lane, start: F64, first: Steps, second: Steps) -> (F64, F64, F64, F64) {
+  (below, above) = (start + first.below[k], start + first.above[k])
+  (
+    below + second.below[k],
+    below + second.above[k],
+    above + second.below[k],
+    above + second.above[k],
+  )
+}
+
+inline fn RowRule.per_corner(self) -> F64 { 1.0 / F64(1 << @dimensions) }
 
 inline fn RowRule.weigh(self, samples: Samples) -> Estimates {
   center = samples.center
@@ -174,7 +229,7 @@ inline fn RowRule.roughest_axis(self, center: Row, noise: Row) -> Row {
   roughest
 }
 
-inline fn Axis.roughness(self, k: rows.Lane, center: F64) -> F64 {
+inline fn Axis.roughness(self, k: Lane, center: F64) -> F64 {
   center.mul_add(-12.0 / 7.0, @outer_sum[k].mul_add(-1.0 / 7.0, @inner_sum[k])).abs()
 }
 
@@ -193,7 +248,7 @@ inline fn RowRule.allow_for_blind_spots(self, edit estimates: Estimates, peak: R
   }
 }
 
-inline fn Estimates.distrust(edit self, k: rows.Lane, is_blind: Bool, gap: F64, axis: F64) {
+inline fn Estimates.distrust(edit self, k: Lane, is_blind: Bool, gap: F64, axis: F64) {
   @gap[k] = if is_blind { gap } else { @gap[k] }
   @axis[k] = if is_blind { axis } else { @axis[k] }
 }

@@ -34,6 +34,7 @@ fn plain_rounding(integrand: Integrand, box: [Side], plain: rule.Estimate) -> F6
   // A place is rounded again as the peak's is taken from it.
   peak_place = match integrand {
     :gaussian(center, _) | :lorentzian(center, _) => center
+    :breit_wigner(mass, _) => mass * mass
     else => 0.0
   }
 
@@ -85,9 +86,11 @@ fn compare(integrand: Integrand, boxes: [List<Side>]) -> Int {
 fn draw_integrand(edit rng: Rng, length: F64) -> Integrand {
   size = Positive.of(length * (1.0 + rng.float())) else panic("a length is above 0")
   sign = if rng.chance(0.5) { 1.0 } else { -1.0 }
-  match rng.below(3) {
+  match rng.below(5) {
     0 => :gaussian(rng.float(), size)
     1 => :exponential(sign / size)
+    2 => :lorentzian(rng.float(), size)
+    3 => :breit_wigner(Positive.of(0.5 + rng.float()) else panic("it's above 0"), size)
     else => :cosine(sign / size)
   }
 }
@@ -115,6 +118,10 @@ test "a function that's beyond a row's range is left to the plain rule" {
   integrand: Integrand = each(
     :gaussian(-5.0, 0.1),
     :gaussian(0.5, 1e-320),
+    :lorentzian(1e200, 1.0),
+    :lorentzian(0.5, 1e-320),
+    :breit_wigner(1e80, 1.0),
+    :breit_wigner(1.0, 1e-200),
     :exponential(1e6),
     :exponential(-1e300),
     :cosine(1e15),
