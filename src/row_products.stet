@@ -33,7 +33,8 @@ inline fn RowRule.prepare_exponential(edit self, rate: F64) {
   terms = series.cosh.up_to(smaller(longest, series.max_cosh_x))
   for edit axis in @axes[..@dimensions] {
     x = row(k => square(rate * axis.half_width[k]))
-    axis.factors = by_offset(offset => series.evaluate(terms, row(k => square(offset) * x[k])))
+    axis.factors =
+      by_offset(offset => series.evaluate(ones, terms, row(k => square(offset) * x[k])))
   }
 }
 
@@ -103,7 +104,7 @@ inline fn RowRule.sample_gaussian(edit self, middles: [Row], place: F64, width: 
   terms = series.cosh.up_to(smaller(largest(longest), series.max_cosh_x))
   @multiply_out(center, lowest, highest, peak, (axis, i) => {
     x = row(k => cosh_x(middles[i][k] - place, axis.half_width[k], per_width))
-    coshes = by_offset(offset => series.evaluate(terms, row(k => square(offset) * x[k])))
+    coshes = by_offset(offset => series.evaluate(ones, terms, row(k => square(offset) * x[k])))
     ByOffset {
       inner: row(k => axis.factors.inner[k] * coshes.inner[k]),
       outer: row(k => axis.factors.outer[k] * coshes.outer[k]),

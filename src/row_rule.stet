@@ -8,10 +8,10 @@ import math { pi }
 import ./integrand { Integrand }
 import ./rows { Lane, Row, lanes, larger, largest, ones, row, smaller, square, zeros }
 import ./rule { corner_offset, inner_offset, outer_offset }
-import ./series
+import ./series { Taylor }
 import ./term { max_dimensions }
 
-part row_products, row_fractions
+part row_products, row_fractions, row_series
 
 // Above this the plain rule's sums may overflow, so it has to decide whether the term is refused.
 const max_sample = 1e299
@@ -51,6 +51,7 @@ data Samples {
 // Each thread has its own.
 pub type RowRule {
   integrand: Integrand = :log,
+  taylor: Taylor = series.log,  // For power and log.
   axes: List<Axis> = [],
   dimensions: Size = 0,
   widest_axis: Row = zeros,
@@ -63,6 +64,11 @@ pub fn RowRule.new() -> RowRule { RowRule {} }
 
 pub fn RowRule.set_function(edit self, integrand: Integrand, dimensions: Size) {
   require 2 <= dimensions <= max_dimensions
+
+  if integrand != @integrand {
+    if integrand is :power(exponent) { @taylor = series.power(exponent) }
+    if integrand is :log { @taylor = series.log }
+  }
 
   @integrand = integrand
   @dimensions = dimensions
@@ -109,9 +115,8 @@ pub simd fn RowRule.estimate(edit self, middles: [Row]) -> Estimates {
     :cosine(frequency) => @sample_cosine(sum_of(middles), frequency)
     :lorentzian(center, width) => @sample_lorentzian(middles, center, width)
     :breit_wigner(mass, width) => @sample_breit_wigner(sum_of(middles), mass, width)
-    :power(_) | :log => {
-      @multiply_out(row(_ => F64.nan()), zeros, zeros, zeros, (axis, _) => axis.factors)
-    }
+    :power(exponent) => @sample_power(sum_of(middles), exponent)
+    :log => @sample_log(sum_of(middles))
   }
 
   var estimates = @weigh(samples)

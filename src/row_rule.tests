@@ -86,11 +86,13 @@ fn compare(integrand: Integrand, boxes: [List<Side>]) -> Int {
 fn draw_integrand(edit rng: Rng, length: F64) -> Integrand {
   size = Positive.of(length * (1.0 + rng.float())) else panic("a length is above 0")
   sign = if rng.chance(0.5) { 1.0 } else { -1.0 }
-  match rng.below(5) {
+  match rng.below(7) {
     0 => :gaussian(rng.float(), size)
     1 => :exponential(sign / size)
     2 => :lorentzian(rng.float(), size)
     3 => :breit_wigner(Positive.of(0.5 + rng.float()) else panic("it's above 0"), size)
+    4 => :power(sign * (rng.float() + 0.1 / size))
+    5 => :log
     else => :cosine(sign / size)
   }
 }
@@ -122,6 +124,8 @@ test "a function that's beyond a row's range is left to the plain rule" {
     :lorentzian(0.5, 1e-320),
     :breit_wigner(1e80, 1.0),
     :breit_wigner(1.0, 1e-200),
+    :power(1e6),
+    :power(-1e300),
     :exponential(1e6),
     :exponential(-1e300),
     :cosine(1e15),

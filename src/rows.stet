@@ -78,6 +78,36 @@ pub inline fn cos(angle: F64) -> F64 {
   (sum * step).mul_add(x, x)
 }
 
+// ln(x) within 3 ulps, for a normal x above 0.
+pub inline fn ln(x: F64) -> F64 {
+  (doublings, rest) = split_ln(x)
+  doublings.mul_add(ln_2.0, doublings.mul_add(ln_2.1, rest))
+}
+
+// x to a power, for a normal x above 0. It's NaN if the result may be near a double's limits, and
+// otherwise within 3 + |exponent| ulps, which is about what the rounding of x itself does to it.
+pub inline fn pow(x: F64, exponent: F64) -> F64 {
+  (doublings, rest) = split_ln(x)
+  biased = doublings.mul_add(exponent, rounder + 1023.0)
+  whole = biased - (rounder + 1023.0)
+  small = doublings.mul_add(exponent, -whole).mul_add(ln_2.0, exponent * rest)
+  is_in_range = ln_2.0 * whole.abs() + small.abs() <= 650.0
+  if is_in_range { exp(small) * F64.from_bits(biased.bits() <<% 52) } else { F64.nan() }
+}
+
+// Returns n and ln(m), where x is 2^n m, and m is between 1/√2 and √2.
+inline fn split_ln(x: F64) -> (F64, F64) {
+  biased = (x.bits() +% (F64(1.0).bits() - F64(0.5).sqrt().bits())) >> 52
+  doublings = F64.from_bits(rounder.bits() | biased) - (rounder + 1023.0)
+  m = F64.from_bits(x.bits() -% ((biased -% 1023) <<% 52))
+
+  // This is the series for 2 atanh(y).
+  y = (m - 1.0) / (m + 1.0)
+  var sum = 2.0 / 21.0
+  for term in reverse 0..10 { sum = sum.mul_add(y * y, 2.0 / F64(2 * term + 1)) }
+  (doublings, sum * y)
+}
+
 const inverse_factorials = first_inverse_factorials()
 
 fn first_inverse_factorials() -> [F64; 22] {
