@@ -45,6 +45,8 @@ pub fn Cell.whole(dimensions: Size) -> Cell {
   Cell { spans: List.filled(dimensions, Span { numerator: 0, depth: 0 }) }
 }
 
+pub fn Cell.of(take spans: List<Span>) -> Cell { Cell { spans } }
+
 fn Cell.halvings(self) -> Int { @spans.sum(span => span.depth) }
 
 pub fn Cell.is_whole(self) -> Bool { @halvings() == 0 }

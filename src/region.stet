@@ -19,7 +19,12 @@ pub type Region {
   pub readonly cell: Cell,
   pub readonly value: F64,  // The integral over the cell, times the term's weight.
   pub readonly error: F64,  // The estimated error of `value`, so it's weighted too.
-  axis: u8?,                // Where to halve it, or none if halving can't help.
+  pub readonly axis: u8?,   // Where to halve it, or none if halving can't help.
+}
+
+// Puts a region back together, after it has been packed.
+pub fn Region.new(term: Size, take cell: Cell, value: F64, error: F64, axis: u8?) -> Region {
+  Region { term, cell, value, error, axis }
 }
 
 // The term on this line has values that doubles can't hold.
@@ -128,6 +133,23 @@ fn Sampler.measure(edit self, index: Size, take place: Cell) -> Region {
 fn coordinate_error(side: Side, bounds: Bounds) -> F64 {
   reach = max(side.middle.abs(), side.middle - bounds.low) + side.half_width
   max(F64.epsilon() * reach, F64.smallest_normal())
+}
+
+// A depth down to which every span within these bounds is wide enough to halve, or else -1.
+pub fn resolvable_depth(bounds: Bounds) -> Int {
+  width = bounds.high - bounds.low
+  worst_error = max(
+    coordinate_error(Side { middle: bounds.low, half_width: width }, bounds),
+    coordinate_error(Side { middle: bounds.high, half_width: width }, bounds),
+  )
+
+  var depth = -1, half_width = width / 2.0
+  while half_width > min_resolution * worst_error {
+    depth += 1
+    half_width /= 2.0
+  }
+
+  depth
 }
 
 // The error that rounding alone may put in the mean. Part comes from adding up the samples, and

@@ -1,0 +1,47 @@
+import random
+import ./term { parse_terms }
+
+fn layout_of(bounds: Str) -> Layout? { Layout.of(parse_terms("1 log() {bounds}"), 0) }
+
+test "codes are as long as the words and the doubles allow" {
+  expect layout_of("0..1") is none
+  expect [2, 3, 4, 5, 6, 16].map(n => layout_of(" 0..1".repeat(n))?.bits else 0)
+    == [40, 32, 21, 20, 16, 6]
+  expect layout_of("0..1 1e9..1000000001")?.bits == 14
+  expect layout_of("0..1 1e15..1000000000000001") is none
+}
+
+test "an error is rounded up, by less than one part in four million" (mantissa: u64, exponent: i8) {
+  error = F64.from_bits(F64(1.0).bits() | (mantissa >> 12)).ldexp(Int(exponent))
+  rounded = round_up(error)
+  expect error <= rounded < error * (1.0 + 2.5e-7) and round_up(rounded) == rounded
+}
+
+test "any region comes back from a pile as it went in, unless it's too fine to go in" (seed: Int) {
+  var rng = random.new(seed)
+  dimensions = rng.between(2, max_dimensions)
+  layout = layout_of(" 0..1".repeat(dimensions)) else panic("the unit cube has a layout")
+  finest = layout.bits - rng.below(2)
+  spans = List.filled_by(dimensions, _ => {
+    depth = if rng.chance(0.3) { finest } else { rng.below(finest) }
+    Span {
+      numerator: if rng.chance(0.3) { (1 << depth) - 1 } else { rng.below(1 << depth) },
+      depth,
+    }
+  })
+
+  error = round_up(rng.float().ldexp(rng.between(-1100, 960)))
+  axis = if rng.chance(0.2) { none } else { u8(rng.below(dimensions)) }
+  region = Region(0, Cell.of(spans), rng.normal(), error, axis)
+  expect (layout.pack(region) is none) == spans.any(span => span.depth >= layout.bits)
+
+  packed = layout.pack(region) else return
+  pile = Pile { layout, grade: grade_of(error, region.is_settled()) }
+  expect pile.unpack(packed) == region and pile.cost() == region.cost()
+  expect error <= pile.urgency() and (pile.urgency() <= 1.25 * error or error < 1e-307)
+}
+
+test "a region whose error would lose digits isn't packed" {
+  layout = layout_of("0..1 0..1") else panic("the unit square has a layout")
+  expect layout.pack(Region(0, Cell.whole(2), 1.0, 0.1, 0)) is none
+}
