@@ -17,6 +17,9 @@ const error_shift = 44
 const dropped_bits = 30
 const grade_shift = 50
 
+// Rounding would change a smaller error by more than that, so it isn't packed.
+pub const min_error = F64.smallest_normal()
+
 // Grades sort as errors do, and there are four to each doubling. Those of settled regions come
 // after.
 pub type Grade = Int where 0 <= it < 2 * first_settled_grade

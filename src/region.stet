@@ -5,14 +5,14 @@ import ./rule { Estimate, Side }
 import ./term { Bounds, Term, max_dimensions }
 
 // No list is long enough for a sum of numbers of this size to overflow.
-const max_magnitude = 1e290
+pub const max_magnitude = 1e290
 
 // A side is halved only while its half-width is this many times a coordinate's rounding error.
 // Below that, a rule's points would start to fall on each other.
 const min_resolution = 256.0
 
 // Each half's error includes this share of the change that halving made to the value.
-const share_of_change = 0.25
+pub const share_of_change = 0.25
 
 pub type Region {
   pub readonly term: Size,  // The term's position in the list of terms.

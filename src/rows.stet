@@ -44,6 +44,9 @@ pub inline fn largest(items: Row) -> F64 {
 // Adding this rounds a number to a whole one, which is left in the sum's lowest bits.
 const rounder = 6_755_399_441_055_744.0
 
+// Converts a whole number from 0 to 2^32.
+pub inline fn to_whole(x: F64) -> u64 { (x + rounder).bits() & 0xffff_ffff }
+
 // A double can't hold these constants closely enough, so each has a second one for the rest.
 const ln_2 = (0.6931471805599453, 2.3190468138462996e-17)
 const tau_rest = 2.4492935982947064e-16
