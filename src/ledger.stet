@@ -18,7 +18,7 @@ type Tally {
 }
 
 // An error's band is its binary exponent, so each band's errors are twice those of the one below.
-fn band(error: F64) -> Int { Int(error.bits() >> 52) }
+pub fn band(error: F64) -> Int { Int(error.bits() >> 52) }
 
 fn Tally.count(edit self, key: Int, change: Int) {
   edit regions = @open_regions.get_or_insert(key, 0)
@@ -54,12 +54,15 @@ fn Tally.error(self) -> F64 {
   total.value()
 }
 
+// Regions whose errors are in one band, with the exact sum of those.
+pub data Group { band: Int, is_settled: Bool = false, regions: Size = 0, error: F64 = 0.0 }
+
 // What a batch changed. A worker adds it up by itself, so handing it in holds the lock briefly.
 pub type Receipt { pub readonly halved: Size = 0, change: Tally = Tally {} }
 
 pub fn Receipt.new() -> Receipt { Receipt {} }
 
-// This is the only way to take an error off the account, and it needs both halves.
+// An error comes off the account only here and in record_groups, and both need its two halves.
 pub fn Receipt.record(edit self, parent_error: F64, lower: Region, upper: Region) {
   @halved += 1
   @change.count(band(parent_error), -1)
@@ -67,6 +70,35 @@ pub fn Receipt.record(edit self, parent_error: F64, lower: Region, upper: Region
   @change.add(lower)
   @change.add(upper)
 }
+
+// The same for regions that were halved in piles.
+pub fn Receipt.record_groups(edit self, parents: [Group], halves: [Group]) {
+  require halves.sum(group => group.regions) == 2 * parents.sum(group => group.regions)
+
+  for group in parents {
+    @halved += group.regions
+    @change.count(group.band, -group.regions)
+    @change.open_error.add(-group.error)
+  }
+
+  for group in halves {
+    if group.is_settled {
+      @change.settled_error.add(group.error)
+    } else {
+      @change.count(group.band, group.regions)
+      @change.open_error.add(group.error)
+    }
+  }
+}
+
+// Regions that are alike, which a worker would like to halve.
+pub data Offer {
+  error: F64,  // None of them has more than this, and all are in its band.
+  cost: Int,   // The evaluations that halving one of them takes.
+  regions: Size = 1,
+} where cost > 0 and regions > 0
+
+pub fn Offer.of(region: Region) -> Offer { Offer { error: region.error, cost: region.cost() } }
 
 // The regions that one worker has checked out.
 data Batch { regions: Size = 0, error: F64 = 0.0 }
@@ -110,9 +142,9 @@ pub fn Ledger.error(self) -> F64 { @tally.error() }
 pub fn Ledger.is_urgent(self, error: F64) -> Bool { band(error) >= @tally.lowest_urgent_band() }
 
 // Takes a worker's most urgent regions, worst first, and returns how many of them it's to halve.
-pub fn Ledger.check_out(edit self, worker: Size, offered: [Region]) -> Size {
+pub fn Ledger.check_out(edit self, worker: Size, offered: [Offer]) -> Size {
   require @in_progress[worker].regions == 0
-  claim result <= offered.size and @in_progress[worker].regions == result
+  claim result <= offered.sum(offer => offer.regions) and @in_progress[worker].regions == result
 
   // A region's error still counts while it's in progress.
   claim identical(@tally, old @tally) and identical(@goal, old @goal)
@@ -128,23 +160,24 @@ pub fn Ledger.check_out(edit self, worker: Size, offered: [Region]) -> Size {
   excess = @error() - @goal.tolerance - math.sum_of(@in_progress, batch => batch.error)
 
   var batch = Batch {}
-  for region in offered {
-    if band(region.error) < lowest_band or batch.error >= excess { break }
-    evaluations = @evaluations + region.cost()
-    if @goal.budget is some(budget) and evaluations > budget {
-      @exhausted = :budget
-      break
-    }
-
-    @evaluations = evaluations
-    batch.regions += 1
-    batch.error += region.error
+  for offer in offered {
+    if band(offer.error) < lowest_band or batch.error >= excess { break }
+    needed = ((excess - batch.error) / offer.error).ceil().to_int_clamped(1, offer.regions)
+    granted = min(needed, @affordable(offer.cost) else needed)
+    @evaluations += granted * offer.cost
+    batch.regions += granted
+    batch.error += F64(granted) * offer.error
+    if granted < needed { @exhausted = :budget }
+    if granted < offer.regions { break }
   }
 
   @in_progress[worker] = batch
   if @exhausted is not none { @decide() }
   batch.regions
 }
+
+// How many more regions of this cost the budget covers, if there is one.
+fn Ledger.affordable(self, cost: Int) -> Int? { ((try @goal.budget) - @evaluations) / cost }
 
 // Replaces the errors of a worker's batch with those of their halves.
 pub fn Ledger.hand_in(edit self, worker: Size, receipt: Receipt) {

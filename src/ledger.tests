@@ -13,6 +13,8 @@ fn with_error(error: F64) -> Region {
   regions_of("{error / regions_of("1 log() 0..1")[0].error} log() 0..1")[0]
 }
 
+fn offers(regions: [Region]) -> List<Offer> { regions.map(region => Offer.of(region)) }
+
 fn receipt_for(parent: Region, lower: Region, upper: Region) -> Receipt {
   var receipt = Receipt()
   receipt.record(parent.error, lower, upper)
@@ -22,30 +24,30 @@ fn receipt_for(parent: Region, lower: Region, upper: Region) -> Receipt {
 test "a region's error counts until its halves are handed in" {
   (parent, half) = (with_error(8.0), with_error(0.25))
   var ledger = Ledger(Goal { tolerance: 1.0 }, 1, [parent], 15)
-  expect ledger.check_out(0, [parent]) == 1
+  expect ledger.check_out(0, offers([parent])) == 1
   expect ledger.error() == parent.error and ledger.verdict is none
 
   ledger.hand_in(0, receipt_for(parent, half, half))
   expect ledger.error() == 2.0 * half.error and ledger.verdict == :converged
-  expect ledger.check_out(0, [half]) == 0 and ledger.evaluations == 45
+  expect ledger.check_out(0, offers([half])) == 0 and ledger.evaluations == 45
 }
 
 test "success waits for a region in progress, whose halves may be worse" {
   (first, second, good, bad) = (with_error(0.9), with_error(0.8), with_error(0.01), with_error(3.0))
   var ledger = Ledger(Goal { tolerance: 0.85 }, 2, [first, second], 30)
-  expect ledger.check_out(1, [second]) == 1 and ledger.check_out(0, [first]) == 1
+  expect ledger.check_out(1, offers([second])) == 1 and ledger.check_out(0, offers([first])) == 1
 
   ledger.hand_in(0, receipt_for(first, good, good))
   expect ledger.error() < 0.85 and ledger.verdict is none
 
   ledger.hand_in(1, receipt_for(second, good, bad))
-  expect ledger.verdict is none and ledger.check_out(1, [bad]) == 1
+  expect ledger.verdict is none and ledger.check_out(1, offers([bad])) == 1
 }
 
 test "a huge error leaves no rounding behind, and takes none of a small one with it" {
   (huge, small) = (with_error(1e30), with_error(1e-9))
   var ledger = Ledger(Goal { tolerance: 2.5e-9 }, 1, [huge, small], 30)
-  expect ledger.check_out(0, [huge]) == 1
+  expect ledger.check_out(0, offers([huge])) == 1
   ledger.hand_in(0, receipt_for(huge, small, small))
   expect ledger.error() == plain.total_error([small, small, small]) and ledger.verdict is none
 }
@@ -53,28 +55,30 @@ test "a huge error leaves no rounding behind, and takes none of a small one with
 test "regions far below the worst error have to wait" {
   regions = [with_error(10.0), with_error(9.0), with_error(1.0)]
   var ledger = Ledger(Goal { tolerance: 1e-6 }, 2, regions, 45)
-  expect ledger.check_out(1, regions[2..]) == 0 and ledger.check_out(0, regions) == 2
+  expect ledger.check_out(1, offers(regions[2..])) == 0
+    and ledger.check_out(0, offers(regions)) == 2
 }
 
 test "many tiny errors don't make a middling one urgent, until the worst has been halved" {
   (worst, middling, tiny) = (with_error(4.1), with_error(1.0), with_error(1e-3))
   var ledger = Ledger(Goal { tolerance: 1e-6 }, 2, List.filled(50, tiny) + [worst, middling], 780)
-  expect ledger.check_out(0, [worst]) == 1 and ledger.check_out(1, [middling]) == 0
+  expect ledger.check_out(0, offers([worst])) == 1 and ledger.check_out(1, offers([middling])) == 0
   ledger.hand_in(0, receipt_for(worst, tiny, tiny))
-  expect ledger.check_out(1, [middling]) == 1
+  expect ledger.check_out(1, offers([middling])) == 1
 }
 
 test "no more of several equal regions go out than could meet the tolerance" {
   regions = List.filled(10, with_error(1.0))
   var ledger = Ledger(Goal { tolerance: 7.5 }, 2, regions, 150)
-  expect ledger.check_out(0, regions[..2]) == 2 and ledger.check_out(1, regions[2..]) == 1
+  expect ledger.check_out(0, offers(regions[..2])) == 2
+    and ledger.check_out(1, offers(regions[2..])) == 1
 }
 
 test "a budget can be spent exactly, but not exceeded" {
   region = with_error(1.0)
   goal = Goal { tolerance: 1e-6, budget: each(60, 89) }
   var ledger = Ledger(goal, 1, [region, region], 30)
-  expect ledger.check_out(0, [region, region]) == 1 and ledger.verdict is none
+  expect ledger.check_out(0, offers([region, region])) == 1 and ledger.verdict is none
   ledger.hand_in(0, receipt_for(region, region, region))
   expect ledger.verdict == :out_of(:budget) and ledger.evaluations == 60
   expect Ledger(goal, 1, [region], 90) fails BudgetTooSmall { needed: 90 }
@@ -83,15 +87,15 @@ test "a budget can be spent exactly, but not exceeded" {
 test "a budget that runs out with nothing in progress ends the run" {
   region = with_error(1.0)
   var ledger = Ledger(Goal { tolerance: 1e-6, budget: 15 }, 1, [region], 15)
-  expect ledger.check_out(0, [region]) == 0 and ledger.verdict == :out_of(:budget)
+  expect ledger.check_out(0, offers([region])) == 0 and ledger.verdict == :out_of(:budget)
 }
 
 test "when memory runs out, nothing more goes out, and the run ends once all is back" {
   region = with_error(1.0)
   var ledger = Ledger(Goal { tolerance: 1e-6 }, 2, [region, region], 30)
-  expect ledger.check_out(0, [region]) == 1
+  expect ledger.check_out(0, offers([region])) == 1
   ledger.run_out_of(:memory)
-  expect ledger.check_out(1, [region]) == 0 and ledger.verdict is none
+  expect ledger.check_out(1, offers([region])) == 0 and ledger.verdict is none
   ledger.hand_in(0, receipt_for(region, region, region))
   expect ledger.verdict == :out_of(:memory)
 }
@@ -99,7 +103,35 @@ test "when memory runs out, nothing more goes out, and the run ends once all is 
 test "an impossible tolerance is given up only once rounding is most of the error" {
   (settled, rough, fine) = (regions_of("1 power(1) 0..1")[0], with_error(1.0), with_error(1e-18))
   var ledger = Ledger(Goal { tolerance: 1e-30 }, 1, [settled, rough], 30)
-  expect ledger.check_out(0, [rough]) == 1
+  expect ledger.check_out(0, offers([rough])) == 1
   ledger.hand_in(0, receipt_for(rough, fine, fine))
   expect ledger.verdict == :out_of(:precision)
+}
+
+test "regions that are offered together are granted as they would be one by one" {
+  regions = List.filled(10, with_error(1.0))
+  goal = Goal { tolerance: each(1e-6, 2.5, 7.5, 9.9), budget: each(150, 179, 180, 240, 450, 1000) }
+  var singly = Ledger(goal, 1, regions, 150), together = Ledger(goal, 1, regions, 150)
+  offer = Offer.of(regions[0])
+  expect together.check_out(0, [Offer { ..offer, regions: 4 }, Offer { ..offer, regions: 6 }])
+    == singly.check_out(0, offers(regions))
+  expect together.evaluations == singly.evaluations and together.exhausted == singly.exhausted
+}
+
+test "a group's errors count until its halves are handed in" {
+  parent = with_error(8.0)
+  var ledger = Ledger(Goal { tolerance: 1.0 }, 1, [parent, parent], 30)
+  expect ledger.check_out(0, [Offer { ..Offer.of(parent), regions: 2 }]) == 2
+  expect ledger.error() == 2.0 * parent.error
+
+  var receipt = Receipt()
+  receipt.record_groups(
+    [Group { band: band(parent.error), regions: 2, error: 2.0 * parent.error }],
+    [
+      Group { band: band(0.5), regions: 3, error: 1.75 },
+      Group { band: band(0.25), is_settled: true, regions: 1, error: 0.25 },
+    ],
+  )
+  ledger.hand_in(0, receipt)
+  expect ledger.error() == 2.0 and ledger.is_urgent(0.25) and not ledger.is_urgent(0.24)
 }

@@ -1,8 +1,8 @@
 // Runs the workers, each on its own thread, around one coordinator.
 import cores
 import server/config
-import ./ledger { Goal, Ledger, Receipt, Verdict }
-import ./region { Region, Sampler }
+import ./ledger { Goal, Ledger, Offer, Receipt, Verdict }
+import ./region { Sampler }
 import ./summary { Summary, Sums }
 import ./term { Term }
 import ./trading { Mail, bell }
@@ -21,7 +21,7 @@ type Run {
   sums: Sums = Sums.of([]),    // Of the workers that have retired.
 }
 
-fn Run.check_out(edit self, worker: Size, offered: [Region]) -> Size {
+fn Run.check_out(edit self, worker: Size, offered: [Offer]) -> Size {
   if @is_over() { return 0 }
 
   granted = @ledger.check_out(worker, offered)

@@ -1,5 +1,5 @@
 // One thread's regions. Nothing here is shared, so none of it takes a lock.
-import ./ledger { Receipt }
+import ./ledger { Offer, Receipt }
 import ./region { Region, Sampler }
 import ./region_heap { RegionHeap }
 import ./term { Term }
@@ -31,7 +31,7 @@ pub fn Worker.add(edit self, take region: Region) {
 
 // Offers the most urgent regions to `check_out`, which says how many of them to start on. Returns
 // whether there were any.
-pub fn Worker.start_batch(edit self, check_out: fn([Region]) -> Size) -> Bool {
+pub fn Worker.start_batch(edit self, check_out: fn([Offer]) -> Size) -> Bool {
   require @in_progress.is_empty()
 
   var cost = 0
@@ -42,7 +42,7 @@ pub fn Worker.start_batch(edit self, check_out: fn([Region]) -> Size) -> Bool {
   }
 
   if @in_progress.is_empty() { return false }
-  granted = check_out(@in_progress)
+  granted = check_out(@in_progress.map(region => Offer.of(region)))
   for region in take @in_progress.split_off(granted) { @add(region) }
   granted > 0
 }

@@ -15,7 +15,7 @@ test "a batch offers the worst regions first, and those that aren't granted go o
   terms = weighted_terms([6, 1, 8, 7])
   var worker = worker_with_all(terms)
   expect worker.start_batch(offered => {
-    expect offered.map(region => region.term) == [2, 3, 0]
+    expect offered.map(offer => (8.0 * offer.error / offered[0].error).round()) == [8.0, 7.0, 6.0]
     2
   })
 
