@@ -101,6 +101,10 @@ pub fn Layout.pack(self, region: Region) -> Packed? {
   Packed { value: region.value, words }
 }
 
+// A pile is the unit of a trade, and a term has a partly empty one for each grade. So they're
+// small.
+pub const pile_size = 128
+
 pub data Pile { layout: Layout, grade: Grade, regions: List<Packed> = [] }
 
 pub fn Pile.is_settled(self) -> Bool { @grade >= first_settled_grade }

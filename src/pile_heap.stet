@@ -1,11 +1,7 @@
 // A priority queue of piles, with the largest errors first. A region joins its pile in constant
 // time, and only a pile has to find its place in the heap.
 import hint
-import ./pile { Grade, Layout, Packed, Pile, first_settled_grade }
-
-// A pile is the unit of a trade, and a term has a partly empty one for each grade. So they're
-// small.
-const pile_size = 128
+import ./pile { Grade, Layout, Packed, Pile, first_settled_grade, pile_size }
 
 // A term's grades share this many slots, and its settled grades as many more. Grades that share one
 // are so far apart that they seldom take turns, and that would only leave their piles short.

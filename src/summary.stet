@@ -1,5 +1,6 @@
 // Adds up a finished run's regions, and checks that they cover each domain.
 import math { ExactSum }
+import ./pile { Pile, half_width_of, pile_size }
 import ./region { Region }
 import ./rule
 import ./term { Term }
@@ -30,6 +31,33 @@ pub fn Sums.add(edit self, region: Region) {
   sums.error.add(region.error)
   sums.volume.add(region.cell.volume())
   sums.regions += 1
+}
+
+pub fn Sums.add_pile(edit self, pile: Pile) {
+  edit sums = @by_term.get_or_insert_by(pile.layout.term, () => TermSums {})
+  sums.add_packed(pile)
+  sums.regions += pile.regions.size
+}
+
+simd fn TermSums.add_packed(edit self, pile: Pile) {
+  var values = [0.0; pile_size], volumes = [1.0; pile_size], words = [[u64(0); pile_size]; 2]
+  var error = 0.0  // A pile's errors add up exactly.
+  for k, packed in pile.regions {
+    (values[k], words[0][k], words[1][k]) = (packed.value, packed.words[0], packed.words[1])
+    error += pile.error(packed.words[1])
+  }
+
+  (layout, count) = (pile.layout, pile.regions.size)
+  for axis in 0..layout.dimensions {
+    field = layout.field(axis)
+    for k in 0..count {
+      volumes[k] *= 2.0 * layout.fraction(half_width_of(layout.code(words[field.word][k], field)))
+    }
+  }
+
+  @value.add_all(values[..count])
+  @error.add(error)
+  @volume.add_all(volumes[..count])
 }
 
 pub fn Sums.merge(edit self, other: Sums) {
