@@ -31,6 +31,12 @@ pub inline fn round_up(error: F64) -> F64 {
   F64.from_bits((error.bits() +% dropped) & ~dropped)
 }
 
+// The same region with an error that can be packed, unless it's too small.
+pub fn rounded(take region: Region) -> Region {
+  if region.error >= min_error { region.raise_error_to(round_up(region.error)) }
+  region
+}
+
 // Takes an error that has been rounded up.
 pub inline fn grade_of(error: F64, is_settled: Bool) -> Grade {
   Int(error.abs().bits() >> grade_shift) % first_settled_grade
@@ -85,11 +91,12 @@ pub inline fn Layout.fraction(self, numerator: u64) -> F64 {
   F64.from_bits(F64(1.0).bits() | (numerator <<% (52 - @bits))) - 1.0
 }
 
-// Returns none if the region has a span too fine for a code, or an error that isn't rounded.
+// Returns none if the region has a span too fine for a code, or an error that's tiny or not
+// rounded.
 pub fn Layout.pack(self, region: Region) -> Packed? {
   require region.term == @term
 
-  if region.error != round_up(region.error) { return none }
+  if region.error < min_error or region.error != round_up(region.error) { return none }
   var words = [u64(0); 2]
   for axis, span in region.cell.spans {
     if span.depth >= @bits { return none }
@@ -132,3 +139,5 @@ pub fn Pile.unpack(self, packed: Packed) -> Region {
   axis = if @is_settled() { none } else { u8(axis_in(packed.words[1])) }
   Region(@layout.term, Cell.of(spans), packed.value, @error(packed.words[1]), axis)
 }
+
+pub fn Pile.unpack_all(self) -> List<Region> { @regions.map(packed => @unpack(packed)) }

@@ -30,7 +30,7 @@ test "any region comes back from a pile as it went in, unless it's too fine to g
     }
   })
 
-  error = round_up(rng.float().ldexp(rng.between(-1100, 960)))
+  error = round_up((1.0 + rng.float()).ldexp(rng.between(-1022, 960)))
   axis = if rng.chance(0.2) { none } else { u8(rng.below(dimensions)) }
   region = Region(0, Cell.of(spans), rng.normal(), error, axis)
   expect (layout.pack(region) is none) == spans.any(span => span.depth >= layout.bits)
@@ -38,10 +38,14 @@ test "any region comes back from a pile as it went in, unless it's too fine to g
   packed = layout.pack(region) else return
   pile = Pile { layout, grade: grade_of(error, region.is_settled()) }
   expect pile.unpack(packed) == region and pile.cost() == region.cost()
-  expect error <= pile.urgency() and (pile.urgency() <= 1.25 * error or error < 1e-307)
+  expect error <= pile.urgency() <= 1.25 * error
 }
 
 test "a region whose error would lose digits isn't packed" {
   layout = layout_of("0..1 0..1") else panic("the unit square has a layout")
   expect layout.pack(Region(0, Cell.whole(2), 1.0, 0.1, 0)) is none
+  expect layout.pack(rounded(Region(0, Cell.whole(2), 1.0, 0.1, 0))) is not none
+
+  tiny = Region(0, Cell.whole(2), 1.0, each(0.0, 1e-320, min_error / 2.0), 0)
+  expect rounded(tiny) == tiny and layout.pack(tiny) is none
 }

@@ -33,6 +33,12 @@ pub data OutOfRange { line: Size }
 // Whether the region is as accurate as doubles can make it.
 pub fn Region.is_settled(self) -> Bool { @axis is none }
 
+pub fn Region.raise_error_to(edit self, error: F64) {
+  require error >= @error
+
+  @error = error
+}
+
 // The evaluations that halving the region takes.
 pub fn Region.cost(self) -> Int { 2 * rule.sample_count(@cell.spans.size) }
 

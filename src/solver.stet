@@ -77,16 +77,15 @@ pub fn solve(terms: [Term], goal: Goal, threads: Threads) -> Outcome {
   with Coordinator = run, Mail = trading.mailboxes(threads) {
     cores.each(threads, id => {
       var worker = Worker(terms)
-      for index in id..wholes.size by threads { worker.add(wholes[index]) }
+      for index in id..wholes.size by threads { worker.add(:one(wholes[index])) }
       work(edit worker, id, threads)
-
-      var sums = Sums.of([])
-      worker.visit(region => sums.add(region))
-      Coordinator.retire(sums)
+      Coordinator.retire(worker.add_up())
     })
 
     // A worker's last trade can reach a neighbor that has already retired.
-    for id in 0..threads { Coordinator.retire(Sums.of(Mail.collect(id, 0.0))) }
+    for id in 0..threads {
+      Coordinator.retire(Sums.of(Mail.collect(id, 0.0).flat_map(lot => lot.regions())))
+    }
 
     Coordinator.outcome(terms)
   }

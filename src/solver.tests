@@ -45,3 +45,40 @@ test "a tolerance that doubles can't meet still gets a good answer" {
   expect outcome.verdict == :out_of(:precision)
   expect (total.value + 0.5).abs() <= total.error < 1e-13
 }
+
+// Each takes some hundreds of regions, so most are halved in piles.
+fn busy_term() -> (Str, F64) {
+  each(
+    ("-3 gaussian(0.3, 0.01) 0..1 0..2", 1e-9),
+    ("2 lorentzian(0.4, 0.05) 0..1 0..1 -1..1", 1e-5),
+    ("1 breit_wigner(0.9, 0.02) 0..1 0..1.3", 1e-2),
+    ("1 exponential(-30) 0..1 0..1 0..2 0..1", 1e-9),
+    ("1 cosine(20) 0..1 0..1.3", 1e-6),
+    ("1 power(-1.9) 0..1 0..1.3", 1e-4),
+    ("1 log() 0..1 0..1 0..1.3", 1e-7),
+  )
+}
+
+test "halving in piles agrees with the textbook algorithm, for nearly the same work" {
+  (text, tolerance) = busy_term()
+  outcome = solve(parse_terms(text), Goal { tolerance }, each(1, 3))
+  (total, expected) = (outcome.summary.total, plain.integrate(text, tolerance))
+  expect outcome.verdict == :converged and total.error <= tolerance
+  expect total.value.is_near(expected.value, tolerance / 10.0)
+  expect (total.evaluations - expected.evaluations).abs() <= expected.evaluations / 20
+}
+
+test "a pile is split so that the budget is spent to the last region" {
+  goal = Goal { tolerance: 1e-12, budget: each(20_000, 30_011) }
+  terms = parse_terms("1 cosine(20) 0..1 0..1.3")
+  outcome = simulate(only: [], () => solve(terms, goal, 3))
+  expect outcome.verdict == :out_of(:budget)
+  expect goal.budget is some(budget) and budget - 34 < outcome.summary.total.evaluations <= budget
+}
+
+test "regions that settle in piles end a run that doubles can't finish" {
+  outcome = solve(parse_terms("1 exponential(1) 0..1 0..1"), Goal { tolerance: 1e-30 }, 2)
+  total = outcome.summary.total
+  expect outcome.verdict == :out_of(:precision)
+  expect (total.value - F64(1.0).expm1().powi(2)).abs() <= total.error < 1e-13
+}

@@ -1,7 +1,7 @@
 // Workers sit in a ring, and pass urgent regions to neighbors that have less urgent ones. Each has
 // a mailbox with its own lock, so a trade holds up nobody else.
 import tasks
-import ./region { Region }
+import ./lot { Lot }
 import ./worker { Worker }
 
 // The first argument of each operation picks the mailbox.
@@ -13,32 +13,32 @@ const bells = tasks.Notify.new()
 pub fn bell(worker: Int) -> tasks.Notify { bells.derive(worker) }
 
 pub type Mailbox {
-  regions: List<Region> = [],
-  worst_error: F64 = 0.0,  // Among these regions, and those that the owner had when it last looked.
+  lots: List<Lot> = [],
+  worst_error: F64 = 0.0,  // Among these lots, and those that the owner had when it last looked.
 }
 
 pub fn mailboxes(workers: Size) -> List<Mailbox> { List.filled(workers, Mailbox {}) }
 
-fn Mailbox.post(edit self, _owner: Int, take regions: List<Region>) {
-  claim identical(@regions, old @regions + old regions)
+fn Mailbox.post(edit self, _owner: Int, take lots: List<Lot>) {
+  claim identical(@lots, old @lots + old lots)
 
-  @worst_error = max(@worst_error, worst_of(regions))
-  @regions.append(regions)
+  @worst_error = max(@worst_error, worst_of(lots))
+  @lots.append(lots)
 }
 
-fn Mailbox.collect(edit self, _owner: Int, owners_urgency: F64) -> List<Region> {
-  claim identical(result, old @regions) and @regions.is_empty()
+fn Mailbox.collect(edit self, _owner: Int, owners_urgency: F64) -> List<Lot> {
+  claim identical(result, old @lots) and @lots.is_empty()
 
-  @worst_error = max(owners_urgency, worst_of(@regions))
-  replace(edit @regions, [])
+  @worst_error = max(owners_urgency, worst_of(@lots))
+  replace(edit @lots, [])
 }
 
 fn Mailbox.urgency(self, _owner: Int) -> F64 { @worst_error }
 
-fn worst_of(regions: [Region]) -> F64 { regions.max_by(region => region.error)?.error else 0.0 }
+fn worst_of(lots: [Lot]) -> F64 { lots.max_by(lot => lot.urgency())?.urgency() else 0.0 }
 
 pub fn receive(edit worker: Worker, id: Size) {
-  for region in take Mail.collect(id, worker.urgency()) { worker.add(region) }
+  for lot in take Mail.collect(id, worker.urgency()) { worker.add(lot) }
 }
 
 // Call this only between batches. If a half left before its receipt was handed in, a neighbor could

@@ -1,7 +1,8 @@
+import random
 import ./cell { Cell, Span }
 import ./ledger { Goal, Ledger }
 import ./plain
-import ./region { Sampler }
+import ./region { Region, Sampler }
 import ./term { parse_terms }
 
 test neighbors {
@@ -15,16 +16,13 @@ test "an idle neighbor gets every second urgent region, and a busier one gets no
     with Mail = mailboxes(3) {
   terms = parse_terms([5, 4, 3, 2, 1].map(weight => "{weight} log() 0..1").join("\n"))
   var sampler = Sampler(terms), worker = Worker(terms)
-  for region in sampler.whole_domains() { worker.add(region) }
+  for region in sampler.whole_domains() { worker.add(:one(region)) }
   _ = Mail.collect(2, worker.urgency())
 
   share(edit worker, 0, 3)
-  expect Mail.collect(1, 0.0).map(region => region.term) == [1, 3]
+  expect Mail.collect(1, 0.0).flat_map(lot => lot.regions()).map(region => region.term) == [1, 3]
   expect Mail.collect(2, 0.0).is_empty()
-
-  var held = List<Size>()
-  worker.visit(region => held.push(region.term))
-  expect held.sorted() == [0, 2, 4]
+  expect worker.regions().map(region => region.term).sorted() == [0, 2, 4]
 }
 
 // A span's ends, in units of 2^-60.
@@ -56,8 +54,7 @@ fn every_region(workers: [Worker]) -> List<Region> {
   for id, worker in workers {
     in_the_mail = Mail.collect(id, worker.urgency())
     Mail.post(id, in_the_mail)
-    regions += in_the_mail
-    worker.visit(region => regions.push(region))
+    regions += in_the_mail.flat_map(lot => lot.regions()) + worker.regions()
   }
 
   regions
@@ -65,30 +62,62 @@ fn every_region(workers: [Worker]) -> List<Region> {
 
 type WorkerId = Int where 0 <= it < 3
 
-test "in any order of turns, the regions tile each domain and the ledger has all their error" (
-  turns: [WorkerId; 60],
-) with Mail = mailboxes(3) {
-  terms = parse_terms("1 gaussian(0.3, 0.1) 0..1 0..1\n-2 cosine(9) 0..1 0..1")
+const squares = "1 gaussian(0.3, 0.1) 0..1 0..1\n-2 cosine(9) 0..1 0..1"
+
+// Each turn starts or finishes a batch. Returns how many piles were traded.
+fn take_turns(turns: [WorkerId], tolerance: F64, check: fn([Region], Ledger)) -> Int {
+  terms = parse_terms(squares)
   var sampler = Sampler(terms), workers = List.filled_by(3, _ => Worker(terms))
   wholes = sampler.whole_domains()
-  for region in wholes { workers[0].add(region) }
-  var ledger = Ledger(Goal { tolerance: 1e-3 }, 3, wholes, sampler.evaluations)
+  for region in wholes { workers[0].add(:one(region)) }
+  var ledger = Ledger(Goal { tolerance }, 3, wholes, sampler.evaluations)
 
-  var is_busy = [false; 3]
+  var is_busy = [false; 3], piles_traded = 0
   for id in turns {
     if is_busy[id] {
       ledger.hand_in(id, workers[id].finish_batch())
       share(edit workers[id], id, 3)
       is_busy[id] = false
     } else {
-      receive(edit workers[id], id)
+      for lot in take Mail.collect(id, workers[id].urgency()) {
+        piles_traded += Int(lot is :many(_))
+        workers[id].add(lot)
+      }
+
       is_busy[id] = workers[id].start_batch(offered => ledger.check_out(id, offered))
     }
 
-    regions = every_region(workers)
-    expect ledger.error() == plain.total_error(regions)
-    for index in 0..terms.size {
-      expect tile_the_square(regions.filter(it => it.term == index).map(it => it.cell))
-    }
+    check(every_region(workers), ledger)
   }
+
+  piles_traded
+}
+
+fn tile_both_squares(regions: [Region]) -> Bool {
+  [0, 1].all(index => tile_the_square(regions.filter(it => it.term == index).map(it => it.cell)))
+}
+
+test "in any order of turns, the regions tile each domain and the ledger has all their error" (
+  turns: [WorkerId; 60],
+) with Mail = mailboxes(3) {
+  _ = take_turns(turns, 1e-3, (regions, ledger) => {
+    expect ledger.error() == plain.total_error(regions) and tile_both_squares(regions)
+  })
+}
+
+test "that still holds once regions are halved and traded in piles" (seed: Int)
+    with Mail = mailboxes(3) {
+  var rng = random.new(seed), turns = List<WorkerId>(), last = List<Region>()
+  for _ in 0..40 {
+    var round: List<WorkerId> = [0, 0, 1, 1, 2, 2]
+    rng.shuffle(edit round)
+    turns += round
+  }
+
+  piles_traded = take_turns(turns, 1e-7, (regions, ledger) => {
+    expect ledger.error() == plain.total_error(regions)
+    last = copy regions
+  })
+
+  expect piles_traded > 0 and tile_both_squares(last)
 }

@@ -1,11 +1,17 @@
 // One thread's regions. Nothing here is shared, so none of it takes a lock.
-import ./ledger { Offer, Receipt }
+import ./census { Census }
+import ./ledger { Group, Offer, Receipt, band }
+import ./lot { Lot }
+import ./pile { Layout, Pile, grade_of }
+import ./pile_heap { PileHeap, Shelf }
+import ./pile_sampler { PileSampler }
 import ./region { Region, Sampler }
 import ./region_heap { RegionHeap }
+import ./summary { Sums }
 import ./term { Term }
 
-// A batch takes about this many evaluations, which is long beside the locking that it needs.
-const batch_evaluations = 8192
+// A batch takes about this much effort, which is long beside the locking that it needs.
+const batch_effort = 8192
 
 // A batch leaves out regions with less than this share of its worst one's error, since that one's
 // halves may well be more urgent than they are.
@@ -16,17 +22,31 @@ const share_of_worst = 0.25
 const trade_margin = 1.25
 const max_traded = 64
 
+// Piles pay only for a term with many regions, so a worker first halves this many one at a time.
+const halvings_before_piles = 32
+
+// How a worker keeps a term's regions. Those that can't be packed are always loose.
+type Keeping = loose(halvings: Int) | on(Shelf)
+
 pub type Worker {
+  terms: [Term],
   sampler: Sampler,
+  pile_sampler: PileSampler = PileSampler(),
+  census: Census = Census(),
+  keeping: Map<Size, Keeping> = Map(),  // For each term that it has worked on.
   waiting: RegionHeap = RegionHeap(),
-  in_progress: List<Region> = [],
   settled: List<Region> = [],
+  piles: PileHeap = PileHeap(),  // Both waiting and settled.
+  in_progress: List<Lot> = [],
 }
 
-pub fn Worker.new(terms: [Term]) -> Worker { Worker { sampler: Sampler(terms) } }
+pub fn Worker.new(terms: [Term]) -> Worker { Worker { terms, sampler: Sampler(terms) } }
 
-pub fn Worker.add(edit self, take region: Region) {
-  if region.is_settled() { @settled.push(region) } else { @waiting.push(region) }
+pub fn Worker.add(edit self, take lot: Lot) {
+  match take lot {
+    :one(region) => if region.is_settled() { @settled.push(region) } else { @waiting.push(region) }
+    :many(pile) => @piles.add(pile)
+  }
 }
 
 // Offers the most urgent regions to `check_out`, which says how many of them to start on. Returns
@@ -34,54 +54,137 @@ pub fn Worker.add(edit self, take region: Region) {
 pub fn Worker.start_batch(edit self, check_out: fn([Offer]) -> Size) -> Bool {
   require @in_progress.is_empty()
 
-  var cost = 0
-  while cost < batch_evaluations and @waiting.peek() is some(next) {
-    if @in_progress.first() is some(worst) and next.error < share_of_worst * worst.error { break }
-    cost += next.cost()
-    @in_progress.push(@take_most_urgent())
+  lowest = share_of_worst * @urgency()
+  var offered = List<Lot>(), effort = 0
+  while effort < batch_effort and @urgency() >= lowest and @take_most_urgent() is some(lot) {
+    effort += lot.effort()
+    offered.push(lot)
   }
 
-  if @in_progress.is_empty() { return false }
-  granted = check_out(@in_progress.map(region => Offer.of(region)))
-  for region in take @in_progress.split_off(granted) { @add(region) }
-  granted > 0
+  if offered.is_empty() { return false }
+  var granted = check_out(offered.map(lot => lot.offer()))
+  for lot in take offered {
+    regions = lot.offer().regions
+    if granted == 0 {
+      @add(lot)
+    } else if granted < regions and lot is :many(pile) {
+      @in_progress.push(:many(Pile { ..pile, regions: copy pile.regions[..granted] }))
+      @piles.add(Pile { ..pile, regions: copy pile.regions[granted..] })
+    } else {
+      @in_progress.push(lot)
+    }
+
+    granted -= min(granted, regions)
+  }
+
+  not @in_progress.is_empty()
 }
 
 // Halves each region in progress, and keeps the halves.
 pub fn Worker.finish_batch(edit self) -> Receipt {
-  var receipt = Receipt()
-  while @in_progress.pop() is some(region) {
-    error = region.error
-    (lower, upper) = @sampler.halve(region)
-    receipt.record(error, lower, upper)
-    @add(lower)
-    @add(upper)
+  var receipt = Receipt(), parents = List<Group>()
+  while @in_progress.pop() is some(lot) {
+    match take lot {
+      :one(region) => @halve(region, edit receipt)
+      :many(pile) => parents.push(@halve_pile(pile))
+    }
   }
 
+  receipt.record_groups(parents, @census.take_groups())
   receipt
 }
 
-// The largest error among the waiting regions, or 0 if there are none.
-pub fn Worker.urgency(self) -> F64 { @waiting.peek()?.error else 0.0 }
+fn Worker.halve(edit self, take region: Region, edit receipt: Receipt) {
+  (error, shelf) = (region.error, @count_halving(region.term))
+  var halves = @sampler.halve(region)
+  if shelf is not none { halves = (pile.rounded(halves.0), pile.rounded(halves.1)) }
+  receipt.record(error, halves.0, halves.1)
+  @keep(take halves.0, shelf)
+  @keep(take halves.1, shelf)
+}
 
-// Removes every second one of the regions that are clearly more urgent than a neighbor's, so that
-// both workers are left with urgent work.
-pub fn Worker.give_up_spare(edit self, neighbors_urgency: F64) -> List<Region> {
-  threshold = trade_margin * neighbors_urgency
-  var kept = List<Region>(), spare = List<Region>()
-  while spare.size < max_traded and @urgency() > threshold {
-    region = @take_most_urgent()
-    if kept.size == spare.size { kept.push(region) } else { spare.push(region) }
+fn Worker.keep(edit self, take region: Region, shelf: Shelf?) {
+  if shelf is some(own) and own.layout.pack(region) is some(packed) {
+    @piles.push(own, grade_of(region.error, region.is_settled()), packed)
+  } else {
+    @add(:one(region))
+  }
+}
+
+// Returns the term's shelf, once it has one.
+fn Worker.count_halving(edit self, term: Size) -> Shelf? {
+  edit keeping = @keeping.get_or_insert(term, :loose(0))
+  match keeping {
+    :on(shelf) => return shelf
+    :loose(halvings) => keeping = :loose(halvings + 1)
   }
 
-  for region in take kept { @add(region) }
+  if keeping != :loose(halvings_before_piles + 1) { return none }
+  @shelf(try Layout.of(@terms, term))
+}
+
+fn Worker.shelf(edit self, layout: Layout) -> Shelf {
+  if @keeping.get(layout.term) is some(:on(shelf)) { return shelf }
+  added = @piles.add_shelf(layout)
+  @keeping[layout.term] = :on(added)
+  added
+}
+
+// Returns the regions that were halved. Any others stay in progress, by themselves.
+fn Worker.halve_pile(edit self, pile: Pile) -> Group {
+  shelf = @shelf(pile.layout)
+  var refused = List<Region>()
+  error = @pile_sampler.halve(@terms[shelf.layout.term], pile, edit refused, (half, grade, own) => {
+    @piles.push(shelf, grade, half)
+    @census.add(grade, own)
+  })
+
+  regions = pile.regions.size - refused.size
+  for region in take refused { @in_progress.push(:one(region)) }
+  Group { band: band(pile.urgency()), regions, error }
+}
+
+// About the largest error among the waiting regions, or 0 if there are none.
+pub fn Worker.urgency(self) -> F64 {
+  max(@waiting.peek()?.error else 0.0, @piles.peek()?.urgency() else 0.0)
+}
+
+// Removes every second one of the lots that are clearly more urgent than a neighbor's, so that
+// both workers are left with urgent work.
+pub fn Worker.give_up_spare(edit self, neighbors_urgency: F64) -> List<Lot> {
+  threshold = trade_margin * neighbors_urgency
+  var kept = List<Lot>(), spare = List<Lot>()
+  while spare.size < max_traded and @urgency() > threshold and @take_most_urgent() is some(lot) {
+    if kept.size == spare.size { kept.push(lot) } else { spare.push(lot) }
+  }
+
+  for lot in take kept { @add(lot) }
   spare
 }
 
-fn Worker.take_most_urgent(edit self) -> Region { @waiting.pop() else panic("a region is waiting") }
+fn Worker.take_most_urgent(edit self) -> Lot? {
+  if @piles.peek() is some(pile) and pile.urgency() > (@waiting.peek()?.error else 0.0) {
+    :many(try @piles.pop())
+  } else {
+    :one(try @waiting.pop())
+  }
+}
 
-pub fn Worker.visit(self, visitor: fn(Region)) {
-  @waiting.visit(visitor)
-  for region in @in_progress { visitor(region) }
-  for region in @settled { visitor(region) }
+// Call this only between batches.
+pub fn Worker.add_up(self) -> Sums {
+  require @in_progress.is_empty()
+
+  var sums = Sums.of(@settled)
+  @waiting.visit(region => sums.add(region))
+  @piles.visit(pile => sums.add_pile(pile))
+  sums
+}
+
+// Lists every region that it holds, which takes several times the memory that they do.
+pub fn Worker.regions(self) -> List<Region> {
+  var regions = copy @settled
+  @waiting.visit(region => regions.push(region))
+  @piles.visit(pile => regions += pile.unpack_all())
+  for lot in @in_progress { regions += lot.regions() }
+  regions
 }

@@ -7,7 +7,7 @@ fn weighted_terms(weights: [Int]) -> List<Term> {
 
 fn worker_with_all(terms: [Term]) -> Worker {
   var worker = Worker(terms)
-  for region in worker.sampler.whole_domains() { worker.add(region) }
+  for region in worker.sampler.whole_domains() { worker.add(:one(region)) }
   worker
 }
 
@@ -20,8 +20,5 @@ test "a batch offers the worst regions first, and those that aren't granted go o
   })
 
   expect worker.finish_batch().halved == 2
-
-  var held = List<Size>()
-  worker.visit(region => held.push(region.term))
-  expect held.sorted() == [0, 1, 2, 2, 3, 3]
+  expect worker.regions().map(region => region.term).sorted() == [0, 1, 2, 2, 3, 3]
 }

@@ -1,0 +1,37 @@
+// What a worker takes from its heaps, and what it trades: a region by itself, or a pile of them.
+import ./ledger { Offer }
+import ./pile { Pile }
+import ./region { Region }
+import ./rows
+
+pub type Lot = one(Region) | many(Pile)
+
+// No region in the lot has a larger error, and all are in this one's band.
+pub fn Lot.urgency(self) -> F64 {
+  match self {
+    :one(region) => region.error
+    :many(pile) => pile.urgency()
+  }
+}
+
+pub fn Lot.offer(self) -> Offer {
+  match self {
+    :one(region) => Offer.of(region)
+    :many(pile) => Offer { error: pile.urgency(), cost: pile.cost(), regions: pile.regions.size }
+  }
+}
+
+// About how long halving it takes, in evaluations by the plain sampler.
+pub fn Lot.effort(self) -> Int {
+  match self {
+    :one(region) => region.cost()
+    :many(pile) => (pile.regions.size + rows.lanes / 2) * (2 + pile.cost() / 100)
+  }
+}
+
+pub fn Lot.regions(self) -> List<Region> {
+  match self {
+    :one(region) => [region]
+    :many(pile) => pile.unpack_all()
+  }
+}
