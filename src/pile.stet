@@ -7,7 +7,7 @@ import ./term { Term, max_dimensions }
 
 // The words hold a code for each axis, and the second one ends with the axis to halve and the
 // error.
-pub data Packed { value: F64, words: [u64; 2] }
+pub data Packed { value: F64, first: u64, second: u64 }
 
 const axis_shift = 40
 const error_shift = 44
@@ -105,7 +105,7 @@ pub fn Layout.pack(self, region: Region) -> Packed? {
   }
 
   words[1] = label(words[1], u64(region.axis else 0), region.error)
-  Packed { value: region.value, words }
+  Packed { value: region.value, first: words[0], second: words[1] }
 }
 
 // A pile is the unit of a trade, and a term has a partly empty one for each grade. So they're
@@ -131,13 +131,13 @@ pub fn Pile.cost(self) -> Int { 2 * rule.sample_count(@layout.dimensions) }
 pub fn Pile.unpack(self, packed: Packed) -> Region {
   spans = List.filled_by(@layout.dimensions, axis => {
     field = @layout.field(axis)
-    code = @layout.code(packed.words[field.word], field)
+    code = @layout.code([packed.first, packed.second][field.word], field)
     zeros = Int(code.trailing_zeros())
     Span { numerator: Int(code >> (zeros + 1)), depth: @layout.bits - 1 - zeros }
   })
 
-  axis = if @is_settled() { none } else { u8(axis_in(packed.words[1])) }
-  Region(@layout.term, Cell.of(spans), packed.value, @error(packed.words[1]), axis)
+  axis = if @is_settled() { none } else { u8(axis_in(packed.second)) }
+  Region(@layout.term, Cell.of(spans), packed.value, @error(packed.second), axis)
 }
 
 pub fn Pile.unpack_all(self) -> List<Region> { @regions.map(packed => @unpack(packed)) }

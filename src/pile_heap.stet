@@ -34,6 +34,7 @@ pub inline fn PileHeap.push(edit self, shelf: Shelf, grade: Grade, region: Packe
       and pile.grade == grade
       and pile.layout.term == shelf.layout.term
       and pile.regions.size < pile_size {
+    pile.regions.prefetch(pile.regions.size + 4)
     pile.regions.push(region)
   } else {
     @start_pile(slot, Pile { layout: shelf.layout, grade }, region)

@@ -21,7 +21,7 @@ test "each region stays with its term and grade, and the worst waiting pile come
       (term, grade) = (Int(is_second_term), grades[choice])
       for _ in 0..count {
         number += 1.0
-        heap.push(shelves[term], grade, Packed { value: number, words: [0, 0] })
+        heap.push(shelves[term], grade, Packed { value: number, first: 0, second: 0 })
         items.push(Item { number, term, grade })
       }
 
@@ -50,7 +50,7 @@ test "regions of one grade fill a pile before they start another" {
   var heap = PileHeap(), sizes = List<Size>()
   shelf = heap.add_shelf(Layout { term: 7, dimensions: 2, bits: 40 })
   for i in 0..2 * (pile_size + 3) {
-    heap.push(shelf, i % 2, Packed { value: 0.0, words: [0, 0] })
+    heap.push(shelf, i % 2, Packed { value: 0.0, first: 0, second: 0 })
   }
 
   heap.visit(pile => sizes.push(pile.regions.size))

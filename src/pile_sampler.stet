@@ -52,9 +52,9 @@ pub inline fn PileSampler.halve(
         continue
       }
 
-      parents_error += pile.error(parent.words[1])
+      parents_error += pile.error(parent.second)
       for half in @halves {
-        packed = Packed { value: half.value[k], words: [half.words[0][k], half.words[1][k]] }
+        packed = Packed { value: half.value[k], first: half.words[0][k], second: half.words[1][k] }
         keep(packed, Int(half.grade[k]), half.error[k])
       }
     }
@@ -71,7 +71,7 @@ simd fn PileSampler.halve_row(edit self, term: Term, layout: Layout, parents: [P
   var words = [[u64(0); lanes]; 2], value = zeros
   for k in 0..lanes {
     parent = parents[min(k, parents.size - 1)]
-    (value[k], words[0][k], words[1][k]) = (parent.value, parent.words[0], parent.words[1])
+    (value[k], words[0][k], words[1][k]) = (parent.value, parent.first, parent.second)
   }
 
   volume = @split(term, layout, words)
@@ -90,24 +90,31 @@ inline fn PileSampler.split(edit self, term: Term, layout: Layout, words: [Words
   var moves = [[u64(0); lanes]; 2], volume = ones
   for axis, bounds in term.domain {
     (field, width) = (layout.field(axis), bounds.high - bounds.low)
+    (word, labels) = (words[field.word], words[1])
+    edit moved = moves[field.word]
+    var half_width = zeros, lower = zeros, upper = zeros
     for k in 0..lanes {
-      code = layout.code(words[field.word][k], field)
-      step = if axis_in(words[1][k]) == u64(axis) { half_width_of(code) >> 1 } else { 0 }
-      moves[field.word][k] |= step <<% field.shift
-      half_width = layout.fraction(half_width_of(code) -% step)
-      volume[k] *= half_width + half_width
-      @half_widths[axis][k] = width * half_width
-      @halves[0].middles[axis][k] = bounds.low + width * layout.fraction(code -% step)
-      @halves[1].middles[axis][k] = bounds.low + width * layout.fraction(code +% step)
+      code = layout.code(word[k], field)
+      step = if axis_in(labels[k]) == u64(axis) { half_width_of(code) >> 1 } else { 0 }
+      moved[k] |= step <<% field.shift
+      share = layout.fraction(half_width_of(code) -% step)
+      volume[k] *= share + share
+      half_width[k] = width * share
+      lower[k] = bounds.low + width * layout.fraction(code -% step)
+      upper[k] = bounds.low + width * layout.fraction(code +% step)
     }
+
+    @half_widths[axis] = half_width
+    @halves[0].middles[axis] = lower
+    @halves[1].middles[axis] = upper
   }
 
   // A step is less than its code's lowest bit, so nothing carries from one code into the next.
-  for word in 0..2 {
-    for k in 0..lanes {
-      @halves[0].words[word][k] = words[word][k] -% moves[word][k]
-      @halves[1].words[word][k] = words[word][k] +% moves[word][k]
-    }
+  for k in 0..lanes {
+    @halves[0].words[0][k] = words[0][k] -% moves[0][k]
+    @halves[0].words[1][k] = words[1][k] -% moves[1][k]
+    @halves[1].words[0][k] = words[0][k] +% moves[0][k]
+    @halves[1].words[1][k] = words[1][k] +% moves[1][k]
   }
 
   row(k => if (moves[0][k] | moves[1][k]) == 0 { 0.0 } else { volume[k] })

@@ -29,12 +29,15 @@ inline fn FractionSum.add_four(edit self, denominators: fn(Lane) -> (F64, F64, F
 
 inline fn FractionSum.total(self) -> Row { row(k => @whole[k] + @numerator[k] / @denominator[k]) }
 
-// Sets the axis's sums in one lane, from the denominators of its inner and outer samples.
-inline fn Axis.set_sums(edit self, k: Lane, scale: F64, inner: (F64, F64), outer: (F64, F64)) {
-  (inner_product, outer_product) = (inner.0 * inner.1, outer.0 * outer.1)
-  shared_part = scale / (inner_product * outer_product)
-  @inner_sum[k] = (inner.0 + inner.1) * outer_product * shared_part
-  @outer_sum[k] = (outer.0 + outer.1) * inner_product * shared_part
+// Sets the sums from the denominators of the axis's two inner samples, and then its outer ones.
+inline fn Axis.set_sums(edit self, scale: Row, denominators: fn(Lane) -> (F64, F64, F64, F64)) {
+  for k in 0..lanes {
+    (a, b, c, d) = denominators(k)
+    (ab, cd) = (a * b, c * d)
+    common = scale[k] / (ab * cd)
+    @inner_sum[k] = (a + b) * cd * common
+    @outer_sum[k] = (c + d) * ab * common
+  }
 }
 
 // Working from the center's denominator loses digits in one that's much smaller.
@@ -52,17 +55,22 @@ inline fn RowRule.sample_lorentzian(edit self, middles: [Row], place: F64, width
   // Each step is what moving along one axis adds to the scaled denominator.
   per_width = 1.0 / width
   for i, edit axis in @axes[..@dimensions] {
-    for k in 0..lanes {
-      step = per_width * axis.half_width[k]
-      slope = 2.0 * per_width * (middles[i][k] - place) * step * center[k]
-      bend = square(step) * center[k]
-      inner = steps_along_parabola(inner_offset, slope, bend)
-      outer = steps_along_parabola(outer_offset, slope, bend)
-      (axis.outer.below[k], axis.outer.above[k]) = outer
-      (axis.corner.below[k], axis.corner.above[k]) =
-        steps_along_parabola(corner_offset, slope, bend)
-      axis.set_sums(k, center[k], (1.0 + inner.0, 1.0 + inner.1), (1.0 + outer.0, 1.0 + outer.1))
-    }
+    middle = middles[i]
+    step = row(k => per_width * axis.half_width[k])
+    slope = row(k => 2.0 * per_width * (middle[k] - place) * step[k] * center[k])
+    bend = row(k => square(step[k]) * center[k])
+    axis.outer.set_along_parabola(outer_offset, slope, bend)
+    axis.corner.set_along_parabola(corner_offset, slope, bend)
+    axis.set_sums(center, k => {
+      (inner, outer) =
+        (bend[k].mul_add(square(inner_offset), 1.0), bend[k].mul_add(square(outer_offset), 1.0))
+      (
+        slope[k].mul_add(-inner_offset, inner),
+        slope[k].mul_add(inner_offset, inner),
+        slope[k].mul_add(-outer_offset, outer),
+        slope[k].mul_add(outer_offset, outer),
+      )
+    })
   }
 
   var planes = FractionSum {}, corners = FractionSum {}
@@ -82,9 +90,12 @@ inline fn RowRule.sample_lorentzian(edit self, middles: [Row], place: F64, width
   }
 }
 
-inline fn steps_along_parabola(offset: F64, slope: F64, bend: F64) -> (F64, F64) {
-  rise = square(offset) * bend
-  (slope.mul_add(-offset, rise), slope.mul_add(offset, rise))
+inline fn Steps.set_along_parabola(edit self, offset: F64, slope: Row, bend: Row) {
+  for k in 0..lanes {
+    rise = square(offset) * bend[k]
+    @below[k] = slope[k].mul_add(-offset, rise)
+    @above[k] = slope[k].mul_add(offset, rise)
+  }
 }
 
 inline fn RowRule.sample_breit_wigner(edit self, sum: Row, mass: F64, width: F64) -> Samples {
@@ -103,12 +114,12 @@ inline fn RowRule.sample_breit_wigner(edit self, sum: Row, mass: F64, width: F64
   var least = copy middle
   @set_even_steps(per_unit)
   for edit axis in @axes[..@dimensions] {
-    for k in 0..lanes {
-      (inner, outer) = (inner_offset * per_unit[k] * axis.half_width[k], axis.outer.above[k])
+    step = row(k => per_unit[k] * axis.half_width[k])
+    axis.set_sums(scale, k => {
+      (inner, outer) = (inner_offset * step[k], outer_offset * step[k])
       points = (start[k] - inner, start[k] + inner, start[k] - outer, start[k] + outer)
-      (a, b, c, d) = resonances(points, floor[k], edit least[k])
-      axis.set_sums(k, scale[k], (a, b), (c, d))
-    }
+      resonances(points, floor[k], edit least[k])
+    })
   }
 
   var planes = FractionSum {}, corners = FractionSum {}

@@ -43,8 +43,8 @@ simd fn TermSums.add_packed(edit self, pile: Pile) {
   var values = [0.0; pile_size], volumes = [1.0; pile_size], words = [[u64(0); pile_size]; 2]
   var error = 0.0  // A pile's errors add up exactly.
   for k, packed in pile.regions {
-    (values[k], words[0][k], words[1][k]) = (packed.value, packed.words[0], packed.words[1])
-    error += pile.error(packed.words[1])
+    (values[k], words[0][k], words[1][k]) = (packed.value, packed.first, packed.second)
+    error += pile.error(packed.second)
   }
 
   (layout, count) = (pile.layout, pile.regions.size)
