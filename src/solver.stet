@@ -93,13 +93,13 @@ pub fn solve(terms: [Term], goal: Goal, threads: Threads) -> Outcome {
 
 fn work(edit worker: Worker, id: Size, threads: Threads) {
   while bell(id).wait_for_item(() => next_turn(edit worker, id)) is :ok(:halve) {
+    trading.trade(edit worker, id, threads)
     receipt = worker.finish_batch() catch failure {
       Coordinator.abandon()  // The failure cancels only the workers that are waiting.
       fail failure
     }
 
     Coordinator.hand_in(id, receipt, config.has_memory_for_growth())
-    trading.share(edit worker, id, threads)
   }
 }
 

@@ -41,15 +41,22 @@ pub fn receive(edit worker: Worker, id: Size) {
   for lot in take Mail.collect(id, worker.urgency()) { worker.add(lot) }
 }
 
-// Call this only between batches. If a half left before its receipt was handed in, a neighbor could
-// take its error off the ledger before it was on it.
-pub fn share(edit worker: Worker, id: Size, workers: Size) {
+// Call this only while no halves await their receipt. If one left before that was handed in, a
+// neighbor could take its error off the ledger before it was on it.
+fn share(edit worker: Worker, id: Size, workers: Size) {
   for neighbor in neighbors(id, workers) {
     spare = worker.give_up_spare(Mail.urgency(neighbor))
     if spare.is_empty() { continue }
     Mail.post(neighbor, spare)
     bell(neighbor).wake_all()
   }
+}
+
+// Trades what's left once a worker has started a batch. Its very worst regions are in the batch, so
+// they can't sit in a mailbox while every other worker waits for them to be halved.
+pub fn trade(edit worker: Worker, id: Size, workers: Size) {
+  receive(edit worker, id)  // This tells the neighbors how urgent its next batch is.
+  if worker.has_full_batch() { share(edit worker, id, workers) }
 }
 
 fn neighbors(id: Size, workers: Size) -> List<Int> {

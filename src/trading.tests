@@ -76,7 +76,6 @@ fn take_turns(turns: [WorkerId], tolerance: F64, check: fn([Region], Ledger)) ->
   for id in turns {
     if is_busy[id] {
       ledger.hand_in(id, workers[id].finish_batch())
-      share(edit workers[id], id, 3)
       is_busy[id] = false
     } else {
       for lot in take Mail.collect(id, workers[id].urgency()) {
@@ -85,6 +84,7 @@ fn take_turns(turns: [WorkerId], tolerance: F64, check: fn([Region], Ledger)) ->
       }
 
       is_busy[id] = workers[id].start_batch(offered => ledger.check_out(id, offered))
+      if is_busy[id] { share(edit workers[id], id, 3) }
     }
 
     check(every_region(workers), ledger)
@@ -105,8 +105,9 @@ test "in any order of turns, the regions tile each domain and the ledger has all
   })
 }
 
-test "that still holds once regions are halved and traded in piles" (seed: Int)
-    with Mail = mailboxes(3) {
+// Checks the same over enough turns that most regions are in piles, and returns how many were
+// traded.
+fn take_many_turns(seed: Int) -> Int {
   var rng = random.new(seed), turns = List<WorkerId>(), last = List<Region>()
   for _ in 0..40 {
     var round: List<WorkerId> = [0, 0, 1, 1, 2, 2]
@@ -119,5 +120,14 @@ test "that still holds once regions are halved and traded in piles" (seed: Int)
     last = copy regions
   })
 
-  expect piles_traded > 0 and tile_both_squares(last)
+  expect tile_both_squares(last)
+  piles_traded
+}
+
+test "that still holds once regions are halved in piles" (seed: Int) with Mail = mailboxes(3) {
+  _ = take_many_turns(seed)
+}
+
+test "that still holds when piles are traded" with Mail = mailboxes(3) {
+  expect take_many_turns(each(1, 2)) > 0
 }

@@ -19,7 +19,7 @@ const share_of_worst = 0.25
 
 // A region is traded only if it's this many times as urgent as any that the neighbor has, so that
 // regions don't go back and forth.
-const trade_margin = 1.25
+const trade_margin = 1.1
 const max_traded = 64
 
 // Piles pay only for a term with many regions, so a worker first halves this many one at a time.
@@ -148,6 +148,9 @@ fn Worker.halve_pile(edit self, pile: Pile) -> Group {
 pub fn Worker.urgency(self) -> F64 {
   max(@waiting.peek()?.error else 0.0, @piles.peek()?.urgency() else 0.0)
 }
+
+// Whether the batch in progress is as large as a batch can be.
+pub fn Worker.has_full_batch(self) -> Bool { @in_progress.sum(lot => lot.effort()) >= batch_effort }
 
 // Removes every second one of the lots that are clearly more urgent than a neighbor's, so that
 // both workers are left with urgent work.
