@@ -17,7 +17,7 @@ pub fn Lot.urgency(self) -> F64 {
 pub fn Lot.offer(self) -> Offer {
   match self {
     :one(region) => Offer.of(region)
-    :many(pile) => Offer { error: pile.urgency(), cost: pile.cost(), regions: pile.regions.size }
+    :many(pile) => Offer { error: pile.urgency(), cost: pile.cost(), regions: pile.size() }
   }
 }
 
@@ -25,13 +25,13 @@ pub fn Lot.offer(self) -> Offer {
 pub fn Lot.effort(self) -> Int {
   match self {
     :one(region) => region.cost()
-    :many(pile) => (pile.regions.size + rows.lanes / 2) * (2 + pile.cost() / 100)
+    :many(pile) => (pile.size() + rows.lanes / 2) * (2 + pile.cost() / 100)
   }
 }
 
 pub fn Lot.regions(self) -> List<Region> {
   match self {
     :one(region) => [region]
-    :many(pile) => pile.unpack_all()
+    :many(pile) => pile.regions()
   }
 }

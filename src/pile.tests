@@ -1,51 +1,28 @@
-import random
-import ./term { parse_terms }
+import math
+import ./packing { error_of, grade_of }
 
-fn layout_of(bounds: Str) -> Layout? { Layout.of(parse_terms("1 log() {bounds}"), 0) }
+const layout = Layout { term: 0, dimensions: 2, coarse_bits: 20, fine_bits: 32, max_depth: 41 }
 
-test "codes are as long as the words and the doubles allow" {
-  expect layout_of("0..1") is none
-  expect [2, 3, 4, 5, 6, 16].map(n => layout_of(" 0..1".repeat(n))?.bits else 0)
-    == [40, 32, 21, 20, 16, 6]
-  expect layout_of("0..1 1e9..1000000001")?.bits == 14
-  expect layout_of("0..1 1e15..1000000000000001") is none
-}
-
-test "an error is rounded up, by less than one part in four million" (mantissa: u64, exponent: i8) {
-  error = F64.from_bits(F64(1.0).bits() | (mantissa >> 12)).ldexp(Int(exponent))
-  rounded = round_up(error)
-  expect error <= rounded < error * (1.0 + 2.5e-7) and round_up(rounded) == rounded
-}
-
-test "any region comes back from a pile as it went in, unless it's too fine to go in" (seed: Int) {
-  var rng = random.new(seed)
-  dimensions = rng.between(2, max_dimensions)
-  layout = layout_of(" 0..1".repeat(dimensions)) else panic("the unit cube has a layout")
-  finest = layout.bits - rng.below(2)
-  spans = List.filled_by(dimensions, _ => {
-    depth = if rng.chance(0.3) { finest } else { rng.below(finest) }
-    Span {
-      numerator: if rng.chance(0.3) { (1 << depth) - 1 } else { rng.below(1 << depth) },
-      depth,
-    }
+test "a pile gives back its regions in order, singly, by the row and after a split" {
+  (fine, count) = (each(u64(0), 9), each(1, lanes, lanes + 1, pile_size))
+  regions = List.filled_by(count, i => {
+    Packed { value: u64(i), coarse: u64(i + 1) *% 0x9e37_79b9_7f4a_7c15, fine: fine * u64(i + 1) }
   })
 
-  error = round_up((1.0 + rng.float()).ldexp(rng.between(-1022, 960)))
-  axis = if rng.chance(0.2) { none } else { u8(rng.below(dimensions)) }
-  region = Region(0, Cell.of(spans), rng.normal(), error, axis)
-  expect (layout.pack(region) is none) == spans.any(span => span.depth >= layout.bits)
+  var pile = Pile(layout, u16(grade_of(1e-9, false, fine)))
+  pile.grow_to(count)
+  for region in regions { expect pile.push(region) }
+  expect pile.size() == count and not pile.push(regions[0])
 
-  packed = layout.pack(region) else return
-  pile = Pile { layout, grade: grade_of(error, region.is_settled()) }
-  expect pile.unpack(packed) == region and pile.cost() == region.cost()
-  expect error <= pile.urgency() <= 1.25 * error
-}
+  var into = PackedRow {}
+  for start in 0..count by lanes {
+    pile.read_row(start, edit into)
+    for k in 0..lanes { expect into.get(k) == regions[min(start + k, count - 1)] }
+    errors = regions[start..].first_items(lanes).map(it => error_of(pile.grade, it.coarse))
+    expect into.error(pile.grade, rows.first_lanes(count - start)) == math.exact_sum(errors)
+  }
 
-test "a region whose error would lose digits isn't packed" {
-  layout = layout_of("0..1 0..1") else panic("the unit square has a layout")
-  expect layout.pack(Region(0, Cell.whole(2), 1.0, 0.1, 0)) is none
-  expect layout.pack(rounded(Region(0, Cell.whole(2), 1.0, 0.1, 0))) is not none
-
-  tiny = Region(0, Cell.whole(2), 1.0, each(0.0, 1e-320, min_error / 2.0), 0)
-  expect rounded(tiny) == tiny and layout.pack(tiny) is none
+  rest = pile.split_off(count / 3)
+  expect List.filled_by(pile.size(), i => pile.get(i)) == regions[..count / 3]
+  expect List.filled_by(rest.size(), i => rest.get(i)) == regions[count / 3..]
 }

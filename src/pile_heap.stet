@@ -1,89 +1,140 @@
 // A priority queue of piles, with the largest errors first. A region joins its pile in constant
 // time, and only a pile has to find its place in the heap.
 import hint
-import ./pile { Grade, Layout, Packed, Pile, first_settled_grade, pile_size }
+import ./packing { Grade, Layout, Packed, PackedRow, Words, rank_of, ranks }
+import ./pile { Pile, pile_size }
+import ./rows { has_lane, lanes }
 
-// A term's grades share this many slots, and its settled grades as many more. Grades that share one
-// are so far apart that they seldom take turns, and that would only leave their piles short.
-const slots_per_kind = 128
+// A term's ranks share this many slots, for each setting of a grade's two flags. Ranks that share
+// one are so far apart that they seldom take turns, and that would only leave their piles short.
+const rank_slots = 128
+const shelf_slots = 4 * rank_slots
+
+// A new pile has room for this many, and that doubles as it fills.
+const first_room = 8
 
 // Where to find the piles that a term is filling.
 pub type Shelf { pub readonly layout: Layout, first_slot: Size }
 
 pub type PileHeap {
-  piles: List<Pile?> = [],
-  unused: List<u32> = [],                // The positions in `piles` that are none.
-  waiting: Heap<(Grade, u32)> = Heap(),  // The positions of those that haven't settled.
-  slots: List<u32> = [],                 // Each is the position of the pile that it last started.
+  piles: List<Pile> = [],
+  unused: List<u32> = [],              // The positions of empty piles, which have no room either.
+  waiting: Heap<(u16, u32)> = Heap(),  // The rank and position of each pile that hasn't settled.
+  slots: List<u32> = [],               // Each is the position of the pile that it last started.
 }
 
-pub fn PileHeap.new() -> PileHeap { PileHeap { piles: [none] } }
+pub fn PileHeap.new() -> PileHeap { PileHeap {} }
 
 // Call this once for each term whose regions are to be pushed.
 pub fn PileHeap.add_shelf(edit self, layout: Layout) -> Shelf {
+  if @piles.is_empty() { @piles.push(Pile(layout, 0)) }  // New slots lead here, and find no room.
   first_slot = @slots.size
-  @slots.grow_by(2 * slots_per_kind, 0)
+  @slots.grow_by(shelf_slots, 0)
   Shelf { layout, first_slot }
 }
 
-pub inline fn PileHeap.push(edit self, shelf: Shelf, grade: Grade, region: Packed) {
-  slot = shelf.first_slot + grade / first_settled_grade * slots_per_kind + grade % slots_per_kind
+inline fn Shelf.slot(self, grade: u64) -> Size {
+  @first_slot + Int((grade / ranks % 4) * rank_slots + grade % rank_slots)
+}
 
-  // The slot's pile may have left since, and another may have its position.
-  if edit @piles[@slots[slot]] is some(pile)
-      and pile.grade == grade
-      and pile.layout.term == shelf.layout.term
-      and pile.regions.size < pile_size {
-    pile.regions.prefetch(pile.regions.size + 4)
-    pile.regions.push(region)
-  } else {
-    @start_pile(slot, Pile { layout: shelf.layout, grade }, region)
+pub fn PileHeap.push(edit self, shelf: Shelf, region: Packed, grade: Grade) {
+  hint.no_inline()
+
+  slot = shelf.slot(grade)
+  if not @try_push(shelf, slot, region, grade) {
+    @make_room(shelf, slot, grade)
+    if not @try_push(shelf, slot, region, grade) { panic("the slot's pile has room") }
   }
 }
 
-fn PileHeap.start_pile(edit self, slot: Size, take pile: Pile, region: Packed) {
-  hint.no_inline()
+inline fn PileHeap.try_push(
+  edit self,
+  shelf: Shelf,
+  slot: Size,
+  region: Packed,
+  grade: u64,
+) -> Bool {
+  // The slot's pile may have left since, and another may have its position.
+  edit pile = @piles[@slots[slot]]
+  u64(pile.grade) == grade and pile.layout.term == shelf.layout.term and pile.push(region)
+}
 
-  // A grade that has filled one pile is likely to fill another.
-  if @piles[@slots[slot]] is some(last) and last.regions.size == pile_size {
-    pile.regions.reserve_exact(pile_size)
+// Pushes the regions in the chosen lanes.
+pub simd fn PileHeap.push_row(
+  edit self,
+  shelf: Shelf,
+  regions: PackedRow,
+  grades: Words,
+  chosen: u32,
+) {
+  var slots = [0; lanes]
+  for k in 0..lanes { slots[k] = shelf.slot(grades[k]) }
+
+  // The few that find no room are left until after, so that this loop has no call in it.
+  var left: u32 = 0
+  for k in 0..lanes {
+    if has_lane(chosen, k) and not @try_push(shelf, slots[k], regions.get(k), grades[k]) {
+      left |= u32(1) << k
+    }
   }
 
-  pile.regions.push(region)
+  while left != 0 {
+    k = Int(left.trailing_zeros())
+    left &= left - 1
+    @push(shelf, regions.get(k), u16(grades[k]))
+  }
+}
+
+// Grows the slot's pile or starts another.
+fn PileHeap.make_room(edit self, shelf: Shelf, slot: Size, grade: Grade) {
+  var room = first_room
+  edit last = @piles[@slots[slot]]
+  if last.grade == grade and last.layout.term == shelf.layout.term and last.size() > 0 {
+    // A grade that has filled one pile is likely to fill another.
+    room = min(2 * last.size(), pile_size)
+    if last.size() < pile_size {
+      last.grow_to(room)
+      return
+    }
+  }
+
+  var pile = Pile(shelf.layout, grade)
+  pile.grow_to(room)
   @slots[slot] = @place(pile)
 }
 
-pub fn PileHeap.add(edit self, take pile: Pile) { _ = @place(pile) }
+pub fn PileHeap.add(edit self, take pile: Pile) {
+  require pile.size() > 0
+
+  _ = @place(pile)
+}
 
 fn PileHeap.place(edit self, take pile: Pile) -> u32 {
-  require not pile.regions.is_empty()
-
   position = @unused.pop() else u32(@piles.size)
-  if position == @piles.size { @piles.push(none) }
-  if not pile.is_settled() { @waiting.push((pile.grade, position), is_worse) }
-  @piles[position] = pile
+  if not pile.is_settled() {
+    @waiting.push((u16(rank_of(pile.grade)), position), is_worse)
+  }
+
+  if position == @piles.size { @piles.push(pile) } else { @piles[position] = pile }
   position
 }
 
-fn is_worse(a: (Grade, u32), b: (Grade, u32)) -> Bool { a.0 > b.0 }
+fn is_worse(a: (u16, u32), b: (u16, u32)) -> Bool { a.0 > b.0 }
 
-pub fn PileHeap.peek(self) -> read Pile? {
-  if @piles[(try @waiting.peek()).1] is some(pile) {
-    pile
-  } else {
-    panic("a waiting pile is there")
-  }
-}
+// The largest error that a waiting region may have.
+pub fn PileHeap.urgency(self) -> F64? { packing.error_of((try @waiting.peek()).0, u64.max_value()) }
 
 pub fn PileHeap.pop(edit self) -> Pile? {
   (_, position) = try @waiting.pop(is_worse)
   @unused.push(position)
-  @piles[position].take()
+  empty = Pile(@piles[0].layout, 0)
+  replace(edit @piles[position], empty)
 }
 
 // Visits the settled piles too.
 pub fn PileHeap.visit(self, visitor: fn(Pile)) {
-  for place in @piles {
-    if place is some(pile) { visitor(pile) }
+  for position, pile in @piles {
+    if @piles.get(position + 1) is some(next) { next.prefetch() }
+    if pile.size() > 0 { visitor(pile) }
   }
 }

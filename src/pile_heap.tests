@@ -1,38 +1,51 @@
-// Grades 5 and 133 share a slot, and the last two are settled.
-const grades = [4, 5, 133, 134, first_settled_grade + 5, first_settled_grade + 133]
+// Ranks 5 and 133 share a slot. The last four grades have one flag or both.
+const grades: [Grade; 8] = [4, 5, 133, 134, ranks + 5, ranks + 133, 2 * ranks + 5, 3 * ranks + 5]
 
-type Choice = Int where 0 <= it < 6
+type Choice = Int where 0 <= it < 8
 type Step = push(is_second_term: Bool, grade: Choice, count: u8) | pop | pop_and_put_back
 
 // A region's value is its number, so that each can be told from the others.
-data Item { number: F64, term: Size, grade: Int }
+data Item { number: u64, term: Size, grade: Grade }
+
+fn layout_for(term: Size) -> Layout {
+  Layout { term, dimensions: 2, coarse_bits: 20, fine_bits: 32, max_depth: 41 }
+}
 
 fn items_of(pile: Pile) -> List<Item> {
-  pile.regions.map(it => Item { number: it.value, term: pile.layout.term, grade: pile.grade })
+  List.filled_by(pile.size(), i => Item {
+    number: pile.get(i).value,
+    term: pile.layout.term,
+    grade: pile.grade,
+  })
 }
 
 test "each region stays with its term and grade, and the worst waiting pile comes first" (
   steps: [Step; 12],
 ) {
-  var heap = PileHeap(), items = List<Item>(), number = 0.0
-  shelves = [0, 1].map(term => heap.add_shelf(Layout { term, dimensions: 2, bits: 40 }))
+  var heap = PileHeap(), items = List<Item>(), number: u64 = 0
+  shelves = [0, 1].map(term => heap.add_shelf(layout_for(term)))
   for step in steps {
     if step is :push(is_second_term, choice, count) {
       (term, grade) = (Int(is_second_term), grades[choice])
-      for _ in 0..count {
-        number += 1.0
-        heap.push(shelves[term], grade, Packed { value: number, first: 0, second: 0 })
+      for _ in 0..2 * Int(count) {
+        number += 1
+        heap.push(
+          shelves[term],
+          Packed { value: number, coarse: 0, fine: u64(Int(packing.is_fine(grade))) },
+          grade,
+        )
         items.push(Item { number, term, grade })
       }
 
       continue
     }
 
-    worst = items.map(item => item.grade).filter(grade => grade < first_settled_grade).max()
-    expect heap.peek()?.grade == worst
+    worst =
+      items.filter(it => not packing.is_settled(it.grade)).map(it => u16(rank_of(it.grade))).max()
+    expect heap.urgency() == worst.map(rank => packing.error_of(rank, u64.max_value()))
 
     pile = heap.pop() else continue
-    expect pile.grade == worst and 1 <= pile.regions.size <= pile_size
+    expect u16(rank_of(pile.grade)) == worst and 1 <= pile.size() <= pile_size
     if step is :pop_and_put_back {
       heap.add(pile)
     } else {
@@ -48,11 +61,11 @@ test "each region stays with its term and grade, and the worst waiting pile come
 
 test "regions of one grade fill a pile before they start another" {
   var heap = PileHeap(), sizes = List<Size>()
-  shelf = heap.add_shelf(Layout { term: 7, dimensions: 2, bits: 40 })
+  shelf = heap.add_shelf(layout_for(7))
   for i in 0..2 * (pile_size + 3) {
-    heap.push(shelf, i % 2, Packed { value: 0.0, first: 0, second: 0 })
+    heap.push(shelf, Packed { value: 0, coarse: 0, fine: 0 }, u16(i % 2))
   }
 
-  heap.visit(pile => sizes.push(pile.regions.size))
+  heap.visit(pile => sizes.push(pile.size()))
   expect sizes.sorted() == [3, 3, pile_size, pile_size]
 }

@@ -1,6 +1,8 @@
 import random { Rng }
 import ./cell
-import ./region { Sampler }
+import ./packing { round_up }
+import ./pile_heap { PileHeap }
+import ./region { Region, Sampler }
 import ./term { parse_terms }
 import /test/known
 
@@ -17,37 +19,53 @@ fn draw_region(edit rng: Rng, terms: [Term], halvings: Size) -> Region? {
   if region.is_settled() { none } else { region }
 }
 
-// A pile with these regions' cells, values and axes. Halving doesn't depend on their errors.
-fn pile_of(terms: [Term], regions: [Region]) -> Pile {
+// Piles with these regions' cells, values and axes. Halving doesn't depend on their errors.
+fn piles_of(terms: [Term], regions: [Region]) -> List<Pile> {
   layout = Layout.of(terms, 0) else panic("the term has a layout")
-  packed = regions.filter_map(it => layout.pack(Region(0, it.cell, it.value, 1.0, it.axis)))
-  Pile { layout, grade: grade_of(1.0, false), regions: packed }
+  var heap = PileHeap(), piles = List<Pile>()
+  shelf = heap.add_shelf(layout)
+  for region in regions {
+    (packed, grade) =
+      layout.pack(Region(0, region.cell, region.value, 1.0, region.axis)) else continue
+    heap.push(shelf, packed, grade)
+  }
+
+  heap.visit(pile => piles.push(pile))
+  piles
+}
+
+fn PileSampler.half(self, layout: Layout, side: Size, k: rows.Lane) -> Region {
+  (packed, grade) = (@halves[side].regions.get(k), u16(@halves[side].grades[k]))
+  expect packing.is_fine(grade) == (packed.fine != 0)
+  layout.unpack(packed, grade)
 }
 
 // Checks that each region is refused, or gets the plain halves. Returns how many were refused.
-fn compare(terms: [Term], pile: Pile) -> Size {
-  var sampler = Sampler(terms), pile_sampler = PileSampler()
-  var halves = List<Region>(), refused = List<Region>()
-  parents_error = pile_sampler.halve(terms[0], pile, edit refused, (packed, grade, error) => {
-    half = Pile { layout: pile.layout, grade }.unpack(packed)
-    expect half.error == error
-    halves.push(half)
-  })
+fn compare(terms: [Term], regions: [Region]) -> Size {
+  var sampler = Sampler(terms), pile_sampler = PileSampler(), refused = 0
+  for pile in piles_of(terms, regions) {
+    for start in 0..pile.size() by lanes {
+      (done, error) = pile_sampler.halve_row(terms[0], pile, start)
+      expect error == F64(done.count_ones())
+      for k in 0..lanes {
+        if not rows.has_lane(done, k) {
+          refused += Int(start + k < pile.size())
+          continue
+        }
 
-  halved = pile.regions.map(it => pile.unpack(it)).filter(it => not refused.has(it))
-  expect halved.size + refused.size == pile.regions.size and halves.size == 2 * halved.size
-  expect parents_error == F64(halved.size)
-  for i, parent in halved {
-    (lower, upper) = sampler.halve(parent)
+        parent = pile.region(start + k)
+        (lower, upper) = sampler.halve(parent)
 
-    // A value near 0 is the sum of larger samples, and those set its rounding. Far down a tail, an
-    // exponent in the hundreds magnifies it.
-    size = lower.value.abs() + upper.value.abs() + parent.cell.volume() * floor_of(terms[0])
-    expect_same(halves[2 * i], lower, 1e-12 * (size + lower.error))
-    expect_same(halves[2 * i + 1], upper, 1e-12 * (size + upper.error))
+        // A value near 0 is the sum of larger samples, and those set its rounding. Far down a tail,
+        // an exponent in the hundreds magnifies it.
+        size = lower.value.abs() + upper.value.abs() + parent.cell.volume() * floor_of(terms[0])
+        expect_same(pile_sampler.half(pile.layout, 0, k), lower, 1e-12 * (size + lower.error))
+        expect_same(pile_sampler.half(pile.layout, 1, k), upper, 1e-12 * (size + upper.error))
+      }
+    }
   }
 
-  refused.size
+  refused
 }
 
 fn floor_of(term: Term) -> F64 {
@@ -72,7 +90,7 @@ test "halving a pile gives the halves that the plain sampler does" (seed: Int) {
     if draw_region(edit rng, terms, rng.below(24)) is some(region) { regions.push_unique(region) }
   }
 
-  _ = compare(terms, pile_of(terms, regions))
+  _ = compare(terms, regions)
 }
 
 test "rows take every region of a smooth term" {
@@ -83,10 +101,10 @@ test "rows take every region of a smooth term" {
     if draw_region(edit rng, terms, halvings % 16) is some(region) { regions.push_unique(region) }
   }
 
-  expect compare(terms, pile_of(terms, regions)) == 0
+  expect compare(terms, regions) == 0
 }
 
-test "a region is refused if its halves are too fine for codes, or too large or small for a pile" {
+test "a region is refused if its halves are too narrow for codes, or too large or small for a pile" {
   (text, depth) = each(
     ("1 cosine(1) 0..1 0..1 0..1 0..1 0..1", 19),
     ("1e300 cosine(1) 0..1 0..1 0..1 0..1 0..1", 0),
@@ -94,19 +112,32 @@ test "a region is refused if its halves are too fine for codes, or too large or 
   )
   terms = parse_terms(text)
   region = Region(0, cell.Cell.of(List.filled(5, cell.Span { numerator: 0, depth })), 1.0, 1.0, 4)
-  expect compare(terms, pile_of(terms, [region])) == 1
+  expect compare(terms, [region]) == 1
 }
 
 test "halves that are as accurate as doubles allow are settled, with their rounding as error" {
   terms = parse_terms("1 power(2) 1..2 1..3")
   parent = Region(0, cell.Cell.whole(2), 77.0, 1.0, 1)
-  var sampler = Sampler(terms), pile_sampler = PileSampler(), refused = List<Region>()
+  var sampler = Sampler(terms), pile_sampler = PileSampler()
   (lower, upper) = sampler.halve(parent)
-  var halves = List<(Bool, F64)>()
-  _ = pile_sampler.halve(terms[0], pile_of(terms, [parent]), edit refused, (_, grade, error) => {
-    halves.push((grade >= pile.first_settled_grade, error))
+  pile = piles_of(terms, [parent])[0]
+  expect pile_sampler.halve_row(terms[0], pile, 0) == (1, 1.0)
+  for side, plain in [lower, upper] {
+    found = pile_sampler.half(pile.layout, side, 0)
+    expect plain.is_settled() and found.is_settled() and found.error == round_up(plain.error)
+  }
+}
+
+test "halving carries a code from the coarse word into the fine one, on any axis" {
+  (axis, depth) = (each(0..5), each(6, 7, 8, 18))
+  terms = parse_terms("1 cosine(3) 0..1 0..1.1 0..1.2 0..1.3 0..1.4")
+  regions = [0, 1, (1 << depth) - 1].map(numerator => {
+    spans = List.filled_by(5, i => {
+      if i == axis { cell.Span { numerator, depth } } else { cell.Span { numerator: 2, depth: 2 } }
+    })
+
+    Region(0, cell.Cell.of(spans), 0.0, 1.0, u8(axis))
   })
 
-  expect lower.is_settled() and upper.is_settled()
-  expect halves == [(true, round_up(lower.error)), (true, round_up(upper.error))]
+  expect compare(terms, regions) == 0
 }

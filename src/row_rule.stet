@@ -55,8 +55,9 @@ pub type RowRule {
   axes: List<Axis> = [],
   dimensions: Size = 0,
   widest_axis: Row = zeros,
-  widest: Row = zeros,      // The largest half-width.
-  box_reach: Row = zeros,   // How far the sum of the coordinates gets from the center's in the box.
+  widest: Row = zeros,  // The largest half-width.
+  // How far the sum of the coordinates gets from the center's in the box.
+  pub readonly box_reach: Row = zeros,
   rule_reach: Row = zeros,  // How far it gets at the samples.
 }
 

@@ -16,6 +16,11 @@ pub inline fn row(item: fn(Lane) -> F64) -> Row {
   items
 }
 
+// A set of lanes has a bit for each.
+pub inline fn has_lane(set: u32, k: Lane) -> Bool { ((set >> k) & 1) == 1 }
+
+pub inline fn first_lanes(count: Size) -> u32 { u32((u64(1) << min(count, lanes)) - 1) }
+
 // These take one instruction, where max and min take several to pass on a NaN.
 pub inline fn larger(a: F64, b: F64) -> F64 {
   if a > b { a } else { b }

@@ -1,7 +1,9 @@
 // Adds up a finished run's regions, and checks that they cover each domain.
 import math { ExactSum }
-import ./pile { Pile, half_width_of, pile_size }
+import ./packing { PackedRow, fraction, half_width_of }
+import ./pile { Pile, pile_size }
 import ./region { Region }
+import ./rows { lanes, row }
 import ./rule
 import ./term { Term }
 
@@ -33,31 +35,28 @@ pub fn Sums.add(edit self, region: Region) {
   sums.regions += 1
 }
 
-pub fn Sums.add_pile(edit self, pile: Pile) {
-  edit sums = @by_term.get_or_insert_by(pile.layout.term, () => TermSums {})
-  sums.add_packed(pile)
-  sums.regions += pile.regions.size
-}
-
-simd fn TermSums.add_packed(edit self, pile: Pile) {
-  var values = [0.0; pile_size], volumes = [1.0; pile_size], words = [[u64(0); pile_size]; 2]
-  var error = 0.0  // A pile's errors add up exactly.
-  for k, packed in pile.regions {
-    (values[k], words[0][k], words[1][k]) = (packed.value, packed.first, packed.second)
-    error += pile.error(packed.second)
-  }
-
-  (layout, count) = (pile.layout, pile.regions.size)
-  for axis in 0..layout.dimensions {
-    field = layout.field(axis)
-    for k in 0..count {
-      volumes[k] *= 2.0 * layout.fraction(half_width_of(layout.code(words[field.word][k], field)))
+pub simd fn Sums.add_pile(edit self, pile: Pile) {
+  var values = [0.0; pile_size], volumes = [0.0; pile_size], regions = PackedRow {}, error = 0.0
+  (layout, count) = (pile.layout, pile.size())
+  for start in 0..count by lanes {
+    pile.read_row(start, edit regions)
+    error += regions.error(pile.grade, rows.first_lanes(count - start))  // This is exact.
+    var volume = row(_ => F64(1 << layout.dimensions))
+    for axis in 0..layout.dimensions {
+      for k in 0..lanes {
+        volume[k] *= fraction(half_width_of(layout.code(regions.coarse[k], regions.fine[k], axis)))
+      }
     }
+
+    volumes[start..start + lanes].copy_from(volume)
+    values[start..start + lanes].copy_from(row(k => F64.from_bits(regions.value[k])))
   }
 
-  @value.add_all(values[..count])
-  @error.add(error)
-  @volume.add_all(volumes[..count])
+  edit sums = @by_term.get_or_insert_by(layout.term, () => TermSums {})
+  sums.value.add_all(values[..count])
+  sums.error.add(error)
+  sums.volume.add_all(volumes[..count])
+  sums.regions += count
 }
 
 pub fn Sums.merge(edit self, other: Sums) {

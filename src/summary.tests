@@ -1,6 +1,7 @@
 import sim
 import tasks
-import ./pile { Layout, grade_of, round_up }
+import ./packing { Layout, round_up }
+import ./pile_heap { PileHeap }
 import ./region { Sampler }
 import ./term { parse_terms }
 
@@ -46,17 +47,19 @@ test "a lost or doubled region is noticed, however small it is" {
 test "a pile adds just what its regions would" {
   terms = parse_terms("1 power(-0.5) 0..1 0..2 0..3")
   layout = Layout.of(terms, 0) else panic("the term has a layout")
-  var sampler = Sampler(terms), pile = Pile { layout, grade: grade_of(1.0, false) }
+  var sampler = Sampler(terms), piles = PileHeap(), loose = List<Region>()
+  shelf = piles.add_shelf(layout)
   var smallest = sampler.whole_domains()[0]
-  for i in 1..=each(1, 70) {
+  for i in 1..=each(1, 90) {
     (lower, upper) = sampler.halve(smallest)
     regraded = Region(0, upper.cell, upper.value, round_up(1.0 + 0.1 / F64(i)), upper.axis)
-    pile.regions.push(layout.pack(regraded) else panic("it's coarse enough"))
+    (packed, grade) = layout.pack(regraded) else panic("it's wide enough")
+    piles.push(shelf, packed, grade)
+    loose.push(regraded)
     smallest = lower
   }
 
   var sums = Sums.of([smallest])
-  sums.add_pile(pile)
-  one_by_one = Sums.of(pile.regions.map(packed => pile.unpack(packed)) + [smallest])
-  expect sums.summarize(terms) == one_by_one.summarize(terms)
+  piles.visit(pile => sums.add_pile(pile))
+  expect sums.summarize(terms) == Sums.of(loose + [smallest]).summarize(terms)
 }

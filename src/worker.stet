@@ -2,11 +2,13 @@
 import ./census { Census }
 import ./ledger { Group, Offer, Receipt, band }
 import ./lot { Lot }
-import ./pile { Layout, Pile, grade_of }
+import ./packing { Layout }
+import ./pile { Pile }
 import ./pile_heap { PileHeap, Shelf }
 import ./pile_sampler { PileSampler }
 import ./region { Region, Sampler }
 import ./region_heap { RegionHeap }
+import ./rows { lanes }
 import ./summary { Sums }
 import ./term { Term }
 
@@ -68,8 +70,9 @@ pub fn Worker.start_batch(edit self, check_out: fn([Offer]) -> Size) -> Bool {
     if granted == 0 {
       @add(lot)
     } else if granted < regions and lot is :many(pile) {
-      @in_progress.push(:many(Pile { ..pile, regions: copy pile.regions[..granted] }))
-      @piles.add(Pile { ..pile, regions: copy pile.regions[granted..] })
+      var first = copy pile
+      @piles.add(first.split_off(granted))
+      @in_progress.push(:many(first))
     } else {
       @in_progress.push(lot)
     }
@@ -84,6 +87,7 @@ pub fn Worker.start_batch(edit self, check_out: fn([Offer]) -> Size) -> Bool {
 pub fn Worker.finish_batch(edit self) -> Receipt {
   var receipt = Receipt(), parents = List<Group>()
   while @in_progress.pop() is some(lot) {
+    if @in_progress.last() is some(:many(next)) { next.prefetch() }
     match take lot {
       :one(region) => @halve(region, edit receipt)
       :many(pile) => parents.push(@halve_pile(pile))
@@ -97,15 +101,18 @@ pub fn Worker.finish_batch(edit self) -> Receipt {
 fn Worker.halve(edit self, take region: Region, edit receipt: Receipt) {
   (error, shelf) = (region.error, @count_halving(region.term))
   var halves = @sampler.halve(region)
-  if shelf is not none { halves = (pile.rounded(halves.0), pile.rounded(halves.1)) }
+  if shelf is not none {
+    halves = (packing.rounded(halves.0), packing.rounded(halves.1))
+  }
+
   receipt.record(error, halves.0, halves.1)
   @keep(take halves.0, shelf)
   @keep(take halves.1, shelf)
 }
 
 fn Worker.keep(edit self, take region: Region, shelf: Shelf?) {
-  if shelf is some(own) and own.layout.pack(region) is some(packed) {
-    @piles.push(own, grade_of(region.error, region.is_settled()), packed)
+  if shelf is some(own) and own.layout.pack(region) is some((packed, grade)) {
+    @piles.push(own, packed, grade)
   } else {
     @add(:one(region))
   }
@@ -133,20 +140,29 @@ fn Worker.shelf(edit self, layout: Layout) -> Shelf {
 // Returns the regions that were halved. Any others stay in progress, by themselves.
 fn Worker.halve_pile(edit self, pile: Pile) -> Group {
   shelf = @shelf(pile.layout)
-  var refused = List<Region>()
-  error = @pile_sampler.halve(@terms[shelf.layout.term], pile, edit refused, (half, grade, own) => {
-    @piles.push(shelf, grade, half)
-    @census.add(grade, own)
-  })
+  var halved = Group { band: band(pile.urgency()) }
+  for start in 0..pile.size() by lanes {
+    (done, error) = @pile_sampler.halve_row(@terms[pile.layout.term], pile, start)
+    halved.regions += Int(done.count_ones())
+    halved.error += error
+    for halves in @pile_sampler.halves {
+      @piles.push_row(shelf, halves.regions, halves.grades, done)
+      @census.add_row(halves.grades, halves.regions.coarse, done)
+    }
 
-  regions = pile.regions.size - refused.size
-  for region in take refused { @in_progress.push(:one(region)) }
-  Group { band: band(pile.urgency()), regions, error }
+    refused = rows.first_lanes(pile.size() - start) & ~done
+    if refused == 0 { continue }
+    for k in 0..lanes {
+      if rows.has_lane(refused, k) { @in_progress.push(:one(pile.region(start + k))) }
+    }
+  }
+
+  halved
 }
 
 // About the largest error among the waiting regions, or 0 if there are none.
 pub fn Worker.urgency(self) -> F64 {
-  max(@waiting.peek()?.error else 0.0, @piles.peek()?.urgency() else 0.0)
+  max(@waiting.peek()?.error else 0.0, @piles.urgency() else 0.0)
 }
 
 // Whether the batch in progress is as large as a batch can be.
@@ -166,7 +182,7 @@ pub fn Worker.give_up_spare(edit self, neighbors_urgency: F64) -> List<Lot> {
 }
 
 fn Worker.take_most_urgent(edit self) -> Lot? {
-  if @piles.peek() is some(pile) and pile.urgency() > (@waiting.peek()?.error else 0.0) {
+  if @piles.urgency() is some(urgency) and urgency > (@waiting.peek()?.error else 0.0) {
     :many(try @piles.pop())
   } else {
     :one(try @waiting.pop())
@@ -187,7 +203,7 @@ pub fn Worker.add_up(self) -> Sums {
 pub fn Worker.regions(self) -> List<Region> {
   var regions = copy @settled
   @waiting.visit(region => regions.push(region))
-  @piles.visit(pile => regions += pile.unpack_all())
+  @piles.visit(pile => regions += pile.regions())
   for lot in @in_progress { regions += lot.regions() }
   regions
 }
