@@ -140,12 +140,14 @@ inline fn Layout.unused_bits(self) -> Int { code_bits - Int(@coarse_bits) - Int(
 
 // The coarse word that has just this code, for just this axis.
 pub inline fn Layout.coarse_word(self, code: u64, axis: u64) -> u64 {
-  (code >> (code_bits - Int(@coarse_bits))) <<% (((axis & 15) * u64(@coarse_bits)) & 63)
+  leading = code >> (code_bits - Int(@coarse_bits))
+  leading <<% Int((axis *% u64(@coarse_bits)) & 63)
 }
 
 // The same for the fine word.
 pub inline fn Layout.fine_word(self, code: u64, axis: u64) -> u64 {
-  ((code >> @unused_bits()) & low_bits(@fine_bits)) <<% (((axis & 15) * u64(@fine_bits)) & 63)
+  next = (code >> @unused_bits()) & low_bits(@fine_bits)
+  next <<% Int((axis *% u64(@fine_bits)) & 63)
 }
 
 pub inline fn half_width_of(code: u64) -> u64 { code & (0 -% code) }

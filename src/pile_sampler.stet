@@ -84,14 +84,15 @@ inline fn PileSampler.split(edit self, term: Term, layout: Layout) -> Row {
 
   // A step is the bit below a code's lowest. The upper half sets it, and the lower half also clears
   // the bit above.
-  for k in 0..lanes {
-    (axis, step) = (axis_in(coarse[k]), steps[k])
-    upper_coarse = coarse[k] | layout.coarse_word(step, axis)
-    upper_fine = fine[k] | layout.fine_word(step, axis)
-    @halves[1].regions.coarse[k] = upper_coarse
-    @halves[1].regions.fine[k] = upper_fine
-    @halves[0].regions.coarse[k] = upper_coarse ^ layout.coarse_word(step <<% 1, axis)
-    @halves[0].regions.fine[k] = upper_fine ^ layout.fine_word(step <<% 1, axis)
+  var axes = [u64(0); lanes]
+  for k in 0..lanes { axes[k] = axis_in(coarse[k]) }
+  for side in 0..2 {
+    edit half = @halves[side].regions
+    for k in 0..lanes {
+      flipped = if side == 0 { steps[k] | (steps[k] <<% 1) } else { steps[k] }
+      half.coarse[k] = coarse[k] ^ layout.coarse_word(flipped, axes[k])
+      half.fine[k] = fine[k] ^ layout.fine_word(flipped, axes[k])
+    }
   }
 
   min_step = layout.min_half_width()

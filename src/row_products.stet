@@ -30,11 +30,15 @@ inline fn RowRule.multiply_out(
 // The mean of exp(K d) and exp(-K d) is cosh(K d).
 inline fn RowRule.prepare_exponential(edit self, rate: F64) {
   longest = largest(row(k => square(rate * @widest[k])))
-  terms = series.cosh.up_to(smaller(longest, series.max_cosh_x))
+  @set_cosh_factors(smaller(longest, series.max_cosh_x), rate, 1.0)
+}
+
+// With a sign of -1, the factors are cosines.
+inline fn RowRule.set_cosh_factors(edit self, largest_x: F64, rate: F64, sign: F64) {
+  terms = series.cosh.up_to(largest_x)
   for edit axis in @axes[..@dimensions] {
     x = row(k => square(rate * axis.half_width[k]))
-    axis.factors =
-      by_offset(offset => series.evaluate(ones, terms, row(k => square(offset) * x[k])))
+    axis.factors.set(offset => series.evaluate(ones, terms, row(k => sign * square(offset) * x[k])))
   }
 }
 
@@ -54,8 +58,11 @@ inline fn RowRule.sample_exponential(edit self, sum: Row, rate: F64) -> Samples 
 
 // The mean of cos(a + K d) and cos(a - K d) is cos(a) cos(K d).
 inline fn RowRule.prepare_cosine(edit self, frequency: F64) {
+  // The series is quicker, but for a larger angle its terms would cancel.
+  longest = largest(row(k => square(frequency * @widest[k])))
+  if longest <= 1.0 { return @set_cosh_factors(longest, frequency, -1.0) }
   for edit axis in @axes[..@dimensions] {
-    axis.factors = by_offset(offset => {
+    axis.factors.set(offset => {
       row(k => rows.cos(rows.fold_angle(frequency * offset * axis.half_width[k])))
     })
   }
@@ -79,7 +86,7 @@ inline fn RowRule.prepare_gaussian(edit self, width: F64) {
   per_width = 1.0 / width
   for edit axis in @axes[..@dimensions] {
     step = row(k => square(per_width * axis.half_width[k]))
-    axis.factors = by_offset(offset => row(k => rows.exp(-0.5 * square(offset) * step[k])))
+    axis.factors.set(offset => row(k => rows.exp(-0.5 * square(offset) * step[k])))
   }
 }
 
@@ -104,13 +111,17 @@ inline fn RowRule.sample_gaussian(edit self, middles: [Row], place: F64, width: 
   terms = series.cosh.up_to(smaller(largest(longest), series.max_cosh_x))
   @multiply_out(center, lowest, highest, peak, (axis, i) => {
     x = row(k => cosh_x(middles[i][k] - place, axis.half_width[k], per_width))
-    coshes = by_offset(offset => series.evaluate(ones, terms, row(k => square(offset) * x[k])))
     ByOffset {
-      inner: row(k => axis.factors.inner[k] * coshes.inner[k]),
-      outer: row(k => axis.factors.outer[k] * coshes.outer[k]),
-      corner: row(k => axis.factors.corner[k] * coshes.corner[k]),
+      inner: times_cosh(axis.factors.inner, terms, x, inner_offset),
+      outer: times_cosh(axis.factors.outer, terms, x, outer_offset),
+      corner: times_cosh(axis.factors.corner, terms, x, corner_offset),
     }
   })
+}
+
+inline fn times_cosh(factor: Row, terms: [F64], x: Row, offset: F64) -> Row {
+  cosh = series.evaluate(ones, terms, row(k => square(offset) * x[k]))
+  row(k => factor[k] * cosh[k])
 }
 
 inline fn cosh_x(distance: F64, half_width: F64, per_width: F64) -> F64 {

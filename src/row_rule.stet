@@ -22,8 +22,10 @@ pub data Estimates { mean: Row, gap: Row, lowest: Row, highest: Row, axis: Row }
 // One row for each of the three distances from the center at which the rule takes samples.
 data ByOffset { inner: Row = zeros, outer: Row = zeros, corner: Row = zeros }
 
-inline fn by_offset(at: fn(F64) -> Row) -> ByOffset {
-  ByOffset { inner: at(inner_offset), outer: at(outer_offset), corner: at(corner_offset) }
+inline fn ByOffset.set(edit self, at: fn(F64) -> Row) {
+  @inner = at(inner_offset)
+  @outer = at(outer_offset)
+  @corner = at(corner_offset)
 }
 
 // What moving each way along an axis adds to a sum.

@@ -2,7 +2,7 @@
 // at once. Each region has a lane, which is its position in every row.
 import math { pi, tau }
 
-pub const lanes = 32
+pub const lanes = 16
 
 pub type Lane = Int where 0 <= it < lanes
 pub type Row = [F64; lanes]

@@ -5,7 +5,7 @@ import ./rows { Row, row }
 const max_terms = 48
 
 // A term is left out if it's this small, beside a sum of about 1.
-const negligible = F64.epsilon() / 16.0
+const negligible = F64.epsilon() / 4.0
 
 // The coefficients of x, x², x³ and so on. The constant is given when it's evaluated.
 pub type Series { coefficients: [F64; max_terms] = [0.0; max_terms] }

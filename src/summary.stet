@@ -48,8 +48,12 @@ pub simd fn Sums.add_pile(edit self, pile: Pile) {
       }
     }
 
-    volumes[start..start + lanes].copy_from(volume)
-    values[start..start + lanes].copy_from(row(k => F64.from_bits(regions.value[k])))
+    edit row_values = values[start..][..lanes]
+    edit row_volumes = volumes[start..][..lanes]
+    for k in 0..lanes {
+      row_values[k] = F64.from_bits(regions.value[k])
+      row_volumes[k] = volume[k]
+    }
   }
 
   edit sums = @by_term.get_or_insert_by(layout.term, () => TermSums {})
