@@ -153,6 +153,9 @@ pub fn Ledger.check_out(edit self, worker: Size, offered: [Offer]) -> Size {
 
   if @verdict is not none or @exhausted is not none { return 0 }
 
+  // A verdict waits for every batch to be back, which among busy workers may not happen by chance.
+  if @is_out_of_precision() { return 0 }
+
   lowest_band = @tally.lowest_urgent_band()
 
   // Once the regions in progress hold all the error that's over the tolerance, no more may be

@@ -135,3 +135,14 @@ test "a group's errors count until its halves are handed in" {
   ledger.hand_in(0, receipt)
   expect ledger.error() == 2.0 and ledger.is_urgent(0.25) and not ledger.is_urgent(0.24)
 }
+
+test "once rounding is most of the error nothing more goes out, so that the run can end" {
+  (settled, rough, fine) = (regions_of("1 power(1) 0..1")[0], with_error(1e-14), with_error(1e-16))
+  var ledger = Ledger(Goal { tolerance: 1e-30 }, 2, [settled, rough, fine], 45)
+  ledger.in_progress[1] = Batch { regions: 1, error: fine.error }
+  expect ledger.check_out(0, offers([rough])) == 1
+  ledger.hand_in(0, receipt_for(rough, fine, fine))
+  expect ledger.check_out(0, offers([fine])) == 0 and ledger.verdict is none
+  ledger.hand_in(1, receipt_for(fine, fine, fine))
+  expect ledger.verdict == :out_of(:precision)
+}
