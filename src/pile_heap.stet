@@ -40,40 +40,26 @@ inline fn Shelf.slot(self, grade: u64) -> Size {
 pub fn PileHeap.push(edit self, shelf: Shelf, region: Packed, grade: Grade) {
   hint.no_inline()
 
-  slot = shelf.slot(grade)
-  if not @try_push(shelf, slot, region, grade) {
-    @make_room(shelf, slot, grade)
-    if not @try_push(shelf, slot, region, grade) { panic("the slot's pile has room") }
+  if not @try_push(shelf, region, grade) {
+    @make_room(shelf, grade)
+    if not @try_push(shelf, region, grade) { panic("the slot's pile has room") }
   }
 }
 
-inline fn PileHeap.try_push(
-  edit self,
-  shelf: Shelf,
-  slot: Size,
-  region: Packed,
-  grade: u64,
-) -> Bool {
+inline fn PileHeap.try_push(edit self, shelf: Shelf, region: Packed, grade: u64) -> Bool {
   // The slot's pile may have left since, and another may have its position.
-  edit pile = @piles[@slots[slot]]
+  edit pile = @piles[@slots[shelf.slot(grade)]]
   u64(pile.grade) == grade and pile.layout.term == shelf.layout.term and pile.push(region)
 }
 
 // Pushes the regions in the chosen lanes.
-pub simd fn PileHeap.push_row(
-  edit self,
-  shelf: Shelf,
-  regions: PackedRow,
-  grades: Words,
-  chosen: u32,
-) {
-  var slots = [0; lanes]
-  for k in 0..lanes { slots[k] = shelf.slot(grades[k]) }
+pub fn PileHeap.push_row(edit self, shelf: Shelf, regions: PackedRow, grades: Words, chosen: u32) {
+  hint.no_inline()
 
   // The few that find no room are left until after, so that this loop has no call in it.
   var left: u32 = 0
   for k in 0..lanes {
-    if has_lane(chosen, k) and not @try_push(shelf, slots[k], regions.get(k), grades[k]) {
+    if has_lane(chosen, k) and not @try_push(shelf, regions.get(k), grades[k]) {
       left |= u32(1) << k
     }
   }
@@ -86,7 +72,8 @@ pub simd fn PileHeap.push_row(
 }
 
 // Grows the slot's pile or starts another.
-fn PileHeap.make_room(edit self, shelf: Shelf, slot: Size, grade: Grade) {
+fn PileHeap.make_room(edit self, shelf: Shelf, grade: Grade) {
+  slot = shelf.slot(grade)
   var room = first_room
   edit last = @piles[@slots[slot]]
   if last.grade == grade and last.layout.term == shelf.layout.term and last.size() > 0 {

@@ -65,7 +65,7 @@ pub type RowRule {
 
 pub fn RowRule.new() -> RowRule { RowRule {} }
 
-pub fn RowRule.set_function(edit self, integrand: Integrand, dimensions: Size) {
+pub inline fn RowRule.set_function(edit self, integrand: Integrand, dimensions: Size) {
   require 2 <= dimensions <= max_dimensions
 
   if integrand != @integrand {
