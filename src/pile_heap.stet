@@ -1,6 +1,5 @@
 // A priority queue of piles, with the largest errors first. A region joins its pile in constant
 // time, and only a pile has to find its place in the heap.
-import hint
 import ./packing { Grade, Layout, Packed, PackedRow, Words, rank_of, ranks }
 import ./pile { Pile, pile_size }
 import ./rows { has_lane, lanes }
@@ -38,8 +37,6 @@ inline fn Shelf.slot(self, grade: u64) -> Size {
 }
 
 pub fn PileHeap.push(edit self, shelf: Shelf, region: Packed, grade: Grade) {
-  hint.no_inline()
-
   if not @try_push(shelf, region, grade) {
     @make_room(shelf, grade)
     if not @try_push(shelf, region, grade) { panic("the slot's pile has room") }
@@ -54,8 +51,6 @@ inline fn PileHeap.try_push(edit self, shelf: Shelf, region: Packed, grade: u64)
 
 // Pushes the regions in the chosen lanes.
 pub fn PileHeap.push_row(edit self, shelf: Shelf, regions: PackedRow, grades: Words, chosen: u32) {
-  hint.no_inline()
-
   // The few that find no room are left until after, so that this loop has no call in it.
   var left: u32 = 0
   for k in 0..lanes {

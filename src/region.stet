@@ -149,13 +149,11 @@ pub fn resolvable_depth(bounds: Bounds) -> Int {
     coordinate_error(Side { middle: bounds.high, half_width: width }, bounds),
   )
 
-  var depth = -1, half_width = width / 2.0
-  while half_width > min_resolution * worst_error {
-    depth += 1
-    half_width /= 2.0
+  for depth in 0..52 {
+    if width.ldexp(-depth - 1) <= min_resolution * worst_error { return depth - 1 }
   }
 
-  depth
+  panic("rounding is at least an epsilon of the width")
 }
 
 // The error that rounding alone may put in the mean. Part comes from adding up the samples, and

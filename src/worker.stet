@@ -85,15 +85,16 @@ pub fn Worker.start_batch(edit self, check_out: fn([Offer]) -> Size) -> Bool {
 
 // Halves each region in progress, and keeps the halves.
 pub fn Worker.finish_batch(edit self) -> Receipt {
-  var receipt = Receipt(), parents = List<Group>()
+  var receipt = Receipt(), parents = List<Group>(), refused = List<Region>()
   while @in_progress.pop() is some(lot) {
     if @in_progress.last() is some(:many(next)) { next.prefetch() }
     match take lot {
       :one(region) => @halve(region, edit receipt)
-      :many(pile) => parents.push(@halve_pile(pile))
+      :many(pile) => parents.push(@halve_pile(pile, edit refused))
     }
   }
 
+  for region in take refused { @halve(region, edit receipt) }
   receipt.record_groups(parents, @census.take_groups())
   receipt
 }
@@ -120,6 +121,8 @@ fn Worker.keep(edit self, take region: Region, shelf: Shelf?) {
 
 // Returns the term's shelf, once it has one.
 fn Worker.count_halving(edit self, term: Size) -> Shelf? {
+  if @terms[term].domain.size == 1 { return none }  // Rows don't have its rule.
+
   edit keeping = @keeping.get_or_insert(term, :loose(0))
   match keeping {
     :on(shelf) => return shelf
@@ -137,8 +140,8 @@ fn Worker.shelf(edit self, layout: Layout) -> Shelf {
   added
 }
 
-// Returns the regions that were halved. Any others stay in progress, by themselves.
-fn Worker.halve_pile(edit self, pile: Pile) -> Group {
+// Returns the regions that were halved. Any that rows couldn't halve are added to `refused`.
+fn Worker.halve_pile(edit self, pile: Pile, edit refused: List<Region>) -> Group {
   shelf = @shelf(pile.layout)
   var halved = Group { band: band(pile.urgency()) }
   for start in 0..pile.size() by lanes {
@@ -150,10 +153,10 @@ fn Worker.halve_pile(edit self, pile: Pile) -> Group {
       @census.add_row(halves.grades, halves.regions.coarse, done)
     }
 
-    refused = rows.first_lanes(pile.size() - start) & ~done
-    if refused == 0 { continue }
+    left = rows.first_lanes(pile.size() - start) & ~done
+    if left == 0 { continue }
     for k in 0..lanes {
-      if rows.has_lane(refused, k) { @in_progress.push(:one(pile.region(start + k))) }
+      if rows.has_lane(left, k) { refused.push(pile.region(start + k)) }
     }
   }
 
