@@ -152,6 +152,24 @@ pub inline fn Layout.fine_word(self, code: u64, axis: u64) -> u64 {
 
 pub inline fn half_width_of(code: u64) -> u64 { code & (0 -% code) }
 
+// The bits that turn a span's code into its lower or upper half's. `step` is the bit below the
+// code's lowest. Each half sets it, and the lower one also clears the bit above.
+pub inline fn flips_for_half(step: u64, is_upper: Bool) -> u64 {
+  if is_upper { step } else { step | (step <<% 1) }
+}
+
+// A span's lower half starts where it did and ends at its middle, and the upper half has the rest.
+claim every code: u64 {
+  step = half_width_of(code) >> 1
+  (lower, upper) = (code ^ flips_for_half(step, false), code ^ flips_for_half(step, true))
+  if step > 0 and code < 1 << code_bits {
+    lower - half_width_of(lower) == code - half_width_of(code)
+      and lower + half_width_of(lower) == code
+      and upper - half_width_of(upper) == code
+      and upper + half_width_of(upper) == code + half_width_of(code)
+  }
+}
+
 // The least half-width that a packed span may have.
 pub inline fn Layout.min_half_width(self) -> u64 { u64(1) << (code_bits - 1 - Int(@max_depth)) }
 

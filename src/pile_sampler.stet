@@ -82,14 +82,12 @@ inline fn PileSampler.split(edit self, term: Term, layout: Layout) -> Row {
     }
   }
 
-  // A step is the bit below a code's lowest. The upper half sets it, and the lower half also clears
-  // the bit above.
   var axes = [u64(0); lanes]
   for k in 0..lanes { axes[k] = axis_in(coarse[k]) }
   for side in 0..2 {
     edit half = @halves[side].regions
     for k in 0..lanes {
-      flipped = if side == 0 { steps[k] | (steps[k] <<% 1) } else { steps[k] }
+      flipped = packing.flips_for_half(steps[k], side == 1)
       half.coarse[k] = coarse[k] ^ layout.coarse_word(flipped, axes[k])
       half.fine[k] = fine[k] ^ layout.fine_word(flipped, axes[k])
     }
