@@ -100,6 +100,15 @@ pub data Offer {
 
 pub fn Offer.of(region: Region) -> Offer { Offer { error: region.error, cost: region.cost() } }
 
+pub fn Offer.total_cost(self) -> Int { @cost * @regions }
+
+// A batch may always take about this many evaluations.
+pub const small_batch = 8192
+
+// Beyond that, it takes at most this part of the budget that's left. Otherwise the run would end on
+// many new halves, with no evaluations left for those that turned out worse than their parents.
+const parts_of_budget = 32
+
 // The regions that one worker has checked out.
 data Batch { regions: Size = 0, error: F64 = 0.0 }
 
@@ -162,12 +171,14 @@ pub fn Ledger.check_out(edit self, worker: Size, offered: [Offer]) -> Size {
   // needed.
   excess = @error() - @goal.tolerance - math.sum_of(@in_progress, batch => batch.error)
 
-  var batch = Batch {}
+  var batch = Batch {}, allowance = @allowance()
   for offer in offered {
-    if band(offer.error) < lowest_band or batch.error >= excess { break }
-    needed = ((excess - batch.error) / offer.error).ceil().to_int_clamped(1, offer.regions)
+    if band(offer.error) < lowest_band or batch.error >= excess or allowance <= 0 { break }
+    most = min(offer.regions, allowance.ceil_div(offer.cost))
+    needed = ((excess - batch.error) / offer.error).ceil().to_int_clamped(1, most)
     granted = min(needed, @affordable(offer.cost) else needed)
     @evaluations += granted * offer.cost
+    allowance -= granted * offer.cost
     batch.regions += granted
     batch.error += F64(granted) * offer.error
     if granted < needed { @exhausted = :budget }
@@ -177,6 +188,12 @@ pub fn Ledger.check_out(edit self, worker: Size, offered: [Offer]) -> Size {
   @in_progress[worker] = batch
   if @exhausted is not none { @decide() }
   batch.regions
+}
+
+// A batch takes no more regions once it has this many evaluations.
+fn Ledger.allowance(self) -> Int {
+  budget = @goal.budget else return Int.max_value()
+  max(small_batch, (budget - @evaluations) / parts_of_budget)
 }
 
 // How many more regions of this cost the budget covers, if there is one.

@@ -146,3 +146,11 @@ test "once rounding is most of the error nothing more goes out, so that the run 
   ledger.hand_in(1, receipt_for(fine, fine, fine))
   expect ledger.verdict == :out_of(:precision)
 }
+
+test "batches shrink as the budget runs out" {
+  (left, granted) = each((96_000_000, 100_000), (960_000, 1000), (9000, 274))
+  var ledger = Ledger(Goal { tolerance: 1e-6, budget: left }, 1, [with_error(1.1e6)], 0)
+  offer = Offer { error: 1e6, cost: 30, regions: 1_000_000 }
+  ledger.tally.open_error.add(1e15)
+  expect ledger.check_out(0, [offer]) == granted and ledger.exhausted is none
+}

@@ -82,3 +82,11 @@ test "regions that settle in piles end a run that doubles can't finish" {
   expect outcome.verdict == :out_of(:precision)
   expect (total.value - F64(1.0).expm1().powi(2)).abs() <= total.error < 1e-13
 }
+
+test "a budget that ends while a ridge is being found isn't spent on one large batch" {
+  terms = parse_terms("1 breit_wigner(1.33, 0.01) 0..1 0..1 0..1 0..1")
+  outcome = solve(terms, Goal { tolerance: 1e-9, budget: 1_000_000 }, 1)
+
+  // Batches of 8,192 evaluations leave an error of 91, and batches of full size leave 141.
+  expect outcome.summary.total.error < 110.0
+}

@@ -56,7 +56,7 @@ fn share(edit worker: Worker, id: Size, workers: Size) {
 // they can't sit in a mailbox while every other worker waits for them to be halved.
 pub fn trade(edit worker: Worker, id: Size, workers: Size) {
   receive(edit worker, id)  // This tells the neighbors how urgent its next batch is.
-  if worker.has_full_batch() { share(edit worker, id, workers) }
+  if worker.has_full_batch { share(edit worker, id, workers) }
 }
 
 fn neighbors(id: Size, workers: Size) -> List<Int> {

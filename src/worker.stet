@@ -1,6 +1,6 @@
 // One thread's regions. Nothing here is shared, so none of it takes a lock.
 import ./census { Census }
-import ./ledger { Group, Offer, Receipt, band }
+import ./ledger { Group, Offer, Receipt, band, small_batch }
 import ./lot { Lot }
 import ./packing { Layout }
 import ./pile { Pile }
@@ -14,6 +14,10 @@ import ./term { Term }
 
 // A batch takes about this much effort, which is long beside the locking that it needs.
 const batch_effort = 8192
+
+// Halves that turn out worse than their parent wait for the batch to end. So beyond a small size, a
+// batch takes at most this part of the evaluations that the worker has spent.
+const parts_of_spent = 64
 
 // A batch leaves out regions with less than this share of its worst one's error, since that one's
 // halves may well be more urgent than they are.
@@ -40,6 +44,8 @@ pub type Worker {
   settled: List<Region> = [],
   piles: PileHeap = PileHeap(),  // Both waiting and settled.
   in_progress: List<Lot> = [],
+  pub readonly has_full_batch: Bool = false,  // Whether the batch is as large as it may be.
+  spent: Int = 0,                             // Evaluations, including the batch's.
 }
 
 pub fn Worker.new(terms: [Term]) -> Worker { Worker { terms, sampler: Sampler(terms) } }
@@ -56,31 +62,41 @@ pub fn Worker.add(edit self, take lot: Lot) {
 pub fn Worker.start_batch(edit self, check_out: fn([Offer]) -> Size) -> Bool {
   require @in_progress.is_empty()
 
-  lowest = share_of_worst * @urgency()
-  var offered = List<Lot>(), effort = 0
-  while effort < batch_effort and @urgency() >= lowest and @take_most_urgent() is some(lot) {
+  (lowest, max_cost) = (share_of_worst * @urgency(), max(small_batch, @spent / parts_of_spent))
+  var offered = List<Lot>(), effort = 0, cost = 0, is_full = false
+  while not is_full and @urgency() >= lowest and @take_most_urgent() is some(lot) {
     effort += lot.effort()
+    cost += lot.offer().total_cost()
+    is_full = effort >= batch_effort or cost >= max_cost
     offered.push(lot)
   }
 
   if offered.is_empty() { return false }
-  var granted = check_out(offered.map(lot => lot.offer()))
-  for lot in take offered {
-    regions = lot.offer().regions
-    if granted == 0 {
+  offers = offered.map(lot => lot.offer())
+  granted = check_out(offers)
+  @has_full_batch = is_full and granted == offers.sum(offer => offer.regions)
+  @start_on(offered, granted)
+  granted > 0
+}
+
+// Starts on this many regions of the lots, and has the rest go on waiting.
+fn Worker.start_on(edit self, take lots: List<Lot>, regions: Size) {
+  var left = regions
+  for lot in take lots {
+    offer = lot.offer()
+    started = min(left, offer.regions)
+    left -= started
+    @spent += started * offer.cost
+    if started == 0 {
       @add(lot)
-    } else if granted < regions and lot is :many(pile) {
+    } else if started < offer.regions and lot is :many(pile) {
       var first = copy pile
-      @piles.add(first.split_off(granted))
+      @piles.add(first.split_off(started))
       @in_progress.push(:many(first))
     } else {
       @in_progress.push(lot)
     }
-
-    granted -= min(granted, regions)
   }
-
-  not @in_progress.is_empty()
 }
 
 // Halves each region in progress, and keeps the halves.
@@ -167,9 +183,6 @@ fn Worker.halve_pile(edit self, pile: Pile, edit refused: List<Region>) -> Group
 pub fn Worker.urgency(self) -> F64 {
   max(@waiting.peek()?.error else 0.0, @piles.urgency() else 0.0)
 }
-
-// Whether the batch in progress is as large as a batch can be.
-pub fn Worker.has_full_batch(self) -> Bool { @in_progress.sum(lot => lot.effort()) >= batch_effort }
 
 // Removes every second one of the lots that are clearly more urgent than a neighbor's, so that
 // both workers are left with urgent work.
