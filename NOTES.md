@@ -1,6 +1,8 @@
 # Notes
 
 ## Open questions
+- Does a faster build have to print the same digits with one thread? Here it needn't. Once a term has had 32 regions halved, its arithmetic is regrouped and regions with nearly the same error are taken in any order. So the total may differ far inside the tolerance, and a term's error and evaluations by a few percent or more, as they do between runs on several threads.
+- What is one evaluation? Here it's one of a rule's points, even where several points share their arithmetic.
 - Is the tolerance absolute or relative? It's absolute here, since terms may cancel to a sum near 0.
 - How many dimensions has an integral? Here it has 1 to 16, over a box with finite bounds.
 - Should a run have a default budget? The spec gives none, so there's only one if she asks for it.
@@ -17,6 +19,7 @@
 ## Other rules
 - Errors add up by their size, so those of terms with opposite signs don't cancel.
 - A region waits while its error is far below the worst one that can still be halved. It qualifies at half of that error, and never at a quarter.
+- Regions whose errors are within a quarter of each other may be halved in either order.
 - A region stops being halved when its error is only rounding, or its halves would be too narrow for doubles. Its error still counts.
 - If such regions alone exceed the tolerance, the run goes on until they hold half of the error, and then gives up.
 - A run gives up when it has used 70% of the memory. That's the machine's, the container's, or what `STET_MEMORY` says, as in `STET_MEMORY=2G`.

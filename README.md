@@ -8,15 +8,15 @@ Adds up many weighted integrals on all cores. Each thread keeps halving the regi
     line    weight  function                               contribution     error  evaluations
        2       120  breit_wigner(91.19, 2.495)   1.6424169816596819e+00  6.81e-14         1155
        3       0.3  breit_wigner(125.1, 0.004)   1.8834293590009898e+00  1.65e-11         2145
-       4   -200000  gaussian(0.3, 1e-3)         -1.2566370614359197e+00  5.23e-11       234991
-       5        50  lorentzian(0.5, 0.02)        1.4575385732490909e-01  7.29e-10      4645839
-       6         4  exponential(-2)              1.3974328857659093e-01  2.02e-10      2060949
-       7      -0.5  power(-0.5)                 -9.9999999999999933e-01  1.15e-13         4875
-       8  0.000001  log()                       -1.1370564088763246e-07  4.24e-13         2329
+       4   -200000  gaussian(0.3, 1e-3)         -1.2566370614359199e+00  5.14e-11       236521
+       5        50  lorentzian(0.5, 0.02)        1.4575385732495422e-01  7.39e-10      4615611
+       6         4  exponential(-2)              1.3974328857660312e-01  1.93e-10      2115099
+       7      -0.5  power(-0.5)                 -9.9999999999999933e-01  1.49e-13         4845
+       8  0.000001  log()                       -1.1370564081967013e-07  4.84e-13         2261
 
-    total        1.5547063114206119
-    error        9.999826013178605e-10
-    evaluations  6952283
+    total        1.5547063114206692
+    error        9.999789696826042e-10
+    evaluations  6977637
     status       tolerance met
 
 A term's contribution and error both include its weight. With several threads, the last digits and the evaluations vary a little from run to run.
@@ -55,10 +55,10 @@ The error is still an estimate and not a bound, though it's usually too large. `
 
 | Terms | Successes | Outside the tolerance | The worst, in tolerances |
 |-|-:|-:|-:|
-| Round parameters on the unit cube | 18,966 | 22 | 3.9 |
-| Random parameters and boxes | 97,599 | 86 | 5.4 |
+| Round parameters on the unit cube | 18,964 | 22 | 3.9 |
+| Random parameters and boxes | 97,594 | 86 | 5.4 |
 
-So about one success in a thousand misses. In a one-off trial on ten times as many random terms, 713 of 983,100 missed, and the worst by 14 times. Leave that much room in your tolerance if it matters. There's no limit for a parameter that's tuned to a dozen digits so that the rules agree on the halves: `1 cosine(4.2510756650856765) 0..2 0..1 0..1` succeeds with 0.022, and is truly 0.041.
+So about one success in a thousand misses. In a one-off trial on ten times as many random terms, before the program was tuned, 713 of 983,100 missed, and the worst by 14 times. Leave that much room in your tolerance if it matters. There's no limit for a parameter that's tuned to a dozen digits so that the rules agree on the halves: `1 cosine(4.2510756650856765) 0..2 0..1 0..1` succeeds with 0.022, and is truly 0.041.
 
 ## How it works
 | File in src/ | |
@@ -68,15 +68,33 @@ So about one success in a thousand misses. In a one-off trial on ten times as ma
 | rule | The Gauss–Kronrod rule for one dimension, and Genz–Malik for more |
 | blind_spots | A bound on the error when the samples have missed a peak |
 | region | A cell's value and error, and whether halving can still help |
-| worker, region_heap | One thread's regions, which need no lock |
+| packing, pile | Regions in 16 or 24 bytes, in piles of one term and nearly one error |
+| rows, series | Arithmetic on 16 numbers at once |
+| row_rule and its parts, pile_sampler | The work of rule, blind_spots and region, on 16 regions at once |
+| worker, region_heap, pile_heap, lot | One thread's regions, which need no lock |
 | trading | Mailboxes between neighbors in a ring |
-| ledger, solver | The coordinator's exact account, and the threads around it |
+| ledger, census, solver | The coordinator's exact account, and the threads around it |
 | summary, report | The result |
 
-Workers check regions out and hand them in by batches of up to about 8,000 evaluations. On four cores, 60 mixed terms in one to five dimensions took 240 million evaluations, 200 MB and 1.3 s, against about 4 s on one. Workers spent 1 to 3% of their time in calls to the coordinator, including waits for its lock, and about 1% on trading.
+A worker halves a term's first 32 regions one at a time, by the plain code. After that it keeps them in piles, whose errors are within a quarter of each other, and halves its worst piles with vector instructions. Those use the same rule at the same points, but gather the arithmetic: the 93 samples of a Gaussian in five dimensions, for instance, are added up as products of a few factors for each axis. Each point still counts as one evaluation. A region's value and error are the plain code's to within rounding, and the error is then rounded up by less than one part in four million.
+
+The plain code still takes every term in one dimension, any region that's outside the range of the vector code, and any that's too narrow to pack. That's a side of less than 2⁻¹⁹ of the domain's in five dimensions, or about 2⁻⁴¹ in two.
+
+## Speed
+`tmp/integrate examples/heavy.txt -t 1e-6` adds up 60 terms in one to five dimensions, in two billion evaluations:
+
+| | Time | Memory |
+|-|-:|-:|
+| Four cores with AVX-512 | 0.41 s | 240 MB |
+| Four cores with AVX2 | 0.58 s | 240 MB |
+| One core with AVX-512 | 1.5 s | 235 MB |
+| Four cores, with the plain code alone | 9.7 s | 1,870 MB |
+
+Workers check regions out and hand them in by batches of up to about 4,000. They spend under 2% of their time in calls to the coordinator, including waits for its lock, and under 1% on trading.
 
 ## What's proved
-- A term's first cell is its whole domain. Halving a region gives two that hold each of its points exactly once.
+- A term's first cell is its whole domain. Halving a region by the plain code gives two that hold each of its points exactly once.
+- In a pile, the two codes that replace a side's cover that side exactly once. Packing them into a region's words is only tested.
 - Checking regions out leaves the ledger's error as it was, and no worker's check-out or hand-in changes another's batch.
 - The ledger declares success only when its total error meets the tolerance and no region is in progress. It does so at any hand-in after which both are true.
 - The ledger's count of evaluations never exceeds the budget.
@@ -86,8 +104,9 @@ Workers check regions out and hand them in by batches of up to about 8,000 evalu
 - Before anything is printed, the volumes of each term's regions must add up to exactly its domain, and their errors and evaluations to exactly the ledger's. So a success that's printed comes with an error that meets the tolerance.
 
 ## What's only tested
-- That heaps and trades neither lose nor double a region, and that the ledger's error is that of all the regions after every turn.
+- That halving in a pile gives the plain code's cells, and its values, errors and axes to within rounding, on random regions of every function.
+- That heaps, piles and trades neither lose nor double a region, and that the ledger's error is that of all the regions after every turn.
 - That runs end, with the threads in many simulated orders, and take about as many evaluations as the textbook algorithm.
-- That the count of evaluations is the number made, and that effort follows the weights.
+- That the count of evaluations is the number of the rules' points, and that effort follows the weights.
 - That the error of a term's first estimate covers its true miss, on random terms in one to five dimensions.
 - Parsing, printing and all of the numerical work, including finding sharp peaks. Results are compared with known integrals.
