@@ -57,7 +57,6 @@ pub fn rounded(take region: Region) -> Region {
 // words.
 pub type Grade = u16
 
-pub const ranks_per_doubling = 4
 pub const ranks = 1 << 13
 const settled_flag = ranks
 const fine_flag = 2 * ranks

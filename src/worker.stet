@@ -215,7 +215,7 @@ pub fn Worker.add_up(self) -> Sums {
   sums
 }
 
-// Lists every region that it holds, which takes several times the memory that they do.
+// Lists every region that it holds, for tests. That takes several times the memory that they do.
 pub fn Worker.regions(self) -> List<Region> {
   var regions = copy @settled
   @waiting.visit(region => regions.push(region))
