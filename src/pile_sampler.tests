@@ -1,9 +1,12 @@
+import math
 import random { Rng }
 import ./cell
+import ./drawn
 import ./packing { round_up }
 import ./pile_heap { PileHeap }
 import ./region { Region, Sampler }
-import ./term { parse_terms }
+import ./rule { Side }
+import ./term { max_dimensions, parse_terms }
 import /test/known
 
 // Halves a term's domain again and again, going on with a random half each time.
@@ -41,7 +44,10 @@ fn PileSampler.half(self, layout: Layout, side: Size, k: rows.Lane) -> Region {
 }
 
 // Checks that each region is refused, or gets the plain halves. Returns how many were refused.
-fn compare(terms: [Term], regions: [Region]) -> Size {
+fn compare(terms: [Term], regions: [Region]) -> Size { compare_within(terms, regions, _ => 0.0) }
+
+// The same, where a half's results may also differ by its `slack`.
+fn compare_within(terms: [Term], regions: [Region], slack: fn(Region) -> F64) -> Size {
   var sampler = Sampler(terms), pile_sampler = PileSampler(), refused = 0
   for pile in piles_of(terms, regions) {
     for start in 0..pile.size() by lanes {
@@ -59,8 +65,11 @@ fn compare(terms: [Term], regions: [Region]) -> Size {
         // A value near 0 is the sum of larger samples, and those set its rounding. Far down a tail,
         // an exponent in the hundreds magnifies it.
         size = lower.value.abs() + upper.value.abs() + parent.cell.volume() * floor_of(terms[0])
-        expect_same(pile_sampler.half(pile.layout, 0, k), lower, 1e-12 * (size + lower.error))
-        expect_same(pile_sampler.half(pile.layout, 1, k), upper, 1e-12 * (size + upper.error))
+        extra = slack(lower) + slack(upper)
+        for side, plain in [lower, upper] {
+          rounding = 1e-12 * (size + plain.error) + extra
+          expect_same(pile_sampler.half(pile.layout, side, k), plain, rounding)
+        }
       }
     }
   }
@@ -91,6 +100,63 @@ test "halving a pile gives the halves that the plain sampler does" (seed: Int) {
   }
 
   _ = compare(terms, regions)
+}
+
+// Halves a term's domain again and again, and returns each half that the walk didn't go on with.
+fn draw_walk(edit rng: Rng, terms: [Term], halvings: Size) -> List<Region> {
+  var sampler = Sampler(terms), passed = List<Region>()
+  var region = sampler.whole_domains()[0]
+  for _ in 0..halvings {
+    if region.is_settled() { break }
+    (lower, upper) = sampler.halve(region)
+    (next, other) = if rng.chance(0.5) { (lower, upper) } else { (upper, lower) }
+    if not other.is_settled() { passed.push(other) }
+    region = next
+  }
+
+  passed
+}
+
+// Far from the origin, or on a steep slope, the rounding of a sample's place matters.
+fn rounding_of_places(term: Term, region: Region) -> F64 {
+  box = List.filled_by(term.domain.size, axis => {
+    (bounds, span) = (term.domain[axis], region.cell.spans[axis])
+    width = bounds.high - bounds.low
+    Side { middle: bounds.low + width * span.middle(), half_width: width * span.half_width() }
+  })
+
+  var samples = List<F64>()
+  plain = rule.estimate(term.integrand, box, edit samples)
+  corner = math.sum_of(term.domain, bounds => bounds.low.abs())
+  drawn.plain_rounding(term.integrand, box, plain, corner) * region.cell.volume()
+    * term.scale().abs()
+}
+
+// Returns how many regions were compared, and how many of those were refused.
+fn compare_drawn(edit rng: Rng, dimensions: Size) -> (Size, Size) {
+  terms = [drawn.term(edit rng, dimensions)]
+  if Layout.of(terms, 0) is none { return (0, 0) }
+  regions = draw_walk(edit rng, terms, 16 + 2 * dimensions)
+  refused = compare_within(terms, regions, half => rounding_of_places(terms[0], half))
+  (piles_of(terms, regions).sum(pile => pile.size()), refused)
+}
+
+test "that holds in any number of dimensions, with any bounds" (seed: Int) {
+  var rng = random.new(seed)
+  _ = compare_drawn(edit rng, rng.between(2, max_dimensions))
+}
+
+test "rows take most such regions, in each number of dimensions" {
+  set_time_limit(120s)
+  dimensions = each(2..=max_dimensions)
+  var rng = random.new(dimensions), compared = 0, refused = 0
+  while compared < 64 {
+    counts = compare_drawn(edit rng, dimensions)
+    compared += counts.0
+    refused += counts.1
+  }
+
+  expect refused < compared / 2
 }
 
 test "rows take every region of a smooth term" {

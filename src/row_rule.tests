@@ -1,7 +1,6 @@
-import math
 import random { Rng }
 import ./blind_spots
-import ./integrand { Positive }
+import ./drawn
 import ./rule { Side }
 
 // A box near the origin, whose sides are up to `scale` wide. Sides are often equal, as cells' are.
@@ -18,28 +17,6 @@ fn estimate_all(integrand: Integrand, boxes: [List<Side>]) -> Estimates {
   row_rule.set_function(integrand, dimensions)
   row_rule.set_half_widths(List.filled_by(dimensions, i => row(k => boxes[k][i].half_width)))
   row_rule.estimate(List.filled_by(dimensions, i => row(k => boxes[k][i].middle)))
-}
-
-// How far rounding may move the plain rule's results. Each sample is a few ulps off, and is taken
-// in a slightly wrong place. The sizes of the weights add up to less than 4 for each dimension.
-fn plain_rounding(integrand: Integrand, box: [Side], plain: rule.Estimate) -> F64 {
-  size = max(plain.lowest.abs(), plain.highest.abs())
-  width = math.sum_of(box, side => side.half_width)
-  slope = match integrand {
-    :cosine(frequency) => frequency.abs()
-    :log => (plain.highest - plain.lowest) / width
-    else => size * (plain.highest.ln() - plain.lowest.ln()) / width
-  }
-
-  // A place is rounded again as the peak's is taken from it.
-  peak_place = match integrand {
-    :gaussian(center, _) | :lorentzian(center, _) => center
-    :breit_wigner(mass, _) => mass * mass
-    else => 0.0
-  }
-
-  per_sample = 4.0 * size + slope * math.sum_of(box, side => side.high() + peak_place)
-  4.0 * F64(box.size) * F64.epsilon() * per_sample
 }
 
 // To a function of the coordinates' sum, two axes of one width are just as rough.
@@ -61,7 +38,7 @@ fn compare(integrand: Integrand, boxes: [List<Side>]) -> Int {
     plain = rule.estimate(integrand, box, edit samples)
     unseen = blind_spots.unseen_error(integrand, box, plain)
 
-    noise = plain_rounding(integrand, box, plain)
+    noise = drawn.plain_rounding(integrand, box, plain)
     expect found.mean[k].is_near(plain.mean, noise)
     if unseen is some(bound) {
       expect found.gap[k].is_near(bound, noise + 1e-12 * bound)
@@ -82,28 +59,29 @@ fn compare(integrand: Integrand, boxes: [List<Side>]) -> Int {
   refused
 }
 
-// A function that changes over distances of about `length`.
-fn draw_integrand(edit rng: Rng, length: F64) -> Integrand {
-  size = Positive.of(length * (1.0 + rng.float())) else panic("a length is above 0")
-  sign = if rng.chance(0.5) { 1.0 } else { -1.0 }
-  match rng.below(7) {
-    0 => :gaussian(rng.float(), size)
-    1 => :exponential(sign / size)
-    2 => :lorentzian(rng.float(), size)
-    3 => :breit_wigner(Positive.of(0.5 + rng.float()) else panic("it's above 0"), size)
-    4 => :power(sign * (rng.float() + 0.1 / size))
-    5 => :log
-    else => :cosine(sign / size)
-  }
-}
-
 test "every lane agrees with the plain rule, or is left to it" (seed: Int) {
   var rng = random.new(seed)
   for dimensions in 2..=6 {
-    integrand = draw_integrand(edit rng, F64(1e-3).pow(rng.float()))
+    integrand = drawn.integrand(edit rng, F64(1e-3).pow(rng.float()))
     scale = F64(1e-4).pow(square(rng.float()))
     _ = compare(integrand, List.filled_by(lanes, _ => draw_box(edit rng, dimensions, scale)))
   }
+}
+
+// A box within the term's domain, each of whose sides has been halved up to `depth` times.
+fn draw_box_in(edit rng: Rng, within: term.Term, depth: Size) -> List<Side> {
+  within.domain.map(bounds => {
+    parts = 1 << rng.between(max(depth - 2, 0), depth)
+    half_width = (bounds.high - bounds.low) / F64(2 * parts)
+    Side { middle: bounds.low + F64(2 * rng.below(parts) + 1) * half_width, half_width }
+  })
+}
+
+test "that holds in any number of dimensions, with any bounds" (seed: Int) {
+  var rng = random.new(seed)
+  within = drawn.term(edit rng, rng.between(2, max_dimensions))
+  depth = rng.below(12)
+  _ = compare(within.integrand, List.filled_by(lanes, _ => draw_box_in(edit rng, within, depth)))
 }
 
 test "no lane is left to the plain rule if its box is small beside the function's features" {
@@ -111,7 +89,7 @@ test "no lane is left to the plain rule if its box is small beside the function'
   for dimensions in [2, 3, 4, 5, 9] {
     for _ in 0..20 {
       boxes = List.filled_by(lanes, _ => draw_box(edit rng, dimensions, 0.02))
-      expect compare(draw_integrand(edit rng, 0.2), boxes) == 0
+      expect compare(drawn.integrand(edit rng, 0.2), boxes) == 0
     }
   }
 }

@@ -1,6 +1,7 @@
 import ./plain
 import ./region { OutOfRange }
 import ./term { parse_terms }
+import /test/known
 
 const mixed = """
   3 gaussian(0.3, 0.01) 0..1
@@ -66,6 +67,19 @@ test "halving in piles agrees with the textbook algorithm, for nearly the same w
   expect outcome.verdict == :converged and total.error <= tolerance
   expect total.value.is_near(expected.value, tolerance / 10.0)
   expect (total.evaluations - expected.evaluations).abs() <= expected.evaluations / 20
+}
+
+test "a busy term in many dimensions, below 0 or far from it, comes to its known value" {
+  (text, budget) = each(
+    ("1 gaussian(-2, 0.4){" -3..-1.5 -2.2..0.3".repeat(3)}", 100_000),
+    ("-1 lorentzian(-1e6, 0.2) -1000001..-999999.5 -1000000.1..-999998", 20_000),
+    ("1 cosine(1){" -0.9..0.4 5..5.5".repeat(4)}", 300_000),
+    ("1 exponential(-1){" -1..0.5 -0.25..0.25".repeat(6)}", 1_000_000),
+  )
+  terms = parse_terms(text)
+  total = solve(terms, Goal { tolerance: 1e-30, budget }, 2).summary.total
+  exact = known.value(terms[0])
+  expect total.value.is_near(exact, total.error) and total.error < 1e-2 * exact.abs()
 }
 
 test "a pile is split so that the budget is spent to the last region" {
