@@ -11,6 +11,10 @@ const max_halvings = 1000
 pub data Span { numerator: Size, depth: Size }
 
 pub type Cell { pub readonly spans: List<Span> }
+  claim every span in @spans { span.is_inside() }
+
+// Whether it ends at 1 or before.
+pub spec fn Span.is_inside(self) -> Bool { @numerator < 1 << @depth }
 
 pub spec data Fraction { numerator: Int, denominator: Int }
 
@@ -45,7 +49,11 @@ pub fn Cell.whole(dimensions: Size) -> Cell {
   Cell { spans: List.filled(dimensions, Span { numerator: 0, depth: 0 }) }
 }
 
-pub fn Cell.of(take spans: List<Span>) -> Cell { Cell { spans } }
+pub fn Cell.of(take spans: List<Span>) -> Cell {
+  proved require every span in spans { span.is_inside() }
+
+  Cell { spans }
+}
 
 fn Cell.halvings(self) -> Int { @spans.sum(span => span.depth) }
 

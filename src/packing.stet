@@ -4,10 +4,12 @@
 // span's half-width, over the same. The coarse word has the leading bits of each axis's code, and
 // then the axis to halve and the last bits of the error. The fine word has the codes' next bits.
 // For most regions it's 0, and isn't stored.
-import ./cell { Cell, Span }
+import ./cell { Cell, Fraction, Span }
 import ./region { Region, resolvable_depth }
 import ./rows { Lane, has_lane, lanes }
 import ./term { Term }
+
+part proofs/packing
 
 pub data Packed { value: u64, coarse: u64, fine: u64 }
 
@@ -113,6 +115,9 @@ pub data Layout {
   fine_bits: Bits,
   max_depth: u8,  // Doubles can halve any span down to this depth, and its code fits.
 }
+  where coarse_bits == axis_shift / dimensions
+    and fine_bits == 64 / dimensions
+    and max_depth < coarse_bits + fine_bits
 
 type Dimensions = u8 where 2 <= it <= 16
 type Bits = u8 where 1 <= it <= 32
@@ -133,6 +138,18 @@ pub inline fn Layout.code(self, coarse: u64, fine: u64, axis: Size) -> u64 {
   leading = (coarse >> (axis * Int(@coarse_bits))) & low_bits(@coarse_bits)
   next = (fine >> (axis * Int(@fine_bits))) & low_bits(@fine_bits)
   ((leading <<% @fine_bits) | next) <<% @unused_bits()
+}
+
+// Whether x is in the span that has this code.
+pub spec fn code_holds(code: u64, x: Fraction) -> Bool {
+  (low, high) = (code - half_width_of(code), code + half_width_of(code))
+  low * x.denominator <= x.numerator * (1 << code_bits) < high * x.denominator
+}
+
+// Whether the point is in the cell that these words have.
+pub spec fn Layout.holds(self, coarse: u64, fine: u64, point: [Fraction]) -> Bool {
+  point.size == @dimensions
+    and every axis in 0..point.size { code_holds(@code(coarse, fine, axis), point[axis]) }
 }
 
 inline fn Layout.unused_bits(self) -> Int { code_bits - Int(@coarse_bits) - Int(@fine_bits) }
@@ -175,31 +192,110 @@ pub inline fn Layout.min_half_width(self) -> u64 { u64(1) << (code_bits - 1 - In
 // A code or a half-width, over 2^52. It's exact, and quicker than converting the number.
 pub inline fn fraction(numerator: u64) -> F64 { F64.from_bits(F64(1.0).bits() | numerator) - 1.0 }
 
+inline fn code_of(span: Span) -> u64 { u64(2 * span.numerator + 1) << (code_bits - 1 - span.depth) }
+
+inline fn span_of(code: u64) -> Span {
+  require 0 < code < 1 << code_bits
+  claim result.depth < code_bits and result.is_inside() and code_of(result) == code
+
+  zeros = Int(code.trailing_zeros())
+  Span { numerator: Int(code >> (zeros + 1)), depth: code_bits - 1 - zeros }
+}
+
+// Whether the words and the grade have the region's cell, value and axis.
+pub spec fn Layout.stands_for(self, packed: Packed, grade: Grade, region: Region) -> Bool {
+  region.term == @term
+    and identical(F64.from_bits(packed.value), region.value)
+    and is_settled(grade) == region.is_settled()
+    and (region.is_settled() or u64(region.axis else 0) == axis_in(packed.coarse))
+    and region.cell.spans.size == @dimensions
+    and every axis, span in region.cell.spans {
+      span.depth < code_bits and @code(packed.coarse, packed.fine, axis) == code_of(span)
+    }
+}
+
 // Returns none if the region has a span that's too narrow, or an error that's tiny or not rounded.
 pub fn Layout.pack(self, region: Region) -> (Packed, Grade)? {
-  require region.term == @term
+  require region.term == @term, region.cell.spans.size == @dimensions
+  require (region.axis else 0) < @dimensions
 
-  if region.error < min_error or region.error != round_up(region.error) { return none }
+  claim (result is not none)
+    == (has_packable_error(region) and every span in region.cell.spans { span.depth <= @max_depth })
+
+  claim if result is some((packed, grade)) {
+    @stands_for(packed, grade, region) and is_fine(grade) == (packed.fine != 0)
+  }
+
+  // The words hold just the points that the region did.
+  claim if result is some((packed, _)) {
+    every point: [Fraction] {
+      @holds(packed.coarse, packed.fine, point) == region.cell.holds(point)
+    }
+  }
+
+  if not has_packable_error(region) { return none }
   var coarse: u64 = 0, fine: u64 = 0
   for axis, span in region.cell.spans {
+    invariant every i in 0..axis { region.cell.spans[i].depth <= @max_depth }
+    invariant every i in 0..axis { @code(coarse, fine, i) == code_of(region.cell.spans[i]) }
+    invariant every i in axis..Int(@dimensions) { @code(coarse, fine, i) == 0 }
+
     if span.depth > @max_depth { return none }
-    code = u64(2 * span.numerator + 1) << (code_bits - 1 - span.depth)
+    code = code_of(span)
+    proof code_of_fits(self, span)
+    prove every i in 0..Int(@dimensions) {
+      @code(coarse | @coarse_word(code, u64(axis)), fine | @fine_word(code, u64(axis)), i)
+        == @code(coarse, fine, i) | (if i == axis { code } else { 0 })
+    } by {
+      words_of_one_axis(self, code, axis, i)
+      codes_combine(
+        self,
+        (coarse, fine),
+        (@coarse_word(code, u64(axis)), @fine_word(code, u64(axis))),
+        i,
+      )
+    }
+
     coarse |= @coarse_word(code, u64(axis))
     fine |= @fine_word(code, u64(axis))
   }
 
+  proof label_keeps_codes(self, coarse, fine, u64(region.axis else 0), region.error)
   coarse = label(coarse, u64(region.axis else 0), region.error)
   grade = u16(grade_of(region.error, region.is_settled(), fine))
+  proof same_points(self, coarse, fine, region.cell)
   (Packed { value: region.value.bits(), coarse, fine }, grade)
 }
 
-pub fn Layout.unpack(self, packed: Packed, grade: Grade) -> Region {
-  spans = List.filled_by(@dimensions, axis => {
-    code = @code(packed.coarse, packed.fine, axis)
-    zeros = Int(code.trailing_zeros())
-    Span { numerator: Int(code >> (zeros + 1)), depth: code_bits - 1 - zeros }
-  })
+fn has_packable_error(region: Region) -> Bool {
+  region.error >= min_error and region.error == round_up(region.error)
+}
 
+pub fn Layout.unpack(self, packed: Packed, grade: Grade) -> Region {
+  claim @stands_for(packed, grade, result)
+  claim every point: [Fraction] {
+    result.cell.holds(point) == @holds(packed.coarse, packed.fine, point)
+  }
+
+  spans = List.filled_by(@dimensions, axis => span_of(@code(packed.coarse, packed.fine, axis)))
+  place = Cell.of(spans)
+  proof same_points(self, packed.coarse, packed.fine, place)
   axis = if is_settled(grade) { none } else { u8(axis_in(packed.coarse)) }
-  Region(@term, Cell.of(spans), F64.from_bits(packed.value), error_of(grade, packed.coarse), axis)
+  Region(@term, place, F64.from_bits(packed.value), error_of(grade, packed.coarse), axis)
+}
+
+// So unpacking gives back the region that was packed, but for its error, which floats rebuild.
+pub proof fn one_region_for_a_packing(
+  layout: Layout,
+  packed: Packed,
+  grade: Grade,
+  a: Region,
+  b: Region,
+) {
+  require layout.stands_for(packed, grade, a), layout.stands_for(packed, grade, b)
+  claim a.term == b.term and a.cell == b.cell and a.axis == b.axis and identical(a.value, b.value)
+
+  prove every axis in 0..Int(layout.dimensions) { a.cell.spans[axis] == b.cell.spans[axis] } by {
+    one_span_for_a_code(a.cell.spans[axis], b.cell.spans[axis])
+  }
 }

@@ -1,0 +1,82 @@
+// Why the codes in a region's words don't disturb each other, and mean what its spans do.
+part of packing
+
+// Whether a number has no bits but those that the words keep of a code.
+spec fn Layout.has_room_for(self, bits: u64) -> Bool {
+  bits < 1 << code_bits and (bits >> @unused_bits()) <<% @unused_bits() == bits
+}
+
+proof fn code_of_fits(layout: Layout, span: Span) {
+  require span.is_inside(), span.depth <= layout.max_depth
+  claim layout.has_room_for(code_of(span))
+}
+
+proof fn one_span_for_a_code(a: Span, b: Span) {
+  require a.is_inside(), a.depth < code_bits, b.is_inside(), b.depth < code_bits
+  claim if code_of(a) == code_of(b) { a == b }
+
+  prove span_of(code_of(a)) == a
+  prove span_of(code_of(b)) == b
+}
+
+// The words that are made for one axis have nothing for any other.
+proof fn words_of_one_axis(layout: Layout, bits: u64, axis: Size, other: Size) {
+  require layout.has_room_for(bits), axis < layout.dimensions, other < layout.dimensions
+  claim layout.code(layout.coarse_word(bits, u64(axis)), layout.fine_word(bits, u64(axis)), other)
+      == if other == axis { bits } else { 0 } by {
+    cases layout.dimensions
+  }
+}
+
+proof fn codes_combine(layout: Layout, a: (u64, u64), b: (u64, u64), axis: Size) {
+  require axis < layout.dimensions
+  claim layout.code(a.0 | b.0, a.1 | b.1, axis)
+      == layout.code(a.0, a.1, axis) | layout.code(b.0, b.1, axis) by {
+    cases layout.dimensions
+  }
+
+  claim layout.code(a.0 ^ b.0, a.1 ^ b.1, axis)
+      == layout.code(a.0, a.1, axis) ^ layout.code(b.0, b.1, axis) by {
+    cases layout.dimensions
+  }
+}
+
+pub proof fn label_keeps_codes(layout: Layout, coarse: u64, fine: u64, axis: u64, error: F64) {
+  claim every i in 0..Int(layout.dimensions) {
+    layout.code(label(coarse, axis, error), fine, i) == layout.code(coarse, fine, i)
+  }
+}
+
+proof fn scaling_keeps_order(a: Int, b: Int, factor: Int) {
+  require factor > 0
+  claim (a * factor <= b * factor) == (a <= b)
+}
+
+proof fn same_span(span: Span, x: Fraction) {
+  require span.is_inside(), span.depth < code_bits
+  claim code_holds(code_of(span), x) == span.holds(x)
+
+  (code, width) = (code_of(span), 1 << (code_bits - span.depth))
+  prove code - half_width_of(code) == span.numerator * width by { cases span.depth }
+  prove code + half_width_of(code) == (span.numerator + 1) * width by { cases span.depth }
+  shift_of_sum(span.depth, code_bits - span.depth)
+  scaled = x.numerator * (1 << span.depth)
+  prove x.numerator * (1 << code_bits) == scaled * width
+  scaling_keeps_order(span.numerator * x.denominator, scaled, width)
+  scaling_keeps_order((span.numerator + 1) * x.denominator, scaled, width)
+}
+
+proof fn same_points(layout: Layout, coarse: u64, fine: u64, place: Cell) {
+  require place.spans.size == layout.dimensions
+  require every axis, span in place.spans {
+    span.depth < code_bits and layout.code(coarse, fine, axis) == code_of(span)
+  }
+
+  claim every point: [Fraction] { layout.holds(coarse, fine, point) == place.holds(point) }
+
+  prove every span in place.spans {
+    every x: Fraction { code_holds(code_of(span), x) == span.holds(x) }
+  } by {
+    same_span(span, x)
+  }
+}
