@@ -69,8 +69,15 @@ pub inline fn is_settled(grade: Grade) -> Bool { (grade & settled_flag) != 0 }
 
 pub inline fn is_fine(grade: Grade) -> Bool { (grade & fine_flag) != 0 }
 
+// Whether a word is a grade, whose flag says if there's a fine word.
+pub spec fn is_grade_for(grade: u64, fine: u64) -> Bool {
+  grade < 2 * fine_flag and is_fine(u16(grade)) == (fine != 0)
+}
+
 // Takes an error that has been rounded up. The grade is returned in a word, as a row needs it.
 pub inline fn grade_of(error: F64, has_settled: Bool, fine: u64) -> u64 {
+  claim is_grade_for(result, fine)
+
   flags: u64 =
     (if has_settled { settled_flag } else { 0 }) | (if fine != 0 { fine_flag } else { 0 })
   (error.bits() >> grade_shift) | flags
@@ -78,9 +85,12 @@ pub inline fn grade_of(error: F64, has_settled: Bool, fine: u64) -> u64 {
 
 // Puts an axis and a rounded error in a coarse word, in place of any that it had.
 pub inline fn label(coarse: u64, axis: u64, error: F64) -> u64 {
-  codes = coarse & ((u64(1) << axis_shift) - 1)
-  codes | (axis <<% axis_shift) | ((error.bits() >> dropped_bits) <<% error_shift)
+  claim codes_in(result) == codes_in(coarse)
+
+  codes_in(coarse) | (axis <<% axis_shift) | ((error.bits() >> dropped_bits) <<% error_shift)
 }
+
+pub inline fn codes_in(coarse: u64) -> u64 { coarse & ((u64(1) << axis_shift) - 1) }
 
 pub inline fn axis_in(coarse: u64) -> u64 { (coarse >> axis_shift) & 15 }
 
@@ -186,6 +196,55 @@ claim every code: u64 {
   }
 }
 
+// The step that halves a region along its own axis.
+pub spec fn Layout.step(self, coarse: u64, fine: u64) -> u64 {
+  axis = Int(axis_in(coarse))
+  if axis < @dimensions { half_width_of(@code(coarse, fine, axis)) >> 1 } else { 0 }
+}
+
+// The coarse and fine words of a region's lower or upper half, given its step.
+pub inline fn Layout.half(self, coarse: u64, fine: u64, step: u64, is_upper: Bool) -> (u64, u64) {
+  (flipped, axis) = (flips_for_half(step, is_upper), axis_in(coarse))
+  (coarse ^ @coarse_word(flipped, axis), fine ^ @fine_word(flipped, axis))
+}
+
+// Whether the two halves have the parent's codes, but for a step down and a step up on its axis.
+pub spec fn Layout.are_halves(self, parent: Packed, lower: Packed, upper: Packed) -> Bool {
+  step = @step(parent.coarse, parent.fine)
+  step > 0 and every axis in 0..Int(@dimensions) {
+    (code, move) = (
+      @code(parent.coarse, parent.fine, axis),
+      if u64(axis) == axis_in(parent.coarse) { step } else { 0 },
+    )
+    @code(lower.coarse, lower.fine, axis) == code - move
+      and @code(upper.coarse, upper.fine, axis) == code + move
+  }
+}
+
+// Such halves hold just the points that their parent did, and no point is in both.
+pub proof fn halves_cover_once(
+  layout: Layout,
+  parent: Packed,
+  lower: Packed,
+  upper: Packed,
+  point: [Fraction],
+) {
+  require layout.are_halves(parent, lower, upper)
+  claim Int(layout.holds(lower.coarse, lower.fine, point))
+      + Int(layout.holds(upper.coarse, upper.fine, point))
+    == Int(layout.holds(parent.coarse, parent.fine, point))
+
+  axis = Int(axis_in(parent.coarse))
+  if point.size == layout.dimensions {
+    steps_cover_once(
+      layout.code(parent.coarse, parent.fine, axis),
+      layout.code(lower.coarse, lower.fine, axis),
+      layout.code(upper.coarse, upper.fine, axis),
+      point[axis],
+    )
+  }
+}
+
 // The least half-width that a packed span may have.
 pub inline fn Layout.min_half_width(self) -> u64 { u64(1) << (code_bits - 1 - Int(@max_depth)) }
 
@@ -223,7 +282,7 @@ pub fn Layout.pack(self, region: Region) -> (Packed, Grade)? {
     == (has_packable_error(region) and every span in region.cell.spans { span.depth <= @max_depth })
 
   claim if result is some((packed, grade)) {
-    @stands_for(packed, grade, region) and is_fine(grade) == (packed.fine != 0)
+    @stands_for(packed, grade, region) and is_grade_for(grade, packed.fine)
   }
 
   // The words hold just the points that the region did.
@@ -260,8 +319,9 @@ pub fn Layout.pack(self, region: Region) -> (Packed, Grade)? {
     fine |= @fine_word(code, u64(axis))
   }
 
-  proof label_keeps_codes(self, coarse, fine, u64(region.axis else 0), region.error)
+  spec unlabeled = coarse
   coarse = label(coarse, u64(region.axis else 0), region.error)
+  proof labels_are_ignored(self, unlabeled, coarse, fine)
   grade = u16(grade_of(region.error, region.is_settled(), fine))
   proof same_points(self, coarse, fine, region.cell)
   (Packed { value: region.value.bits(), coarse, fine }, grade)

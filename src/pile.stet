@@ -15,6 +15,17 @@ pub type Pile {
   used: Size = 0,
   words: List<u64> = [],  // For each region: its value, its coarse word, and any fine word.
 }
+  claim @used <= @words.size and @used % (if packing.is_fine(@grade) { 3 } else { 2 }) == 0
+
+// The region at this position, for proofs.
+pub spec fn Pile.item(self, index: Int) -> Packed {
+  if not 0 <= index < @size() { return Packed { value: 0, coarse: 0, fine: 0 } }
+  if packing.is_fine(@grade) {
+    Packed { value: @words[3 * index], coarse: @words[3 * index + 1], fine: @words[3 * index + 2] }
+  } else {
+    Packed { value: @words[2 * index], coarse: @words[2 * index + 1], fine: 0 }
+  }
+}
 
 pub fn Pile.new(layout: Layout, grade: Grade) -> Pile { Pile { layout, grade } }
 
@@ -42,6 +53,8 @@ pub fn Pile.grow_to(edit self, regions: Size) {
 
 // Returns false if there's no room. The region has to be of this pile's grade.
 pub inline fn Pile.push(edit self, region: Packed) -> Bool {
+  proved require packing.is_fine(@grade) == (region.fine != 0)
+
   at = @used
   if region.fine == 0 {
     if at + 2 > @words.size { return false }
@@ -58,6 +71,8 @@ pub inline fn Pile.push(edit self, region: Packed) -> Bool {
 }
 
 pub inline fn Pile.get(self, index: Size) -> Packed {
+  claim result == @item(index)
+
   words = @words[..@used].chunk(index, @stride())
   Packed { value: words[0], coarse: words[1], fine: if words is [_, _, fine] { fine } else { 0 } }
 }
@@ -65,6 +80,7 @@ pub inline fn Pile.get(self, index: Size) -> Packed {
 // Reads up to a row of regions from `start` on. Any spare lanes repeat the last one.
 pub inline fn Pile.read_row(self, start: Size, edit into: PackedRow) {
   require start < @size()
+  claim every k in 0..lanes { into.get(k) == @item(min(start + k, @size() - 1)) }
 
   count = @size() - start
   if count < lanes {

@@ -37,6 +37,8 @@ inline fn Shelf.slot(self, grade: u64) -> Size {
 }
 
 pub fn PileHeap.push(edit self, shelf: Shelf, region: Packed, grade: Grade) {
+  proved require packing.is_grade_for(grade, region.fine)
+
   if not @try_push(shelf, region, grade) {
     @make_room(shelf, grade)
     if not @try_push(shelf, region, grade) { panic("the slot's pile has room") }
@@ -44,6 +46,8 @@ pub fn PileHeap.push(edit self, shelf: Shelf, region: Packed, grade: Grade) {
 }
 
 inline fn PileHeap.try_push(edit self, shelf: Shelf, region: Packed, grade: u64) -> Bool {
+  proved require packing.is_grade_for(grade, region.fine)
+
   // The slot's pile may have left since, and another may have its position.
   edit pile = @piles[@slots[shelf.slot(grade)]]
   u64(pile.grade) == grade and pile.layout.term == shelf.layout.term and pile.push(region)
@@ -51,6 +55,8 @@ inline fn PileHeap.try_push(edit self, shelf: Shelf, region: Packed, grade: u64)
 
 // Pushes the regions in the chosen lanes.
 pub fn PileHeap.push_row(edit self, shelf: Shelf, regions: PackedRow, grades: Words, chosen: u32) {
+  proved require every k in 0..lanes { packing.is_grade_for(grades[k], regions.fine[k]) }
+
   // The few that find no room are left until after, so that this loop has no call in it.
   var left: u32 = 0
   for k in 0..lanes {

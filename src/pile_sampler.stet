@@ -3,11 +3,16 @@ import ./packing { Layout, PackedRow, Words, axis_in, fraction, half_width_of }
 import ./pile { Pile }
 import ./region { max_magnitude, share_of_change }
 import ./row_rule { RowRule }
-import ./rows { Row, lanes, larger, row, zeros }
+import ./rows { Row, has_lane, lanes, larger, row, zeros }
 import ./term { Term }
 
 // The lower or the upper halves of a row of regions.
 pub data Halves { regions: PackedRow = PackedRow {}, grades: Words = [0; lanes] }
+
+// Whether each lane's grade says if its region has a fine word.
+pub spec fn Halves.is_graded(self) -> Bool {
+  every k in 0..lanes { packing.is_grade_for(@grades[k], @regions.fine[k]) }
+}
 
 data Measures {
   value: Row = zeros,
@@ -37,6 +42,18 @@ pub fn PileSampler.new() -> PileSampler { PileSampler {} }
 // and needs the plain sampler.
 pub simd fn PileSampler.halve_row(edit self, term: Term, pile: Pile, start: Size) -> (u32, F64) {
   require not pile.is_settled(), term.domain.size == pile.layout.dimensions, start < pile.size()
+  claim result.0 & ~rows.first_lanes(pile.size() - start) == 0
+  claim every k in 0..lanes {
+    if has_lane(result.0, k) {
+      pile.layout.are_halves(
+        pile.item(start + k),
+        @halves[0].regions.get(k),
+        @halves[1].regions.get(k),
+      )
+    }
+  }
+
+  claim @halves[0].is_graded() and @halves[1].is_graded()
 
   dimensions = term.domain.size
   @rule.set_function(term.integrand, dimensions)
@@ -45,7 +62,7 @@ pub simd fn PileSampler.halve_row(edit self, term: Term, pile: Pile, start: Size
   @upper_middles.grow_to(dimensions, zeros)
 
   pile.read_row(start, edit @parents)
-  volume = @split(term, pile.layout)
+  (volume, is_wide) = @split(term, pile.layout)
   @rule.set_half_widths(@half_widths[..dimensions])
   per_width = row(k => F64.epsilon() / @rule.box_reach[k])
   for side in 0..2 { @measure(side, term, volume, per_width) }
@@ -56,21 +73,68 @@ pub simd fn PileSampler.halve_row(edit self, term: Term, pile: Pile, start: Size
     share_of_change * (both - F64.from_bits(@parents.value[k])).abs()
   })
 
-  var is_done = rows.first_lanes(pile.size() - start)
+  var is_done = rows.first_lanes(pile.size() - start) & is_wide
+  spec unlabeled = @halves
   for side in 0..2 { is_done &= @halves[side].finish(@measures[side], doubt) }
+  prove every k in 0..lanes {
+    if has_lane(is_done, k) {
+      pile.layout.are_halves(
+        pile.item(start + k),
+        @halves[0].regions.get(k),
+        @halves[1].regions.get(k),
+      )
+    }
+  } by {
+    prove has_lane(is_wide, k) and start + k < pile.size()
+    packing.labels_are_ignored(
+      pile.layout,
+      unlabeled[0].regions.coarse[k],
+      @halves[0].regions.coarse[k],
+      @halves[0].regions.fine[k],
+    )
+    packing.labels_are_ignored(
+      pile.layout,
+      unlabeled[1].regions.coarse[k],
+      @halves[1].regions.coarse[k],
+      @halves[1].regions.fine[k],
+    )
+  }
+
   (is_done, @parents.error(pile.grade, is_done))
 }
 
-// Sets the halves' codes and sides. Returns their volume, which is 0 if they're too narrow to pack.
-inline fn PileSampler.split(edit self, term: Term, layout: Layout) -> Row {
+// Sets the halves' codes and sides. Returns their volume, and the lanes where they're wide enough
+// to pack.
+inline fn PileSampler.split(edit self, term: Term, layout: Layout) -> (Row, u32) {
+  proved require term.domain.size == layout.dimensions
+  claim @parents == old @parents
+  claim every k in 0..lanes {
+    if has_lane(result.1, k) {
+      layout.are_halves(@parents.get(k), @halves[0].regions.get(k), @halves[1].regions.get(k))
+    }
+  }
+
   (coarse, fine) = (@parents.coarse, @parents.fine)
   var steps = [u64(0); lanes], volume = row(_ => F64(1 << term.domain.size))
   for axis, bounds in term.domain {
+    invariant every k in 0..lanes {
+      steps[k] == if axis_in(coarse[k]) < u64(axis) { layout.step(coarse[k], fine[k]) } else { 0 }
+    }
+
     width = bounds.high - bounds.low
     edit half_width = @half_widths[axis]
     edit lower = @lower_middles[axis]
     edit upper = @upper_middles[axis]
     for k in 0..lanes {
+      invariant every j in 0..lanes {
+        steps[j]
+          == if Int(axis_in(coarse[j])) < axis + Int(j < k) {
+            layout.step(coarse[j], fine[j])
+          } else {
+            0
+          }
+      }
+
       code = layout.code(coarse[k], fine[k], axis)
       step = if axis_in(coarse[k]) == u64(axis) { half_width_of(code) >> 1 } else { 0 }
       steps[k] |= step
@@ -82,22 +146,48 @@ inline fn PileSampler.split(edit self, term: Term, layout: Layout) -> Row {
     }
   }
 
-  var axes = [u64(0); lanes]
-  for k in 0..lanes { axes[k] = axis_in(coarse[k]) }
   for side in 0..2 {
-    edit half = @halves[side].regions
-    for k in 0..lanes {
-      flipped = packing.flips_for_half(steps[k], side == 1)
-      half.coarse[k] = coarse[k] ^ layout.coarse_word(flipped, axes[k])
-      half.fine[k] = fine[k] ^ layout.fine_word(flipped, axes[k])
-    }
+    @halves[side].set_words(layout, coarse, fine, steps, side == 1)
   }
 
   min_step = layout.min_half_width()
-  row(k => if steps[k] >= min_step { volume[k] } else { 0.0 })
+  is_wide = rows.lanes_where(k => steps[k] >= min_step)
+  prove every k in 0..lanes {
+    if has_lane(is_wide, k) {
+      layout.are_halves(@parents.get(k), @halves[0].regions.get(k), @halves[1].regions.get(k))
+    }
+  } by {
+    packing.half_gives_halves(
+      layout,
+      @parents.get(k),
+      @halves[0].regions.get(k),
+      @halves[1].regions.get(k),
+    )
+  }
+
+  (volume, is_wide)
+}
+
+inline fn Halves.set_words(
+  edit self,
+  layout: Layout,
+  coarse: Words,
+  fine: Words,
+  steps: Words,
+  is_upper: Bool,
+) {
+  claim every k in 0..lanes {
+    (@regions.coarse[k], @regions.fine[k]) == layout.half(coarse[k], fine[k], steps[k], is_upper)
+  }
+
+  for k in 0..lanes {
+    (@regions.coarse[k], @regions.fine[k]) = layout.half(coarse[k], fine[k], steps[k], is_upper)
+  }
 }
 
 inline fn PileSampler.measure(edit self, side: Size, term: Term, volume: Row, per_width: Row) {
+  claim @halves == old @halves and @parents == old @parents
+
   dimensions = term.domain.size
   middles = if side == 0 { @lower_middles[..dimensions] } else { @upper_middles[..dimensions] }
   estimates = @rule.estimate(middles)
@@ -123,13 +213,16 @@ inline fn PileSampler.measure(edit self, side: Size, term: Term, volume: Row, pe
 
 // Adds the doubt, and packs the measures. Returns a bit for each lane that a pile can hold.
 inline fn Halves.finish(edit self, measures: Measures, doubt: Row) -> u32 {
-  var fits: u32 = 0
-  for k in 0..lanes {
-    is_in_range = (measures.value[k].abs() <= max_magnitude)
+  claim @is_graded() and @regions.fine == old @regions.fine
+  claim every k in 0..lanes {
+    packing.codes_in(@regions.coarse[k]) == packing.codes_in((old @regions.coarse)[k])
+  }
+
+  fits = rows.lanes_where(k => {
+    (measures.value[k].abs() <= max_magnitude)
       & (packing.min_error <= measures.error[k])
       & (measures.error[k] <= max_magnitude)
-    fits |= if is_in_range { u32(1) << k } else { 0 }
-  }
+  })
 
   for k in 0..lanes {
     (error, axis) = (measures.error[k], measures.axis[k])

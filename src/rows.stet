@@ -19,7 +19,24 @@ pub inline fn row(item: fn(Lane) -> F64) -> Row {
 // A set of lanes has a bit for each.
 pub inline fn has_lane(set: u32, k: Lane) -> Bool { ((set >> k) & 1) == 1 }
 
-pub inline fn first_lanes(count: Size) -> u32 { u32((u64(1) << min(count, lanes)) - 1) }
+pub inline fn first_lanes(count: Size) -> u32 {
+  claim result < 1 << lanes and every k in 0..lanes { has_lane(result, k) == (k < count) }
+
+  u32((u64(1) << min(count, lanes)) - 1)
+}
+
+pub inline fn lanes_where(is_chosen: fn(Lane) -> Bool) -> u32 {
+  claim every k in 0..lanes { has_lane(result, k) == is_chosen(k) }
+
+  var set: u32 = 0
+  for k in 0..lanes {
+    invariant every j in 0..lanes { has_lane(set, j) == (j < k and is_chosen(j)) }
+
+    set |= if is_chosen(k) { u32(1) << k } else { 0 }
+  }
+
+  set
+}
 
 // These take one instruction, where max and min take several to pass on a NaN.
 pub inline fn larger(a: F64, b: F64) -> F64 {

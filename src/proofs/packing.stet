@@ -41,9 +41,12 @@ proof fn codes_combine(layout: Layout, a: (u64, u64), b: (u64, u64), axis: Size)
   }
 }
 
-pub proof fn label_keeps_codes(layout: Layout, coarse: u64, fine: u64, axis: u64, error: F64) {
+pub proof fn labels_are_ignored(layout: Layout, coarse: u64, labeled: u64, fine: u64) {
+  require codes_in(labeled) == codes_in(coarse)
   claim every i in 0..Int(layout.dimensions) {
-    layout.code(label(coarse, axis, error), fine, i) == layout.code(coarse, fine, i)
+    layout.code(labeled, fine, i) == layout.code(coarse, fine, i)
+  } by {
+    cases layout.dimensions
   }
 }
 
@@ -78,5 +81,73 @@ proof fn same_points(layout: Layout, coarse: u64, fine: u64, place: Cell) {
     every x: Fraction { code_holds(code_of(span), x) == span.holds(x) }
   } by {
     same_span(span, x)
+  }
+}
+
+proof fn steps_cover_once(code: u64, lower: u64, upper: u64, x: Fraction) {
+  require code < 1 << code_bits, half_width_of(code) >> 1 > 0
+  require lower == code - (half_width_of(code) >> 1), upper == code + (half_width_of(code) >> 1)
+  claim Int(code_holds(lower, x)) + Int(code_holds(upper, x)) == Int(code_holds(code, x))
+
+  step = half_width_of(code) >> 1
+  prove half_width_of(lower) == step
+    and half_width_of(upper) == step
+    and half_width_of(code) == 2 * step by bits
+}
+
+proof fn step_fits(layout: Layout, code: u64, is_upper: Bool) {
+  require code < 1 << code_bits, half_width_of(code) >> 1 >= layout.min_half_width()
+  claim layout.has_room_for(flips_for_half(half_width_of(code) >> 1, is_upper)) by {
+    cases layout.dimensions
+  }
+}
+
+proof fn flips_are_steps(code: u64) {
+  require code < 1 << code_bits
+  claim code ^ flips_for_half(half_width_of(code) >> 1, false) == code - (half_width_of(code) >> 1)
+  claim code ^ flips_for_half(half_width_of(code) >> 1, true) == code + (half_width_of(code) >> 1)
+}
+
+proof fn half_moves_one_code(layout: Layout, coarse: u64, fine: u64, is_upper: Bool, axis: Size) {
+  require layout.step(coarse, fine) >= layout.min_half_width(), axis < layout.dimensions
+
+  spec step = layout.step(coarse, fine)
+  spec half = layout.half(coarse, fine, step, is_upper)
+  claim layout.code(half.0, half.1, axis)
+    == layout.code(coarse, fine, axis)
+      + if u64(axis) != axis_in(coarse) { 0 } else if is_upper { Int(step) } else { -Int(step) }
+
+  (own, flipped) = (axis_in(coarse), flips_for_half(step, is_upper))
+  code = layout.code(coarse, fine, Int(own))
+  step_fits(layout, code, is_upper)
+  flips_are_steps(code)
+  words_of_one_axis(layout, flipped, Int(own), axis)
+  codes_combine(
+    layout,
+    (coarse, fine),
+    (layout.coarse_word(flipped, own), layout.fine_word(flipped, own)),
+    axis,
+  )
+}
+
+pub proof fn half_gives_halves(layout: Layout, parent: Packed, lower: Packed, upper: Packed) {
+  spec step = layout.step(parent.coarse, parent.fine)
+
+  require step >= layout.min_half_width()
+  require (lower.coarse, lower.fine) == layout.half(parent.coarse, parent.fine, step, false)
+  require (upper.coarse, upper.fine) == layout.half(parent.coarse, parent.fine, step, true)
+
+  claim layout.are_halves(parent, lower, upper)
+
+  prove every axis in 0..Int(layout.dimensions) {
+    (code, move) = (
+      layout.code(parent.coarse, parent.fine, axis),
+      if u64(axis) == axis_in(parent.coarse) { step } else { 0 },
+    )
+    layout.code(lower.coarse, lower.fine, axis) == code - move
+      and layout.code(upper.coarse, upper.fine, axis) == code + move
+  } by {
+    half_moves_one_code(layout, parent.coarse, parent.fine, false, axis)
+    half_moves_one_code(layout, parent.coarse, parent.fine, true, axis)
   }
 }
