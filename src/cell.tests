@@ -22,3 +22,10 @@ test "halving toward 0 stops while the volume is still exact" {
 
   expect cell.volume().ldexp(1000) == 1.0
 }
+
+test "a span's middle and half-width lead exactly to its ends" (bits: u64) {
+  depth = each(0, 1, 30, 52, 53, max_halvings)
+  span = Span { numerator: Int(bits % (u64(1) << min(depth, 52))), depth }
+  expect (span.middle() - span.half_width()).ldexp(depth) == F64(span.numerator)
+  expect (span.middle() + span.half_width()).ldexp(depth) == F64(span.numerator + 1)
+}

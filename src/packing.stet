@@ -208,16 +208,17 @@ pub inline fn Layout.half(self, coarse: u64, fine: u64, step: u64, is_upper: Boo
   (coarse ^ @coarse_word(flipped, axis), fine ^ @fine_word(flipped, axis))
 }
 
-// Whether the two halves have the parent's codes, but for a step down and a step up on its axis.
+// A half has its parent's codes, but for a step down or up on the parent's own axis.
+pub spec fn Layout.code_of_half(self, parent: Packed, is_upper: Bool, axis: Size) -> u64 {
+  code = @code(parent.coarse, parent.fine, axis)
+  step = if u64(axis) == axis_in(parent.coarse) { half_width_of(code) >> 1 } else { 0 }
+  if is_upper { code +% step } else { code -% step }
+}
+
 pub spec fn Layout.are_halves(self, parent: Packed, lower: Packed, upper: Packed) -> Bool {
-  step = @step(parent.coarse, parent.fine)
-  step > 0 and every axis in 0..Int(@dimensions) {
-    (code, move) = (
-      @code(parent.coarse, parent.fine, axis),
-      if u64(axis) == axis_in(parent.coarse) { step } else { 0 },
-    )
-    @code(lower.coarse, lower.fine, axis) == code - move
-      and @code(upper.coarse, upper.fine, axis) == code + move
+  @step(parent.coarse, parent.fine) > 0 and every axis in 0..Int(@dimensions) {
+    @code(lower.coarse, lower.fine, axis) == @code_of_half(parent, false, axis)
+      and @code(upper.coarse, upper.fine, axis) == @code_of_half(parent, true, axis)
   }
 }
 

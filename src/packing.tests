@@ -54,3 +54,10 @@ test "a region whose error would lose digits isn't packed" {
   tiny = Region(0, Cell.whole(2), 1.0, each(0.0, 1e-320, min_error / 2.0), 0)
   expect rounded(tiny) == tiny and layout.pack(tiny) is none
 }
+
+test "a code's fractions are exactly its span's middle and half-width" (bits: u64) {
+  depth = each(0..code_bits)
+  span = Span { numerator: Int(bits % (u64(1) << depth)), depth }
+  code = code_of(span)
+  expect fraction(code) == span.middle() and fraction(half_width_of(code)) == span.half_width()
+}

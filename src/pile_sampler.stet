@@ -1,10 +1,10 @@
 // Halves the regions of a pile, a row of them at a time, as region's Sampler would one by one.
-import ./packing { Layout, PackedRow, Words, axis_in, fraction, half_width_of }
+import ./packing { Layout, Packed, PackedRow, Words, axis_in, fraction, half_width_of }
 import ./pile { Pile }
 import ./region { max_magnitude, share_of_change }
 import ./row_rule { RowRule }
 import ./rows { Row, has_lane, lanes, larger, row, zeros }
-import ./term { Term }
+import ./term { Bounds, Term }
 
 // The lower or the upper halves of a row of regions.
 pub data Halves { regions: PackedRow = PackedRow {}, grades: Words = [0; lanes] }
@@ -37,6 +37,66 @@ pub type PileSampler {
 
 pub fn PileSampler.new() -> PileSampler { PileSampler {} }
 
+// Where the span with this code is within the bounds.
+spec fn middle_within(bounds: Bounds, code: u64) -> F64 {
+  (bounds.high - bounds.low).mul_add(fraction(code), bounds.low)
+}
+
+spec fn half_width_within(bounds: Bounds, code: u64) -> F64 {
+  (bounds.high - bounds.low) * fraction(half_width_of(code))
+}
+
+// Whether lane k of each row has the middle of that side of the parent's half.
+spec fn has_middles(
+  middles: [Row],
+  k: rows.Lane,
+  term: Term,
+  layout: Layout,
+  parent: Packed,
+  is_upper: Bool,
+) -> Bool {
+  every axis, bounds in term.domain {
+    identical(middles[axis][k], middle_within(bounds, layout.code_of_half(parent, is_upper, axis)))
+  }
+}
+
+// The same for the half-widths, which both halves have.
+spec fn has_half_widths(
+  half_widths: [Row],
+  k: rows.Lane,
+  term: Term,
+  layout: Layout,
+  parent: Packed,
+) -> Bool {
+  every axis, bounds in term.domain {
+    identical(
+      half_widths[axis][k],
+      half_width_within(bounds, layout.code_of_half(parent, false, axis)),
+    )
+      and identical(
+        half_widths[axis][k],
+        half_width_within(bounds, layout.code_of_half(parent, true, axis)),
+      )
+  }
+}
+
+spec fn is_side_of_halves(
+  bounds: Bounds,
+  layout: Layout,
+  parent: Packed,
+  axis: Size,
+  half_width: F64,
+  lower: F64,
+  upper: F64,
+) -> Bool {
+  (below, above) =
+    (layout.code_of_half(parent, false, axis), layout.code_of_half(parent, true, axis))
+  identical(lower, middle_within(bounds, below))
+    and identical(upper, middle_within(bounds, above))
+    and identical(half_width, half_width_within(bounds, below))
+    and identical(half_width, half_width_within(bounds, above))
+}
+
 // Halves a row of the pile's regions from `start` on, into `halves`. Returns the lanes in which it
 // did, and the sum of those regions' errors. Any other region is beyond what rows or piles can do,
 // and needs the plain sampler.
@@ -55,6 +115,28 @@ pub simd fn PileSampler.halve_row(edit self, term: Term, pile: Pile, start: Size
 
   claim @halves[0].is_graded() and @halves[1].is_graded()
 
+  // The boxes that are sampled are those halves', first the lower ones and then the upper.
+  claim RowRule.estimate.calls.size == 2
+  claim before RowRule.estimate(_, _) { RowRule.set_half_widths called }
+  claim before RowRule.set_half_widths(_, half_widths) {
+    every k in 0..min(lanes, pile.size() - start) {
+      has_half_widths(half_widths, k, term, pile.layout, pile.item(start + k))
+    }
+  }
+
+  claim before RowRule.estimate(_, middles) {
+    every k in 0..min(lanes, pile.size() - start) {
+      has_middles(
+        middles,
+        k,
+        term,
+        pile.layout,
+        pile.item(start + k),
+        RowRule.estimate.calls.size == 1,
+      )
+    }
+  }
+
   dimensions = term.domain.size
   @rule.set_function(term.integrand, dimensions)
   @half_widths.grow_to(dimensions, zeros)
@@ -65,7 +147,11 @@ pub simd fn PileSampler.halve_row(edit self, term: Term, pile: Pile, start: Size
   (volume, is_wide) = @split(term, pile.layout)
   @rule.set_half_widths(@half_widths[..dimensions])
   per_width = row(k => F64.epsilon() / @rule.box_reach[k])
-  for side in 0..2 { @measure(side, term, volume, per_width) }
+  for side in 0..2 {
+    invariant RowRule.estimate.calls.size == side
+
+    @measure(side, term, volume, per_width)
+  }
 
   // A pair of rules can agree by accident, so the halves are also compared with their parent.
   doubt = row(k => {
@@ -107,7 +193,16 @@ pub simd fn PileSampler.halve_row(edit self, term: Term, pile: Pile, start: Size
 // to pack.
 inline fn PileSampler.split(edit self, term: Term, layout: Layout) -> (Row, u32) {
   proved require term.domain.size == layout.dimensions
+  proved require term.domain.size
+    <= min(@half_widths.size, min(@lower_middles.size, @upper_middles.size))
   claim @parents == old @parents
+  claim term.domain.size <= min(@half_widths.size, min(@lower_middles.size, @upper_middles.size))
+  claim every k in 0..lanes {
+    has_half_widths(@half_widths, k, term, layout, @parents.get(k))
+      and has_middles(@lower_middles, k, term, layout, @parents.get(k), false)
+      and has_middles(@upper_middles, k, term, layout, @parents.get(k), true)
+  }
+
   claim every k in 0..lanes {
     if has_lane(result.1, k) {
       layout.are_halves(@parents.get(k), @halves[0].regions.get(k), @halves[1].regions.get(k))
@@ -121,34 +216,25 @@ inline fn PileSampler.split(edit self, term: Term, layout: Layout) -> (Row, u32)
       steps[k] == if axis_in(coarse[k]) < u64(axis) { layout.step(coarse[k], fine[k]) } else { 0 }
     }
 
-    width = bounds.high - bounds.low
-    edit half_width = @half_widths[axis]
-    edit lower = @lower_middles[axis]
-    edit upper = @upper_middles[axis]
-    for k in 0..lanes {
-      invariant every j in 0..lanes {
-        steps[j]
-          == if Int(axis_in(coarse[j])) < axis + Int(j < k) {
-            layout.step(coarse[j], fine[j])
-          } else {
-            0
-          }
+    invariant every k in 0..lanes {
+      every i in 0..axis {
+        is_side_of_halves(
+          term.domain[i],
+          layout,
+          @parents.get(k),
+          i,
+          @half_widths[i][k],
+          @lower_middles[i][k],
+          @upper_middles[i][k],
+        )
       }
-
-      code = layout.code(coarse[k], fine[k], axis)
-      step = if axis_in(coarse[k]) == u64(axis) { half_width_of(code) >> 1 } else { 0 }
-      steps[k] |= step
-      share = fraction(half_width_of(code) -% step)
-      volume[k] *= share
-      half_width[k] = width * share
-      lower[k] = width.mul_add(fraction(code -% step), bounds.low)
-      upper[k] = width.mul_add(fraction(code +% step), bounds.low)
     }
+
+    @split_axis(layout, axis, bounds, edit steps, edit volume)
   }
 
-  for side in 0..2 {
-    @halves[side].set_words(layout, coarse, fine, steps, side == 1)
-  }
+  @halves[0].set_words(layout, coarse, fine, steps, false)
+  @halves[1].set_words(layout, coarse, fine, steps, true)
 
   min_step = layout.min_half_width()
   is_wide = rows.lanes_where(k => steps[k] >= min_step)
@@ -166,6 +252,65 @@ inline fn PileSampler.split(edit self, term: Term, layout: Layout) -> (Row, u32)
   }
 
   (volume, is_wide)
+}
+
+// Sets the halves' sides on one axis, and the steps of the regions that are halved along it.
+inline fn PileSampler.split_axis(
+  edit self,
+  layout: Layout,
+  axis: Size,
+  bounds: Bounds,
+  edit steps: Words,
+  edit volume: Row,
+) {
+  proved require axis < layout.dimensions
+  claim @parents == old @parents
+  claim identical(@half_widths, (old @half_widths).with_item_at(axis, @half_widths[axis]))
+  claim identical(@lower_middles, (old @lower_middles).with_item_at(axis, @lower_middles[axis]))
+  claim identical(@upper_middles, (old @upper_middles).with_item_at(axis, @upper_middles[axis]))
+  claim every k in 0..lanes {
+    (coarse, fine) = (@parents.coarse[k], @parents.fine[k])
+    steps[k]
+      == (old steps)[k] | if axis_in(coarse) == u64(axis) { layout.step(coarse, fine) } else { 0 }
+  }
+
+  claim every k in 0..lanes {
+    is_side_of_halves(
+      bounds,
+      layout,
+      @parents.get(k),
+      axis,
+      @half_widths[axis][k],
+      @lower_middles[axis][k],
+      @upper_middles[axis][k],
+    )
+  }
+
+  width = bounds.high - bounds.low
+  (coarse, fine) = (@parents.coarse, @parents.fine)
+  edit half_width = @half_widths[axis]
+  edit lower = @lower_middles[axis]
+  edit upper = @upper_middles[axis]
+  for k in 0..lanes {
+    invariant every j in 0..k {
+      is_side_of_halves(bounds, layout, @parents.get(j), axis, half_width[j], lower[j], upper[j])
+    }
+
+    invariant every j in 0..lanes {
+      is_stepped = j < k and axis_in(coarse[j]) == u64(axis)
+      steps[j] == (old steps)[j] | if is_stepped { layout.step(coarse[j], fine[j]) } else { 0 }
+    }
+
+    code = layout.code(coarse[k], fine[k], axis)
+    step = if axis_in(coarse[k]) == u64(axis) { half_width_of(code) >> 1 } else { 0 }
+    steps[k] |= step
+    share = fraction(half_width_of(code) -% step)
+    volume[k] *= share
+    half_width[k] = width * share
+    lower[k] = width.mul_add(fraction(code -% step), bounds.low)
+    upper[k] = width.mul_add(fraction(code +% step), bounds.low)
+    proof packing.halves_are_a_step_wide(code)
+  }
 }
 
 inline fn Halves.set_words(
@@ -187,6 +332,8 @@ inline fn Halves.set_words(
 
 inline fn PileSampler.measure(edit self, side: Size, term: Term, volume: Row, per_width: Row) {
   claim @halves == old @halves and @parents == old @parents
+  claim identical(@lower_middles, old @lower_middles)
+    and identical(@upper_middles, old @upper_middles)
 
   dimensions = term.domain.size
   middles = if side == 0 { @lower_middles[..dimensions] } else { @upper_middles[..dimensions] }

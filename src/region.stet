@@ -96,6 +96,10 @@ fn Region.add_doubt(edit self, doubt: F64) {
 fn Sampler.measure(edit self, index: Size, take place: Cell) -> Region {
   claim if succeeds { result.term == index and result.cell == old place }
 
+  // The one box that's sampled is the cell's.
+  claim rule.estimate.calls.size == 1
+  claim before rule.estimate(_, box, _) { is_box_of(old place, (old @terms)[index].domain, box) }
+
   term = @terms[index]
   var sides = [Side { middle: 0.0, half_width: 0.0 }; max_dimensions]
   for axis, bounds in term.domain {
@@ -133,6 +137,14 @@ fn Sampler.measure(edit self, index: Size, take place: Cell) -> Region {
   }
 
   Region { term: index, cell: place, value, error, axis: if can_improve { u8(axis) } else { none } }
+}
+
+spec fn is_box_of(place: Cell, domain: [Bounds], box: [Side]) -> Bool {
+  box.size == domain.size and box.size <= place.spans.size and every axis, bounds in domain {
+    width = bounds.high - bounds.low
+    identical(box[axis].middle, bounds.low + width * place.spans[axis].middle())
+      and identical(box[axis].half_width, width * place.spans[axis].half_width())
+  }
 }
 
 // How far rounding may move a sample along this side.

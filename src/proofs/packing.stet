@@ -86,10 +86,11 @@ proof fn same_points(layout: Layout, coarse: u64, fine: u64, place: Cell) {
 
 proof fn steps_cover_once(code: u64, lower: u64, upper: u64, x: Fraction) {
   require code < 1 << code_bits, half_width_of(code) >> 1 > 0
-  require lower == code - (half_width_of(code) >> 1), upper == code + (half_width_of(code) >> 1)
+  require lower == code -% (half_width_of(code) >> 1), upper == code +% (half_width_of(code) >> 1)
   claim Int(code_holds(lower, x)) + Int(code_holds(upper, x)) == Int(code_holds(code, x))
 
   step = half_width_of(code) >> 1
+  prove lower == code - step and upper == code + step by bits
   prove half_width_of(lower) == step
     and half_width_of(upper) == step
     and half_width_of(code) == 2 * step by bits
@@ -104,18 +105,19 @@ proof fn step_fits(layout: Layout, code: u64, is_upper: Bool) {
 
 proof fn flips_are_steps(code: u64) {
   require code < 1 << code_bits
-  claim code ^ flips_for_half(half_width_of(code) >> 1, false) == code - (half_width_of(code) >> 1)
-  claim code ^ flips_for_half(half_width_of(code) >> 1, true) == code + (half_width_of(code) >> 1)
+  claim code ^ flips_for_half(half_width_of(code) >> 1, false) == code -% (half_width_of(code) >> 1)
+  claim code ^ flips_for_half(half_width_of(code) >> 1, true) == code +% (half_width_of(code) >> 1)
 }
 
-proof fn half_moves_one_code(layout: Layout, coarse: u64, fine: u64, is_upper: Bool, axis: Size) {
+proof fn half_moves_one_code(layout: Layout, parent: Packed, is_upper: Bool, axis: Size) {
+  spec coarse = parent.coarse
+  spec fine = parent.fine
+
   require layout.step(coarse, fine) >= layout.min_half_width(), axis < layout.dimensions
 
   spec step = layout.step(coarse, fine)
   spec half = layout.half(coarse, fine, step, is_upper)
-  claim layout.code(half.0, half.1, axis)
-    == layout.code(coarse, fine, axis)
-      + if u64(axis) != axis_in(coarse) { 0 } else if is_upper { Int(step) } else { -Int(step) }
+  claim layout.code(half.0, half.1, axis) == layout.code_of_half(parent, is_upper, axis)
 
   (own, flipped) = (axis_in(coarse), flips_for_half(step, is_upper))
   code = layout.code(coarse, fine, Int(own))
@@ -140,14 +142,16 @@ pub proof fn half_gives_halves(layout: Layout, parent: Packed, lower: Packed, up
   claim layout.are_halves(parent, lower, upper)
 
   prove every axis in 0..Int(layout.dimensions) {
-    (code, move) = (
-      layout.code(parent.coarse, parent.fine, axis),
-      if u64(axis) == axis_in(parent.coarse) { step } else { 0 },
-    )
-    layout.code(lower.coarse, lower.fine, axis) == code - move
-      and layout.code(upper.coarse, upper.fine, axis) == code + move
+    layout.code(lower.coarse, lower.fine, axis) == layout.code_of_half(parent, false, axis)
+      and layout.code(upper.coarse, upper.fine, axis) == layout.code_of_half(parent, true, axis)
   } by {
-    half_moves_one_code(layout, parent.coarse, parent.fine, false, axis)
-    half_moves_one_code(layout, parent.coarse, parent.fine, true, axis)
+    half_moves_one_code(layout, parent, false, axis)
+    half_moves_one_code(layout, parent, true, axis)
   }
+}
+
+pub proof fn halves_are_a_step_wide(code: u64) {
+  spec step = half_width_of(code) >> 1
+  claim half_width_of(code -% step) == half_width_of(code) -% step
+  claim half_width_of(code +% step) == half_width_of(code) -% step
 }
