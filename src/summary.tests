@@ -44,6 +44,29 @@ test "a lost or doubled region is noticed, however small it is" {
   expect is_accepted == (copies == 1)
 }
 
+test "a half of the right size in the wrong place is noticed, loose or in a pile" {
+  terms = parse_terms("1 log() 0..1 0..1")
+  layout = Layout.of(terms, 0) else panic("the term has a layout")
+  (left, right) = Cell.whole(2).halves(0)
+  (bottom, _) = Cell.whole(2).halves(1)
+  (second, is_in_a_pile) = (each(right, left, bottom), each(false, true))
+
+  var sums = Sums.of([Region(0, left, 1.0, 1.0, 0)]), piles = PileHeap()
+  region = Region(0, second, 1.0, 1.0, 0)
+  if is_in_a_pile {
+    (packed, grade) = layout.pack(region) else panic("it's wide enough")
+    shelf = piles.add_shelf(layout)
+    piles.push(shelf, packed, grade)
+    piles.visit(pile => sums.add_pile(pile))
+  } else {
+    sums.add(region)
+  }
+
+  if second != right { sim.allow_panics(1) }
+  is_accepted = tasks.isolated(() => sums.summarize(terms).terms.size == 1) catch _ { false }
+  expect is_accepted == (second == right)
+}
+
 test "a pile adds just what its regions would" {
   terms = parse_terms("1 power(-0.5) 0..1 0..2 0..3")
   layout = Layout.of(terms, 0) else panic("the term has a layout")
