@@ -5,7 +5,7 @@
 // then the axis to halve and the last bits of the error. The fine word has the codes' next bits.
 // For most regions it's 0, and isn't stored.
 import ./cell { Cell, Fraction, Span }
-import ./region { Region, resolvable_depth }
+import ./region { Region, Spot, resolvable_depth }
 import ./rows { Lane, has_lane, lanes }
 import ./term { Term }
 
@@ -160,6 +160,25 @@ pub spec fn code_holds(code: u64, x: Fraction) -> Bool {
 pub spec fn Layout.holds(self, coarse: u64, fine: u64, point: [Fraction]) -> Bool {
   point.size == @dimensions
     and every axis in 0..point.size { code_holds(@code(coarse, fine, axis), point[axis]) }
+}
+
+pub spec fn Layout.coverage(self, packed: Packed, spot: Spot) -> Int {
+  opaque
+
+  Int(@term == spot.term and @holds(packed.coarse, packed.fine, spot.point))
+}
+
+// The coverage of the chosen lanes, of those before `end`.
+pub spec fn Layout.coverage_of_lanes(
+  self,
+  regions: PackedRow,
+  chosen: u32,
+  end: Int,
+  spot: Spot,
+) -> Int {
+  if not 0 < end <= lanes { return 0 }
+  last = if has_lane(chosen, end - 1) { @coverage(regions.get(end - 1), spot) } else { 0 }
+  @coverage_of_lanes(regions, chosen, end - 1, spot) + last
 }
 
 inline fn Layout.unused_bits(self) -> Int { code_bits - Int(@coarse_bits) - Int(@fine_bits) }

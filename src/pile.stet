@@ -1,7 +1,7 @@
 // A pile holds regions of one term, with nearly the same error, in 16 or 24 bytes each. A Region
 // takes over 100, and its cell is elsewhere in memory.
 import ./packing { Layout, Packed, PackedRow, Grade }
-import ./region { Region }
+import ./region { Region, Spot }
 import ./rows { lanes }
 import ./rule
 
@@ -27,6 +27,19 @@ pub spec fn Pile.item(self, index: Int) -> Packed {
   }
 }
 
+// The coverage of its first regions.
+pub spec fn Pile.coverage_before(self, end: Int, spot: Spot) -> Int {
+  range_list(0, end).sum(index => @layout.coverage(@item(index), spot))
+}
+
+pub spec fn Pile.coverage(self, spot: Spot) -> Int { @coverage_before(@size(), spot) }
+
+pub spec fn Pile.has_room(self) -> Bool { @words.size > 0 }
+
+pub spec fn Pile.is_like(self, other: Pile) -> Bool {
+  @layout == other.layout and @grade == other.grade
+}
+
 pub fn Pile.new(layout: Layout, grade: Grade) -> Pile { Pile { layout, grade } }
 
 inline fn Pile.stride(self) -> Int { 2 + Int(packing.is_fine(@grade)) }
@@ -46,6 +59,10 @@ pub fn Pile.cost(self) -> Int { 2 * rule.sample_count(@layout.dimensions) }
 // Makes room for this many regions in all.
 pub fn Pile.grow_to(edit self, regions: Size) {
   require @size() <= regions <= pile_size
+  claim @has_room() == ((old self).has_room() or regions > 0)
+  claim @is_like(old self) and @size() == (old self).size()
+  claim every index in 0..@size() { @item(index) == (old self).item(index) }
+  claim every spot: Spot { @coverage(spot) == (old self).coverage(spot) }
 
   @words.reserve_exact(max(regions * @stride() - @words.size, 0))
   @words.grow_to(regions * @stride(), 0)
@@ -54,6 +71,16 @@ pub fn Pile.grow_to(edit self, regions: Size) {
 // Returns false if there's no room. The region has to be of this pile's grade.
 pub inline fn Pile.push(edit self, region: Packed) -> Bool {
   proved require packing.is_fine(@grade) == (region.fine != 0)
+  claim if not result { identical(self, old self) }
+  claim @has_room() == (old self).has_room()
+  claim @is_like(old self) and @size() == (old self).size() + Int(result)
+  claim every index in 0..(old self).size() { @item(index) == (old self).item(index) }
+  claim if result { @item(@size() - 1) == region }
+  claim if result {
+    every spot: Spot {
+      @coverage(spot) == (old self).coverage(spot) + @layout.coverage(region, spot)
+    }
+  }
 
   at = @used
   if region.fine == 0 {
@@ -112,12 +139,73 @@ pub fn Pile.prefetch(self) {
 // Removes the regions from `at` on, and returns them.
 pub fn Pile.split_off(edit self, at: Size) -> Pile {
   require at <= @size()
+  claim @is_like(old self) and result.is_like(old self)
+  claim @size() == at and result.size() == (old self).size() - at
+  claim every index in 0..at { @item(index) == (old self).item(index) }
+  claim every index in 0..result.size() { result.item(index) == (old self).item(at + index) }
+  claim every spot: Spot {
+    @coverage(spot) + result.coverage(spot) == (old self).coverage(spot)
+  }
 
   rest = copy @words[at * @stride()..@used]
   @used = at * @stride()
-  Pile { layout: @layout, grade: @grade, used: rest.size, words: rest }
+  later = Pile { layout: @layout, grade: @grade, used: rest.size, words: rest }
+  prove every index in 0..later.size() { later.item(index) == (old self).item(at + index) }
+  prove every spot: Spot {
+    @coverage(spot) + later.coverage(spot) == (old self).coverage(spot)
+  } by {
+    same_items_same_coverage(old self, 0, self, at, spot)
+    same_items_same_coverage(old self, at, later, later.size(), spot)
+  }
+
+  later
 }
 
-pub fn Pile.region(self, index: Size) -> Region { @layout.unpack(@get(index), @grade) }
+pub fn Pile.region(self, index: Size) -> Region {
+  claim every spot: Spot {
+    result.coverage(spot) == @layout.coverage(@item(index), spot)
+  }
 
-pub fn Pile.regions(self) -> List<Region> { List.filled_by(@size(), index => @region(index)) }
+  @layout.unpack(@get(index), @grade)
+}
+
+pub fn Pile.regions(self) -> List<Region> {
+  claim every spot: Spot {
+    result.sum(region => region.coverage(spot)) == @coverage(spot)
+  }
+
+  var regions = List<Region>()
+  regions.reserve(@size())
+  for index in 0..@size() {
+    invariant every spot: Spot {
+      regions.sum(region => region.coverage(spot)) == @coverage_before(index, spot)
+    }
+
+    prove every spot: Spot {
+      @coverage_before(index + 1, spot)
+        == @coverage_before(index, spot) + @layout.coverage(@item(index), spot)
+    } by {
+      one_more_item(self, index, spot)
+    }
+
+    regions.push(@region(index))
+  }
+
+  regions
+}
+
+proof fn one_more_item(pile: Pile, index: Int, spot: Spot) {
+  require index >= 0
+  claim pile.coverage_before(index + 1, spot)
+    == pile.coverage_before(index, spot) + pile.layout.coverage(pile.item(index), spot)
+}
+
+proof fn same_items_same_coverage(whole: Pile, from: Int, part: Pile, count: Int, spot: Spot) {
+  require from >= 0, count >= 0, part.layout == whole.layout
+  require every index in 0..count { part.item(index) == whole.item(from + index) }
+  claim whole.coverage_before(from + count, spot)
+    == whole.coverage_before(from, spot) + part.coverage_before(count, spot)
+  decreases count
+
+  if count > 0 { same_items_same_coverage(whole, from, part, count - 1, spot) }
+}

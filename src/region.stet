@@ -22,6 +22,14 @@ pub type Region {
   pub readonly axis: u8?,   // Where to halve it, or none if halving can't help.
 }
 
+// A point in one term's domain. Whatever holds regions has a `coverage`, which is how many of them
+// the spot is in. So if every spot's coverage stays the same, nothing was lost or doubled.
+pub spec data Spot { term: Int, point: List<cell.Fraction> }
+
+pub spec fn Region.coverage(self, spot: Spot) -> Int {
+  Int(@term == spot.term and @cell.holds(spot.point))
+}
+
 // Puts a region back together, after it has been packed.
 pub fn Region.new(term: Size, take cell: Cell, value: F64, error: F64, axis: u8?) -> Region {
   Region { term, cell, value, error, axis }

@@ -155,3 +155,28 @@ pub proof fn halves_are_a_step_wide(code: u64) {
   claim half_width_of(code -% step) == half_width_of(code) -% step
   claim half_width_of(code +% step) == half_width_of(code) -% step
 }
+
+pub proof fn one_more_lane(
+  layout: Layout,
+  regions: PackedRow,
+  fewer: u32,
+  more: u32,
+  k: Lane,
+  end: Int,
+) {
+  require 0 <= end <= lanes, not has_lane(fewer, k)
+  require every j in 0..lanes { has_lane(more, j) == (has_lane(fewer, j) or j == k) }
+  claim every spot: Spot {
+    layout.coverage_of_lanes(regions, more, end, spot)
+      == layout.coverage_of_lanes(regions, fewer, end, spot)
+        + if k < end { layout.coverage(regions.get(k), spot) } else { 0 }
+  }
+
+  if end > 0 { one_more_lane(layout, regions, fewer, more, k, end - 1) }
+}
+
+pub proof fn no_lanes(layout: Layout, regions: PackedRow, end: Int) {
+  claim every spot: Spot { layout.coverage_of_lanes(regions, 0, end, spot) == 0 }
+
+  if end > 0 { no_lanes(layout, regions, end - 1) }
+}
