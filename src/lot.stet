@@ -1,10 +1,19 @@
 // What a worker takes from its heaps, and what it trades: a region by itself, or a pile of them.
 import ./ledger { Offer }
 import ./pile { Pile }
-import ./region { Region }
+import ./region { Region, Spot }
 import ./rows
 
 pub type Lot = one(Region) | many(Pile)
+
+pub spec fn Lot.coverage(self, spot: Spot) -> Int {
+  match self {
+    :one(region) => region.coverage(spot)
+    :many(pile) => pile.coverage(spot)
+  }
+}
+
+pub spec fn coverage_of(lots: [Lot], spot: Spot) -> Int { lots.sum(lot => lot.coverage(spot)) }
 
 // No region in the lot has a larger error, and all are in this one's band.
 pub fn Lot.urgency(self) -> F64 {
@@ -30,6 +39,10 @@ pub fn Lot.effort(self) -> Int {
 }
 
 pub fn Lot.regions(self) -> List<Region> {
+  claim every spot: Spot {
+    result.sum(region => region.coverage(spot)) == @coverage(spot)
+  }
+
   match self {
     :one(region) => [region]
     :many(pile) => pile.regions()

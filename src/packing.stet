@@ -247,20 +247,18 @@ pub proof fn halves_cover_once(
   parent: Packed,
   lower: Packed,
   upper: Packed,
-  point: [Fraction],
+  spot: Spot,
 ) {
   require layout.are_halves(parent, lower, upper)
-  claim Int(layout.holds(lower.coarse, lower.fine, point))
-      + Int(layout.holds(upper.coarse, upper.fine, point))
-    == Int(layout.holds(parent.coarse, parent.fine, point))
+  claim layout.coverage(lower, spot) + layout.coverage(upper, spot) == layout.coverage(parent, spot)
 
   axis = Int(axis_in(parent.coarse))
-  if point.size == layout.dimensions {
+  if spot.point.size == layout.dimensions {
     steps_cover_once(
       layout.code(parent.coarse, parent.fine, axis),
       layout.code(lower.coarse, lower.fine, axis),
       layout.code(upper.coarse, upper.fine, axis),
-      point[axis],
+      spot.point[axis],
     )
   }
 }

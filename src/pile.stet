@@ -194,7 +194,7 @@ pub fn Pile.regions(self) -> List<Region> {
   regions
 }
 
-proof fn one_more_item(pile: Pile, index: Int, spot: Spot) {
+pub proof fn one_more_item(pile: Pile, index: Int, spot: Spot) {
   require index >= 0
   claim pile.coverage_before(index + 1, spot)
     == pile.coverage_before(index, spot) + pile.layout.coverage(pile.item(index), spot)

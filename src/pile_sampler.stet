@@ -105,11 +105,12 @@ pub simd fn PileSampler.halve_row(edit self, term: Term, pile: Pile, start: Size
   claim result.0 & ~rows.first_lanes(pile.size() - start) == 0
   claim every k in 0..lanes {
     if has_lane(result.0, k) {
-      pile.layout.are_halves(
-        pile.item(start + k),
-        @halves[0].regions.get(k),
-        @halves[1].regions.get(k),
-      )
+      start + k < pile.size()
+        and pile.layout.are_halves(
+          pile.item(start + k),
+          @halves[0].regions.get(k),
+          @halves[1].regions.get(k),
+        )
     }
   }
 

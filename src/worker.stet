@@ -1,16 +1,18 @@
 // One thread's regions. Nothing here is shared, so none of it takes a lock.
 import ./census { Census }
 import ./ledger { Group, Offer, Receipt, band, small_batch }
-import ./lot { Lot }
+import ./lot { Lot, coverage_of }
 import ./packing { Layout }
 import ./pile { Pile }
 import ./pile_heap { PileHeap, Shelf }
 import ./pile_sampler { PileSampler }
-import ./region { Region, Sampler }
+import ./region { Region, Sampler, Spot }
 import ./region_heap { RegionHeap }
 import ./rows { lanes }
 import ./summary { Sums }
 import ./term { Term }
+
+part proofs/worker
 
 // A batch takes about this much effort, which is long beside the locking that it needs.
 const batch_effort = 8192
@@ -48,12 +50,46 @@ pub type Worker {
   spent: Int = 0,                             // Evaluations, including the batch's.
 }
 
-pub fn Worker.new(terms: [Term]) -> Worker { Worker { terms, sampler: Sampler(terms) } }
+// How many of its regions hold the spot, whether they're waiting, settled or in progress.
+pub spec fn Worker.coverage(self, spot: Spot) -> Int {
+  @waiting.coverage(spot)
+    + loose_coverage(@settled, spot)
+    + @piles.coverage(spot)
+    + coverage_of(@in_progress, spot)
+}
+
+spec fn loose_coverage(regions: [Region], spot: Spot) -> Int {
+  regions.sum(region => region.coverage(spot))
+}
+
+pub fn Worker.new(terms: [Term]) -> Worker {
+  claim every spot: Spot { result.coverage(spot) == 0 }
+
+  Worker { terms, sampler: Sampler(terms) }
+}
 
 pub fn Worker.add(edit self, take lot: Lot) {
+  claim every spot: Spot {
+    @coverage(spot) == (old self).coverage(spot) + (old lot).coverage(spot)
+  }
+
   match take lot {
     :one(region) => if region.is_settled() { @settled.push(region) } else { @waiting.push(region) }
     :many(pile) => @piles.add(pile)
+  }
+}
+
+pub fn Worker.add_all(edit self, take lots: List<Lot>) {
+  claim every spot: Spot {
+    @coverage(spot) == (old self).coverage(spot) + coverage_of(old lots, spot)
+  }
+
+  for _at, lot in take lots {
+    invariant every spot: Spot {
+      @coverage(spot) == (old self).coverage(spot) + coverage_of((old lots)[.._at], spot)
+    }
+
+    @add(lot)
   }
 }
 
@@ -61,10 +97,15 @@ pub fn Worker.add(edit self, take lot: Lot) {
 // whether there were any.
 pub fn Worker.start_batch(edit self, check_out: fn([Offer]) -> Size) -> Bool {
   require @in_progress.is_empty()
+  claim every spot: Spot { @coverage(spot) == (old self).coverage(spot) }
 
   (lowest, max_cost) = (share_of_worst * @urgency(), max(small_batch, @spent / parts_of_spent))
   var offered = List<Lot>(), effort = 0, cost = 0, is_full = false
   while not is_full and @urgency() >= lowest and @take_most_urgent() is some(lot) {
+    invariant every spot: Spot {
+      @coverage(spot) + coverage_of(offered, spot) == (old self).coverage(spot)
+    }
+
     effort += lot.effort()
     cost += lot.offer().total_cost()
     is_full = effort >= batch_effort or cost >= max_cost
@@ -81,8 +122,16 @@ pub fn Worker.start_batch(edit self, check_out: fn([Offer]) -> Size) -> Bool {
 
 // Starts on this many regions of the lots, and has the rest go on waiting.
 fn Worker.start_on(edit self, take lots: List<Lot>, regions: Size) {
+  claim every spot: Spot {
+    @coverage(spot) == (old self).coverage(spot) + coverage_of(old lots, spot)
+  }
+
   var left = regions
-  for lot in take lots {
+  for _at, lot in take lots {
+    invariant every spot: Spot {
+      @coverage(spot) == (old self).coverage(spot) + coverage_of((old lots)[.._at], spot)
+    }
+
     offer = lot.offer()
     started = min(left, offer.regions)
     left -= started
@@ -101,8 +150,17 @@ fn Worker.start_on(edit self, take lots: List<Lot>, regions: Size) {
 
 // Halves each region in progress, and keeps the halves.
 pub fn Worker.finish_batch(edit self) -> Receipt {
+  claim if succeeds { @in_progress.is_empty() }
+  claim if succeeds {
+    every spot: Spot { @coverage(spot) == (old self).coverage(spot) }
+  }
+
   var receipt = Receipt(), parents = List<Group>(), refused = List<Region>()
   while @in_progress.pop() is some(lot) {
+    invariant every spot: Spot {
+      @coverage(spot) + loose_coverage(refused, spot) == (old self).coverage(spot)
+    }
+
     if @in_progress.last() is some(:many(next)) { next.prefetch() }
     match take lot {
       :one(region) => @halve(region, edit receipt)
@@ -110,12 +168,26 @@ pub fn Worker.finish_batch(edit self) -> Receipt {
     }
   }
 
-  for region in take refused { @halve(region, edit receipt) }
+  spec all_refused = refused
+  for _at, region in take refused {
+    invariant every spot: Spot {
+      @coverage(spot) + loose_coverage(all_refused[_at..], spot) == (old self).coverage(spot)
+    }
+
+    @halve(region, edit receipt)
+  }
+
   receipt.record_groups(parents, @census.take_groups())
   receipt
 }
 
 fn Worker.halve(edit self, take region: Region, edit receipt: Receipt) {
+  claim if succeeds {
+    every spot: Spot {
+      @coverage(spot) == (old self).coverage(spot) + (old region).coverage(spot)
+    }
+  }
+
   (error, shelf) = (region.error, @count_halving(region.term))
   var halves = @sampler.halve(region)
   if shelf is not none {
@@ -128,6 +200,10 @@ fn Worker.halve(edit self, take region: Region, edit receipt: Receipt) {
 }
 
 fn Worker.keep(edit self, take region: Region, shelf: Shelf?) {
+  claim every spot: Spot {
+    @coverage(spot) == (old self).coverage(spot) + (old region).coverage(spot)
+  }
+
   if shelf is some(own) and own.layout.pack(region) is some((packed, grade)) {
     @piles.push(own, packed, grade)
   } else {
@@ -137,6 +213,8 @@ fn Worker.keep(edit self, take region: Region, shelf: Shelf?) {
 
 // Returns the term's shelf, once it has one.
 fn Worker.count_halving(edit self, term: Size) -> Shelf? {
+  claim every spot: Spot { @coverage(spot) == (old self).coverage(spot) }
+
   if @terms[term].domain.size == 1 { return none }  // Rows don't have its rule.
 
   edit keeping = @keeping.get_or_insert(term, :loose(0))
@@ -150,7 +228,14 @@ fn Worker.count_halving(edit self, term: Size) -> Shelf? {
 }
 
 fn Worker.shelf(edit self, layout: Layout) -> Shelf {
-  if @keeping.get(layout.term) is some(:on(shelf)) { return shelf }
+  claim result.layout == layout
+  claim every spot: Spot { @coverage(spot) == (old self).coverage(spot) }
+
+  if @keeping.get(layout.term) is some(:on(shelf)) {
+    if shelf.layout != layout { panic("a term has one layout") }
+    return shelf
+  }
+
   added = @piles.add_shelf(layout)
   @keeping[layout.term] = :on(added)
   added
@@ -158,25 +243,90 @@ fn Worker.shelf(edit self, layout: Layout) -> Shelf {
 
 // Returns the regions that were halved. Any that rows couldn't halve are added to `refused`.
 fn Worker.halve_pile(edit self, pile: Pile, edit refused: List<Region>) -> Group {
+  claim every spot: Spot {
+    @coverage(spot) + loose_coverage(refused, spot)
+      == (old self).coverage(spot) + loose_coverage(old refused, spot) + pile.coverage(spot)
+  }
+
   shelf = @shelf(pile.layout)
   var halved = Group { band: band(pile.urgency()) }
-  for start in 0..pile.size() by lanes {
+  for row in 0..pile.size().ceil_div(lanes) {
+    invariant every spot: Spot {
+      @coverage(spot) + loose_coverage(refused, spot)
+        == (old self).coverage(spot)
+          + loose_coverage(old refused, spot)
+          + pile.coverage_before(min(row * lanes, pile.size()), spot)
+    }
+
+    start = row * lanes
     (done, error) = @pile_sampler.halve_row(@terms[pile.layout.term], pile, start)
     halved.regions += Int(done.count_ones())
     halved.error += error
-    for halves in @pile_sampler.halves {
-      @piles.push_row(shelf, halves.regions, halves.grades, done)
-      @census.add_row(halves.grades, halves.regions.coarse, done)
+    prove every spot: Spot {
+      kept = pile.layout.coverage_of_lanes(@pile_sampler.halves[0].regions, done, lanes, spot)
+        + pile.layout.coverage_of_lanes(@pile_sampler.halves[1].regions, done, lanes, spot)
+      pile.coverage_before(start, spot) + kept + coverage_of_refused(pile, start, done, lanes, spot)
+        == pile.coverage_before(min(start + lanes, pile.size()), spot)
+    } by {
+      halved_or_refused(
+        pile,
+        start,
+        done,
+        @pile_sampler.halves[0].regions,
+        @pile_sampler.halves[1].regions,
+        lanes,
+        spot,
+      )
     }
 
-    left = rows.first_lanes(pile.size() - start) & ~done
-    if left == 0 { continue }
-    for k in 0..lanes {
-      if rows.has_lane(left, k) { refused.push(pile.region(start + k)) }
-    }
+    @keep_halves(shelf, done)
+    refuse_others(pile, start, done, edit refused)
   }
 
   halved
+}
+
+// Keeps the halves that the pile sampler has just made in these lanes.
+inline fn Worker.keep_halves(edit self, shelf: Shelf, done: u32) {
+  proved require @pile_sampler.halves[0].is_graded() and @pile_sampler.halves[1].is_graded()
+  claim every spot: Spot {
+    @coverage(spot)
+      == (old self).coverage(spot)
+        + shelf.layout.coverage_of_lanes(@pile_sampler.halves[0].regions, done, lanes, spot)
+        + shelf.layout.coverage_of_lanes(@pile_sampler.halves[1].regions, done, lanes, spot)
+  }
+
+  claim @pile_sampler.halves == old @pile_sampler.halves
+
+  for halves in @pile_sampler.halves {
+    @piles.push_row(shelf, halves.regions, halves.grades, done)
+    @census.add_row(halves.grades, halves.regions.coarse, done)
+  }
+}
+
+// Unpacks the row's regions that weren't halved.
+inline fn refuse_others(pile: Pile, start: Size, done: u32, edit refused: List<Region>) {
+  require start < pile.size()
+  claim every spot: Spot {
+    loose_coverage(refused, spot)
+      == loose_coverage(old refused, spot) + coverage_of_refused(pile, start, done, lanes, spot)
+  }
+
+  left = rows.first_lanes(pile.size() - start) & ~done
+  prove every k in 0..lanes { rows.has_lane(left, k) == is_refused(pile, start, done, k) }
+  if left == 0 {
+    proof none_refused(pile, start, done, lanes)
+    return
+  }
+
+  for k in 0..lanes {
+    invariant every spot: Spot {
+      loose_coverage(refused, spot)
+        == loose_coverage(old refused, spot) + coverage_of_refused(pile, start, done, k, spot)
+    }
+
+    if rows.has_lane(left, k) { refused.push(pile.region(start + k)) }
+  }
 }
 
 // About the largest error among the waiting regions, or 0 if there are none.
@@ -187,17 +337,31 @@ pub fn Worker.urgency(self) -> F64 {
 // Removes every second one of the lots that are clearly more urgent than a neighbor's, so that
 // both workers are left with urgent work.
 pub fn Worker.give_up_spare(edit self, neighbors_urgency: F64) -> List<Lot> {
+  claim every spot: Spot {
+    @coverage(spot) + coverage_of(result, spot) == (old self).coverage(spot)
+  }
+
   threshold = trade_margin * neighbors_urgency
   var kept = List<Lot>(), spare = List<Lot>()
   while spare.size < max_traded and @urgency() > threshold and @take_most_urgent() is some(lot) {
+    invariant every spot: Spot {
+      @coverage(spot) + coverage_of(kept, spot) + coverage_of(spare, spot)
+        == (old self).coverage(spot)
+    }
+
     if kept.size == spare.size { kept.push(lot) } else { spare.push(lot) }
   }
 
-  for lot in take kept { @add(lot) }
+  @add_all(kept)
   spare
 }
 
 fn Worker.take_most_urgent(edit self) -> Lot? {
+  claim every spot: Spot {
+    @coverage(spot) + (if result is some(lot) { lot.coverage(spot) } else { 0 })
+      == (old self).coverage(spot)
+  }
+
   if @piles.urgency() is some(urgency) and urgency > (@waiting.peek()?.error else 0.0) {
     :many(try @piles.pop())
   } else {
