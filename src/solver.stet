@@ -2,10 +2,10 @@
 import cores
 import server/config
 import ./ledger { Goal, Ledger, Offer, Receipt, Verdict }
-import ./region { Sampler }
+import ./region { Sampler, Spot }
 import ./summary { Summary, Sums }
 import ./term { Term }
-import ./trading { Mail, bell }
+import ./trading { Mail, bell, collected, posted }
 import ./worker { Worker }
 
 pub type Threads = Int where 1 <= it <= 256  // The runtime starts no more than this.
@@ -92,7 +92,18 @@ pub fn solve(terms: [Term], goal: Goal, threads: Threads) -> Outcome {
 }
 
 fn work(edit worker: Worker, id: Size, threads: Threads) {
+  // Through any number of batches and trades, a worker gains and loses points only by the mail.
+  claim if succeeds {
+    every spot: Spot {
+      worker.coverage(spot) + posted(spot) == (old worker).coverage(spot) + collected(spot)
+    }
+  }
+
   while bell(id).wait_for_item(() => next_turn(edit worker, id)) is :ok(:halve) {
+    invariant every spot: Spot {
+      worker.coverage(spot) + posted(spot) == (old worker).coverage(spot) + collected(spot)
+    }
+
     trading.trade(edit worker, id, threads)
     receipt = worker.finish_batch() catch failure {
       Coordinator.abandon()  // The failure cancels only the workers that are waiting.
@@ -107,6 +118,10 @@ type Turn = halve | stop
 
 // Returns none if the worker has to wait.
 fn next_turn(edit worker: Worker, id: Size) -> Turn? {
+  claim every spot: Spot {
+    worker.coverage(spot) + posted(spot) == (old worker).coverage(spot) + collected(spot)
+  }
+
   trading.receive(edit worker, id)
   if worker.start_batch(offered => Coordinator.check_out(id, offered)) { return :halve }
   if Coordinator.is_over() { :stop } else { none }

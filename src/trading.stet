@@ -1,7 +1,8 @@
 // Workers sit in a ring, and pass urgent regions to neighbors that have less urgent ones. Each has
 // a mailbox with its own lock, so a trade holds up nobody else.
 import tasks
-import ./lot { Lot }
+import ./lot { Lot, coverage_of }
+import ./region { Spot }
 import ./worker { Worker }
 
 // The first argument of each operation picks the mailbox.
@@ -37,14 +38,39 @@ fn Mailbox.urgency(self, _owner: Int) -> F64 { @worst_error }
 
 fn worst_of(lots: [Lot]) -> F64 { lots.max_by(lot => lot.urgency())?.urgency() else 0.0 }
 
+// The coverage of the lots that a call has put in the mail so far, and of those that it has taken.
+pub spec fn posted(spot: Spot) -> Int {
+  Mail.post.calls.sum(call => coverage_of(call.args.lots, spot))
+}
+
+pub spec fn collected(spot: Spot) -> Int {
+  Mail.collect.calls.sum(call => if call.result is some(lots) {
+    coverage_of(lots, spot)
+  } else {
+    0
+  })
+}
+
 pub fn receive(edit worker: Worker, id: Size) {
-  for lot in take Mail.collect(id, worker.urgency()) { worker.add(lot) }
+  claim every spot: Spot {
+    worker.coverage(spot) + posted(spot) == (old worker).coverage(spot) + collected(spot)
+  }
+
+  worker.add_all(Mail.collect(id, worker.urgency()))
 }
 
 // Call this only while no halves await their receipt. If one left before that was handed in, a
 // neighbor could take its error off the ledger before it was on it.
 fn share(edit worker: Worker, id: Size, workers: Size) {
+  claim every spot: Spot {
+    worker.coverage(spot) + posted(spot) == (old worker).coverage(spot) + collected(spot)
+  }
+
   for neighbor in neighbors(id, workers) {
+    invariant every spot: Spot {
+      worker.coverage(spot) + posted(spot) == (old worker).coverage(spot) + collected(spot)
+    }
+
     spare = worker.give_up_spare(Mail.urgency(neighbor))
     if spare.is_empty() { continue }
     Mail.post(neighbor, spare)
@@ -55,6 +81,10 @@ fn share(edit worker: Worker, id: Size, workers: Size) {
 // Trades what's left once a worker has started a batch. Its very worst regions are in the batch, so
 // they can't sit in a mailbox while every other worker waits for them to be halved.
 pub fn trade(edit worker: Worker, id: Size, workers: Size) {
+  claim every spot: Spot {
+    worker.coverage(spot) + posted(spot) == (old worker).coverage(spot) + collected(spot)
+  }
+
   receive(edit worker, id)  // This tells the neighbors how urgent its next batch is.
   if worker.has_full_batch { share(edit worker, id, workers) }
 }
