@@ -1,7 +1,8 @@
 // The coordinator's account of a run: the error of every region, which are being worked on, and
 // whether the run is over. Workers check regions out in batches, and hand in a receipt for each.
-import math { ExactSum }
+import math
 import sorted { SortedMap }
+import ./error_sum { ErrorSum }
 import ./region { Region }
 
 pub data Goal { tolerance: F64, budget: Int? = none }
@@ -9,18 +10,35 @@ pub data Goal { tolerance: F64, budget: Int? = none }
 pub type Resource = budget | memory | precision
 pub type Verdict = converged | out_of(Resource)
 
-// Errors shrink by many orders of magnitude. A rounded running sum would end up as nothing but the
-// rounding of the first ones, so these sums are exact. An open region is one that hasn't settled.
+// An open region is one that hasn't settled.
 type Tally {
   open_regions: SortedMap<Int, Int> = SortedMap(),  // How many have an error in each band.
-  open_error: ExactSum = ExactSum.new(),
-  settled_error: ExactSum = ExactSum.new(),
+  open_error: ErrorSum = ErrorSum(),
+  settled_error: ErrorSum = ErrorSum(),
+}
+  claim @open_regions.is_valid()
+
+// How many times this error is in the total.
+spec fn Tally.times_counted(self, error: F64) -> Int {
+  @open_error.times_counted(error) + @settled_error.times_counted(error)
+}
+
+spec fn Tally.open_in(self, key: Int) -> Int { count_in(@open_regions.entries(), key) }
+
+spec fn count_in(entries: [sorted.Entry<Int, Int>], key: Int) -> Int {
+  entries.sum(entry => if entry.key == key { entry.value } else { 0 })
 }
 
 // An error's band is its binary exponent, so each band's errors are twice those of the one below.
 pub fn band(error: F64) -> Int { Int(error.bits() >> 52) }
 
 fn Tally.count(edit self, key: Int, change: Int) {
+  claim every other: Int {
+    @open_in(other) == (old self).open_in(other) + if other == key { change } else { 0 }
+  }
+
+  claim identical(@open_error, old @open_error) and identical(@settled_error, old @settled_error)
+
   edit regions = @open_regions.get_or_insert(key, 0)
   regions += change
   if regions == 0 { _ = @open_regions.remove(key) }
@@ -33,7 +51,19 @@ fn Tally.lowest_urgent_band(self) -> Int {
   worst.key - 1
 }
 
+spec fn is_open_in(region: Region, key: Int) -> Bool {
+  not region.is_settled() and band(region.error) == key
+}
+
 fn Tally.add(edit self, region: Region) {
+  claim every error: F64 {
+    @times_counted(error) == (old self).times_counted(error) + Int(identical(region.error, error))
+  }
+
+  claim every key: Int {
+    @open_in(key) == (old self).open_in(key) + Int(is_open_in(region, key))
+  }
+
   if region.is_settled() {
     @settled_error.add(region.error)
   } else {
@@ -43,7 +73,24 @@ fn Tally.add(edit self, region: Region) {
 }
 
 fn Tally.merge(edit self, other: Tally) {
-  for entry in other.open_regions.iter() { @count(entry.key, entry.value) }
+  claim every error: F64 {
+    @times_counted(error) == (old self).times_counted(error) + other.times_counted(error)
+  }
+
+  claim every key: Int {
+    @open_in(key) == (old self).open_in(key) + other.open_in(key)
+  }
+
+  for entry in other.open_regions.iter() {
+    invariant identical(@open_error, old @open_error)
+      and identical(@settled_error, old @settled_error)
+    invariant every key: Int {
+      @open_in(key) + count_in(_rest.entries(), key) == (old self).open_in(key) + other.open_in(key)
+    }
+
+    @count(entry.key, entry.value)
+  }
+
   @open_error.merge(other.open_error)
   @settled_error.merge(other.settled_error)
 }
@@ -57,6 +104,14 @@ fn Tally.error(self) -> F64 {
 // Regions whose errors are in one band, with the exact sum of those.
 pub data Group { band: Int, is_settled: Bool = false, regions: Size = 0, error: F64 = 0.0 }
 
+spec fn groups_with(groups: [Group], error: F64) -> Int {
+  groups.count(group => identical(group.error, error))
+}
+
+spec fn open_among(groups: [Group], key: Int) -> Int {
+  groups.sum(group => if not group.is_settled and group.band == key { group.regions } else { 0 })
+}
+
 // What a batch changed. A worker adds it up by itself, so handing it in holds the lock briefly.
 pub type Receipt { pub readonly halved: Size = 0, change: Tally = Tally {} }
 
@@ -64,9 +119,22 @@ pub fn Receipt.new() -> Receipt { Receipt {} }
 
 // An error comes off the account only here and in record_groups, and both need its two halves.
 pub fn Receipt.record(edit self, parent_error: F64, lower: Region, upper: Region) {
+  claim @halved == old @halved + 1
+  claim every error: F64 {
+    @change.times_counted(error) + Int(identical(parent_error, error))
+      == (old @change).times_counted(error)
+        + Int(identical(lower.error, error))
+        + Int(identical(upper.error, error))
+  }
+
+  claim every key: Int {
+    @change.open_in(key) + Int(band(parent_error) == key)
+      == (old @change).open_in(key) + Int(is_open_in(lower, key)) + Int(is_open_in(upper, key))
+  }
+
   @halved += 1
   @change.count(band(parent_error), -1)
-  @change.open_error.add(-parent_error)
+  @change.open_error.subtract(parent_error)
   @change.add(lower)
   @change.add(upper)
 }
@@ -74,14 +142,44 @@ pub fn Receipt.record(edit self, parent_error: F64, lower: Region, upper: Region
 // The same for regions that were halved in piles.
 pub fn Receipt.record_groups(edit self, parents: [Group], halves: [Group]) {
   require halves.sum(group => group.regions) == 2 * parents.sum(group => group.regions)
-
-  for group in parents {
-    @halved += group.regions
-    @change.count(group.band, -group.regions)
-    @change.open_error.add(-group.error)
+  require parents.all(group => not group.is_settled)
+  claim @halved == old @halved + parents.sum(group => group.regions)
+  claim every error: F64 {
+    @change.times_counted(error) + groups_with(parents, error)
+      == (old @change).times_counted(error) + groups_with(halves, error)
   }
 
-  for group in halves {
+  claim every key: Int {
+    @change.open_in(key) + open_among(parents, key)
+      == (old @change).open_in(key) + open_among(halves, key)
+  }
+
+  for _at, group in parents {
+    invariant every error: F64 {
+      @change.times_counted(error) + groups_with(parents[.._at], error)
+        == (old @change).times_counted(error)
+    }
+
+    invariant every key: Int {
+      @change.open_in(key) + open_among(parents[.._at], key) == (old @change).open_in(key)
+    }
+
+    @halved += group.regions
+    @change.count(group.band, -group.regions)
+    @change.open_error.subtract(group.error)
+  }
+
+  spec before = @change
+  for _at, group in halves {
+    invariant every error: F64 {
+      @change.times_counted(error)
+        == before.times_counted(error) + groups_with(halves[.._at], error)
+    }
+
+    invariant every key: Int {
+      @change.open_in(key) == before.open_in(key) + open_among(halves[.._at], key)
+    }
+
     if group.is_settled {
       @change.settled_error.add(group.error)
     } else {
@@ -126,12 +224,21 @@ pub type Ledger {
   }
   claim if @goal.budget is some(budget) { @evaluations <= budget }
 
+  // Only a receipt changes which errors count.
+  claim every method except [hand_in] { identical(@tally, old @tally) }
+
 // The budget doesn't cover one estimate of each term.
 pub data BudgetTooSmall { needed: Int }
 
 // Opens the account with the first regions, and the evaluations that they took.
 pub fn Ledger.new(goal: Goal, workers: Size, regions: [Region], evaluations: Int) -> Ledger {
   claim if succeeds { identical(result.goal, goal) }
+  claim fails == (goal.budget is some(budget) and evaluations > budget)
+  claim if succeeds {
+    every error: F64 {
+      result.tally.times_counted(error) == regions.count(region => identical(region.error, error))
+    }
+  }
 
   if goal.budget is some(budget) and evaluations > budget {
     fail BudgetTooSmall { needed: evaluations }
@@ -204,6 +311,15 @@ pub fn Ledger.hand_in(edit self, worker: Size, receipt: Receipt) {
   require 0 < receipt.halved, receipt.halved == @in_progress[worker].regions
   claim @in_progress[worker].regions == 0 and identical(@goal, old @goal)
   claim is_same_for_others(@in_progress, old @in_progress, worker)
+
+  claim every error: F64 {
+    @tally.times_counted(error)
+      == (old @tally).times_counted(error) + receipt.change.times_counted(error)
+  }
+
+  claim every key: Int {
+    @tally.open_in(key) == (old @tally).open_in(key) + receipt.change.open_in(key)
+  }
 
   // Success isn't withheld.
   claim if @is_idle() and @error() <= @goal.tolerance { @verdict == :converged }
