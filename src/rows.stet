@@ -19,6 +19,11 @@ pub inline fn row(item: fn(Lane) -> F64) -> Row {
 // A set of lanes has a bit for each.
 pub inline fn has_lane(set: u32, k: Lane) -> Bool { ((set >> k) & 1) == 1 }
 
+// How many of the lanes before `end` are in the set.
+pub spec fn count_lanes(set: u32, end: Int) -> Int {
+  if 0 < end <= lanes { count_lanes(set, end - 1) + Int(has_lane(set, end - 1)) } else { 0 }
+}
+
 pub inline fn first_lanes(count: Size) -> u32 {
   claim result < 1 << lanes and every k in 0..lanes { has_lane(result, k) == (k < count) }
 
