@@ -15,6 +15,10 @@ pub spec fn Lot.coverage(self, spot: Spot) -> Int {
 
 pub spec fn coverage_of(lots: [Lot], spot: Spot) -> Int { lots.sum(lot => lot.coverage(spot)) }
 
+pub spec fn Lot.size(self) -> Int {
+  if self is :many(pile) { pile.size() } else { 1 }
+}
+
 // No region in the lot has a larger error, and all are in this one's band.
 pub fn Lot.urgency(self) -> F64 {
   match self {

@@ -24,6 +24,22 @@ pub spec fn count_lanes(set: u32, end: Int) -> Int {
   if 0 < end <= lanes { count_lanes(set, end - 1) + Int(has_lane(set, end - 1)) } else { 0 }
 }
 
+pub inline fn size_of(set: u32) -> Size {
+  proved require set < 1 << lanes
+  claim result == count_lanes(set, lanes) by { unfold count_lanes(set, lanes) 17 }
+
+  set.count_ones()
+}
+
+// If two sets share out the first lanes between them, so do their counts.
+pub proof fn lanes_add_up(a: u32, b: u32, first: Int, end: Int) {
+  require first >= 0, 0 <= end <= lanes
+  require every k in 0..lanes { Int(has_lane(a, k)) + Int(has_lane(b, k)) == Int(k < first) }
+  claim count_lanes(a, end) + count_lanes(b, end) == min(first, end)
+
+  if end > 0 { lanes_add_up(a, b, first, end - 1) }
+}
+
 pub inline fn first_lanes(count: Size) -> u32 {
   claim result < 1 << lanes and every k in 0..lanes { has_lane(result, k) == (k < count) }
 

@@ -150,6 +150,7 @@ fn Worker.start_on(edit self, take lots: List<Lot>, regions: Size) {
 
 // Halves each region in progress, and keeps the halves.
 pub fn Worker.finish_batch(edit self) -> Receipt {
+  claim if succeeds { result.halved == (old @in_progress).sum(lot => lot.size()) }
   claim if succeeds { @in_progress.is_empty() }
   claim if succeeds {
     every spot: Spot { @coverage(spot) == (old self).coverage(spot) }
@@ -157,6 +158,11 @@ pub fn Worker.finish_batch(edit self) -> Receipt {
 
   var receipt = Receipt(), parents = List<Group>(), refused = List<Region>()
   while @in_progress.pop() is some(lot) {
+    invariant receipt.halved
+        + parents.sum(group => group.regions)
+        + refused.size
+        + @in_progress.sum(waiting => waiting.size())
+      == (old @in_progress).sum(waiting => waiting.size())
     invariant every spot: Spot {
       @coverage(spot) + loose_coverage(refused, spot) == (old self).coverage(spot)
     }
@@ -170,6 +176,9 @@ pub fn Worker.finish_batch(edit self) -> Receipt {
 
   spec all_refused = refused
   for _at, region in take refused {
+    invariant @in_progress.is_empty()
+      and receipt.halved + parents.sum(group => group.regions) + all_refused.size - _at
+        == (old @in_progress).sum(lot => lot.size())
     invariant every spot: Spot {
       @coverage(spot) + loose_coverage(all_refused[_at..], spot) == (old self).coverage(spot)
     }
@@ -182,6 +191,18 @@ pub fn Worker.finish_batch(edit self) -> Receipt {
 }
 
 fn Worker.halve(edit self, take region: Region, edit receipt: Receipt) {
+  // The receipt swaps this region's error for those of the very halves that are kept.
+  claim if succeeds {
+    Receipt.record.calls.size == 1 and receipt.halved == old receipt.halved + 1
+  }
+
+  claim before Receipt.record(_, error, _, _) { identical(error, old region.error) }
+  claim before Worker.keep(_, half, _) {
+    any Receipt.record(_, _, lower, upper) returned _ {
+      identical(half, if Worker.keep called { upper } else { lower })
+    }
+  }
+
   claim if succeeds {
     every spot: Spot {
       @coverage(spot) == (old self).coverage(spot) + (old region).coverage(spot)
@@ -243,6 +264,8 @@ fn Worker.shelf(edit self, layout: Layout) -> Shelf {
 
 // Returns the regions that were halved. Any that rows couldn't halve are added to `refused`.
 fn Worker.halve_pile(edit self, pile: Pile, edit refused: List<Region>) -> Group {
+  claim result.regions + refused.size == (old refused).size + pile.size()
+  claim @census.regions() == (old @census).regions() + 2 * result.regions
   claim every spot: Spot {
     @coverage(spot) + loose_coverage(refused, spot)
       == (old self).coverage(spot) + loose_coverage(old refused, spot) + pile.coverage(spot)
@@ -251,6 +274,8 @@ fn Worker.halve_pile(edit self, pile: Pile, edit refused: List<Region>) -> Group
   shelf = @shelf(pile.layout)
   var halved = Group { band: band(pile.urgency()) }
   for row in 0..pile.size().ceil_div(lanes) {
+    invariant halved.regions + refused.size == (old refused).size + min(row * lanes, pile.size())
+    invariant @census.regions() == (old @census).regions() + 2 * halved.regions
     invariant every spot: Spot {
       @coverage(spot) + loose_coverage(refused, spot)
         == (old self).coverage(spot)
@@ -260,7 +285,7 @@ fn Worker.halve_pile(edit self, pile: Pile, edit refused: List<Region>) -> Group
 
     start = row * lanes
     (done, error) = @pile_sampler.halve_row(@terms[pile.layout.term], pile, start)
-    halved.regions += Int(done.count_ones())
+    halved.regions += rows.size_of(done)
     halved.error += error
     prove every spot: Spot {
       kept = pile.layout.coverage_of_lanes(@pile_sampler.halves[0].regions, done, lanes, spot)
@@ -289,6 +314,7 @@ fn Worker.halve_pile(edit self, pile: Pile, edit refused: List<Region>) -> Group
 // Keeps the halves that the pile sampler has just made in these lanes.
 inline fn Worker.keep_halves(edit self, shelf: Shelf, done: u32) {
   proved require @pile_sampler.halves[0].is_graded() and @pile_sampler.halves[1].is_graded()
+  claim @census.regions() == (old @census).regions() + 2 * rows.count_lanes(done, lanes)
   claim every spot: Spot {
     @coverage(spot)
       == (old self).coverage(spot)
@@ -307,6 +333,12 @@ inline fn Worker.keep_halves(edit self, shelf: Shelf, done: u32) {
 // Unpacks the row's regions that weren't halved.
 inline fn refuse_others(pile: Pile, start: Size, done: u32, edit refused: List<Region>) {
   require start < pile.size()
+  proved require every k in 0..lanes {
+    if rows.has_lane(done, k) { start + k < pile.size() }
+  }
+
+  claim refused.size + rows.count_lanes(done, lanes)
+    == (old refused).size + min(pile.size() - start, lanes)
   claim every spot: Spot {
     loose_coverage(refused, spot)
       == loose_coverage(old refused, spot) + coverage_of_refused(pile, start, done, lanes, spot)
@@ -314,12 +346,15 @@ inline fn refuse_others(pile: Pile, start: Size, done: u32, edit refused: List<R
 
   left = rows.first_lanes(pile.size() - start) & ~done
   prove every k in 0..lanes { rows.has_lane(left, k) == is_refused(pile, start, done, k) }
+  proof rows.lanes_add_up(left, done, pile.size() - start, lanes)
   if left == 0 {
+    prove rows.count_lanes(left, lanes) == 0 by { rows.lanes_add_up(0, 0, 0, lanes) }
     proof none_refused(pile, start, done, lanes)
     return
   }
 
   for k in 0..lanes {
+    invariant refused.size == (old refused).size + rows.count_lanes(left, k)
     invariant every spot: Spot {
       loose_coverage(refused, spot)
         == loose_coverage(old refused, spot) + coverage_of_refused(pile, start, done, k, spot)
