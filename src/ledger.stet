@@ -113,7 +113,11 @@ spec fn open_among(groups: [Group], key: Int) -> Int {
 }
 
 // What a batch changed. A worker adds it up by itself, so handing it in holds the lock briefly.
-pub type Receipt { pub readonly halved: Size = 0, change: Tally = Tally {} }
+pub type Receipt {
+  pub readonly halved: Size = 0,
+  pub readonly evaluations: Int = 0,
+  change: Tally = Tally {},
+}
 
 pub fn Receipt.new() -> Receipt { Receipt {} }
 
@@ -189,6 +193,8 @@ pub fn Receipt.record_groups(edit self, parents: [Group], halves: [Group]) {
   }
 }
 
+pub fn Receipt.record_evaluations(edit self, evaluations: Int) { @evaluations += evaluations }
+
 // Regions that are alike, which a worker would like to halve.
 pub data Offer {
   error: F64,  // None of them has more than this, and all are in its band.
@@ -208,14 +214,15 @@ pub const small_batch = 8192
 const parts_of_budget = 32
 
 // The regions that one worker has checked out.
-data Batch { regions: Size = 0, error: F64 = 0.0 }
+data Batch { regions: Size = 0, error: F64 = 0.0, evaluations: Int = 0 }
 
 pub type Ledger {
   pub readonly goal: Goal,
-  tally: Tally,                   // Every region, whether it's waiting or in progress.
-  in_progress: List<Batch>,       // One for each worker.
-  exhausted: Resource? = none,    // Once this is set, no more regions go out.
+  tally: Tally,  // Every region, whether it's waiting or in progress.
+  in_progress: List<Batch>,  // One for each worker.
+  exhausted: Resource? = none,  // Once this is set, no more regions go out.
   pub readonly evaluations: Int,  // Including those that the batches in progress will take.
+  pub readonly sampled: Int,  // The evaluations that samplers have counted, by the receipts so far.
   pub readonly verdict: Verdict? = none,
 }
   claim if @verdict == :converged { @tally.error() <= @goal.tolerance }
@@ -223,16 +230,21 @@ pub type Ledger {
     every batch in @in_progress { batch.regions == 0 }
   }
   claim if @goal.budget is some(budget) { @evaluations <= budget }
+  claim @evaluations == @sampled + @in_progress.sum(batch => batch.evaluations)
+  claim every batch in @in_progress { batch.regions > 0 or batch.evaluations == 0 }
 
   // Only a receipt changes which errors count.
-  claim every method except [hand_in] { identical(@tally, old @tally) }
+  claim every method except [hand_in] { identical(@tally, old @tally) and @sampled == old @sampled }
 
 // The budget doesn't cover one estimate of each term.
 pub data BudgetTooSmall { needed: Int }
 
 // Opens the account with the first regions, and the evaluations that they took.
 pub fn Ledger.new(goal: Goal, workers: Size, regions: [Region], evaluations: Int) -> Ledger {
-  claim if succeeds { identical(result.goal, goal) }
+  claim if succeeds {
+    identical(result.goal, goal) and result.sampled == evaluations
+  }
+
   claim fails == (goal.budget is some(budget) and evaluations > budget)
   claim if succeeds {
     every error: F64 {
@@ -246,7 +258,14 @@ pub fn Ledger.new(goal: Goal, workers: Size, regions: [Region], evaluations: Int
 
   var tally = Tally {}
   for region in regions { tally.add(region) }
-  var ledger = Ledger { goal, tally, in_progress: List.filled(workers, Batch {}), evaluations }
+  var ledger = Ledger {
+    goal,
+    tally,
+    in_progress: List.filled(workers, Batch {}),
+    evaluations,
+    sampled: evaluations,
+  }
+
   ledger.decide()
   ledger
 }
@@ -283,15 +302,16 @@ pub fn Ledger.check_out(edit self, worker: Size, offered: [Offer]) -> Size {
     if band(offer.error) < lowest_band or batch.error >= excess or allowance <= 0 { break }
     most = min(offer.regions, allowance.ceil_div(offer.cost))
     needed = ((excess - batch.error) / offer.error).ceil().to_int_clamped(1, most)
-    granted = min(needed, @affordable(offer.cost) else needed)
-    @evaluations += granted * offer.cost
+    granted = min(needed, @affordable(offer.cost, batch) else needed)
     allowance -= granted * offer.cost
     batch.regions += granted
+    batch.evaluations += granted * offer.cost
     batch.error += F64(granted) * offer.error
     if granted < needed { @exhausted = :budget }
     if granted < offer.regions { break }
   }
 
+  @evaluations += batch.evaluations
   @in_progress[worker] = batch
   if @exhausted is not none { @decide() }
   batch.regions
@@ -303,12 +323,16 @@ fn Ledger.allowance(self) -> Int {
   max(small_batch, (budget - @evaluations) / parts_of_budget)
 }
 
-// How many more regions of this cost the budget covers, if there is one.
-fn Ledger.affordable(self, cost: Int) -> Int? { ((try @goal.budget) - @evaluations) / cost }
+// How many more regions of this cost the budget covers after this batch, if there is one.
+fn Ledger.affordable(self, cost: Int, batch: Batch) -> Int? {
+  ((try @goal.budget) - @evaluations - batch.evaluations) / cost
+}
 
 // Replaces the errors of a worker's batch with those of their halves.
 pub fn Ledger.hand_in(edit self, worker: Size, receipt: Receipt) {
   require 0 < receipt.halved, receipt.halved == @in_progress[worker].regions
+  require receipt.evaluations == @in_progress[worker].evaluations
+  claim @sampled == old @sampled + receipt.evaluations
   claim @in_progress[worker].regions == 0 and identical(@goal, old @goal)
   claim is_same_for_others(@in_progress, old @in_progress, worker)
 
@@ -325,6 +349,7 @@ pub fn Ledger.hand_in(edit self, worker: Size, receipt: Receipt) {
   claim if @is_idle() and @error() <= @goal.tolerance { @verdict == :converged }
 
   @tally.merge(receipt.change)
+  @sampled += receipt.evaluations
   @in_progress[worker] = Batch {}
   @decide()
 }

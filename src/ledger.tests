@@ -1,3 +1,5 @@
+import sim
+import tasks
 import ./plain
 import ./region { Sampler }
 import ./term { parse_terms }
@@ -18,6 +20,7 @@ fn offers(regions: [Region]) -> List<Offer> { regions.map(region => Offer.of(reg
 fn receipt_for(parent: Region, lower: Region, upper: Region) -> Receipt {
   var receipt = Receipt()
   receipt.record(parent.error, lower, upper)
+  receipt.record_evaluations(parent.cost())
   receipt
 }
 
@@ -132,6 +135,7 @@ test "a group's errors count until its halves are handed in" {
       Group { band: band(0.25), is_settled: true, regions: 1, error: 0.25 },
     ],
   )
+  receipt.record_evaluations(60)
   ledger.hand_in(0, receipt)
   expect ledger.error() == 2.0 and ledger.is_urgent(0.25) and not ledger.is_urgent(0.24)
 }
@@ -139,7 +143,8 @@ test "a group's errors count until its halves are handed in" {
 test "once rounding is most of the error nothing more goes out, so that the run can end" {
   (settled, rough, fine) = (regions_of("1 power(1) 0..1")[0], with_error(1e-14), with_error(1e-16))
   var ledger = Ledger(Goal { tolerance: 1e-30 }, 2, [settled, rough, fine], 45)
-  ledger.in_progress[1] = Batch { regions: 1, error: fine.error }
+  ledger.in_progress[1] = Batch { regions: 1, error: fine.error, evaluations: 30 }
+  ledger.evaluations += 30
   expect ledger.check_out(0, offers([rough])) == 1
   ledger.hand_in(0, receipt_for(rough, fine, fine))
   expect ledger.check_out(0, offers([fine])) == 0 and ledger.verdict is none
@@ -153,4 +158,24 @@ test "batches shrink as the budget runs out" {
   offer = Offer { error: 1e6, cost: 30, regions: 1_000_000 }
   ledger.tally.open_error.add(1e15)
   expect ledger.check_out(0, [offer]) == granted and ledger.exhausted is none
+}
+
+test "a receipt is refused unless it has the evaluations that were granted" {
+  (parent, half, evaluations) = (with_error(8.0), with_error(0.25), each(0, 29, 30, 31))
+  var ledger = Ledger(Goal { tolerance: 1.0 }, 1, [parent], 15), receipt = Receipt()
+  expect ledger.check_out(0, offers([parent])) == 1
+  receipt.record(parent.error, half, half)
+  receipt.record_evaluations(evaluations)
+  if evaluations != 30 { sim.allow_panics(1) }
+  expect is_accepted(ledger, receipt) == (evaluations == 30)
+}
+
+fn is_accepted(ledger: Ledger, receipt: Receipt) -> Bool {
+  tasks.isolated(() => {
+    var after = copy ledger
+    after.hand_in(0, receipt)
+    after.verdict == :converged
+  }) catch _ {
+    false
+  }
 }

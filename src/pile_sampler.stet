@@ -25,6 +25,7 @@ const settled = -1.0
 // Each thread has its own.
 pub type PileSampler {
   pub readonly halves: [Halves; 2] = [Halves {}, Halves {}],
+  pub readonly evaluations: Int = 0,  // For the regions that it has halved.
   parents: PackedRow = PackedRow {},
   measures: [Measures; 2] = [Measures {}, Measures {}],
   rule: RowRule = RowRule(),
@@ -148,6 +149,7 @@ pub simd fn PileSampler.halve_row(edit self, term: Term, pile: Pile, start: Size
   (volume, is_wide) = @split(term, pile.layout)
   @rule.set_half_widths(@half_widths[..dimensions])
   per_width = row(k => F64.epsilon() / @rule.box_reach[k])
+  points_before = @rule.points
   for side in 0..2 {
     invariant RowRule.estimate.calls.size == side
 
@@ -187,6 +189,8 @@ pub simd fn PileSampler.halve_row(edit self, term: Term, pile: Pile, start: Size
     )
   }
 
+  // The plain sampler takes a refused region's points again, and they're counted there.
+  @evaluations += is_done.count_ones() * (@rule.points - points_before)
   (is_done, @parents.error(pile.grade, is_done))
 }
 

@@ -74,6 +74,7 @@ fn compare_within(terms: [Term], regions: [Region], slack: fn(Region) -> F64) ->
     }
   }
 
+  expect pile_sampler.evaluations == sampler.evaluations
   refused
 }
 

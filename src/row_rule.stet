@@ -60,7 +60,8 @@ pub type RowRule {
   widest: Row = zeros,  // The largest half-width.
   // How far the sum of the coordinates gets from the center's in the box.
   pub readonly box_reach: Row = zeros,
-  rule_reach: Row = zeros,  // How far it gets at the samples.
+  rule_reach: Row = zeros,       // How far it gets at the samples.
+  pub readonly points: Int = 0,  // How many it has sampled in each lane.
 }
 
 pub fn RowRule.new() -> RowRule { RowRule {} }
@@ -122,6 +123,7 @@ pub simd fn RowRule.estimate(edit self, middles: [Row]) -> Estimates {
     :log => @sample_log(sum_of(middles))
   }
 
+  @points += rule.sample_count(@dimensions)
   var estimates = @weigh(samples)
   @allow_for_blind_spots(edit estimates, samples.peak)
   estimates

@@ -59,6 +59,7 @@ fn Run.outcome(self, terms: [Term]) -> Outcome {
   // Success is judged on the very error that's reported.
   claim if result.verdict == :converged { result.summary.total.error <= @ledger.goal.tolerance }
   claim if @ledger.goal.budget is some(budget) { result.summary.total.evaluations <= budget }
+  claim result.summary.total.evaluations == @ledger.sampled
 
   verdict = @ledger.verdict else panic("workers retire only after a verdict")
   summary = @sums.summarize(terms)

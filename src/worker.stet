@@ -156,6 +156,7 @@ pub fn Worker.finish_batch(edit self) -> Receipt {
     every spot: Spot { @coverage(spot) == (old self).coverage(spot) }
   }
 
+  evaluations_before = @evaluations()
   var receipt = Receipt(), parents = List<Group>(), refused = List<Region>()
   while @in_progress.pop() is some(lot) {
     invariant receipt.halved
@@ -187,8 +188,12 @@ pub fn Worker.finish_batch(edit self) -> Receipt {
   }
 
   receipt.record_groups(parents, @census.take_groups())
+  receipt.record_evaluations(@evaluations() - evaluations_before)
   receipt
 }
+
+// As its samplers have counted them.
+fn Worker.evaluations(self) -> Int { @sampler.evaluations + @pile_sampler.evaluations }
 
 fn Worker.halve(edit self, take region: Region, edit receipt: Receipt) {
   // The receipt swaps this region's error for those of the very halves that are kept.
