@@ -239,6 +239,10 @@ pub type Ledger {
 // The budget doesn't cover one estimate of each term.
 pub data BudgetTooSmall { needed: Int }
 
+pub fn Goal.check_budget(self, needed: Int) {
+  if @budget is some(budget) and needed > budget { fail BudgetTooSmall { needed } }
+}
+
 // Opens the account with the first regions, and the evaluations that they took.
 pub fn Ledger.new(goal: Goal, workers: Size, regions: [Region], evaluations: Int) -> Ledger {
   claim if succeeds {
@@ -252,10 +256,7 @@ pub fn Ledger.new(goal: Goal, workers: Size, regions: [Region], evaluations: Int
     }
   }
 
-  if goal.budget is some(budget) and evaluations > budget {
-    fail BudgetTooSmall { needed: evaluations }
-  }
-
+  goal.check_budget(evaluations)
   var tally = Tally {}
   for region in regions { tally.add(region) }
   var ledger = Ledger {

@@ -3,6 +3,7 @@ import cores
 import server/config
 import ./ledger { Goal, Ledger, Offer, Receipt, Verdict }
 import ./region { Sampler, Spot }
+import ./rule
 import ./summary { Summary, Sums }
 import ./term { Term }
 import ./trading { Mail, bell, collected, posted }
@@ -71,6 +72,14 @@ fn Run.outcome(self, terms: [Term]) -> Outcome {
 }
 
 pub fn solve(terms: [Term], goal: Goal, threads: Threads) -> Outcome {
+  // Not even the first estimates are made unless the budget covers them.
+  claim before Sampler.whole_domains(_) {
+    if goal.budget is some(budget) {
+      terms.sum(term => rule.sample_count(term.domain.size)) <= budget
+    }
+  }
+
+  goal.check_budget(terms.sum(term => rule.sample_count(term.domain.size)))
   var sampler = Sampler(terms)
   wholes = sampler.whole_domains()
   ledger = Ledger(goal, threads, wholes, sampler.evaluations)

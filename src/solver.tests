@@ -25,6 +25,16 @@ test "threads in any order stay within the budget" {
   expect goal.budget is some(budget) and budget - 34 < outcome.summary.total.evaluations <= budget
 }
 
+test "a budget that's too small is refused before any of it is overspent" {
+  // Sampling the first term would fail, since it overflows.
+  terms = parse_terms("1 exponential(1000) 0..1\n1 log() 0..1 0..1")
+  expect solve(terms, Goal { tolerance: 1.0, budget: 31 }, 1) fails ledger.BudgetTooSmall {
+    needed: 32,
+  }
+
+  expect solve(terms, Goal { tolerance: 1.0, budget: 32 }, 1) fails OutOfRange { line: 1 }
+}
+
 test "an overflow that one thread finds stops them all" {
   // The samples overflow only after several halvings toward the origin.
   terms = parse_terms("{mixed}\n1e20 power(-1.9) 0..1e-157 0..1e-157")
