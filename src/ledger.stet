@@ -104,6 +104,11 @@ fn Tally.error(self) -> F64 {
 // Regions whose errors are in one band, with the exact sum of those.
 pub data Group { band: Int, is_settled: Bool = false, regions: Size = 0, error: F64 = 0.0 }
 
+// Whether errors in its band could add up to its error.
+fn Group.is_in_band(self) -> Bool {
+  if @regions == 0 { @error == 0.0 } else { band(@error / F64(@regions)) == @band }
+}
+
 spec fn groups_with(groups: [Group], error: F64) -> Int {
   groups.count(group => identical(group.error, error))
 }
@@ -116,6 +121,7 @@ spec fn open_among(groups: [Group], key: Int) -> Int {
 pub type Receipt {
   pub readonly halved: Size = 0,
   pub readonly evaluations: Int = 0,
+  taken_off: F64 = 0.0,  // The sum of the parents' errors, to within rounding.
   change: Tally = Tally {},
 }
 
@@ -137,6 +143,7 @@ pub fn Receipt.record(edit self, parent_error: F64, lower: Region, upper: Region
   }
 
   @halved += 1
+  @taken_off += parent_error
   @change.count(band(parent_error), -1)
   @change.open_error.subtract(parent_error)
   @change.add(lower)
@@ -146,7 +153,8 @@ pub fn Receipt.record(edit self, parent_error: F64, lower: Region, upper: Region
 // The same for regions that were halved in piles.
 pub fn Receipt.record_groups(edit self, parents: [Group], halves: [Group]) {
   require halves.sum(group => group.regions) == 2 * parents.sum(group => group.regions)
-  require parents.all(group => not group.is_settled)
+  require parents.all(group => not group.is_settled and group.is_in_band())
+  require halves.all(group => group.is_in_band())
   claim @halved == old @halved + parents.sum(group => group.regions)
   claim every error: F64 {
     @change.times_counted(error) + groups_with(parents, error)
@@ -169,6 +177,7 @@ pub fn Receipt.record_groups(edit self, parents: [Group], halves: [Group]) {
     }
 
     @halved += group.regions
+    @taken_off += group.error
     @change.count(group.band, -group.regions)
     @change.open_error.subtract(group.error)
   }
@@ -329,9 +338,13 @@ fn Ledger.affordable(self, cost: Int, batch: Batch) -> Int? {
   ((try @goal.budget) - @evaluations - batch.evaluations) / cost
 }
 
+// Two sums of one batch's errors differ by less than this factor, in whatever order they're added.
+const rounding_margin = 1.0 + 1e-9
+
 // Replaces the errors of a worker's batch with those of their halves.
 pub fn Ledger.hand_in(edit self, worker: Size, receipt: Receipt) {
   require 0 < receipt.halved, receipt.halved == @in_progress[worker].regions
+  require receipt.taken_off <= @in_progress[worker].error * rounding_margin
   require receipt.evaluations == @in_progress[worker].evaluations
   claim @sampled == old @sampled + receipt.evaluations
   claim @in_progress[worker].regions == 0 and identical(@goal, old @goal)

@@ -170,6 +170,40 @@ test "a receipt is refused unless it has the evaluations that were granted" {
   expect is_accepted(ledger, receipt) == (evaluations == 30)
 }
 
+test "a receipt is refused if it takes off more error than was checked out" {
+  (parent, other, half) = (with_error(8.0), with_error(8.001), with_error(0.25))
+  var ledger = Ledger(Goal { tolerance: 9.0 }, 1, [parent, other], 30)
+  expect ledger.check_out(0, offers([parent])) == 1
+  expect is_accepted(ledger, receipt_for(parent, half, half))
+
+  sim.allow_panics(1)
+  expect not is_accepted(ledger, receipt_for(other, half, half))
+}
+
+test "groups are refused unless each parent has two halves, and their errors fit their bands" {
+  parents = Group { band: band(8.0), regions: 2, error: 17.0 }
+  halves = Group { band: band(0.5), regions: 4, error: 3.0 }
+  (before, after) = each(
+    (parents, halves),
+    (parents, Group { ..halves, regions: 5 }),
+    (parents, Group { ..halves, error: 1.9 }),
+    (Group { ..parents, error: 32.0 }, halves),
+    (Group { ..parents, is_settled: true }, halves),
+    (Group { ..parents, regions: 0 }, Group { band: 0 }),
+  )
+  is_right = before == parents and after == halves
+  if not is_right { sim.allow_panics(1) }
+  is_recorded = tasks.isolated(() => {
+    var receipt = Receipt()
+    receipt.record_groups([before], [after])
+    receipt.halved == 2
+  }) catch _ {
+    false
+  }
+
+  expect is_recorded == is_right
+}
+
 fn is_accepted(ledger: Ledger, receipt: Receipt) -> Bool {
   tasks.isolated(() => {
     var after = copy ledger
