@@ -296,17 +296,23 @@ pub fn Ledger.check_out(edit self, worker: Size, offered: [Offer]) -> Size {
   claim is_same_for_others(@in_progress, old @in_progress, worker)
   claim if old @verdict is not none { @verdict == old @verdict }
 
+  // Only urgent regions go out, and one isn't held back while the run needs it and can pay for it.
+  claim if result > 0 {
+    result <= offered.sum(offer => if band(offer.error) >= (old @tally).lowest_urgent_band() {
+      offer.regions
+    } else {
+      0
+    })
+  }
+
+  claim if offered.first() is some(offer) and (old self).should_grant(offer) { result > 0 }
+
   if @verdict is not none or @exhausted is not none { return 0 }
 
   // A verdict waits for every batch to be back, which among busy workers may not happen by chance.
   if @is_out_of_precision() { return 0 }
 
-  lowest_band = @tally.lowest_urgent_band()
-
-  // Once the regions in progress hold all the error that's over the tolerance, no more may be
-  // needed.
-  excess = @error() - @goal.tolerance - math.sum_of(@in_progress, batch => batch.error)
-
+  (lowest_band, excess) = (@tally.lowest_urgent_band(), @excess())
   var batch = Batch {}, allowance = @allowance()
   for offer in offered {
     if band(offer.error) < lowest_band or batch.error >= excess or allowance <= 0 { break }
@@ -325,6 +331,20 @@ pub fn Ledger.check_out(edit self, worker: Size, offered: [Offer]) -> Size {
   @in_progress[worker] = batch
   if @exhausted is not none { @decide() }
   batch.regions
+}
+
+spec fn Ledger.should_grant(self, offer: Offer) -> Bool {
+  @verdict is none
+    and @exhausted is none
+    and not @is_out_of_precision()
+    and @is_urgent(offer.error)
+    and @excess() > 0.0
+    and if @goal.budget is some(budget) { @evaluations + offer.cost <= budget }
+}
+
+// Once the regions in progress hold all the error that's over the tolerance, no more may be needed.
+fn Ledger.excess(self) -> F64 {
+  @error() - @goal.tolerance - math.sum_of(@in_progress, batch => batch.error)
 }
 
 // A batch takes no more regions once it has this many evaluations.

@@ -42,6 +42,15 @@ Options is cli.Cli {
 type NoTerms {}
 
 fn run(options: Options) -> u8 {
+  // It exits with 0 only after the solver has met the tolerance that was asked for.
+  claim before solver.solve(_, goal, _) {
+    identical(goal.tolerance, options.tolerance) and goal.budget == options.max_evaluations
+  }
+
+  claim if succeeds and result == 0 {
+    last solver.solve returned outcome and outcome.verdict == :converged
+  }
+
   terms = parse_terms(io.reader_or_stdin(options.file?.path()).read_all().utf8_lossy())
   if terms.is_empty() { fail NoTerms {} }
 
