@@ -62,19 +62,6 @@ pub simd fn Census.add_row(edit self, grades: Words, coarse: Words, chosen: u32)
 
   var additions = [u64(0); lanes]
   for k in 0..lanes {
-    invariant every j in 0..lanes {
-      @lowest[j] <= (old @lowest)[j] and (old @highest)[j] <= @highest[j] < ranks
-    }
-
-    invariant every j in 0..k {
-      if has_lane(chosen, j) {
-        additions[j] == (1 << count_shift) + packing.last_error_bits(coarse[j])
-          and @lowest[j] <= grades[j] % ranks <= @highest[j]
-      } else {
-        additions[j] == 0
-      }
-    }
-
     (is_chosen, rank) = (has_lane(chosen, k), grades[k] % ranks)
     addition = (u64(1) << count_shift) | packing.last_error_bits(coarse[k])
     additions[k] = if is_chosen { addition } else { 0 }
@@ -83,14 +70,8 @@ pub simd fn Census.add_row(edit self, grades: Words, coarse: Words, chosen: u32)
   }
 
   @counts.grow_to(kinds, 0)
-  spec lowest = @lowest
-  spec highest = @highest
   edit counts = @counts[..kinds]
   for k in 0..lanes {
-    invariant every kind, count in counts {
-      is_sound(count) and (count == 0 or is_within(lowest, highest, kind % ranks))
-    }
-
     invariant every kind in 0..kinds {
       counts[kind] == (old self).count(kind) + added_to(kind, grades, coarse, chosen, k)
     }
@@ -114,7 +95,6 @@ pub fn Census.take_groups(edit self) -> List<Group> {
   var groups = List<Group>()
   (lowest, highest) = (@lowest.min() else ranks, @highest.max() else 0)
   for rank in Int(lowest)..Int(highest) + 1 {
-    invariant @counts.size == (old @counts).size
     invariant groups.sum(group => group.regions) + @counts.sum(count => regions_in(count))
       == (old self).regions()
     invariant every kind, count in old @counts {

@@ -82,8 +82,6 @@ fn Tally.merge(edit self, other: Tally) {
   }
 
   for entry in other.open_regions.iter() {
-    invariant identical(@open_error, old @open_error)
-      and identical(@settled_error, old @settled_error)
     invariant every key: Int {
       @open_in(key) + count_in(_rest.entries(), key) == (old self).open_in(key) + other.open_in(key)
     }
@@ -184,11 +182,6 @@ pub fn Receipt.record_groups(edit self, parents: [Group], halves: [Group]) {
 
   spec before = @change
   for _at, group in halves {
-    invariant every error: F64 {
-      @change.times_counted(error)
-        == before.times_counted(error) + groups_with(halves[.._at], error)
-    }
-
     invariant every key: Int {
       @change.open_in(key) == before.open_in(key) + open_among(halves[.._at], key)
     }

@@ -95,22 +95,8 @@ pub fn PileHeap.push_row(edit self, shelf: Shelf, regions: PackedRow, grades: Wo
     }
 
     prove not has_lane(left, k)
-    prove every spot: Spot {
-      shelf.layout.coverage_of_lanes(regions, left, k + 1, spot)
-        == shelf.layout.coverage_of_lanes(regions, left, k, spot)
-    }
-
-    prove every spot: Spot {
-      shelf.layout.coverage_of_lanes(regions, chosen, k + 1, spot)
-        == shelf.layout.coverage_of_lanes(regions, chosen, k, spot)
-          + if has_lane(chosen, k) { shelf.layout.coverage(regions.get(k), spot) } else { 0 }
-    }
 
     if has_lane(chosen, k) and not @try_push(shelf, regions.get(k), grades[k]) {
-      prove every j in 0..lanes {
-        has_lane(left | (u32(1) << k), j) == (has_lane(left, j) or j == k)
-      } and not has_lane(left, k)
-
       proof packing.one_more_lane(shelf.layout, regions, left, left | (u32(1) << k), k, k + 1)
       left |= u32(1) << k
     }
@@ -124,11 +110,6 @@ pub fn PileHeap.push_row(edit self, shelf: Shelf, regions: PackedRow, grades: Wo
     }
 
     k = Int(left.trailing_zeros())
-    prove k < lanes
-      and every j in 0..lanes {
-        has_lane(left, j) == (has_lane(left & (left - 1), j) or j == k)
-      }
-      and not has_lane(left & (left - 1), k)
     proof packing.one_more_lane(shelf.layout, regions, left & (left - 1), left, k, lanes)
     left &= left - 1
     @push(shelf, regions.get(k), u16(grades[k]))

@@ -297,15 +297,6 @@ inline fn PileSampler.split_axis(
   edit lower = @lower_middles[axis]
   edit upper = @upper_middles[axis]
   for k in 0..lanes {
-    invariant every j in 0..k {
-      is_side_of_halves(bounds, layout, @parents.get(j), axis, half_width[j], lower[j], upper[j])
-    }
-
-    invariant every j in 0..lanes {
-      is_stepped = j < k and axis_in(coarse[j]) == u64(axis)
-      steps[j] == (old steps)[j] | if is_stepped { layout.step(coarse[j], fine[j]) } else { 0 }
-    }
-
     code = layout.code(coarse[k], fine[k], axis)
     step = if axis_in(coarse[k]) == u64(axis) { half_width_of(code) >> 1 } else { 0 }
     steps[k] |= step

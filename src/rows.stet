@@ -26,7 +26,7 @@ pub spec fn count_lanes(set: u32, end: Int) -> Int {
 
 pub inline fn size_of(set: u32) -> Size {
   proved require set < 1 << lanes
-  claim result == count_lanes(set, lanes) by { unfold count_lanes(set, lanes) 17 }
+  claim result == count_lanes(set, lanes)
 
   set.count_ones()
 }
@@ -51,8 +51,6 @@ pub inline fn lanes_where(is_chosen: fn(Lane) -> Bool) -> u32 {
 
   var set: u32 = 0
   for k in 0..lanes {
-    invariant every j in 0..lanes { has_lane(set, j) == (j < k and is_chosen(j)) }
-
     set |= if is_chosen(k) { u32(1) << k } else { 0 }
   }
 

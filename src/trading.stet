@@ -67,10 +67,6 @@ fn share(edit worker: Worker, id: Size, workers: Size) {
   }
 
   for neighbor in neighbors(id, workers) {
-    invariant every spot: Spot {
-      worker.coverage(spot) + posted(spot) == (old worker).coverage(spot) + collected(spot)
-    }
-
     spare = worker.give_up_spare(Mail.urgency(neighbor))
     if spare.is_empty() { continue }
     Mail.post(neighbor, spare)

@@ -84,13 +84,7 @@ pub fn Worker.add_all(edit self, take lots: List<Lot>) {
     @coverage(spot) == (old self).coverage(spot) + coverage_of(old lots, spot)
   }
 
-  for _at, lot in take lots {
-    invariant every spot: Spot {
-      @coverage(spot) == (old self).coverage(spot) + coverage_of((old lots)[.._at], spot)
-    }
-
-    @add(lot)
-  }
+  for lot in take lots { @add(lot) }
 }
 
 // Offers the most urgent regions to `check_out`, which says how many of them to start on. Returns
@@ -280,7 +274,6 @@ fn Worker.halve_pile(edit self, pile: Pile, edit refused: List<Region>) -> Group
   var halved = Group { band: band(pile.urgency()) }
   for row in 0..pile.size().ceil_div(lanes) {
     invariant halved.regions + refused.size == (old refused).size + min(row * lanes, pile.size())
-    invariant @census.regions() == (old @census).regions() + 2 * halved.regions
     invariant every spot: Spot {
       @coverage(spot) + loose_coverage(refused, spot)
         == (old self).coverage(spot)
@@ -353,17 +346,12 @@ inline fn refuse_others(pile: Pile, start: Size, done: u32, edit refused: List<R
   prove every k in 0..lanes { rows.has_lane(left, k) == is_refused(pile, start, done, k) }
   proof rows.lanes_add_up(left, done, pile.size() - start, lanes)
   if left == 0 {
-    prove rows.count_lanes(left, lanes) == 0 by { rows.lanes_add_up(0, 0, 0, lanes) }
     proof none_refused(pile, start, done, lanes)
     return
   }
 
   for k in 0..lanes {
     invariant refused.size == (old refused).size + rows.count_lanes(left, k)
-    invariant every spot: Spot {
-      loose_coverage(refused, spot)
-        == loose_coverage(old refused, spot) + coverage_of_refused(pile, start, done, k, spot)
-    }
 
     if rows.has_lane(left, k) { refused.push(pile.region(start + k)) }
   }

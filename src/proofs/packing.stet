@@ -23,9 +23,7 @@ proof fn one_span_for_a_code(a: Span, b: Span) {
 proof fn words_of_one_axis(layout: Layout, bits: u64, axis: Size, other: Size) {
   require layout.has_room_for(bits), axis < layout.dimensions, other < layout.dimensions
   claim layout.code(layout.coarse_word(bits, u64(axis)), layout.fine_word(bits, u64(axis)), other)
-      == if other == axis { bits } else { 0 } by {
-    cases layout.dimensions
-  }
+    == if other == axis { bits } else { 0 }
 }
 
 proof fn codes_combine(layout: Layout, a: (u64, u64), b: (u64, u64), axis: Size) {
@@ -36,9 +34,7 @@ proof fn codes_combine(layout: Layout, a: (u64, u64), b: (u64, u64), axis: Size)
   }
 
   claim layout.code(a.0 ^ b.0, a.1 ^ b.1, axis)
-      == layout.code(a.0, a.1, axis) ^ layout.code(b.0, b.1, axis) by {
-    cases layout.dimensions
-  }
+    == layout.code(a.0, a.1, axis) ^ layout.code(b.0, b.1, axis)
 }
 
 pub proof fn labels_are_ignored(layout: Layout, coarse: u64, labeled: u64, fine: u64) {
@@ -50,23 +46,14 @@ pub proof fn labels_are_ignored(layout: Layout, coarse: u64, labeled: u64, fine:
   }
 }
 
-proof fn scaling_keeps_order(a: Int, b: Int, factor: Int) {
-  require factor > 0
-  claim (a * factor <= b * factor) == (a <= b)
-}
-
 proof fn same_span(span: Span, x: Fraction) {
   require span.is_inside(), span.depth < code_bits
   claim code_holds(code_of(span), x) == span.holds(x)
 
   (code, width) = (code_of(span), 1 << (code_bits - span.depth))
-  prove code - half_width_of(code) == span.numerator * width by { cases span.depth }
-  prove code + half_width_of(code) == (span.numerator + 1) * width by { cases span.depth }
-  shift_of_sum(span.depth, code_bits - span.depth)
+  prove code - half_width_of(code) == span.numerator * width
   scaled = x.numerator * (1 << span.depth)
   prove x.numerator * (1 << code_bits) == scaled * width
-  scaling_keeps_order(span.numerator * x.denominator, scaled, width)
-  scaling_keeps_order((span.numerator + 1) * x.denominator, scaled, width)
 }
 
 proof fn same_points(layout: Layout, coarse: u64, fine: u64, place: Cell) {
@@ -90,7 +77,6 @@ proof fn steps_cover_once(code: u64, lower: u64, upper: u64, x: Fraction) {
   claim Int(code_holds(lower, x)) + Int(code_holds(upper, x)) == Int(code_holds(code, x))
 
   step = half_width_of(code) >> 1
-  prove lower == code - step and upper == code + step by bits
   prove half_width_of(lower) == step
     and half_width_of(upper) == step
     and half_width_of(code) == 2 * step by bits
@@ -98,9 +84,7 @@ proof fn steps_cover_once(code: u64, lower: u64, upper: u64, x: Fraction) {
 
 proof fn step_fits(layout: Layout, code: u64, is_upper: Bool) {
   require code < 1 << code_bits, half_width_of(code) >> 1 >= layout.min_half_width()
-  claim layout.has_room_for(flips_for_half(half_width_of(code) >> 1, is_upper)) by {
-    cases layout.dimensions
-  }
+  claim layout.has_room_for(flips_for_half(half_width_of(code) >> 1, is_upper))
 }
 
 proof fn flips_are_steps(code: u64) {
