@@ -49,6 +49,11 @@ pub fn PileHeap.add_shelf(edit self, layout: Layout) -> Shelf {
   Shelf { layout, first_slot }
 }
 
+// The dimensions settle how the words are read. This is quicker than comparing whole layouts.
+inline fn Shelf.is_for(self, pile: Pile) -> Bool {
+  pile.layout.term == @layout.term and pile.layout.dimensions == @layout.dimensions
+}
+
 inline fn Shelf.slot(self, grade: u64) -> Size {
   @first_slot + Int((grade / ranks % 4) * rank_slots + grade % rank_slots)
 }
@@ -74,7 +79,7 @@ inline fn PileHeap.try_push(edit self, shelf: Shelf, region: Packed, grade: u64)
 
   // The slot's pile may have left since, and another may have its position.
   edit pile = @piles[@slots[shelf.slot(grade)]]
-  u64(pile.grade) == grade and pile.layout == shelf.layout and pile.push(region)
+  u64(pile.grade) == grade and shelf.is_for(pile) and pile.push(region)
 }
 
 // Pushes the regions in the chosen lanes.
@@ -125,7 +130,7 @@ fn PileHeap.make_room(edit self, shelf: Shelf, grade: Grade) {
   slot = shelf.slot(grade)
   var room = first_room
   edit last = @piles[@slots[slot]]
-  if last.grade == grade and last.layout == shelf.layout and last.size() > 0 {
+  if last.grade == grade and shelf.is_for(last) and last.size() > 0 {
     // A grade that has filled one pile is likely to fill another.
     room = min(2 * last.size(), pile_size)
     if last.size() < pile_size {
