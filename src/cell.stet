@@ -55,7 +55,7 @@ pub fn Cell.of(take spans: List<Span>) -> Cell {
   Cell { spans }
 }
 
-fn Cell.halvings(self) -> Int { @spans.sum(span => span.depth) }
+pub fn Cell.halvings(self) -> Int { @spans.sum(span => span.depth) }
 
 pub fn Cell.is_whole(self) -> Bool { @halvings() == 0 }
 

@@ -31,7 +31,7 @@ pub inline fn PackedRow.set(edit self, k: Lane, region: Packed) {
   @fine[k] = region.fine
 }
 
-const code_bits = 52
+pub const code_bits = 52
 const axis_shift = 40
 const error_shift = 44
 

@@ -1,7 +1,7 @@
 // Adds up a finished run's regions, and checks that they cover each domain.
 import math { ExactSum }
 import ./cell { Cell }
-import ./footprint
+import ./moment
 import ./packing { PackedRow, fraction, half_width_of }
 import ./pile { Pile, pile_size }
 import ./region { Region }
@@ -17,7 +17,7 @@ type TermSums {
   value: ExactSum = ExactSum.new(),
   error: ExactSum = ExactSum.new(),
   volume: ExactSum = ExactSum.new(),
-  footprint: u64 = 0,
+  moment: u64 = 0,
   regions: Size = 0,
 }
 
@@ -35,24 +35,27 @@ pub fn Sums.add(edit self, region: Region) {
   sums.value.add(region.value)
   sums.error.add(region.error)
   sums.volume.add(region.cell.volume())
-  sums.footprint = sums.footprint +% footprint.of(region.cell)
+  sums.moment = moment.add(sums.moment, moment.of(region.cell))
   sums.regions += 1
 }
 
 pub simd fn Sums.add_pile(edit self, pile: Pile) {
   var values = [0.0; pile_size], volumes = [0.0; pile_size], regions = PackedRow {}, error = 0.0
-  var footprints: u64 = 0
+  var moments = [u64(0); lanes]
   (layout, count) = (pile.layout, pile.size())
   for start in 0..count by lanes {
     pile.read_row(start, edit regions)
     error += regions.error(pile.grade, rows.first_lanes(count - start))  // This is exact.
-    var volume = row(_ => F64(1 << layout.dimensions)), products = [u64(1); lanes]
+    var volume = row(_ => F64(1 << layout.dimensions))
+
+    // Each axis adds all the codes so far to the center, which gives them a moment's weights.
+    var so_far = [u64(0); lanes], center = [u64(0); lanes]
     for axis in 0..layout.dimensions {
       for k in 0..lanes {
         code = layout.code(regions.coarse[k], regions.fine[k], axis)
-        half_width = fraction(half_width_of(code))
-        volume[k] *= half_width
-        products[k] = products[k] *% footprint.factor(axis, fraction(code), half_width)
+        volume[k] *= fraction(half_width_of(code))
+        so_far[k] = so_far[k] +% code
+        center[k] = center[k] +% so_far[k]
       }
     }
 
@@ -61,7 +64,9 @@ pub simd fn Sums.add_pile(edit self, pile: Pile) {
     for k in 0..lanes {
       row_values[k] = F64.from_bits(regions.value[k])
       row_volumes[k] = volume[k]
-      footprints = footprints +% if start + k < count { products[k] } else { 0 }
+      halvings = u32.wrap((F64(1.0).bits() -% volume[k].bits()) >> 52)
+      own = moment.halve(center[k], halvings +% packing.code_bits)
+      moments[k] = moment.add(moments[k], if start + k < count { own } else { 0 })
     }
   }
 
@@ -69,7 +74,7 @@ pub simd fn Sums.add_pile(edit self, pile: Pile) {
   sums.value.add_all(values[..count])
   sums.error.add(error)
   sums.volume.add_all(volumes[..count])
-  sums.footprint = sums.footprint +% footprints
+  for part in moments { sums.moment = moment.add(sums.moment, part) }
   sums.regions += count
 }
 
@@ -79,7 +84,7 @@ pub fn Sums.merge(edit self, other: Sums) {
     sums.value.merge(part.value)
     sums.error.merge(part.error)
     sums.volume.merge(part.volume)
-    sums.footprint = sums.footprint +% part.footprint
+    sums.moment = moment.add(sums.moment, part.moment)
     sums.regions += part.regions
   }
 }
@@ -89,7 +94,7 @@ pub fn Sums.summarize(self, terms: [Term]) -> Summary {
   for index, term in terms {
     sums = @by_term.get(index) else panic("a term has no regions")
     if not is_exactly_one(sums.volume) { panic("a term's regions don't add up to its domain") }
-    if sums.footprint != footprint.of(Cell.whole(term.domain.size)) {
+    if sums.moment != moment.of(Cell.whole(term.domain.size)) {
       panic("a term's regions overlap, and leave a gap")
     }
 
