@@ -34,6 +34,7 @@ pub spec fn Pile.coverage_before(self, end: Int, spot: Spot) -> Int {
 
 pub spec fn Pile.coverage(self, spot: Spot) -> Int { @coverage_before(@size(), spot) }
 
+// Whether it has any memory for regions, used or not.
 pub spec fn Pile.has_room(self) -> Bool { @words.size > 0 }
 
 pub spec fn Pile.is_like(self, other: Pile) -> Bool {

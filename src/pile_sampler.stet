@@ -3,7 +3,8 @@ import ./packing { Layout, Packed, PackedRow, Words, axis_in, fraction, half_wid
 import ./pile { Pile }
 import ./region { max_magnitude, share_of_change }
 import ./row_rule { RowRule }
-import ./rows { Row, has_lane, lanes, larger, row, zeros }
+import ./rows { Lane, Row, has_lane, lanes, larger, row, zeros }
+import ./rule { Side }
 import ./term { Bounds, Term }
 
 // The lower or the upper halves of a row of regions.
@@ -38,64 +39,58 @@ pub type PileSampler {
 
 pub fn PileSampler.new() -> PileSampler { PileSampler {} }
 
-// Where the span with this code is within the bounds.
-spec fn middle_within(bounds: Bounds, code: u64) -> F64 {
-  (bounds.high - bounds.low).mul_add(fraction(code), bounds.low)
+// The middle and the half-width of one side of a parent's lower or upper half, within its bounds.
+spec fn side_of_half(
+  bounds: Bounds,
+  layout: Layout,
+  parent: Packed,
+  is_upper: Bool,
+  axis: Size,
+) -> Side {
+  (width, code) = (bounds.high - bounds.low, layout.code_of_half(parent, is_upper, axis))
+  Side {
+    middle: width.mul_add(fraction(code), bounds.low),
+    half_width: width * fraction(half_width_of(code)),
+  }
 }
 
-spec fn half_width_within(bounds: Bounds, code: u64) -> F64 {
-  (bounds.high - bounds.low) * fraction(half_width_of(code))
-}
-
-// Whether lane k of each row has the middle of that side of the parent's half.
+// Whether lane k of each axis's row has the middle of that half.
 spec fn has_middles(
   middles: [Row],
-  k: rows.Lane,
+  k: Lane,
   term: Term,
   layout: Layout,
   parent: Packed,
   is_upper: Bool,
 ) -> Bool {
   every axis, bounds in term.domain {
-    identical(middles[axis][k], middle_within(bounds, layout.code_of_half(parent, is_upper, axis)))
+    identical(middles[axis][k], side_of_half(bounds, layout, parent, is_upper, axis).middle)
   }
 }
 
 // The same for the half-widths, which both halves have.
 spec fn has_half_widths(
-  half_widths: [Row],
-  k: rows.Lane,
+  widths: [Row],
+  k: Lane,
   term: Term,
   layout: Layout,
   parent: Packed,
 ) -> Bool {
   every axis, bounds in term.domain {
-    identical(
-      half_widths[axis][k],
-      half_width_within(bounds, layout.code_of_half(parent, false, axis)),
-    )
-      and identical(
-        half_widths[axis][k],
-        half_width_within(bounds, layout.code_of_half(parent, true, axis)),
-      )
+    identical(widths[axis][k], side_of_half(bounds, layout, parent, false, axis).half_width)
+      and identical(widths[axis][k], side_of_half(bounds, layout, parent, true, axis).half_width)
   }
 }
 
-spec fn is_side_of_halves(
-  bounds: Bounds,
-  layout: Layout,
-  parent: Packed,
-  axis: Size,
-  half_width: F64,
-  lower: F64,
-  upper: F64,
-) -> Bool {
-  (below, above) =
-    (layout.code_of_half(parent, false, axis), layout.code_of_half(parent, true, axis))
-  identical(lower, middle_within(bounds, below))
-    and identical(upper, middle_within(bounds, above))
-    and identical(half_width, half_width_within(bounds, below))
-    and identical(half_width, half_width_within(bounds, above))
+// Whether it has both halves' sides on this axis, in every lane.
+spec fn PileSampler.has_sides(self, layout: Layout, axis: Size, bounds: Bounds) -> Bool {
+  every k in 0..lanes {
+    half_width = @half_widths[axis][k]
+    lower = Side { middle: @lower_middles[axis][k], half_width }
+    upper = Side { middle: @upper_middles[axis][k], half_width }
+    identical(lower, side_of_half(bounds, layout, @parents.get(k), false, axis))
+      and identical(upper, side_of_half(bounds, layout, @parents.get(k), true, axis))
+  }
 }
 
 // Halves a row of the pile's regions from `start` on, into `halves`. Returns the lanes in which it
@@ -103,6 +98,8 @@ spec fn is_side_of_halves(
 // and needs the plain sampler.
 pub simd fn PileSampler.halve_row(edit self, term: Term, pile: Pile, start: Size) -> (u32, F64) {
   require not pile.is_settled(), term.domain.size == pile.layout.dimensions, start < pile.size()
+
+  // Each lane that's done has the two halves of its own region.
   claim result.0 & ~rows.first_lanes(pile.size() - start) == 0
   claim every k in 0..lanes {
     if has_lane(result.0, k) {
@@ -221,19 +218,7 @@ inline fn PileSampler.split(edit self, term: Term, layout: Layout) -> (Row, u32)
       steps[k] == if axis_in(coarse[k]) < u64(axis) { layout.step(coarse[k], fine[k]) } else { 0 }
     }
 
-    invariant every k in 0..lanes {
-      every i in 0..axis {
-        is_side_of_halves(
-          term.domain[i],
-          layout,
-          @parents.get(k),
-          i,
-          @half_widths[i][k],
-          @lower_middles[i][k],
-          @upper_middles[i][k],
-        )
-      }
-    }
+    invariant every i in 0..axis { @has_sides(layout, i, term.domain[i]) }
 
     @split_axis(layout, axis, bounds, edit steps, edit volume)
   }
@@ -279,17 +264,7 @@ inline fn PileSampler.split_axis(
       == (old steps)[k] | if axis_in(coarse) == u64(axis) { layout.step(coarse, fine) } else { 0 }
   }
 
-  claim every k in 0..lanes {
-    is_side_of_halves(
-      bounds,
-      layout,
-      @parents.get(k),
-      axis,
-      @half_widths[axis][k],
-      @lower_middles[axis][k],
-      @upper_middles[axis][k],
-    )
-  }
+  claim @has_sides(layout, axis, bounds)
 
   width = bounds.high - bounds.low
   (coarse, fine) = (@parents.coarse, @parents.fine)
@@ -297,6 +272,17 @@ inline fn PileSampler.split_axis(
   edit lower = @lower_middles[axis]
   edit upper = @upper_middles[axis]
   for k in 0..lanes {
+    invariant every j in 0..k {
+      identical(
+        Side { middle: lower[j], half_width: half_width[j] },
+        side_of_half(bounds, layout, @parents.get(j), false, axis),
+      )
+        and identical(
+          Side { middle: upper[j], half_width: half_width[j] },
+          side_of_half(bounds, layout, @parents.get(j), true, axis),
+        )
+    }
+
     code = layout.code(coarse[k], fine[k], axis)
     step = if axis_in(coarse[k]) == u64(axis) { half_width_of(code) >> 1 } else { 0 }
     steps[k] |= step

@@ -5,7 +5,6 @@ import ./drawn
 import ./packing { round_up }
 import ./pile_heap { PileHeap }
 import ./region { Region, Sampler }
-import ./rule { Side }
 import ./term { max_dimensions, parse_terms }
 import /test/known
 

@@ -263,6 +263,7 @@ fn Worker.shelf(edit self, layout: Layout) -> Shelf {
 
 // Returns the regions that were halved. Any that rows couldn't halve are added to `refused`.
 fn Worker.halve_pile(edit self, pile: Pile, edit refused: List<Region>) -> Group {
+  // Each region is either halved or refused, and never both.
   claim result.regions + refused.size == (old refused).size + pile.size()
   claim @census.regions() == (old @census).regions() + 2 * result.regions
   claim every spot: Spot {
