@@ -2,7 +2,7 @@
 
 ## Open questions
 - Does a faster build have to print the same digits with one thread? Here it needn't. Once a term has had 32 regions halved, its arithmetic is regrouped and regions with nearly the same error are taken in any order. So the total may differ far inside the tolerance, and a term's error and evaluations by a few percent or more, as they do between runs on several threads.
-- What is one evaluation? Here it's one of a rule's points, even where several points share their arithmetic.
+- What is one evaluation? Here it's one of a rule's points, even where several points share their arithmetic. A point counts once, though the vector code also works on a row's spare lanes, and on a region that it then leaves to the plain code. Should that discarded work count against the budget?
 - Is the tolerance absolute or relative? It's absolute here, since terms may cancel to a sum near 0.
 - How many dimensions has an integral? Here it has 1 to 16, over a box with finite bounds.
 - Should a run have a default budget? The spec gives none, so there's only one if she asks for it.
@@ -24,4 +24,4 @@
 - If such regions alone exceed the tolerance, the run goes on until they hold half of the error, and then gives up.
 - A run gives up when it has used 70% of the memory. That's the machine's, the container's, or what `STET_MEMORY` says, as in `STET_MEMORY=2G`.
 - A term is refused if it diverges, if its bounds aren't in rising order, or if a region's value or error comes to more than 1e290.
-- A budget is refused if it doesn't cover one estimate of each term.
+- A budget is refused if it doesn't cover one estimate of each term. That comes before any term is sampled.

@@ -73,8 +73,9 @@ So about one success in a thousand misses. In a one-off trial on ten times as ma
 | row_rule and its parts, pile_sampler | The work of rule, blind_spots and region, on 16 regions at once |
 | worker, region_heap, pile_heap, lot | One thread's regions, which need no lock |
 | trading | Mailboxes between neighbors in a ring |
-| ledger, census, solver | The coordinator's exact account, and the threads around it |
-| summary, report | The result |
+| ledger, error_sum, census, solver | The coordinator's exact account, and the threads around it |
+| summary, moment, report | The result, and the checks before it's printed |
+| proofs/ | Lemmas for packing and worker |
 
 A worker halves a term's first 32 regions one at a time, by the plain code. After that it keeps them in piles, whose errors are within a quarter of each other, and halves its worst piles with vector instructions. Those use the same rule at the same points, but gather the arithmetic: the 93 samples of a Gaussian in five dimensions, for instance, are added up as products of a few factors for each axis. Each point still counts as one evaluation. A region's value and error are the plain code's to within rounding, and the error is then rounded up by less than one part in four million.
 
@@ -93,20 +94,40 @@ The plain code still takes every term in one dimension, any region that's outsid
 Workers check regions out and hand them in by batches of up to about 4,000. They spend under 2% of their time in calls to the coordinator, including waits for its lock, and under 1% on trading.
 
 ## What's proved
-- A term's first cell is its whole domain. Halving a region by the plain code gives two that hold each of its points exactly once.
-- In a pile, the two codes that replace a side's cover that side exactly once. Packing them into a region's words is only tested.
-- Checking regions out leaves the ledger's error as it was, and no worker's check-out or hand-in changes another's batch.
-- The ledger declares success only when its total error meets the tolerance and no region is in progress. It does so at any hand-in after which both are true.
-- The ledger's count of evaluations never exceeds the budget.
+A proof is about calls that return, so none says that a run ends, or that it doesn't stop at one of the checks further down.
+
+**No part of a domain is skipped or counted twice.**
+- A term's first cell is its whole domain, and no cell reaches outside it.
+- Halving a region gives two that hold each of its points exactly once, by the plain code and in a pile. Each region of a pile is either halved there or refused and halved by the plain code, and never both.
+- Packing and unpacking keep a region's cell, value and axis. That they keep its error is only tested.
+- For every point, heaps, piles, the splitting of a pile and a worker's batches keep the number of regions that hold it. Through a worker's whole run, that number changes only by what it posts and collects, and a mailbox hands over just what was posted to it.
+- That's about one worker at a time. Dealing out the first regions, and adding up the workers' and the mailboxes' at the end, aren't proved, but are checked on every run.
+
+**The box that's sampled is the region's.**
+- On both paths, the middles and half-widths that a rule is given are worked out from that half's own cell and the term's bounds. That a side's fraction becomes a double exactly is only tested, and so is all that's done with the box, including scaling by its volume.
+
+**A region's error counts until both halves are back.**
+- The ledger opens with each first region's error. After that only a hand-in changes which errors it counts, and by just what the receipt has.
+- For a region that's halved by the plain code, the receipt takes off its error and puts on those of the two halves that are kept.
+- A pile's regions go on a receipt in groups. Each group's error comes off or goes on once, and a census counts two halves for each region that was halved, and hands over all that it counted. That a group's error is the sum of its regions' is only tested, and checked in total on every run.
+- A batch's receipt has as many parents as the batch had regions, and no worker's check-out or hand-in changes another's batch.
+- These follow which errors go into a sum. That the sum itself is exact is only tested.
+
+**Success and the budget.**
+- The ledger declares success only when its total error meets the tolerance and no region is in progress. It does so at any hand-in after which both are true. The command exits with 0 only after the solver has reported success, and passes it your tolerance and budget.
+- The ledger grants no more regions than it was offered urgent ones. It grants at least one if the first is urgent, the run still needs it and the budget covers it.
+- The ledger's count of evaluations never exceeds the budget, and is the sum of the first estimates', the receipts' and those of the batches in progress. Nothing is sampled unless the budget covers one estimate of each term.
 
 ## What's checked on every run
-- A batch is handed in only with two halves for each of its regions.
-- Before anything is printed, the volumes of each term's regions must add up to exactly its domain, and their errors and evaluations to exactly the ledger's. So a success that's printed comes with an error that meets the tolerance.
+- A batch is handed in only with two halves for each of its regions. It may take off no more error than was checked out, and each group's error must fit its number of regions, to within a factor of two.
+- The samplers count the points of the halves that they make, and a batch's count must be just what the ledger granted. A term's own evaluations are worked out from its number of regions.
+- Before anything is printed, the volumes of each term's regions must add up to exactly its domain, and their weighted middles must balance at the domain's. That notices any one region that's lost, doubled or moved along an axis, though two slips could cancel.
+- The regions' errors and evaluations must also add up to exactly the ledger's. So a success that's printed comes with an error that meets the tolerance, and the total evaluations are the ones that the samplers counted.
 
 ## What's only tested
-- That halving in a pile gives the plain code's cells, and its values, errors and axes to within rounding, on random regions of every function.
-- That heaps, piles and trades neither lose nor double a region, and that the ledger's error is that of all the regions after every turn.
+- That halving in a pile gives the plain code's values, errors and axes to within rounding, and its count of evaluations. That's on random regions of every function in 2 to 16 dimensions, with bounds of many scales that may be below 0 or far from it.
+- That heaps give up their worst regions first, and keep their values and errors, and that the ledger's error is that of all the regions after every turn.
 - That runs end, with the threads in many simulated orders, and take about as many evaluations as the textbook algorithm.
-- That the count of evaluations is the number of the rules' points, and that effort follows the weights.
+- That a sampler's count is the number of the rules' points, and that effort follows the weights.
 - That the error of a term's first estimate covers its true miss, on random terms in one to five dimensions.
 - Parsing, printing and all of the numerical work, including finding sharp peaks. Results are compared with known integrals.
