@@ -83,6 +83,31 @@ test "a budget of one estimate gets that estimate, with an error that covers its
   })
 }
 
+test "a term is found beside a bound that's tiny compared with the other one" with scenarios {
+  (input, exact) = each(
+    ("1 gaussian(125, 0.004) 120..1e18", 0.010026513),
+    ("1 power(-2) 1..1e20", 1.0),
+    ("1 power(-1) 1e-20..1", 46.051701860),
+  )
+  with_tool(() => {
+    run = run_command("-t 1e-6", input: input)
+    expect run.exit_code == 0 and printed_number(run.stdout, "total").is_near(exact, 1e-6)
+  })
+}
+
+test "a peak that's lost in the rounding of wide bounds is left in the error" with scenarios {
+  (input, exact) = each(
+    ("1 gaussian(0, 1) -1e20..1e20", 2.506628275),
+    ("1 gaussian(100, 1) -1e20..200", 2.506628275),
+    ("1 exponential(1) -1e20..0", 1.0),
+  )
+  with_tool(() => {
+    run = run_command("-t 1e-6", input: input)
+    expect run.stdout.ends_with("NOT met: double precision can't reach it\n")
+    expect printed_number(run.stdout, "total").is_near(exact, printed_number(run.stdout, "error"))
+  })
+}
+
 test "bad input is refused with 2" with scenarios {
   with_tool(() => {
     expect run_command("x -t 1") == refusal("\"x\": no such file or folder")
