@@ -1,5 +1,10 @@
 import math { pi }
+import random { Rng }
+import ./ledger { Goal }
 import ./plain
+import ./solver
+import ./term { parse_terms }
+import /test/known
 
 // Whether the tolerance is met, both by the estimate and in truth.
 fn finds(text: Str, exact: F64, share: F64) -> Bool {
@@ -46,4 +51,57 @@ test "what doubles can't resolve is left in the error" {
   )
   answer = plain.integrate(text, 1e-3 * exact)
   expect answer.error > 1e-3 * exact and answer.value.is_near(exact, answer.error)
+}
+
+fn power_of_ten(edit rng: Rng, low: F64, high: F64) -> F64 {
+  F64(10.0).pow(low + (high - low) * rng.float())
+}
+
+data Peak {
+  text: Text,
+  exact: F64,
+  is_near_low: Bool,  // Cells get as fine as they need to there, however far the other bound is.
+}
+
+// A peak or an edge that's up to 1e30 of its widths from either bound. Half of them have a second
+// axis, which takes them through piles, and is too thin to change the value by a thousandth.
+fn draw_peak(edit rng: Rng) -> Peak {
+  (place, width) = (power_of_ten(edit rng, -1.0, 3.0), power_of_ten(edit rng, -3.0, 1.0))
+  below = width * power_of_ten(edit rng, 0.0, 30.0)
+  above = width * power_of_ten(edit rng, 0.0, 30.0)
+  (function, low, high, thin_from) = match rng.below(6) {
+    0 => ("gaussian({place}, {width})", place - below, place + above, place)
+    1 => ("lorentzian({place}, {width})", place - below, place + above, place)
+    2 => ("breit_wigner({place.sqrt()}, {width / place.sqrt()})", place - below, place + above, 0.0)
+    3 => ("exponential({1.0 / width})", -below, width, 0.0)
+    4 => ("exponential({-1.0 / width})", width, width + above, 0.0)
+    else => ("power({-1.5 - 0.4 * rng.float()})", width, width + above, 0.0)
+  }
+
+  alone = "{function} {low}..{high}"
+  thickness = 1e-4 * width
+  Peak {
+    text: if rng.chance(0.5) {
+      "1 {alone}"
+    } else {
+      "{1.0 / thickness} {alone} {thin_from}..{thin_from + thickness}"
+    },
+    exact: known.value(parse_terms("1 {alone}")[0]),
+    is_near_low: low > -1e6 * width,
+  }
+}
+
+// An error is only an estimate, so this allows a miss of a hundred tolerances beyond it.
+fn is_accounted_for(peak: Peak) -> Bool {
+  goal = Goal { tolerance: 1e-4 * peak.exact, budget: 1_000_000 }
+  outcome = solver.solve(parse_terms(peak.text), goal, 1) catch _ { return false }
+  total = outcome.summary.total
+  total.value.is_near(peak.exact, total.error + 1e-2 * peak.exact)
+    and (outcome.verdict == :converged or not peak.is_near_low)
+}
+
+test "however wide the bounds, a peak is in the value or in the error" (seed: Int) {
+  var rng = random.new(seed)
+  peaks = List.filled_by(20, _ => draw_peak(edit rng))
+  expect peaks.filter(peak => not is_accounted_for(peak)).map(peak => peak.text) == []
 }
