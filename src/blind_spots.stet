@@ -2,21 +2,38 @@
 // the region would never be looked at again. But each built-in function's peak is in a known place,
 // so this module can tell when that has happened.
 import math
+import ./cell { Span }
 import ./integrand { Integrand }
 import ./rule { Estimate, Side }
+import ./term { Bounds }
+
+// Where one side of a box starts and ends.
+pub data Edges { low: F64, high: F64 }
+
+// Each edge comes from its own fraction, so neighbors share it exactly, and a peak in the domain is
+// always within some cell's edges. A middle and a half-width would round to a gap between them.
+pub fn Edges.of(span: Span, bounds: Bounds) -> Edges {
+  (middle, half_width) = (span.middle(), span.half_width())
+  Edges { low: edge_at(middle - half_width, bounds), high: edge_at(middle + half_width, bounds) }
+}
+
+fn edge_at(fraction: F64, bounds: Bounds) -> F64 {
+  if fraction == 1.0 { return bounds.high }
+  min(bounds.low + (bounds.high - bounds.low) * fraction, bounds.high)
+}
 
 // Returns none if the samples saw the function's shape. Otherwise returns a bound on the error of
 // the estimate's mean, which holds whatever lies between them.
-pub fn unseen_error(integrand: Integrand, box: [Side], estimate: Estimate) -> F64? {
+pub fn unseen_error(integrand: Integrand, box: [Side], edges: [Edges], estimate: Estimate) -> F64? {
   var lowest_sum = 0.0, highest_sum = 0.0
-  for side in box {
-    lowest_sum += side.low()
-    highest_sum += side.high()
+  for side in edges {
+    lowest_sum += side.low
+    highest_sum += side.high
   }
 
   sum_at_peak = match integrand {
     :gaussian(center, _) | :lorentzian(center, _) =>
-      math.sum_of(box, side => integrand.part(center.clamp(side.low(), side.high())))
+      math.sum_of(edges, side => integrand.part(center.clamp(side.low, side.high)))
     :breit_wigner(mass, _) => (mass * mass).clamp(lowest_sum, highest_sum)
     :exponential(slope) | :power(slope) => if slope < 0.0 { lowest_sum } else { highest_sum }
     :cosine(frequency) => return aliasing_error(frequency, box, estimate)

@@ -1,5 +1,5 @@
 // A region is a cell of one term's domain, with what it adds to the weighted sum.
-import ./blind_spots
+import ./blind_spots { Edges }
 import ./cell { Cell }
 import ./rule { Estimate, Side }
 import ./term { Bounds, Term, max_dimensions }
@@ -110,19 +110,23 @@ fn Sampler.measure(edit self, index: Size, take place: Cell) -> Region {
 
   term = @terms[index]
   var sides = [Side { middle: 0.0, half_width: 0.0 }; max_dimensions]
+  var edges = [Edges { low: 0.0, high: 0.0 }; max_dimensions]
   for axis, bounds in term.domain {
     (width, span) = (bounds.high - bounds.low, place.spans[axis])
     sides[axis] = Side {
       middle: bounds.low + width * span.middle(),
       half_width: width * span.half_width(),
     }
+
+    edges[axis] = Edges.of(span, bounds)
   }
 
   box = sides[..term.domain.size]
   estimate = rule.estimate(term.integrand, box, edit @samples)
   @evaluations += @samples.size
 
-  (own_gap, axis) = match blind_spots.unseen_error(term.integrand, box, estimate) {
+  unseen = blind_spots.unseen_error(term.integrand, box, edges[..box.size], estimate)
+  (own_gap, axis) = match unseen {
     some(bound) => (bound, rule.widest_axis(box))
     none => (estimate.gap, estimate.roughest_axis)
   }

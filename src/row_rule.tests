@@ -1,5 +1,5 @@
 import random { Rng }
-import ./blind_spots
+import ./blind_spots { Edges }
 import ./drawn
 import ./rule { Side }
 
@@ -36,7 +36,11 @@ fn compare(integrand: Integrand, boxes: [List<Side>]) -> Int {
     }
 
     plain = rule.estimate(integrand, box, edit samples)
-    unseen = blind_spots.unseen_error(integrand, box, plain)
+    edges = box.map(side => {
+      Edges { low: side.middle - side.half_width, high: side.middle + side.half_width }
+    })
+
+    unseen = blind_spots.unseen_error(integrand, box, edges, plain)
 
     noise = drawn.plain_rounding(integrand, box, plain)
     expect found.mean[k].is_near(plain.mean, noise)

@@ -8,10 +8,6 @@ import ./term { max_dimensions }
 // One side of a box.
 pub data Side { middle: F64, half_width: F64 }
 
-pub fn Side.low(self) -> F64 { @middle - @half_width }
-
-pub fn Side.high(self) -> F64 { @middle + @half_width }
-
 pub data Estimate {
   mean: F64,            // The function's mean over the box, by the better rule.
   gap: F64,             // How far the other rule's mean is from that.
