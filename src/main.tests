@@ -108,6 +108,15 @@ test "a peak that's lost in the rounding of wide bounds is left in the error" wi
   })
 }
 
+test "so is one whose regions have gone into piles" with scenarios {
+  with_tool(() => {
+    run = run_command("-t 1e3 -j 1", input: "1 breit_wigner(10, 1e-8) -1e19..200 0..1")
+    expect run.exit_code == 1
+    expect printed_number(run.stdout, "total")
+      .is_near(3.1415927e7, printed_number(run.stdout, "error"))
+  })
+}
+
 test "bad input is refused with 2" with scenarios {
   with_tool(() => {
     expect run_command("x -t 1") == refusal("\"x\": no such file or folder")

@@ -159,6 +159,45 @@ test "rows take most such regions, in each number of dimensions" {
   expect refused < compared / 2
 }
 
+// A peak that's somewhere in a domain so wide that rounding may move an edge by many of its widths.
+fn draw_needle(edit rng: Rng) -> Text {
+  (place, width) = (1.0 + 99.0 * rng.float(), F64(1e-25).pow(rng.float()))
+  function = match rng.below(3) {
+    0 => "gaussian({place}, {width})"
+    1 => "lorentzian({place}, {width})"
+    else => "breit_wigner({place.sqrt()}, {width})"
+  }
+
+  sides = List.filled_by(rng.between(2, 4), _ => {
+    (below, above) = (F64(1e25).pow(rng.float()), F64(1e25).pow(rng.float().powi(3)))
+    "{-below}..{place + above}"
+  })
+
+  "1 {function} {sides.join(" ")}"
+}
+
+// Follows the plain sampler toward the peak, for as long as its samples miss that.
+fn compare_toward_peak(terms: [Term]) {
+  if Layout.of(terms, 0) is none { return }
+
+  var sampler = Sampler(terms), pile_sampler = PileSampler()
+  var region = sampler.whole_domains()[0]
+  while not region.is_settled() and piles_of(terms, [region]) is [pile] {
+    (lower, upper) = sampler.halve(region)
+    side = Int(upper.error > lower.error)
+    region = if side == 0 { lower } else { upper }
+    if region.error < 1e3 * region.value.abs() { break }
+    if pile_sampler.halve_row(terms[0], pile, 0).0 == 1 {
+      expect pile_sampler.half(pile.layout, side, 0).error >= region.error / 2.0
+    }
+  }
+}
+
+test "rows keep the error of a peak that the plain sampler knows it has missed" (seed: Int) {
+  var rng = random.new(seed)
+  for _ in 0..20 { compare_toward_peak(parse_terms(draw_needle(edit rng))) }
+}
+
 test "rows take every region of a smooth term" {
   terms =
     parse_terms("2 {each("power(2.5)", "gaussian(2, 1)", "log()", "cosine(3)")} 1..2 1..2.7 2..3.3")
