@@ -1,7 +1,8 @@
 // Halves the regions of a pile, a row of them at a time, as region's Sampler would one by one.
+import math
 import ./packing { Layout, Packed, PackedRow, Words, axis_in, fraction, half_width_of }
 import ./pile { Pile }
-import ./region { max_magnitude, share_of_change }
+import ./region { max_magnitude, resolution, share_of_change }
 import ./row_rule { RowRule }
 import ./rows { Lane, Row, has_lane, lanes, larger, row, zeros }
 import ./rule { Side }
@@ -137,7 +138,7 @@ pub simd fn PileSampler.halve_row(edit self, term: Term, pile: Pile, start: Size
   }
 
   dimensions = term.domain.size
-  @rule.set_function(term.integrand, dimensions)
+  @rule.set_function(term.integrand, dimensions, math.sum_of(term.domain, resolution))
   @half_widths.grow_to(dimensions, zeros)
   @lower_middles.grow_to(dimensions, zeros)
   @upper_middles.grow_to(dimensions, zeros)

@@ -165,16 +165,19 @@ fn coordinate_error(side: Side, bounds: Bounds) -> F64 {
   max(F64.epsilon() * reach, F64.smallest_normal())
 }
 
-// A depth down to which every span within these bounds is wide enough to halve, or else -1.
-pub fn resolvable_depth(bounds: Bounds) -> Int {
+// A length that's large beside the rounding of any coordinate within these bounds.
+pub inline fn resolution(bounds: Bounds) -> F64 {
   width = bounds.high - bounds.low
-  worst_error = max(
+  min_resolution * max(
     coordinate_error(Side { middle: bounds.low, half_width: width }, bounds),
     coordinate_error(Side { middle: bounds.high, half_width: width }, bounds),
   )
+}
 
+// A depth down to which every span within these bounds is wide enough to halve, or else -1.
+pub fn resolvable_depth(bounds: Bounds) -> Int {
   for depth in 0..52 {
-    if width.ldexp(-depth - 1) <= min_resolution * worst_error { return depth - 1 }
+    if (bounds.high - bounds.low).ldexp(-depth - 1) <= resolution(bounds) { return depth - 1 }
   }
 
   panic("rounding is at least an epsilon of the width")

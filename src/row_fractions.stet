@@ -40,20 +40,27 @@ inline fn Axis.set_sums(edit self, scale: Row, denominators: fn(Lane) -> (F64, F
   }
 }
 
+// Rows know a box's edges only to within rounding. That matters beside a peak that's as narrow, so
+// the least denominator in the box has to be large beside it, once both are in the same unit.
+inline fn RowRule.resolves(self, least_in_box: F64, per_unit: F64) -> Bool {
+  square(per_unit * @resolution) <= least_in_box
+}
+
 // Working from the center's denominator loses digits in one that's much smaller.
 const max_lorentzian_rise = 8.0
 
 inline fn RowRule.sample_lorentzian(edit self, middles: [Row], place: F64, width: F64) -> Samples {
   distances = @distances(middles, place, width)
+  per_width = 1.0 / width
   center = row(k => {
     middle = 1.0 + distances.center[k]
     is_in_range = (middle <= max_lorentzian_rise * (1.0 + distances.nearest[k]))
       & (distances.furthest[k] <= smaller(0.5 * max_denominator * middle, 1e200))
+      & @resolves(1.0 + distances.box[k], per_width)
     only_if(is_in_range, 1.0 / middle)
   })
 
   // Each step is what moving along one axis adds to the scaled denominator.
-  per_width = 1.0 / width
   for i, edit axis in @axes[..@dimensions] {
     middle = middles[i]
     step = row(k => per_width * axis.half_width[k])
@@ -136,8 +143,11 @@ inline fn RowRule.sample_breit_wigner(edit self, sum: Row, mass: F64, width: F64
   })
 
   most = row(k => square(per_unit[k].mul_add(@rule_reach[k], start[k])) + floor[k])
+  least_in_box = row(k => square(larger(start[k] - per_unit[k] * @box_reach[k], 0.0)) + floor[k])
   center = row(k => {
-    is_in_range = (1.0 / max_denominator <= least[k]) & (most[k] <= max_denominator)
+    is_in_range = (1.0 / max_denominator <= least[k])
+      & (most[k] <= max_denominator)
+      & @resolves(least_in_box[k], per_unit[k])
     only_if(is_in_range, scale[k] / middle[k])
   })
 
@@ -148,9 +158,7 @@ inline fn RowRule.sample_breit_wigner(edit self, sum: Row, mass: F64, width: F64
     corner_mean: row(k => scale[k] * per_corner * corner_sum[k]),
     lowest: row(k => scale[k] / most[k]),
     highest: row(k => scale[k] / least[k]),
-    peak: row(k => {
-      scale[k] / (square(larger(start[k] - per_unit[k] * @box_reach[k], 0.0)) + floor[k])
-    }),
+    peak: row(k => scale[k] / least_in_box[k]),
   }
 }
 

@@ -56,6 +56,7 @@ pub type RowRule {
   taylor: Taylor = series.log,  // For power and log.
   axes: List<Axis> = [],
   dimensions: Size = 0,
+  resolution: F64 = 0.0,  // Rounding may move a box's edges by a small part of this.
   widest_axis: Row = zeros,
   widest: Row = zeros,  // The largest half-width.
   // How far the sum of the coordinates gets from the center's in the box.
@@ -66,7 +67,12 @@ pub type RowRule {
 
 pub fn RowRule.new() -> RowRule { RowRule {} }
 
-pub inline fn RowRule.set_function(edit self, integrand: Integrand, dimensions: Size) {
+pub inline fn RowRule.set_function(
+  edit self,
+  integrand: Integrand,
+  dimensions: Size,
+  resolution: F64,
+) {
   require 2 <= dimensions <= max_dimensions
 
   if integrand != @integrand {
@@ -76,6 +82,7 @@ pub inline fn RowRule.set_function(edit self, integrand: Integrand, dimensions: 
 
   @integrand = integrand
   @dimensions = dimensions
+  @resolution = resolution
   @axes.grow_to(dimensions, Axis {})
 }
 

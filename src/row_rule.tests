@@ -14,7 +14,7 @@ fn draw_box(edit rng: Rng, dimensions: Size, scale: F64) -> List<Side> {
 fn estimate_all(integrand: Integrand, boxes: [List<Side>]) -> Estimates {
   dimensions = boxes[0].size
   var row_rule = RowRule()
-  row_rule.set_function(integrand, dimensions)
+  row_rule.set_function(integrand, dimensions, resolution: 0.0)
   row_rule.set_half_widths(List.filled_by(dimensions, i => row(k => boxes[k][i].half_width)))
   row_rule.estimate(List.filled_by(dimensions, i => row(k => boxes[k][i].middle)))
 }
