@@ -66,6 +66,23 @@ test "smooth terms whose first two rules agree by accident end within the tolera
   })
 }
 
+test "halves whose own rules agree, but which are far from their parent, aren't taken as exact"
+    with scenarios {
+  with_tool(() => {
+    tuned = run_command("-t 1e-6", input: "1 cosine(4.2510756650856765) 0..2 0..1 0..1")
+    expect tuned.exit_code == 0 and printed_number(tuned.stdout, "total").is_near(0.040678104, 1e-6)
+  })
+}
+
+test "nor are they where rounding is coarse enough for the rules to agree by chance"
+    with scenarios {
+  with_tool(() => {
+    run = run_command("-t 2 -j 1", input: "1 gaussian(0, 1){" -3e13..7e24".repeat(3)}")
+    expect printed_number(run.stdout, "total")
+      .is_near(15.749610, printed_number(run.stdout, "error"))
+  })
+}
+
 test "a budget of one estimate gets that estimate, with an error that covers its miss"
     with scenarios {
   input = "1 cosine(4.3) 0..1 0..1 0..1"
