@@ -233,6 +233,15 @@ test "halves that are as accurate as doubles allow are settled, with their round
   }
 }
 
+test "halves that are far from their parent stay open, however well their own rules agree" {
+  terms = parse_terms("1 power({each(0, 1, 2, 5)}) 1..2 1..3")
+  parent = Region(0, cell.Cell.whole(2), 77.0, 1.0, 1)
+  var sampler = Sampler(terms)
+  (lower, upper) = sampler.halve(parent)
+  expect not lower.is_settled() and not upper.is_settled()
+  expect compare(terms, [parent]) == 0
+}
+
 test "halving carries a code from the coarse word into the fine one, on any axis" {
   (axis, depth) = (each(0..5), each(6, 7, 8, 18))
   terms = parse_terms("1 cosine(3) 0..1 0..1.1 0..1.2 0..1.3 0..1.4")

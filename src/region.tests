@@ -1,5 +1,6 @@
 import math { pi }
 import random
+import ./drawn
 import ./plain
 import ./term { parse_terms }
 import /test/known
@@ -30,6 +31,25 @@ test "rules that agree by accident don't end the refining early" {
   bounds = "-0.35778800477012196..0.9647347922684234 -0.5497906234502865..1.612086870768043"
   answer = plain.integrate("1 gaussian(0.14195722086253443, {width}) {bounds}", 7.5e-8)
   expect answer.value.is_near(2.0 * pi * width * width, answer.error)
+}
+
+// Its value is moved by any amount from below rounding to about its own size.
+fn misjudged(edit rng: random.Rng, region: Region) -> Region {
+  Region { ..region, value: region.value * (1.0 + F64(1e-18).pow(rng.float())) }
+}
+
+test "halves never have much less error than the change that they made to the value" (seed: Int) {
+  var rng = random.new(seed)
+  terms = [drawn.term(edit rng, rng.between(1, 4))]
+  var sampler = Sampler(terms)
+  var region = sampler.whole_domains()[0]
+  while not region.is_settled() {
+    parent = misjudged(edit rng, region)
+    (lower, upper) = sampler.halve(parent)
+    change = (lower.value + upper.value - parent.value).abs()
+    expect min(lower.error, upper.error) >= change / 4.0
+    region = if rng.chance(0.5) { lower } else { upper }
+  }
 }
 
 test "the known values match ones that were worked out separately" {
