@@ -15,11 +15,11 @@ test "it prints each term, the total and the evaluations" with scenarios {
   stdout = """
     line  weight  function                        contribution     error  evaluations
        2       3  power(2)              8.0000000000000000e+00  9.51e-14           15
-       3   -1000  gaussian(0.3, 1e-4)  -2.5066282746310048e-01  5.90e-10          555
+       3   -1000  gaussian(0.3, 1e-4)  -2.5066282746310048e-01  5.90e-10          675
 
     total        7.749337172536899
     error        5.897521950314491e-10
-    evaluations  570
+    evaluations  690
     status       tolerance met
 
     """

@@ -19,10 +19,9 @@ pub spec fn Halves.is_graded(self) -> Bool {
 data Measures {
   value: Row = zeros,
   error: Row = zeros,
-  axis: Row = zeros,  // Where to halve it, or `settled`.
+  axis: Row = zeros,
+  settles_up_to: Row = zeros,  // The most doubt with which it settles, or -1 if its rules disagree.
 }
-
-const settled = -1.0
 
 // Each thread has its own.
 pub type PileSampler {
@@ -337,7 +336,8 @@ inline fn PileSampler.measure(edit self, side: Size, term: Term, volume: Row, pe
     noise = (highest - lowest).mul_add(reach[k].mul_add(per_width[k], F64.epsilon()), from_sums)
     measures.value[k] = estimates.mean[k] * volume[k] * scale
     measures.error[k] = larger(estimates.gap[k], noise) * volume[k] * scale.abs()
-    measures.axis[k] = if estimates.gap[k] > noise { estimates.axis[k] } else { settled }
+    measures.axis[k] = estimates.axis[k]
+    measures.settles_up_to[k] = if estimates.gap[k] > noise { -1.0 } else { measures.error[k] }
   }
 }
 
@@ -355,11 +355,11 @@ inline fn Halves.finish(edit self, measures: Measures, doubt: Row) -> u32 {
   })
 
   for k in 0..lanes {
-    (error, axis) = (measures.error[k], measures.axis[k])
-    total = packing.round_up(if axis == settled { error } else { error + doubt[k] })
+    (error, is_settled) = (measures.error[k], doubt[k] <= measures.settles_up_to[k])
+    total = packing.round_up(if is_settled { error } else { error + doubt[k] })
     @regions.value[k] = measures.value[k].bits()
-    @regions.coarse[k] = packing.label(@regions.coarse[k], rows.to_whole(larger(axis, 0.0)), total)
-    @grades[k] = packing.grade_of(total, axis == settled, @regions.fine[k])
+    @regions.coarse[k] = packing.label(@regions.coarse[k], rows.to_whole(measures.axis[k]), total)
+    @grades[k] = packing.grade_of(total, is_settled, @regions.fine[k])
   }
 
   fits

@@ -222,7 +222,7 @@ test "a region is refused if its halves are too narrow for codes, or too large o
 
 test "halves that are as accurate as doubles allow are settled, with their rounding as error" {
   terms = parse_terms("1 power(2) 1..2 1..3")
-  parent = Region(0, cell.Cell.whole(2), 77.0, 1.0, 1)
+  parent = Region(0, cell.Cell.whole(2), 76.0 / 3.0, 1.0, 1)
   var sampler = Sampler(terms), pile_sampler = PileSampler()
   (lower, upper) = sampler.halve(parent)
   pile = piles_of(terms, [parent])[0]

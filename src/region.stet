@@ -66,7 +66,7 @@ pub fn Sampler.whole_domains(edit self) -> List<Region> {
 
   var regions = List<Region>()
   for term in 0..@terms.size {
-    regions.push(@measure(term, Cell.whole(@terms[term].domain.size)))
+    regions.push(@measure(term, Cell.whole(@terms[term].domain.size)).with_doubt(0.0))
   }
 
   regions
@@ -87,22 +87,35 @@ pub fn Sampler.halve(edit self, take region: Region) -> (Region, Region) {
 
   axis = region.axis else panic("a settled region isn't halved")
   cells = (take region.cell).halves(axis)
-  var lower = @measure(region.term, take cells.0), upper = @measure(region.term, take cells.1)
+  (lower, upper) = (@measure(region.term, take cells.0), @measure(region.term, take cells.1))
 
   // A pair of rules can agree by accident, so the halves are also compared with their parent.
-  doubt = share_of_change * (lower.value + upper.value - region.value).abs()
-  lower.add_doubt(doubt)
-  upper.add_doubt(doubt)
-  (lower, upper)
+  doubt = share_of_change * (lower.region.value + upper.region.value - region.value).abs()
+  (lower.with_doubt(doubt), upper.with_doubt(doubt))
 }
 
-// A settled region's rules agreed to the last digits, or else it can't be halved to clear a doubt.
-fn Region.add_doubt(edit self, doubt: F64) {
-  if not @is_settled() { @error += doubt }
+// A region as its own samples show it, before it's compared with its parent.
+data Measured {
+  region: Region,
+  is_only_rounding: Bool,  // Its rules agreed to the last digits.
 }
 
-fn Sampler.measure(edit self, index: Size, take place: Cell) -> Region {
-  claim if succeeds { result.term == index and result.cell == old place }
+// The region settles if the doubt is only rounding too.
+fn Measured.with_doubt(take self, doubt: F64) -> Region {
+  var region = take @region
+  if @is_only_rounding and doubt <= region.error {
+    region.axis = none
+  } else {
+    region.error += doubt
+  }
+
+  region
+}
+
+fn Sampler.measure(edit self, index: Size, take place: Cell) -> Measured {
+  claim if succeeds {
+    result.region.term == index and result.region.cell == old place
+  }
 
   // The one box that's sampled is the cell's.
   claim rule.estimate.calls.size == 1
@@ -136,8 +149,7 @@ fn Sampler.measure(edit self, index: Size, take place: Cell) -> Region {
   gap = if is_unchecked { max(own_gap, estimate.spread()) } else { own_gap }
 
   noise = rounding_noise(estimate, box, term.domain)
-  can_improve = gap > noise
-    and place.can_halve(axis)
+  can_halve = place.can_halve(axis)
     and box[axis].half_width > min_resolution * coordinate_error(box[axis], term.domain[axis])
 
   // Near a singularity the mean is huge and the volume tiny, so those are multiplied first.
@@ -148,7 +160,10 @@ fn Sampler.measure(edit self, index: Size, take place: Cell) -> Region {
     fail OutOfRange { line: term.line }
   }
 
-  Region { term: index, cell: place, value, error, axis: if can_improve { u8(axis) } else { none } }
+  Measured {
+    region: Region(index, place, value, error, if can_halve { u8(axis) } else { none }),
+    is_only_rounding: gap <= noise,
+  }
 }
 
 spec fn is_box_of(place: Cell, domain: [Bounds], box: [Side]) -> Bool {
