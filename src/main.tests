@@ -134,6 +134,16 @@ test "so is one whose regions have gone into piles" with scenarios {
   })
 }
 
+test "what underflows before it's weighted is left in the error" with scenarios {
+  (input, exact) =
+    each(("1e300 gaussian(0, 1) 39..40", 1.341828e-32), ("1 power(-3) 1e99..1e150", 5e-199))
+  with_tool(() => {
+    run = run_command("-t {1e-6 * exact}", input: input)
+    expect run.stdout.ends_with("NOT met: double precision can't reach it\n")
+    expect printed_number(run.stdout, "total").is_near(exact, printed_number(run.stdout, "error"))
+  })
+}
+
 test "bad input is refused with 2" with scenarios {
   with_tool(() => {
     expect run_command("x -t 1") == refusal("\"x\": no such file or folder")

@@ -44,5 +44,8 @@ test mistake_in {
   "1 power(-2) 0..1 1..2"      => none
 }
 
+// The product of the first two widths has only three digits left.
+expect mistake_in("1 power(0) 0..1e-160 0..1e-160 0..1e200") == :scale
+
 expect mistake_in("1 log(){" 0..1".repeat(16)}") is none
 expect mistake_in("1 log(){" 0..1".repeat(17)}") == :dimensions
