@@ -1,6 +1,7 @@
+import random { Rng }
 import ./plain
 import ./region { OutOfRange }
-import ./term { parse_terms }
+import ./term { InvalidLine, parse_terms }
 import /test/known
 
 const mixed = """
@@ -90,6 +91,41 @@ test "a busy term in many dimensions, below 0 or far from it, comes to its known
   total = solve(terms, Goal { tolerance: 1e-30, budget }, 2).summary.total
   exact = known.value(terms[0])
   expect total.value.is_near(exact, total.error) and total.error < 1e-2 * exact.abs()
+}
+
+// A function with its bounds, and the logarithm of its integral, which may be far too small for a
+// double.
+fn draw_faint(edit rng: Rng) -> (Text, F64) {
+  (from, reach) = (F64(1e140).pow(rng.float()), 1e20 * F64(1e120).pow(rng.float()))
+  (far, depth) = (1e9 * from, 500.0 + 400.0 * rng.float())
+  match rng.below(5) {
+    0 => ("exponential(-1) {depth}..{reach}", -depth)
+    1 => ("exponential(-1) {depth}..{depth + 30.0} 0..30", -depth)
+    2 => ("power(-3) {from}..{from * reach}", F64(0.5).ln() - 2.0 * from.ln())
+    3 => ("lorentzian(0, 1e-20) {far}..{far * reach}", F64(1e-40).ln() - far.ln())
+    else => {
+      widths = List.filled_by(4, _ => F64(1e150).pow(1.5 * rng.float() - 1.0))
+      bounds = widths.map(width => "0..{width}").join(" ")
+      ("power(0) {bounds}", widths.map(width => width.ln()).sum())
+    }
+  }
+}
+
+test "however faint a term is before it's weighted, it's in the value or in the error" (seed: Int) {
+  var rng = random.new(seed)
+  for _ in 0..20 {
+    (function, logarithm) = draw_faint(edit rng)
+    weight = F64(1e100).pow(2.0 * rng.float() - 1.0)
+    exact = (logarithm + weight.ln()).exp()
+    if not 1e-280 < exact < 1e280 { continue }
+
+    terms = parse_terms("{weight} {function}") catch InvalidLine { mistake: :scale, .. } {
+      continue
+    }
+
+    outcome = solve(terms, Goal { tolerance: 1e-9 * exact }, 1)
+    expect outcome.summary.total.value.is_near(exact, outcome.summary.total.error + 1e-7 * exact)
+  }
 }
 
 test "a pile is split so that the budget is spent to the last region" {
