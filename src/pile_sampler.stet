@@ -2,7 +2,7 @@
 import math
 import ./packing { Layout, Packed, PackedRow, Words, axis_in, fraction, half_width_of }
 import ./pile { Pile }
-import ./region { max_magnitude, resolution, share_of_change }
+import ./region { max_magnitude, resolution, share_of_change, underflow }
 import ./row_rule { RowRule }
 import ./rows { Lane, Row, has_lane, lanes, larger, row, zeros }
 import ./rule { Side }
@@ -333,11 +333,12 @@ inline fn PileSampler.measure(edit self, side: Size, term: Term, volume: Row, pe
   for k in 0..lanes {
     (lowest, highest) = (estimates.lowest[k], estimates.highest[k])
     from_sums = 16.0 * F64(dimensions) * F64.epsilon() * larger(-lowest, highest)
-    noise = (highest - lowest).mul_add(reach[k].mul_add(per_width[k], F64.epsilon()), from_sums)
+    rounding = (highest - lowest).mul_add(reach[k].mul_add(per_width[k], F64.epsilon()), from_sums)
+    (gap, noise) = (estimates.gap[k] * volume[k], larger(rounding * volume[k], underflow))
     measures.value[k] = estimates.mean[k] * volume[k] * scale
-    measures.error[k] = larger(estimates.gap[k], noise) * volume[k] * scale.abs()
+    measures.error[k] = larger(gap, noise) * scale.abs()
     measures.axis[k] = estimates.axis[k]
-    measures.settles_up_to[k] = if estimates.gap[k] > noise { -1.0 } else { measures.error[k] }
+    measures.settles_up_to[k] = if gap > noise { -1.0 } else { measures.error[k] }
   }
 }
 

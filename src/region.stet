@@ -11,6 +11,10 @@ pub const max_magnitude = 1e290
 // Below that, a rule's points would start to fall on each other.
 const min_resolution = 256.0
 
+// Below this a sample, or a mean times a cell's volume, loses its digits or comes to 0. So no
+// region's error is less, before it's scaled by its term's weight and volume.
+pub const underflow = F64.smallest_normal()
+
 // Each half's error includes this share of the change that halving made to the value.
 pub const share_of_change = 0.25
 
@@ -148,21 +152,21 @@ fn Sampler.measure(edit self, index: Size, take place: Cell) -> Measured {
   is_unchecked = place.is_whole() and not rule.is_exact(term.integrand)
   gap = if is_unchecked { max(own_gap, estimate.spread()) } else { own_gap }
 
-  noise = rounding_noise(estimate, box, term.domain)
   can_halve = place.can_halve(axis)
     and box[axis].half_width > min_resolution * coordinate_error(box[axis], term.domain[axis])
 
   // Near a singularity the mean is huge and the volume tiny, so those are multiplied first.
   (volume, scale) = (place.volume(), term.scale())
   value = estimate.mean * volume * scale
-  error = max(gap, noise) * volume * scale.abs()
+  noise = max(rounding_noise(estimate, box, term.domain) * volume, underflow)
+  error = max(gap * volume, noise) * scale.abs()
   if not (value.abs() <= max_magnitude and error <= max_magnitude) {
     fail OutOfRange { line: term.line }
   }
 
   Measured {
     region: Region(index, place, value, error, if can_halve { u8(axis) } else { none }),
-    is_only_rounding: gap <= noise,
+    is_only_rounding: gap * volume <= noise,
   }
 }
 

@@ -22,6 +22,17 @@ pub fn Term.scale(self) -> F64 {
   scale
 }
 
+// Whether each product on the way to the scale has a double's full precision.
+fn Term.is_scale_in_range(self) -> Bool {
+  var scale = @weight.abs()
+  for bounds in @domain {
+    scale *= bounds.high - bounds.low
+    if not F64.smallest_normal() <= scale <= F64.max_value() { return false }
+  }
+
+  true
+}
+
 pub table Mistake | message: LogLine {
   layout          | "expected WEIGHT FUNCTION(PARAMETERS) LOW..HIGH"
   number          | "the weight, parameters and bounds must be finite numbers"
@@ -64,10 +75,7 @@ fn parse_term(text: Str, line: Size) -> Term {
     domain,
   }
 
-  if term.weight != 0.0 and not F64.smallest_normal() <= term.scale().abs() <= F64.max_value() {
-    fail Mistake.scale
-  }
-
+  if term.weight != 0.0 and not term.is_scale_in_range() { fail Mistake.scale }
   term
 }
 
