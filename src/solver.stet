@@ -79,6 +79,9 @@ pub fn solve(terms: [Term], goal: Goal, threads: Threads) -> Outcome {
     }
   }
 
+  // The ledger judges by the caller's goal.
+  claim before Ledger.new(given, _, _, _) { identical(given, goal) }
+
   goal.check_budget(terms.sum(term => rule.sample_count(term.domain.size)))
   var sampler = Sampler(terms)
   wholes = sampler.whole_domains()
