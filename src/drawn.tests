@@ -34,6 +34,7 @@ pub fn term(edit rng: Rng, dimensions: Size) -> Term {
   center = place + unit * (rng.float() - 0.5)
   length = positive(unit * between_powers(edit rng, -1.0, 1.0))
   reach = math.sum_of(bounds, side => max(side.low.abs(), side.high.abs()))
+  strongest = if dimensions == 1 { -0.9 } else { -1.9 }  // The input refuses a power that diverges.
   function: Integrand = match rng.below(7) {
     0 => :gaussian(center, positive(length * F64(dimensions).sqrt()))
     1 => :lorentzian(center, length)
@@ -43,7 +44,7 @@ pub fn term(edit rng: Rng, dimensions: Size) -> Term {
     }
     3 => :exponential(signed(edit rng, min(1.0 / length, 300.0 / reach), -1.0, 0.0))
     4 => :cosine(signed(edit rng, 1.0 / length, 0.0, 0.5))
-    5 => :power(if rng.chance(0.5) { -1.9 * rng.float() } else { 5.0 * rng.float() })
+    5 => :power(if rng.chance(0.5) { strongest * rng.float() } else { 5.0 * rng.float() })
     else => :log
   }
 
