@@ -7,16 +7,16 @@ Adds up many weighted integrals on all cores. Each thread keeps halving the regi
 
     line    weight  function                               contribution     error  evaluations
        2       120  breit_wigner(91.19, 2.495)   1.6424169816596819e+00  6.81e-14         1155
-       3       0.3  breit_wigner(125.1, 0.004)   1.8834293590009898e+00  1.65e-11         2145
+       3       0.3  breit_wigner(125.1, 0.004)   1.8834293590009963e+00  1.65e-11         2175
        4   -200000  gaussian(0.3, 1e-3)         -1.2566370614359199e+00  5.14e-11       236521
        5        50  lorentzian(0.5, 0.02)        1.4575385732495422e-01  7.39e-10      4615611
        6         4  exponential(-2)              1.3974328857660312e-01  1.93e-10      2115099
        7      -0.5  power(-0.5)                 -9.9999999999999933e-01  1.49e-13         4845
        8  0.000001  log()                       -1.1370564081967013e-07  4.84e-13         2261
 
-    total        1.5547063114206692
-    error        9.999789696826042e-10
-    evaluations  6977637
+    total        1.5547063114206754
+    error        9.999802659228862e-10
+    evaluations  6977667
     status       tolerance met
 
 A term's contribution and error both include its weight. With several threads, the last digits and the evaluations vary a little from run to run.
@@ -44,8 +44,10 @@ It exits with 0 if the tolerance was met. If the budget, the memory or double pr
 
 A tight tolerance in five or more dimensions can take minutes and gigabytes, so set a budget there.
 
+Bounds are finite, and a large number can stand in for infinity. Coordinates are measured from LOW, so a HIGH of 1e20 does no harm, but a LOW that's far from a peak costs digits. `gaussian(0, 1)` over `-1e10..1e10` can't meet a tolerance below 1e-5, and says so.
+
 ## How far to trust the error
-A region's error is the gap between two rules, which can agree by accident. So halves are also compared with their parent. A term's first estimate has no parent, and follows this rule:
+A region's error is the gap between two rules, which can agree by accident. So halves are also compared with their parent, and each one's error is at least a quarter of the change that they made to its value. A term's first estimate has no parent, and follows this rule:
 
 **Until a term has been halved, its error is at least the distance from its estimated mean to its furthest sample,** times its volume and the size of its weight.
 
@@ -58,7 +60,7 @@ The error is still an estimate and not a bound, though it's usually too large. `
 | Round parameters on the unit cube | 18,964 | 22 | 3.9 |
 | Random parameters and boxes | 97,594 | 86 | 5.4 |
 
-So about one success in a thousand misses. In a one-off trial on ten times as many random terms, before the program was tuned, 713 of 983,100 missed, and the worst by 14 times. Leave that much room in your tolerance if it matters. There's no limit for a parameter that's tuned to a dozen digits so that the rules agree on the halves: `1 cosine(4.2510756650856765) 0..2 0..1 0..1` succeeds with 0.022, and is truly 0.041.
+So about one success in a thousand misses. In a one-off trial on ten times as many random terms, before the program was tuned, 713 of 983,100 missed, and the worst by 14 times. Leave that much room in your tolerance if it matters. Nothing limits the miss if the two rules and the parent all agree by accident.
 
 ## How it works
 | File in src/ | |
@@ -79,7 +81,7 @@ So about one success in a thousand misses. In a one-off trial on ten times as ma
 
 A worker halves a term's first 32 regions one at a time, by the plain code. After that it keeps them in piles, whose errors are within a quarter of each other, and halves its worst piles with vector instructions. Those use the same rule at the same points, but gather the arithmetic: the 93 samples of a Gaussian in five dimensions, for instance, are added up as products of a few factors for each axis. Each point still counts as one evaluation. A region's value and error are the plain code's to within rounding, and the error is then rounded up by less than one part in four million.
 
-The plain code still takes every term in one dimension, any region that's outside the range of the vector code, and any that's too narrow to pack. That's a side of less than 2⁻¹⁹ of the domain's in five dimensions, or about 2⁻⁴¹ in two.
+The plain code still takes every term in one dimension, any region that's outside the range of the vector code or beside a peak as narrow as rounding, and any that's too narrow to pack. That's a side of less than 2⁻¹⁹ of the domain's in five dimensions, or about 2⁻⁴¹ in two.
 
 ## Speed
 `tmp/integrate examples/heavy.txt -t 1e-6` adds up 60 terms in one to five dimensions, in two billion evaluations:
@@ -114,7 +116,7 @@ A proof is about calls that return, so none says that a run ends, or that it doe
 - These follow which errors go into a sum. That the sum itself is exact is only tested.
 
 **Success and the budget.**
-- The ledger declares success only when its total error meets the tolerance and no region is in progress. It does so at any hand-in after which both are true. The command exits with 0 only after the solver has reported success, and passes it your tolerance and budget.
+- The ledger declares success only when its total error meets the tolerance and no region is in progress. It does so at any hand-in after which both are true. The command exits with 0 only after the solver has reported success, and the ledger is given your tolerance and budget.
 - The ledger grants no more regions than it was offered urgent ones. It grants at least one if the first is urgent, the run still needs it and the budget covers it.
 - The ledger's count of evaluations never exceeds the budget, and is the sum of the first estimates', the receipts' and those of the batches in progress. Nothing is sampled unless the budget covers one estimate of each term.
 
@@ -130,4 +132,4 @@ A proof is about calls that return, so none says that a run ends, or that it doe
 - That runs end, with the threads in many simulated orders, and take about as many evaluations as the textbook algorithm.
 - That a sampler's count is the number of the rules' points, and that effort follows the weights.
 - That the error of a term's first estimate covers its true miss, on random terms in one to five dimensions.
-- Parsing, printing and all of the numerical work, including finding sharp peaks. Results are compared with known integrals.
+- Parsing, printing and all of the numerical work, including finding sharp peaks. Results are compared with known integrals, some with bounds 1e30 widths from a peak, and some that underflow before they're weighted.
