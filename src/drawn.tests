@@ -1,6 +1,7 @@
 // Draws terms from all that the input allows, for tests that compare rows with the plain code.
 import math
 import random { Rng }
+import ./factor { Axes, Factor }
 import ./integrand { Integrand, Positive }
 import ./rule { Estimate, Side }
 import ./term { Bounds, Domain, Term }
@@ -51,7 +52,8 @@ pub fn term(edit rng: Rng, dimensions: Size) -> Term {
   allowed = if function is :power(_) | :log { bounds.map(side => above_zero(side)) } else { bounds }
   domain = Domain.of(allowed) else panic("the input allows this many dimensions")
   weight = signed(edit rng, unit.powi(-dimensions), -3.0, 3.0)
-  Term { line: 1, name: "drawn", weight, integrand: function, domain }
+  only = Factor { integrand: function, axes: Axes.first(dimensions) }
+  Term { line: 1, name: "drawn", weight, factors: [only], domain }
 }
 
 fn above_zero(side: Bounds) -> Bounds {

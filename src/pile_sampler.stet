@@ -137,7 +137,8 @@ pub simd fn PileSampler.halve_row(edit self, term: Term, pile: Pile, start: Size
   }
 
   dimensions = term.domain.size
-  @rule.set_function(term.integrand, dimensions, math.sum_of(term.domain, resolution))
+  integrand = term.plain_integrand() else panic("a product has no piles")
+  @rule.set_function(integrand, dimensions, math.sum_of(term.domain, resolution))
   @half_widths.grow_to(dimensions, zeros)
   @lower_middles.grow_to(dimensions, zeros)
   @upper_middles.grow_to(dimensions, zeros)

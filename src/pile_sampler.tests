@@ -78,7 +78,7 @@ fn compare_within(terms: [Term], regions: [Region], slack: fn(Region) -> F64) ->
 }
 
 fn floor_of(term: Term) -> F64 {
-  if term.integrand is :cosine(_) | :log { term.scale().abs() } else { 0.0 }
+  if term.factors[0].integrand is :cosine(_) | :log { term.scale().abs() } else { 0.0 }
 }
 
 fn expect_same(found: Region, plain: Region, rounding: F64) {
@@ -126,9 +126,9 @@ fn rounding_of_places(term: Term, region: Region) -> F64 {
   })
 
   var samples = List<F64>()
-  plain = rule.estimate(term.integrand, box, edit samples)
+  plain = rule.estimate(term.factors[0].integrand, box, edit samples)
   corner = math.sum_of(term.domain, bounds => bounds.low.abs())
-  drawn.plain_rounding(term.integrand, box, plain, corner) * region.cell.volume()
+  drawn.plain_rounding(term.factors[0].integrand, box, plain, corner) * region.cell.volume()
     * term.scale().abs()
 }
 

@@ -139,17 +139,18 @@ fn Sampler.measure(edit self, index: Size, take place: Cell) -> Measured {
   }
 
   box = sides[..term.domain.size]
-  estimate = rule.estimate(term.integrand, box, edit @samples)
+  integrand = term.plain_integrand() else panic("the input has no products yet")
+  estimate = rule.estimate(integrand, box, edit @samples)
   @evaluations += @samples.size
 
-  unseen = blind_spots.unseen_error(term.integrand, box, edges[..box.size], estimate)
+  unseen = blind_spots.unseen_error(integrand, box, edges[..box.size], estimate)
   (own_gap, axis) = match unseen {
     some(bound) => (bound, rule.widest_axis(box))
     none => (estimate.gap, estimate.roughest_axis)
   }
 
   // A whole domain has no parent to be compared with, so its rules' agreement isn't trusted.
-  is_unchecked = place.is_whole() and not rule.is_exact(term.integrand)
+  is_unchecked = place.is_whole() and not rule.is_exact(integrand)
   gap = if is_unchecked { max(own_gap, estimate.spread()) } else { own_gap }
 
   can_halve = place.can_halve(axis)

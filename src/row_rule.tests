@@ -85,7 +85,8 @@ test "that holds in any number of dimensions, with any bounds" (seed: Int) {
   var rng = random.new(seed)
   within = drawn.term(edit rng, rng.between(2, max_dimensions))
   depth = rng.below(12)
-  _ = compare(within.integrand, List.filled_by(lanes, _ => draw_box_in(edit rng, within, depth)))
+  integrand = within.factors[0].integrand
+  _ = compare(integrand, List.filled_by(lanes, _ => draw_box_in(edit rng, within, depth)))
 }
 
 test "no lane is left to the plain rule if its box is small beside the function's features" {

@@ -1,4 +1,5 @@
 // The terms of the sum, and how they're written: `2.5 gaussian(0.3, 0.01) 0..1 0..1`.
+import ./factor { Axes, Factor, Factors }
 import ./integrand { Integrand, Positive }
 
 // A region in n dimensions takes over 2^n evaluations, so more than this isn't practical.
@@ -11,8 +12,13 @@ pub data Term {
   line: Size,
   name: Text,  // The function, as it was written.
   weight: F64,
-  integrand: Integrand,
+  factors: Factors,
   domain: Domain,
+}
+
+// A term is plain if it's one function of all its axes. Any other is a product, and gives none.
+pub fn Term.plain_integrand(self) -> Integrand? {
+  if @factors is [only] and only.axes == Axes.first(@domain.size) { only.integrand } else { none }
 }
 
 // The weight times the domain's volume, which turns the function's mean into the term's value.
@@ -71,7 +77,7 @@ fn parse_term(text: Str, line: Size) -> Term {
     line,
     name: "{name}({parameters})",
     weight: parse_number(weight),
-    integrand,
+    factors: [Factor { integrand, axes: Axes.first(domain.size) }],
     domain,
   }
 

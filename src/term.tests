@@ -5,11 +5,11 @@ test "terms keep their line numbers, past comments and blank lines" {
     line: 3,
     name: "gaussian(0.3, 1e-2)",
     weight: -2.5,
-    integrand: :gaussian(0.3, 0.01),
+    factors: [Factor { integrand: :gaussian(0.3, 0.01), axes: Axes.first(2) }],
     domain: [Bounds { low: 0.0, high: 1.0 }, Bounds { low: -1.5, high: 2.0 }],
   }
 
-  expect terms[1].line == 4 and terms[1].integrand == :log
+  expect terms[1].line == 4 and terms[1].plain_integrand() == :log
 }
 
 fn mistake_in(text: Str) -> Mistake? {

@@ -235,7 +235,8 @@ fn Worker.keep(edit self, take region: Region, shelf: Shelf?) {
 fn Worker.count_halving(edit self, term: Size) -> Shelf? {
   claim every spot: Spot { @coverage(spot) == (old self).coverage(spot) }
 
-  if @terms[term].domain.size == 1 { return none }  // Rows don't have its rule.
+  // Rows have no rule for one dimension, or for a product.
+  if @terms[term].domain.size == 1 or @terms[term].plain_integrand() is none { return none }
 
   edit keeping = @keeping.get_or_insert(term, :loose(0))
   match keeping {

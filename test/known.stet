@@ -2,6 +2,7 @@
 // here uses the program's rules, or its code for the functions.
 import math { pi }
 import random { Rng }
+import /src/integrand { Integrand }
 import /src/term { Bounds, Term }
 
 // Writes a term with any of the functions, over an uneven box in 1 to 5 dimensions.
@@ -28,8 +29,12 @@ fn draw(edit rng: Rng, low: F64, high: F64) -> F64 { low + (high - low) * rng.fl
 
 // The term's value, to about nine digits if its box is of moderate size and has few dimensions.
 pub fn value(term: Term) -> F64 {
-  (box, n) = (term.domain, term.domain.size)
-  term.weight * match term.integrand {
+  term.weight * integral(term.factors[0].integrand, term.domain)
+}
+
+fn integral(integrand: Integrand, box: [Bounds]) -> F64 {
+  n = box.size
+  match integrand {
     :gaussian(center, width) => bell(box, center, width * F64(2.0).sqrt())
     :lorentzian(center, width) => lorentzian(box, center, width)
     :breit_wigner(mass, width) => over_corners(box, s => {
