@@ -1,4 +1,5 @@
 // The terms of the sum, and how they're written: `2.5 gaussian(0.3, 0.01) 0..1 0..1`.
+import ./divergence
 import ./factor { Axes, Factor, Factors }
 import ./integrand { Integrand, Positive }
 
@@ -72,14 +73,9 @@ fn parse_term(text: Str, line: Size) -> Term {
   [weight, name] = head.words().list() else fail Mistake.layout
   integrand = parse_integrand(name, parameters)
   domain = Domain.of(tail.words().map(word => parse_bounds(word))) else fail Mistake.dimensions
-  check_integrable(integrand, domain)
-  term = Term {
-    line,
-    name: "{name}({parameters})",
-    weight: parse_number(weight),
-    factors: [Factor { integrand, axes: Axes.first(domain.size) }],
-    domain,
-  }
+  factors: Factors = [Factor { integrand, axes: Axes.first(domain.size) }]
+  check_integrable(factors, domain)
+  term = Term { line, name: "{name}({parameters})", weight: parse_number(weight), factors, domain }
 
   if term.weight != 0.0 and not term.is_scale_in_range() { fail Mistake.scale }
   term
@@ -116,14 +112,14 @@ fn parse_number(text: Str) -> F64 { text.trim().to_float() else fail Mistake.num
 
 fn positive(number: F64) -> Positive { Positive.of(number) else fail Mistake.not_positive }
 
-fn check_integrable(integrand: Integrand, domain: [Bounds]) {
-  if integrand is :power(_) | :log and domain.any(bounds => bounds.low < 0.0) {
-    fail Mistake.negative_bound
+fn check_integrable(factors: Factors, domain: Domain) {
+  not_negative = Axes.matching(domain, bounds => bounds.low >= 0.0)
+  for factor in factors {
+    if factor.integrand is :power(_) | :log and not factor.axes.is_within(not_negative) {
+      fail Mistake.negative_bound
+    }
   }
 
-  if integrand is :power(exponent)
-      and exponent <= -F64(domain.size)
-      and domain.all(bounds => bounds.low == 0.0) {
-    fail Mistake.divergent
-  }
+  from_zero = Axes.matching(domain, bounds => bounds.low == 0.0)
+  if divergence.diverges(factors, from_zero) { fail Mistake.divergent }
 }
