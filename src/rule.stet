@@ -36,12 +36,24 @@ pub fn sample_count(dimensions: Size) -> Size {
 pub fn estimate(integrand: Integrand, box: [Side], edit samples: List<F64>) -> Estimate {
   require 1 <= box.size <= max_dimensions
 
-  samples.clear()
+  sum_parts(integrand, box, edit samples)
+  integrand.shape(edit samples)
+  weigh(box, samples)
+}
+
+// Sets `sums` to the sum of the function's parts at each of the rule's points.
+pub inline fn sum_parts(integrand: Integrand, box: [Side], edit sums: List<F64>) {
+  sums.clear()
   if box is [side] {
-    gauss_kronrod(integrand, side, edit samples)
+    add_kronrod_points(integrand, side, edit sums)
   } else {
-    genz_malik(integrand, box, edit samples)
+    add_genz_malik_points(integrand, box, edit sums)
   }
+}
+
+// Applies the rules to a value for each point, in the order that `sum_parts` gives them.
+pub inline fn weigh(box: [Side], samples: [F64]) -> Estimate {
+  if box.size == 1 { gauss_kronrod(samples) } else { genz_malik(box, samples) }
 }
 
 pub fn widest_axis(box: [Side]) -> Size {
@@ -68,11 +80,12 @@ const paired_nodes = [
   Node { offset: 0.207784955007898468, kronrod: 0.204432940075298892 },
 ]
 
-fn gauss_kronrod(integrand: Integrand, side: Side, edit samples: List<F64>) -> Estimate {
-  samples.push(integrand.part(side.middle))
-  for node in paired_nodes { samples.extend(side.parts(integrand, node.offset)) }
-  integrand.shape(edit samples)
+inline fn add_kronrod_points(integrand: Integrand, side: Side, edit sums: List<F64>) {
+  sums.push(integrand.part(side.middle))
+  for node in paired_nodes { sums.extend(side.parts(integrand, node.offset)) }
+}
 
+inline fn gauss_kronrod(samples: [F64]) -> Estimate {
   var kronrod = middle_node.kronrod * samples[0], gauss = middle_node.gauss * samples[0]
   for i, node in paired_nodes {
     pair = samples[2 * i + 1] + samples[2 * i + 2]
@@ -88,23 +101,24 @@ pub const inner_offset = F64(9.0 / 70.0).sqrt()
 pub const outer_offset = F64(9.0 / 10.0).sqrt()
 pub const corner_offset = F64(9.0 / 19.0).sqrt()
 
-// From Genz and Malik, "An adaptive algorithm for numerical integration over an N-dimensional
-// rectangular region", 1980.
-fn genz_malik(integrand: Integrand, box: [Side], edit samples: List<F64>) -> Estimate {
+inline fn add_genz_malik_points(integrand: Integrand, box: [Side], edit sums: List<F64>) {
   var buffer = [0.0; max_dimensions]
   for axis, side in box { buffer[axis] = integrand.part(side.middle) }
   middles = buffer[..box.size]
 
-  add_corners(integrand, box, edit samples)
-  center_at = samples.size
-  samples.push(math.sum(middles))
-  add_axis_points(integrand, box, middles, inner_offset, edit samples)
-  outer_at = samples.size
-  add_axis_points(integrand, box, middles, outer_offset, edit samples)
-  planes_at = samples.size
-  add_plane_points(integrand, box, middles, edit samples)
-  integrand.shape(edit samples)
+  add_corners(integrand, box, edit sums)
+  sums.push(math.sum(middles))
+  add_axis_points(integrand, box, middles, inner_offset, edit sums)
+  add_axis_points(integrand, box, middles, outer_offset, edit sums)
+  add_plane_points(integrand, box, middles, edit sums)
+}
 
+// From Genz and Malik, "An adaptive algorithm for numerical integration over an N-dimensional
+// rectangular region", 1980.
+inline fn genz_malik(box: [Side], samples: [F64]) -> Estimate {
+  center_at = 1 << box.size
+  outer_at = center_at + 1 + 2 * box.size
+  planes_at = outer_at + 2 * box.size
   (inner, outer) = (samples[center_at + 1..outer_at], samples[outer_at..planes_at])
   center = samples[center_at]
   (inner_sum, outer_sum) = (math.sum(inner), math.sum(outer))
