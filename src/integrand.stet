@@ -20,6 +20,11 @@ pub fn Integrand.part(self, x: F64) -> F64 {
   }
 }
 
+// The coordinate whose part is 0.
+pub fn Integrand.origin(self) -> F64 {
+  if self is :gaussian(center, _) | :lorentzian(center, _) { center } else { 0.0 }
+}
+
 // Replaces each sum of parts with the function's value there.
 pub simd fn Integrand.shape(self, edit sums: [F64]) {
   match self {
@@ -32,6 +37,25 @@ pub simd fn Integrand.shape(self, edit sums: [F64]) {
     :cosine(frequency) => for edit s in sums { s = (frequency * s).cos() }
     :power(exponent) => for edit s in sums { s = s.pow(exponent) }
     :log => for edit s in sums { s = s.ln() }
+  }
+}
+
+// Replaces each sum of parts with the logarithm of the function's size there, and multiplies its
+// sign by the function's.
+pub simd fn Integrand.log_shape(self, edit sums: [F64], edit signs: [F64]) {
+  require signs.size == sums.size
+
+  match self {
+    :gaussian(_, _) => for edit s in sums { s *= -0.5 }
+    :exponential(rate) => for edit s in sums { s *= rate }
+    :power(exponent) => for edit s in sums { s = exponent * s.ln() }
+    :lorentzian(_, _) | :breit_wigner(_, _) | :cosine(_) | :log => {
+      @shape(edit sums)
+      for i in 0..sums.size {
+        signs[i] *= F64(1.0).copysign(sums[i])
+        sums[i] = sums[i].abs().ln()
+      }
+    }
   }
 }
 

@@ -139,6 +139,20 @@ inline fn genz_malik(box: [Side], samples: [F64]) -> Estimate {
   Estimate.of(samples, degree_7 / 19683.0, degree_5 / 1458.0, axis)
 }
 
+// How the samples change along one axis, on the line through the center.
+pub data Differences { second: F64, fourth: F64 }
+
+pub fn differences(samples: [F64], dimensions: Size, axis: Size) -> Differences {
+  require 2 <= dimensions <= max_dimensions
+
+  center_at = 1 << dimensions
+  inner_at = center_at + 1 + 2 * axis
+  outer_at = inner_at + 2 * dimensions
+  inner_bend = samples[inner_at] + samples[inner_at + 1] - 2.0 * samples[center_at]
+  outer_bend = samples[outer_at] + samples[outer_at + 1] - 2.0 * samples[center_at]
+  Differences { second: outer_bend.abs(), fourth: (inner_bend - outer_bend / 7.0).abs() }
+}
+
 // Starts the list with the 2^n points that are off center on every axis. Each axis doubles it.
 fn add_corners(integrand: Integrand, box: [Side], edit sums: List<F64>) {
   require sums.is_empty()

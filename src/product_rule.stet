@@ -1,0 +1,68 @@
+// The rules, applied to a product. Its factors are multiplied by adding their logarithms, so one
+// that's too small or too large for a double loses nothing if the others make up for it.
+import ./factor { Factor }
+import ./rule { Estimate, Side }
+import ./term { max_dimensions }
+
+// Second differences choose the axis only if the fourth ones are no more than rounding, as for
+// x²y²z².
+const share_of_second = 1e-6
+
+// Each list has an item for each of the rule's points, and is kept so that no call allocates.
+pub type ProductRule {
+  pub readonly samples: List<F64> = [],  // The product's values in the latest box.
+  logs: List<F64> = [],                  // The logarithms of their sizes.
+  sums: List<F64> = [],                  // For one factor at a time.
+}
+
+pub fn ProductRule.new() -> ProductRule { ProductRule {} }
+
+pub fn ProductRule.estimate(edit self, factors: [Factor], box: [Side]) -> Estimate {
+  require 1 <= box.size <= max_dimensions
+
+  count = rule.sample_count(box.size)
+  refill(edit @samples, count, 1.0)
+  refill(edit @logs, count, 0.0)
+  for factor in factors { @multiply_by(factor, box) }
+  exponentiate(edit @samples, @logs)
+  Estimate { ..rule.weigh(box, @samples), roughest_axis: @roughest_axis(box.size) }
+}
+
+fn refill(edit list: List<F64>, size: Size, value: F64) {
+  list.clear()
+  list.grow_to(size, value)
+}
+
+// Until the last factor is in, `samples` holds only signs.
+fn ProductRule.multiply_by(edit self, factor: Factor, box: [Side]) {
+  // An axis that the factor doesn't use shrinks to the point that adds nothing to its sums.
+  var own = [Side { middle: factor.integrand.origin(), half_width: 0.0 }; max_dimensions]
+  for axis, side in box {
+    if factor.axes.has(axis) { own[axis] = side }
+  }
+
+  rule.sum_parts(factor.integrand, own[..box.size], edit @sums)
+  factor.integrand.log_shape(edit @sums, edit @samples)
+  for i, log in @sums { @logs[i] += log }
+}
+
+simd fn exponentiate(edit signs: [F64], logs: [F64]) {
+  require signs.size == logs.size
+
+  for i in 0..signs.size { signs[i] *= logs[i].exp() }
+}
+
+// Unlike a plain term's, it never falls back on the widest axis. The product may be constant along
+// that one, and its axes may have different units.
+fn ProductRule.roughest_axis(self, dimensions: Size) -> Size {
+  if dimensions == 1 { return 0 }
+
+  var roughest = 0, most = 0.0
+  for axis in 0..dimensions {
+    along = rule.differences(@samples, dimensions, axis)
+    roughness = along.fourth + share_of_second * along.second
+    if roughness > most { (roughest, most) = (axis, roughness) }
+  }
+
+  roughest
+}
