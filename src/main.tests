@@ -167,3 +167,52 @@ test "output that nobody reads exits with 3" with scenarios {
     expect process.wait_for_exit(1m) == 3
   })
 }
+
+test "a product has one row, and its first estimate costs what a plain term's does" with scenarios {
+  input = "0 gaussian(0,1)[2, 1]*power(2)[1] 0..1 0..1\n0 exponential(1)[1] 0..1\n"
+  stdout = """
+    line  weight  function                                     contribution     error  evaluations
+       1       0  gaussian(0,1)[2, 1] * power(2)[1]  0.0000000000000000e+00  0.00e+00           17
+       2       0  exponential(1)[1]                  0.0000000000000000e+00  0.00e+00           15
+
+    total        0
+    error        0
+    evaluations  32
+    status       tolerance met
+
+    """
+  with_tool(() => {
+    expect run_command("-t 1e-6 -j 1", input: input) == CommandResult { stdout }
+
+    cube = "1 cosine(4.3)[1] * exponential(-1)[2] * power(2)[3] 0..1 0..1 0..1\n"
+    expect run_command("-t 1e-3 --max-evaluations 32", input: cube)
+      == refusal("--max-evaluations must be at least 33, to sample each term once")
+  })
+}
+
+test "a product that's written wrongly or diverges is refused, with its line" with scenarios {
+  (term, word) = each(
+    ("1 gaussian(0, 1)[1] * cosine(2)[3] 0..1 0..1", "axis"),
+    ("1 log() * 0..1", "factor"),
+    ("1 log(){" * log()".repeat(8)} 0..1", "factor"),
+    ("1 power(-0.7)[1] * power(-0.2)[1] * power(-0.1)[1] 0..1 0..1", "diverges"),
+  )
+  with_tool(() => {
+    run = run_command("-t 1e-3", input: "1 power(-1.5) * power(1) 0..1\n{term}\n")
+    expect run.exit_code == 2 and run.stdout == ""
+    expect run.stderr.starts_with("integrate: line 2: ") and run.stderr.contains(word)
+  })
+}
+
+// Whether the run succeeds, and its total is truly within the tolerance.
+fn meets(input: Str, tolerance: F64, options: Str, exact: F64) -> Bool {
+  run = run_command("-t {tolerance} {options}", input: input)
+  run.exit_code == 0
+    and printed_number(run.stdout, "error") <= tolerance
+    and printed_number(run.stdout, "total").is_near(exact, tolerance)
+}
+
+test "a resonance times a flux adds up with a plain term" with scenarios {
+  input = "1e6 breit_wigner(91.19, 2.495) * power(-1) * log() 100..1e6\n-2 gaussian(0.5, 0.1) 0..1"
+  with_tool(() => { expect meets(input, 1e-8, "-j 1", 14.732994132343) })
+}

@@ -1,6 +1,8 @@
 // A region is a cell of one term's domain, with what it adds to the weighted sum.
 import ./blind_spots { Edges }
 import ./cell { Cell }
+import ./integrand { Integrand }
+import ./product_rule { ProductRule }
 import ./rule { Estimate, Side }
 import ./term { Bounds, Term, max_dimensions }
 
@@ -55,7 +57,12 @@ pub fn Region.raise_error_to(edit self, error: F64) {
 pub fn Region.cost(self) -> Int { 2 * rule.sample_count(@cell.spans.size) }
 
 // Measures regions. Each thread has its own.
-pub type Sampler { terms: [Term], samples: List<F64> = [], pub readonly evaluations: Int = 0 }
+pub type Sampler {
+  terms: [Term],
+  samples: List<F64> = [],
+  product: ProductRule = ProductRule(),
+  pub readonly evaluations: Int = 0,
+}
 
 pub fn Sampler.new(terms: [Term]) -> Sampler { Sampler { terms } }
 
@@ -122,8 +129,11 @@ fn Sampler.measure(edit self, index: Size, take place: Cell) -> Measured {
   }
 
   // The one box that's sampled is the cell's.
-  claim rule.estimate.calls.size == 1
+  claim rule.estimate.calls.size + ProductRule.estimate.calls.size == 1
   claim before rule.estimate(_, box, _) { is_box_of(old place, (old @terms)[index].domain, box) }
+  claim before ProductRule.estimate(_, _, box) {
+    is_box_of(old place, (old @terms)[index].domain, box)
+  }
 
   term = @terms[index]
   var sides = [Side { middle: 0.0, half_width: 0.0 }; max_dimensions]
@@ -139,27 +149,18 @@ fn Sampler.measure(edit self, index: Size, take place: Cell) -> Measured {
   }
 
   box = sides[..term.domain.size]
-  integrand = term.plain_integrand() else panic("the input has no products yet")
-  estimate = rule.estimate(integrand, box, edit @samples)
-  @evaluations += @samples.size
-
-  unseen = blind_spots.unseen_error(integrand, box, edges[..box.size], estimate)
-  (own_gap, axis) = match unseen {
-    some(bound) => (bound, rule.widest_axis(box))
-    none => (estimate.gap, estimate.roughest_axis)
+  Finding { mean, gap, rounding, axis } = match term.plain_integrand() {
+    some(integrand) => @sample_plain(integrand, term.domain, place, box, edges[..box.size])
+    none => @sample_product(term, place, box)
   }
-
-  // A whole domain has no parent to be compared with, so its rules' agreement isn't trusted.
-  is_unchecked = place.is_whole() and not rule.is_exact(integrand)
-  gap = if is_unchecked { max(own_gap, estimate.spread()) } else { own_gap }
 
   can_halve = place.can_halve(axis)
     and box[axis].half_width > min_resolution * coordinate_error(box[axis], term.domain[axis])
 
   // Near a singularity the mean is huge and the volume tiny, so those are multiplied first.
   (volume, scale) = (place.volume(), term.scale())
-  value = estimate.mean * volume * scale
-  noise = max(rounding_noise(estimate, box, term.domain) * volume, underflow)
+  value = mean * volume * scale
+  noise = max(rounding * volume, underflow)
   error = max(gap * volume, noise) * scale.abs()
   if not (value.abs() <= max_magnitude and error <= max_magnitude) {
     fail OutOfRange { line: term.line }
@@ -168,6 +169,48 @@ fn Sampler.measure(edit self, index: Size, take place: Cell) -> Measured {
   Measured {
     region: Region(index, place, value, error, if can_halve { u8(axis) } else { none }),
     is_only_rounding: gap * volume <= noise,
+  }
+}
+
+// What one box's samples show.
+data Finding {
+  mean: F64,
+  gap: F64,       // The mean's error, apart from rounding.
+  rounding: F64,  // The error that rounding alone may put in it.
+  axis: Size,     // Where halving should help most.
+}
+
+inline fn Sampler.sample_plain(
+  edit self,
+  integrand: Integrand,
+  domain: [Bounds],
+  place: Cell,
+  box: [Side],
+  edges: [Edges],
+) -> Finding {
+  estimate = rule.estimate(integrand, box, edit @samples)
+  @evaluations += @samples.size
+
+  (own_gap, axis) = match blind_spots.unseen_error(integrand, box, edges, estimate) {
+    some(bound) => (bound, rule.widest_axis(box))
+    none => (estimate.gap, estimate.roughest_axis)
+  }
+
+  // A whole domain has no parent to be compared with, so its rules' agreement isn't trusted.
+  is_unchecked = place.is_whole() and not rule.is_exact(integrand)
+  gap = if is_unchecked { max(own_gap, estimate.spread()) } else { own_gap }
+  Finding { mean: estimate.mean, gap, rounding: rounding_noise(estimate, box, domain), axis }
+}
+
+fn Sampler.sample_product(edit self, term: Term, place: Cell, box: [Side]) -> Finding {
+  estimate = @product.estimate(term.factors, box)
+  @evaluations += @product.samples.size
+
+  Finding {
+    mean: estimate.mean,
+    gap: if place.is_whole() { max(estimate.gap, estimate.spread()) } else { estimate.gap },
+    rounding: rounding_noise(estimate, box, term.domain),
+    axis: estimate.roughest_axis,
   }
 }
 

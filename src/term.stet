@@ -1,4 +1,4 @@
-// The terms of the sum, and how they're written: `2.5 gaussian(0.3, 0.01) 0..1 0..1`.
+// The terms of the sum, and how they're written: `2.5 gaussian(0.3, 0.01) * log()[2] 0..1 0..1`.
 import ./divergence
 import ./factor { Axes, Factor, Factors }
 import ./integrand { Integrand, Positive }
@@ -11,7 +11,7 @@ pub type Domain = List<Bounds> where 1 <= it.size <= max_dimensions
 
 pub data Term {
   line: Size,
-  name: Text,  // The function, as it was written.
+  name: Text,  // The factors, each as it was written.
   weight: F64,
   factors: Factors,
   domain: Domain,
@@ -41,10 +41,12 @@ fn Term.is_scale_in_range(self) -> Bool {
 }
 
 pub table Mistake | message: LogLine {
-  layout          | "expected WEIGHT FUNCTION(PARAMETERS) LOW..HIGH"
+  layout          | "expected WEIGHT FUNCTION(PARAMETERS) LOW..HIGH, with a factor on each side of any *"
   number          | "the weight, parameters and bounds must be finite numbers"
   function        | "no built-in function has that name and number of parameters (see --help)"
   not_positive    | "a width or a mass must be above 0"
+  factors         | "a term can't have more than eight factors"
+  axis            | "expected [AXIS, ...], with each axis given once, as a whole number from 1 to the number of bounds"
   bounds          | "expected bounds LOW..HIGH, with LOW below HIGH"
   dimensions      | "expected 1 to 16 bounds, one for each dimension"
   negative_bound  | "the bounds of power and log can't be below 0"
@@ -68,17 +70,69 @@ pub fn parse_terms(text: Str) -> List<Term> {
 }
 
 fn parse_term(text: Str, line: Size) -> Term {
-  (head, some(rest)) = text.cut('(') else fail Mistake.layout
-  (parameters, some(tail)) = rest.cut(')') else fail Mistake.layout
-  [weight, name] = head.words().list() else fail Mistake.layout
-  integrand = parse_integrand(name, parameters)
+  weight = text.cut('(').0.words().first() else fail Mistake.layout
+  if weight.has('*') { fail Mistake.layout }
+  (written, tail) = cut_factors(text.trim_start()[weight.size..])
+  integrands = written.map(factor => parse_integrand(factor.name, factor.parameters))
   domain = Domain.of(tail.words().map(word => parse_bounds(word))) else fail Mistake.dimensions
-  factors: Factors = [Factor { integrand, axes: Axes.first(domain.size) }]
+  listed = List.filled_by(written.size, i => {
+    Factor { integrand: integrands[i], axes: parse_axes(written[i].axes, domain.size) }
+  })
+
+  factors = Factors.of(listed) else fail Mistake.factors
   check_integrable(factors, domain)
-  term = Term { line, name: "{name}({parameters})", weight: parse_number(weight), factors, domain }
+  term = Term {
+    line,
+    name: written.map(factor => factor.shown()).join(" * "),
+    weight: parse_number(weight),
+    factors,
+    domain,
+  }
 
   if term.weight != 0.0 and not term.is_scale_in_range() { fail Mistake.scale }
   term
+}
+
+// The parts of `name(parameters)[axes]`.
+data WrittenFactor { name: Str, parameters: Str, axes: Str? }
+
+fn WrittenFactor.shown(self) -> Text {
+  call = "{@name}({@parameters})"
+  if @axes is some(axes) { "{call}[{axes}]" } else { call }
+}
+
+// Returns the factors that the text starts with, and what follows them.
+fn cut_factors(text: Str) -> (List<WrittenFactor>, Str) {
+  var factors = List<WrittenFactor>(), rest = text
+  loop {
+    (factor, after) = cut_factor(rest)
+    factors.push(factor)
+    rest = after.trim_start().strip_prefix("*") else return (factors, after)
+  }
+}
+
+fn cut_factor(text: Str) -> (WrittenFactor, Str) {
+  (head, some(rest)) = text.cut('(') else fail Mistake.layout
+  (parameters, some(tail)) = rest.cut(')') else fail Mistake.layout
+  [name] = head.words().list() else fail Mistake.layout
+  if name.has('*') { fail Mistake.layout }
+
+  bare = WrittenFactor { name, parameters, axes: none }
+  opened = tail.trim_start().strip_prefix("[") else return (bare, tail)
+  (axes, some(after)) = opened.cut(']') else fail Mistake.axis
+  (WrittenFactor { ..bare, axes }, after)
+}
+
+fn parse_axes(written: Str?, dimensions: Size) -> Axes {
+  list = written else return Axes.first(dimensions)
+  var axes = Axes {}
+  for item in list.split(',') {
+    number = item.trim().to_int() else fail Mistake.axis
+    if not 1 <= number <= dimensions or axes.has(number - 1) { fail Mistake.axis }
+    axes = axes.with_axis(number - 1)
+  }
+
+  axes
 }
 
 fn parse_integrand(name: Str, parameters: Str) -> Integrand {

@@ -49,3 +49,60 @@ expect mistake_in("1 power(0) 0..1e-160 0..1e-160 0..1e200") == :scale
 
 expect mistake_in("1 log(){" 0..1".repeat(16)}") is none
 expect mistake_in("1 log(){" 0..1".repeat(17)}") == :dimensions
+
+test "a product keeps each factor's axes, and is named with its brackets as written" {
+  term = parse_terms("5 gaussian(0,1)[3,  1]*power(-1) [2]  *  cosine( 2 )-1..1 1..2 0..1")[0]
+  expect term.name == "gaussian(0,1)[3,  1] * power(-1)[2] * cosine( 2 )"
+  expect term.factors == [
+    Factor { integrand: :gaussian(0.0, 1.0), axes: Axes { bits: 0b101 } },
+    Factor { integrand: :power(-1.0), axes: Axes { bits: 0b010 } },
+    Factor { integrand: :cosine(2.0), axes: Axes { bits: 0b111 } },
+  ]
+}
+
+fn is_plain(text: Str) -> Bool { parse_terms(text)[0].plain_integrand() is not none }
+
+test is_plain {
+  "1 log() 0..1 0..1"       => true
+  "1 log()[2, 1] 0..1 0..1" => true
+  "1 log()[2] 0..1 0..1"    => false
+  "1 log() * log() 0..1"    => false
+}
+
+test mistake_in {
+  "1 log()[] 0..1"                           => :axis
+  "1 log()[ ] 0..1"                          => :axis
+  "1 log()[1, 2, 1] 0..1 0..1"               => :axis
+  "1 log()[1,] 0..1 0..1"                    => :axis
+  "1 log()[1 2] 0..1 0..1"                   => :axis
+  "1 log()[1.5] 0..1 0..1"                   => :axis
+  "1 log()[0] 0..1"                          => :axis
+  "1 log()[-1] 0..1"                         => :axis
+  "1 log() * log()[2] 0..1"                  => :axis
+  "1 log()[99999999999999999999] 0..1"       => :axis
+  "1 log()[1 0..1"                           => :axis
+  "1 * log() 0..1"                           => :layout
+  "1 *log() 0..1"                            => :layout
+  "1* log() 0..1"                            => :layout
+  "1 log() * 0..1"                           => :layout
+  "1 log() *"                                => :layout
+  "1 log()**log() 0..1"                      => :layout
+  "1 log() * * log() 0..1"                   => :layout
+  "1 log() * [1] 0..1"                       => :layout
+  "1 0..1"                                   => :layout
+  "1 log() log() 0..1"                       => :bounds
+  "1 log() * sine(1) 0..1"                   => :function
+  "1 log()[1] * cosine(1) 0..1 -1..1"        => none
+  "1 cosine(1) * log()[2] 0..1 -1..1"        => :negative_bound
+  "1 cosine(1) * power(2)[1, 2] 0..1 -1..1"  => :negative_bound
+  "1 power(-1.5) * power(1) 0..1"            => none
+  "1 power(-1)[2] 0..1 0..1"                 => :divergent
+  "1 power(-1)[2] 0..1 1..2"                 => none
+  "1 power(-1)[1] * power(5) 0..1 0..1"      => :divergent
+  "1 power(-0.5)[1] * power(-1.5) 0..1 0..1" => :divergent
+  "1 power(1)[1] * power(-2.5) 0..1 0..1"    => none
+}
+
+expect mistake_in("1 log(){" * log()".repeat(7)} 0..1") is none
+expect mistake_in("1 log(){" * log()".repeat(8)} 0..1") == :factors
+expect mistake_in("1 log()[16]{" 0..1".repeat(16)}") is none
