@@ -25,22 +25,10 @@ fn edge_at(fraction: F64, bounds: Bounds) -> F64 {
 // Returns none if the samples saw the function's shape. Otherwise returns a bound on the error of
 // the estimate's mean, which holds whatever lies between them.
 pub fn unseen_error(integrand: Integrand, box: [Side], edges: [Edges], estimate: Estimate) -> F64? {
-  var lowest_sum = 0.0, highest_sum = 0.0
-  for side in edges {
-    lowest_sum += side.low
-    highest_sum += side.high
-  }
+  if integrand is :cosine(frequency) { return aliasing_error(frequency, box, estimate) }
 
-  sum_at_peak = match integrand {
-    :gaussian(center, _) | :lorentzian(center, _) =>
-      math.sum_of(edges, side => integrand.part(center.clamp(side.low, side.high)))
-    :breit_wigner(mass, _) => (mass * mass).clamp(lowest_sum, highest_sum)
-    :exponential(slope) | :power(slope) => if slope < 0.0 { lowest_sum } else { highest_sum }
-    :cosine(frequency) => return aliasing_error(frequency, box, estimate)
-    :log => return none  // Its singularity is too weak to hide anything.
-  }
-
-  var peak = [sum_at_peak]
+  // A log's singularity is too weak to hide anything.
+  var peak = [try sum_at_peak(integrand, edges)]
   integrand.shape(edit peak)
 
   // Samples are further from a box's corners in more dimensions, so more slack is allowed there.
@@ -49,6 +37,29 @@ pub fn unseen_error(integrand: Integrand, box: [Side], edges: [Edges], estimate:
   // These functions aren't negative, so the true mean is between 0 and the ceiling.
   ceiling = min(peak[0], singular_ceiling(integrand, box))
   max(estimate.mean, ceiling - estimate.mean)
+}
+
+// The range of the sum of a box's coordinates.
+pub inline fn Edges.sum(edges: [Edges]) -> Edges {
+  var low = 0.0, high = 0.0
+  for side in edges {
+    low += side.low
+    high += side.high
+  }
+
+  Edges { low, high }
+}
+
+// The sum of parts where the function is highest in the box, or none for one that changes sign.
+pub inline fn sum_at_peak(integrand: Integrand, edges: [Edges]) -> F64? {
+  sum = Edges.sum(edges)
+  match integrand {
+    :gaussian(center, _) | :lorentzian(center, _) =>
+      math.sum_of(edges, side => integrand.part(center.clamp(side.low, side.high)))
+    :breit_wigner(mass, _) => (mass * mass).clamp(sum.low, sum.high)
+    :exponential(slope) | :power(slope) => if slope < 0.0 { sum.low } else { sum.high }
+    :cosine(_) | :log => none
+  }
 }
 
 // Samples that span more than a period can make a fast wave look like a slow one.

@@ -18,6 +18,16 @@ pub fn diverges(factors: Factors, from_zero: Axes) -> Bool {
   })
 }
 
+// The least degree for each axis of any corner, up to 1. It's above 0 if the product converges.
+pub fn margin(factors: Factors, from_zero: Axes) -> F64 {
+  var least = 1.0
+  for corner in corners(factors, from_zero) {
+    least = min(least, corner.degree / F64(corner.axes.size()))
+  }
+
+  least
+}
+
 // An axis that none of a corner's powers uses only raises its degree. So the corners that matter
 // are the unions of the powers' axes, and there are at most 255 of those.
 fn corners(factors: Factors, from_zero: Axes) -> List<Corner> {

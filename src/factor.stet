@@ -27,7 +27,32 @@ pub fn Axes.union(self, other: Axes) -> Axes { Axes { bits: @bits | other.bits }
 
 pub fn Axes.is_within(self, other: Axes) -> Bool { (@bits & ~other.bits) == 0 }
 
+// The items that belong to these axes.
+pub fn Axes.pick<T: Copy>(self, items: [T]) -> List<T> {
+  var picked = List<T>()
+  for axis, item in items {
+    if @has(axis) { picked.push(item) }
+  }
+
+  picked
+}
+
 pub fn Axes.size(self) -> Size { @bits.count_ones() }
 
 pub data Factor { integrand: Integrand, axes: Axes }
 pub type Factors = List<Factor> where 1 <= it.size <= max_factors
+
+// Whether it's a power that's infinite somewhere in a box that starts from 0 on these axes.
+pub fn Factor.has_pole(self, from_zero: Axes) -> Bool {
+  @integrand is :power(exponent) and exponent < 0.0 and @axes.is_within(from_zero)
+}
+
+// The axes of all the factors that have a pole.
+pub fn pole_axes(factors: [Factor], from_zero: Axes) -> Axes {
+  var axes = Axes {}
+  for factor in factors {
+    if factor.has_pole(from_zero) { axes = axes.union(factor.axes) }
+  }
+
+  axes
+}

@@ -61,6 +61,13 @@ test "the known values match ones that were worked out separately" {
     ("-3 exponential(1) 0..1 0..1", -3.0 * F64(1.0).expm1().powi(2)),
     ("1 power(-0.5) 0..1 0..1", 8.0 / 3.0 * (F64(2.0).sqrt() - 1.0)),
     ("1 log() 0..1 0..1", F64(4.0).ln() - 1.5),
+    ("1 log()[1] * cosine(2)[2] 0..1 -1..1 0..3", -3.0 * F64(2.0).sin()),
+    ("1 power(-0.9) * log() 0..1", -100.0),
+    ("1 power(-0.5)[1] * power(-1) 0..1 0..1", pi + F64(4.0).ln()),
+    (
+      "1 lorentzian(0.3, 0.1) * lorentzian(0.3, 0.1) 0..1",
+      0.05 * (0.44 + F64(3.0).atan() + F64(7.0).atan()),
+    ),
   )
   expect known.value(parse_terms(text)[0]).is_near(exact, 1e-9)
 }

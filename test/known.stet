@@ -2,22 +2,58 @@
 // here uses the program's rules, or its code for the functions.
 import math { pi }
 import random { Rng }
+import /src/factor { Axes, Factor }
 import /src/integrand { Integrand }
 import /src/term { Bounds, Term }
 
 // Writes a term with any of the functions, over an uneven box in 1 to 5 dimensions.
 pub fn draw_term(edit rng: Rng) -> Text {
-  var text = match rng.below(7) {
-    0 => "1 gaussian({rng.float()}, {F64(0.05).pow(rng.float())})"
-    1 => "1 lorentzian({rng.float()}, {F64(0.05).pow(rng.float())})"
-    2 => "1 breit_wigner({draw(edit rng, 0.5, 2.0)}, {draw(edit rng, 0.1, 1.5)})"
-    3 => "1 exponential({draw(edit rng, -8.0, -0.5)})"
-    4 => "1 cosine({draw(edit rng, 0.5, 10.0)})"
-    5 => "1 power({draw(edit rng, -0.9, 5.0)})"
-    else => "1 log()"
+  function = draw_function(edit rng, 0.05, -0.9)
+  "1 {function}{draw_bounds(edit rng, rng.between(1, 5))}"
+}
+
+// The same for a product. Its axes fall into groups, each with no factor, one or several.
+pub fn draw_product(edit rng: Rng) -> Text {
+  dimensions = rng.between(1, 5)
+  var left = List.filled_by(dimensions, i => "{i + 1}"), factors = List<Text>()
+  rng.shuffle(edit left)
+  while not left.is_empty() and factors.size <= 5 {
+    group = left.split_off(left.size - min(rng.between(1, 3), left.size))
+    count = if group.size == 3 {
+      1
+    } else {
+      rng.between(if factors.is_empty() { 1 } else { 0 }, 3)
+    }
+
+    for i in 0..count {
+      axes = if i == 0 or rng.chance(0.3) { group.join(", ") } else { group[rng.below(group.size)] }
+      function = draw_function(edit rng, if count == 1 { 0.05 } else { 0.1 }, -0.9 / F64(count))
+      factors.push("{function}[{axes}]")
+    }
   }
 
-  for _ in 0..rng.between(1, 5) {
+  // One factor on all the axes would be a plain term.
+  if factors.size == 1 and dimensions <= 3 { return draw_product(edit rng) }
+
+  rng.shuffle(edit factors)
+  "1 {factors.join(" * ")}{draw_bounds(edit rng, dimensions)}"
+}
+
+fn draw_function(edit rng: Rng, narrowest: F64, lowest_power: F64) -> Text {
+  match rng.below(7) {
+    0 => "gaussian({rng.float()}, {narrowest.pow(rng.float())})"
+    1 => "lorentzian({rng.float()}, {narrowest.pow(rng.float())})"
+    2 => "breit_wigner({draw(edit rng, 0.5, 2.0)}, {draw(edit rng, 2.0 * narrowest, 1.5)})"
+    3 => "exponential({draw(edit rng, -8.0, -0.5)})"
+    4 => "cosine({draw(edit rng, 0.5, 10.0)})"
+    5 => "power({draw(edit rng, lowest_power, 5.0)})"
+    else => "log()"
+  }
+}
+
+fn draw_bounds(edit rng: Rng, dimensions: Size) -> Text {
+  var text = ""
+  for _ in 0..dimensions {
     low = max(draw(edit rng, -0.2, 0.5), 0.0)
     text.add(" {low}..{low + draw(edit rng, 0.3, 1.5)}")
   }
@@ -28,8 +64,97 @@ pub fn draw_term(edit rng: Rng) -> Text {
 fn draw(edit rng: Rng, low: F64, high: F64) -> F64 { low + (high - low) * rng.float() }
 
 // The term's value, to about nine digits if its box is of moderate size and has few dimensions.
+// Factors that share axes may have only one or two between them.
 pub fn value(term: Term) -> F64 {
-  term.weight * integral(term.factors[0].integrand, term.domain)
+  var product = term.weight, done = Axes {}
+  for axis, bounds in term.domain {
+    if done.has(axis) { continue }
+    linked = linked_to(axis, term.factors)
+    done = done.union(linked)
+    product *= match term.factors.filter(factor => factor.axes.is_within(linked))[..] {
+      [] => bounds.high - bounds.low
+      [only] => integral(only.integrand, linked.pick(term.domain))
+      several => by_quadrature(several, linked, term.domain)
+    }
+  }
+
+  product
+}
+
+// The axis, and those that a chain of factors joins it to.
+fn linked_to(axis: Size, factors: [Factor]) -> Axes {
+  var linked = Axes {}.with_axis(axis)
+  for _ in factors {
+    for factor in factors {
+      if (factor.axes.bits & linked.bits) != 0 { linked = linked.union(factor.axes) }
+    }
+  }
+
+  linked
+}
+
+data Node { x: F64, weight: F64 }
+
+// The tanh-sinh rule, which crowds toward the bounds enough for a pole of power -0.9 at 0. It needs
+// peaks to be at least a fifteenth as wide as the bounds.
+fn nodes(bounds: Bounds) -> List<Node> {
+  (width, step) = (bounds.high - bounds.low, 1.0 / 48.0)
+  List.filled_by(400, i => {
+    t = F64(i - 250) * step
+    odds = (-pi * t.sinh()).exp()
+    share = 1.0 / (1.0 + odds)
+    Node {
+      x: bounds.low + width * share,
+      weight: width * step * pi * t.cosh() * share * (odds * share),
+    }
+  })
+}
+
+fn by_quadrature(factors: [Factor], axes: Axes, domain: [Bounds]) -> F64 {
+  require axes.size() <= 2
+
+  numbers = axes.pick(List.filled_by(domain.size, axis => axis))
+  (first, second) = (numbers[0], numbers[numbers.size - 1])
+  inner = nodes(domain[second])
+  outer: List<Node> = if first == second {
+    [Node { x: 0.0, weight: 1.0 }]
+  } else {
+    nodes(domain[first])
+  }
+
+  var point = List.filled(domain.size, 0.0), total = 0.0
+  for a in outer {
+    for b in inner {
+      point[first] = a.x
+      point[second] = b.x
+      var product = a.weight * b.weight
+      for factor in factors { product *= value_at(factor, point) }
+      total += product
+    }
+  }
+
+  total
+}
+
+fn value_at(factor: Factor, point: [F64]) -> F64 {
+  center = if factor.integrand is :gaussian(c, _) | :lorentzian(c, _) { c } else { 0.0 }
+  var s = 0.0, r_squared = 0.0
+  for axis, x in point {
+    if factor.axes.has(axis) {
+      s += x
+      r_squared += (x - center) * (x - center)
+    }
+  }
+
+  match factor.integrand {
+    :gaussian(_, width) => (-r_squared / (2.0 * width * width)).exp()
+    :lorentzian(_, width) => 1.0 / (1.0 + r_squared / (width * width))
+    :breit_wigner(mass, width) => 1.0 / ((s - mass * mass).powi(2) + (mass * width).powi(2))
+    :exponential(rate) => (rate * s).exp()
+    :cosine(frequency) => (frequency * s).cos()
+    :power(exponent) => s.pow(exponent)
+    :log => s.ln()
+  }
 }
 
 fn integral(integrand: Integrand, box: [Bounds]) -> F64 {
