@@ -39,6 +39,8 @@ pub fn unseen_error(integrand: Integrand, box: [Side], edges: [Edges], estimate:
   max(estimate.mean, ceiling - estimate.mean)
 }
 
+pub fn Edges.distance_to(self, x: F64) -> F64 { (x - x.clamp(@low, @high)).abs() }
+
 // The range of the sum of a box's coordinates.
 pub inline fn Edges.sum(edges: [Edges]) -> Edges {
   var low = 0.0, high = 0.0

@@ -216,3 +216,31 @@ test "a resonance times a flux adds up with a plain term" with scenarios {
   input = "1e6 breit_wigner(91.19, 2.495) * power(-1) * log() 100..1e6\n-2 gaussian(0.5, 0.1) 0..1"
   with_tool(() => { expect meets(input, 1e-8, "-j 1", 14.732994132343) })
 }
+
+test "products with narrow peaks, hidden peaks and poles come to their true totals" with scenarios {
+  (input, tolerance, options, exact) = each(
+    (
+      "1e6 gaussian(0.3, 1e-6)[2] * exponential(-2)[3, 1] 0..1 0..1 0..1\n",
+      1e-6,
+      "-j 4 --max-evaluations 10000000",
+      0.468517069476,
+    ),
+    (
+      "1e14 gaussian(0.3, 1e-3)*gaussian(0.31, 1e-3) 0..1\n1 power(3) * exponential(-1) 0..1e20\n",
+      1e-6,
+      "-j 1",
+      8.461573958462,
+    ),
+    (
+      """
+        1 power(-0.5)[1] * power(-1) 0..1 0..1
+        1 power(1)[1] * power(-2.5) 0..1 0..1
+        1 log()[1] * cosine(2)[2] 0..1 -1..1 0..3
+        """,
+      1e-4,
+      "-j 4",
+      2.971567609486,
+    ),
+  )
+  with_tool(() => { expect meets(input, tolerance, options, exact) })
+}

@@ -1,9 +1,11 @@
 // A region is a cell of one term's domain, with what it adds to the weighted sum.
 import ./blind_spots { Edges }
+import ./ceiling
 import ./cell { Cell }
 import ./integrand { Integrand }
 import ./product_rule { ProductRule }
 import ./rule { Estimate, Side }
+import ./steepness
 import ./term { Bounds, Term, max_dimensions }
 
 // No list is long enough for a sum of numbers of this size to overflow.
@@ -151,7 +153,7 @@ fn Sampler.measure(edit self, index: Size, take place: Cell) -> Measured {
   box = sides[..term.domain.size]
   Finding { mean, gap, rounding, axis } = match term.plain_integrand() {
     some(integrand) => @sample_plain(integrand, term.domain, place, box, edges[..box.size])
-    none => @sample_product(term, place, box)
+    none => @sample_product(term, place, box, edges[..box.size])
   }
 
   can_halve = place.can_halve(axis)
@@ -202,16 +204,23 @@ inline fn Sampler.sample_plain(
   Finding { mean: estimate.mean, gap, rounding: rounding_noise(estimate, box, domain), axis }
 }
 
-fn Sampler.sample_product(edit self, term: Term, place: Cell, box: [Side]) -> Finding {
+fn Sampler.sample_product(
+  edit self,
+  term: Term,
+  place: Cell,
+  box: [Side],
+  edges: [Edges],
+) -> Finding {
   estimate = @product.estimate(term.factors, box)
   @evaluations += @product.samples.size
 
-  Finding {
-    mean: estimate.mean,
-    gap: if place.is_whole() { max(estimate.gap, estimate.spread()) } else { estimate.gap },
-    rounding: rounding_noise(estimate, box, term.domain),
-    axis: estimate.roughest_axis,
+  (own_gap, axis) = match steepness.unseen_axis(term.factors, box, edges) {
+    some(axis) => (ceiling.ceiling(term.factors, edges) + estimate.mean.abs(), axis)
+    none => (estimate.gap, estimate.roughest_axis)
   }
+
+  gap = if place.is_whole() { max(own_gap, estimate.spread()) } else { own_gap }
+  Finding { mean: estimate.mean, gap, rounding: rounding_noise(estimate, box, term.domain), axis }
 }
 
 spec fn is_box_of(place: Cell, domain: [Bounds], box: [Side]) -> Bool {

@@ -1,0 +1,76 @@
+// How wide a box is beside the features of a product, which is known without sampling it.
+//
+// A product's samples can't be trusted to show this. Two factors can make a peak where neither has
+// one, and one factor's slope can disguise another's peak. But neither can happen in a box across
+// which every factor changes gently.
+import math
+import ./blind_spots { Edges }
+import ./factor { Axes, Factor, pole_axes }
+import ./rule { Side }
+import ./term { max_dimensions }
+
+// The rules see a product's shape if its steepness, taken as a vector, is no longer than this.
+const max_seen = 4.0
+
+// Beside a peak that falls as 1 / r², the higher derivatives grow as if it were this much nearer.
+const tail_sharpness = 2.5
+
+// For each axis, about the K with which exp(K x) would be as hard to integrate from -1 to 1.
+pub type Steepness { by_axis: [F64; max_dimensions] = [0.0; max_dimensions] }
+
+// Leaves out any pole, since no halving makes that gentler.
+pub fn Steepness.of(factors: [Factor], box: [Side], edges: [Edges]) -> Steepness {
+  var steepness = Steepness {}
+  for factor in factors {
+    own = factor.axes.pick(edges)
+    for axis, side in box {
+      if factor.axes.has(axis) {
+        steepness.by_axis[axis] += side.half_width * rate(factor, own, side.middle)
+      }
+    }
+  }
+
+  steepness
+}
+
+// How fast a factor changes along an axis, for its size. `own` has the edges on all of its axes.
+fn rate(factor: Factor, own: [Edges], middle: F64) -> F64 {
+  sum = Edges.sum(own)
+  mean_sum = (sum.low + sum.high) / 2.0
+  match factor.integrand {
+    :gaussian(center, width) => ((middle - center) / width).hypot(1.0) / width
+    :lorentzian(center, width) => {
+      var distance = width
+      for side in own { distance = max(distance, side.distance_to(center)) }
+      tail_sharpness / distance
+    }
+    :breit_wigner(mass, width) => tail_sharpness / max(mass * width, sum.distance_to(mass * mass))
+    :exponential(k) | :cosine(k) => k.abs()
+    :power(p) if p < 0.0 => if sum.low == 0.0 { 0.0 } else { (p * (p - 1.0)).sqrt() / sum.low }
+    :power(p) => (p * (p - 1.0)).abs().sqrt() / mean_sum
+    :log => 1.0 / mean_sum
+  }
+}
+
+fn Steepness.steepest_axis(self) -> Size {
+  @by_axis.find_max_by(it => it) else panic("there's an axis")
+}
+
+// Returns none if the samples see the product's shape, and otherwise the axis to halve.
+pub fn unseen_axis(factors: [Factor], box: [Side], edges: [Edges]) -> Size? {
+  steepness = Steepness.of(factors, box, edges)
+  is_gentle = math.dot(steepness.by_axis, steepness.by_axis) <= max_seen * max_seen
+  if not is_gentle { return steepness.steepest_axis() }
+
+  // A pole's axes shrink together, which is what brings its ceiling down.
+  poles = pole_axes(factors, Axes.matching(edges, side => side.low == 0.0))
+  var widest: Size? = none
+  for axis, side in box {
+    if poles.has(axis)
+        and not (widest is some(other) and box[other].half_width >= side.half_width) {
+      widest = axis
+    }
+  }
+
+  widest
+}

@@ -1,0 +1,74 @@
+import math { pi }
+import random { Rng }
+import ./ledger { Goal }
+import ./solver
+import ./term { parse_terms }
+import /test/known
+
+// Whether this share of the value is met within the budget, both by the estimate and in truth.
+fn finds(text: Str, exact: F64, share: F64, budget: Int = 100_000) -> Bool {
+  tolerance = share * exact.abs()
+  outcome = solver.solve(parse_terms(text), Goal { tolerance, budget }, 1)
+  outcome.verdict == :converged and outcome.summary.total.value.is_near(exact, tolerance)
+}
+
+fn known_value(text: Str) -> F64 { known.value(parse_terms(text)[0]) }
+
+fn draw_width(edit rng: Rng) -> F64 { 1e-3 * F64(1e-5).pow(rng.float()) }
+
+test "one factor's peak is found without fine halving along the other axes" (seed: Int) {
+  var rng = random.new(seed)
+  (place, width) = (0.1 + 0.8 * rng.float(), draw_width(edit rng))
+  peak = match rng.below(4) {
+    0 => "gaussian({place}, {width})"
+    1 => "lorentzian({place}, {width})"
+    2 => "breit_wigner({place}, {width})"
+    else => "exponential({-1.0 / width})"
+  }
+
+  text = "1 exponential(-1e-6)[1] * {peak}[2] * power(1)[4] 0..1e6 0..1 -1e9..1e9 0..1e3"
+  expect finds(text, known_value(text), 1e-4)
+}
+
+test "two Gaussians make a peak between them that's far below either's" (seed: Int) {
+  var rng = random.new(seed)
+  (place, a) = (0.1 + 0.7 * rng.float(), draw_width(edit rng))
+  b = a * (0.3 + rng.float())
+  other = place + 20.0 * rng.float() * a.hypot(b)
+  height = (-0.5 * ((other - place) / a.hypot(b)).powi(2)).exp()
+  area = height * F64(2.0 * pi).sqrt() * a * b / a.hypot(b)
+  bells = "gaussian({place}, {a})[1] * gaussian({other}, {b})[1]"
+  expect finds("1 {bells} 0..1", area, 1e-5)
+  expect finds("1 {bells} * power(-0.5)[2] 0..1 0..1", 2.0 * area, 1e-2, 1_000_000)
+}
+
+test "a rising factor and a falling one make a peak, however far the bound is" (seed: Int) {
+  var rng = random.new(seed)
+  (p, k) = (8.0 * rng.float() - 0.5, F64(1e4).pow(rng.float() - 0.5))
+  high = 1e3 / k * F64(1e20).pow(rng.float())
+  exact = (p + 1.0).gamma() / k.pow(p + 1.0)
+  expect finds("1 power({p}) * exponential({-k}) 0..{high}", exact, 1e-6)
+}
+
+test "a narrow feature that the other factor's slope disguises is found" {
+  // This is 1 except for a dip at 0, whose area is 1e-6 π / 2.
+  expect finds("1e12 lorentzian(0, 1e-6) * power(2) 0..1", 1.0 - 1e-6 * F64(1e6).atan(), 1e-8)
+}
+
+test "waves that are too fast for the samples, or are so only together, are resolved" {
+  expect finds("1 cosine(1000)[2] 0..1 0..1", F64(1000.0).sin() / 1000.0, 0.1)
+  expect finds("1 cosine(300) * cosine(300) 0..1", 0.5 + F64(600.0).sin() / 1200.0, 1e-3)
+}
+
+test "poles on some axes, on shared ones and under logs come to their values" {
+  (text, exact) = each(
+    ("1 power(-1.5) * power(1) 0..1", 2.0),
+    ("1 power(-30) * power(29.5) 0..1", 2.0),
+    ("1 power(-0.9) * log() * log() 0..1", 2000.0),
+    ("1 power(-0.9)[2] 0..1e9 0..1 0..1", 1e10),
+    ("1 power(-0.5)[1] * power(-0.5)[2] 0..1e12 0..1", 4e6),
+    ("1 power(-0.5)[1] * power(-1) 0..1 0..1", pi + F64(4.0).ln()),
+    ("1 power(-2)[1] * power(1)[2] 1e-20..1 0..2", 2e20),
+  )
+  expect finds(text, exact, 1e-4)
+}
