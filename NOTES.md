@@ -33,5 +33,6 @@ These hold for plain terms and for products, alone or mixed, on any number of th
 - Empty brackets, and an axis that's repeated, not whole or out of range, are refused with the word "axis". A ninth factor, or a missing one, is refused with the word "factor".
 - A term diverges if, for some k axes whose LOW is 0, the exponents of the powers that use no other axes add up to −k or less. A sum of several counts if it's within 1e-12 of that.
 - A peak that's narrow along one axis doesn't force fine halving along the others.
+- Until a product's peaks are resolved, a region's error is a bound on its value. That's held to 1e290, and doesn't refuse the term, while the region can still be halved.
 - What a factor loses by underflow counts in the error, however large the others are.
 - A product has one row in the table, with each factor's brackets as written, and ` * ` between factors.

@@ -7,7 +7,7 @@ import ./factor { Axes, Factor, Factors, pole_axes }
 // as running from t = 0 to 1. The poles together are then at most their sizes at t = 1, times
 // t^(margin - 1) for each of their axes, and the mean of that is 1 / margin.
 //
-// The answer is infinite or NaN if doubles can't hold it.
+// The answer is infinite if doubles can't hold it.
 pub fn ceiling(factors: Factors, edges: [Edges]) -> F64 {
   from_zero = Axes.matching(edges, side => side.low == 0.0)
   margin = divergence.margin(factors, from_zero)
@@ -25,7 +25,7 @@ pub fn ceiling(factors: Factors, edges: [Edges]) -> F64 {
     }
   }
 
-  log.exp()
+  if log.is_nan() { F64.infinity() } else { log.exp() }
 }
 
 fn log_at(factor: Factor, sum: F64) -> F64 {

@@ -151,7 +151,7 @@ fn Sampler.measure(edit self, index: Size, take place: Cell) -> Measured {
   }
 
   box = sides[..term.domain.size]
-  Finding { mean, gap, rounding, axis } = match term.plain_integrand() {
+  Finding { mean, gap, rounding, axis, is_ceiling } = match term.plain_integrand() {
     some(integrand) => @sample_plain(integrand, term.domain, place, box, edges[..box.size])
     none => @sample_product(term, place, box, edges[..box.size])
   }
@@ -163,7 +163,13 @@ fn Sampler.measure(edit self, index: Size, take place: Cell) -> Measured {
   (volume, scale) = (place.volume(), term.scale())
   value = mean * volume * scale
   noise = max(rounding * volume, underflow)
-  error = max(gap * volume, noise) * scale.abs()
+  var error = max(gap * volume, noise) * scale.abs()
+
+  // In a wide box a product's ceiling can be far above any of its values, until halving lowers it.
+  if is_ceiling and can_halve and not error <= max_magnitude {
+    error = if scale == 0.0 { 0.0 } else { max_magnitude }
+  }
+
   if not (value.abs() <= max_magnitude and error <= max_magnitude) {
     fail OutOfRange { line: term.line }
   }
@@ -177,9 +183,10 @@ fn Sampler.measure(edit self, index: Size, take place: Cell) -> Measured {
 // What one box's samples show.
 data Finding {
   mean: F64,
-  gap: F64,       // The mean's error, apart from rounding.
-  rounding: F64,  // The error that rounding alone may put in it.
-  axis: Size,     // Where halving should help most.
+  gap: F64,                  // The mean's error, apart from rounding.
+  rounding: F64,             // The error that rounding alone may put in it.
+  axis: Size,                // Where halving should help most.
+  is_ceiling: Bool = false,  // Whether the gap is a product's ceiling.
 }
 
 inline fn Sampler.sample_plain(
@@ -214,13 +221,19 @@ fn Sampler.sample_product(
   estimate = @product.estimate(term.factors, box)
   @evaluations += @product.samples.size
 
-  (own_gap, axis) = match steepness.unseen_axis(term.factors, box, edges) {
+  unseen = steepness.unseen_axis(term.factors, box, edges)
+  (own_gap, axis) = match unseen {
     some(axis) => (ceiling.ceiling(term.factors, edges) + estimate.mean.abs(), axis)
     none => (estimate.gap, estimate.roughest_axis)
   }
 
-  gap = if place.is_whole() { max(own_gap, estimate.spread()) } else { own_gap }
-  Finding { mean: estimate.mean, gap, rounding: rounding_noise(estimate, box, term.domain), axis }
+  Finding {
+    mean: estimate.mean,
+    gap: if place.is_whole() { max(own_gap, estimate.spread()) } else { own_gap },
+    rounding: rounding_noise(estimate, box, term.domain),
+    axis,
+    is_ceiling: unseen is not none,
+  }
 }
 
 spec fn is_box_of(place: Cell, domain: [Bounds], box: [Side]) -> Bool {

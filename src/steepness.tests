@@ -1,6 +1,7 @@
 import math { pi }
 import random { Rng }
 import ./ledger { Goal }
+import ./region { OutOfRange }
 import ./solver
 import ./term { parse_terms }
 import /test/known
@@ -71,4 +72,22 @@ test "poles on some axes, on shared ones and under logs come to their values" {
     ("1 power(-2)[1] * power(1)[2] 1e-20..1 0..2", 2e20),
   )
   expect finds(text, exact, 1e-4)
+}
+
+test "a product isn't refused because its ceiling is out of range in a wide box" {
+  (text, exact) = each(
+    ("1 power(14) * exponential(-1) 0..1e20", F64(15.0).gamma()),
+    ("1 gaussian(0, 1) * power(2) 0..1e150", F64(pi / 2.0).sqrt()),
+    ("1e-300 power(-3) * power(2) 1e-160..1", 1e-300 * F64(1e160).ln()),
+  )
+  expect finds(text, exact, 1e-6)
+}
+
+test "nor is one whose weight is 0, but one whose values overflow is" {
+  goal = Goal { tolerance: 1e-6 }
+  weightless = parse_terms("0 power(20) * exponential(-1) 0..1e20")
+  expect solver.solve(weightless, goal, 1).summary.total.error == 0.0
+
+  huge = parse_terms("1 power(200) * exponential(-1) 0..1e20")
+  expect solver.solve(huge, goal, 1) fails OutOfRange { line: 1 }
 }
