@@ -1,7 +1,9 @@
 // A bound on the mean size of a product in a box, which needs no samples.
+import ./bell { Parabola }
 import ./blind_spots { Edges, sum_at_peak }
 import ./divergence
 import ./factor { Axes, Factor, Factors, pole_axes }
+import ./rule { Side }
 
 // It multiplies the most that each factor can be. A pole has no such limit, so think of each axis
 // as running from t = 0 to 1. The poles together are then at most their sizes at t = 1, times
@@ -15,17 +17,33 @@ pub fn ceiling(factors: Factors, edges: [Edges]) -> F64 {
   // Under that weighting, the mean of |ln t|^n is at most (n / margin)^n.
   depth = F64(factors.count(factor => factor.integrand is :log)) / margin
   var log = -F64(pole_axes(factors, from_zero).size()) * margin.ln()
+  var log_of_bell = 0.0
   for factor in factors {
     own = factor.axes.pick(edges)
-    log += match factor.integrand {
+    most = match factor.integrand {
       :cosine(_) => 0.0
       :log => largest_log(own, depth).ln()
       _ if factor.has_pole(from_zero) => log_at(factor, narrowest(own))
       else => log_at(factor, sum_at_peak(factor.integrand, own) else panic("it has a peak"))
     }
+
+    if bell.is_part(factor) { log_of_bell += most } else { log += most }
   }
 
+  // The bell's own top is lower than its factors' together, unless a wide box's rounding swamps it.
+  log += log_of_bell.min_ignoring_nan(top_of_bell(factors, edges))
   if log.is_nan() { F64.infinity() } else { log.exp() }
+}
+
+fn top_of_bell(factors: [Factor], edges: [Edges]) -> F64 {
+  var top = 0.0
+  for axis, side in edges {
+    middle = side.low + (side.high - side.low) / 2.0
+    half_width = max(middle - side.low, side.high - middle)
+    top += Parabola.of(factors, axis, Side { middle, half_width }).top()
+  }
+
+  top
 }
 
 fn log_at(factor: Factor, sum: F64) -> F64 {

@@ -28,3 +28,13 @@ test "the ceiling is finite and holds where poles and logs meet" {
 
 expect bound_of("1 gaussian(0.3, 1e-9)[2] * exponential(-2)[1] 1..2 0..1")
   .is_near(F64(-2.0).exp(), 1e-15)
+
+test "the ceiling of Gaussians and exponentials is their product's own highest value" {
+  (function, highest) = each(
+    ("gaussian(0.3, 1e-3) * gaussian(0.31, 1e-3)", F64(-25.0).exp()),
+    ("gaussian(0, 0.1) * exponential(50)", F64(12.5).exp()),
+    ("gaussian(0, 0.1) * exponential(200)", F64(150.0).exp()),
+    ("exponential(900) * exponential(-901)", 1.0),
+  )
+  expect highest <= bound_of("1 {function} 0..1") <= highest * (1.0 + 1e-6)
+}

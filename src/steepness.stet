@@ -2,10 +2,12 @@
 //
 // A product's samples can't be trusted to show this. Two factors can make a peak where neither has
 // one, and one factor's slope can disguise another's peak. But neither can happen in a box across
-// which every factor changes gently.
+// which the bell and each other factor change gently.
 import math
+import ./bell { Parabola }
 import ./blind_spots { Edges }
 import ./factor { Axes, Factor, pole_axes }
+import ./integrand { Integrand }
 import ./rule { Side }
 import ./term { max_dimensions }
 
@@ -21,31 +23,33 @@ pub type Steepness { by_axis: [F64; max_dimensions] = [0.0; max_dimensions] }
 // Leaves out any pole, since no halving makes that gentler.
 pub fn Steepness.of(factors: [Factor], box: [Side], edges: [Edges]) -> Steepness {
   var steepness = Steepness {}
+  for axis, side in box {
+    steepness.by_axis[axis] = Parabola.of(factors, axis, side).steepness()
+  }
+
   for factor in factors {
-    own = factor.axes.pick(edges)
+    per_length = rate(factor.integrand, factor.axes.pick(edges))
     for axis, side in box {
-      if factor.axes.has(axis) {
-        steepness.by_axis[axis] += side.half_width * rate(factor, own, side.middle)
-      }
+      if factor.axes.has(axis) { steepness.by_axis[axis] += side.half_width * per_length }
     }
   }
 
   steepness
 }
 
-// How fast a factor changes along an axis, for its size. `own` has the edges on all of its axes.
-fn rate(factor: Factor, own: [Edges], middle: F64) -> F64 {
+// How fast a factor changes along each of its own axes, for its size.
+fn rate(integrand: Integrand, own: [Edges]) -> F64 {
   sum = Edges.sum(own)
   mean_sum = (sum.low + sum.high) / 2.0
-  match factor.integrand {
-    :gaussian(center, width) => ((middle - center) / width).hypot(1.0) / width
+  match integrand {
+    :gaussian(_, _) | :exponential(_) => 0.0  // These are in the bell.
     :lorentzian(center, width) => {
       var distance = width
       for side in own { distance = max(distance, side.distance_to(center)) }
       tail_sharpness / distance
     }
     :breit_wigner(mass, width) => tail_sharpness / max(mass * width, sum.distance_to(mass * mass))
-    :exponential(k) | :cosine(k) => k.abs()
+    :cosine(frequency) => frequency.abs()
     :power(p) if p < 0.0 => if sum.low == 0.0 { 0.0 } else { (p * (p - 1.0)).sqrt() / sum.low }
     :power(p) => (p * (p - 1.0)).abs().sqrt() / mean_sum
     :log => 1.0 / mean_sum

@@ -91,3 +91,10 @@ test "nor is one whose weight is 0, but one whose values overflow is" {
   huge = parse_terms("1 power(200) * exponential(-1) 0..1e20")
   expect solver.solve(huge, goal, 1) fails OutOfRange { line: 1 }
 }
+
+test "slopes that cancel don't force fine halving" {
+  cube = " 0..1".repeat(4)
+  area = F64(pi).sqrt() * 1e-3 * F64(-25.0).exp()
+  expect finds("1 gaussian(0.3, 1e-3) * gaussian(0.31, 1e-3){cube}", area.powi(4), 1e-2, 1_000_000)
+  expect finds("1 exponential(100) * exponential(-101){cube}", F64(-1.0).expm1().powi(4), 1e-6)
+}
