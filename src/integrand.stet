@@ -53,10 +53,21 @@ pub simd fn Integrand.log_shape(self, edit sums: [F64], edit signs: [F64]) {
       @shape(edit sums)
       for i in 0..sums.size {
         signs[i] *= F64(1.0).copysign(sums[i])
-        sums[i] = sums[i].abs().ln()
+        size = sums[i].abs()
+        sums[i] = if size < F64.smallest_normal() { log_of_underflow } else { size.ln() }
       }
     }
   }
+}
+
+// What `log_shape` gives if it works out the function's value first, and that underflows.
+const log_of_underflow = F64.smallest_normal().ln()
+
+// How far a logarithm from `log_shape` may be from the truth. From 1 up, none of the value is
+// known.
+pub inline fn Integrand.slip(self, log: F64) -> F64 {
+  is_lost = log == log_of_underflow and self is not :gaussian(_, _) | :exponential(_) | :power(_)
+  if is_lost { 1.0 } else { 4.0 * F64.epsilon() * log.abs() }
 }
 
 inline fn square(x: F64) -> F64 { x * x }

@@ -12,6 +12,7 @@ const share_of_second = 1e-6
 pub type ProductRule {
   pub readonly samples: List<F64> = [],  // The product's values in the latest box.
   logs: List<F64> = [],                  // The logarithms of their sizes.
+  slips: List<F64> = [],                 // How far those may be from the truth.
   sums: List<F64> = [],                  // For one factor at a time.
 }
 
@@ -23,6 +24,7 @@ pub fn ProductRule.estimate(edit self, factors: [Factor], box: [Side]) -> Estima
   count = rule.sample_count(box.size)
   refill(edit @samples, count, 1.0)
   refill(edit @logs, count, 0.0)
+  refill(edit @slips, count, 0.0)
   for factor in factors { @multiply_by(factor, box) }
   exponentiate(edit @samples, @logs)
   Estimate { ..rule.weigh(box, @samples), roughest_axis: @roughest_axis(box.size) }
@@ -43,7 +45,10 @@ fn ProductRule.multiply_by(edit self, factor: Factor, box: [Side]) {
 
   rule.sum_parts(factor.integrand, own[..box.size], edit @sums)
   factor.integrand.log_shape(edit @sums, edit @samples)
-  for i, log in @sums { @logs[i] += log }
+  for i, log in @sums {
+    @logs[i] += log
+    @slips[i] += factor.integrand.slip(log)
+  }
 }
 
 simd fn exponentiate(edit signs: [F64], logs: [F64]) {
@@ -65,4 +70,23 @@ fn ProductRule.roughest_axis(self, dimensions: Size) -> Size {
   }
 
   roughest
+}
+
+// The most that any sample lost by a factor's underflow, or by the rounding of the logarithms.
+pub fn ProductRule.worst_loss(self) -> F64 {
+  var worst = 0.0
+  for i, slip in @slips {
+    loss = if slip < 1.0 { slip * @samples[i].abs() } else { (@logs[i] + slip).exp() }
+    if loss > worst { worst = loss }  // A logarithm of minus infinity gives NaN, and loses nothing.
+  }
+
+  worst
+}
+
+// About how much the product changes across the box along one axis.
+pub fn ProductRule.change_along(self, axis: Size, dimensions: Size, estimate: Estimate) -> F64 {
+  if dimensions == 1 { return estimate.highest - estimate.lowest }
+
+  along = rule.differences(@samples, dimensions, axis)
+  along.first + along.second
 }

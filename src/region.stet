@@ -230,7 +230,7 @@ fn Sampler.sample_product(
   Finding {
     mean: estimate.mean,
     gap: if place.is_whole() { max(own_gap, estimate.spread()) } else { own_gap },
-    rounding: rounding_noise(estimate, box, term.domain),
+    rounding: product_noise(@product, estimate, box, term.domain),
     axis,
     is_ceiling: unseen is not none,
   }
@@ -277,7 +277,22 @@ fn rounding_noise(estimate: Estimate, box: [Side], domain: [Bounds]) -> F64 {
     width += side.half_width
   }
 
+  noise_of_sums(estimate, box) + (estimate.highest - estimate.lowest) * (shift / width)
+}
+
+// The same for a product. Its boxes can be far narrower along one axis than another, so it takes
+// each axis's slope by itself.
+fn product_noise(product: ProductRule, estimate: Estimate, box: [Side], domain: [Bounds]) -> F64 {
+  var noise = noise_of_sums(estimate, box) + F64(box.size) * product.worst_loss()
+  for axis, side in box {
+    shift = coordinate_error(side, domain[axis])
+    noise += product.change_along(axis, box.size, estimate) * (shift / side.half_width)
+  }
+
+  noise
+}
+
+inline fn noise_of_sums(estimate: Estimate, box: [Side]) -> F64 {
   largest = max(estimate.lowest.abs(), estimate.highest.abs())
-  from_sums = 16.0 * F64(box.size) * F64.epsilon() * largest
-  from_sums + (estimate.highest - estimate.lowest) * (shift / width)
+  16.0 * F64(box.size) * F64.epsilon() * largest
 }

@@ -140,7 +140,7 @@ inline fn genz_malik(box: [Side], samples: [F64]) -> Estimate {
 }
 
 // How the samples change along one axis, on the line through the center.
-pub data Differences { second: F64, fourth: F64 }
+pub data Differences { first: F64, second: F64, fourth: F64 }
 
 pub fn differences(samples: [F64], dimensions: Size, axis: Size) -> Differences {
   require 2 <= dimensions <= max_dimensions
@@ -150,7 +150,11 @@ pub fn differences(samples: [F64], dimensions: Size, axis: Size) -> Differences 
   outer_at = inner_at + 2 * dimensions
   inner_bend = samples[inner_at] + samples[inner_at + 1] - 2.0 * samples[center_at]
   outer_bend = samples[outer_at] + samples[outer_at + 1] - 2.0 * samples[center_at]
-  Differences { second: outer_bend.abs(), fourth: (inner_bend - outer_bend / 7.0).abs() }
+  Differences {
+    first: (samples[outer_at + 1] - samples[outer_at]).abs(),
+    second: outer_bend.abs(),
+    fourth: (inner_bend - outer_bend / 7.0).abs(),
+  }
 }
 
 // Starts the list with the 2^n points that are off center on every axis. Each axis doubles it.
