@@ -34,5 +34,6 @@ These hold for plain terms and for products, alone or mixed, on any number of th
 - A term diverges if, for some k axes whose LOW is 0, the exponents of the powers that use no other axes add up to −k or less. A sum of several counts if it's within 1e-12 of that.
 - A peak that's narrow along one axis doesn't force fine halving along the others.
 - Until a product's peaks are resolved, a region's error is a bound on its value. That's held to 1e290, and doesn't refuse the term, while the region can still be halved.
+- Along axes that have never been halved, a product's rules aren't trusted for agreeing. Its error is at least what its factors' steepness there makes likely.
 - What a factor loses by underflow counts in the error, however large the others are.
 - A product has one row in the table, with each factor's brackets as written, and ` * ` between factors.

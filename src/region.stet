@@ -2,10 +2,11 @@
 import ./blind_spots { Edges }
 import ./ceiling
 import ./cell { Cell }
+import ./factor { Axes }
 import ./integrand { Integrand }
 import ./product_rule { ProductRule }
 import ./rule { Estimate, Side }
-import ./steepness
+import ./steepness { Steepness }
 import ./term { Bounds, Term, max_dimensions }
 
 // No list is long enough for a sum of numbers of this size to overflow.
@@ -221,9 +222,16 @@ fn Sampler.sample_product(
   estimate = @product.estimate(term.factors, box)
   @evaluations += @product.samples.size
 
+  // Halving along one factor's axis doesn't check another's rules. So along the axes that have
+  // never been halved, the error is at least what their steepness makes likely.
+  steepness = Steepness.of(term.factors, box, edges)
+  unchecked = steepness.along(Axes.matching(place.spans, span => span.depth == 0))
+  likely = unchecked.likely_error() * estimate.largest()
+
   unseen = steepness.unseen_axis(term.factors, box, edges)
   (own_gap, axis) = match unseen {
     some(axis) => (ceiling.ceiling(term.factors, edges) + estimate.mean.abs(), axis)
+    none if likely > estimate.gap => (likely, unchecked.steepest_axis())
     none => (estimate.gap, estimate.roughest_axis)
   }
 
@@ -293,6 +301,5 @@ fn product_noise(product: ProductRule, estimate: Estimate, box: [Side], domain: 
 }
 
 inline fn noise_of_sums(estimate: Estimate, box: [Side]) -> F64 {
-  largest = max(estimate.lowest.abs(), estimate.highest.abs())
-  16.0 * F64(box.size) * F64.epsilon() * largest
+  16.0 * F64(box.size) * F64.epsilon() * estimate.largest()
 }

@@ -156,3 +156,8 @@ test "what a factor loses by underflow is in the value or the error, however lar
   total = outcome.summary.total
   expect total.value.is_near(exact, total.error + 1e-6 * exact) and total.error < limit
 }
+
+test "the error of any product's first estimate covers its true miss" (seed: Int) {
+  var rng = random.new(seed)
+  expect is_first_error_enough(known.draw_product(edit rng))
+}

@@ -20,6 +20,8 @@ pub data Estimate {
 // mean is between the lowest sample and the highest.
 pub fn Estimate.spread(self) -> F64 { max(@highest - @mean, @mean - @lowest) }
 
+pub fn Estimate.largest(self) -> F64 { max(@lowest.abs(), @highest.abs()) }
+
 // Whether the function is a polynomial whose mean the better rule gets exactly, on any box.
 pub fn is_exact(integrand: Integrand) -> Bool {
   integrand is :power(degree) and 0.0 <= degree <= 7.0 and degree == degree.floor()

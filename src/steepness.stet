@@ -14,6 +14,9 @@ import ./term { max_dimensions }
 // The rules see a product's shape if its steepness, taken as a vector, is no longer than this.
 const max_seen = 4.0
 
+// Genz and Malik's rule errs by 3e-8 for exp(x) from -1 to 1, and by 1e-6 or so across more axes.
+const error_at_one = 1e-6
+
 // Beside a peak that falls as 1 / r², the higher derivatives grow as if it were this much nearer.
 const tail_sharpness = 2.5
 
@@ -56,15 +59,27 @@ fn rate(integrand: Integrand, own: [Edges]) -> F64 {
   }
 }
 
-fn Steepness.steepest_axis(self) -> Size {
+pub fn Steepness.steepest_axis(self) -> Size {
   @by_axis.find_max_by(it => it) else panic("there's an axis")
 }
 
+fn Steepness.squared(self) -> F64 { math.dot(@by_axis, @by_axis) }
+
+pub fn Steepness.along(self, axes: Axes) -> Steepness {
+  var kept = Steepness {}
+  for axis, value in @by_axis {
+    if axes.has(axis) { kept.by_axis[axis] = value }
+  }
+
+  kept
+}
+
+// About the error of a rule of degree 7, as a share of the largest sample.
+pub fn Steepness.likely_error(self) -> F64 { error_at_one * @squared().powi(4) }
+
 // Returns none if the samples see the product's shape, and otherwise the axis to halve.
-pub fn unseen_axis(factors: [Factor], box: [Side], edges: [Edges]) -> Size? {
-  steepness = Steepness.of(factors, box, edges)
-  is_gentle = math.dot(steepness.by_axis, steepness.by_axis) <= max_seen * max_seen
-  if not is_gentle { return steepness.steepest_axis() }
+pub fn Steepness.unseen_axis(self, factors: [Factor], box: [Side], edges: [Edges]) -> Size? {
+  if not @squared() <= max_seen * max_seen { return @steepest_axis() }
 
   // A pole's axes shrink together, which is what brings its ceiling down.
   poles = pole_axes(factors, Axes.matching(edges, side => side.low == 0.0))

@@ -98,3 +98,10 @@ test "slopes that cancel don't force fine halving" {
   expect finds("1 gaussian(0.3, 1e-3) * gaussian(0.31, 1e-3){cube}", area.powi(4), 1e-2, 1_000_000)
   expect finds("1 exponential(100) * exponential(-101){cube}", F64(-1.0).expm1().powi(4), 1e-6)
 }
+
+test "a factor whose rules agree by accident is checked, though another's axis is halved first" {
+  tuned = each("cosine(4.2510756650856765)", "breit_wigner(1.3, 0.9)")
+  other = each("power(-0.05)", "power(1)", "log()", "exponential(-3)", "gaussian(0.3, 1e-4)")
+  text = "1 {tuned}[1, 2, 3] * {other}[4] 0..1 0..1 0..1 0..1"
+  expect finds(text, known_value(text), each(1e-1, 3e-2, 1e-2, 1e-4), 1_000_000)
+}
