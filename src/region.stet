@@ -228,7 +228,7 @@ fn Sampler.sample_product(
   unchecked = steepness.along(Axes.matching(place.spans, span => span.depth == 0))
   likely = unchecked.likely_error() * estimate.largest()
 
-  unseen = steepness.unseen_axis(term.factors, box, edges)
+  unseen = steepness.unseen_axis(box)
   (own_gap, axis) = match unseen {
     some(axis) => (ceiling.ceiling(term.factors, edges) + estimate.mean.abs(), axis)
     none if likely > estimate.gap => (likely, unchecked.steepest_axis())

@@ -20,17 +20,24 @@ const error_at_one = 1e-6
 // Beside a peak that falls as 1 / r², the higher derivatives grow as if it were this much nearer.
 const tail_sharpness = 2.5
 
-// For each axis, about the K with which exp(K x) would be as hard to integrate from -1 to 1.
-pub type Steepness { by_axis: [F64; max_dimensions] = [0.0; max_dimensions] }
+pub type Steepness {
+  // For each axis, about the K with which exp(K x) would be as hard to integrate from -1 to 1.
+  by_axis: [F64; max_dimensions] = [0.0; max_dimensions],
+  poles: Axes = Axes {},  // The axes of the poles that the box touches.
+}
 
-// Leaves out any pole, since no halving makes that gentler.
 pub fn Steepness.of(factors: [Factor], box: [Side], edges: [Edges]) -> Steepness {
-  var steepness = Steepness {}
+  from_zero = Axes.matching(edges, side => side.low == 0.0)
+  var steepness = Steepness { poles: pole_axes(factors, from_zero) }
   for axis, side in box {
     steepness.by_axis[axis] = Parabola.of(factors, axis, side).steepness()
   }
 
   for factor in factors {
+    // Halving never makes this one gentler, so its axis would keep a pole's from being halved.
+    is_scale_free = factor.integrand is :power(_) | :log and factor.axes.is_within(from_zero)
+    if is_scale_free and steepness.poles.size() > 0 { continue }
+
     per_length = rate(factor.integrand, factor.axes.pick(edges))
     for axis, side in box {
       if factor.axes.has(axis) { steepness.by_axis[axis] += side.half_width * per_length }
@@ -53,7 +60,7 @@ fn rate(integrand: Integrand, own: [Edges]) -> F64 {
     }
     :breit_wigner(mass, width) => tail_sharpness / max(mass * width, sum.distance_to(mass * mass))
     :cosine(frequency) => frequency.abs()
-    :power(p) if p < 0.0 => if sum.low == 0.0 { 0.0 } else { (p * (p - 1.0)).sqrt() / sum.low }
+    :power(p) if p < 0.0 => (p * (p - 1.0)).sqrt() / sum.low
     :power(p) => (p * (p - 1.0)).abs().sqrt() / mean_sum
     :log => 1.0 / mean_sum
   }
@@ -78,14 +85,13 @@ pub fn Steepness.along(self, axes: Axes) -> Steepness {
 pub fn Steepness.likely_error(self) -> F64 { error_at_one * @squared().powi(4) }
 
 // Returns none if the samples see the product's shape, and otherwise the axis to halve.
-pub fn Steepness.unseen_axis(self, factors: [Factor], box: [Side], edges: [Edges]) -> Size? {
+pub fn Steepness.unseen_axis(self, box: [Side]) -> Size? {
   if not @squared() <= max_seen * max_seen { return @steepest_axis() }
 
   // A pole's axes shrink together, which is what brings its ceiling down.
-  poles = pole_axes(factors, Axes.matching(edges, side => side.low == 0.0))
   var widest: Size? = none
   for axis, side in box {
-    if poles.has(axis)
+    if @poles.has(axis)
         and not (widest is some(other) and box[other].half_width >= side.half_width) {
       widest = axis
     }

@@ -69,6 +69,7 @@ test "poles on some axes, on shared ones and under logs come to their values" {
     ("1 power(-0.9)[2] 0..1e9 0..1 0..1", 1e10),
     ("1 power(-0.5)[1] * power(-0.5)[2] 0..1e12 0..1", 4e6),
     ("1 power(-0.5)[1] * power(-1) 0..1 0..1", pi + F64(4.0).ln()),
+    ("1 power(5)[1] * power(-6.5) 0..1 0..1", 0.362518755),
     ("1 power(-2)[1] * power(1)[2] 1e-20..1 0..2", 2e20),
   )
   expect finds(text, exact, 1e-4)
@@ -104,4 +105,20 @@ test "a factor whose rules agree by accident is checked, though another's axis i
   other = each("power(-0.05)", "power(1)", "log()", "exponential(-3)", "gaussian(0.3, 1e-4)")
   text = "1 {tuned}[1, 2, 3] * {other}[4] 0..1 0..1 0..1 0..1"
   expect finds(text, known_value(text), each(1e-1, 3e-2, 1e-2, 1e-4), 1_000_000)
+}
+
+test "a pole that only a high power on one of its axes tames comes to its value" (seed: Int) {
+  var rng = random.new(seed)
+  (rise, degree) = (20.0 * rng.float(), 0.3 + rng.float())
+
+  // With x = s u, it's the integral of u^rise s^(degree - 1), up to s = 1 / max(u, 1 - u).
+  upper = known_value("1 power({rise}) * power({-degree}) 0.5..1")
+  var lower = 0.0, coefficient = 1.0
+  for n in 0..80 {
+    lower += coefficient * F64(0.5).pow(rise + F64(n + 1)) / (rise + F64(n + 1))
+    coefficient *= (degree + F64(n)) / F64(n + 1)
+  }
+
+  text = "1 power({rise})[1] * power({degree - 2.0 - rise}) 0..1 0..1"
+  expect finds(text, (lower + upper) / degree, 1e-3, 1_000_000)
 }
