@@ -9,14 +9,15 @@ import ./rule { Side }
 // as running from t = 0 to 1. The poles together are then at most their sizes at t = 1, times
 // t^(margin - 1) for each of their axes, and the mean of that is 1 / margin.
 //
-// The answer is infinite if doubles can't hold it.
-pub fn ceiling(factors: Factors, edges: [Edges]) -> F64 {
+// It returns the bound times `volume`, since beside a pole the bound alone may overflow. The answer
+// is infinite if doubles can't hold it.
+pub fn ceiling(factors: Factors, edges: [Edges], volume: F64) -> F64 {
   from_zero = Axes.matching(edges, side => side.low == 0.0)
   margin = divergence.margin(factors, from_zero)
 
   // Under that weighting, the mean of |ln t|^n is at most (n / margin)^n.
   depth = F64(factors.count(factor => factor.integrand is :log)) / margin
-  var log = -F64(pole_axes(factors, from_zero).size()) * margin.ln()
+  var log = volume.ln() - F64(pole_axes(factors, from_zero).size()) * margin.ln()
   var log_of_bell = 0.0
   for factor in factors {
     own = factor.axes.pick(edges)

@@ -6,7 +6,7 @@ import /test/known
 fn bound_of(text: Str) -> F64 {
   term = parse_terms(text)[0]
   edges = term.domain.map(bounds => Edges { low: bounds.low, high: bounds.high })
-  ceiling(term.factors, edges) * term.scale()
+  ceiling(term.factors, edges, 1.0) * term.scale()
 }
 
 test "no product's integral is above its ceiling" (seed: Int) {

@@ -244,3 +244,12 @@ test "products with narrow peaks, hidden peaks and poles come to their true tota
   )
   with_tool(() => { expect meets(input, tolerance, options, exact) })
 }
+
+test "a product that only just converges gets its best answer, with the rest in its error"
+    with scenarios {
+  with_tool(() => {
+    run = run_command("-t 1e-6", input: "1 power(-0.5) * power(-0.49999999999) 0..1")
+    expect run.stdout.ends_with("NOT met: double precision can't reach it\n")
+    expect printed_number(run.stdout, "total").is_near(0.99e11, printed_number(run.stdout, "error"))
+  })
+}

@@ -1,6 +1,6 @@
 // A region is a cell of one term's domain, with what it adds to the weighted sum.
 import ./blind_spots { Edges }
-import ./ceiling
+import ./ceiling { ceiling }
 import ./cell { Cell }
 import ./factor { Axes }
 import ./integrand { Integrand }
@@ -164,7 +164,7 @@ fn Sampler.measure(edit self, index: Size, take place: Cell) -> Measured {
   (volume, scale) = (place.volume(), term.scale())
   value = mean * volume * scale
   noise = max(rounding * volume, underflow)
-  var error = max(gap * volume, noise) * scale.abs()
+  var error = max(gap, noise) * scale.abs()
 
   // In a wide box a product's ceiling can be far above any of its values, until halving lowers it.
   if is_ceiling and can_halve and not error <= max_magnitude {
@@ -177,15 +177,15 @@ fn Sampler.measure(edit self, index: Size, take place: Cell) -> Measured {
 
   Measured {
     region: Region(index, place, value, error, if can_halve { u8(axis) } else { none }),
-    is_only_rounding: gap * volume <= noise,
+    is_only_rounding: gap <= noise,
   }
 }
 
 // What one box's samples show.
 data Finding {
   mean: F64,
-  gap: F64,                  // The mean's error, apart from rounding.
-  rounding: F64,             // The error that rounding alone may put in it.
+  gap: F64,                  // The mean's error, apart from rounding, times the cell's volume.
+  rounding: F64,             // The error that rounding alone may put in the mean.
   axis: Size,                // Where halving should help most.
   is_ceiling: Bool = false,  // Whether the gap is a product's ceiling.
 }
@@ -209,7 +209,12 @@ inline fn Sampler.sample_plain(
   // A whole domain has no parent to be compared with, so its rules' agreement isn't trusted.
   is_unchecked = place.is_whole() and not rule.is_exact(integrand)
   gap = if is_unchecked { max(own_gap, estimate.spread()) } else { own_gap }
-  Finding { mean: estimate.mean, gap, rounding: rounding_noise(estimate, box, domain), axis }
+  Finding {
+    mean: estimate.mean,
+    gap: gap * place.volume(),
+    rounding: rounding_noise(estimate, box, domain),
+    axis,
+  }
 }
 
 fn Sampler.sample_product(
@@ -228,11 +233,11 @@ fn Sampler.sample_product(
   unchecked = steepness.along(Axes.matching(place.spans, span => span.depth == 0))
   likely = unchecked.likely_error() * estimate.largest()
 
-  unseen = steepness.unseen_axis(box)
+  (unseen, volume) = (steepness.unseen_axis(box), place.volume())
   (own_gap, axis) = match unseen {
-    some(axis) => (ceiling.ceiling(term.factors, edges) + estimate.mean.abs(), axis)
-    none if likely > estimate.gap => (likely, unchecked.steepest_axis())
-    none => (estimate.gap, estimate.roughest_axis)
+    some(axis) => (ceiling(term.factors, edges, volume) + estimate.mean.abs() * volume, axis)
+    none if likely > estimate.gap => (likely * volume, unchecked.steepest_axis())
+    none => (estimate.gap * volume, estimate.roughest_axis)
   }
 
   Finding {
