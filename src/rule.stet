@@ -82,12 +82,12 @@ const paired_nodes = [
   Node { offset: 0.207784955007898468, kronrod: 0.204432940075298892 },
 ]
 
-inline fn add_kronrod_points(integrand: Integrand, side: Side, edit sums: List<F64>) {
+fn add_kronrod_points(integrand: Integrand, side: Side, edit sums: List<F64>) {
   sums.push(integrand.part(side.middle))
   for node in paired_nodes { sums.extend(side.parts(integrand, node.offset)) }
 }
 
-inline fn gauss_kronrod(samples: [F64]) -> Estimate {
+fn gauss_kronrod(samples: [F64]) -> Estimate {
   var kronrod = middle_node.kronrod * samples[0], gauss = middle_node.gauss * samples[0]
   for i, node in paired_nodes {
     pair = samples[2 * i + 1] + samples[2 * i + 2]
@@ -103,7 +103,7 @@ pub const inner_offset = F64(9.0 / 70.0).sqrt()
 pub const outer_offset = F64(9.0 / 10.0).sqrt()
 pub const corner_offset = F64(9.0 / 19.0).sqrt()
 
-inline fn add_genz_malik_points(integrand: Integrand, box: [Side], edit sums: List<F64>) {
+fn add_genz_malik_points(integrand: Integrand, box: [Side], edit sums: List<F64>) {
   var buffer = [0.0; max_dimensions]
   for axis, side in box { buffer[axis] = integrand.part(side.middle) }
   middles = buffer[..box.size]
@@ -117,7 +117,7 @@ inline fn add_genz_malik_points(integrand: Integrand, box: [Side], edit sums: Li
 
 // From Genz and Malik, "An adaptive algorithm for numerical integration over an N-dimensional
 // rectangular region", 1980.
-inline fn genz_malik(box: [Side], samples: [F64]) -> Estimate {
+fn genz_malik(box: [Side], samples: [F64]) -> Estimate {
   center_at = 1 << box.size
   outer_at = center_at + 1 + 2 * box.size
   planes_at = outer_at + 2 * box.size
