@@ -117,6 +117,8 @@ test "a peak that's lost in the rounding of wide bounds is left in the error" wi
     ("1 gaussian(0, 1) -1e20..1e20", 2.506628275),
     ("1 gaussian(100, 1) -1e20..200", 2.506628275),
     ("1 exponential(1) -1e20..0", 1.0),
+    ("1 gaussian(0, 1)[1] * power(1)[2] -1e20..1e20 0..2", 5.013256549),
+    ("1e11 gaussian(0, 1) * gaussian(10, 1) -1e20..1e20", 2.461573958),
   )
   with_tool(() => {
     run = run_command("-t 1e-6", input: input)

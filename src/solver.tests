@@ -150,3 +150,34 @@ test "a budget that ends while a ridge is being found isn't spent on one large b
   // Batches of 8,192 evaluations leave an error of 91, and batches of full size leave 141.
   expect outcome.summary.total.error < 110.0
 }
+
+// The last term has enough regions to go into piles, and the products never do.
+const with_products = """
+  30 gaussian(0.3, 1e-3)[2] * cosine(3)[1] 0..1 0..1
+  -2 power(-0.5) * log() 0..1
+  0.5 exponential(1)[1] 0..1 -1..1
+  1 lorentzian(0.4, 0.05) 0..1 0..1
+  """
+
+test "threads in any order bring products and plain terms to their known sum" {
+  terms = parse_terms(with_products)
+  threads = each(1, 2, 5)
+  outcome = simulate(only: [], () => solve(terms, Goal { tolerance: 1e-6 }, threads))
+  total = outcome.summary.total
+  expect outcome.verdict == :converged and total.error <= 1e-6
+  expect total.value.is_near(terms.map(term => known.value(term)).sum(), 1e-6)
+}
+
+test "with products, threads in any order stay within the budget" {
+  goal = Goal { tolerance: 1e-12, budget: each(66, 3000) }
+  outcome = simulate(only: [], () => solve(parse_terms(with_products), goal, 3))
+  expect outcome.verdict == :out_of(:budget)
+  expect goal.budget is some(budget) and budget - 34 < outcome.summary.total.evaluations <= budget
+}
+
+test "effort goes to the products with the most weight, whatever its sign" {
+  lines = [1.0, -1e4, 1e-12, 0.0].map(weight => "{weight} log() * power(-0.5) 0..1")
+  outcome = solve(parse_terms(lines.join("\n")), Goal { tolerance: 1e-6 }, each(1, 4))
+  spent = outcome.summary.terms.map(subtotal => subtotal.evaluations)
+  expect 15 < spent[0] < spent[1] and spent[2] == 15 and spent[3] == 15
+}
