@@ -65,5 +65,7 @@ fn main() -> u8 {
   var rng = random.new(1)
   is_grid_good = survey("round parameters", grid())
   is_drawn_good = survey("random terms", List.filled_by(20_000, _ => known.draw_term(edit rng)))
-  if is_grid_good and is_drawn_good { 0 } else { 1 }
+  products = List.filled_by(5000, _ => known.draw_product(edit rng))
+  are_products_good = survey("random products", products)
+  if is_grid_good and is_drawn_good and are_products_good { 0 } else { 1 }
 }
