@@ -13,7 +13,7 @@ These hold for plain terms and for products, alone or mixed, on any number of th
 5. Effort goes to the terms that add the most error to my weighted sum.
 6. The evaluations that I'm told of are the ones that were spent, and never more than my budget.
 7. A term isn't taken as accurate just because its two rules agree on its first estimate.
-8. A product that diverges is refused, and one that converges is never called divergent, beyond the 1e-12 below, in whatever order I write its factors and axes.
+8. A product that diverges is refused, and one that converges is never called divergent, beyond README.md's 1e-12, in whatever order I write its factors and axes.
 
 ## Other rules
 - Errors add up by their size, so those of terms with opposite signs don't cancel.
@@ -29,11 +29,9 @@ These hold for plain terms and for products, alone or mixed, on any number of th
 - There's no budget unless I ask for one.
 - One evaluation is the whole term at one of a rule's points. Work that the vector code discards isn't counted.
 - A faster build needn't print the same digits, even with one thread.
-- A term has one to eight factors, joined by `*`. Each may list its axes in brackets, from 1 and in any order, and otherwise has them all. Only the axes of a power or a log need bounds of 0 or more.
-- Empty brackets, and an axis that's repeated, not whole or out of range, are refused with the word "axis". A ninth factor, or a missing one, is refused with the word "factor".
-- A term diverges if, for some k axes whose LOW is 0, the exponents of the powers that use no other axes add up to −k or less. A sum of several counts if it's within 1e-12 of that.
+- Empty brackets, and an axis that's repeated, not whole or out of range, are refused with the word "axis". A ninth factor, or a missing one, is refused with the word "factor". An axis is written as an integer, so `[1.0]` is refused too.
 - A peak that's narrow along one axis doesn't force fine halving along the others.
-- Until a product's peaks are resolved, a region's error is a bound on its value. That's held to 1e290, and doesn't refuse the term, while the region can still be halved.
+- A product isn't refused because the bound on a wide region's value is over 1e290. That region's error counts as 1e290 while it can still be halved.
 - Along axes that have never been halved, a product's rules aren't trusted for agreeing. Its error is at least what its factors' steepness there makes likely.
-- What a factor loses by underflow counts in the error, however large the others are.
+- What a factor loses by underflow counts in the error, however large the others are. A cosine's angle beyond 9e15 refuses a product, however small the others are.
 - A product has one row in the table, with each factor's brackets as written, and ` * ` between factors.

@@ -22,7 +22,7 @@ Adds up many weighted integrals on all cores. Each thread keeps halving the regi
 A term's contribution and error both include its weight. With several threads, the last digits and the evaluations vary a little from run to run.
 
 ## Input
-Each line of the file, or of standard input, has a weight, a function, and `LOW..HIGH` for each of 1 to 16 dimensions. A `#` begins a comment. Below, s is the sum of the coordinates, and r is the distance from the point (C, C, …).
+Each line of the file, or of standard input, has a weight, a function or a product of functions, and `LOW..HIGH` for each of 1 to 16 dimensions. A `#` begins a comment. Below, s is the sum of the coordinates, and r is the distance from the point (C, C, …).
 
 | Function | Value |
 |-|-|
@@ -46,6 +46,17 @@ A tight tolerance in five or more dimensions can take minutes and gigabytes, so 
 
 Bounds are finite, and a large number can stand in for infinity. Coordinates are measured from LOW, so a HIGH of 1e20 does no harm, but a LOW that's far from a peak costs digits. `gaussian(0, 1)` over `-1e10..1e10` can't meet a tolerance below 1e-5, and says so.
 
+### Products
+A term can multiply up to eight factors with `*`. Each is a function, which may be followed by its axes in square brackets:
+
+    5 breit_wigner(91.19, 2.495)[1] * power(-1)[1] * gaussian(0, 0.3)[2, 3] 100..1e6 -1..1 -1..1
+
+- Axes are numbered from 1, in the order of the bounds, and listed in any order. A factor without brackets has them all. Its s and r use only its own axes.
+- Factors may share axes, and the term is constant along an axis that none uses. Only the axes of a power or a log need bounds of 0 or more.
+- A term is refused as diverging if, for some k axes whose LOW is 0, the exponents of the powers that use no other axes add up to −k or less. A sum of several counts if it's within 1e-12 of that. So `power(-1.5) * power(1) 0..1` is accepted, and comes to 2.
+- One evaluation is the whole product at one point.
+- A factor may be too small or too large for a double if the others make up for it. A Lorentzian or a resonance that underflows is the exception, and what it loses is in the error. A resonance that overflows refuses the term.
+
 ## How far to trust the error
 A region's error is the gap between two rules, which can agree by accident. So halves are also compared with their parent, and each one's error is at least a quarter of the change that they made to its value. A term's first estimate has no parent, and follows this rule:
 
@@ -53,22 +64,28 @@ A region's error is the gap between two rules, which can agree by accident. So h
 
 So a term is halved unless it's too small or too flat to matter. Only `power(P)` with a whole P from 0 to 7 is spared, since it's integrated exactly. This costs an easy term two more estimates, and a heavy run next to nothing.
 
+A product can have a peak where none of its factors does. So in a region that's wide beside any factor's features, the error is a bound on the whole value there, and the region is halved along the axis where it's too wide. A run that stops at that stage may print an error that's far too large, up to 1e290.
+
 The error is still an estimate and not a bound, though it's usually too large. `stet run test/survey.stet` compares single terms with their known values, in one to five dimensions, at tolerances from 1e-2 to 1e-6, on one thread and with a budget of 300,000:
 
 | Terms | Successes | Outside the tolerance | The worst, in tolerances |
 |-|-:|-:|-:|
 | Round parameters on the unit cube | 18,964 | 22 | 3.9 |
 | Random parameters and boxes | 97,594 | 86 | 5.4 |
+| Random products | 24,741 | 8 | 3.5 |
 
-So about one success in a thousand misses. In a one-off trial on ten times as many random terms, before the program was tuned, 713 of 983,100 missed, and the worst by 14 times. Leave that much room in your tolerance if it matters. Nothing limits the miss if the two rules and the parent all agree by accident.
+So about one success in a thousand misses, and one in three thousand for products. In a one-off trial on ten times as many random terms, before the program was tuned, 713 of 983,100 missed, and the worst by 14 times. On ten times as many products, 86 of 247,399 missed, and the worst by 5.2 times. Leave that much room in your tolerance if it matters. Nothing limits the miss if the two rules and the parent all agree by accident.
 
 ## How it works
 | File in src/ | |
 |-|-|
-| term, integrand | The input, and the built-in functions |
+| term, factor, integrand | The input, a product's factors, and the built-in functions |
+| divergence | Whether a term's integral is finite |
 | cell | Boundaries, as whole numbers over powers of two |
 | rule | The Gauss–Kronrod rule for one dimension, and Genz–Malik for more |
 | blind_spots | A bound on the error when the samples have missed a peak |
+| product_rule | The same rules for a product, whose factors are multiplied by adding their logarithms |
+| steepness, ceiling, bell | Whether samples can see a product's shape, and a bound on its value if they can't |
 | region | A cell's value and error, and whether halving can still help |
 | packing, pile | Regions in 16 or 24 bytes, in piles of one term and nearly one error |
 | rows, series | Arithmetic on 16 numbers at once |
@@ -81,7 +98,7 @@ So about one success in a thousand misses. In a one-off trial on ten times as ma
 
 A worker halves a term's first 32 regions one at a time, by the plain code. After that it keeps them in piles, whose errors are within a quarter of each other, and halves its worst piles with vector instructions. Those use the same rule at the same points, but gather the arithmetic: the 93 samples of a Gaussian in five dimensions, for instance, are added up as products of a few factors for each axis. Each point still counts as one evaluation. A region's value and error are the plain code's to within rounding, and the error is then rounded up by less than one part in four million.
 
-The plain code still takes every term in one dimension, any region that's outside the range of the vector code or beside a peak as narrow as rounding, and any that's too narrow to pack. That's a side of less than 2⁻¹⁹ of the domain's in five dimensions, or about 2⁻⁴¹ in two.
+The plain code still takes every product, every term in one dimension, any region that's outside the range of the vector code or beside a peak as narrow as rounding, and any that's too narrow to pack. That's a side of less than 2⁻¹⁹ of the domain's in five dimensions, or about 2⁻⁴¹ in two.
 
 ## Speed
 `tmp/integrate examples/heavy.txt -t 1e-6` adds up 60 terms in one to five dimensions, in two billion evaluations:
@@ -95,6 +112,17 @@ The plain code still takes every term in one dimension, any region that's outsid
 
 Workers check regions out and hand them in by batches of up to about 4,000. They spend under 2% of their time in calls to the coordinator, including waits for its lock, and under 1% on trading.
 
+Products don't go into piles, so they're slower. `tmp/integrate examples/products.txt -t 1e-9` adds up seven in one to four dimensions, in 84 million evaluations. These times are from a faster machine with AVX-512, so heavy.txt is shown again beside them:
+
+| | products.txt | heavy.txt |
+|-|-:|-:|
+| Four cores | 0.61 s | 0.16 s |
+| One core | 2.2 s | 0.56 s |
+| Evaluations a second, on one core | 38 million | 3,500 million |
+| Memory | 140 MB | 240 MB |
+
+A Gaussian in four dimensions takes about the same evaluations when it's written as two factors, and 30 times as long. One factor that lists all the axes is as fast as it is without brackets.
+
 ## What's proved
 A proof is about calls that return, so none says that a run ends, or that it doesn't stop at one of the checks further down.
 
@@ -106,7 +134,7 @@ A proof is about calls that return, so none says that a run ends, or that it doe
 - That's about one worker at a time. Dealing out the first regions, and adding up the workers' and the mailboxes' at the end, aren't proved, but are checked on every run.
 
 **The box that's sampled is the region's.**
-- On both paths, the middles and half-widths that a rule is given are worked out from that half's own cell and the term's bounds. That a side's fraction becomes a double exactly is only tested, and so is all that's done with the box, including scaling by its volume.
+- On both paths, the middles and half-widths that a rule is given are worked out from that half's own cell and the term's bounds. That a side's fraction becomes a double exactly is only tested, and so is all that's done with the box, including giving each factor its own axes and scaling by the volume.
 
 **A region's error counts until both halves are back.**
 - The ledger opens with each first region's error. After that only a hand-in changes which errors it counts, and by just what the receipt has.
@@ -131,5 +159,7 @@ A proof is about calls that return, so none says that a run ends, or that it doe
 - That heaps give up their worst regions first, and keep their values and errors, and that the ledger's error is that of all the regions after every turn.
 - That runs end, with the threads in many simulated orders, and take about as many evaluations as the textbook algorithm.
 - That a sampler's count is the number of the rules' points, and that effort follows the weights.
-- That the error of a term's first estimate covers its true miss, on random terms in one to five dimensions.
+- That the error of a term's first estimate covers its true miss, on random terms and products in one to five dimensions.
+- That a product is refused as diverging just when the rule above says so, in any order of its factors and axes. It's compared with a model that tries every choice of axes.
+- That a product's peaks are found, whether they're one factor's or only the product's, without fine halving along other axes, and that what its factors lose by underflow is in its error.
 - Parsing, printing and all of the numerical work, including finding sharp peaks. Results are compared with known integrals, some with bounds 1e30 widths from a peak, and some that underflow before they're weighted.

@@ -28,6 +28,11 @@ const output_lost: u8 = 3
 //     cosine(K)           cos(K s)
 //     power(P)            s^P
 //     log()               ln s
+//
+// Up to eight functions can be multiplied with *. Each may list its own axes in
+// brackets, counting the bounds from 1, and its s and r then use only those:
+//
+//     5 breit_wigner(91.19, 2.495)[1] * gaussian(0, 0.3)[2, 3] 100..1e6 -1..1 -1..1
 data Options {
   file: cli.FileOrDash?,
   tolerance: Positive,     // the absolute error to allow in the sum

@@ -255,3 +255,11 @@ test "a product that only just converges gets its best answer, with the rest in 
     expect printed_number(run.stdout, "total").is_near(0.99e11, printed_number(run.stdout, "error"))
   })
 }
+
+test "the help shows how to write a product" with scenarios {
+  with_tool(() => {
+    help = run_command("--help").stdout
+    example = help.lines().first_where(line => line.contains("] * ")) else panic("it has one")
+    expect run_command("-t 1e-9", input: example).exit_code == 0
+  })
+}
