@@ -4,11 +4,11 @@
 There are none.
 
 ## Rules that always hold
-These hold for plain terms and for products, alone or mixed, on any number of threads.
+These hold for plain terms and for products, alone or mixed, on any number of threads, with an absolute tolerance, a relative one or both.
 
 1. No part of my domain is skipped or counted twice: waiting and in-progress regions cover it exactly once, with whole-number fractions as their boundaries.
 2. A region's error counts until both of its halves are returned.
-3. I'm told of success only when the total estimated error that's printed meets my tolerance, with no region still being worked on.
+3. I'm told of success only when the total estimated error that's printed meets my tolerance, with no region still being worked on. With `--relative`, that's the fraction times the size of the total that's printed, or `--tolerance` if that's larger.
 4. A sharp peak isn't reported as nothing because the samples missed it, whether it's one factor's or appears only in a product.
 5. Effort goes to the terms that add the most error to my weighted sum.
 6. The evaluations that I'm told of are the ones that were spent, and never more than my budget.
@@ -20,8 +20,9 @@ These hold for plain terms and for products, alone or mixed, on any number of th
 - A region waits while its error is far below the worst one that can still be halved. It qualifies at half of that error, and never at a quarter.
 - Regions whose errors are within a quarter of each other may be halved in either order.
 - A region stops being halved when its error and the change from its parent are only rounding, or its halves would be too narrow for doubles. Its error still counts.
-- Underflow counts as rounding: a region's error is at least 2e-308 times its term's weight and domain's volume.
-- If such regions alone exceed the tolerance, the run goes on until they hold half of the error, and then gives up.
+- Underflow counts as rounding: a region's error is at least 2e-308 times its term's weight and domain's volume. With `--relative` it's also at least the smallest double, 5e-324, unless the weight is 0. So a total that has lost its digits by underflow isn't a success.
+- If such regions alone exceed the tolerance, the run goes on until they hold half of the error, and then gives up. With `--relative`, they have to exceed the tolerance of the largest total that the other regions' errors allow.
+- A total of 0 meets a relative tolerance only with an error of 0, as when every weight is 0.
 - A run gives up when it has used 70% of the memory. That's the machine's, the container's, or what `STET_MEMORY` says, as in `STET_MEMORY=2G`.
 - A term is refused if it diverges, if its bounds aren't in rising order, if a sample overflows or a cosine's angle is beyond 9e15, or if a region's value or error comes to more than 1e290. If that happens after some halvings, the other terms' results aren't printed either.
 - A term is also refused if its weight, multiplied by each width in turn, ever leaves a double's normal range. A weight of 0 is allowed.
