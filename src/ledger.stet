@@ -4,8 +4,23 @@ import math
 import sorted { SortedMap }
 import ./error_sum { ErrorSum }
 import ./region { Region }
+import ./value_sum { ValueSum }
 
-pub data Goal { tolerance: F64, budget: Int? = none }
+pub type Proportion = F64 where 0.0 < it < 1.0, "must be above 0 and below 1"
+
+pub data Goal {
+  tolerance: F64 = 0.0,          // This much error is allowed whatever the total is.
+  relative: Proportion? = none,  // So is this part of the total's size.
+  budget: Int? = none,
+}
+
+pub fn Goal.is_relative(self) -> Bool { @relative is not none }
+
+// The most error that this total may have.
+pub fn Goal.tolerance_for(self, total: F64) -> F64 {
+  fraction = @relative else return @tolerance
+  max(@tolerance, fraction * total.abs())
+}
 
 pub type Resource = budget | memory | precision
 pub type Verdict = converged | out_of(Resource)
@@ -121,6 +136,7 @@ pub type Receipt {
   pub readonly evaluations: Int = 0,
   taken_off: F64 = 0.0,  // The sum of the parents' errors, to within rounding.
   change: Tally = Tally {},
+  value_change: ValueSum = ValueSum(false),
 }
 
 pub fn Receipt.new() -> Receipt { Receipt {} }
@@ -197,6 +213,9 @@ pub fn Receipt.record_groups(edit self, parents: [Group], halves: [Group]) {
 
 pub fn Receipt.record_evaluations(edit self, evaluations: Int) { @evaluations += evaluations }
 
+// Takes the values of all the batch's halves, less those of their parents.
+pub fn Receipt.record_values(edit self, change: ValueSum) { @value_change = change }
+
 // Regions that are alike, which a worker would like to halve.
 pub data Offer {
   error: F64,  // None of them has more than this, and all are in its band.
@@ -221,13 +240,14 @@ data Batch { regions: Size = 0, error: F64 = 0.0, evaluations: Int = 0 }
 pub type Ledger {
   pub readonly goal: Goal,
   tally: Tally,  // Every region, whether it's waiting or in progress.
+  values: ValueSum,  // Of the same regions.
   in_progress: List<Batch>,  // One for each worker.
   exhausted: Resource? = none,  // Once this is set, no more regions go out.
   pub readonly evaluations: Int,  // Including those that the batches in progress will take.
   pub readonly sampled: Int,  // The evaluations that samplers have counted, by the receipts so far.
   pub readonly verdict: Verdict? = none,
 }
-  claim if @verdict == :converged { @tally.error() <= @goal.tolerance }
+  claim if @verdict == :converged { @tally.error() <= @goal.tolerance_for(@values.value()) }
   claim if @verdict is not none {
     every batch in @in_progress { batch.regions == 0 }
   }
@@ -235,8 +255,10 @@ pub type Ledger {
   claim @evaluations == @sampled + @in_progress.sum(batch => batch.evaluations)
   claim every batch in @in_progress { batch.regions > 0 or batch.evaluations == 0 }
 
-  // Only a receipt changes which errors count.
-  claim every method except [hand_in] { identical(@tally, old @tally) and @sampled == old @sampled }
+  // Only a receipt changes which errors and values count.
+  claim every method except [hand_in] {
+    identical(@tally, old @tally) and identical(@values, old @values) and @sampled == old @sampled
+  }
 
 // The budget doesn't cover one estimate of each term.
 pub data BudgetTooSmall { needed: Int }
@@ -259,11 +281,16 @@ pub fn Ledger.new(goal: Goal, workers: Size, regions: [Region], evaluations: Int
   }
 
   goal.check_budget(evaluations)
-  var tally = Tally {}
-  for region in regions { tally.add(region) }
+  var tally = Tally {}, values = ValueSum(goal.is_relative())
+  for region in regions {
+    tally.add(region)
+    values.add_all([region.value])
+  }
+
   var ledger = Ledger {
     goal,
     tally,
+    values,
     in_progress: List.filled(workers, Batch {}),
     evaluations,
     sampled: evaluations,
@@ -275,6 +302,12 @@ pub fn Ledger.new(goal: Goal, workers: Size, regions: [Region], evaluations: Int
 
 // The total estimated error.
 pub fn Ledger.error(self) -> F64 { @tally.error() }
+
+// The weighted sum so far, if the goal is relative.
+pub fn Ledger.total(self) -> F64 { @values.value() }
+
+// A relative tolerance moves with the total, up or down, at each hand-in.
+fn Ledger.tolerance(self) -> F64 { @goal.tolerance_for(@total()) }
 
 // Whether a region with this error is worth halving now. Ask only while there's no verdict.
 pub fn Ledger.is_urgent(self, error: F64) -> Bool { band(error) >= @tally.lowest_urgent_band() }
@@ -337,7 +370,7 @@ spec fn Ledger.should_grant(self, offer: Offer) -> Bool {
 
 // Once the regions in progress hold all the error that's over the tolerance, no more may be needed.
 fn Ledger.excess(self) -> F64 {
-  @error() - @goal.tolerance - math.sum_of(@in_progress, batch => batch.error)
+  @error() - @tolerance() - math.sum_of(@in_progress, batch => batch.error)
 }
 
 // A batch takes no more regions once it has this many evaluations.
@@ -354,7 +387,7 @@ fn Ledger.affordable(self, cost: Int, batch: Batch) -> Int? {
 // Two sums of one batch's errors differ by less than this factor, in whatever order they're added.
 const rounding_margin = 1.0 + 1e-9
 
-// Replaces the errors of a worker's batch with those of their halves.
+// Replaces the errors and values of a worker's batch with those of their halves.
 pub fn Ledger.hand_in(edit self, worker: Size, receipt: Receipt) {
   require 0 < receipt.halved, receipt.halved == @in_progress[worker].regions
   require receipt.taken_off <= @in_progress[worker].error * rounding_margin
@@ -373,9 +406,10 @@ pub fn Ledger.hand_in(edit self, worker: Size, receipt: Receipt) {
   }
 
   // Success isn't withheld.
-  claim if @is_idle() and @error() <= @goal.tolerance { @verdict == :converged }
+  claim if @is_idle() and @error() <= @tolerance() { @verdict == :converged }
 
   @tally.merge(receipt.change)
+  @values.merge(receipt.value_change)
   @sampled += receipt.evaluations
   @in_progress[worker] = Batch {}
   @decide()
@@ -400,7 +434,7 @@ fn Ledger.decide(edit self) {
   // Halves may turn out worse than their parent seemed, so nothing is decided until all are back.
   if not @is_idle() { return }
 
-  if @error() <= @goal.tolerance {
+  if @error() <= @tolerance() {
     @verdict = :converged
   } else if @is_out_of_precision() {
     @verdict = :out_of(:precision)
@@ -413,5 +447,8 @@ fn Ledger.decide(edit self) {
 // they hold most of the error, so that its answer is about the best that doubles allow.
 fn Ledger.is_out_of_precision(self) -> Bool {
   settled = @tally.settled_error.value()
-  settled > @goal.tolerance and settled >= @tally.open_error.value()
+
+  // The open regions may still add as much as their error to the total, and so raise the tolerance.
+  open = @tally.open_error.value()
+  settled >= open and settled > @goal.tolerance_for(@total().abs() + open)
 }

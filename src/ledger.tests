@@ -1,5 +1,6 @@
 import sim
 import tasks
+import ./cell { Cell }
 import ./plain
 import ./region { Sampler }
 import ./term { parse_terms }
@@ -212,4 +213,87 @@ fn is_accepted(ledger: Ledger, receipt: Receipt) -> Bool {
   }) catch _ {
     false
   }
+}
+
+fn open_region(value: F64, error: F64) -> Region { Region(0, Cell.whole(1), value, error, 0) }
+
+fn settled_region(value: F64, error: F64) -> Region { Region(0, Cell.whole(1), value, error, none) }
+
+fn receipt_with_values(parent: Region, lower: Region, upper: Region) -> Receipt {
+  var receipt = receipt_for(parent, lower, upper), change = ValueSum(true)
+  change.add_all([lower.value, upper.value, -parent.value])
+  receipt.record_values(change)
+  receipt
+}
+
+test "a relative tolerance is a part of the total's size, unless the absolute one is larger" {
+  total = each(8.0, -8.0)
+  expect Goal { relative: 0.25 }.tolerance_for(total) == 2.0
+  expect Goal { tolerance: 1.0, relative: 0.25 }.tolerance_for(total) == 2.0
+  expect Goal { tolerance: 3.0, relative: 0.25 }.tolerance_for(total) == 3.0
+  expect Goal { tolerance: 1.0 }.tolerance_for(total) == 1.0
+  expect Goal { relative: 0.25 }.tolerance_for(0.0) == 0.0
+}
+
+test "a relative tolerance is for the whole sum, after its terms have canceled" {
+  (other, is_met) = each((-92.0, true), (-92.5, false), (-108.0, true))
+  regions = [open_region(100.0, 1.0), open_region(other, 1.0)]
+  expect (Ledger(Goal { relative: 0.25 }, 1, regions, 30).verdict == :converged) == is_met
+}
+
+test "the tolerance rises and falls with the total" {
+  (value, error, is_met) = each((0.5, 0.5, false), (100.0, 9.0, true), (-100.0, 9.0, true))
+  (parent, half) = (open_region(10.0, 4.0), open_region(value, error))
+  var ledger = Ledger(Goal { relative: 0.25 }, 1, [parent], 15)
+  expect ledger.check_out(0, offers([parent])) == 1 and ledger.total() == 10.0
+  ledger.hand_in(0, receipt_with_values(parent, half, half))
+  expect ledger.total() == 2.0 * value and (ledger.verdict == :converged) == is_met
+}
+
+test "success waits for a region in progress, whose halves may shrink the total" {
+  (first, second) = (open_region(50.0, 20.0), open_region(50.0, 20.0))
+  (same, opposite) = (open_region(25.0, 0.1), open_region(-24.5, 0.1))
+  var ledger = Ledger(Goal { relative: 0.125 }, 2, [first, second], 30)
+  expect ledger.check_out(0, offers([first])) == 1 and ledger.check_out(1, offers([second])) == 1
+  ledger.hand_in(0, receipt_with_values(first, open_region(500.0, 0.1), same))
+  expect ledger.error() < ledger.tolerance() and ledger.verdict is none
+
+  ledger.hand_in(1, receipt_with_values(second, open_region(-500.0, 0.1), opposite))
+  expect ledger.total() == 0.5 and ledger.verdict is none
+}
+
+test "a huge first estimate leaves no rounding in the total" {
+  (huge, small) = (open_region(1e30, 1e30), open_region(1e-9, 1e-16))
+  var ledger = Ledger(Goal { relative: 1e-6 }, 1, [huge, small], 30)
+  expect ledger.check_out(0, offers([huge])) == 1
+  ledger.hand_in(0, receipt_with_values(huge, small, small))
+  expect ledger.total() == 3.0 * small.value and ledger.verdict == :converged
+}
+
+test "no more regions go out than could meet a relative tolerance" {
+  regions = List.filled(10, open_region(-3.0, 1.0))
+  var ledger = Ledger(Goal { relative: 0.25 }, 1, regions, 150)
+  expect ledger.check_out(0, offers(regions)) == 3
+}
+
+test "a relative tolerance isn't given up while the total may still grow to meet it" {
+  (settled, rough) = (settled_region(each(1.5, -1.5), 1.0), open_region(0.0, 0.75))
+  expect Ledger(Goal { relative: 0.25 }, 1, [settled, rough], 30).verdict == :out_of(:precision)
+
+  var ledger = Ledger(Goal { relative: 0.5 }, 1, [settled, rough], 30)
+  expect ledger.check_out(0, offers([rough])) == 1
+  (growth, verdict) = each((0.25, Verdict.converged), (0.0, Verdict.out_of(:precision)))
+  half = settled_region(growth * settled.value, 0.0)
+  ledger.hand_in(0, receipt_with_values(rough, half, half))
+  expect ledger.verdict == verdict
+}
+
+test "with a relative tolerance, a receipt is refused unless it has the values" {
+  (parent, half) = (open_region(8.0, 8.0), open_region(4.0, 0.25))
+  var ledger = Ledger(Goal { relative: 0.25 }, 1, [parent], 15)
+  expect ledger.check_out(0, offers([parent])) == 1
+  expect is_accepted(ledger, receipt_with_values(parent, half, half))
+
+  sim.allow_panics(1)
+  expect not is_accepted(ledger, receipt_for(parent, half, half))
 }

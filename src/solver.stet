@@ -57,8 +57,11 @@ fn Run.is_over(self) -> Bool { @is_abandoned or @ledger.verdict is not none }
 fn Run.retire(edit self, sums: Sums) { @sums.merge(sums) }
 
 fn Run.outcome(self, terms: [Term]) -> Outcome {
-  // Success is judged on the very error that's reported.
-  claim if result.verdict == :converged { result.summary.total.error <= @ledger.goal.tolerance }
+  // Success is judged on the very error and total that are reported.
+  claim if result.verdict == :converged {
+    result.summary.total.error <= @ledger.goal.tolerance_for(result.summary.total.value)
+  }
+
   claim if @ledger.goal.budget is some(budget) { result.summary.total.evaluations <= budget }
   claim result.summary.total.evaluations == @ledger.sampled
 
@@ -66,6 +69,10 @@ fn Run.outcome(self, terms: [Term]) -> Outcome {
   summary = @sums.summarize(terms)
   if summary.total.error != @ledger.error() or summary.total.evaluations != @ledger.evaluations {
     panic("the ledger doesn't match the regions")
+  }
+
+  if @ledger.goal.is_relative() and summary.total.value.bits() != @ledger.total().bits() {
+    panic("the ledger's total doesn't match the regions")
   }
 
   Outcome { verdict, summary }
