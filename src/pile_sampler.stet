@@ -7,6 +7,7 @@ import ./row_rule { RowRule }
 import ./rows { Lane, Row, has_lane, lanes, larger, row, zeros }
 import ./rule { Side }
 import ./term { Bounds, Term }
+import ./value_sum { ValueSum }
 
 // The lower or the upper halves of a row of regions.
 pub data Halves { regions: PackedRow = PackedRow {}, grades: Words = [0; lanes] }
@@ -190,6 +191,16 @@ pub simd fn PileSampler.halve_row(edit self, term: Term, pile: Pile, start: Size
   // The plain sampler takes a refused region's points again, and they're counted there.
   @evaluations += is_done.count_ones() * (@rule.points - points_before)
   (is_done, @parents.error(pile.grade, is_done))
+}
+
+// Adds the values of the halves that it has just made in these lanes, and takes off their parents'.
+pub simd fn PileSampler.add_value_change(self, done: u32, edit change: ValueSum) {
+  for halves in @halves { change.add_all(values_in(halves.regions, done, 1.0)) }
+  change.add_all(values_in(@parents, done, -1.0))
+}
+
+inline fn values_in(regions: PackedRow, chosen: u32, sign: F64) -> Row {
+  row(k => if has_lane(chosen, k) { sign * F64.from_bits(regions.value[k]) } else { 0.0 })
 }
 
 // Sets the halves' codes and sides. Returns their volume, and the lanes where they're wide enough

@@ -96,7 +96,7 @@ pub fn solve(terms: [Term], goal: Goal, threads: Threads) -> Outcome {
   run = Run { ledger, turned_away: List.filled(threads, none) }
   with Coordinator = run, Mail = trading.mailboxes(threads) {
     cores.each(threads, id => {
-      var worker = Worker(terms)
+      var worker = Worker(terms, goal.is_relative())
       for index in id..wholes.size by threads { worker.add(:one(wholes[index])) }
       work(edit worker, id, threads)
       Coordinator.retire(worker.add_up())

@@ -181,3 +181,56 @@ test "effort goes to the products with the most weight, whatever its sign" {
   spent = outcome.summary.terms.map(subtotal => subtotal.evaluations)
   expect 15 < spent[0] < spent[1] and spent[2] == 15 and spent[3] == 15
 }
+
+test "threads in any order meet a relative tolerance, for about the textbook algorithm's work" {
+  (text, threads) = (each(mixed, with_products), each(1, 2, 5))
+  terms = parse_terms(text)
+  outcome = simulate(only: [], () => solve(terms, Goal { relative: 1e-6 }, threads))
+  (total, exact) = (outcome.summary.total, terms.map(term => known.value(term)).sum())
+  expect outcome.verdict == :converged and total.error <= 1e-6 * total.value.abs()
+  expect total.value.is_near(exact, 1e-6 * exact.abs())
+  expect total.evaluations <= plain.integrate(text, 0.0, relative: 1e-6).evaluations * 5 / 4
+}
+
+test "in piles, a relative tolerance takes the work of the absolute one that it comes to" {
+  (text, tolerance) = busy_term()
+  terms = parse_terms(text)
+  expected = solve(terms, Goal { tolerance }, 1).summary.total
+  outcome = solve(terms, Goal { relative: tolerance / expected.value.abs() }, each(1, 3))
+  total = outcome.summary.total
+  expect outcome.verdict == :converged and total.value.is_near(expected.value, tolerance / 10.0)
+  expect (total.evaluations - expected.evaluations).abs() <= expected.evaluations / 20
+}
+
+test "a relative tolerance gets the same digits for the same work, in any units" {
+  (text, _) = busy_term()
+  (_, some(function)) = text.cut(' ') else panic("a weight comes first")
+  (goal, unit) = (Goal { relative: 1e-5 }, each(F64(1.0).ldexp(-600), F64(-1.0).ldexp(600)))
+  expected = solve(parse_terms("1 {function}"), goal, 1).summary.total
+  total = solve(parse_terms("{unit} {function}"), goal, 1).summary.total
+  expect total.value / unit == expected.value and total.evaluations == expected.evaluations
+}
+
+test "terms that nearly cancel get the digits of what's left" {
+  terms = parse_terms("1 gaussian(0.3, 0.1) 0..1 0..1\n-0.9999 gaussian(0.7, 0.1) 0..1 0..1")
+  outcome = solve(terms, Goal { relative: 1e-4 }, each(1, 4))
+  (total, exact) = (outcome.summary.total, 1e-4 * known.value(terms[0]))
+  expect outcome.verdict == :converged and total.error <= 1e-4 * total.value
+  expect total.value.is_near(exact, 1e-4 * exact)
+}
+
+test "a total of 0 can't meet a relative tolerance, but the run ends, and can meet an absolute one" {
+  terms = parse_terms(each("1 log() 0..1\n-1 log() 0..1", "1 log() 0..1\n1 power(0) 0..1"))
+  (tolerance, verdict) = each((0.0, Verdict.out_of(:precision)), (1e-9, Verdict.converged))
+  threads = each(1, 3)
+  outcome = simulate(only: [], () => solve(terms, Goal { tolerance, relative: 0.5 }, threads))
+  total = outcome.summary.total
+  expect outcome.verdict == verdict and total.value.abs() <= total.error <= max(tolerance, 1e-13)
+}
+
+test "with a relative tolerance, threads in any order stay within the budget" {
+  goal = Goal { relative: 1e-12, budget: 3000 }
+  outcome = simulate(only: [], () => solve(parse_terms(with_products), goal, 3))
+  expect outcome.verdict == :out_of(:budget)
+  expect 3000 - 34 < outcome.summary.total.evaluations <= 3000
+}

@@ -65,12 +65,12 @@ type WorkerId = Int where 0 <= it < 3
 const squares = "1 gaussian(0.3, 0.1) 0..1 0..1\n-2 cosine(9) 0..1 0..1"
 
 // Each turn starts or finishes a batch. Returns how many piles were traded.
-fn take_turns(turns: [WorkerId], tolerance: F64, check: fn([Region], Ledger)) -> Int {
+fn take_turns(turns: [WorkerId], goal: Goal, check: fn([Region], Ledger)) -> Int {
   terms = parse_terms(squares)
-  var sampler = Sampler(terms), workers = List.filled_by(3, _ => Worker(terms))
+  var sampler = Sampler(terms), workers = List.filled_by(3, _ => Worker(terms, goal.is_relative()))
   wholes = sampler.whole_domains()
   for region in wholes { workers[0].add(:one(region)) }
-  var ledger = Ledger(Goal { tolerance }, 3, wholes, sampler.evaluations)
+  var ledger = Ledger(goal, 3, wholes, sampler.evaluations)
 
   var is_busy = [false; 3], piles_traded = 0
   for id in turns {
@@ -100,14 +100,14 @@ fn tile_both_squares(regions: [Region]) -> Bool {
 test "in any order of turns, the regions tile each domain and the ledger has all their error" (
   turns: [WorkerId; 60],
 ) with Mail = mailboxes(3) {
-  _ = take_turns(turns, 1e-3, (regions, ledger) => {
+  _ = take_turns(turns, Goal { tolerance: 1e-3 }, (regions, ledger) => {
     expect ledger.error() == plain.total_error(regions) and tile_both_squares(regions)
   })
 }
 
 // Checks the same over enough turns that most regions are in piles, and returns how many were
 // traded.
-fn take_many_turns(seed: Int) -> Int {
+fn take_many_turns(seed: Int, goal: Goal = Goal { tolerance: 1e-7 }) -> Int {
   var rng = random.new(seed), turns = List<WorkerId>(), last = List<Region>()
   for _ in 0..40 {
     var round: List<WorkerId> = [0, 0, 1, 1, 2, 2]
@@ -115,8 +115,9 @@ fn take_many_turns(seed: Int) -> Int {
     turns += round
   }
 
-  piles_traded = take_turns(turns, 1e-7, (regions, ledger) => {
+  piles_traded = take_turns(turns, goal, (regions, ledger) => {
     expect ledger.error() == plain.total_error(regions)
+    if goal.is_relative() { expect ledger.total() == plain.total_value(regions) }
     last = copy regions
   })
 
@@ -130,4 +131,8 @@ test "that still holds once regions are halved in piles" (seed: Int) with Mail =
 
 test "that still holds when piles are traded" with Mail = mailboxes(3) {
   expect take_many_turns(each(1, 2)) > 0
+}
+
+test "with a relative tolerance, the ledger also has all their value" with Mail = mailboxes(3) {
+  expect take_many_turns(each(1..=4), Goal { relative: 1e-7 }) > 0
 }

@@ -22,4 +22,7 @@ pub fn ValueSum.merge(edit self, other: ValueSum) {
   if edit @sum is some(sum) and other.sum is some(part) { sum.merge(part) }
 }
 
+// Returns all that's been added, and starts again.
+pub fn ValueSum.take_all(edit self) -> ValueSum { replace(edit self, ValueSum(@is_kept())) }
+
 pub fn ValueSum.value(self) -> F64 { @sum?.value() else 0.0 }

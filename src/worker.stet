@@ -11,6 +11,7 @@ import ./region_heap { RegionHeap }
 import ./rows { lanes }
 import ./summary { Sums }
 import ./term { Term }
+import ./value_sum { ValueSum }
 
 part proofs/worker
 
@@ -41,6 +42,7 @@ pub type Worker {
   sampler: Sampler,
   pile_sampler: PileSampler = PileSampler(),
   census: Census = Census(),
+  value_change: ValueSum,               // What the batch has done to the total so far.
   keeping: Map<Size, Keeping> = Map(),  // For each term that it has worked on.
   waiting: RegionHeap = RegionHeap(),
   settled: List<Region> = [],
@@ -62,10 +64,10 @@ spec fn loose_coverage(regions: [Region], spot: Spot) -> Int {
   regions.sum(region => region.coverage(spot))
 }
 
-pub fn Worker.new(terms: [Term]) -> Worker {
+pub fn Worker.new(terms: [Term], is_relative: Bool = false) -> Worker {
   claim every spot: Spot { result.coverage(spot) == 0 }
 
-  Worker { terms, sampler: Sampler(terms) }
+  Worker { terms, sampler: Sampler(terms), value_change: ValueSum(is_relative) }
 }
 
 pub fn Worker.add(edit self, take lot: Lot) {
@@ -183,6 +185,7 @@ pub fn Worker.finish_batch(edit self) -> Receipt {
 
   receipt.record_groups(parents, @census.take_groups())
   receipt.record_evaluations(@evaluations() - evaluations_before)
+  receipt.record_values(@value_change.take_all())
   receipt
 }
 
@@ -208,13 +211,14 @@ fn Worker.halve(edit self, take region: Region, edit receipt: Receipt) {
     }
   }
 
-  (error, shelf) = (region.error, @count_halving(region.term))
+  (value, error, shelf) = (region.value, region.error, @count_halving(region.term))
   var halves = @sampler.halve(region)
   if shelf is not none {
     halves = (packing.rounded(halves.0), packing.rounded(halves.1))
   }
 
   receipt.record(error, halves.0, halves.1)
+  @value_change.add_all([halves.0.value, halves.1.value, -value])
   @keep(take halves.0, shelf)
   @keep(take halves.1, shelf)
 }
@@ -287,6 +291,7 @@ fn Worker.halve_pile(edit self, pile: Pile, edit refused: List<Region>) -> Group
     (done, error) = @pile_sampler.halve_row(@terms[pile.layout.term], pile, start)
     halved.regions += rows.size_of(done)
     halved.error += error
+    if @value_change.is_kept() { @pile_sampler.add_value_change(done, edit @value_change) }
     prove every spot: Spot {
       kept = pile.layout.coverage_of_lanes(@pile_sampler.halves[0].regions, done, lanes, spot)
         + pile.layout.coverage_of_lanes(@pile_sampler.halves[1].regions, done, lanes, spot)
