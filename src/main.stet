@@ -3,7 +3,7 @@ import cli
 import cores
 import io
 import ./integrand { Positive }
-import ./ledger { BudgetTooSmall, Goal }
+import ./ledger { BudgetTooSmall, Goal, Proportion }
 import ./region { OutOfRange }
 import ./report
 import ./solver { Threads }
@@ -33,15 +33,23 @@ const output_lost: u8 = 3
 // brackets, counting the bounds from 1, and its s and r then use only those:
 //
 //     5 breit_wigner(91.19, 2.495)[1] * gaussian(0, 0.3)[2, 3] 100..1e6 -1..1 -1..1
+//
+// Give --tolerance, --relative or both. With --relative, the tolerance is FRACTION
+// times the absolute value of the whole sum, so -r 1e-6 asks for about six digits.
+// With both it's the larger of the two, so add --tolerance if the sum may be 0.
 data Options {
   file: cli.FileOrDash?,
-  tolerance: Positive,     // the absolute error to allow in the sum
+  tolerance: Positive?,    // the absolute error to allow in the sum
+  relative: Proportion?,   // the error to allow as a part of the sum, above 0 and below 1
   threads: Threads?,       // how many workers to run (default: one for each core)
   max_evaluations: Size?,  // give up rather than evaluate more than N times
-}
+} where tolerance is not none or relative is not none, "--tolerance or --relative is needed"
 
 Options is cli.Cli {
-  file as "FILE", tolerance as "-t --tolerance ERROR", threads as "-j --threads"
+  file as "FILE",
+  tolerance as "-t --tolerance ERROR",
+  relative as "-r --relative FRACTION",
+  threads as "-j --threads"
 }
 
 type NoTerms {}
@@ -49,7 +57,9 @@ type NoTerms {}
 fn run(options: Options) -> u8 {
   // It exits with 0 only after the solver has met the tolerance that was asked for.
   claim before solver.solve(_, goal, _) {
-    identical(goal.tolerance, options.tolerance) and goal.budget == options.max_evaluations
+    identical(goal.tolerance, options.tolerance else 0.0)
+      and identical(goal.relative, options.relative)
+      and goal.budget == options.max_evaluations
   }
 
   claim if succeeds and result == 0 {
@@ -59,7 +69,12 @@ fn run(options: Options) -> u8 {
   terms = parse_terms(io.reader_or_stdin(options.file?.path()).read_all().utf8_lossy())
   if terms.is_empty() { fail NoTerms {} }
 
-  goal = Goal { tolerance: options.tolerance, budget: options.max_evaluations }
+  goal = Goal {
+    tolerance: options.tolerance else 0.0,
+    relative: options.relative,
+    budget: options.max_evaluations,
+  }
+
   outcome = solver.solve(terms, goal, options.threads else cores.count())
   io.write_stdout(report.format(terms, outcome)) catch e {
     return io.report(output_lost, "integrate: the output is incomplete: {e}")

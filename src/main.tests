@@ -263,3 +263,85 @@ test "the help shows how to write a product" with scenarios {
     expect run_command("-t 1e-9", input: example).exit_code == 0
   })
 }
+
+// Whether the run succeeds, and its total truly has the digits that were asked for.
+fn has_digits(input: Str, options: Str, fraction: F64, exact: F64) -> Bool {
+  run = run_command(options, input: input)
+  total = printed_number(run.stdout, "total")
+  run.exit_code == 0
+    and printed_number(run.stdout, "error") <= fraction * total.abs()
+    and total.is_near(exact, fraction * exact.abs())
+}
+
+test "a relative tolerance gets the digits of a tiny product, and of a huge sum below 0"
+    with scenarios {
+  tiny = "1e-9 breit_wigner(91.19, 2.495)[1] * power(2)[2] 6400..10000 0..1\n"
+  huge = "-1e30 gaussian(0.5, 0.2) 0..1 0..1\n1 lorentzian(0.5, 0.01) 0..1 0..1 0..1 0..1 0..1\n"
+  with_tool(() => {
+    expect has_digits(tiny, "--relative 1e-6 -j 1", 1e-6, 4.232777949684e-12)
+
+    // The budget is far too small for six digits of the second term.
+    expect has_digits(huge, "-r 1e-6 -j 4 --max-evaluations 1000000", 1e-6, -2.451235405004e29)
+  })
+}
+
+test "with both tolerances, the larger one counts" with scenarios {
+  (input, exact) = ("3 exponential(-2) 0..1\n", 1.296997075145)
+  with_tool(() => {
+    expect has_digits(input, "-r 1e-8 -t 1e-30", 1e-8, exact)
+    expect meets(input, 1e-8, "-r 1e-30", exact)
+    expect run_command("terms -j 1 -t 1e-4 -r 1e-9") == run_command("terms -j 1 -t 1e-4")
+    expect run_command("terms -j 1 -t 1e-9 -r 1e-4") == run_command("terms -j 1 -r 1e-4")
+  })
+}
+
+test "a relative tolerance that doubles can't reach gets the best answer, and exits with 1"
+    with scenarios {
+  with_tool(() => {
+    run = run_command("-r 1e-30 -j 1", input: "3 exponential(-2) 0..1\n")
+    expect run.exit_code == 1 and printed_number(run.stdout, "total").is_near(1.296997075145, 1e-12)
+    expect run.stdout.ends_with("NOT met: double precision can't reach it\n")
+  })
+}
+
+test "a sum with no weight meets a relative tolerance at once" with scenarios {
+  stdout = """
+    line  weight  function                  contribution     error  evaluations
+       1       0  gaussian(0, 1)  0.0000000000000000e+00  0.00e+00           15
+
+    total        0
+    error        0
+    evaluations  15
+    status       tolerance met
+
+    """
+  with_tool(() => {
+    expect run_command("-r 1e-3 -j 1", input: "0 gaussian(0, 1) 0..1\n") == CommandResult { stdout }
+  })
+}
+
+test "a peak that the first samples miss is found, though the total starts at 0" with scenarios {
+  (input, exact) = each(
+    ("1 gaussian(0.3, 1e-6) 0..1", 2.506628275e-6),
+    ("-1e-40 gaussian(0.3, 1e-5) 0..1 0..1", -6.283185307e-50),
+    ("1 gaussian(0.3, 1e-3) * gaussian(0.31, 1e-3) 0..1", 2.461573958e-14),
+  )
+  options = "-r 1e-6 -j {each(1, 4)}"
+  with_tool(() => { expect has_digits(input, options, 1e-6, exact) })
+}
+
+test "a fraction that isn't above 0 and below 1 is refused, and so is no tolerance at all"
+    with scenarios {
+  input = "3 exponential(-2) 0..1\n"
+  with_tool(() => {
+    for fraction in ["1", "0", "-0", "-0.5", "1.5", "1e-400", "nan", "inf", "-inf", "1%", ""] {
+      for option in ["--relative", "-r", "-t 1 -r"] {
+        run = run_command("{option} {fraction}", input: input)
+        expect run.exit_code == 2 and run.stdout == "" and run.stderr.contains("--relative")
+      }
+    }
+
+    expect run_command("-j 1", input: input)
+      == refusal("--tolerance or --relative is needed (see --help)")
+  })
+}
