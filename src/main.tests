@@ -345,3 +345,32 @@ test "a fraction that isn't above 0 and below 1 is refused, and so is no toleran
       == refusal("--tolerance or --relative is needed (see --help)")
   })
 }
+
+test "a total that loses its digits by underflow doesn't meet a relative tolerance" with scenarios {
+  (input, fraction) = each(
+    ("1e-30 gaussian(0, 1) 39..40", 0.9),
+    ("1e-20 gaussian(0, 1)[1] * power(1)[2] 100..200 0..1", 0.9),
+    ("-1e-300 exponential(-1) 50..51", 1e-3),
+    ("1e-305 lorentzian(0.3, 1e-5) 0..1 0..1", 1e-12),
+  )
+  with_tool(() => {
+    run = run_command("-r {fraction}", input: input)
+    expect run.exit_code == 1 and printed_number(run.stdout, "error") > 0.0
+    expect run.stdout.ends_with("NOT met: double precision can't reach it\n")
+  })
+}
+
+test "a total that's nearly that small gets the digits that it has" with scenarios {
+  with_tool(() => {
+    expect has_digits("1e-300 exponential(-1) 0..1", "-r 1e-12", 1e-12, 6.321205588285577e-301)
+    expect has_digits("1e-300 exponential(-1) 30..31", "-r 1e-6", 1e-6, 5.915145860e-314)
+    expect has_digits("1e-30 gaussian(0, 1) 39..40\n1 log() 0..1", "-r 1e-9", 1e-9, -1.0)
+  })
+}
+
+test "an absolute tolerance doesn't count that underflow" with scenarios {
+  with_tool(() => {
+    run = run_command("-t 1e-300", input: "1e-30 gaussian(0, 1) 39..40")
+    expect run.exit_code == 0 and run.stdout.contains("total        0\nerror        0\n")
+  })
+}

@@ -62,12 +62,15 @@ pub fn Region.cost(self) -> Int { 2 * rule.sample_count(@cell.spans.size) }
 // Measures regions. Each thread has its own.
 pub type Sampler {
   terms: [Term],
+  is_relative: Bool,  // Whether the run has a relative tolerance.
   samples: List<F64> = [],
   product: ProductRule = ProductRule(),
   pub readonly evaluations: Int = 0,
 }
 
-pub fn Sampler.new(terms: [Term]) -> Sampler { Sampler { terms } }
+pub fn Sampler.new(terms: [Term], is_relative: Bool = false) -> Sampler {
+  Sampler { terms, is_relative }
+}
 
 // Returns one region for each term, which covers its whole domain.
 pub fn Sampler.whole_domains(edit self) -> List<Region> {
@@ -163,7 +166,7 @@ fn Sampler.measure(edit self, index: Size, take place: Cell) -> Measured {
   // Near a singularity the mean is huge and the volume tiny, so those are multiplied first.
   (volume, scale) = (place.volume(), term.scale())
   value = mean * volume * scale
-  noise = max(rounding * volume, underflow)
+  noise = max(rounding * volume, @least_noise(scale))
   var error = max(gap, noise) * scale.abs()
 
   // In a wide box a product's ceiling can be far above any of its values, until halving lowers it.
@@ -179,6 +182,13 @@ fn Sampler.measure(edit self, index: Size, take place: Cell) -> Measured {
     region: Region(index, place, value, error, if can_halve { u8(axis) } else { none }),
     is_only_rounding: gap <= noise,
   }
+}
+
+// Scaling can underflow too, and take a region's error to 0 along with its value's digits. That
+// would meet any relative tolerance, so there the error stays at least the smallest double.
+inline fn Sampler.least_noise(self, scale: F64) -> F64 {
+  if not @is_relative or scale == 0.0 { return underflow }
+  underflow * max(1.0, F64.epsilon() / scale.abs())
 }
 
 // What one box's samples show.

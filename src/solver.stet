@@ -90,7 +90,7 @@ pub fn solve(terms: [Term], goal: Goal, threads: Threads) -> Outcome {
   claim before Ledger.new(given, _, _, _) { identical(given, goal) }
 
   goal.check_budget(terms.sum(term => rule.sample_count(term.domain.size)))
-  var sampler = Sampler(terms)
+  var sampler = Sampler(terms, goal.is_relative())
   wholes = sampler.whole_domains()
   ledger = Ledger(goal, threads, wholes, sampler.evaluations)
   run = Run { ledger, turned_away: List.filled(threads, none) }

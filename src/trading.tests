@@ -67,7 +67,8 @@ const squares = "1 gaussian(0.3, 0.1) 0..1 0..1\n-2 cosine(9) 0..1 0..1"
 // Each turn starts or finishes a batch. Returns how many piles were traded.
 fn take_turns(turns: [WorkerId], goal: Goal, check: fn([Region], Ledger)) -> Int {
   terms = parse_terms(squares)
-  var sampler = Sampler(terms), workers = List.filled_by(3, _ => Worker(terms, goal.is_relative()))
+  var sampler = Sampler(terms, goal.is_relative())
+  var workers = List.filled_by(3, _ => Worker(terms, goal.is_relative()))
   wholes = sampler.whole_domains()
   for region in wholes { workers[0].add(:one(region)) }
   var ledger = Ledger(goal, 3, wholes, sampler.evaluations)

@@ -67,7 +67,7 @@ spec fn loose_coverage(regions: [Region], spot: Spot) -> Int {
 pub fn Worker.new(terms: [Term], is_relative: Bool = false) -> Worker {
   claim every spot: Spot { result.coverage(spot) == 0 }
 
-  Worker { terms, sampler: Sampler(terms), value_change: ValueSum(is_relative) }
+  Worker { terms, sampler: Sampler(terms, is_relative), value_change: ValueSum(is_relative) }
 }
 
 pub fn Worker.add(edit self, take lot: Lot) {
