@@ -6,7 +6,7 @@ import /src/term { parse_terms }
 import ./known
 
 const tolerances = [1e-2, 1e-3, 1e-4, 1e-5, 1e-6]
-const budget = 300_000
+pub const budget = 300_000
 
 // The survey fails beyond these.
 const max_share_missed = 0.002
@@ -36,22 +36,24 @@ fn grid() -> List<Text> {
 }
 
 // Prints a line of results, and returns whether they're within the limits.
-fn survey(title: Str, texts: [Text]) -> Bool {
+pub fn survey(title: Str, texts: [Text], goals: [Goal]) -> Bool {
   var successes = 0, misses = 0, worst = 0.0, worst_run = ""
   for text in texts {
     terms = parse_terms(text)
     exact = known.value(terms[0])
-    for tolerance in tolerances {
-      outcome = solver.solve(terms, Goal { tolerance, budget }, 1)
+    for goal in goals {
+      outcome = solver.solve(terms, goal, 1)
       if outcome.verdict != :converged { break }
 
-      miss = (outcome.summary.total.value - exact).abs() / tolerance
+      total = outcome.summary.total.value
+      tolerance = if goal.relative is some(part) { part * total.abs() } else { goal.tolerance }
+      miss = (total - exact).abs() / tolerance
       if miss.is_nan() { panic("the known value is a number") }
       successes += 1
       if miss > 1.0 { misses += 1 }
       if miss > worst {
         worst = miss
-        worst_run = "{text} with -t {tolerance}"
+        worst_run = "{text} with a tolerance of {tolerance}"
       }
     }
   }
@@ -63,9 +65,11 @@ fn survey(title: Str, texts: [Text]) -> Bool {
 
 fn main() -> u8 {
   var rng = random.new(1)
-  is_grid_good = survey("round parameters", grid())
-  is_drawn_good = survey("random terms", List.filled_by(20_000, _ => known.draw_term(edit rng)))
+  goals = tolerances.map(tolerance => Goal { tolerance, budget })
+  is_grid_good = survey("round parameters", grid(), goals)
+  drawn = List.filled_by(20_000, _ => known.draw_term(edit rng))
+  is_drawn_good = survey("random terms", drawn, goals)
   products = List.filled_by(5000, _ => known.draw_product(edit rng))
-  are_products_good = survey("random products", products)
+  are_products_good = survey("random products", products, goals)
   if is_grid_good and is_drawn_good and are_products_good { 0 } else { 1 }
 }
