@@ -18,6 +18,16 @@ pub fn Goal.is_relative(self) -> Bool { @relative is not none }
 
 // The most error that this total may have.
 pub fn Goal.tolerance_for(self, total: F64) -> F64 {
+  // Meeting either tolerance is enough.
+  claim if not (@tolerance.is_nan() or total.is_nan()) {
+    @tolerance <= result and if @relative is some(part) { part * total.abs() <= result }
+  }
+
+  // A relative tolerance never passes a total that's smaller than its own error.
+  claim every error: F64 {
+    if error <= result and @tolerance < error { @is_relative() and error <= total.abs() }
+  }
+
   fraction = @relative else return @tolerance
   max(@tolerance, fraction * total.abs())
 }

@@ -59,7 +59,9 @@ fn Run.retire(edit self, sums: Sums) { @sums.merge(sums) }
 fn Run.outcome(self, terms: [Term]) -> Outcome {
   // Success is judged on the very error and total that are reported.
   claim if result.verdict == :converged {
-    result.summary.total.error <= @ledger.goal.tolerance_for(result.summary.total.value)
+    (total, goal) = (result.summary.total, @ledger.goal)
+    total.error <= goal.tolerance
+      or (goal.relative is some(fraction) and total.error <= fraction * total.value.abs())
   }
 
   claim if @ledger.goal.budget is some(budget) { result.summary.total.evaluations <= budget }
