@@ -36,15 +36,35 @@ Each line of the file, or of standard input, has a weight, a function or a produ
 
 | Option | |
 |-|-|
-| `-t`, `--tolerance ERROR` | The absolute error to allow in the sum. It's required. |
+| `-t`, `--tolerance ERROR` | The absolute error to allow in the sum. |
+| `-r`, `--relative FRACTION` | The error to allow as a part of the sum, above 0 and below 1. |
 | `-j`, `--threads N` | The number of workers. The default is one for each core. |
 | `--max-evaluations N` | Give up rather than evaluate the functions more than N times. |
+
+One of `-t` and `-r` is required. With both, the tolerance is the larger of the two.
 
 It exits with 0 if the tolerance was met. If the budget, the memory or double precision ran out first, it prints its best answer and the reason, and exits with 1. Bad input gives 2, and lost output 3.
 
 A tight tolerance in five or more dimensions can take minutes and gigabytes, so set a budget there.
 
 Bounds are finite, and a large number can stand in for infinity. Coordinates are measured from LOW, so a HIGH of 1e20 does no harm, but a LOW that's far from a peak costs digits. `gaussian(0, 1)` over `-1e10..1e10` can't meet a tolerance below 1e-5, and says so.
+
+### A relative tolerance
+With `--relative`, the tolerance is FRACTION times the absolute value of the total. So `-r 1e-6` asks for about six digits, whatever your units are:
+
+    echo '1e-9 breit_wigner(91.19, 2.495)[1] * power(2)[2] 6400..10000 0..1' | tmp/integrate -r 1e-6 -j 1
+
+    line  weight  function                                               contribution     error  evaluations
+       1    1e-9  breit_wigner(91.19, 2.495)[1] * power(2)[2]  4.2327779505534506e-12  4.12e-18         1955
+
+    total        4.2327779505534506e-12
+    error        4.1186741444583875e-18
+    evaluations  1955
+    status       tolerance met
+
+It applies to the whole weighted sum. A term that adds little may get few digits of its own, and terms that nearly cancel need many more.
+
+A sum that's really 0 has no digits to find, so the run goes on until precision, the budget or the memory runs out, and exits with 1. The exception is one whose weights are all 0. If yours may be 0, add a `-t` that's small enough not to matter, as in `-r 1e-6 -t 1e-12`.
 
 ### Products
 A term can multiply up to eight factors with `*`. Each is a function, which may be followed by its axes in square brackets:
@@ -76,6 +96,8 @@ The error is still an estimate and not a bound, though it's usually too large. `
 
 So about one success in a thousand misses, and one in three thousand for products. In a one-off trial on ten times as many random terms, before the program was tuned, 713 of 983,100 missed, and the worst by 14 times. On ten times as many products, 86 of 247,399 missed, and the worst by 5.2 times. Leave that much room in your tolerance if it matters. Nothing limits the miss if the two rules and the parent all agree by accident.
 
+Relative tolerances miss about as often. `stet run test/relative_survey.stet` tries fractions from 0.5 to 1e-6. There 41 of 47,181 successes miss on random terms, the worst by 4.3 times, and 2 of 9,439 on products, the worst by 1.8.
+
 ## How it works
 | File in src/ | |
 |-|-|
@@ -92,7 +114,7 @@ So about one success in a thousand misses, and one in three thousand for product
 | row_rule and its parts, pile_sampler | The work of rule, blind_spots and region, on 16 regions at once |
 | worker, region_heap, pile_heap, lot | One thread's regions, which need no lock |
 | trading | Mailboxes between neighbors in a ring |
-| ledger, error_sum, census, solver | The coordinator's exact account, and the threads around it |
+| ledger, error_sum, value_sum, census, solver | The coordinator's exact account, and the threads around it |
 | summary, moment, report | The result, and the checks before it's printed |
 | proofs/ | Lemmas for packing and worker |
 
@@ -111,6 +133,8 @@ The plain code still takes every product, every term in one dimension, any regio
 | Four cores, with the plain code alone | 9.7 s | 1,870 MB |
 
 Workers check regions out and hand them in by batches of up to about 4,000. They spend under 2% of their time in calls to the coordinator, including waits for its lock, and under 1% on trading.
+
+With `--relative` they also keep an exact running total, so heavy.txt takes 20 to 40% longer for the same error. Products take no longer. Without it, no total is kept until the end.
 
 Products don't go into piles, so they're slower. `tmp/integrate examples/products.txt -t 1e-9` adds up seven in one to four dimensions, in 84 million evaluations. These times are from a faster machine with AVX-512, so heavy.txt is shown again beside them:
 
@@ -144,7 +168,8 @@ A proof is about calls that return, so none says that a run ends, or that it doe
 - These follow which errors go into a sum. That the sum itself is exact is only tested.
 
 **Success and the budget.**
-- The ledger declares success only when its total error meets the tolerance and no region is in progress. It does so at any hand-in after which both are true. The command exits with 0 only after the solver has reported success, and the ledger is given your tolerance and budget.
+- The ledger declares success only when its total error meets the tolerance and no region is in progress. It does so at any hand-in after which both are true. The command exits with 0 only after the solver has reported success, and the ledger is given your tolerances and budget.
+- To meet the tolerance, an error has to be at most `-t`, or at most FRACTION times the size of the ledger's total, and either is enough. So `--relative` never passes a total that's smaller than its own error. Only a hand-in changes that total. That it's the sum of the regions' values isn't proved, but is checked on every run with `--relative`.
 - The ledger grants no more regions than it was offered urgent ones. It grants at least one if the first is urgent, the run still needs it and the budget covers it.
 - The ledger's count of evaluations never exceeds the budget, and is the sum of the first estimates', the receipts' and those of the batches in progress. Nothing is sampled unless the budget covers one estimate of each term.
 
@@ -152,12 +177,13 @@ A proof is about calls that return, so none says that a run ends, or that it doe
 - A batch is handed in only with two halves for each of its regions. It may take off no more error than was checked out, and each group's error must fit its number of regions, to within a factor of two.
 - The samplers count the points of the halves that they make, and a batch's count must be just what the ledger granted. A term's own evaluations are worked out from its number of regions.
 - Before anything is printed, the volumes of each term's regions must add up to exactly its domain, and their weighted middles must balance at the domain's. That notices any one region that's lost, doubled or moved along an axis, though two slips could cancel.
-- The regions' errors and evaluations must also add up to exactly the ledger's. So a success that's printed comes with an error that meets the tolerance, and the total evaluations are the ones that the samplers counted.
+- The regions' errors and evaluations must also add up to exactly the ledger's, and with `--relative` so must their values. So a success that's printed comes with an error that meets the tolerance for the total that's printed, and the total evaluations are the ones that the samplers counted.
 
 ## What's only tested
 - That halving in a pile gives the plain code's values, errors and axes to within rounding, and its count of evaluations. That's on random regions of every function in 2 to 16 dimensions, with bounds of many scales that may be below 0 or far from it.
-- That heaps give up their worst regions first, and keep their values and errors, and that the ledger's error is that of all the regions after every turn.
+- That heaps give up their worst regions first, and keep their values and errors, and that the ledger's error is that of all the regions after every turn. With `--relative`, so is its total.
 - That runs end, with the threads in many simulated orders, and take about as many evaluations as the textbook algorithm.
+- That a relative tolerance takes about the evaluations of the absolute one that it comes to, isn't given up while the total may still grow to meet it, and isn't met by a total that has underflowed.
 - That a sampler's count is the number of the rules' points, and that effort follows the weights.
 - That the error of a term's first estimate covers its true miss, on random terms and products in one to five dimensions.
 - That a product is refused as diverging just when the rule above says so, in any order of its factors and axes. It's compared with a model that tries every choice of axes.
