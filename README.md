@@ -148,30 +148,45 @@ Products don't go into piles, so they're slower. `tmp/integrate examples/product
 A Gaussian in four dimensions takes about the same evaluations when it's written as two factors, and 30 times as long. One factor that lists all the axes is as fast as it is without brackets.
 
 ## What's proved
-A proof is about calls that return, so none says that a run ends, or that it doesn't stop at one of the checks further down.
+The proofs are about the bookkeeping. **They don't say that the total is close to the true integral,** since every error is an estimate. Nor do they say that a run ends, or that it passes the checks in the next section.
+
+Below, the *ledger* is the coordinator's account of errors and evaluations. A worker takes a *batch* of regions from it, halves them and hands the batch in.
 
 **No part of a domain is skipped or counted twice.**
-- A term's first cell is its whole domain, and no cell reaches outside it.
-- Halving a region gives two that hold each of its points exactly once, by the plain code and in a pile. Each region of a pile is either halved there or refused and halved by the plain code, and never both.
-- Packing and unpacking keep a region's cell, value and axis. That they keep its error is only tested.
-- For every point, heaps, piles, the splitting of a pile and a worker's batches keep the number of regions that hold it. Through a worker's whole run, that number changes only by what it posts and collects, and a mailbox hands over just what was posted to it.
-- That's about one worker at a time. Dealing out the first regions, and adding up the workers' and the mailboxes' at the end, aren't proved, but are checked on every run.
+- A term's first region is its whole domain, and no region reaches outside it.
+- A region's two halves hold each of its points exactly once.
+- A worker never loses or doubles a region as it stores, halves and trades them. A mailbox hands over just what was put in it.
+- Packing a region into a pile keeps its place, its value and the axis to halve it on.
+- A region is measured on the box that its own fractions give within your bounds.
 
-**The box that's sampled is the region's.**
-- On both paths, the middles and half-widths that a rule is given are worked out from that half's own cell and the term's bounds. That a side's fraction becomes a double exactly is only tested, and so is all that's done with the box, including giving each factor its own axes and scaling by the volume.
+Those are proved for one worker at a time. Dealing out the first regions and gathering them all at the end are checked on every run. Turning fractions into doubles, and sampling the box, are only tested.
 
 **A region's error counts until both halves are back.**
-- The ledger opens with each first region's error. After that only a hand-in changes which errors it counts, and by just what the receipt has.
-- For a region that's halved by the plain code, the receipt takes off its error and puts on those of the two halves that are kept.
-- A pile's regions go on a receipt in groups. Each group's error comes off or goes on once, and a census counts two halves for each region that was halved, and hands over all that it counted. That a group's error is the sum of its regions' is only tested, and checked in total on every run.
-- A batch's receipt has as many parents as the batch had regions, and no worker's check-out or hand-in changes another's batch.
-- These follow which errors go into a sum. That the sum itself is exact is only tested.
+- The ledger starts with the error of each first region, and after that only a hand-in changes which errors count.
+- A hand-in covers every region of its batch. It swaps their errors for those of their halves.
+- One worker's turn at the ledger never changes another's batch.
 
-**Success and the budget.**
-- The ledger declares success only when its total error meets the tolerance and no region is in progress. It does so at any hand-in after which both are true. The command exits with 0 only after the solver has reported success, and the ledger is given your tolerances and budget.
-- To meet the tolerance, an error has to be at most `-t`, or at most FRACTION times the size of the ledger's total, and either is enough. So `--relative` never passes a total that's smaller than its own error. Only a hand-in changes that total. That it's the sum of the regions' values isn't proved, but is checked on every run with `--relative`.
-- The ledger grants no more regions than it was offered urgent ones. It grants at least one if the first is urgent, the run still needs it and the budget covers it.
-- The ledger's count of evaluations never exceeds the budget, and is the sum of the first estimates', the receipts' and those of the batches in progress. Nothing is sampled unless the budget covers one estimate of each term.
+Regions in piles are swapped in *groups* with nearly the same error. There it's proved that two halves are counted for each region, but not that a group's error is its regions'. Nor is it proved that packing keeps an error, or that the ledger adds errors up correctly. Instead, every run checks the ledger's sum against the regions' own errors.
+
+**Success means that the estimated error meets your tolerance.**
+- The ledger declares success only when no region is being worked on, and its total error is at most your `-t`, or at most your FRACTION times the size of its total.
+- So `--relative` alone never passes a total that's smaller than its own error.
+- Only a hand-in changes the ledger's total.
+- The command exits with 0 only after the solver has reported success.
+
+That the ledger's error is the one that's printed is checked on every run, and with `--relative` so is its total.
+
+**Your budget is never exceeded.**
+- The ledger's count of evaluations stays within `--max-evaluations`. It includes the first estimates, and every batch that's finished or in progress.
+- Nothing is sampled unless the budget covers one estimate of each term.
+
+That the count is the number of points that were really sampled is only tested.
+
+**The ledger doesn't hold a run back.**
+- It declares success at any hand-in that meets the tolerance and leaves no region being worked on.
+- It gives a worker at least one region, if the worker's worst is urgent, the run still needs it and the budget covers it. It gives out no more regions than the worker has urgent ones.
+
+These two take the ledger's word for whether the tolerance is met, what's urgent and what's still needed. Those judgments are only tested. So it isn't proved that effort goes to the largest errors, or that a run which gives up couldn't have succeeded.
 
 ## What's checked on every run
 - A batch is handed in only with two halves for each of its regions. It may take off no more error than was checked out, and each group's error must fit its number of regions, to within a factor of two.
