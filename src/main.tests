@@ -374,3 +374,23 @@ test "an absolute tolerance doesn't count that underflow" with scenarios {
     expect run.exit_code == 0 and run.stdout.contains("total        0\nerror        0\n")
   })
 }
+
+test "a lone CR ends a comment, and counts in line numbers" with scenarios {
+  input = "0 power(2) 0..1 # a\r0 power(3) 0..1\r\n\r0 log() 0..1\n"
+  stdout = """
+    line  weight  function            contribution     error  evaluations
+       1       0  power(2)  0.0000000000000000e+00  0.00e+00           15
+       2       0  power(3)  0.0000000000000000e+00  0.00e+00           15
+       4       0  log()     0.0000000000000000e+00  0.00e+00           15
+
+    total        0
+    error        0
+    evaluations  45
+    status       tolerance met
+
+    """
+  with_tool(() => {
+    expect has_digits("1 power(2) 0..1 # a\r1 power(3) 0..1", "-r 1e-3", 1e-3, 7.0 / 12.0)
+    expect run_command("-r 1e-3 -j 1", input: input) == CommandResult { stdout }
+  })
+}
