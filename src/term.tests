@@ -12,6 +12,36 @@ test "terms keep their line numbers, past comments and blank lines" {
   expect terms[1].line == 4 and terms[1].plain_integrand() == :log
 }
 
+table Ending | text: Str {
+  lf         | "\n"
+  cr_lf      | "\r\n"
+  cr         | "\r"
+}
+
+data Line { has_term: Bool, has_comment: Bool, ending: Ending }
+
+test "every term is read with its line's number, however the lines end" (
+  lines: List<Line>,
+  is_last_open: Bool,
+  has_byte_order_mark: Bool,
+) {
+  var text = if has_byte_order_mark { "\u{feff}" } else { "" }, expected = List<(Size, F64)>()
+  for index, line in lines {
+    if line.has_term {
+      text.add("{index} log() 0..1")
+      expected.push((index + 1, F64(index)))
+    }
+
+    if line.has_comment { text.add("# 7 log() 0..1") }
+
+    // With nothing between them, a CR and an LF would be one ending.
+    if text.ends_with("\r") and line.ending == :lf { text.add(" ") }
+    if not (is_last_open and index == lines.size - 1) { text.add(line.ending.text) }
+  }
+
+  expect parse_terms(text).map(term => (term.line, term.weight)) == expected
+}
+
 fn mistake_in(text: Str) -> Mistake? {
   _ = parse_terms(text) catch invalid { return invalid.mistake }
   none
