@@ -22,7 +22,7 @@ Adds up many weighted integrals on all cores. Each thread keeps halving the regi
 A term's contribution and error both include its weight. With several threads, the last digits and the evaluations vary a little from run to run.
 
 ## Input
-Each line of the file, or of standard input, has a weight, a function or a product of functions, and `LOW..HIGH` for each of 1 to 16 dimensions. A `#` begins a comment. Below, s is the sum of the coordinates, and r is the distance from the point (C, C, …).
+Each line of the file, or of standard input, has a weight, a function or a product of functions, and `LOW..HIGH` for each of 1 to 16 dimensions. A `#` begins a comment, and a line ends in LF, CR LF or a lone CR. Below, s is the sum of the coordinates, and r is the distance from the point (C, C, …).
 
 | Function | Value |
 |-|-|

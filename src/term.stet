@@ -58,8 +58,10 @@ pub data InvalidLine { line: Size, mistake: Mistake }
 
 // Reads one term from each line. A # begins a comment, and blank lines are skipped.
 pub fn parse_terms(text: Str) -> List<Term> {
+  // A line ends in LF, CR LF or a lone CR, and `lines` knows only the first two.
+  with_lf = text.replace("\r\n", "\n").replace("\r", "\n")
   var terms = List<Term>()
-  for index, written in text.lines() {
+  for index, written in with_lf.lines() {
     line = index + 1
     content = written.cut('#').0
     if content.is_blank() { continue }
