@@ -394,3 +394,15 @@ test "a lone CR ends a comment, and counts in line numbers" with scenarios {
     expect run_command("-r 1e-3 -j 1", input: input) == CommandResult { stdout }
   })
 }
+
+test "a number that's too small for a double is refused, with its line" with scenarios {
+  (input, line) = each(
+    ("1e-330 exponential(1) 0..690\n", 1),
+    ("0e-400 power(0) 0..1\n1e300 power(0) 0..1e-320\n", 2),
+  )
+  with_tool(() => {
+    run = run_command("-r 1e-9", input: input)
+    expect run.exit_code == 2 and run.stdout == ""
+    expect run.stderr.starts_with("integrate: line {line}: ") and run.stderr.contains("too small")
+  })
+}
