@@ -136,3 +136,62 @@ test mistake_in {
 expect mistake_in("1 log(){" * log()".repeat(7)} 0..1") is none
 expect mistake_in("1 log(){" * log()".repeat(8)} 0..1") == :factors
 expect mistake_in("1 log()[16]{" 0..1".repeat(16)}") is none
+
+// Where a term has a number. The weight is 0 elsewhere, so that any volume is allowed.
+table Place   | template: Str {
+  weight      | "? cosine(1) 0..1"
+  center      | "0 gaussian(?, 1) 0..1"
+  width       | "0 lorentzian(0, ?) 0..1"
+  mass        | "0 breit_wigner( ? , 1) 0..1"
+  later_power | "0 log() * power(?)[2] 0..1 0..1"
+  low         | "0 cosine(1) 0..1 ?..1"
+  high        | "0 cosine(1) -1..?"
+}
+
+fn Place.number_in(self, term: Term) -> F64? {
+  match (self, term.factors[term.factors.size - 1].integrand) {
+    (:weight, _) => term.weight
+    (:center, :gaussian(center, _)) => center
+    (:width, :lorentzian(_, width)) => width
+    (:mass, :breit_wigner(mass, _)) => mass
+    (:later_power, :power(exponent)) => exponent
+    (:low, _) => term.domain[1].low
+    (:high, _) => term.domain[0].high
+    else => none
+  }
+}
+
+// Ways to write the digit over 10 to this power.
+fn spellings(digit: Int, places: Size) -> List<Text> {
+  [
+    "{digit}e-{places}",
+    "+{digit}000.E-{places + 3}",
+    "0.{"0".repeat(places - 1)}{digit}",
+    "00.{"0".repeat(places + 10)}{digit}0e+11",
+  ]
+}
+
+type Digit = Int where 0 <= it <= 9
+type Places = Int where 300 <= it <= 340
+
+test "a tiny number is read with all of its digits, or else is refused as too small" (
+  digit: Digit,
+  places: Places,
+  is_negative: Bool,
+) {
+  is_too_small = digit != 0 and (places > 308 or (places == 308 and digit <= 2))
+  for place in Place.all {
+    must_be_positive = place is :width | :mass
+    if must_be_positive and (is_negative or digit == 0) { continue }
+    for spelling in spellings(digit, places) {
+      written = if is_negative { "-{spelling.trim_prefix("+")}" } else { spelling }
+      text = place.template.replace("?", written)
+      if is_too_small {
+        expect mistake_in(text) is some(mistake) and "{mistake.message}".contains("too small")
+      } else {
+        expect place.number_in(parse_terms(text)[0])
+          == F64.from_decimal(if is_negative { -digit } else { digit }, -places)
+      }
+    }
+  }
+}
