@@ -14,6 +14,7 @@ These hold for plain terms and for products, alone or mixed, on any number of th
 6. The evaluations that I'm told of are the ones that were spent, and never more than my budget.
 7. A term isn't taken as accurate just because its two rules agree on its first estimate.
 8. A product that diverges is refused, and one that converges is never called divergent, beyond README.md's 1e-12, in whatever order I write its factors and axes.
+9. Every term that I wrote is counted as I wrote it, or the input is refused.
 
 ## Other rules
 - Errors add up by their size, so those of terms with opposite signs don't cancel.
@@ -26,6 +27,7 @@ These hold for plain terms and for products, alone or mixed, on any number of th
 - A run gives up when it has used 70% of the memory. That's the machine's, the container's, or what `STET_MEMORY` says, as in `STET_MEMORY=2G`.
 - A term is refused if it diverges, if its bounds aren't in rising order, if a sample overflows or a cosine's angle is beyond 9e15, or if a region's value or error comes to more than 1e290. If that happens after some halvings, the other terms' results aren't printed either.
 - A term is also refused if its weight, multiplied by each width in turn, ever leaves a double's normal range. A weight of 0 is allowed.
+- Zero is allowed however it's written, as in `0e-400`. A number that's too small is refused even in a term whose weight is 0.
 - A budget is refused if it doesn't cover one estimate of each term. That comes before any term is sampled.
 - There's no budget unless I ask for one.
 - One evaluation is the whole term at one of a rule's points. Work that the vector code discards isn't counted.

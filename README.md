@@ -47,6 +47,8 @@ It exits with 0 if the tolerance was met. If the budget, the memory or double pr
 
 A tight tolerance in five or more dimensions can take minutes and gigabytes, so set a budget there.
 
+Each number is rounded to the nearest double. A weight, parameter or bound that isn't 0, but is below about 2.2e-308 in size, would lose its digits, and is refused as too small.
+
 Bounds are finite, and a large number can stand in for infinity. Coordinates are measured from LOW, so a HIGH of 1e20 does no harm, but a LOW that's far from a peak costs digits. `gaussian(0, 1)` over `-1e10..1e10` can't meet a tolerance below 1e-5, and says so.
 
 ### A relative tolerance

@@ -43,6 +43,7 @@ fn Term.is_scale_in_range(self) -> Bool {
 pub table Mistake | message: LogLine {
   layout          | "expected WEIGHT FUNCTION(PARAMETERS) LOW..HIGH, with a factor on each side of any *"
   number          | "the weight, parameters and bounds must be finite numbers"
+  too_small       | "a number is too small for a double: it must be 0, or at least about 2.2e-308 in size"
   function        | "no built-in function has that name and number of parameters (see --help)"
   not_positive    | "a width or a mass must be above 0"
   factors         | "a term can't have more than eight factors"
@@ -164,7 +165,21 @@ fn parse_bounds(word: Str) -> Bounds {
   Bounds { low, high }
 }
 
-fn parse_number(text: Str) -> F64 { text.trim().to_float() else fail Mistake.number }
+// Below its normal range a double loses digits, and at last comes to 0. So only the text can say
+// whether 0 was meant.
+fn parse_number(text: Str) -> F64 {
+  number = text.trim().to_float() else fail Mistake.number
+  if number.abs() < F64.smallest_normal() and not is_written_as_zero(text) {
+    fail Mistake.too_small
+  }
+
+  number
+}
+
+fn is_written_as_zero(number: Str) -> Bool {
+  before_exponent = number.cut('e').0.cut('E').0
+  not before_exponent.bytes.any(byte => byte is '1'..='9')
+}
 
 fn positive(number: F64) -> Positive { Positive.of(number) else fail Mistake.not_positive }
 

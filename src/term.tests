@@ -137,6 +137,17 @@ expect mistake_in("1 log(){" * log()".repeat(7)} 0..1") is none
 expect mistake_in("1 log(){" * log()".repeat(8)} 0..1") == :factors
 expect mistake_in("1 log()[16]{" 0..1".repeat(16)}") is none
 
+test mistake_in {
+  "2.2250738585072014e-308 log() 0..1"    => none
+  "0 cosine(2.225073858507201e-308) 0..1" => :too_small
+  "1e-99999999999999999999 log() 0..1"    => :too_small
+  "-0.0E-99999999999999999999 log() 0..1" => none
+  "1 gaussian(0, 1e-400) 0..1"            => :too_small
+  "1 gaussian(0, 0e-400) 0..1"            => :not_positive
+  "1 log() 0..1e-400"                     => :too_small
+  "1 power(-1) 1e-400..1"                 => :too_small
+}
+
 // Where a term has a number. The weight is 0 elsewhere, so that any volume is allowed.
 table Place   | template: Str {
   weight      | "? cosine(1) 0..1"
