@@ -406,3 +406,24 @@ test "a number that's too small for a double is refused, with its line" with sce
     expect run.stderr.starts_with("integrate: line {line}: ") and run.stderr.contains("too small")
   })
 }
+
+test "a peak in a wide box comes to its true total" with scenarios {
+  (input, fraction, exact) = each(
+    ("1 breit_wigner(0.7, 0.5) 0..20 0..11", 1e-3, 6.9425242),
+    ("1 breit_wigner(1.2, 0.8) 0..15 0..15", 1e-2, 6.1456010),
+    ("1 gaussian(1.3, 0.8) 0..20 0..20", 0.1, 3.6132835),
+    ("1 breit_wigner(2.7, 2.2) -1..99 -1..0 -1..99", 1e-2, 6.5986288),
+  )
+  options = "-r {fraction} -j {each(1, 4)}"
+  with_tool(() => { expect has_digits(input, options, fraction, exact) })
+}
+
+test "one halving isn't enough for a success on such a peak" with scenarios {
+  input = "1 breit_wigner(1.2, 0.8) 0..15 0..15\n"
+  with_tool(() => {
+    run = run_command("-r 1e-2 -j 1 --max-evaluations 51", input: input)
+    expect run.exit_code == 1
+    expect printed_number(run.stdout, "total")
+      .is_near(6.145601, printed_number(run.stdout, "error"))
+  })
+}
