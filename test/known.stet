@@ -39,6 +39,25 @@ pub fn draw_product(edit rng: Rng) -> Text {
   "1 {factors.join(" * ")}{draw_bounds(edit rng, dimensions)}"
 }
 
+// Writes a peak with round numbers, over a box in 1 to 5 dimensions that's mostly far wider.
+pub fn draw_wide_peak(edit rng: Rng) -> Text {
+  (place, width) = (F64(rng.between(2, 30)) / 10.0, F64(rng.between(1, 25)) / 10.0)
+  function = match rng.below(5) {
+    0 => "gaussian({place}, {width})"
+    1 => "lorentzian({place}, {width})"
+    2 => "power({-0.25 - F64(rng.below(12)) / 2.0})"
+    else => "breit_wigner({place}, {width})"
+  }
+
+  var text = "1 {function}"
+  for _ in 0..[1, 2, 2, 2, 2, 3, 3, 3, 4, 5][rng.below(10)] {
+    low = if function.starts_with("power") { 1 } else { [0, 0, 0, -1, -10][rng.below(5)] }
+    text.add(" {low}..{max(low, 0) + rng.between(1, [5, 40, 40, 200][rng.below(4)])}")
+  }
+
+  text
+}
+
 fn draw_function(edit rng: Rng, narrowest: F64, lowest_power: F64) -> Text {
   match rng.below(7) {
     0 => "gaussian({rng.float()}, {narrowest.pow(rng.float())})"
@@ -66,12 +85,13 @@ fn draw(edit rng: Rng, low: F64, high: F64) -> F64 { low + (high - low) * rng.fl
 // The term's value, to about nine digits if its box is of moderate size and has few dimensions.
 // Factors that share axes may have only one or two between them.
 pub fn value(term: Term) -> F64 {
+  factors = term.factors.filter(factor => factor.integrand != :exponential(0.0))  // That one is 1.
   var product = term.weight, done = Axes {}
   for axis, bounds in term.domain {
     if done.has(axis) { continue }
-    linked = linked_to(axis, term.factors)
+    linked = linked_to(axis, factors)
     done = done.union(linked)
-    product *= match term.factors.filter(factor => factor.axes.is_within(linked))[..] {
+    product *= match factors.filter(factor => factor.axes.is_within(linked))[..] {
       [] => bounds.high - bounds.low
       [only] => integral(only.integrand, linked.pick(term.domain))
       several => by_quadrature(several, linked, term.domain)

@@ -8,9 +8,8 @@ import ./known
 const tolerances = [1e-2, 1e-3, 1e-4, 1e-5, 1e-6]
 pub const budget = 300_000
 
-// The survey fails beyond these.
-const max_share_missed = 0.002
-const max_miss = 10.0
+// A survey fails beyond these.
+pub data Limits { share_missed: F64 = 0.002, miss: F64 = 10.0 }
 
 // Round parameters on the unit cube, in 1 to 5 dimensions.
 fn grid() -> List<Text> {
@@ -36,7 +35,7 @@ fn grid() -> List<Text> {
 }
 
 // Prints a line of results, and returns whether they're within the limits.
-pub fn survey(title: Str, texts: [Text], goals: [Goal]) -> Bool {
+pub fn survey(title: Str, texts: [Text], goals: [Goal], limits: Limits = Limits {}) -> Bool {
   var successes = 0, misses = 0, worst = 0.0, worst_run = ""
   for text in texts {
     terms = parse_terms(text)
@@ -60,7 +59,7 @@ pub fn survey(title: Str, texts: [Text], goals: [Goal]) -> Bool {
 
   Console.print("{title}: {misses} of {successes} successes were outside their tolerance")
   Console.print("  the worst by {worst.to_fixed(1)} times: {worst_run}")
-  F64(misses) < max_share_missed * F64(successes) and worst <= max_miss
+  F64(misses) < limits.share_missed * F64(successes) and worst <= limits.miss
 }
 
 fn main() -> u8 {
