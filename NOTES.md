@@ -9,7 +9,7 @@ These hold for plain terms and for products, alone or mixed, on any number of th
 1. No part of my domain is skipped or counted twice: waiting and in-progress regions cover it exactly once, with whole-number fractions as their boundaries.
 2. A region's error counts until both of its halves are returned.
 3. I'm told of success only when the total estimated error that's printed meets my tolerance, with no region still being worked on. With `--relative`, that's the fraction times the size of the total that's printed, or `--tolerance` if that's larger.
-4. A sharp peak isn't reported as nothing because the samples missed it, whether it's one factor's or appears only in a product.
+4. A peak isn't lost because the samples missed it, whether it's a plain term's, one factor's or appears only in a product.
 5. Effort goes to the terms that add the most error to my weighted sum.
 6. The evaluations that I'm told of are the ones that were spent, and never more than my budget.
 7. A term isn't taken as accurate just because its two rules agree on its first estimate.

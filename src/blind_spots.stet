@@ -1,10 +1,12 @@
 // A rule knows only its samples. If they all miss a narrow peak, its two estimates agree on 0, and
-// the region would never be looked at again. But each built-in function's peak is in a known place,
-// so this module can tell when that has happened.
+// the region would never be looked at again. If just one or two of them touch it, the estimates can
+// agree by chance. But each built-in function's peak has a known place and width, so this module
+// can tell when either may have happened.
 import math
 import ./cell { Span }
 import ./integrand { Integrand }
 import ./rule { Estimate, Side }
+import ./steepness
 import ./term { Bounds }
 
 // Where one side of a box starts and ends.
@@ -32,11 +34,21 @@ pub fn unseen_error(integrand: Integrand, box: [Side], edges: [Edges], estimate:
   integrand.shape(edit peak)
 
   // Samples are further from a box's corners in more dimensions, so more slack is allowed there.
-  if peak[0] <= 2.0 * F64(box.size) * estimate.highest { return none }
+  is_touched = peak[0] <= 2.0 * F64(box.size) * estimate.highest
+  if is_touched and steepness.is_seen(steepness.of_peak(integrand, box, edges)) { return none }
 
   // These functions aren't negative, so the true mean is between 0 and the ceiling.
   ceiling = min(peak[0], singular_ceiling(integrand, box))
   max(estimate.mean, ceiling - estimate.mean)
+}
+
+// The error of the estimate's mean, if the samples saw the function's shape. Even then, Genz and
+// Malik's rules often agree by chance across a resonance's ridge.
+pub fn seen_error(integrand: Integrand, box: [Side], edges: [Edges], estimate: Estimate) -> F64 {
+  if box.size == 1 or integrand is not :breit_wigner(_, _) { return estimate.gap }
+
+  share = steepness.least_error(steepness.of_peak(integrand, box, edges))
+  max(estimate.gap, share * estimate.highest)
 }
 
 pub fn Edges.distance_to(self, x: F64) -> F64 { (x - x.clamp(@low, @high)).abs() }

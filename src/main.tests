@@ -18,7 +18,7 @@ test "it prints each term, the total and the evaluations" with scenarios {
        3   -1000  gaussian(0.3, 1e-4)  -2.5066282746310048e-01  5.90e-10          675
 
     total        7.749337172536899
-    error        5.897521950314491e-10
+    error        5.898598226593661e-10
     evaluations  690
     status       tolerance met
 

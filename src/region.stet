@@ -213,7 +213,7 @@ inline fn Sampler.sample_plain(
 
   (own_gap, axis) = match blind_spots.unseen_error(integrand, box, edges, estimate) {
     some(bound) => (bound, rule.widest_axis(box))
-    none => (estimate.gap, estimate.roughest_axis)
+    none => (blind_spots.seen_error(integrand, box, edges, estimate), estimate.roughest_axis)
   }
 
   // A whole domain has no parent to be compared with, so its rules' agreement isn't trusted.

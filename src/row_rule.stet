@@ -9,6 +9,7 @@ import ./integrand { Integrand }
 import ./rows { Lane, Row, lanes, larger, largest, ones, row, smaller, square, zeros }
 import ./rule { corner_offset, inner_offset, outer_offset }
 import ./series { Taylor }
+import ./steepness { bell_sharpness, tail_sharpness }
 import ./term { max_dimensions }
 
 part row_products, row_fractions, row_series
@@ -62,6 +63,7 @@ pub type RowRule {
   // How far the sum of the coordinates gets from the center's in the box.
   pub readonly box_reach: Row = zeros,
   rule_reach: Row = zeros,       // How far it gets at the samples.
+  sides: Row = zeros,            // How many count toward a peak's steepness.
   pub readonly points: Int = 0,  // How many it has sampled in each lane.
 }
 
@@ -108,6 +110,7 @@ pub simd fn RowRule.set_half_widths(edit self, half_widths: [Row]) {
     larger(outer_offset * (widest[k] + second_widest[k]), corner_offset * total[k])
   })
 
+  if @integrand is not :exponential(_) | :cosine(_) | :log { @count_sides() }
   match @integrand {
     :gaussian(_, width) => @prepare_gaussian(width)
     :exponential(rate) => @prepare_exponential(rate)
@@ -116,24 +119,69 @@ pub simd fn RowRule.set_half_widths(edit self, half_widths: [Row]) {
   }
 }
 
+inline fn RowRule.count_sides(edit self) {
+  per_widest = row(k => 1.0 / @widest[k])
+  var sides = zeros
+  for axis in @axes[..@dimensions] {
+    sides = row(k => sides[k] + square(per_widest[k] * axis.half_width[k]))
+  }
+
+  weight = steepness.weight_beyond_three(@integrand)
+  @sides = row(k => steepness.sides_that_count(sides[k], weight))
+}
+
 // Takes a row for each axis, with the middles of boxes whose half-widths have been set.
 pub simd fn RowRule.estimate(edit self, middles: [Row]) -> Estimates {
   require middles.size == @dimensions
 
+  steep = @steepness_of_peak(middles)
   samples = match @integrand {
     :gaussian(center, width) => @sample_gaussian(middles, center, width)
     :exponential(rate) => @sample_exponential(sum_of(middles), rate)
     :cosine(frequency) => @sample_cosine(sum_of(middles), frequency)
     :lorentzian(center, width) => @sample_lorentzian(middles, center, width)
     :breit_wigner(mass, width) => @sample_breit_wigner(sum_of(middles), mass, width)
-    :power(exponent) => @sample_power(sum_of(middles), exponent)
+    :power(exponent) => @sample_power(sum_of(middles), exponent, steep)
     :log => @sample_log(sum_of(middles))
   }
 
   @points += rule.sample_count(@dimensions)
   var estimates = @weigh(samples)
-  @allow_for_blind_spots(edit estimates, samples.peak)
+  @allow_for_blind_spots(edit estimates, samples.peak, steep)
   estimates
+}
+
+// This is steepness.of_peak, so it's squared.
+inline fn RowRule.steepness_of_peak(self, middles: [Row]) -> Row {
+  var length = zeros
+  sharpness = match @integrand {
+    :gaussian(_, width) => {
+      per_length = bell_sharpness / width
+      return row(k => square(per_length * @widest[k]) * @sides[k])
+    }
+    :lorentzian(center, width) => {
+      length = row(_ => width)
+      for i, middle in middles {
+        half_width = @axes[i].half_width
+        length = row(k => larger(length[k], (middle[k] - center).abs() - half_width[k]))
+      }
+
+      tail_sharpness
+    }
+    :breit_wigner(mass, width) => {
+      sum = sum_of(middles)
+      length = row(k => larger(mass * width, (sum[k] - square(mass)).abs() - @box_reach[k]))
+      tail_sharpness
+    }
+    :power(exponent) if exponent < 0.0 => {
+      sum = sum_of(middles)
+      length = row(k => sum[k] - @box_reach[k])
+      (exponent * (exponent - 1.0)).sqrt()
+    }
+    :power(_) | :exponential(_) | :cosine(_) | :log => return zeros
+  }
+
+  row(k => square(sharpness * @widest[k] / length[k]) * @sides[k])
 }
 
 inline fn sum_of(items: [Row]) -> Row {
@@ -250,7 +298,14 @@ inline fn Axis.roughness(self, k: Lane, center: F64) -> F64 {
   center.mul_add(-12.0 / 7.0, @outer_sum[k].mul_add(-1.0 / 7.0, @inner_sum[k])).abs()
 }
 
-inline fn RowRule.allow_for_blind_spots(self, edit estimates: Estimates, peak: Row) {
+inline fn RowRule.allow_for_blind_spots(self, edit estimates: Estimates, peak: Row, steep: Row) {
+  if @integrand is :breit_wigner(_, _) {
+    for k in 0..lanes {
+      least = steepness.least_error(steep[k]) * estimates.highest[k]
+      estimates.gap[k] = larger(least, estimates.gap[k])
+    }
+  }
+
   if @integrand is :cosine(frequency) {
     for k in 0..lanes {
       is_aliased = frequency.abs() * @widest[k] > pi
@@ -258,7 +313,8 @@ inline fn RowRule.allow_for_blind_spots(self, edit estimates: Estimates, peak: R
     }
   } else if @integrand is not :log {
     for k in 0..lanes {
-      is_unseen = peak[k] > 2.0 * F64(@dimensions) * estimates.highest[k]
+      is_unseen = (peak[k] > 2.0 * F64(@dimensions) * estimates.highest[k])
+        | (not steepness.is_seen(steep[k]))
       bound = larger(estimates.mean[k], peak[k] - estimates.mean[k])
       estimates.distrust(k, is_unseen, bound, @widest_axis[k])
     }

@@ -48,7 +48,7 @@ fn compare(integrand: Integrand, boxes: [List<Side>]) -> Int {
       expect found.gap[k].is_near(bound, noise + 1e-12 * bound)
       expect found.axis[k] == F64(rule.widest_axis(box))
     } else {
-      expect found.gap[k].is_near(plain.gap, noise)
+      expect found.gap[k].is_near(blind_spots.seen_error(integrand, box, edges, plain), noise)
       axis = found.axis[k].to_int() else panic("an axis is a number")
       expect is_tie(integrand, box, axis, plain.roughest_axis) or plain.gap < noise
     }

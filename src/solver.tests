@@ -143,12 +143,18 @@ test "regions that settle in piles end a run that doubles can't finish" {
   expect (total.value - F64(1.0).expm1().powi(2)).abs() <= total.error < 1e-13
 }
 
-test "a budget that ends while a ridge is being found isn't spent on one large batch" {
+test "a budget that ends while a ridge is being found leaves the rest of it in the error" {
   terms = parse_terms("1 breit_wigner(1.33, 0.01) 0..1 0..1 0..1 0..1")
-  outcome = solve(terms, Goal { tolerance: 1e-9, budget: 1_000_000 }, 1)
+  total = solve(terms, Goal { tolerance: 1e-9, budget: 1_000_000 }, 1).summary.total
+  expect total.value.is_near(known.value(terms[0]), total.error) and total.error < 1200.0
+}
 
-  // Batches of 8,192 evaluations leave an error of 91, and batches of full size leave 141.
-  expect outcome.summary.total.error < 110.0
+test "a budget that ends while a peak is being found isn't spent on one large batch" {
+  terms = parse_terms("1 lorentzian(0.5, 0.1){" 0..1".repeat(5)}")
+  outcome = solve(terms, Goal { tolerance: 1e-9, budget: 200_000 }, 1)
+
+  // Batches of 8,192 evaluations leave an error of 1.1e-5, and batches of full size leave 1.7e-3.
+  expect outcome.summary.total.error < 2e-5
 }
 
 // The last term has enough regions to go into piles, and the products never do.
