@@ -427,3 +427,19 @@ test "one halving isn't enough for a success on such a peak" with scenarios {
       .is_near(6.145601, printed_number(run.stdout, "error"))
   })
 }
+
+test "products of logs that are 0 in the middle of their bounds don't stall" with scenarios {
+  logs = "log()[2] * log()[3] * log()[4]"
+  (input, tolerance, exact) = each(
+    ("1 exponential(-1)[1] * {logs} 0..1 0..2 0..2 0..2", 1e-2, -0.1461101),
+    ("1 power(-3)[1] * log()[2] * log()[3] 1e6..1e7 0..2 0..2", 1e-3, 1.8643413e-13),
+  )
+  with_tool(() => {
+    expect has_digits(input, "-r {tolerance} -j 1 --max-evaluations 10000000", tolerance, exact)
+  })
+}
+
+test "nor does one that has only such logs" with scenarios {
+  input = "1 log()[1] * log()[2] * log()[3] * log()[4] 0..2 0..2 0..2 0..2"
+  with_tool(() => { expect meets(input, 1e-2, "-j 4 --max-evaluations 10000000", 0.1418536) })
+}

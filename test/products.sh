@@ -1,5 +1,5 @@
 #!/bin/sh
-# Runs products on real threads: first among plain terms, and then the largest that's allowed.
+# Runs products on real threads: among plain terms, the largest that's allowed, and whole powers.
 set -e
 
 check() {
@@ -41,3 +41,10 @@ awk 'BEGIN {
 
 "$PROGRAM" terms --tolerance 1e-4 > out
 check 1e-4 "in 16 dimensions"
+
+# The rules are exact for each of these powers, but not for the three together.
+echo 1.4464373 > exact
+echo '1 power(2)[1] * power(2)[2] * power(2)[3] * gaussian(0, 1)[4, 5, 6, 7]' \
+  '0..1 0..1 0..1 -3..3 -3..3 -3..3 -3..3' > terms
+"$PROGRAM" terms --relative 1e-4 --max-evaluations 100000000 > out || { cat out; exit 1; }
+check 1.4465e-4 "with whole powers"
