@@ -15,6 +15,7 @@ These hold for plain terms and for products, alone or mixed, on any number of th
 7. A term isn't taken as accurate just because its two rules agree on its first estimate.
 8. A product that diverges is refused, and one that converges is never called divergent, beyond README.md's 1e-12, in whatever order I write its factors and axes.
 9. Every term that I wrote is counted as I wrote it, or the input is refused.
+10. A smooth product doesn't stall because its numbers are round, or because of how I numbered its axes.
 
 ## Other rules
 - Errors add up by their size, so those of terms with opposite signs don't cancel.

@@ -441,5 +441,7 @@ test "products of logs that are 0 in the middle of their bounds don't stall" wit
 
 test "nor does one that has only such logs" with scenarios {
   input = "1 log()[1] * log()[2] * log()[3] * log()[4] 0..2 0..2 0..2 0..2"
-  with_tool(() => { expect meets(input, 1e-2, "-j 4 --max-evaluations 10000000", 0.1418536) })
+  with_tool(() => {
+    expect meets(input, 1e-2, "-j 4 --max-evaluations 10000000", 0.1418536)
+  })
 }

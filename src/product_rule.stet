@@ -1,11 +1,16 @@
 // The rules, applied to a product. Its factors are multiplied by adding their logarithms, so one
 // that's too small or too large for a double loses nothing if the others make up for it.
+import arrays
 import ./factor { Factor }
-import ./rule { Estimate, Side }
+import ./rows { larger }
+import ./rule { Differences, Estimate, Side }
 import ./term { max_dimensions }
 
-// Second differences choose the axis only if the fourth ones are no more than rounding, as for
-// x²y²z².
+// The rules differ on x²y²z², which has no fourth differences. So an axis is also rough by this
+// share of its second difference times those of each two other axes.
+const share_of_triples = 0.1
+
+// A second difference alone chooses the axis only if the rest is no more than rounding.
 const share_of_second = 1e-6
 
 // Each list has an item for each of the rule's points, and is kept so that no call allocates.
@@ -62,14 +67,36 @@ simd fn exponentiate(edit signs: [F64], logs: [F64]) {
 fn ProductRule.roughest_axis(self, dimensions: Size) -> Size {
   if dimensions == 1 { return 0 }
 
-  var roughest = 0, most = 0.0
+  var along = [Differences { first: 0.0, second: 0.0, fourth: 0.0 }; max_dimensions]
+  var seconds = 0.0, pairs = 0.0  // The sums of the second differences, and of each pair's product.
   for axis in 0..dimensions {
-    along = rule.differences(@samples, dimensions, axis)
-    roughness = along.fourth + share_of_second * along.second
+    along[axis] = Differences.of(@shape_along(axis, dimensions))
+    pairs += along[axis].second * seconds
+    seconds += along[axis].second
+  }
+
+  var roughest = 0, most = 0.0
+  for axis, own in along[..dimensions] {
+    other_pairs = pairs - own.second * (seconds - own.second)
+    roughness = own.fourth + own.second * (share_of_triples * other_pairs + share_of_second)
     if roughness > most { (roughest, most) = (axis, roughness) }
   }
 
   roughest
+}
+
+// The samples on an axis's line through the center, scaled so that the largest has a size of 1.
+// That takes out the factors on other axes, any of which may be 0 at the center, as ln 1 is.
+inline fn ProductRule.shape_along(self, axis: Size, dimensions: Size) -> [F64; 5] {
+  line = rule.line_along(axis, dimensions)
+  var largest = 0.0
+  for i in line { largest = larger(largest, @samples[i].abs()) }
+  if largest >= F64.smallest_normal() { return arrays.map(line, i => @samples[i] / largest) }
+
+  // Samples that have underflowed still have their signs and logarithms.
+  var top = @logs[line[0]]
+  for i in line { top = larger(top, @logs[i]) }
+  arrays.map(line, i => (@logs[i] - top).exp().copysign(@samples[i]))
 }
 
 // The most that any sample lost by a factor's underflow, or by the rounding of the logarithms.
@@ -87,6 +114,6 @@ pub fn ProductRule.worst_loss(self) -> F64 {
 pub fn ProductRule.change_along(self, axis: Size, dimensions: Size, estimate: Estimate) -> F64 {
   if dimensions == 1 { return estimate.highest - estimate.lowest }
 
-  along = rule.differences(@samples, dimensions, axis)
+  along = Differences.of(arrays.map(rule.line_along(axis, dimensions), i => @samples[i]))
   along.first + along.second
 }

@@ -141,19 +141,25 @@ fn genz_malik(box: [Side], samples: [F64]) -> Estimate {
   Estimate.of(samples, degree_7 / 19683.0, degree_5 / 1458.0, axis)
 }
 
-// How the samples change along one axis, on the line through the center.
-pub data Differences { first: F64, second: F64, fourth: F64 }
-
-pub fn differences(samples: [F64], dimensions: Size, axis: Size) -> Differences {
+// Which samples are on one axis's line through the center: that one, the inner two and the outer
+// two.
+pub inline fn line_along(axis: Size, dimensions: Size) -> [Size; 5] {
   require 2 <= dimensions <= max_dimensions
 
   center_at = 1 << dimensions
   inner_at = center_at + 1 + 2 * axis
   outer_at = inner_at + 2 * dimensions
-  inner_bend = samples[inner_at] + samples[inner_at + 1] - 2.0 * samples[center_at]
-  outer_bend = samples[outer_at] + samples[outer_at + 1] - 2.0 * samples[center_at]
+  [center_at, inner_at, inner_at + 1, outer_at, outer_at + 1]
+}
+
+// How the samples change along such a line.
+pub data Differences { first: F64, second: F64, fourth: F64 }
+
+pub inline fn Differences.of(line: [F64; 5]) -> Differences {
+  inner_bend = line[1] + line[2] - 2.0 * line[0]
+  outer_bend = line[3] + line[4] - 2.0 * line[0]
   Differences {
-    first: (samples[outer_at + 1] - samples[outer_at]).abs(),
+    first: (line[4] - line[3]).abs(),
     second: outer_bend.abs(),
     fourth: (inner_bend - outer_bend / 7.0).abs(),
   }
