@@ -1,7 +1,7 @@
 # Notes
 
 ## Open questions
-There are none.
+- Should a plain Lorentzian in more than five dimensions be as safe as a product, at the cost of speed? The ticket asks both for that safety and that heavy runs get no slower. There the product's test takes 20 to over 1,000 times the evaluations, and the peak holds little of the integral. So I kept the speed, and README.md gives the misses, which were under two tolerances.
 
 ## Rules that always hold
 These hold for plain terms and for products, alone or mixed, on any number of threads, with an absolute tolerance, a relative one or both.
@@ -22,6 +22,7 @@ These hold for plain terms and for products, alone or mixed, on any number of th
 - A region waits while its error is far below the worst one that can still be halved. It qualifies at half of that error, and never at a quarter.
 - Regions whose errors are within a quarter of each other may be halved in either order.
 - A region stops being halved when its error and the change from its parent are only rounding, or its halves would be too narrow for doubles. Its error still counts.
+- A peak that's narrower than about 1e-13 of its distance from 0 can't be halved finely enough. Its error stays a bound on its whole value, so even a loose tolerance may be out of reach.
 - Underflow counts as rounding: a region's error is at least 2e-308 times its term's weight and domain's volume. With `--relative` it's also at least the smallest double, 5e-324, unless the weight is 0. So a total that has lost its digits by underflow isn't a success.
 - If such regions alone exceed the tolerance, the run goes on until they hold half of the error, and then gives up. With `--relative`, they have to exceed the tolerance of the largest total that the other regions' errors allow.
 - A total of 0 meets a relative tolerance only with an error of 0, as when every weight is 0.

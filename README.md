@@ -8,15 +8,15 @@ Adds up many weighted integrals on all cores. Each thread keeps halving the regi
     line    weight  function                               contribution     error  evaluations
        2       120  breit_wigner(91.19, 2.495)   1.6424169816596819e+00  6.81e-14         1155
        3       0.3  breit_wigner(125.1, 0.004)   1.8834293590009963e+00  1.65e-11         2175
-       4   -200000  gaussian(0.3, 1e-3)         -1.2566370614359199e+00  5.14e-11       236521
-       5        50  lorentzian(0.5, 0.02)        1.4575385732495422e-01  7.39e-10      4615611
-       6         4  exponential(-2)              1.3974328857660312e-01  1.93e-10      2115099
+       4   -200000  gaussian(0.3, 1e-3)         -1.2566370614359452e+00  5.78e-11       228327
+       5        50  lorentzian(0.5, 0.02)        1.4575385732491167e-01  7.27e-10      4655871
+       6         4  exponential(-2)              1.3974328857659557e-01  1.98e-10      2085915
        7      -0.5  power(-0.5)                 -9.9999999999999933e-01  1.49e-13         4845
        8  0.000001  log()                       -1.1370564081967013e-07  4.84e-13         2261
 
-    total        1.5547063114206754
-    error        9.999802659228862e-10
-    evaluations  6977667
+    total        1.5547063114206001
+    error        9.999841881411131e-10
+    evaluations  6980549
     status       tolerance met
 
 A term's contribution and error both include its weight. With several threads, the last digits and the evaluations vary a little from run to run.
@@ -49,7 +49,12 @@ A tight tolerance in five or more dimensions can take minutes and gigabytes, so 
 
 Each number is rounded to the nearest double. A weight, parameter or bound that isn't 0, but is below about 2.2e-308 in size, would lose its digits, and is refused as too small.
 
-Bounds are finite, and a large number can stand in for infinity. Coordinates are measured from LOW, so a HIGH of 1e20 does no harm, but a LOW that's far from a peak costs digits. `gaussian(0, 1)` over `-1e10..1e10` can't meet a tolerance below 1e-5, and says so.
+Bounds are finite, and a large number can stand in for infinity. Coordinates are measured from LOW, so a large HIGH costs no digits, but a LOW that's far from a peak does. `gaussian(0, 1)` over `-1e10..1e10` can't meet a tolerance below 1e-5, and says so.
+
+### Limits
+- **A tiny LOW in place of 0 can stall a product of poles.** Four factors of `power(-0.5)`, each on its own axis, take 0.1 s at `-r 1e-2` over `0..1`. Over `1e-100..1` they run for minutes and fill the memory. Write 0 if the integral converges there.
+- **A HIGH of 1e20 can be slow or refused.** `exponential(-1)` in five dimensions at `-r 1e-8` takes 20 times as long over `0..1e20` as over `0..32`, and six times the memory. `cosine(1) * exponential(-1) 0..1e20` is refused as out of range, while `0..1e15` works. Choose a HIGH that's not far beyond where the function has died away.
+- **A strong pole can be refused,** though it converges. `power(-1.98) 0..0.001 0..0.001` overflows as its regions close in on 0. The run then exits with 2, and prints no results for the other terms either.
 
 ### A relative tolerance
 With `--relative`, the tolerance is FRACTION times the absolute value of the total. So `-r 1e-6` asks for about six digits, whatever your units are:
@@ -86,19 +91,28 @@ A region's error is the gap between two rules, which can agree by accident. So h
 
 So a term is halved unless it's too small or too flat to matter. Only `power(P)` with a whole P from 0 to 7 is spared, since it's integrated exactly. This costs an easy term two more estimates, and a heavy run next to nothing.
 
-A product can have a peak where none of its factors does. So in a region that's wide beside any factor's features, the error is a bound on the whole value there, and the region is halved along the axis where it's too wide. A run that stops at that stage may print an error that's far too large, up to 1e290.
+Samples can miss much of a peak, and a product can have one where none of its factors does. So in a region that's wide beside a plain term's peak, or beside any factor's features, the error is a bound on the whole value there, and the region is halved along the axis where it's too wide. A run that stops at that stage may print an error that's far too large, up to 1e290.
 
 The error is still an estimate and not a bound, though it's usually too large. `stet run test/survey.stet` compares single terms with their known values, in one to five dimensions, at tolerances from 1e-2 to 1e-6, on one thread and with a budget of 300,000:
 
 | Terms | Successes | Outside the tolerance | The worst, in tolerances |
 |-|-:|-:|-:|
-| Round parameters on the unit cube | 18,964 | 22 | 3.9 |
-| Random parameters and boxes | 97,594 | 86 | 5.4 |
-| Random products | 24,741 | 8 | 3.5 |
+| Round parameters on the unit cube | 18,950 | 5 | 1.9 |
+| Random parameters and boxes | 97,582 | 11 | 1.9 |
+| Random products | 24,748 | 10 | 3.5 |
 
-So about one success in a thousand misses, and one in three thousand for products. In a one-off trial on ten times as many random terms, before the program was tuned, 713 of 983,100 missed, and the worst by 14 times. On ten times as many products, 86 of 247,399 missed, and the worst by 5.2 times. Leave that much room in your tolerance if it matters. Nothing limits the miss if the two rules and the parent all agree by accident.
+Relative tolerances miss about as often. `stet run test/relative_survey.stet` tries fractions from 0.5 to 1e-6. There 3 of 47,149 successes miss on random terms, the worst by 1.2 times, and 2 of 9,443 on products, the worst by 1.8.
 
-Relative tolerances miss about as often. `stet run test/relative_survey.stet` tries fractions from 0.5 to 1e-6. There 41 of 47,181 successes miss on random terms, the worst by 4.3 times, and 2 of 9,439 on products, the worst by 1.8.
+Those boxes are at most 1.5 wide. `stet run test/peak_survey.stet` tries **peaks in wide boxes:** Gaussians, Lorentzians and resonances with a W from 0.1 to 2.5, and falling powers, over sides of up to about 200 in one to five dimensions, at `-r` from 0.1 to 1e-4:
+
+| Peaks in wide boxes | Successes | Outside the tolerance | The worst, in tolerances |
+|-|-:|-:|-:|
+| As plain terms | 37,340 | 1 | 1.2 |
+| The same, as products with 1 | 37,293 | 2 | 1.3 |
+
+A plain Lorentzian in more than five dimensions misses more often, though not by much. In a one-off trial in wide boxes, 16 of 17,191 successes missed in six to eight dimensions, and 55 of 4,253 in ten, the worst by 1.6 times. As a product, with `* exponential(0)` added, none of 3,430 missed, for about 20 times the evaluations.
+
+So in up to five dimensions, about one success in ten thousand misses for plain terms, and one in three thousand for products. In a one-off trial on more random ones, 40 of 488,549 missed for plain terms, the worst by 2.8 times, and 87 of 247,426 for products, the worst by 10 times. Leave that much room in your tolerance if it matters. Nothing limits the miss if the two rules and the parent all agree by accident.
 
 ## How it works
 | File in src/ | |
@@ -109,7 +123,8 @@ Relative tolerances miss about as often. `stet run test/relative_survey.stet` tr
 | rule | The Gauss–Kronrod rule for one dimension, and Genz–Malik for more |
 | blind_spots | A bound on the error when the samples have missed a peak |
 | product_rule | The same rules for a product, whose factors are multiplied by adding their logarithms |
-| steepness, ceiling, bell | Whether samples can see a product's shape, and a bound on its value if they can't |
+| steepness | Whether samples can see a plain term's peak, or a product's shape |
+| ceiling, bell | A bound on a product's value if they can't |
 | region | A cell's value and error, and whether halving can still help |
 | packing, pile | Regions in 16 or 24 bytes, in piles of one term and nearly one error |
 | rows, series | Arithmetic on 16 numbers at once |
@@ -135,6 +150,8 @@ The plain code still takes every product, every term in one dimension, any regio
 | Four cores, with the plain code alone | 9.7 s | 1,870 MB |
 
 Workers check regions out and hand them in by batches of up to about 4,000. They spend under 2% of their time in calls to the coordinator, including waits for its lock, and under 1% on trading.
+
+A peak in many dimensions has to be halved until its regions are narrow beside it, however loose the tolerance is. `gaussian(0, 1)` over `-5..5` in ten dimensions takes 37 billion evaluations and 0.5 s at `-r 0.1`.
 
 With `--relative` they also keep an exact running total, so heavy.txt takes 20 to 40% longer for the same error. Products take no longer. Without it, no total is kept until the end.
 
@@ -205,4 +222,7 @@ These two take the ledger's word for whether the tolerance is met, what's urgent
 - That the error of a term's first estimate covers its true miss, on random terms and products in one to five dimensions.
 - That a product is refused as diverging just when the rule above says so, in any order of its factors and axes. It's compared with a model that tries every choice of axes.
 - That a product's peaks are found, whether they're one factor's or only the product's, without fine halving along other axes, and that what its factors lose by underflow is in its error.
+- That a plain term's peak in a wide box misses no more often than the survey above allows a product's to.
+- That round numbers, and the order of its axes, don't add much to a product's work. That's on drawn products of logs, whole powers and smooth factors.
+- That every term is read, with its line's number, under any mixture of line ends, and that a tiny number keeps its digits or is refused.
 - Parsing, printing and all of the numerical work, including finding sharp peaks. Results are compared with known integrals, some with bounds 1e30 widths from a peak, and some that underflow before they're weighted.
