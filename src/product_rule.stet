@@ -1,6 +1,5 @@
 // The rules, applied to a product. Its factors are multiplied by adding their logarithms, so one
 // that's too small or too large for a double loses nothing if the others make up for it.
-import arrays
 import ./factor { Factor }
 import ./rows { larger }
 import ./rule { Differences, Estimate, Side }
@@ -70,7 +69,7 @@ fn ProductRule.roughest_axis(self, dimensions: Size) -> Size {
   var along = [Differences { first: 0.0, second: 0.0, fourth: 0.0 }; max_dimensions]
   var seconds = 0.0, pairs = 0.0  // The sums of the second differences, and of each pair's product.
   for axis in 0..dimensions {
-    along[axis] = Differences.of(@shape_along(axis, dimensions))
+    along[axis] = @shape_along(axis, dimensions)
     pairs += along[axis].second * seconds
     seconds += along[axis].second
   }
@@ -85,18 +84,18 @@ fn ProductRule.roughest_axis(self, dimensions: Size) -> Size {
   roughest
 }
 
-// The samples on an axis's line through the center, scaled so that the largest has a size of 1.
+// The differences on an axis's line through the center, as shares of the largest sample there.
 // That takes out the factors on other axes, any of which may be 0 at the center, as ln 1 is.
-inline fn ProductRule.shape_along(self, axis: Size, dimensions: Size) -> [F64; 5] {
+inline fn ProductRule.shape_along(self, axis: Size, dimensions: Size) -> Differences {
   line = rule.line_along(axis, dimensions)
   var largest = 0.0
   for i in line { largest = larger(largest, @samples[i].abs()) }
-  if largest >= F64.smallest_normal() { return arrays.map(line, i => @samples[i] / largest) }
+  if largest >= F64.smallest_normal() { return Differences.of(line, i => @samples[i] / largest) }
 
   // Samples that have underflowed still have their signs and logarithms.
   var top = @logs[line[0]]
   for i in line { top = larger(top, @logs[i]) }
-  arrays.map(line, i => (@logs[i] - top).exp().copysign(@samples[i]))
+  Differences.of(line, i => (@logs[i] - top).exp().copysign(@samples[i]))
 }
 
 // The most that any sample lost by a factor's underflow, or by the rounding of the logarithms.
@@ -114,6 +113,6 @@ pub fn ProductRule.worst_loss(self) -> F64 {
 pub fn ProductRule.change_along(self, axis: Size, dimensions: Size, estimate: Estimate) -> F64 {
   if dimensions == 1 { return estimate.highest - estimate.lowest }
 
-  along = Differences.of(arrays.map(rule.line_along(axis, dimensions), i => @samples[i]))
+  along = Differences.of(rule.line_along(axis, dimensions), i => @samples[i])
   along.first + along.second
 }

@@ -155,11 +155,12 @@ pub inline fn line_along(axis: Size, dimensions: Size) -> [Size; 5] {
 // How the samples change along such a line.
 pub data Differences { first: F64, second: F64, fourth: F64 }
 
-pub inline fn Differences.of(line: [F64; 5]) -> Differences {
-  inner_bend = line[1] + line[2] - 2.0 * line[0]
-  outer_bend = line[3] + line[4] - 2.0 * line[0]
+pub inline fn Differences.of(line: [Size; 5], sample: fn(Size) -> F64) -> Differences {
+  (center, below, above) = (sample(line[0]), sample(line[3]), sample(line[4]))
+  inner_bend = sample(line[1]) + sample(line[2]) - 2.0 * center
+  outer_bend = below + above - 2.0 * center
   Differences {
-    first: (line[4] - line[3]).abs(),
+    first: (above - below).abs(),
     second: outer_bend.abs(),
     fourth: (inner_bend - outer_bend / 7.0).abs(),
   }
