@@ -162,6 +162,62 @@ test "bad input is refused with 2" with scenarios {
   })
 }
 
+test "input with only comments and blank lines is refused for having no terms" with scenarios {
+  with_tool(() => {
+    expect run_command("-t 1e-3", input: "# only a comment\n\n")
+      == refusal("the input has no terms")
+  })
+}
+
+test "a term that's out of range is refused, and no other term's result is printed" with scenarios {
+  term = each("exponential(1000) 0..1", "exponential(-1) 0..1e300", "power(-1) 1e-300..1")
+  with_tool(() => {
+    expect run_command("-t 1e-3", input: "1 log() 0..1\n1 {term}\n")
+      == refusal("line 2: the term is out of double precision's range")
+  })
+}
+
+test "a term with no weight takes one estimate, even in 16 dimensions or with a pole"
+    with scenarios {
+  terms = "# switched off\n\n0 cosine(1){" 0..1".repeat(16)}\n0 power(-0.5) 0..4  # a pole\n"
+  stdout = """
+    line  weight  function               contribution     error  evaluations
+       3       0  cosine(1)    0.0000000000000000e+00  0.00e+00        66081
+       4       0  power(-0.5)  0.0000000000000000e+00  0.00e+00           15
+
+    total        0
+    error        0
+    evaluations  66096
+    status       tolerance met
+
+    """
+  with_tool(() => {
+    scenarios.write_file("terms.txt", terms)
+    expect run_command("terms.txt --tolerance 1e-6 --threads 2") == CommandResult { stdout }
+  })
+}
+
+test "a sum that's really 0 fails a relative tolerance, unless an absolute one is given too"
+    with scenarios {
+  input = "1 log() 0..1\n1 power(0) 0..1\n"
+  with_tool(() => {
+    alone = run_command("-r 1e-6 -j 1", input: input)
+    expect alone.exit_code == 1
+    expect printed_number(alone.stdout, "total").is_near(0.0, printed_number(alone.stdout, "error"))
+    expect meets(input, 1e-9, "-r 1e-6 -j 4", 0.0)
+  })
+}
+
+test "a peak that's lost in the rounding of wide bounds fails even a loose tolerance"
+    with scenarios {
+  with_tool(() => {
+    run = run_command("-t 1e-3 -j 1", input: "1 gaussian(0, 1) -1e20..1e20\n")
+    expect run.exit_code == 1
+    expect printed_number(run.stdout, "total")
+      .is_near(2.5066283, printed_number(run.stdout, "error"))
+  })
+}
+
 test "output that nobody reads exits with 3" with scenarios {
   with_tool(() => {
     process = start_command("terms -t 1")
@@ -196,7 +252,8 @@ test "a product that's written wrongly or diverges is refused, with its line" wi
   (term, word) = each(
     ("1 gaussian(0, 1)[1] * cosine(2)[3] 0..1 0..1", "axis"),
     ("1 log() * 0..1", "factor"),
-    ("1 log(){" * log()".repeat(8)} 0..1", "factor"),
+    ("1 log(){" * log()".repeat(8)} 0..1", "factors"),
+    ("1 cosine(1)[1] * log()[2] 0..1 -1..1", "below"),
     ("1 power(-0.7)[1] * power(-0.2)[1] * power(-0.1)[1] 0..1 0..1", "diverges"),
   )
   with_tool(() => {
