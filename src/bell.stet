@@ -1,7 +1,7 @@
 // Gaussians and exponentials multiply into one bell, whose logarithm is a parabola along each axis.
 // Their slopes can cancel, so taken together they may be far gentler and lower than one by one.
 import ./factor { Factor }
-import ./rule { Side }
+import ./geometry { Side }
 
 // A share of the addends that covers all the rounding in a parabola.
 const rounding = 16.0 * F64.epsilon()

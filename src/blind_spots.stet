@@ -3,26 +3,10 @@
 // agree by chance. But each built-in function's peak has a known place and width, so this module
 // can tell when either may have happened.
 import math
-import ./cell { Span }
+import ./geometry { Edges, Side }
 import ./integrand { Integrand }
-import ./rule { Estimate, Side }
+import ./rule { Estimate }
 import ./steepness
-import ./term { Bounds }
-
-// Where one side of a box starts and ends.
-pub data Edges { low: F64, high: F64 }
-
-// Each edge comes from its own fraction, so neighbors share it exactly, and a peak in the domain is
-// always within some cell's edges. A middle and a half-width would round to a gap between them.
-pub fn Edges.of(span: Span, bounds: Bounds) -> Edges {
-  (middle, half_width) = (span.middle(), span.half_width())
-  Edges { low: edge_at(middle - half_width, bounds), high: edge_at(middle + half_width, bounds) }
-}
-
-fn edge_at(fraction: F64, bounds: Bounds) -> F64 {
-  if fraction == 1.0 { return bounds.high }
-  min(bounds.low + (bounds.high - bounds.low) * fraction, bounds.high)
-}
 
 // Returns none if the samples saw the function's shape. Otherwise returns a bound on the error of
 // the estimate's mean, which holds whatever lies between them.
@@ -49,19 +33,6 @@ pub fn seen_error(integrand: Integrand, box: [Side], edges: [Edges], estimate: E
 
   share = steepness.least_error(steepness.of_peak(integrand, box, edges))
   max(estimate.gap, share * estimate.highest)
-}
-
-pub fn Edges.distance_to(self, x: F64) -> F64 { (x - x.clamp(@low, @high)).abs() }
-
-// The range of the sum of a box's coordinates.
-pub inline fn Edges.sum(edges: [Edges]) -> Edges {
-  var low = 0.0, high = 0.0
-  for side in edges {
-    low += side.low
-    high += side.high
-  }
-
-  Edges { low, high }
 }
 
 // The sum of parts where the function is highest in the box, or none for one that changes sign.

@@ -1,9 +1,9 @@
 // A bound on the mean size of a product in a box, which needs no samples.
 import ./bell { Parabola }
-import ./blind_spots { Edges, sum_at_peak }
+import ./blind_spots { sum_at_peak }
 import ./divergence
 import ./factor { Axes, Factor, Factors, pole_axes }
-import ./rule { Side }
+import ./geometry { Edges, Side }
 
 // It multiplies the most that each factor can be. A pole has no such limit, so think of each axis
 // as running from t = 0 to 1. The poles together are then at most their sizes at t = 1, times

@@ -2,8 +2,9 @@
 import math
 import random { Rng }
 import ./factor { Axes, Factor }
+import ./geometry { Side }
 import ./integrand { Integrand, Positive }
-import ./rule { Estimate, Side }
+import ./rule { Estimate }
 import ./term { Bounds, Domain, Term }
 
 // A function that changes over distances of about `length`. Any peak is from 0 to 1, or its mass

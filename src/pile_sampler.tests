@@ -5,6 +5,7 @@ import ./drawn
 import ./packing { round_up }
 import ./pile_heap { PileHeap }
 import ./region { Region, Sampler }
+import ./rule
 import ./term { max_dimensions, parse_terms }
 import /test/known
 

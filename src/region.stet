@@ -1,11 +1,12 @@
 // A region is a cell of one term's domain, with what it adds to the weighted sum.
-import ./blind_spots { Edges }
+import ./blind_spots
 import ./ceiling { ceiling }
 import ./cell { Cell }
 import ./factor { Axes }
+import ./geometry { Edges, Side, widest_axis }
 import ./integrand { Integrand }
 import ./product_rule { ProductRule }
-import ./rule { Estimate, Side }
+import ./rule { Estimate }
 import ./steepness { Steepness }
 import ./term { Bounds, Term, max_dimensions }
 
@@ -212,7 +213,7 @@ inline fn Sampler.sample_plain(
   @evaluations += @samples.size
 
   (own_gap, axis) = match blind_spots.unseen_error(integrand, box, edges, estimate) {
-    some(bound) => (bound, rule.widest_axis(box))
+    some(bound) => (bound, widest_axis(box))
     none => (blind_spots.seen_error(integrand, box, edges, estimate), estimate.roughest_axis)
   }
 

@@ -1,7 +1,7 @@
 import random { Rng }
-import ./blind_spots { Edges }
+import ./blind_spots
 import ./drawn
-import ./rule { Side }
+import ./geometry { Edges, Side, widest_axis }
 
 // A box near the origin, whose sides are up to `scale` wide. Sides are often equal, as cells' are.
 fn draw_box(edit rng: Rng, dimensions: Size, scale: F64) -> List<Side> {
@@ -46,7 +46,7 @@ fn compare(integrand: Integrand, boxes: [List<Side>]) -> Int {
     expect found.mean[k].is_near(plain.mean, noise)
     if unseen is some(bound) {
       expect found.gap[k].is_near(bound, noise + 1e-12 * bound)
-      expect found.axis[k] == F64(rule.widest_axis(box))
+      expect found.axis[k] == F64(widest_axis(box))
     } else {
       expect found.gap[k].is_near(blind_spots.seen_error(integrand, box, edges, plain), noise)
       axis = found.axis[k].to_int() else panic("an axis is a number")

@@ -2,11 +2,9 @@
 // between the two estimates the error: Gauss-Kronrod with 7 and 15 points in one dimension, and
 // Genz-Malik of degrees 5 and 7 in more.
 import math
+import ./geometry { Side, widest_axis }
 import ./integrand { Integrand }
 import ./term { max_dimensions }
-
-// One side of a box.
-pub data Side { middle: F64, half_width: F64 }
 
 pub data Estimate {
   mean: F64,            // The function's mean over the box, by the better rule.
@@ -58,14 +56,10 @@ pub inline fn weigh(box: [Side], samples: [F64]) -> Estimate {
   if box.size == 1 { gauss_kronrod(samples) } else { genz_malik(box, samples) }
 }
 
-pub fn widest_axis(box: [Side]) -> Size {
-  box.find_max_by(side => side.half_width) else panic("a box has a side")
-}
-
-// The parts at the two points that are `offset` half-widths from the middle.
-inline fn Side.parts(self, integrand: Integrand, offset: F64) -> [F64; 2] {
-  reach = offset * @half_width
-  [integrand.part(@middle - reach), integrand.part(@middle + reach)]
+// The parts at the two points that are `offset` half-widths from the side's middle.
+inline fn parts_at(integrand: Integrand, side: Side, offset: F64) -> [F64; 2] {
+  reach = offset * side.half_width
+  [integrand.part(side.middle - reach), integrand.part(side.middle + reach)]
 }
 
 data Node { offset: F64, kronrod: F64, gauss: F64 = 0.0 }
@@ -84,7 +78,7 @@ const paired_nodes = [
 
 fn add_kronrod_points(integrand: Integrand, side: Side, edit sums: List<F64>) {
   sums.push(integrand.part(side.middle))
-  for node in paired_nodes { sums.extend(side.parts(integrand, node.offset)) }
+  for node in paired_nodes { sums.extend(parts_at(integrand, side, node.offset)) }
 }
 
 fn gauss_kronrod(samples: [F64]) -> Estimate {
@@ -172,7 +166,7 @@ fn add_corners(integrand: Integrand, box: [Side], edit sums: List<F64>) {
 
   sums.grow_to(1 << box.size, 0.0)
   for axis, side in box {
-    [below, above] = side.parts(integrand, corner_offset)
+    [below, above] = parts_at(integrand, side, corner_offset)
     done = 1 << axis
     for i in 0..done {
       sums[done + i] = sums[i] + above
@@ -192,14 +186,14 @@ fn add_axis_points(
   for axis, side in box {
     // Subtracting this axis from the center's sum would lose small parts beside a large one.
     others = math.sum(middles[..axis]) + math.sum(middles[axis + 1..])
-    for part in side.parts(integrand, offset) { sums.push(others + part) }
+    for part in parts_at(integrand, side, offset) { sums.push(others + part) }
   }
 }
 
 // Adds the four points that are off center on each pair of axes.
 fn add_plane_points(integrand: Integrand, box: [Side], middles: [F64], edit sums: List<F64>) {
   var parts = [[0.0; 2]; max_dimensions]
-  for axis, side in box { parts[axis] = side.parts(integrand, outer_offset) }
+  for axis, side in box { parts[axis] = parts_at(integrand, side, outer_offset) }
 
   for first in 0..box.size {
     var earlier = math.sum(middles[..first])

@@ -5,11 +5,10 @@
 // which the bell and each other factor change gently.
 import math
 import ./bell { Parabola }
-import ./blind_spots { Edges }
 import ./factor { Axes, Factor, pole_axes }
+import ./geometry { Edges, Side, widest_axis }
 import ./integrand { Integrand }
 import ./rows { larger, smaller, square }
-import ./rule { Side }
 import ./term { max_dimensions }
 
 // The rules see a term's shape if its steepness, taken as a vector, is no longer than this.
@@ -45,7 +44,7 @@ pub fn of_peak(integrand: Integrand, box: [Side], edges: [Edges]) -> F64 {
     :power(_) | :exponential(_) | :cosine(_) | :log => return 0.0
   }
 
-  widest = box[rule.widest_axis(box)].half_width
+  widest = box[widest_axis(box)].half_width
   sides = math.sum_of(box, side => square(side.half_width / widest))
   square(per_length * widest) * sides_that_count(sides, weight_beyond_three(integrand))
 }
