@@ -1,5 +1,6 @@
 // The built-in functions. Each is `shape(part(x1) + part(x2) + …)`, so it's defined in any number
 // of dimensions, and points that share a coordinate can share its part.
+import ./floats { square }
 
 pub type Positive = F64 where it > 0.0, "must be above 0"
 
@@ -69,5 +70,3 @@ pub inline fn Integrand.slip(self, log: F64) -> F64 {
   is_lost = log == log_of_underflow and self is not :gaussian(_, _) | :exponential(_) | :power(_)
   if is_lost { 1.0 } else { 4.0 * F64.epsilon() * log.abs() }
 }
-
-inline fn square(x: F64) -> F64 { x * x }

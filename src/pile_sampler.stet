@@ -1,11 +1,12 @@
 // Halves the regions of a pile, a row of them at a time, as region's Sampler would one by one.
 import math
+import ./floats { larger }
 import ./geometry { Side }
 import ./packing { Layout, Packed, PackedRow, Words, axis_in, fraction, half_width_of }
 import ./pile { Pile }
 import ./region { max_magnitude, resolution, share_of_change, underflow }
 import ./row_rule { RowRule }
-import ./rows { Lane, Row, has_lane, lanes, larger, row, zeros }
+import ./rows { Lane, Row, has_lane, lanes, row, zeros }
 import ./term { Bounds, Term }
 import ./value_sum { ValueSum }
 

@@ -1,8 +1,8 @@
 // The rules, applied to a product. Its factors are multiplied by adding their logarithms, so one
 // that's too small or too large for a double loses nothing if the others make up for it.
 import ./factor { Factor }
+import ./floats { larger }
 import ./geometry { Side }
-import ./rows { larger }
 import ./rule { Differences, Estimate }
 import ./term { max_dimensions }
 

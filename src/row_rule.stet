@@ -5,8 +5,9 @@
 //
 // Those ways have limits. A lane that's beyond them gets NaN for a mean, and needs the plain rule.
 import math { pi }
+import ./floats { larger, smaller, square }
 import ./integrand { Integrand }
-import ./rows { Lane, Row, lanes, larger, largest, ones, row, smaller, square, zeros }
+import ./rows { Lane, Row, lanes, largest, ones, row, zeros }
 import ./rule { corner_offset, inner_offset, outer_offset }
 import ./series { Taylor }
 import ./steepness { bell_sharpness, tail_sharpness }

@@ -1,6 +1,7 @@
 // A row holds one number for each of many regions, so that vector instructions can work on them all
 // at once. Each region has a lane, which is its position in every row.
 import math { pi, tau }
+import ./floats { larger }
 
 pub const lanes = 16
 
@@ -56,17 +57,6 @@ pub inline fn lanes_where(is_chosen: fn(Lane) -> Bool) -> u32 {
 
   set
 }
-
-// These take one instruction, where max and min take several to pass on a NaN.
-pub inline fn larger(a: F64, b: F64) -> F64 {
-  if a > b { a } else { b }
-}
-
-pub inline fn smaller(a: F64, b: F64) -> F64 {
-  if a < b { a } else { b }
-}
-
-pub inline fn square(x: F64) -> F64 { x * x }
 
 // The largest item, in a row that has no NaN.
 pub inline fn largest(items: Row) -> F64 {

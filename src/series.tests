@@ -1,4 +1,5 @@
-import ./rows { lanes, ones, square, zeros }
+import ./floats { square }
+import ./rows { lanes, ones, zeros }
 
 // Evaluates the series at steps from -reach to reach.
 fn is_accurate(taylor: Taylor, reach: F64, change: fn(F64) -> F64, ulps: F64) -> Bool {

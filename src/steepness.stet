@@ -6,9 +6,9 @@
 import math
 import ./bell { Parabola }
 import ./factor { Axes, Factor, pole_axes }
+import ./floats { larger, smaller, square }
 import ./geometry { Edges, Side, widest_axis }
 import ./integrand { Integrand }
-import ./rows { larger, smaller, square }
 import ./term { max_dimensions }
 
 // The rules see a term's shape if its steepness, taken as a vector, is no longer than this.
