@@ -6,7 +6,7 @@ import math
 import ./geometry { Edges, Side }
 import ./integrand { Integrand }
 import ./rule { Estimate }
-import ./steepness
+import ./steepness { Steepness }
 
 // Returns none if the samples saw the function's shape. Otherwise returns a bound on the error of
 // the estimate's mean, which holds whatever lies between them.
@@ -19,7 +19,7 @@ pub fn unseen_error(integrand: Integrand, box: [Side], edges: [Edges], estimate:
 
   // Samples are further from a box's corners in more dimensions, so more slack is allowed there.
   is_touched = peak[0] <= 2.0 * F64(box.size) * estimate.highest
-  if is_touched and steepness.is_seen(steepness.of_peak(integrand, box, edges)) { return none }
+  if is_touched and Steepness.of_peak(integrand, box, edges).is_seen() { return none }
 
   // These functions aren't negative, so the true mean is between 0 and the ceiling.
   ceiling = min(peak[0], singular_ceiling(integrand, box))
@@ -31,7 +31,7 @@ pub fn unseen_error(integrand: Integrand, box: [Side], edges: [Edges], estimate:
 pub fn seen_error(integrand: Integrand, box: [Side], edges: [Edges], estimate: Estimate) -> F64 {
   if box.size == 1 or integrand is not :breit_wigner(_, _) { return estimate.gap }
 
-  share = steepness.least_error(steepness.of_peak(integrand, box, edges))
+  share = Steepness.of_peak(integrand, box, edges).least_error()
   max(estimate.gap, share * estimate.highest)
 }
 

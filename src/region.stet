@@ -7,7 +7,7 @@ import ./geometry { Edges, Side, widest_axis }
 import ./integrand { Integrand }
 import ./product_rule { ProductRule }
 import ./rule { Estimate }
-import ./steepness { Steepness }
+import ./steepness { Profile }
 import ./term { Bounds, Term, max_dimensions }
 
 // No list is long enough for a sum of numbers of this size to overflow.
@@ -240,11 +240,11 @@ fn Sampler.sample_product(
 
   // Halving along one factor's axis doesn't check another's rules. So along the axes that have
   // never been halved, the error is at least what their steepness makes likely.
-  steepness = Steepness.of(term.factors, box, edges)
-  unchecked = steepness.along(Axes.matching(place.spans, span => span.depth == 0))
-  likely = unchecked.likely_error() * estimate.largest()
+  profile = Profile.of(term.factors, box, edges)
+  unchecked = profile.along(Axes.matching(place.spans, span => span.depth == 0))
+  likely = unchecked.steepness().likely_error() * estimate.largest()
 
-  (unseen, volume) = (steepness.unseen_axis(box), place.volume())
+  (unseen, volume) = (profile.unseen_axis(box), place.volume())
   (own_gap, axis) = match unseen {
     some(axis) => (ceiling(term.factors, edges, volume) + estimate.mean.abs() * volume, axis)
     none if likely > estimate.gap => (likely * volume, unchecked.steepest_axis())

@@ -10,7 +10,7 @@ import ./integrand { Integrand }
 import ./rows { Lane, Row, lanes, largest, ones, row, zeros }
 import ./rule { corner_offset, inner_offset, outer_offset }
 import ./series { Taylor }
-import ./steepness { bell_sharpness, tail_sharpness }
+import ./steepness { Steepness, bell_sharpness, tail_sharpness }
 import ./term { max_dimensions }
 
 part row_products, row_fractions, row_series
@@ -127,8 +127,7 @@ inline fn RowRule.count_sides(edit self) {
     sides = row(k => sides[k] + square(per_widest[k] * axis.half_width[k]))
   }
 
-  weight = steepness.weight_beyond_three(@integrand)
-  @sides = row(k => steepness.sides_that_count(sides[k], weight))
+  @sides = row(k => steepness.sides_that_count(@integrand, sides[k]))
 }
 
 // Takes a row for each axis, with the middles of boxes whose half-widths have been set.
@@ -152,13 +151,22 @@ pub simd fn RowRule.estimate(edit self, middles: [Row]) -> Estimates {
   estimates
 }
 
-// This is steepness.of_peak, so it's squared.
-inline fn RowRule.steepness_of_peak(self, middles: [Row]) -> Row {
+// A Steepness for each lane. A loop over an array of records wouldn't be vectorized.
+data SteepnessRow { squared: Row }
+
+inline fn SteepnessRow.of(in_lane: fn(Lane) -> Steepness) -> SteepnessRow {
+  SteepnessRow { squared: row(k => in_lane(k).squared) }
+}
+
+inline fn SteepnessRow.get(self, k: Lane) -> Steepness { Steepness { squared: @squared[k] } }
+
+// This is Steepness.of_peak in each lane.
+inline fn RowRule.steepness_of_peak(self, middles: [Row]) -> SteepnessRow {
   var length = zeros
   sharpness = match @integrand {
     :gaussian(_, width) => {
       per_length = bell_sharpness / width
-      return row(k => square(per_length * @widest[k]) * @sides[k])
+      return SteepnessRow.of(k => Steepness.of_cube(per_length * @widest[k], @sides[k]))
     }
     :lorentzian(center, width) => {
       length = row(_ => width)
@@ -179,10 +187,10 @@ inline fn RowRule.steepness_of_peak(self, middles: [Row]) -> Row {
       length = row(k => sum[k] - @box_reach[k])
       (exponent * (exponent - 1.0)).sqrt()
     }
-    :power(_) | :exponential(_) | :cosine(_) | :log => return zeros
+    :power(_) | :exponential(_) | :cosine(_) | :log => return SteepnessRow { squared: zeros }
   }
 
-  row(k => square(sharpness * @widest[k] / length[k]) * @sides[k])
+  SteepnessRow.of(k => Steepness.of_cube(sharpness * @widest[k] / length[k], @sides[k]))
 }
 
 inline fn sum_of(items: [Row]) -> Row {
@@ -299,10 +307,15 @@ inline fn Axis.roughness(self, k: Lane, center: F64) -> F64 {
   center.mul_add(-12.0 / 7.0, @outer_sum[k].mul_add(-1.0 / 7.0, @inner_sum[k])).abs()
 }
 
-inline fn RowRule.allow_for_blind_spots(self, edit estimates: Estimates, peak: Row, steep: Row) {
+inline fn RowRule.allow_for_blind_spots(
+  self,
+  edit estimates: Estimates,
+  peak: Row,
+  steep: SteepnessRow,
+) {
   if @integrand is :breit_wigner(_, _) {
     for k in 0..lanes {
-      least = steepness.least_error(steep[k]) * estimates.highest[k]
+      least = steep.get(k).least_error() * estimates.highest[k]
       estimates.gap[k] = larger(least, estimates.gap[k])
     }
   }
@@ -314,8 +327,8 @@ inline fn RowRule.allow_for_blind_spots(self, edit estimates: Estimates, peak: R
     }
   } else if @integrand is not :log {
     for k in 0..lanes {
-      is_unseen = (peak[k] > 2.0 * F64(@dimensions) * estimates.highest[k])
-        | (not steepness.is_seen(steep[k]))
+      is_unseen =
+        (peak[k] > 2.0 * F64(@dimensions) * estimates.highest[k]) | (not steep.get(k).is_seen())
       bound = larger(estimates.mean[k], peak[k] - estimates.mean[k])
       estimates.distrust(k, is_unseen, bound, @widest_axis[k])
     }

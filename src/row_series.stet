@@ -2,14 +2,14 @@
 // come in pairs, one on each side of the center, so the series' odd terms cancel.
 part of row_rule
 
-inline fn RowRule.sample_power(edit self, sum: Row, exponent: F64, steep: Row) -> Samples {
+inline fn RowRule.sample_power(edit self, sum: Row, exponent: F64, steep: SteepnessRow) -> Samples {
   // The peak is at a corner, and this bounds the logarithm of its ratio to the highest sample. A
   // box that could hide it is left to the plain rule, which knows how to bound a singularity.
   slack = F64(2 * @dimensions).ln() * 0.999
   center = row(k => {
     nearest = if exponent < 0.0 { sum[k] - @box_reach[k] } else { sum[k] }
     is_seen = exponent.abs() * (@box_reach[k] - @rule_reach[k]) <= slack * nearest
-    only_if(is_seen & steepness.is_seen(steep[k]), rows.pow(sum[k], exponent))
+    only_if(is_seen & steep.get(k).is_seen(), rows.pow(sum[k], exponent))
   })
 
   @expand(sum, center, center, exponent)

@@ -122,3 +122,12 @@ test "a pole that only a high power on one of its axes tames comes to its value"
   text = "1 power({rise})[1] * power({degree - 2.0 - rise}) 0..1 0..1"
   expect finds(text, (lower + upper) / degree, 1e-3, 1_000_000)
 }
+
+test "up to three sides count in full, and beyond that it depends on the peak" {
+  sides = [2.5, 3.0, 4.0, 5.0, 8.0]
+  expect sides.map(it => sides_that_count(:breit_wigner(1.0, 1.0), it)) == sides
+  expect sides.map(it => sides_that_count(:gaussian(0.0, 1.0), it)) == [2.5, 3.0, 3.0, 3.0, 3.0]
+
+  with_tails: Integrand = each(:lorentzian(0.0, 1.0), :power(-1.0))
+  expect sides.map(it => sides_that_count(with_tails, it)) == [2.5, 3.0, 1.5, 0.0, 0.0]
+}
