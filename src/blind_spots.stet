@@ -1,38 +1,41 @@
 // A rule knows only its samples. If they all miss a narrow peak, its two estimates agree on 0, and
 // the region would never be looked at again. If just one or two of them touch it, the estimates can
 // agree by chance. But each built-in function's peak has a known place and width, so this module
-// can tell when either may have happened.
+// can tell when either may have happened to a plain term.
 import math
 import ./geometry { Edges, Side }
 import ./integrand { Integrand }
 import ./rule { Estimate }
 import ./steepness { Steepness }
 
-// Returns none if the samples saw the function's shape. Otherwise returns a bound on the error of
-// the estimate's mean, which holds whatever lies between them.
-pub fn unseen_error(integrand: Integrand, box: [Side], edges: [Edges], estimate: Estimate) -> F64? {
-  if integrand is :cosine(frequency) { return aliasing_error(frequency, box, estimate) }
+// Whether the samples saw the function's shape, with the error of the estimate's mean.
+pub type Sight =
+  | seen(error: F64)    // This is an estimate, from the rules.
+  | unseen(bound: F64)  // This holds whatever lies between the samples.
+
+pub fn check(integrand: Integrand, box: [Side], edges: [Edges], estimate: Estimate) -> Sight {
+  if integrand is :cosine(frequency) { return check_wave(frequency, box, estimate) }
 
   // A log's singularity is too weak to hide anything.
-  var peak = [try sum_at_peak(integrand, edges)]
+  sum = sum_at_peak(integrand, edges) else return :seen(estimate.gap)
+  var peak = [sum]
   integrand.shape(edit peak)
 
   // Samples are further from a box's corners in more dimensions, so more slack is allowed there.
   is_touched = peak[0] <= 2.0 * F64(box.size) * estimate.highest
-  if is_touched and Steepness.of_peak(integrand, box, edges).is_seen() { return none }
+  steep = Steepness.of_peak(integrand, box, edges)
+  if not (is_touched and steep.is_seen()) {
+    // These functions aren't negative, so the true mean is between 0 and the ceiling.
+    ceiling = min(peak[0], singular_ceiling(integrand, box))
+    return :unseen(max(estimate.mean, ceiling - estimate.mean))
+  }
 
-  // These functions aren't negative, so the true mean is between 0 and the ceiling.
-  ceiling = min(peak[0], singular_ceiling(integrand, box))
-  max(estimate.mean, ceiling - estimate.mean)
-}
+  // Genz and Malik's rules often agree by chance across a resonance's ridge, even one that's seen.
+  if box.size > 1 and integrand is :breit_wigner(_, _) {
+    return :seen(max(estimate.gap, steep.least_error() * estimate.highest))
+  }
 
-// The error of the estimate's mean, if the samples saw the function's shape. Even then, Genz and
-// Malik's rules often agree by chance across a resonance's ridge.
-pub fn seen_error(integrand: Integrand, box: [Side], edges: [Edges], estimate: Estimate) -> F64 {
-  if box.size == 1 or integrand is not :breit_wigner(_, _) { return estimate.gap }
-
-  share = Steepness.of_peak(integrand, box, edges).least_error()
-  max(estimate.gap, share * estimate.highest)
+  :seen(estimate.gap)
 }
 
 // The sum of parts where the function is highest in the box, or none for one that changes sign.
@@ -48,9 +51,9 @@ pub inline fn sum_at_peak(integrand: Integrand, edges: [Edges]) -> F64? {
 }
 
 // Samples that span more than a period can make a fast wave look like a slow one.
-fn aliasing_error(frequency: F64, box: [Side], estimate: Estimate) -> F64? {
-  if box.all(side => frequency.abs() * side.half_width <= math.pi) { return none }
-  1.0 + estimate.mean.abs()
+fn check_wave(frequency: F64, box: [Side], estimate: Estimate) -> Sight {
+  is_seen = box.all(side => frequency.abs() * side.half_width <= math.pi)
+  if is_seen { :seen(estimate.gap) } else { :unseen(1.0 + estimate.mean.abs()) }
 }
 
 // A bound on the mean of a negative power, which is finite even if its peak isn't. It moves the box

@@ -212,9 +212,9 @@ inline fn Sampler.sample_plain(
   estimate = rule.estimate(integrand, box, edit @samples)
   @evaluations += @samples.size
 
-  (own_gap, axis) = match blind_spots.unseen_error(integrand, box, edges, estimate) {
-    some(bound) => (bound, widest_axis(box))
-    none => (blind_spots.seen_error(integrand, box, edges, estimate), estimate.roughest_axis)
+  (own_gap, axis) = match blind_spots.check(integrand, box, edges, estimate) {
+    :seen(error) => (error, estimate.roughest_axis)
+    :unseen(bound) => (bound, widest_axis(box))
   }
 
   // A whole domain has no parent to be compared with, so its rules' agreement isn't trusted.

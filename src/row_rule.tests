@@ -40,17 +40,18 @@ fn compare(integrand: Integrand, boxes: [List<Side>]) -> Int {
       Edges { low: side.middle - side.half_width, high: side.middle + side.half_width }
     })
 
-    unseen = blind_spots.unseen_error(integrand, box, edges, plain)
-
     noise = drawn.plain_rounding(integrand, box, plain)
     expect found.mean[k].is_near(plain.mean, noise)
-    if unseen is some(bound) {
-      expect found.gap[k].is_near(bound, noise + 1e-12 * bound)
-      expect found.axis[k] == F64(widest_axis(box))
-    } else {
-      expect found.gap[k].is_near(blind_spots.seen_error(integrand, box, edges, plain), noise)
-      axis = found.axis[k].to_int() else panic("an axis is a number")
-      expect is_tie(integrand, box, axis, plain.roughest_axis) or plain.gap < noise
+    match blind_spots.check(integrand, box, edges, plain) {
+      :seen(error) => {
+        expect found.gap[k].is_near(error, noise)
+        axis = found.axis[k].to_int() else panic("an axis is a number")
+        expect is_tie(integrand, box, axis, plain.roughest_axis) or plain.gap < noise
+      }
+      :unseen(bound) => {
+        expect found.gap[k].is_near(bound, noise + 1e-12 * bound)
+        expect found.axis[k] == F64(widest_axis(box))
+      }
     }
 
     is_wave = integrand is :cosine(_)
