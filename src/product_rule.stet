@@ -32,7 +32,7 @@ pub fn ProductRule.estimate(edit self, factors: [Factor], box: [Side]) -> Estima
   refill(edit @slips, count, 0.0)
   for factor in factors { @multiply_by(factor, box) }
   exponentiate(edit @samples, @logs)
-  Estimate { ..rule.weigh(box, @samples), roughest_axis: @roughest_axis(box.size) }
+  rule.weigh(box.size, @samples)
 }
 
 fn refill(edit list: List<F64>, size: Size, value: F64) {
@@ -62,9 +62,10 @@ simd fn exponentiate(edit signs: [F64], logs: [F64]) {
   for i in 0..signs.size { signs[i] *= logs[i].exp() }
 }
 
-// Unlike a plain term's, it never falls back on the widest axis. The product may be constant along
-// that one, and its axes may have different units.
-fn ProductRule.roughest_axis(self, dimensions: Size) -> Size {
+// The axis along which halving should help most, in the latest box. Unlike a plain term's, it never
+// falls back on the widest. The product may be constant along that one, and its axes may have
+// different units.
+pub fn ProductRule.roughest_axis(self, dimensions: Size) -> Size {
   if dimensions == 1 { return 0 }
 
   var along = [Differences { first: 0.0, second: 0.0, fourth: 0.0 }; max_dimensions]

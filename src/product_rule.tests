@@ -11,11 +11,6 @@ fn on(integrand: Integrand, axes: [Int]) -> Factor {
   Factor { integrand, axes: Axes { bits: u32(axes.sum(axis => 1 << axis)) } }
 }
 
-fn estimate_of(factors: [Factor], box: [Side]) -> Estimate {
-  var product = ProductRule()
-  product.estimate(factors, box)
-}
-
 // The rule's points in the box, with a list of coordinates for each axis.
 fn coordinates(box: [Side]) -> List<List<F64>> {
   List.filled_by(box.size, axis => {
@@ -61,7 +56,8 @@ test "each sample is the product of the factors' values, each on its own axes" (
 
 test "factors that are out of a double's range can make up for each other" {
   box = [Side { middle: 1000.0, half_width: 1.0 }]
-  found = estimate_of([on(:exponential(-1.0), [0]), on(:exponential(1.001), [0])], box)
+  var product = ProductRule()
+  found = product.estimate([on(:exponential(-1.0), [0]), on(:exponential(1.001), [0])], box)
   expect found.mean.is_near(2.718282281506, 1e-10)
 }
 
@@ -69,8 +65,9 @@ test "the axis to halve is never one along which the product is constant or stra
   wide = Side { middle: 1e9, half_width: 1e9 }
   unit = Side { middle: 0.5, half_width: 0.5 }
   function: Integrand = each(:gaussian(0.3, 1.0), :power(2.0))
-  factors = [on(:power(1.0), [1]), on(function, [2])]
-  expect estimate_of(factors, [wide, wide, unit, wide]).roughest_axis == 2
+  var product = ProductRule()
+  _ = product.estimate([on(:power(1.0), [1]), on(function, [2])], [wide, wide, unit, wide])
+  expect product.roughest_axis(4) == 2
 }
 
 // Functions of one axis, which is written as #, with bounds. Each ? is where a nudge adds digits.

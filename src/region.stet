@@ -213,7 +213,7 @@ inline fn Sampler.sample_plain(
   @evaluations += @samples.size
 
   (own_gap, axis) = match blind_spots.check(integrand, box, edges, estimate) {
-    :seen(error) => (error, estimate.roughest_axis)
+    :seen(error) => (error, rule.roughest_axis(box, @samples))
     :unseen(bound) => (bound, widest_axis(box))
   }
 
@@ -248,7 +248,7 @@ fn Sampler.sample_product(
   (own_gap, axis) = match unseen {
     some(axis) => (ceiling(term.factors, edges, volume) + estimate.mean.abs() * volume, axis)
     none if likely > estimate.gap => (likely * volume, unchecked.steepest_axis())
-    none => (estimate.gap * volume, estimate.roughest_axis)
+    none => (estimate.gap * volume, @product.roughest_axis(box.size))
   }
 
   Finding {

@@ -8,7 +8,7 @@ import math { pi }
 import ./floats { larger, smaller, square }
 import ./integrand { Integrand }
 import ./rows { Lane, Row, lanes, largest, ones, row, zeros }
-import ./rule { corner_offset, inner_offset, outer_offset }
+import ./rule { bend_ratio, corner_offset, inner_offset, outer_offset }
 import ./series { Taylor }
 import ./steepness { Steepness, bell_sharpness, tail_sharpness }
 import ./term { max_dimensions }
@@ -18,7 +18,7 @@ part row_products, row_fractions, row_series
 // Above this the plain rule's sums may overflow, so it has to decide whether the term is refused.
 const max_sample = 1e299
 
-// Like rule's Estimate, with any blind spot already in the gap and the axis.
+// Like rule's Estimate, with the axis to halve. Any blind spot is already in the gap and the axis.
 pub data Estimates { mean: Row, gap: Row, lowest: Row, highest: Row, axis: Row }
 
 // One row for each of the three distances from the center at which the rule takes samples.
@@ -303,8 +303,10 @@ inline fn RowRule.roughest_axis(self, center: Row, noise: Row) -> Row {
   roughest
 }
 
+// This is the fourth of rule's Differences, multiplied out.
 inline fn Axis.roughness(self, k: Lane, center: F64) -> F64 {
-  center.mul_add(-12.0 / 7.0, @outer_sum[k].mul_add(-1.0 / 7.0, @inner_sum[k])).abs()
+  sides = @outer_sum[k].mul_add(-1.0 / bend_ratio, @inner_sum[k])
+  center.mul_add((2.0 - 2.0 * bend_ratio) / bend_ratio, sides).abs()
 }
 
 inline fn RowRule.allow_for_blind_spots(

@@ -46,7 +46,7 @@ fn compare(integrand: Integrand, boxes: [List<Side>]) -> Int {
       :seen(error) => {
         expect found.gap[k].is_near(error, noise)
         axis = found.axis[k].to_int() else panic("an axis is a number")
-        expect is_tie(integrand, box, axis, plain.roughest_axis) or plain.gap < noise
+        expect is_tie(integrand, box, axis, rule.roughest_axis(box, samples)) or plain.gap < noise
       }
       :unseen(bound) => {
         expect found.gap[k].is_near(bound, noise + 1e-12 * bound)

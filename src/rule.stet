@@ -7,11 +7,10 @@ import ./integrand { Integrand }
 import ./term { max_dimensions }
 
 pub data Estimate {
-  mean: F64,            // The function's mean over the box, by the better rule.
-  gap: F64,             // How far the other rule's mean is from that.
-  lowest: F64,          // The lowest sample.
-  highest: F64,         // The highest sample.
-  roughest_axis: Size,  // The axis along which halving should help most.
+  mean: F64,     // The function's mean over the box, by the better rule.
+  gap: F64,      // How far the other rule's mean is from that.
+  lowest: F64,   // The lowest sample.
+  highest: F64,  // The highest sample.
 }
 
 // How far the furthest sample is from the mean. This bounds the mean's error, so long as the true
@@ -38,7 +37,7 @@ pub fn estimate(integrand: Integrand, box: [Side], edit samples: List<F64>) -> E
 
   sum_parts(integrand, box, edit samples)
   integrand.shape(edit samples)
-  weigh(box, samples)
+  weigh(box.size, samples)
 }
 
 // Sets `sums` to the sum of the function's parts at each of the rule's points.
@@ -52,8 +51,8 @@ pub inline fn sum_parts(integrand: Integrand, box: [Side], edit sums: List<F64>)
 }
 
 // Applies the rules to a value for each point, in the order that `sum_parts` gives them.
-pub inline fn weigh(box: [Side], samples: [F64]) -> Estimate {
-  if box.size == 1 { gauss_kronrod(samples) } else { genz_malik(box, samples) }
+pub inline fn weigh(dimensions: Size, samples: [F64]) -> Estimate {
+  if dimensions == 1 { gauss_kronrod(samples) } else { genz_malik(dimensions, samples) }
 }
 
 // The parts at the two points that are `offset` half-widths from the side's middle.
@@ -90,13 +89,26 @@ fn gauss_kronrod(samples: [F64]) -> Estimate {
   }
 
   // Each rule's weights add up to 2.
-  Estimate.of(samples, kronrod / 2.0, gauss / 2.0, 0)
+  Estimate.of(samples, kronrod / 2.0, gauss / 2.0)
 }
 
 pub const inner_offset = F64(9.0 / 70.0).sqrt()
 pub const outer_offset = F64(9.0 / 10.0).sqrt()
 pub const corner_offset = F64(9.0 / 19.0).sqrt()
 
+// Where each kind of Genz and Malik's samples starts in the list. The corners come first, and the
+// inner and the outer samples have two for each axis.
+data Positions { center: Size, inner: Size, outer: Size, planes: Size }
+
+inline fn Positions.of(dimensions: Size) -> Positions {
+  require 2 <= dimensions <= max_dimensions
+
+  center = 1 << dimensions
+  inner = center + 1
+  Positions { center, inner, outer: inner + 2 * dimensions, planes: inner + 4 * dimensions }
+}
+
+// Adds them in the order of their Positions.
 fn add_genz_malik_points(integrand: Integrand, box: [Side], edit sums: List<F64>) {
   var buffer = [0.0; max_dimensions]
   for axis, side in box { buffer[axis] = integrand.part(side.middle) }
@@ -111,17 +123,15 @@ fn add_genz_malik_points(integrand: Integrand, box: [Side], edit sums: List<F64>
 
 // From Genz and Malik, "An adaptive algorithm for numerical integration over an N-dimensional
 // rectangular region", 1980.
-fn genz_malik(box: [Side], samples: [F64]) -> Estimate {
-  center_at = 1 << box.size
-  outer_at = center_at + 1 + 2 * box.size
-  planes_at = outer_at + 2 * box.size
-  (inner, outer) = (samples[center_at + 1..outer_at], samples[outer_at..planes_at])
-  center = samples[center_at]
-  (inner_sum, outer_sum) = (math.sum(inner), math.sum(outer))
-  plane_sum = math.sum(samples[planes_at..])
-  corner_mean = math.sum(samples[..center_at]) / F64(center_at)
+fn genz_malik(dimensions: Size, samples: [F64]) -> Estimate {
+  at = Positions.of(dimensions)
+  corner_mean = math.sum(samples[..at.center]) / F64(at.center)
+  center = samples[at.center]
+  inner_sum = math.sum(samples[at.inner..at.outer])
+  outer_sum = math.sum(samples[at.outer..at.planes])
+  plane_sum = math.sum(samples[at.planes..])
 
-  n = F64(box.size)
+  n = F64(dimensions)
   degree_7 = (12824.0 - 9120.0 * n + 400.0 * n * n) * center
     + 2940.0 * inner_sum
     + (1820.0 - 400.0 * n) * outer_sum
@@ -131,33 +141,7 @@ fn genz_malik(box: [Side], samples: [F64]) -> Estimate {
     + 735.0 * inner_sum
     + (265.0 - 100.0 * n) * outer_sum
     + 50.0 * plane_sum
-  axis = roughest_axis(box, center, inner, outer)
-  Estimate.of(samples, degree_7 / 19683.0, degree_5 / 1458.0, axis)
-}
-
-// Which samples are on one axis's line through the center: that one, the inner two and the outer
-// two.
-pub inline fn line_along(axis: Size, dimensions: Size) -> [Size; 5] {
-  require 2 <= dimensions <= max_dimensions
-
-  center_at = 1 << dimensions
-  inner_at = center_at + 1 + 2 * axis
-  outer_at = inner_at + 2 * dimensions
-  [center_at, inner_at, inner_at + 1, outer_at, outer_at + 1]
-}
-
-// How the samples change along such a line.
-pub data Differences { first: F64, second: F64, fourth: F64 }
-
-pub inline fn Differences.of(line: [Size; 5], sample: fn(Size) -> F64) -> Differences {
-  (center, below, above) = (sample(line[0]), sample(line[3]), sample(line[4]))
-  inner_bend = sample(line[1]) + sample(line[2]) - 2.0 * center
-  outer_bend = below + above - 2.0 * center
-  Differences {
-    first: (above - below).abs(),
-    second: outer_bend.abs(),
-    fourth: (inner_bend - outer_bend / 7.0).abs(),
-  }
+  Estimate.of(samples, degree_7 / 19683.0, degree_5 / 1458.0)
 }
 
 // Starts the list with the 2^n points that are off center on every axis. Each axis doubles it.
@@ -206,15 +190,52 @@ fn add_plane_points(integrand: Integrand, box: [Side], middles: [F64], edit sums
   }
 }
 
-// Returns the axis with the largest fourth difference, or the widest if no other beats it by more
-// than rounding could.
-fn roughest_axis(box: [Side], center: F64, inner: [F64], outer: [F64]) -> Size {
+simd fn Estimate.of(samples: [F64], mean: F64, rougher_mean: F64) -> Estimate {
+  var lowest = samples[0], highest = samples[0]
+  for sample in samples {
+    if sample < lowest { lowest = sample }
+    if sample > highest { highest = sample }
+  }
+
+  Estimate { mean, gap: (mean - rougher_mean).abs(), lowest, highest }
+}
+
+// Which samples are on one axis's line through the center: that one, the inner two and the outer
+// two.
+pub inline fn line_along(axis: Size, dimensions: Size) -> [Size; 5] {
+  at = Positions.of(dimensions)
+  (inner, outer) = (at.inner + 2 * axis, at.outer + 2 * axis)
+  [at.center, inner, inner + 1, outer, outer + 1]
+}
+
+// This is (outer_offset / inner_offset)², so a parabola bends this many times as much between the
+// outer samples as between the inner ones. What's left over is of the fourth degree or higher.
+pub const bend_ratio = 7.0
+
+// How the samples change along such a line.
+pub data Differences { first: F64, second: F64, fourth: F64 }
+
+pub inline fn Differences.of(line: [Size; 5], sample: fn(Size) -> F64) -> Differences {
+  (center, below, above) = (sample(line[0]), sample(line[3]), sample(line[4]))
+  inner_bend = sample(line[1]) + sample(line[2]) - 2.0 * center
+  outer_bend = below + above - 2.0 * center
+  Differences {
+    first: (above - below).abs(),
+    second: outer_bend.abs(),
+    fourth: (inner_bend - outer_bend / bend_ratio).abs(),
+  }
+}
+
+// The axis along which halving should help a plain term most. That's the one with the largest
+// fourth difference, or the widest if no other beats it by more than rounding could.
+pub fn roughest_axis(box: [Side], samples: [F64]) -> Size {
+  if box.size == 1 { return 0 }
+
   var roughness = [0.0; max_dimensions], noise = 0.0
   for axis in 0..box.size {
-    inner_bend = inner[2 * axis] + inner[2 * axis + 1] - 2.0 * center
-    outer_bend = outer[2 * axis] + outer[2 * axis + 1] - 2.0 * center
-    roughness[axis] = (inner_bend - outer_bend / 7.0).abs()
-    noise += 16.0 * F64.epsilon() * (outer[2 * axis].abs() + outer[2 * axis + 1].abs())
+    line = line_along(axis, box.size)
+    roughness[axis] = Differences.of(line, i => samples[i]).fourth
+    noise += 16.0 * F64.epsilon() * (samples[line[3]].abs() + samples[line[4]].abs())
   }
 
   var roughest = widest_axis(box)
@@ -223,14 +244,4 @@ fn roughest_axis(box: [Side], center: F64, inner: [F64], outer: [F64]) -> Size {
   }
 
   roughest
-}
-
-simd fn Estimate.of(samples: [F64], mean: F64, rougher_mean: F64, axis: Size) -> Estimate {
-  var lowest = samples[0], highest = samples[0]
-  for sample in samples {
-    if sample < lowest { lowest = sample }
-    if sample > highest { highest = sample }
-  }
-
-  Estimate { mean, gap: (mean - rougher_mean).abs(), lowest, highest, roughest_axis: axis }
 }

@@ -45,10 +45,18 @@ test "sample_count is the number of evaluations that are made" {
   }
 }
 
+expect (outer_offset / inner_offset).powi(2).is_near(bend_ratio, 1e-14)
+
+fn roughest_axis_of(integrand: Integrand, box: [Side]) -> Size {
+  var samples = List<F64>()
+  _ = estimate(integrand, box, edit samples)
+  roughest_axis(box, samples)
+}
+
 test "the roughest axis is chosen over a wider one, and a tie goes to the widest" {
   box = [Side { middle: 0.74, half_width: 0.11 }, Side { middle: 0.0, half_width: 0.1 }]
-  expect estimate_of(:gaussian(0.0, 1.0), box).roughest_axis == 1
-  expect estimate_of(:power(2.0), uneven_box(3)).roughest_axis == 2
+  expect roughest_axis_of(:gaussian(0.0, 1.0), box) == 1
+  expect roughest_axis_of(:power(2.0), uneven_box(3)) == 2
 }
 
 test "the lowest and highest samples are found" {
