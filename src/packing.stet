@@ -5,7 +5,8 @@
 // then the axis to halve and the last bits of the error. The fine word has the codes' next bits.
 // For most regions it's 0, and isn't stored.
 import ./cell { Cell, Fraction, Span }
-import ./region { Region, Spot, resolvable_depth }
+import ./region { Region, Spot }
+import ./rounding { resolvable_depth }
 import ./rows { Lane, has_lane, lanes }
 import ./term { Term }
 

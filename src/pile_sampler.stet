@@ -4,7 +4,8 @@ import ./floats { larger }
 import ./geometry { Side }
 import ./packing { Layout, Packed, PackedRow, Words, axis_in, fraction, half_width_of }
 import ./pile { Pile }
-import ./region { max_magnitude, resolution, share_of_change, underflow }
+import ./region { max_magnitude, share_of_change }
+import ./rounding { resolution, underflow }
 import ./row_rule { RowRule }
 import ./rows { Lane, Row, has_lane, lanes, row, zeros }
 import ./term { Bounds, Term }
@@ -334,7 +335,7 @@ inline fn PileSampler.measure(edit self, side: Size, term: Term, volume: Row, pe
   middles = if side == 0 { @lower_middles[..dimensions] } else { @upper_middles[..dimensions] }
   estimates = @rule.estimate(middles)
 
-  // This is region's rounding_noise.
+  // This is rounding's plain_noise.
   var reach = zeros
   for axis, bounds in term.domain {
     middle = middles[axis]

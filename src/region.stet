@@ -6,20 +6,13 @@ import ./factor { Axes }
 import ./geometry { Edges, Side, widest_axis }
 import ./integrand { Integrand }
 import ./product_rule { ProductRule }
-import ./rule { Estimate }
+import ./rounding { is_wide_enough, least_noise, plain_noise, product_noise }
+import ./rule
 import ./steepness { Profile }
 import ./term { Bounds, Term, max_dimensions }
 
 // No list is long enough for a sum of numbers of this size to overflow.
 pub const max_magnitude = 1e290
-
-// A side is halved only while its half-width is this many times a coordinate's rounding error.
-// Below that, a rule's points would start to fall on each other.
-const min_resolution = 256.0
-
-// Below this a sample, or a mean times a cell's volume, loses its digits or comes to 0. So no
-// region's error is less, before it's scaled by its term's weight and volume.
-pub const underflow = F64.smallest_normal()
 
 // Each half's error includes this share of the change that halving made to the value.
 pub const share_of_change = 0.25
@@ -161,13 +154,12 @@ fn Sampler.measure(edit self, index: Size, take place: Cell) -> Measured {
     none => @sample_product(term, place, box, edges[..box.size])
   }
 
-  can_halve = place.can_halve(axis)
-    and box[axis].half_width > min_resolution * coordinate_error(box[axis], term.domain[axis])
+  can_halve = place.can_halve(axis) and is_wide_enough(box[axis], term.domain[axis])
 
   // Near a singularity the mean is huge and the volume tiny, so those are multiplied first.
   (volume, scale) = (place.volume(), term.scale())
   value = mean * volume * scale
-  noise = max(rounding * volume, @least_noise(scale))
+  noise = max(rounding * volume, least_noise(scale, @is_relative))
   var error = max(gap, noise) * scale.abs()
 
   // In a wide box a product's ceiling can be far above any of its values, until halving lowers it.
@@ -183,13 +175,6 @@ fn Sampler.measure(edit self, index: Size, take place: Cell) -> Measured {
     region: Region(index, place, value, error, if can_halve { u8(axis) } else { none }),
     is_only_rounding: gap <= noise,
   }
-}
-
-// Scaling can underflow too, and take a region's error to 0 along with its value's digits. That
-// would meet any relative tolerance, so there the error stays at least the smallest double.
-inline fn Sampler.least_noise(self, scale: F64) -> F64 {
-  if not @is_relative or scale == 0.0 { return underflow }
-  underflow * max(1.0, F64.epsilon() / scale.abs())
 }
 
 // What one box's samples show.
@@ -223,7 +208,7 @@ inline fn Sampler.sample_plain(
   Finding {
     mean: estimate.mean,
     gap: gap * place.volume(),
-    rounding: rounding_noise(estimate, box, domain),
+    rounding: plain_noise(estimate, box, domain),
     axis,
   }
 }
@@ -266,56 +251,4 @@ spec fn is_box_of(place: Cell, domain: [Bounds], box: [Side]) -> Bool {
     identical(box[axis].middle, bounds.low + width * place.spans[axis].middle())
       and identical(box[axis].half_width, width * place.spans[axis].half_width())
   }
-}
-
-// How far rounding may move a sample along this side.
-fn coordinate_error(side: Side, bounds: Bounds) -> F64 {
-  reach = max(side.middle.abs(), side.middle - bounds.low) + side.half_width
-  max(F64.epsilon() * reach, F64.smallest_normal())
-}
-
-// A length that's large beside the rounding of any coordinate within these bounds.
-pub inline fn resolution(bounds: Bounds) -> F64 {
-  width = bounds.high - bounds.low
-  min_resolution * max(
-    coordinate_error(Side { middle: bounds.low, half_width: width }, bounds),
-    coordinate_error(Side { middle: bounds.high, half_width: width }, bounds),
-  )
-}
-
-// A depth down to which every span within these bounds is wide enough to halve, or else -1.
-pub fn resolvable_depth(bounds: Bounds) -> Int {
-  for depth in 0..52 {
-    if (bounds.high - bounds.low).ldexp(-depth - 1) <= resolution(bounds) { return depth - 1 }
-  }
-
-  panic("rounding is at least an epsilon of the width")
-}
-
-// The error that rounding alone may put in the mean. Part comes from adding up the samples, and
-// part from taking them in slightly wrong places, which matters on a steep slope.
-fn rounding_noise(estimate: Estimate, box: [Side], domain: [Bounds]) -> F64 {
-  var shift = 0.0, width = 0.0
-  for axis, side in box {
-    shift += coordinate_error(side, domain[axis])
-    width += side.half_width
-  }
-
-  noise_of_sums(estimate, box) + (estimate.highest - estimate.lowest) * (shift / width)
-}
-
-// The same for a product. Its boxes can be far narrower along one axis than another, so it takes
-// each axis's slope by itself.
-fn product_noise(product: ProductRule, estimate: Estimate, box: [Side], domain: [Bounds]) -> F64 {
-  var noise = noise_of_sums(estimate, box) + F64(box.size) * product.worst_loss()
-  for axis, side in box {
-    shift = coordinate_error(side, domain[axis])
-    noise += product.change_along(axis, box.size, estimate) * (shift / side.half_width)
-  }
-
-  noise
-}
-
-inline fn noise_of_sums(estimate: Estimate, box: [Side]) -> F64 {
-  16.0 * F64(box.size) * F64.epsilon() * estimate.largest()
 }
