@@ -2,7 +2,7 @@ import sim
 import tasks
 import ./cell { Cell }
 import ./plain
-import ./region { Sampler }
+import ./sampler { Sampler }
 import ./term { parse_terms }
 
 fn regions_of(text: Str) -> List<Region> {

@@ -4,8 +4,8 @@ import cores
 import io
 import ./integrand { Positive }
 import ./ledger { BudgetTooSmall, Goal, Proportion }
-import ./region { OutOfRange }
 import ./report
+import ./sampler { OutOfRange }
 import ./solver { Threads }
 import ./term { InvalidLine, parse_terms }
 

@@ -1,13 +1,14 @@
-// Halves the regions of a pile, a row of them at a time, as region's Sampler would one by one.
+// Halves the regions of a pile, a row of them at a time, as a Sampler would one by one.
 import math
 import ./floats { larger }
 import ./geometry { Side }
 import ./packing { Layout, Packed, PackedRow, Words, axis_in, fraction, half_width_of }
 import ./pile { Pile }
-import ./region { max_magnitude, share_of_change }
+import ./region { max_magnitude }
 import ./rounding { resolution, underflow }
 import ./row_rule { RowRule }
 import ./rows { Lane, Row, has_lane, lanes, row, zeros }
+import ./sampler { share_of_change }
 import ./term { Bounds, Term }
 import ./value_sum { ValueSum }
 

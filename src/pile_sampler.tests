@@ -4,8 +4,9 @@ import ./cell
 import ./drawn
 import ./packing { round_up }
 import ./pile_heap { PileHeap }
-import ./region { Region, Sampler }
+import ./region { Region }
 import ./rule
+import ./sampler { Sampler }
 import ./term { max_dimensions, parse_terms }
 import /test/known
 

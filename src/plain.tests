@@ -1,6 +1,7 @@
 // The textbook algorithm, with one list and one thread, for other tests to compare with.
 import math
-import ./region { Region, Sampler }
+import ./region { Region }
+import ./sampler { Sampler }
 import ./term { parse_terms }
 
 pub data Answer { value: F64, error: F64, evaluations: Int }

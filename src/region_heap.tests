@@ -1,4 +1,4 @@
-import ./region { Sampler }
+import ./sampler { Sampler }
 import ./term { parse_terms }
 
 // Nearby weights share a small heap, and distant ones don't.

@@ -2,8 +2,9 @@
 import cores
 import server/config
 import ./ledger { Goal, Ledger, Offer, Receipt, Verdict }
-import ./region { Sampler, Spot }
+import ./region { Spot }
 import ./rule
+import ./sampler { Sampler }
 import ./summary { Summary, Sums }
 import ./term { Term }
 import ./trading { Mail, bell, collected, posted }

@@ -1,6 +1,6 @@
 import random { Rng }
 import ./plain
-import ./region { OutOfRange }
+import ./sampler { OutOfRange }
 import ./term { InvalidLine, parse_terms }
 import /test/known
 

@@ -1,7 +1,7 @@
 import math { pi }
 import random { Rng }
 import ./ledger { Goal }
-import ./region { OutOfRange }
+import ./sampler { OutOfRange }
 import ./solver
 import ./term { parse_terms }
 import /test/known

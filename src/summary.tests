@@ -2,7 +2,7 @@ import sim
 import tasks
 import ./packing { Layout, round_up }
 import ./pile_heap { PileHeap }
-import ./region { Sampler }
+import ./sampler { Sampler }
 import ./term { parse_terms }
 
 test "each term gets its own regions, and large terms cancel without losing a small one" {

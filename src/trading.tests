@@ -2,7 +2,8 @@ import random
 import ./cell { Cell, Span }
 import ./ledger { Goal, Ledger }
 import ./plain
-import ./region { Region, Sampler }
+import ./region { Region }
+import ./sampler { Sampler }
 import ./term { parse_terms }
 
 test neighbors {

@@ -6,9 +6,10 @@ import ./packing { Layout }
 import ./pile { Pile }
 import ./pile_heap { PileHeap, Shelf }
 import ./pile_sampler { PileSampler }
-import ./region { Region, Sampler, Spot }
+import ./region { Region, Spot }
 import ./region_heap { RegionHeap }
 import ./rows { lanes }
+import ./sampler { Sampler }
 import ./summary { Sums }
 import ./term { Term }
 import ./value_sum { ValueSum }

@@ -35,7 +35,8 @@ test "rules that agree by accident don't end the refining early" {
 
 // Its value is moved by any amount from below rounding to about its own size.
 fn misjudged(edit rng: random.Rng, region: Region) -> Region {
-  Region { ..region, value: region.value * (1.0 + F64(1e-18).pow(rng.float())) }
+  value = region.value * (1.0 + F64(1e-18).pow(rng.float()))
+  Region(region.term, region.cell, value, region.error, region.axis)
 }
 
 test "halves never have much less error than the change that they made to the value" (seed: Int) {
