@@ -1,9 +1,14 @@
 // Boxes in a term's own coordinates. A cell's fractions become doubles here.
-import ./cell { Span }
-import ./term { Bounds }
+import ./cell { Cell, Span }
+import ./term { Bounds, Domain, max_dimensions }
 
 // One side of a box.
 pub data Side { middle: F64, half_width: F64 }
+
+inline fn Side.of(span: Span, bounds: Bounds) -> Side {
+  width = bounds.high - bounds.low
+  Side { middle: bounds.low + width * span.middle(), half_width: width * span.half_width() }
+}
 
 pub fn widest_axis(box: [Side]) -> Size {
   box.find_max_by(side => side.half_width) else panic("a box has a side")
@@ -36,3 +41,25 @@ pub inline fn Edges.sum(edges: [Edges]) -> Edges {
 
   Edges { low, high }
 }
+
+// A cell, placed within its term's domain.
+pub type Site {
+  pub readonly cell: read Cell,
+  pub readonly domain: [Bounds],
+  sides: [Side; max_dimensions] = [Side { middle: 0.0, half_width: 0.0 }; max_dimensions],
+  ends: [Edges; max_dimensions] = [Edges { low: 0.0, high: 0.0 }; max_dimensions],
+}
+
+pub inline fn Site.of(cell: Cell, domain: Domain) -> Site {
+  var site = Site { cell, domain }
+  for axis, bounds in domain {
+    site.sides[axis] = Side.of(cell.spans[axis], bounds)
+    site.ends[axis] = Edges.of(cell.spans[axis], bounds)
+  }
+
+  site
+}
+
+pub inline fn Site.box(self) -> [Side] { @sides[..@domain.size] }
+
+pub inline fn Site.edges(self) -> [Edges] { @ends[..@domain.size] }

@@ -30,8 +30,6 @@ pub fn Region.into_cell(take self) -> Cell { take @cell }
 // Whether the region is as accurate as doubles can make it.
 pub fn Region.is_settled(self) -> Bool { @axis is none }
 
-pub fn Region.settle(edit self) { @axis = none }
-
 pub fn Region.raise_error_to(edit self, error: F64) {
   require error >= @error
 
