@@ -1,6 +1,6 @@
 import math { pi }
 import random { Rng }
-import ./ledger { Goal }
+import ./goal { Goal }
 import ./plain
 import ./solver
 import ./term { parse_terms }

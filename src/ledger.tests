@@ -1,6 +1,7 @@
 import sim
 import tasks
 import ./cell { Cell }
+import ./goal { BudgetTooSmall }
 import ./plain
 import ./sampler { Sampler }
 import ./term { parse_terms }
@@ -224,15 +225,6 @@ fn receipt_with_values(parent: Region, lower: Region, upper: Region) -> Receipt 
   change.add_all([lower.value, upper.value, -parent.value])
   receipt.record_values(change)
   receipt
-}
-
-test "a relative tolerance is a part of the total's size, unless the absolute one is larger" {
-  total = each(8.0, -8.0)
-  expect Goal { relative: 0.25 }.tolerance_for(total) == 2.0
-  expect Goal { tolerance: 1.0, relative: 0.25 }.tolerance_for(total) == 2.0
-  expect Goal { tolerance: 3.0, relative: 0.25 }.tolerance_for(total) == 3.0
-  expect Goal { tolerance: 1.0 }.tolerance_for(total) == 1.0
-  expect Goal { relative: 0.25 }.tolerance_for(0.0) == 0.0
 }
 
 test "a relative tolerance is for the whole sum, after its terms have canceled" {

@@ -2,8 +2,8 @@
 import cli
 import cores
 import io
+import ./goal { BudgetTooSmall, Goal, Proportion }
 import ./integrand { Positive }
-import ./ledger { BudgetTooSmall, Goal, Proportion }
 import ./report
 import ./sampler { OutOfRange }
 import ./solver { Threads }

@@ -1,8 +1,8 @@
 import random { Rng }
 import ./drawn
 import ./factor { Axes }
+import ./goal { Goal }
 import ./integrand { Integrand }
-import ./ledger { Goal }
 import ./solver
 import ./term { parse_terms }
 import /test/known

@@ -1,5 +1,5 @@
 import math { pi }
-import ./ledger { Goal }
+import ./goal { Goal }
 import ./plain
 import ./solver
 import ./term { parse_terms }

@@ -1,7 +1,8 @@
 // Runs the workers, each on its own thread, around one coordinator.
 import cores
 import server/config
-import ./ledger { Goal, Ledger, Offer, Receipt, Verdict }
+import ./goal { Goal }
+import ./ledger { Ledger, Offer, Receipt, Verdict }
 import ./region { Spot }
 import ./rule
 import ./sampler { Sampler }

@@ -1,4 +1,5 @@
 import random { Rng }
+import ./goal { BudgetTooSmall }
 import ./plain
 import ./sampler { OutOfRange }
 import ./term { InvalidLine, parse_terms }
@@ -29,9 +30,7 @@ test "threads in any order stay within the budget" {
 test "a budget that's too small is refused before any of it is overspent" {
   // Sampling the first term would fail, since it overflows.
   terms = parse_terms("1 exponential(1000) 0..1\n1 log() 0..1 0..1")
-  expect solve(terms, Goal { tolerance: 1.0, budget: 31 }, 1) fails ledger.BudgetTooSmall {
-    needed: 32,
-  }
+  expect solve(terms, Goal { tolerance: 1.0, budget: 31 }, 1) fails BudgetTooSmall { needed: 32 }
 
   expect solve(terms, Goal { tolerance: 1.0, budget: 32 }, 1) fails OutOfRange { line: 1 }
 }

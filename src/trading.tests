@@ -1,6 +1,7 @@
 import random
 import ./cell { Cell, Span }
-import ./ledger { Goal, Ledger }
+import ./goal { Goal }
+import ./ledger { Ledger }
 import ./plain
 import ./region { Region }
 import ./sampler { Sampler }

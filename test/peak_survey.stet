@@ -1,6 +1,6 @@
 // The same survey for peaks in wide boxes. Each is tried as a plain term, and as a product with 1.
 import random
-import /src/ledger { Goal, Proportion }
+import /src/goal { Goal, Proportion }
 import ./known
 import ./survey { Limits }
 

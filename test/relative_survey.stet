@@ -1,6 +1,6 @@
 // The same survey for relative tolerances, including loose ones that end a run early.
 import random
-import /src/ledger { Goal, Proportion }
+import /src/goal { Goal, Proportion }
 import ./known
 import ./survey { budget }
 

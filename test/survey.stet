@@ -1,6 +1,6 @@
 // Measures how often, and how far, a success misses the true value. README.md gives the results.
 import random
-import /src/ledger { Goal }
+import /src/goal { Goal }
 import /src/solver
 import /src/term { parse_terms }
 import ./known
