@@ -1,7 +1,7 @@
 // Counts packed regions by their grade, for a receipt.
-import ./ledger { Group, band }
 import ./packing { Grade, Words, ranks }
 import ./rows { has_lane, lanes }
+import ./tally { Group, band }
 
 // A count has the number of regions above this bit, and the sum of their errors' last bits below
 // it.

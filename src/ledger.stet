@@ -1,226 +1,11 @@
 // The coordinator's account of a run: the error of every region, which are being worked on, and
 // whether the run is over. Workers check regions out in batches, and hand in a receipt for each.
 import math
-import sorted { SortedMap }
-import ./error_sum { ErrorSum }
 import ./goal { Goal }
+import ./receipt { Receipt }
 import ./region { Region }
+import ./tally { Tally, band }
 import ./value_sum { ValueSum }
-
-pub type Resource = budget | memory | precision
-pub type Verdict = converged | out_of(Resource)
-
-// An open region is one that hasn't settled.
-type Tally {
-  open_regions: SortedMap<Int, Int> = SortedMap(),  // How many have an error in each band.
-  open_error: ErrorSum = ErrorSum(),
-  settled_error: ErrorSum = ErrorSum(),
-}
-  claim @open_regions.is_valid()
-
-// How many times this error is in the total.
-spec fn Tally.times_counted(self, error: F64) -> Int {
-  @open_error.times_counted(error) + @settled_error.times_counted(error)
-}
-
-spec fn Tally.open_in(self, key: Int) -> Int { count_in(@open_regions.entries(), key) }
-
-spec fn count_in(entries: [sorted.Entry<Int, Int>], key: Int) -> Int {
-  entries.sum(entry => if entry.key == key { entry.value } else { 0 })
-}
-
-// An error's band is its binary exponent, so each band's errors are twice those of the one below.
-pub fn band(error: F64) -> Int { Int(error.bits() >> 52) }
-
-fn Tally.count(edit self, key: Int, change: Int) {
-  claim every other: Int {
-    @open_in(other) == (old self).open_in(other) + if other == key { change } else { 0 }
-  }
-
-  claim identical(@open_error, old @open_error) and identical(@settled_error, old @settled_error)
-
-  edit regions = @open_regions.get_or_insert(key, 0)
-  regions += change
-  if regions == 0 { _ = @open_regions.remove(key) }
-}
-
-// Only a region that's nearly as bad as the worst one anywhere is worth halving. Without this, a
-// worker with only good regions would waste evaluations while it waits for a trade.
-fn Tally.lowest_urgent_band(self) -> Int {
-  worst = @open_regions.last() else panic("a run that isn't over has an open region")
-  worst.key - 1
-}
-
-spec fn is_open_in(region: Region, key: Int) -> Bool {
-  not region.is_settled() and band(region.error) == key
-}
-
-fn Tally.add(edit self, region: Region) {
-  claim every error: F64 {
-    @times_counted(error) == (old self).times_counted(error) + Int(identical(region.error, error))
-  }
-
-  claim every key: Int {
-    @open_in(key) == (old self).open_in(key) + Int(is_open_in(region, key))
-  }
-
-  if region.is_settled() {
-    @settled_error.add(region.error)
-  } else {
-    @count(band(region.error), 1)
-    @open_error.add(region.error)
-  }
-}
-
-fn Tally.merge(edit self, other: Tally) {
-  claim every error: F64 {
-    @times_counted(error) == (old self).times_counted(error) + other.times_counted(error)
-  }
-
-  claim every key: Int {
-    @open_in(key) == (old self).open_in(key) + other.open_in(key)
-  }
-
-  for entry in other.open_regions.iter() {
-    invariant every key: Int {
-      @open_in(key) + count_in(_rest.entries(), key) == (old self).open_in(key) + other.open_in(key)
-    }
-
-    @count(entry.key, entry.value)
-  }
-
-  @open_error.merge(other.open_error)
-  @settled_error.merge(other.settled_error)
-}
-
-fn Tally.error(self) -> F64 {
-  var total = copy @open_error
-  total.merge(@settled_error)
-  total.value()
-}
-
-// Regions whose errors are in one band, with the exact sum of those.
-pub data Group { band: Int, is_settled: Bool = false, regions: Size = 0, error: F64 = 0.0 }
-
-// Whether errors in its band could add up to its error.
-fn Group.is_in_band(self) -> Bool {
-  if @regions == 0 { @error == 0.0 } else { band(@error / F64(@regions)) == @band }
-}
-
-spec fn groups_with(groups: [Group], error: F64) -> Int {
-  groups.count(group => identical(group.error, error))
-}
-
-spec fn open_among(groups: [Group], key: Int) -> Int {
-  groups.sum(group => if not group.is_settled and group.band == key { group.regions } else { 0 })
-}
-
-// What a batch changed. A worker adds it up by itself, so handing it in holds the lock briefly.
-pub type Receipt {
-  pub readonly halved: Size = 0,
-  pub readonly evaluations: Int = 0,
-  taken_off: F64 = 0.0,  // The sum of the parents' errors, to within rounding.
-  change: Tally = Tally {},
-  value_change: ValueSum = ValueSum(false),
-}
-
-pub fn Receipt.new() -> Receipt { Receipt {} }
-
-// An error comes off the account only here and in record_groups, and both need its two halves.
-pub fn Receipt.record(edit self, parent_error: F64, lower: Region, upper: Region) {
-  claim @halved == old @halved + 1
-  claim every error: F64 {
-    @change.times_counted(error) + Int(identical(parent_error, error))
-      == (old @change).times_counted(error)
-        + Int(identical(lower.error, error))
-        + Int(identical(upper.error, error))
-  }
-
-  claim every key: Int {
-    @change.open_in(key) + Int(band(parent_error) == key)
-      == (old @change).open_in(key) + Int(is_open_in(lower, key)) + Int(is_open_in(upper, key))
-  }
-
-  @halved += 1
-  @taken_off += parent_error
-  @change.count(band(parent_error), -1)
-  @change.open_error.subtract(parent_error)
-  @change.add(lower)
-  @change.add(upper)
-}
-
-// The same for regions that were halved in piles.
-pub fn Receipt.record_groups(edit self, parents: [Group], halves: [Group]) {
-  require halves.sum(group => group.regions) == 2 * parents.sum(group => group.regions)
-  require parents.all(group => not group.is_settled and group.is_in_band())
-  require halves.all(group => group.is_in_band())
-  claim @halved == old @halved + parents.sum(group => group.regions)
-  claim every error: F64 {
-    @change.times_counted(error) + groups_with(parents, error)
-      == (old @change).times_counted(error) + groups_with(halves, error)
-  }
-
-  claim every key: Int {
-    @change.open_in(key) + open_among(parents, key)
-      == (old @change).open_in(key) + open_among(halves, key)
-  }
-
-  for _at, group in parents {
-    invariant every error: F64 {
-      @change.times_counted(error) + groups_with(parents[.._at], error)
-        == (old @change).times_counted(error)
-    }
-
-    invariant every key: Int {
-      @change.open_in(key) + open_among(parents[.._at], key) == (old @change).open_in(key)
-    }
-
-    @halved += group.regions
-    @taken_off += group.error
-    @change.count(group.band, -group.regions)
-    @change.open_error.subtract(group.error)
-  }
-
-  spec before = @change
-  for _at, group in halves {
-    invariant every key: Int {
-      @change.open_in(key) == before.open_in(key) + open_among(halves[.._at], key)
-    }
-
-    if group.is_settled {
-      @change.settled_error.add(group.error)
-    } else {
-      @change.count(group.band, group.regions)
-      @change.open_error.add(group.error)
-    }
-  }
-}
-
-pub fn Receipt.record_evaluations(edit self, evaluations: Int) { @evaluations += evaluations }
-
-// Takes the values of all the batch's halves, less those of their parents.
-pub fn Receipt.record_values(edit self, change: ValueSum) { @value_change = change }
-
-// Regions that are alike, which a worker would like to halve.
-pub data Offer {
-  error: F64,  // None of them has more than this, and all are in its band.
-  cost: Int,   // The evaluations that halving one of them takes.
-  regions: Size = 1,
-} where cost > 0 and regions > 0
-
-pub fn Offer.of(region: Region) -> Offer { Offer { error: region.error, cost: region.cost() } }
-
-pub fn Offer.total_cost(self) -> Int { @cost * @regions }
-
-// A batch may always take about this many evaluations.
-pub const small_batch = 8192
-
-// Beyond that, it takes at most this part of the budget that's left. Otherwise the run would end on
-// many new halves, with no evaluations left for those that turned out worse than their parents.
-const parts_of_budget = 32
-
-// The regions that one worker has checked out.
-data Batch { regions: Size = 0, error: F64 = 0.0, evaluations: Int = 0 }
 
 pub type Ledger {
   pub readonly goal: Goal,
@@ -232,10 +17,13 @@ pub type Ledger {
   pub readonly sampled: Int,  // The evaluations that samplers have counted, by the receipts so far.
   pub readonly verdict: Verdict? = none,
 }
+  // Success means that the error meets the tolerance, with no region still being worked on.
   claim if @verdict == :converged { @tally.error() <= @goal.tolerance_for(@values.value()) }
   claim if @verdict is not none {
     every batch in @in_progress { batch.regions == 0 }
   }
+
+  // The budget is never exceeded, even once the batches in progress are done.
   claim if @goal.budget is some(budget) { @evaluations <= budget }
   claim @evaluations == @sampled + @in_progress.sum(batch => batch.evaluations)
   claim every batch in @in_progress { batch.regions > 0 or batch.evaluations == 0 }
@@ -244,6 +32,12 @@ pub type Ledger {
   claim every method except [hand_in] {
     identical(@tally, old @tally) and identical(@values, old @values) and @sampled == old @sampled
   }
+
+pub type Resource = budget | memory | precision
+pub type Verdict = converged | out_of(Resource)
+
+// The regions that one worker has checked out.
+data Batch { regions: Size = 0, error: F64 = 0.0, evaluations: Int = 0 }
 
 // Opens the account with the first regions, and the evaluations that they took.
 pub fn Ledger.new(goal: Goal, workers: Size, regions: [Region], evaluations: Int) -> Ledger {
@@ -259,7 +53,7 @@ pub fn Ledger.new(goal: Goal, workers: Size, regions: [Region], evaluations: Int
   }
 
   goal.check_budget(evaluations)
-  var tally = Tally {}, values = ValueSum(goal.is_relative())
+  var tally = Tally(), values = ValueSum(goal.is_relative())
   for region in regions {
     tally.add(region)
     values.add_all([region.value])
@@ -289,6 +83,17 @@ fn Ledger.tolerance(self) -> F64 { @goal.tolerance_for(@total()) }
 
 // Whether a region with this error is worth halving now. Ask only while there's no verdict.
 pub fn Ledger.is_urgent(self, error: F64) -> Bool { band(error) >= @tally.lowest_urgent_band() }
+
+// Regions that are alike, which a worker would like to halve.
+pub data Offer {
+  error: F64,  // None of them has more than this, and all are in its band.
+  cost: Int,   // The evaluations that halving one of them takes.
+  regions: Size = 1,
+} where cost > 0 and regions > 0
+
+pub fn Offer.of(region: Region) -> Offer { Offer { error: region.error, cost: region.cost() } }
+
+pub fn Offer.total_cost(self) -> Int { @cost * @regions }
 
 // Takes a worker's most urgent regions, worst first, and returns how many of them it's to halve.
 pub fn Ledger.check_out(edit self, worker: Size, offered: [Offer]) -> Size {
@@ -350,6 +155,13 @@ spec fn Ledger.should_grant(self, offer: Offer) -> Bool {
 fn Ledger.excess(self) -> F64 {
   @error() - @tolerance() - math.sum_of(@in_progress, batch => batch.error)
 }
+
+// A batch may always take about this many evaluations.
+pub const small_batch = 8192
+
+// Beyond that, it takes at most this part of the budget that's left. Otherwise the run would end on
+// many new halves, with no evaluations left for those that turned out worse than their parents.
+const parts_of_budget = 32
 
 // A batch takes no more regions once it has this many evaluations.
 fn Ledger.allowance(self) -> Int {

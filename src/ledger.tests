@@ -4,6 +4,7 @@ import ./cell { Cell }
 import ./goal { BudgetTooSmall }
 import ./plain
 import ./sampler { Sampler }
+import ./tally { Group }
 import ./term { parse_terms }
 
 fn regions_of(text: Str) -> List<Region> {
@@ -158,7 +159,7 @@ test "batches shrink as the budget runs out" {
   (left, granted) = each((96_000_000, 100_000), (960_000, 1000), (9000, 274))
   var ledger = Ledger(Goal { tolerance: 1e-6, budget: left }, 1, [with_error(1.1e6)], 0)
   offer = Offer { error: 1e6, cost: 30, regions: 1_000_000 }
-  ledger.tally.open_error.add(1e15)
+  ledger.tally.add_group(Group { band: band(1e6), regions: 1_000_000_000, error: 1e15 })
   expect ledger.check_out(0, [offer]) == granted and ledger.exhausted is none
 }
 
@@ -180,30 +181,6 @@ test "a receipt is refused if it takes off more error than was checked out" {
 
   sim.allow_panics(1)
   expect not is_accepted(ledger, receipt_for(other, half, half))
-}
-
-test "groups are refused unless each parent has two halves, and their errors fit their bands" {
-  parents = Group { band: band(8.0), regions: 2, error: 17.0 }
-  halves = Group { band: band(0.5), regions: 4, error: 3.0 }
-  (before, after) = each(
-    (parents, halves),
-    (parents, Group { ..halves, regions: 5 }),
-    (parents, Group { ..halves, error: 1.9 }),
-    (Group { ..parents, error: 32.0 }, halves),
-    (Group { ..parents, is_settled: true }, halves),
-    (Group { ..parents, regions: 0 }, Group { band: 0 }),
-  )
-  is_right = before == parents and after == halves
-  if not is_right { sim.allow_panics(1) }
-  is_recorded = tasks.isolated(() => {
-    var receipt = Receipt()
-    receipt.record_groups([before], [after])
-    receipt.halved == 2
-  }) catch _ {
-    false
-  }
-
-  expect is_recorded == is_right
 }
 
 fn is_accepted(ledger: Ledger, receipt: Receipt) -> Bool {

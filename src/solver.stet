@@ -2,7 +2,8 @@
 import cores
 import server/config
 import ./goal { Goal }
-import ./ledger { Ledger, Offer, Receipt, Verdict }
+import ./ledger { Ledger, Offer, Verdict }
+import ./receipt { Receipt }
 import ./region { Spot }
 import ./rule
 import ./sampler { Sampler }

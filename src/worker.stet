@@ -1,16 +1,18 @@
 // One thread's regions. Nothing here is shared, so none of it takes a lock.
 import ./census { Census }
-import ./ledger { Group, Offer, Receipt, band, small_batch }
+import ./ledger { Offer, small_batch }
 import ./lot { Lot, coverage_of }
 import ./packing { Layout }
 import ./pile { Pile }
 import ./pile_heap { PileHeap, Shelf }
 import ./pile_sampler { PileSampler }
+import ./receipt { Receipt }
 import ./region { Region, Spot }
 import ./region_heap { RegionHeap }
 import ./rows { lanes }
 import ./sampler { Sampler }
 import ./summary { Sums }
+import ./tally { Group, band }
 import ./term { Term }
 import ./value_sum { ValueSum }
 
