@@ -1,15 +1,15 @@
 import math { pi }
 import random { Rng }
 import ./goal { Goal }
-import ./plain
 import ./solver
 import ./term { parse_terms }
+import ./textbook
 import /test/known
 
 // Whether the tolerance is met, both by the estimate and in truth.
 fn finds(text: Str, exact: F64, share: F64) -> Bool {
   tolerance = share * exact.abs()
-  answer = plain.integrate(text, tolerance)
+  answer = textbook.integrate(text, tolerance)
   answer.error <= tolerance and answer.value.is_near(exact, tolerance)
 }
 
@@ -49,7 +49,7 @@ test "what doubles can't resolve is left in the error" {
     ("1 gaussian(0.3, 1e-20) 0..1", gaussian_area(0.3, 1e-20)),
     ("1e-40 gaussian(0.5, 1e-16) 0..1", 1e-40 * gaussian_area(0.5, 1e-16)),
   )
-  answer = plain.integrate(text, 1e-3 * exact)
+  answer = textbook.integrate(text, 1e-3 * exact)
   expect answer.error > 1e-3 * exact and answer.value.is_near(exact, answer.error)
 }
 

@@ -1,4 +1,4 @@
-// Draws terms from all that the input allows, for tests that compare rows with the plain code.
+// Draws terms from all that the input allows, for tests that compare rows with the scalar code.
 import math
 import random { Rng }
 import ./factor { Axes, Factor }
@@ -74,16 +74,21 @@ fn signed(edit rng: Rng, unit: F64, low: F64, high: F64) -> F64 {
 
 fn positive(number: F64) -> Positive { Positive.of(number) else panic("it's above 0") }
 
-// How far rounding may move the plain rule's results. Each sample is a few ulps off, and is taken
+// How far rounding may move the scalar rule's results. Each sample is a few ulps off, and is taken
 // in a slightly wrong place. The sizes of the weights add up to less than 4 for each dimension.
 // If the box was found from a domain's lower corner, `corner` is the sum of that one's sizes.
-pub fn plain_rounding(function: Integrand, box: [Side], plain: Estimate, corner: F64 = 0.0) -> F64 {
-  size = max(plain.lowest.abs(), plain.highest.abs())
+pub fn scalar_rounding(
+  function: Integrand,
+  box: [Side],
+  scalar: Estimate,
+  corner: F64 = 0.0,
+) -> F64 {
+  size = max(scalar.lowest.abs(), scalar.highest.abs())
   width = math.sum_of(box, side => side.half_width)
   slope = match function {
     :cosine(frequency) => frequency.abs()
-    :log => (plain.highest - plain.lowest) / width
-    else => size * (plain.highest.ln() - plain.lowest.ln()) / width
+    :log => (scalar.highest - scalar.lowest) / width
+    else => size * (scalar.highest.ln() - scalar.lowest.ln()) / width
   }
 
   // A place is rounded again as the peak's is taken from it.

@@ -2,10 +2,10 @@ import sim
 import tasks
 import ./cell { Cell }
 import ./goal { BudgetTooSmall }
-import ./plain
 import ./sampler { Sampler }
 import ./tally { Group }
 import ./term { parse_terms }
+import ./textbook
 
 fn regions_of(text: Str) -> List<Region> {
   terms = parse_terms(text)
@@ -55,7 +55,7 @@ test "a huge error leaves no rounding behind, and takes none of a small one with
   var ledger = Ledger(Goal { tolerance: 2.5e-9 }, 1, [huge, small], 30)
   expect ledger.check_out(0, offers([huge])) == 1
   ledger.hand_in(0, receipt_for(huge, small, small))
-  expect ledger.error() == plain.total_error([small, small, small]) and ledger.verdict is none
+  expect ledger.error() == textbook.total_error([small, small, small]) and ledger.verdict is none
 }
 
 test "regions far below the worst error have to wait" {

@@ -34,7 +34,7 @@ pub fn Lot.offer(self) -> Offer {
   }
 }
 
-// About how long halving it takes, in evaluations by the plain sampler.
+// About how long halving it takes, in evaluations by the scalar sampler.
 pub fn Lot.effort(self) -> Int {
   match self {
     :one(region) => region.cost()

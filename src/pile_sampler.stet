@@ -99,7 +99,7 @@ spec fn PileSampler.has_sides(self, layout: Layout, axis: Size, bounds: Bounds) 
 
 // Halves a row of the pile's regions from `start` on, into `halves`. Returns the lanes in which it
 // did, and the sum of those regions' errors. Any other region is beyond what rows or piles can do,
-// and needs the plain sampler.
+// and needs the scalar sampler.
 pub simd fn PileSampler.halve_row(edit self, term: Term, pile: Pile, start: Size) -> (u32, F64) {
   require not pile.is_settled(), term.domain.size == pile.layout.dimensions, start < pile.size()
 
@@ -191,7 +191,7 @@ pub simd fn PileSampler.halve_row(edit self, term: Term, pile: Pile, start: Size
     )
   }
 
-  // The plain sampler takes a refused region's points again, and they're counted there.
+  // The scalar sampler takes a refused region's points again, and they're counted there.
   @evaluations += is_done.count_ones() * (@rule.points - points_before)
   (is_done, @parents.error(pile.grade, is_done))
 }

@@ -44,7 +44,7 @@ fn PileSampler.half(self, layout: Layout, side: Size, k: rows.Lane) -> Region {
   layout.unpack(packed, grade)
 }
 
-// Checks that each region is refused, or gets the plain halves. Returns how many were refused.
+// Checks that each region is refused, or gets the scalar halves. Returns how many were refused.
 fn compare(terms: [Term], regions: [Region]) -> Size { compare_within(terms, regions, _ => 0.0) }
 
 // The same, where a half's results may also differ by its `slack`.
@@ -67,9 +67,9 @@ fn compare_within(terms: [Term], regions: [Region], slack: fn(Region) -> F64) ->
         // an exponent in the hundreds magnifies it.
         size = lower.value.abs() + upper.value.abs() + parent.cell.volume() * floor_of(terms[0])
         extra = slack(lower) + slack(upper)
-        for side, plain in [lower, upper] {
-          rounding = 1e-12 * (size + plain.error) + extra
-          expect_same(pile_sampler.half(pile.layout, side, k), plain, rounding)
+        for side, scalar in [lower, upper] {
+          rounding = 1e-12 * (size + scalar.error) + extra
+          expect_same(pile_sampler.half(pile.layout, side, k), scalar, rounding)
         }
       }
     }
@@ -83,15 +83,15 @@ fn floor_of(term: Term) -> F64 {
   if term.factors[0].integrand is :cosine(_) | :log { term.scale().abs() } else { 0.0 }
 }
 
-fn expect_same(found: Region, plain: Region, rounding: F64) {
-  expect found.term == plain.term and found.cell == plain.cell
-  expect found.value.is_near(plain.value, rounding)
-  expect found.error.is_near(plain.error, rounding + 2.5e-7 * plain.error)
+fn expect_same(found: Region, scalar: Region, rounding: F64) {
+  expect found.term == scalar.term and found.cell == scalar.cell
+  expect found.value.is_near(scalar.value, rounding)
+  expect found.error.is_near(scalar.error, rounding + 2.5e-7 * scalar.error)
 
-  expect found.axis == plain.axis or plain.error < rounding
+  expect found.axis == scalar.axis or scalar.error < rounding
 }
 
-test "halving a pile gives the halves that the plain sampler does" (seed: Int) {
+test "halving a pile gives the halves that the scalar sampler does" (seed: Int) {
   var rng = random.new(seed)
   terms = parse_terms("-3.5{known.draw_term(edit rng).trim_prefix("1")}")
   if terms[0].domain.size == 1 { return }
@@ -128,9 +128,9 @@ fn rounding_of_places(term: Term, region: Region) -> F64 {
   })
 
   var samples = List<F64>()
-  plain = rule.estimate(term.factors[0].integrand, box, edit samples)
+  scalar = rule.estimate(term.factors[0].integrand, box, edit samples)
   corner = math.sum_of(term.domain, bounds => bounds.low.abs())
-  drawn.plain_rounding(term.factors[0].integrand, box, plain, corner) * region.cell.volume()
+  drawn.scalar_rounding(term.factors[0].integrand, box, scalar, corner) * region.cell.volume()
     * term.scale().abs()
 }
 
@@ -178,7 +178,7 @@ fn draw_needle(edit rng: Rng) -> Text {
   "1 {function} {sides.join(" ")}"
 }
 
-// Follows the plain sampler toward the peak, for as long as its samples miss that.
+// Follows the scalar sampler toward the peak, for as long as its samples miss that.
 fn compare_toward_peak(terms: [Term]) {
   if Layout.of(terms, 0) is none { return }
 
@@ -195,7 +195,7 @@ fn compare_toward_peak(terms: [Term]) {
   }
 }
 
-test "rows keep the error of a peak that the plain sampler knows it has missed" (seed: Int) {
+test "rows keep the error of a peak that the scalar sampler knows it has missed" (seed: Int) {
   var rng = random.new(seed)
   for _ in 0..20 { compare_toward_peak(parse_terms(draw_needle(edit rng))) }
 }
@@ -229,9 +229,9 @@ test "halves that are as accurate as doubles allow are settled, with their round
   (lower, upper) = sampler.halve(parent)
   pile = piles_of(terms, [parent])[0]
   expect pile_sampler.halve_row(terms[0], pile, 0) == (1, 1.0)
-  for side, plain in [lower, upper] {
+  for side, scalar in [lower, upper] {
     found = pile_sampler.half(pile.layout, side, 0)
-    expect plain.is_settled() and found.is_settled() and found.error == round_up(plain.error)
+    expect scalar.is_settled() and found.is_settled() and found.error == round_up(scalar.error)
   }
 }
 

@@ -1,15 +1,15 @@
 import math { pi }
 import ./goal { Goal }
-import ./plain
 import ./solver
 import ./term { parse_terms }
+import ./textbook
 
 test "with no tolerance, refining ends at an error that covers the rounding" {
   (text, exact) = each(
     ("1 lorentzian(1000000, 0.25) 999999..1000001", 0.5 * F64(4.0).atan()),
     ("1 cosine(1) 1e9..1000000010", F64(1e9 + 10.0).sin() - F64(1e9).sin()),
   )
-  answer = plain.integrate(text, 0.0)
+  answer = textbook.integrate(text, 0.0)
   expect (answer.value - exact).abs() <= answer.error < 1e-5
   expect answer.evaluations < 1000
 }

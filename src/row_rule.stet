@@ -3,7 +3,7 @@
 // theirs only by rounding. But the rule needs only the sums of its samples, so each function
 // gathers its arithmetic in the way that's quickest for it.
 //
-// Those ways have limits. A lane that's beyond them gets NaN for a mean, and needs the plain rule.
+// Those ways have limits. A lane that's beyond them gets NaN for a mean, and needs the scalar rule.
 import math { pi }
 import ./floats { larger, smaller, square }
 import ./integrand { Integrand }
@@ -13,9 +13,9 @@ import ./series { Taylor }
 import ./steepness { Steepness, bell_sharpness, tail_sharpness }
 import ./term { max_dimensions }
 
-part row_products, row_fractions, row_series
+part row_separable, row_fractions, row_series
 
-// Above this the plain rule's sums may overflow, so it has to decide whether the term is refused.
+// Above this the scalar rule's sums may overflow, so it has to decide whether the term is refused.
 const max_sample = 1e299
 
 // Like rule's Estimate, with the axis to halve. Any blind spot is already in the gap and the axis.
@@ -35,7 +35,7 @@ data Steps { below: Row = zeros, above: Row = zeros }
 
 data Axis {
   half_width: Row = zeros,
-  factors: ByOffset = ByOffset {},  // What a function has worked out from the half-width alone.
+  ratios: ByOffset = ByOffset {},  // What a function has worked out from the half-width alone.
   outer: Steps = Steps {},
   corner: Steps = Steps {},
   inner_sum: Row = zeros,  // The sum of the two inner samples on this axis.
@@ -199,7 +199,7 @@ inline fn sum_of(items: [Row]) -> Row {
   sum
 }
 
-// Every result that's worked out from a NaN is one too, so this hands a lane to the plain rule.
+// Every result that's worked out from a NaN is one too, so this hands a lane to the scalar rule.
 inline fn only_if(is_in_range: Bool, value: F64) -> F64 {
   if is_in_range { value } else { F64.nan() }
 }

@@ -25,7 +25,7 @@ fn is_tie(integrand: Integrand, box: [Side], a: Int, b: Int) -> Bool {
   a == b or (not is_round and box[a].half_width == box[b].half_width)
 }
 
-// Checks each lane against the plain rule, and returns how many lanes were left to that.
+// Checks each lane against the scalar rule, and returns how many lanes were left to that.
 fn compare(integrand: Integrand, boxes: [List<Side>]) -> Int {
   found = estimate_all(integrand, boxes)
   var refused = 0, samples = List<F64>()
@@ -35,18 +35,18 @@ fn compare(integrand: Integrand, boxes: [List<Side>]) -> Int {
       continue
     }
 
-    plain = rule.estimate(integrand, box, edit samples)
+    scalar = rule.estimate(integrand, box, edit samples)
     edges = box.map(side => {
       Edges { low: side.middle - side.half_width, high: side.middle + side.half_width }
     })
 
-    noise = drawn.plain_rounding(integrand, box, plain)
-    expect found.mean[k].is_near(plain.mean, noise)
-    match blind_spots.check(integrand, box, edges, plain) {
+    noise = drawn.scalar_rounding(integrand, box, scalar)
+    expect found.mean[k].is_near(scalar.mean, noise)
+    match blind_spots.check(integrand, box, edges, scalar) {
       :seen(error) => {
         expect found.gap[k].is_near(error, noise)
         axis = found.axis[k].to_int() else panic("an axis is a number")
-        expect is_tie(integrand, box, axis, rule.roughest_axis(box, samples)) or plain.gap < noise
+        expect is_tie(integrand, box, axis, rule.roughest_axis(box, samples)) or scalar.gap < noise
       }
       :unseen(bound) => {
         expect found.gap[k].is_near(bound, noise + 1e-12 * bound)
@@ -55,16 +55,16 @@ fn compare(integrand: Integrand, boxes: [List<Side>]) -> Int {
     }
 
     is_wave = integrand is :cosine(_)
-    expect found.lowest[k].is_near(plain.lowest, noise)
+    expect found.lowest[k].is_near(scalar.lowest, noise)
       or (is_wave and found.lowest[k].is_near(-1.0, 1e-15))
-    expect found.highest[k].is_near(plain.highest, noise)
+    expect found.highest[k].is_near(scalar.highest, noise)
       or (is_wave and found.highest[k].is_near(1.0, 1e-15))
   }
 
   refused
 }
 
-test "every lane agrees with the plain rule, or is left to it" (seed: Int) {
+test "every lane agrees with the scalar rule, or is left to it" (seed: Int) {
   var rng = random.new(seed)
   for dimensions in 2..=6 {
     integrand = drawn.integrand(edit rng, F64(1e-3).pow(rng.float()))
@@ -90,7 +90,7 @@ test "that holds in any number of dimensions, with any bounds" (seed: Int) {
   _ = compare(integrand, List.filled_by(lanes, _ => draw_box_in(edit rng, within, depth)))
 }
 
-test "no lane is left to the plain rule if its box is small beside the function's features" {
+test "no lane is left to the scalar rule if its box is small beside the function's features" {
   var rng = random.new(1)
   for dimensions in [2, 3, 4, 5, 9] {
     for _ in 0..20 {
@@ -100,7 +100,7 @@ test "no lane is left to the plain rule if its box is small beside the function'
   }
 }
 
-test "a function that's beyond a row's range is left to the plain rule" {
+test "a function that's beyond a row's range is left to the scalar rule" {
   integrand: Integrand = each(
     :gaussian(-5.0, 0.1),
     :gaussian(0.5, 1e-320),
@@ -118,7 +118,7 @@ test "a function that's beyond a row's range is left to the plain rule" {
   expect compare(integrand, List.filled_by(lanes, _ => draw_box(edit rng, 3, 0.1))) == lanes
 }
 
-test "samples whose plain sum would overflow are left to the plain rule" {
+test "samples whose scalar sum would overflow are left to the scalar rule" {
   box: List<Side> = [
     Side { middle: 349.9, half_width: 0.01 },
     Side { middle: 350.0, half_width: 0.01 },

@@ -4,7 +4,7 @@ part of row_rule
 
 inline fn RowRule.sample_power(edit self, sum: Row, exponent: F64, steep: SteepnessRow) -> Samples {
   // The peak is at a corner, and this bounds the logarithm of its ratio to the highest sample. A
-  // box that could hide it is left to the plain rule, which knows how to bound a singularity.
+  // box that could hide it is left to the scalar rule, which knows how to bound a singularity.
   slack = F64(2 * @dimensions).ln() * 0.999
   center = row(k => {
     nearest = if exponent < 0.0 { sum[k] - @box_reach[k] } else { sum[k] }

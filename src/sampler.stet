@@ -1,4 +1,5 @@
-// Measures and halves regions one at a time, whatever their term is.
+// Measures and halves regions one at a time, whatever their term is. This and what it calls are the
+// scalar code. The vector code, under pile_sampler, does the same for many regions at once.
 import ./cell { Cell }
 import ./finding { Finding, Scale }
 import ./geometry { Side, Site }

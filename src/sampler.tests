@@ -1,8 +1,8 @@
 import math { pi }
 import random
 import ./drawn
-import ./plain
 import ./term { parse_terms }
+import ./textbook
 import /test/known
 
 fn whole(text: Str) -> Region {
@@ -21,7 +21,7 @@ test "refining reaches each known integral, within the estimated error" {
     ("1 power(-0.5) 0..4", 4.0),
     ("1 log() 0..1", -1.0),
   )
-  answer = plain.integrate(text, 1e-7)
+  answer = textbook.integrate(text, 1e-7)
   expect (answer.value - exact).abs() <= answer.error <= 1e-7
 }
 
@@ -29,7 +29,7 @@ test "rules that agree by accident don't end the refining early" {
   // Without the comparison of halves with their parent, this misses by five times the tolerance.
   width = 0.002598727706176236
   bounds = "-0.35778800477012196..0.9647347922684234 -0.5497906234502865..1.612086870768043"
-  answer = plain.integrate("1 gaussian(0.14195722086253443, {width}) {bounds}", 7.5e-8)
+  answer = textbook.integrate("1 gaussian(0.14195722086253443, {width}) {bounds}", 7.5e-8)
   expect answer.value.is_near(2.0 * pi * width * width, answer.error)
 }
 

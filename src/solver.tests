@@ -1,8 +1,8 @@
 import random { Rng }
 import ./goal { BudgetTooSmall }
-import ./plain
 import ./sampler { OutOfRange }
 import ./term { InvalidLine, parse_terms }
+import ./textbook
 import /test/known
 
 const mixed = """
@@ -14,7 +14,7 @@ const mixed = """
 test "threads in any order agree with the textbook algorithm, for about the same work" {
   threads = each(1, 2, 5)
   outcome = simulate(only: [], () => solve(parse_terms(mixed), Goal { tolerance: 1e-7 }, threads))
-  (total, expected) = (outcome.summary.total, plain.integrate(mixed, 1e-7))
+  (total, expected) = (outcome.summary.total, textbook.integrate(mixed, 1e-7))
   expect outcome.verdict == :converged and total.error <= 1e-7
   expect total.value.is_near(expected.value, 1e-7)
   expect total.evaluations <= expected.evaluations * 5 / 4
@@ -73,7 +73,7 @@ fn busy_term() -> (Str, F64) {
 test "halving in piles agrees with the textbook algorithm, for nearly the same work" {
   (text, tolerance) = busy_term()
   outcome = solve(parse_terms(text), Goal { tolerance }, each(1, 3))
-  (total, expected) = (outcome.summary.total, plain.integrate(text, tolerance))
+  (total, expected) = (outcome.summary.total, textbook.integrate(text, tolerance))
   expect outcome.verdict == :converged and total.error <= tolerance
   expect total.value.is_near(expected.value, tolerance / 10.0)
   expect (total.evaluations - expected.evaluations).abs() <= expected.evaluations / 20
@@ -194,7 +194,7 @@ test "threads in any order meet a relative tolerance, for about the textbook alg
   (total, exact) = (outcome.summary.total, terms.map(term => known.value(term)).sum())
   expect outcome.verdict == :converged and total.error <= 1e-6 * total.value.abs()
   expect total.value.is_near(exact, 1e-6 * exact.abs())
-  expect total.evaluations <= plain.integrate(text, 0.0, relative: 1e-6).evaluations * 5 / 4
+  expect total.evaluations <= textbook.integrate(text, 0.0, relative: 1e-6).evaluations * 5 / 4
 }
 
 test "in piles, a relative tolerance takes the work of the absolute one that it comes to" {

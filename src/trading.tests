@@ -2,10 +2,10 @@ import random
 import ./cell { Cell, Span }
 import ./goal { Goal }
 import ./ledger { Ledger }
-import ./plain
 import ./region { Region }
 import ./sampler { Sampler }
 import ./term { parse_terms }
+import ./textbook
 
 test neighbors {
   0, 1 => []
@@ -104,7 +104,7 @@ test "in any order of turns, the regions tile each domain and the ledger has all
   turns: [WorkerId; 60],
 ) with Mail = mailboxes(3) {
   _ = take_turns(turns, Goal { tolerance: 1e-3 }, (regions, ledger) => {
-    expect ledger.error() == plain.total_error(regions) and tile_both_squares(regions)
+    expect ledger.error() == textbook.total_error(regions) and tile_both_squares(regions)
   })
 }
 
@@ -119,8 +119,8 @@ fn take_many_turns(seed: Int, goal: Goal = Goal { tolerance: 1e-7 }) -> Int {
   }
 
   piles_traded = take_turns(turns, goal, (regions, ledger) => {
-    expect ledger.error() == plain.total_error(regions)
-    if goal.is_relative() { expect ledger.total() == plain.total_value(regions) }
+    expect ledger.error() == textbook.total_error(regions)
+    if goal.is_relative() { expect ledger.total() == textbook.total_value(regions) }
     last = copy regions
   })
 

@@ -1,25 +1,26 @@
-// Functions whose samples are the center's times a factor for each axis. The rule's points come in
-// pairs, one on each side of the middle, so its sums need only the mean factor of each pair.
+// Functions that separate by axis: exponentials, cosines and Gaussians. The rule's points come in
+// pairs, one on each side of the middle, and a step each way along an axis multiplies their mean by
+// a ratio that the other axes don't change. So the rule's sums need only those ratios.
 part of row_rule
 
-// Sums up the samples, given each axis's mean factors.
+// Sums up the samples, given each axis's mean ratios.
 inline fn RowRule.multiply_out(
   edit self,
   center: Row,
   lowest: Row,
   highest: Row,
   peak: Row,
-  factors_of: fn(Axis, Size) -> ByOffset,
+  ratios_of: fn(Axis, Size) -> ByOffset,
 ) -> Samples {
   var earlier = zeros, planes = zeros, corners = center
   for i, edit axis in @axes[..@dimensions] {
-    factors = factors_of(axis, i)
+    ratios = ratios_of(axis, i)
     for k in 0..lanes {
-      axis.inner_sum[k] = 2.0 * center[k] * factors.inner[k]
-      axis.outer_sum[k] = 2.0 * center[k] * factors.outer[k]
-      planes[k] = earlier[k].mul_add(factors.outer[k], planes[k])
-      earlier[k] += factors.outer[k]
-      corners[k] *= factors.corner[k]
+      axis.inner_sum[k] = 2.0 * center[k] * ratios.inner[k]
+      axis.outer_sum[k] = 2.0 * center[k] * ratios.outer[k]
+      planes[k] = earlier[k].mul_add(ratios.outer[k], planes[k])
+      earlier[k] += ratios.outer[k]
+      corners[k] *= ratios.corner[k]
     }
   }
 
@@ -30,15 +31,15 @@ inline fn RowRule.multiply_out(
 // The mean of exp(K d) and exp(-K d) is cosh(K d).
 inline fn RowRule.prepare_exponential(edit self, rate: F64) {
   longest = largest(row(k => square(rate * @widest[k])))
-  @set_cosh_factors(smaller(longest, series.max_cosh_x), rate, 1.0)
+  @set_cosh_ratios(smaller(longest, series.max_cosh_x), rate, 1.0)
 }
 
-// With a sign of -1, the factors are cosines.
-inline fn RowRule.set_cosh_factors(edit self, largest_x: F64, rate: F64, sign: F64) {
+// With a sign of -1, the ratios are cosines.
+inline fn RowRule.set_cosh_ratios(edit self, largest_x: F64, rate: F64, sign: F64) {
   terms = series.cosh.up_to(largest_x)
   for edit axis in @axes[..@dimensions] {
     x = row(k => square(rate * axis.half_width[k]))
-    axis.factors.set(offset => series.evaluate(ones, terms, row(k => sign * square(offset) * x[k])))
+    axis.ratios.set(offset => series.evaluate(ones, terms, row(k => sign * square(offset) * x[k])))
   }
 }
 
@@ -53,16 +54,16 @@ inline fn RowRule.sample_exponential(edit self, sum: Row, rate: F64) -> Samples 
   lowest = row(k => rows.exp(rate * sum[k] - slope * @rule_reach[k]))
   highest = row(k => rows.exp(rate * sum[k] + slope * @rule_reach[k]))
   peak = row(k => rows.exp(rate * sum[k] + slope * @box_reach[k]))
-  @multiply_out(center, lowest, highest, peak, (axis, _) => axis.factors)
+  @multiply_out(center, lowest, highest, peak, (axis, _) => axis.ratios)
 }
 
 // The mean of cos(a + K d) and cos(a - K d) is cos(a) cos(K d).
 inline fn RowRule.prepare_cosine(edit self, frequency: F64) {
   // The series is quicker, but for a larger angle its terms would cancel.
   longest = largest(row(k => square(frequency * @widest[k])))
-  if longest <= 1.0 { return @set_cosh_factors(longest, frequency, -1.0) }
+  if longest <= 1.0 { return @set_cosh_ratios(longest, frequency, -1.0) }
   for edit axis in @axes[..@dimensions] {
-    axis.factors.set(offset => {
+    axis.ratios.set(offset => {
       row(k => rows.cos(rows.fold_angle(frequency * offset * axis.half_width[k])))
     })
   }
@@ -78,15 +79,15 @@ inline fn RowRule.sample_cosine(edit self, sum: Row, frequency: F64) -> Samples 
   // A crest between the samples counts as one of them. That adds only to the estimate of rounding.
   lowest = row(k => rows.cos(smaller(angle[k] + speed * @rule_reach[k], pi)))
   highest = row(k => rows.cos(larger(angle[k] - speed * @rule_reach[k], 0.0)))
-  @multiply_out(center, lowest, highest, zeros, (axis, _) => axis.factors)
+  @multiply_out(center, lowest, highest, zeros, (axis, _) => axis.ratios)
 }
 
-// In widths from the peak, a step of d each way from z has a mean factor of exp(-d²/2) cosh(z d).
+// In widths from the peak, a step of d each way from z has a mean ratio of exp(-d²/2) cosh(z d).
 inline fn RowRule.prepare_gaussian(edit self, width: F64) {
   per_width = 1.0 / width
   for edit axis in @axes[..@dimensions] {
     step = row(k => square(per_width * axis.half_width[k]))
-    axis.factors.set(offset => row(k => rows.exp(-0.5 * square(offset) * step[k])))
+    axis.ratios.set(offset => row(k => rows.exp(-0.5 * square(offset) * step[k])))
   }
 }
 
@@ -112,16 +113,16 @@ inline fn RowRule.sample_gaussian(edit self, middles: [Row], place: F64, width: 
   @multiply_out(center, lowest, highest, peak, (axis, i) => {
     x = row(k => cosh_x(middles[i][k] - place, axis.half_width[k], per_width))
     ByOffset {
-      inner: times_cosh(axis.factors.inner, terms, x, inner_offset),
-      outer: times_cosh(axis.factors.outer, terms, x, outer_offset),
-      corner: times_cosh(axis.factors.corner, terms, x, corner_offset),
+      inner: times_cosh(axis.ratios.inner, terms, x, inner_offset),
+      outer: times_cosh(axis.ratios.outer, terms, x, outer_offset),
+      corner: times_cosh(axis.ratios.corner, terms, x, corner_offset),
     }
   })
 }
 
-inline fn times_cosh(factor: Row, terms: [F64], x: Row, offset: F64) -> Row {
+inline fn times_cosh(ratio: Row, terms: [F64], x: Row, offset: F64) -> Row {
   cosh = series.evaluate(ones, terms, row(k => square(offset) * x[k]))
-  row(k => factor[k] * cosh[k])
+  row(k => ratio[k] * cosh[k])
 }
 
 inline fn cosh_x(distance: F64, half_width: F64, per_width: F64) -> F64 {
