@@ -191,7 +191,7 @@ pub simd fn PileSampler.halve_row(edit self, term: Term, pile: Pile, start: Size
     )
   }
 
-  // The scalar sampler takes a refused region's points again, and they're counted there.
+  // The scalar sampler takes a deferred region's points again, and they're counted there.
   @evaluations += is_done.count_ones() * (@rule.points - points_before)
   (is_done, @parents.error(pile.grade, is_done))
 }

@@ -44,19 +44,19 @@ fn PileSampler.half(self, layout: Layout, side: Size, k: rows.Lane) -> Region {
   layout.unpack(packed, grade)
 }
 
-// Checks that each region is refused, or gets the scalar halves. Returns how many were refused.
+// Checks that each region is deferred, or gets the scalar halves. Returns how many were deferred.
 fn compare(terms: [Term], regions: [Region]) -> Size { compare_within(terms, regions, _ => 0.0) }
 
 // The same, where a half's results may also differ by its `slack`.
 fn compare_within(terms: [Term], regions: [Region], slack: fn(Region) -> F64) -> Size {
-  var sampler = Sampler(terms), pile_sampler = PileSampler(), refused = 0
+  var sampler = Sampler(terms), pile_sampler = PileSampler(), deferred = 0
   for pile in piles_of(terms, regions) {
     for start in 0..pile.size() by lanes {
       (done, error) = pile_sampler.halve_row(terms[0], pile, start)
       expect error == F64(done.count_ones())
       for k in 0..lanes {
         if not rows.has_lane(done, k) {
-          refused += Int(start + k < pile.size())
+          deferred += Int(start + k < pile.size())
           continue
         }
 
@@ -76,7 +76,7 @@ fn compare_within(terms: [Term], regions: [Region], slack: fn(Region) -> F64) ->
   }
 
   expect pile_sampler.evaluations == sampler.evaluations
-  refused
+  deferred
 }
 
 fn floor_of(term: Term) -> F64 {
@@ -134,13 +134,13 @@ fn rounding_of_places(term: Term, region: Region) -> F64 {
     * term.scale().abs()
 }
 
-// Returns how many regions were compared, and how many of those were refused.
+// Returns how many regions were compared, and how many of those were deferred.
 fn compare_drawn(edit rng: Rng, dimensions: Size) -> (Size, Size) {
   terms = [drawn.term(edit rng, dimensions)]
   if Layout.of(terms, 0) is none { return (0, 0) }
   regions = draw_walk(edit rng, terms, 16 + 2 * dimensions)
-  refused = compare_within(terms, regions, half => rounding_of_places(terms[0], half))
-  (piles_of(terms, regions).sum(pile => pile.size()), refused)
+  deferred = compare_within(terms, regions, half => rounding_of_places(terms[0], half))
+  (piles_of(terms, regions).sum(pile => pile.size()), deferred)
 }
 
 test "that holds in any number of dimensions, with any bounds" (seed: Int) {
@@ -151,14 +151,14 @@ test "that holds in any number of dimensions, with any bounds" (seed: Int) {
 test "rows take most such regions, in each number of dimensions" {
   set_time_limit(120s)
   dimensions = each(2..=max_dimensions)
-  var rng = random.new(dimensions), compared = 0, refused = 0
+  var rng = random.new(dimensions), compared = 0, deferred = 0
   while compared < 64 {
     counts = compare_drawn(edit rng, dimensions)
     compared += counts.0
-    refused += counts.1
+    deferred += counts.1
   }
 
-  expect refused < compared / 2
+  expect deferred < compared / 2
 }
 
 // A peak that's somewhere in a domain so wide that rounding may move an edge by many of its widths.
@@ -211,7 +211,7 @@ test "rows take every region of a smooth term" {
   expect compare(terms, regions) == 0
 }
 
-test "a region is refused if its halves are too narrow for codes, or too large or small for a pile" {
+test "a region is deferred if its halves are too narrow for codes, or too large or small for a pile" {
   (text, depth) = each(
     ("1 cosine(1) 0..1 0..1 0..1 0..1 0..1", 19),
     ("1e300 cosine(1) 0..1 0..1 0..1 0..1 0..1", 0),

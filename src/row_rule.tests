@@ -28,10 +28,10 @@ fn is_tie(integrand: Integrand, box: [Side], a: Int, b: Int) -> Bool {
 // Checks each lane against the scalar rule, and returns how many lanes were left to that.
 fn compare(integrand: Integrand, boxes: [List<Side>]) -> Int {
   found = estimate_all(integrand, boxes)
-  var refused = 0, samples = List<F64>()
+  var deferred = 0, samples = List<F64>()
   for k, box in boxes {
     if found.mean[k].is_nan() {
-      refused += 1
+      deferred += 1
       continue
     }
 
@@ -61,7 +61,7 @@ fn compare(integrand: Integrand, boxes: [List<Side>]) -> Int {
       or (is_wave and found.highest[k].is_near(1.0, 1e-15))
   }
 
-  refused
+  deferred
 }
 
 test "every lane agrees with the scalar rule, or is left to it" (seed: Int) {

@@ -9,7 +9,7 @@ import ./rule
 import ./sampler { Sampler }
 import ./summary { Summary, Sums }
 import ./term { Term }
-import ./trading { Mail, bell, collected, posted }
+import ./trading { Mail, collected, posted, wakeup }
 import ./worker { Worker }
 
 pub type Threads = Int where 1 <= it <= 256  // The runtime starts no more than this.
@@ -50,7 +50,7 @@ fn Run.wake_workers(edit self) {
   for worker in 0..@turned_away.size {
     if @is_over() or (@turned_away[worker] is some(error) and @ledger.is_urgent(error)) {
       @turned_away[worker] = none
-      bell(worker).wake_all()
+      wakeup(worker).wake_all()
     }
   }
 }
@@ -124,7 +124,7 @@ fn work(edit worker: Worker, id: Size, threads: Threads) {
     }
   }
 
-  while bell(id).wait_for_item(() => next_turn(edit worker, id)) is :ok(:halve) {
+  while wakeup(id).wait_for_item(() => next_turn(edit worker, id)) is :ok(:halve) {
     invariant every spot: Spot {
       worker.coverage(spot) + posted(spot) == (old worker).coverage(spot) + collected(spot)
     }

@@ -8,10 +8,10 @@ import ./worker { Worker }
 // The first argument of each operation picks the mailbox.
 pub locked port Mail = Mailbox { post, collect, urgency }
 
-const bells = tasks.Notify.new()
+const wakeups = tasks.Notify.new()
 
 // What an idle worker waits on. Each has its own, so that one change doesn't wake them all.
-pub fn bell(worker: Int) -> tasks.Notify { bells.derive(worker) }
+pub fn wakeup(worker: Int) -> tasks.Notify { wakeups.derive(worker) }
 
 pub type Mailbox {
   lots: List<Lot> = [],
@@ -70,7 +70,7 @@ fn share(edit worker: Worker, id: Size, workers: Size) {
     spare = worker.give_up_spare(Mail.urgency(neighbor))
     if spare.is_empty() { continue }
     Mail.post(neighbor, spare)
-    bell(neighbor).wake_all()
+    wakeup(neighbor).wake_all()
   }
 }
 

@@ -156,31 +156,31 @@ pub fn Worker.finish_batch(edit self) -> Receipt {
   }
 
   evaluations_before = @evaluations()
-  var receipt = Receipt(), parents = List<Group>(), refused = List<Region>()
+  var receipt = Receipt(), parents = List<Group>(), deferred = List<Region>()
   while @in_progress.pop() is some(lot) {
     invariant receipt.halved
         + parents.sum(group => group.regions)
-        + refused.size
+        + deferred.size
         + @in_progress.sum(waiting => waiting.size())
       == (old @in_progress).sum(waiting => waiting.size())
     invariant every spot: Spot {
-      @coverage(spot) + loose_coverage(refused, spot) == (old self).coverage(spot)
+      @coverage(spot) + loose_coverage(deferred, spot) == (old self).coverage(spot)
     }
 
     if @in_progress.last() is some(:many(next)) { next.prefetch() }
     match take lot {
       :one(region) => @halve(region, edit receipt)
-      :many(pile) => parents.push(@halve_pile(pile, edit refused))
+      :many(pile) => parents.push(@halve_pile(pile, edit deferred))
     }
   }
 
-  spec all_refused = refused
-  for _at, region in take refused {
+  spec all_deferred = deferred
+  for _at, region in take deferred {
     invariant @in_progress.is_empty()
-      and receipt.halved + parents.sum(group => group.regions) + all_refused.size - _at
+      and receipt.halved + parents.sum(group => group.regions) + all_deferred.size - _at
         == (old @in_progress).sum(lot => lot.size())
     invariant every spot: Spot {
-      @coverage(spot) + loose_coverage(all_refused[_at..], spot) == (old self).coverage(spot)
+      @coverage(spot) + loose_coverage(all_deferred[_at..], spot) == (old self).coverage(spot)
     }
 
     @halve(region, edit receipt)
@@ -269,24 +269,25 @@ fn Worker.shelf(edit self, layout: Layout) -> Shelf {
   added
 }
 
-// Returns the regions that were halved. Any that rows couldn't halve are added to `refused`.
-fn Worker.halve_pile(edit self, pile: Pile, edit refused: List<Region>) -> Group {
-  // Each region is either halved or refused, and never both.
-  claim result.regions + refused.size == (old refused).size + pile.size()
+// Returns the regions that were halved. Any that rows couldn't halve are added to `deferred`, for
+// the scalar sampler to halve later in the same batch.
+fn Worker.halve_pile(edit self, pile: Pile, edit deferred: List<Region>) -> Group {
+  // Each region is either halved or deferred, and never both.
+  claim result.regions + deferred.size == (old deferred).size + pile.size()
   claim @census.regions() == (old @census).regions() + 2 * result.regions
   claim every spot: Spot {
-    @coverage(spot) + loose_coverage(refused, spot)
-      == (old self).coverage(spot) + loose_coverage(old refused, spot) + pile.coverage(spot)
+    @coverage(spot) + loose_coverage(deferred, spot)
+      == (old self).coverage(spot) + loose_coverage(old deferred, spot) + pile.coverage(spot)
   }
 
   shelf = @shelf(pile.layout)
   var halved = Group { band: band(pile.urgency()) }
   for row in 0..pile.size().ceil_div(lanes) {
-    invariant halved.regions + refused.size == (old refused).size + min(row * lanes, pile.size())
+    invariant halved.regions + deferred.size == (old deferred).size + min(row * lanes, pile.size())
     invariant every spot: Spot {
-      @coverage(spot) + loose_coverage(refused, spot)
+      @coverage(spot) + loose_coverage(deferred, spot)
         == (old self).coverage(spot)
-          + loose_coverage(old refused, spot)
+          + loose_coverage(old deferred, spot)
           + pile.coverage_before(min(row * lanes, pile.size()), spot)
     }
 
@@ -298,10 +299,12 @@ fn Worker.halve_pile(edit self, pile: Pile, edit refused: List<Region>) -> Group
     prove every spot: Spot {
       kept = pile.layout.coverage_of_lanes(@pile_sampler.halves[0].regions, done, lanes, spot)
         + pile.layout.coverage_of_lanes(@pile_sampler.halves[1].regions, done, lanes, spot)
-      pile.coverage_before(start, spot) + kept + coverage_of_refused(pile, start, done, lanes, spot)
+      pile.coverage_before(start, spot)
+          + kept
+          + coverage_of_deferred(pile, start, done, lanes, spot)
         == pile.coverage_before(min(start + lanes, pile.size()), spot)
     } by {
-      halved_or_refused(
+      halved_or_deferred(
         pile,
         start,
         done,
@@ -313,7 +316,7 @@ fn Worker.halve_pile(edit self, pile: Pile, edit refused: List<Region>) -> Group
     }
 
     @keep_halves(shelf, done)
-    refuse_others(pile, start, done, edit refused)
+    defer_others(pile, start, done, edit deferred)
   }
 
   halved
@@ -339,31 +342,31 @@ inline fn Worker.keep_halves(edit self, shelf: Shelf, done: u32) {
 }
 
 // Unpacks the row's regions that weren't halved.
-inline fn refuse_others(pile: Pile, start: Size, done: u32, edit refused: List<Region>) {
+inline fn defer_others(pile: Pile, start: Size, done: u32, edit deferred: List<Region>) {
   require start < pile.size()
   proved require every k in 0..lanes {
     if rows.has_lane(done, k) { start + k < pile.size() }
   }
 
-  claim refused.size + rows.count_lanes(done, lanes)
-    == (old refused).size + min(pile.size() - start, lanes)
+  claim deferred.size + rows.count_lanes(done, lanes)
+    == (old deferred).size + min(pile.size() - start, lanes)
   claim every spot: Spot {
-    loose_coverage(refused, spot)
-      == loose_coverage(old refused, spot) + coverage_of_refused(pile, start, done, lanes, spot)
+    loose_coverage(deferred, spot)
+      == loose_coverage(old deferred, spot) + coverage_of_deferred(pile, start, done, lanes, spot)
   }
 
   left = rows.first_lanes(pile.size() - start) & ~done
-  prove every k in 0..lanes { rows.has_lane(left, k) == is_refused(pile, start, done, k) }
+  prove every k in 0..lanes { rows.has_lane(left, k) == is_deferred(pile, start, done, k) }
   proof rows.lanes_add_up(left, done, pile.size() - start, lanes)
   if left == 0 {
-    proof none_refused(pile, start, done, lanes)
+    proof none_deferred(pile, start, done, lanes)
     return
   }
 
   for k in 0..lanes {
-    invariant refused.size == (old refused).size + rows.count_lanes(left, k)
+    invariant deferred.size == (old deferred).size + rows.count_lanes(left, k)
 
-    if rows.has_lane(left, k) { refused.push(pile.region(start + k)) }
+    if rows.has_lane(left, k) { deferred.push(pile.region(start + k)) }
   }
 }
 

@@ -1,30 +1,30 @@
-// Why each region of a pile's row is either halved or refused, and never both.
+// Why each region of a pile's row is either halved or deferred, and never both.
 part of worker
 
-spec fn is_refused(pile: Pile, start: Int, done: u32, k: rows.Lane) -> Bool {
+spec fn is_deferred(pile: Pile, start: Int, done: u32, k: rows.Lane) -> Bool {
   start + k < pile.size() and not rows.has_lane(done, k)
 }
 
-// The coverage of the row's refused regions, in the lanes before `end`.
-spec fn coverage_of_refused(pile: Pile, start: Int, done: u32, end: Int, spot: Spot) -> Int {
+// The coverage of the row's deferred regions, in the lanes before `end`.
+spec fn coverage_of_deferred(pile: Pile, start: Int, done: u32, end: Int, spot: Spot) -> Int {
   if not 0 < end <= lanes { return 0 }
-  last = if is_refused(pile, start, done, end - 1) {
+  last = if is_deferred(pile, start, done, end - 1) {
     pile.layout.coverage(pile.item(start + end - 1), spot)
   } else {
     0
   }
 
-  coverage_of_refused(pile, start, done, end - 1, spot) + last
+  coverage_of_deferred(pile, start, done, end - 1, spot) + last
 }
 
-proof fn none_refused(pile: Pile, start: Int, done: u32, end: Int) {
-  require every k in 0..lanes { not is_refused(pile, start, done, k) }
-  claim every spot: Spot { coverage_of_refused(pile, start, done, end, spot) == 0 }
+proof fn none_deferred(pile: Pile, start: Int, done: u32, end: Int) {
+  require every k in 0..lanes { not is_deferred(pile, start, done, k) }
+  claim every spot: Spot { coverage_of_deferred(pile, start, done, end, spot) == 0 }
 
-  if end > 0 { none_refused(pile, start, done, end - 1) }
+  if end > 0 { none_deferred(pile, start, done, end - 1) }
 }
 
-proof fn halved_or_refused(
+proof fn halved_or_deferred(
   whole: Pile,
   start: Int,
   done: u32,
@@ -44,12 +44,12 @@ proof fn halved_or_refused(
   claim whole.coverage_before(start, spot)
       + whole.layout.coverage_of_lanes(lower, done, end, spot)
       + whole.layout.coverage_of_lanes(upper, done, end, spot)
-      + coverage_of_refused(whole, start, done, end, spot)
+      + coverage_of_deferred(whole, start, done, end, spot)
     == whole.coverage_before(min(start + end, whole.size()), spot)
 
   if end > 0 {
     k = end - 1
-    halved_or_refused(whole, start, done, lower, upper, k, spot)
+    halved_or_deferred(whole, start, done, lower, upper, k, spot)
     pile.one_more_item(whole, start + k, spot)
     if rows.has_lane(done, k) {
       packing.halves_cover_once(
