@@ -1,14 +1,7 @@
 #!/bin/sh
 # Runs products on real threads: among plain terms, the largest that's allowed, and whole powers.
 set -e
-
-check() {
-  awk -v exact="$(cat exact)" -v tolerance="$1" '
-    $1 == "total" { miss = $2 - exact }
-    $1 == "error" { error = $2 + 0 }
-    END { exit !(0 < error && error <= tolerance && -error <= miss && miss <= error) }
-  ' out || { echo "$2, expected $(cat exact), but got:"; cat out; exit 1; }
-}
+. "$(dirname "$0")/check_total.sh"
 
 awk 'BEGIN {
   pi = atan2(0, -1)
@@ -27,7 +20,7 @@ awk 'BEGIN {
 
 for threads in 1 2 4 7 256; do
   "$PROGRAM" terms --tolerance 1e-7 --threads "$threads" > out
-  check 1e-7 "with $threads threads"
+  check_total -t 1e-7 "with $threads threads"
 done
 
 # Eight factors in 16 dimensions, one of them a narrow peak.
@@ -40,11 +33,11 @@ awk 'BEGIN {
 }' > terms
 
 "$PROGRAM" terms --tolerance 1e-4 > out
-check 1e-4 "in 16 dimensions"
+check_total -t 1e-4 "in 16 dimensions"
 
 # The rules are exact for each of these powers, but not for the three together.
 echo 1.4464373 > exact
 echo '1 power(2)[1] * power(2)[2] * power(2)[3] * gaussian(0, 1)[4, 5, 6, 7]' \
   '0..1 0..1 0..1 -3..3 -3..3 -3..3 -3..3' > terms
 "$PROGRAM" terms --relative 1e-4 --max-evaluations 100000000 > out || { cat out; exit 1; }
-check 1.4465e-4 "with whole powers"
+check_total -t 1.4465e-4 "with whole powers"

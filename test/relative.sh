@@ -2,14 +2,7 @@
 # Runs relative tolerances on real threads: plain terms and products in tiny and huge units, and
 # then the load that the program is tuned on.
 set -e
-
-check() {
-  awk -v exact="$(cat exact)" -v fraction="$1" '
-    $1 == "total" { miss = $2 - exact; size = $2 < 0 ? -$2 : $2 }
-    $1 == "error" { error = $2 + 0 }
-    END { exit !(0 < error && error <= fraction * size && -error <= miss && miss <= error) }
-  ' out || { echo "$2, expected $(cat exact), but got:"; cat out; exit 1; }
-}
+. "$(dirname "$0")/check_total.sh"
 
 for unit in 1e-200 -1e200; do
   awk -v unit="$unit" 'BEGIN {
@@ -29,12 +22,12 @@ for unit in 1e-200 -1e200; do
 
   for threads in 1 2 4 7 256; do
     "$PROGRAM" terms --relative 1e-9 --threads "$threads" > out
-    check 1e-9 "with $threads threads"
+    check_total -r 1e-9 "with $threads threads"
   done
 done
 
 # This fraction comes to heavy.sh's tolerance, so it should take the same evaluations.
 echo 2649.49362066981 > exact
 "$PROGRAM" "$(dirname "$0")/../examples/heavy.txt" --relative 3.774e-10 > out
-check 3.774e-10 "for heavy.txt"
+check_total -r 3.774e-10 "for heavy.txt"
 awk '$1 == "evaluations" { exit !(1.95e9 < $2 && $2 < 2e9) }' out || { cat out; exit 1; }

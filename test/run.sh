@@ -1,6 +1,7 @@
 #!/bin/sh
 # Runs the built program on real threads, and compares its total with the exact sum.
 set -e
+. "$(dirname "$0")/check_total.sh"
 
 # 48 terms: narrow peaks in one and two dimensions, smooth terms in three, and singular ones.
 awk 'BEGIN {
@@ -21,9 +22,5 @@ awk 'BEGIN {
 
 for threads in 1 2 4 7 256; do
   "$PROGRAM" terms --tolerance 1e-8 --threads "$threads" > out
-  awk -v exact="$(cat exact)" '
-    $1 == "total" { miss = $2 - exact }
-    $1 == "error" { error = $2 + 0 }
-    END { exit !(0 < error && error <= 1e-8 && -error <= miss && miss <= error) }
-  ' out || { echo "with $threads threads, expected $(cat exact), but got:"; cat out; exit 1; }
+  check_total -t 1e-8 "with $threads threads"
 done
