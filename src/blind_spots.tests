@@ -1,13 +1,14 @@
 import math { pi }
 import random { Rng }
+import ./drawn { between_powers }
 import ./goal { Goal }
 import ./solver
 import ./term { parse_terms }
 import ./textbook
 import /test/known
 
-// Whether the tolerance is met, both by the estimate and in truth.
-fn finds(text: Str, exact: F64, share: F64) -> Bool {
+// Whether the textbook algorithm meets this share of the value, both by its estimate and in truth.
+fn textbook_finds(text: Str, exact: F64, share: F64) -> Bool {
   tolerance = share * exact.abs()
   answer = textbook.integrate(text, tolerance)
   answer.error <= tolerance and answer.value.is_near(exact, tolerance)
@@ -24,24 +25,28 @@ type Sharpness = Int where 0 <= it <= 8
 
 test "a peak is found wherever it is, however sharp" (place: Thousandths, sharpness: Sharpness) {
   (center, width) = (F64(place) / 1000.0, F64.from_decimal(1, -sharpness))
-  expect finds("1 gaussian({center}, {width}) 0..1", gaussian_area(center, width), 1e-5)
+  expect textbook_finds("1 gaussian({center}, {width}) 0..1", gaussian_area(center, width), 1e-5)
 
   area = width * (((1.0 - center) / width).atan() + (center / width).atan())
-  expect finds("1 lorentzian({center}, {width}) 0..1", area, 1e-5)
+  expect textbook_finds("1 lorentzian({center}, {width}) 0..1", area, 1e-5)
 }
 
 test "a peak in two dimensions is found in a corner, on a boundary and between samples" {
   center = each(0.0, 0.5, 0.3)
-  expect finds("1 gaussian({center}, 1e-6) 0..1 0..1", gaussian_area(center, 1e-6).powi(2), 1e-3)
+  expect textbook_finds(
+    "1 gaussian({center}, 1e-6) 0..1 0..1",
+    gaussian_area(center, 1e-6).powi(2),
+    1e-3,
+  )
 }
 
 test "a narrow resonance, a steep edge, a strong singularity and a fast wave are all resolved" {
-  expect finds("1 breit_wigner(3, 1e-7) 0..100", pi / 3e-7, 1e-3)
-  expect finds("1 exponential(-1e7) 0..1", 1e-7, 1e-6)
-  expect finds("1 power(1e6) 0..1", 1.0 / 1_000_001.0, 1e-6)
-  expect finds("1 power(-0.9) 0..1", 10.0, 1e-9)
-  expect finds("1 power(-1.5) 0..1 0..1", 8.0 - 4.0 * F64(2.0).sqrt(), 1e-4)
-  expect finds("1 cosine(1000) 0..1", F64(1000.0).sin() / 1000.0, 0.1)
+  expect textbook_finds("1 breit_wigner(3, 1e-7) 0..100", pi / 3e-7, 1e-3)
+  expect textbook_finds("1 exponential(-1e7) 0..1", 1e-7, 1e-6)
+  expect textbook_finds("1 power(1e6) 0..1", 1.0 / 1_000_001.0, 1e-6)
+  expect textbook_finds("1 power(-0.9) 0..1", 10.0, 1e-9)
+  expect textbook_finds("1 power(-1.5) 0..1 0..1", 8.0 - 4.0 * F64(2.0).sqrt(), 1e-4)
+  expect textbook_finds("1 cosine(1000) 0..1", F64(1000.0).sin() / 1000.0, 0.1)
 }
 
 test "what doubles can't resolve is left in the error" {
@@ -53,10 +58,6 @@ test "what doubles can't resolve is left in the error" {
   expect answer.error > 1e-3 * exact and answer.value.is_near(exact, answer.error)
 }
 
-fn power_of_ten(edit rng: Rng, low: F64, high: F64) -> F64 {
-  F64(10.0).pow(low + (high - low) * rng.float())
-}
-
 data Peak {
   text: Text,
   exact: F64,
@@ -66,9 +67,9 @@ data Peak {
 // A peak or an edge that's up to 1e30 of its widths from either bound. Half of them have a second
 // axis, which takes them through piles, and is too thin to change the value by a thousandth.
 fn draw_peak(edit rng: Rng) -> Peak {
-  (place, width) = (power_of_ten(edit rng, -1.0, 3.0), power_of_ten(edit rng, -3.0, 1.0))
-  below = width * power_of_ten(edit rng, 0.0, 30.0)
-  above = width * power_of_ten(edit rng, 0.0, 30.0)
+  (place, width) = (between_powers(edit rng, -1.0, 3.0), between_powers(edit rng, -3.0, 1.0))
+  below = width * between_powers(edit rng, 0.0, 30.0)
+  above = width * between_powers(edit rng, 0.0, 30.0)
   (function, low, high, thin_from) = match rng.below(6) {
     0 => ("gaussian({place}, {width})", place - below, place + above, place)
     1 => ("lorentzian({place}, {width})", place - below, place + above, place)

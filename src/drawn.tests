@@ -62,7 +62,8 @@ fn above_zero(side: Bounds) -> Bounds {
   Bounds { low: max(side.low, 0.0), high: side.high }
 }
 
-fn between_powers(edit rng: Rng, low: F64, high: F64) -> F64 {
+// A number from 10^low to 10^high, which is as likely to be in one decade as in another.
+pub fn between_powers(edit rng: Rng, low: F64, high: F64) -> F64 {
   F64(10.0).pow(low + (high - low) * rng.float())
 }
 

@@ -2,20 +2,13 @@ import sim
 import tasks
 import ./cell { Cell }
 import ./goal { BudgetTooSmall }
-import ./sampler { Sampler }
+import ./measured { whole_region }
 import ./tally { Group }
-import ./term { parse_terms }
 import ./textbook
-
-fn regions_of(text: Str) -> List<Region> {
-  terms = parse_terms(text)
-  var sampler = Sampler(terms)
-  sampler.whole_domains()
-}
 
 // A region with about this error. The ledger doesn't look at where a region is.
 fn with_error(error: F64) -> Region {
-  regions_of("{error / regions_of("1 log() 0..1")[0].error} log() 0..1")[0]
+  whole_region("{error / whole_region("1 log() 0..1").error} log() 0..1")
 }
 
 fn offers(regions: [Region]) -> List<Offer> { regions.map(region => Offer.of(region)) }
@@ -107,7 +100,7 @@ test "when memory runs out, nothing more goes out, and the run ends once all is 
 }
 
 test "an impossible tolerance is given up only once rounding is most of the error" {
-  (settled, rough, fine) = (regions_of("1 power(1) 0..1")[0], with_error(1.0), with_error(1e-18))
+  (settled, rough, fine) = (whole_region("1 power(1) 0..1"), with_error(1.0), with_error(1e-18))
   var ledger = Ledger(Goal { tolerance: 1e-30 }, 1, [settled, rough], 30)
   expect ledger.check_out(0, offers([rough])) == 1
   ledger.hand_in(0, receipt_for(rough, fine, fine))
@@ -144,7 +137,7 @@ test "a group's errors count until its halves are handed in" {
 }
 
 test "once rounding is most of the error nothing more goes out, so that the run can end" {
-  (settled, rough, fine) = (regions_of("1 power(1) 0..1")[0], with_error(1e-14), with_error(1e-16))
+  (settled, rough, fine) = (whole_region("1 power(1) 0..1"), with_error(1e-14), with_error(1e-16))
   var ledger = Ledger(Goal { tolerance: 1e-30 }, 2, [settled, rough, fine], 45)
   ledger.in_progress[1] = Batch { regions: 1, error: fine.error, evaluations: 30 }
   ledger.evaluations += 30

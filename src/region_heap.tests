@@ -1,21 +1,14 @@
-import ./sampler { Sampler }
-import ./term { parse_terms }
+import ./measured { whole_region }
 
 // Nearby weights share a small heap, and distant ones don't.
 type Step = push_nearby(u8) | push_any(i32) | pop
-
-fn with_weight(weight: Int) -> Region {
-  terms = parse_terms("{weight} log() 0..1")
-  var sampler = Sampler(terms)
-  sampler.whole_domains()[0]
-}
 
 test "it agrees with a sorted list" (steps: List<Step>) {
   var heap = RegionHeap(), errors = List<F64>()
   for step in steps {
     region = match step {
-      :push_nearby(offset) => with_weight(10_000 + Int(offset))
-      :push_any(weight) => with_weight(weight)
+      :push_nearby(offset) => whole_region("{10_000 + Int(offset)} log() 0..1")
+      :push_any(weight) => whole_region("{weight} log() 0..1")
       :pop => {
         expect heap.pop()?.error == errors.pop()
         continue

@@ -1,15 +1,10 @@
 import math { pi }
 import random
 import ./drawn
+import ./measured { whole_region }
 import ./term { parse_terms }
 import ./textbook
 import /test/known
-
-fn whole(text: Str) -> Region {
-  terms = parse_terms(text)
-  var sampler = Sampler(terms)
-  sampler.whole_domains()[0]
-}
 
 test "refining reaches each known integral, within the estimated error" {
   (text, exact) = each(
@@ -75,7 +70,7 @@ test "the known values match ones that were worked out separately" {
 
 // A run may end on any term's first estimate, so its error has to be right without any halving.
 fn is_first_error_enough(text: Str) -> Bool {
-  region = whole(text)
+  region = whole_region(text)
   region.value.is_near(known.value(parse_terms(text)[0]), region.error)
 }
 
@@ -91,13 +86,13 @@ test "a first estimate's error covers its miss even if the rules agree to the la
 }
 
 test "a weight scales the value, and its size scales the error" {
-  (once, weighted) = (whole("1 log() 0..1"), whole("-4 log() 0..1"))
+  (once, weighted) = (whole_region("1 log() 0..1"), whole_region("-4 log() 0..1"))
   expect weighted.value == -4.0 * once.value and weighted.error == 4.0 * once.error
 }
 
 test "a polynomial settles at once, and still reports its rounding error" {
   dimensions = each(1..=16)
-  region = whole("1 power(1){" 0..1".repeat(dimensions)}")
+  region = whole_region("1 power(1){" 0..1".repeat(dimensions)}")
   expect region.is_settled() and 0.0 < region.error < 1e-12
   expect region.value.is_near(F64(dimensions) / 2.0, region.error)
 }
@@ -111,8 +106,8 @@ test "halving takes the evaluations that its cost says" {
   expect sampler.evaluations - before == region.cost()
 }
 
-expect whole("\n1 exponential(1000) 0..1") fails OutOfRange { line: 2 }
-expect whole("1 cosine(1e300) 0..1") fails OutOfRange { line: 1 }
+expect whole_region("\n1 exponential(1000) 0..1") fails OutOfRange { line: 2 }
+expect whole_region("1 cosine(1e300) 0..1") fails OutOfRange { line: 1 }
 
 test "the error of any product's first estimate covers its true miss" (seed: Int) {
   var rng = random.new(seed)

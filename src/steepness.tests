@@ -6,8 +6,8 @@ import ./solver
 import ./term { parse_terms }
 import /test/known
 
-// Whether this share of the value is met within the budget, both by the estimate and in truth.
-fn finds(text: Str, exact: F64, share: F64, budget: Int = 100_000) -> Bool {
+// Whether the solver meets this share of the value in budget, both by its estimate and in truth.
+fn solver_finds(text: Str, exact: F64, share: F64, budget: Int = 100_000) -> Bool {
   tolerance = share * exact.abs()
   outcome = solver.solve(parse_terms(text), Goal { tolerance, budget }, 1)
   outcome.verdict == :converged and outcome.summary.total.value.is_near(exact, tolerance)
@@ -28,7 +28,7 @@ test "one factor's peak is found without fine halving along the other axes" (see
   }
 
   text = "1 exponential(-1e-6)[1] * {peak}[2] * power(1)[4] 0..1e6 0..1 -1e9..1e9 0..1e3"
-  expect finds(text, known_value(text), 1e-4)
+  expect solver_finds(text, known_value(text), 1e-4)
 }
 
 test "two Gaussians make a peak between them that's far below either's" (seed: Int) {
@@ -39,8 +39,8 @@ test "two Gaussians make a peak between them that's far below either's" (seed: I
   height = (-0.5 * ((other - place) / a.hypot(b)).powi(2)).exp()
   area = height * F64(2.0 * pi).sqrt() * a * b / a.hypot(b)
   bells = "gaussian({place}, {a})[1] * gaussian({other}, {b})[1]"
-  expect finds("1 {bells} 0..1", area, 1e-5)
-  expect finds("1 {bells} * power(-0.5)[2] 0..1 0..1", 2.0 * area, 1e-2, 1_000_000)
+  expect solver_finds("1 {bells} 0..1", area, 1e-5)
+  expect solver_finds("1 {bells} * power(-0.5)[2] 0..1 0..1", 2.0 * area, 1e-2, 1_000_000)
 }
 
 test "a rising factor and a falling one make a peak, however far the bound is" (seed: Int) {
@@ -48,17 +48,21 @@ test "a rising factor and a falling one make a peak, however far the bound is" (
   (p, k) = (8.0 * rng.float() - 0.5, F64(1e4).pow(rng.float() - 0.5))
   high = 1e3 / k * F64(1e20).pow(rng.float())
   exact = (p + 1.0).gamma() / k.pow(p + 1.0)
-  expect finds("1 power({p}) * exponential({-k}) 0..{high}", exact, 1e-6)
+  expect solver_finds("1 power({p}) * exponential({-k}) 0..{high}", exact, 1e-6)
 }
 
 test "a narrow feature that the other factor's slope disguises is found" {
   // This is 1 except for a dip at 0, whose area is 1e-6 π / 2.
-  expect finds("1e12 lorentzian(0, 1e-6) * power(2) 0..1", 1.0 - 1e-6 * F64(1e6).atan(), 1e-8)
+  expect solver_finds(
+    "1e12 lorentzian(0, 1e-6) * power(2) 0..1",
+    1.0 - 1e-6 * F64(1e6).atan(),
+    1e-8,
+  )
 }
 
 test "waves that are too fast for the samples, or are so only together, are resolved" {
-  expect finds("1 cosine(1000)[2] 0..1 0..1", F64(1000.0).sin() / 1000.0, 0.1)
-  expect finds("1 cosine(300) * cosine(300) 0..1", 0.5 + F64(600.0).sin() / 1200.0, 1e-3)
+  expect solver_finds("1 cosine(1000)[2] 0..1 0..1", F64(1000.0).sin() / 1000.0, 0.1)
+  expect solver_finds("1 cosine(300) * cosine(300) 0..1", 0.5 + F64(600.0).sin() / 1200.0, 1e-3)
 }
 
 test "poles on some axes, on shared ones and under logs come to their values" {
@@ -72,7 +76,7 @@ test "poles on some axes, on shared ones and under logs come to their values" {
     ("1 power(5)[1] * power(-6.5) 0..1 0..1", 0.362518755),
     ("1 power(-2)[1] * power(1)[2] 1e-20..1 0..2", 2e20),
   )
-  expect finds(text, exact, 1e-4)
+  expect solver_finds(text, exact, 1e-4)
 }
 
 test "a product isn't refused because its ceiling is out of range in a wide box" {
@@ -81,7 +85,7 @@ test "a product isn't refused because its ceiling is out of range in a wide box"
     ("1 gaussian(0, 1) * power(2) 0..1e150", F64(pi / 2.0).sqrt()),
     ("1e-300 power(-3) * power(2) 1e-160..1", 1e-300 * F64(1e160).ln()),
   )
-  expect finds(text, exact, 1e-6)
+  expect solver_finds(text, exact, 1e-6)
 }
 
 test "nor is one whose weight is 0, but one whose values overflow is" {
@@ -96,15 +100,24 @@ test "nor is one whose weight is 0, but one whose values overflow is" {
 test "slopes that cancel don't force fine halving" {
   cube = " 0..1".repeat(4)
   area = F64(pi).sqrt() * 1e-3 * F64(-25.0).exp()
-  expect finds("1 gaussian(0.3, 1e-3) * gaussian(0.31, 1e-3){cube}", area.powi(4), 1e-2, 1_000_000)
-  expect finds("1 exponential(100) * exponential(-101){cube}", F64(-1.0).expm1().powi(4), 1e-6)
+  expect solver_finds(
+    "1 gaussian(0.3, 1e-3) * gaussian(0.31, 1e-3){cube}",
+    area.powi(4),
+    1e-2,
+    1_000_000,
+  )
+  expect solver_finds(
+    "1 exponential(100) * exponential(-101){cube}",
+    F64(-1.0).expm1().powi(4),
+    1e-6,
+  )
 }
 
 test "a factor whose rules agree by accident is checked, though another's axis is halved first" {
   tuned = each("cosine(4.2510756650856765)", "breit_wigner(1.3, 0.9)")
   other = each("power(-0.05)", "power(1)", "log()", "exponential(-3)", "gaussian(0.3, 1e-4)")
   text = "1 {tuned}[1, 2, 3] * {other}[4] 0..1 0..1 0..1 0..1"
-  expect finds(text, known_value(text), each(1e-1, 3e-2, 1e-2, 1e-4), 1_000_000)
+  expect solver_finds(text, known_value(text), each(1e-1, 3e-2, 1e-2, 1e-4), 1_000_000)
 }
 
 test "a pole that only a high power on one of its axes tames comes to its value" (seed: Int) {
@@ -120,7 +133,7 @@ test "a pole that only a high power on one of its axes tames comes to its value"
   }
 
   text = "1 power({rise})[1] * power({degree - 2.0 - rise}) 0..1 0..1"
-  expect finds(text, (lower + upper) / degree, 1e-3, 1_000_000)
+  expect solver_finds(text, (lower + upper) / degree, 1e-3, 1_000_000)
 }
 
 test "up to three sides count in full, and beyond that it depends on the peak" {
