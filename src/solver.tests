@@ -11,6 +11,14 @@ const mixed = """
   0.5 exponential(1) 0..1 0..1
   """
 
+// The last term has enough regions to go into piles, and the products never do.
+const with_products = """
+  30 gaussian(0.3, 1e-3)[2] * cosine(3)[1] 0..1 0..1
+  -2 power(-0.5) * log() 0..1
+  0.5 exponential(1)[1] 0..1 -1..1
+  1 lorentzian(0.4, 0.05) 0..1 0..1
+  """
+
 test "threads in any order agree with the textbook algorithm, for about the same work" {
   threads = each(1, 2, 5)
   outcome = simulate(only: [], () => solve(parse_terms(mixed), Goal { tolerance: 1e-7 }, threads))
@@ -20,19 +28,13 @@ test "threads in any order agree with the textbook algorithm, for about the same
   expect total.evaluations <= expected.evaluations * 5 / 4
 }
 
-test "threads in any order stay within the budget" {
-  goal = Goal { tolerance: 1e-12, budget: each(47, 400) }
-  outcome = simulate(only: [], () => solve(parse_terms(mixed), goal, 3))
-  expect outcome.verdict == :out_of(:budget)
-  expect goal.budget is some(budget) and budget - 34 < outcome.summary.total.evaluations <= budget
-}
-
-test "a budget that's too small is refused before any of it is overspent" {
-  // Sampling the first term would fail, since it overflows.
-  terms = parse_terms("1 exponential(1000) 0..1\n1 log() 0..1 0..1")
-  expect solve(terms, Goal { tolerance: 1.0, budget: 31 }, 1) fails BudgetTooSmall { needed: 32 }
-
-  expect solve(terms, Goal { tolerance: 1.0, budget: 32 }, 1) fails OutOfRange { line: 1 }
+test "threads in any order bring products and plain terms to their known sum" {
+  terms = parse_terms(with_products)
+  threads = each(1, 2, 5)
+  outcome = simulate(only: [], () => solve(terms, Goal { tolerance: 1e-6 }, threads))
+  total = outcome.summary.total
+  expect outcome.verdict == :converged and total.error <= 1e-6
+  expect total.value.is_near(terms.map(term => known.value(term)).sum(), 1e-6)
 }
 
 test "an overflow that one thread finds stops them all" {
@@ -46,6 +48,13 @@ test "an overflow that one thread finds stops them all" {
 test "effort goes to the terms with the most weight, whatever its sign" {
   terms = parse_terms("1 log() 0..1\n-1e4 log() 0..1\n1e-9 log() 0..1\n0 log() 0..1")
   outcome = solve(terms, Goal { tolerance: 1e-6 }, each(1, 4))
+  spent = outcome.summary.terms.map(subtotal => subtotal.evaluations)
+  expect 15 < spent[0] < spent[1] and spent[2] == 15 and spent[3] == 15
+}
+
+test "effort goes to the products with the most weight, whatever its sign" {
+  lines = [1.0, -1e4, 1e-12, 0.0].map(weight => "{weight} log() * power(-0.5) 0..1")
+  outcome = solve(parse_terms(lines.join("\n")), Goal { tolerance: 1e-6 }, each(1, 4))
   spent = outcome.summary.terms.map(subtotal => subtotal.evaluations)
   expect 15 < spent[0] < spent[1] and spent[2] == 15 and spent[3] == 15
 }
@@ -127,64 +136,11 @@ test "however faint a term is before it's weighted, it's in the value or in the 
   }
 }
 
-test "a pile is split so that the budget is spent to the last region" {
-  goal = Goal { tolerance: 1e-12, budget: each(20_000, 30_011) }
-  terms = parse_terms("1 cosine(20) 0..1 0..1.3")
-  outcome = simulate(only: [], () => solve(terms, goal, 3))
-  expect outcome.verdict == :out_of(:budget)
-  expect goal.budget is some(budget) and budget - 34 < outcome.summary.total.evaluations <= budget
-}
-
 test "regions that settle in piles end a run that doubles can't finish" {
   outcome = solve(parse_terms("1 exponential(1) 0..1 0..1"), Goal { tolerance: 1e-30 }, 2)
   total = outcome.summary.total
   expect outcome.verdict == :out_of(:precision)
   expect (total.value - F64(1.0).expm1().powi(2)).abs() <= total.error < 1e-13
-}
-
-test "a budget that ends while a ridge is being found leaves the rest of it in the error" {
-  terms = parse_terms("1 breit_wigner(1.33, 0.01) 0..1 0..1 0..1 0..1")
-  total = solve(terms, Goal { tolerance: 1e-9, budget: 1_000_000 }, 1).summary.total
-  expect total.value.is_near(known.value(terms[0]), total.error) and total.error < 1200.0
-}
-
-test "a budget that ends while a peak is being found isn't spent on one large batch" {
-  terms = parse_terms("1 lorentzian(0.5, 0.1){" 0..1".repeat(5)}")
-  outcome = solve(terms, Goal { tolerance: 1e-9, budget: 200_000 }, 1)
-
-  // Batches of 8,192 evaluations leave an error of 1.1e-5, and batches of full size leave 1.7e-3.
-  expect outcome.summary.total.error < 2e-5
-}
-
-// The last term has enough regions to go into piles, and the products never do.
-const with_products = """
-  30 gaussian(0.3, 1e-3)[2] * cosine(3)[1] 0..1 0..1
-  -2 power(-0.5) * log() 0..1
-  0.5 exponential(1)[1] 0..1 -1..1
-  1 lorentzian(0.4, 0.05) 0..1 0..1
-  """
-
-test "threads in any order bring products and plain terms to their known sum" {
-  terms = parse_terms(with_products)
-  threads = each(1, 2, 5)
-  outcome = simulate(only: [], () => solve(terms, Goal { tolerance: 1e-6 }, threads))
-  total = outcome.summary.total
-  expect outcome.verdict == :converged and total.error <= 1e-6
-  expect total.value.is_near(terms.map(term => known.value(term)).sum(), 1e-6)
-}
-
-test "with products, threads in any order stay within the budget" {
-  goal = Goal { tolerance: 1e-12, budget: each(66, 3000) }
-  outcome = simulate(only: [], () => solve(parse_terms(with_products), goal, 3))
-  expect outcome.verdict == :out_of(:budget)
-  expect goal.budget is some(budget) and budget - 34 < outcome.summary.total.evaluations <= budget
-}
-
-test "effort goes to the products with the most weight, whatever its sign" {
-  lines = [1.0, -1e4, 1e-12, 0.0].map(weight => "{weight} log() * power(-0.5) 0..1")
-  outcome = solve(parse_terms(lines.join("\n")), Goal { tolerance: 1e-6 }, each(1, 4))
-  spent = outcome.summary.terms.map(subtotal => subtotal.evaluations)
-  expect 15 < spent[0] < spent[1] and spent[2] == 15 and spent[3] == 15
 }
 
 test "threads in any order meet a relative tolerance, for about the textbook algorithm's work" {
@@ -233,9 +189,43 @@ test "a total of 0 can't meet a relative tolerance, but the run ends, and can me
   expect outcome.verdict == verdict and total.value.abs() <= total.error <= max(tolerance, 1e-13)
 }
 
-test "with a relative tolerance, threads in any order stay within the budget" {
-  goal = Goal { relative: 1e-12, budget: 3000 }
-  outcome = simulate(only: [], () => solve(parse_terms(with_products), goal, 3))
+test "a budget that's too small is refused before any of it is overspent" {
+  // Sampling the first term would fail, since it overflows.
+  terms = parse_terms("1 exponential(1000) 0..1\n1 log() 0..1 0..1")
+  expect solve(terms, Goal { tolerance: 1.0, budget: 31 }, 1) fails BudgetTooSmall { needed: 32 }
+
+  expect solve(terms, Goal { tolerance: 1.0, budget: 32 }, 1) fails OutOfRange { line: 1 }
+}
+
+test "threads in any order stay within the budget, and leave less of it than one halving takes" {
+  (text, goal) = each(
+    (mixed, Goal { tolerance: 1e-12, budget: 47 }),  // This is just the first estimates.
+    (mixed, Goal { tolerance: 1e-12, budget: 400 }),
+    (with_products, Goal { tolerance: 1e-12, budget: 66 }),  // So is this.
+    (with_products, Goal { tolerance: 1e-12, budget: 3000 }),
+    (with_products, Goal { relative: 1e-12, budget: 3000 }),
+    // To spend these to the last region, a pile has to be split.
+    ("1 cosine(20) 0..1 0..1.3", Goal { tolerance: 1e-12, budget: 20_000 }),
+    ("1 cosine(20) 0..1 0..1.3", Goal { tolerance: 1e-12, budget: 30_011 }),
+  )
+  outcome = simulate(only: [], () => solve(parse_terms(text), goal, 3))
   expect outcome.verdict == :out_of(:budget)
-  expect 3000 - 34 < outcome.summary.total.evaluations <= 3000
+
+  // No term here has more than two dimensions, where each half takes 17 evaluations.
+  (spent, one_halving) = (outcome.summary.total.evaluations, 2 * 17)
+  expect goal.budget is some(budget) and budget - one_halving < spent <= budget
+}
+
+test "a budget that ends while a ridge is being found leaves the rest of it in the error" {
+  terms = parse_terms("1 breit_wigner(1.33, 0.01) 0..1 0..1 0..1 0..1")
+  total = solve(terms, Goal { tolerance: 1e-9, budget: 1_000_000 }, 1).summary.total
+  expect total.value.is_near(known.value(terms[0]), total.error) and total.error < 1200.0
+}
+
+test "a budget that ends while a peak is being found isn't spent on one large batch" {
+  terms = parse_terms("1 lorentzian(0.5, 0.1){" 0..1".repeat(5)}")
+  outcome = solve(terms, Goal { tolerance: 1e-9, budget: 200_000 }, 1)
+
+  // Batches of 8,192 evaluations leave an error of 1.1e-5, and batches of full size leave 1.7e-3.
+  expect outcome.summary.total.error < 2e-5
 }
