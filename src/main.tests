@@ -60,26 +60,21 @@ test "smooth terms whose first two rules agree by accident end within the tolera
   )
   threads = each(1, 4)
   with_tool(() => {
-    run = run_command("-t {tolerance} -j {threads}", input: input)
-    expect run.exit_code == 0 and printed_number(run.stdout, "error") <= tolerance
-    expect printed_number(run.stdout, "total").is_near(exact, tolerance)
+    expect meets(input, :absolute(tolerance), exact, "-j {threads}")
   })
 }
 
 test "halves whose own rules agree, but which are far from their parent, aren't taken as exact"
     with scenarios {
-  with_tool(() => {
-    tuned = run_command("-t 1e-6", input: "1 cosine(4.2510756650856765) 0..2 0..1 0..1")
-    expect tuned.exit_code == 0 and printed_number(tuned.stdout, "total").is_near(0.040678104, 1e-6)
-  })
+  tuned = "1 cosine(4.2510756650856765) 0..2 0..1 0..1"
+  with_tool(() => { expect meets(tuned, :absolute(1e-6), 0.040678104) })
 }
 
 test "nor are they where rounding is coarse enough for the rules to agree by chance"
     with scenarios {
   with_tool(() => {
     run = run_command("-t 2 -j 1", input: "1 gaussian(0, 1){" -3e13..7e24".repeat(3)}")
-    expect printed_number(run.stdout, "total")
-      .is_near(15.749610, printed_number(run.stdout, "error"))
+    expect covers_miss(run, 15.749610)
   })
 }
 
@@ -91,9 +86,8 @@ test "a budget of one estimate gets that estimate, with an error that covers its
     expect run.exit_code == 1 and run.stdout.contains("evaluations  33\n")
     expect run.stdout.ends_with("NOT met: the budget of evaluations ran out\n")
 
-    total = printed_number(run.stdout, "total")
-    expect total.is_near(0.026595283, 1e-9)
-    expect total.is_near(0.058161101, printed_number(run.stdout, "error"))
+    expect printed_number(run.stdout, "total").is_near(0.026595283, 1e-9)
+    expect covers_miss(run, 0.058161101)
 
     expect run_command("-t 1e-3 --max-evaluations 32", input: input)
       == refusal("--max-evaluations must be at least 33, to sample each term once")
@@ -106,10 +100,7 @@ test "a term is found beside a bound that's tiny compared with the other one" wi
     ("1 power(-2) 1..1e20", 1.0),
     ("1 power(-1) 1e-20..1", 46.051701860),
   )
-  with_tool(() => {
-    run = run_command("-t 1e-6", input: input)
-    expect run.exit_code == 0 and printed_number(run.stdout, "total").is_near(exact, 1e-6)
-  })
+  with_tool(() => { expect meets(input, :absolute(1e-6), exact) })
 }
 
 test "a peak that's lost in the rounding of wide bounds is left in the error" with scenarios {
@@ -123,7 +114,7 @@ test "a peak that's lost in the rounding of wide bounds is left in the error" wi
   with_tool(() => {
     run = run_command("-t 1e-6", input: input)
     expect run.stdout.ends_with("NOT met: double precision can't reach it\n")
-    expect printed_number(run.stdout, "total").is_near(exact, printed_number(run.stdout, "error"))
+    expect covers_miss(run, exact)
   })
 }
 
@@ -131,8 +122,7 @@ test "so is one whose regions have gone into piles" with scenarios {
   with_tool(() => {
     run = run_command("-t 1e3 -j 1", input: "1 breit_wigner(10, 1e-8) -1e19..200 0..1")
     expect run.exit_code == 1
-    expect printed_number(run.stdout, "total")
-      .is_near(3.1415927e7, printed_number(run.stdout, "error"))
+    expect covers_miss(run, 3.1415927e7)
   })
 }
 
@@ -142,7 +132,7 @@ test "what underflows before it's weighted is left in the error" with scenarios 
   with_tool(() => {
     run = run_command("-t {1e-6 * exact}", input: input)
     expect run.stdout.ends_with("NOT met: double precision can't reach it\n")
-    expect printed_number(run.stdout, "total").is_near(exact, printed_number(run.stdout, "error"))
+    expect covers_miss(run, exact)
   })
 }
 
@@ -203,8 +193,8 @@ test "a sum that's really 0 fails a relative tolerance, unless an absolute one i
   with_tool(() => {
     alone = run_command("-r 1e-6 -j 1", input: input)
     expect alone.exit_code == 1
-    expect printed_number(alone.stdout, "total").is_near(0.0, printed_number(alone.stdout, "error"))
-    expect meets(input, 1e-9, "-r 1e-6 -j 4", 0.0)
+    expect covers_miss(alone, 0.0)
+    expect meets(input, :absolute(1e-9), 0.0, "-r 1e-6 -j 4")
   })
 }
 
@@ -213,8 +203,7 @@ test "a peak that's lost in the rounding of wide bounds fails even a loose toler
   with_tool(() => {
     run = run_command("-t 1e-3 -j 1", input: "1 gaussian(0, 1) -1e20..1e20\n")
     expect run.exit_code == 1
-    expect printed_number(run.stdout, "total")
-      .is_near(2.5066283, printed_number(run.stdout, "error"))
+    expect covers_miss(run, 2.5066283)
   })
 }
 
@@ -263,17 +252,41 @@ test "a product that's written wrongly or diverges is refused, with its line" wi
   })
 }
 
-// Whether the run succeeds, and its total is truly within the tolerance.
-fn meets(input: Str, tolerance: F64, options: Str, exact: F64) -> Bool {
-  run = run_command("-t {tolerance} {options}", input: input)
+type Tolerance = absolute(F64) | relative(F64)
+
+fn Tolerance.option(self) -> Text {
+  match self {
+    :absolute(error) => "-t {error}"
+    :relative(fraction) => "-r {fraction}"
+  }
+}
+
+fn Tolerance.for_total(self, total: F64) -> F64 {
+  match self {
+    :absolute(error) => error
+    :relative(fraction) => fraction * total.abs()
+  }
+}
+
+// Whether a run with this tolerance succeeds, and meets it both by its printed error and in truth.
+fn meets(input: Str, tolerance: Tolerance, exact: F64, options: Str = "") -> Bool {
+  run = run_command("{tolerance.option()} {options}", input: input)
+  total = printed_number(run.stdout, "total")
   run.exit_code == 0
-    and printed_number(run.stdout, "error") <= tolerance
-    and printed_number(run.stdout, "total").is_near(exact, tolerance)
+    and printed_number(run.stdout, "error") <= tolerance.for_total(total)
+    and total.is_near(exact, tolerance.for_total(exact))
+}
+
+// Whether the run's printed error covers the distance from its total to the true one.
+fn covers_miss(run: CommandResult, exact: F64) -> Bool {
+  printed_number(run.stdout, "total").is_near(exact, printed_number(run.stdout, "error"))
 }
 
 test "a resonance times a flux adds up with a plain term" with scenarios {
   input = "1e6 breit_wigner(91.19, 2.495) * power(-1) * log() 100..1e6\n-2 gaussian(0.5, 0.1) 0..1"
-  with_tool(() => { expect meets(input, 1e-8, "-j 1", 14.732994132343) })
+  with_tool(() => {
+    expect meets(input, :absolute(1e-8), 14.732994132343, "-j 1")
+  })
 }
 
 test "products with narrow peaks, hidden peaks and poles come to their true totals" with scenarios {
@@ -301,7 +314,7 @@ test "products with narrow peaks, hidden peaks and poles come to their true tota
       2.971567609486,
     ),
   )
-  with_tool(() => { expect meets(input, tolerance, options, exact) })
+  with_tool(() => { expect meets(input, :absolute(tolerance), exact, options) })
 }
 
 test "a product that only just converges gets its best answer, with the rest in its error"
@@ -309,7 +322,7 @@ test "a product that only just converges gets its best answer, with the rest in 
   with_tool(() => {
     run = run_command("-t 1e-6", input: "1 power(-0.5) * power(-0.49999999999) 0..1")
     expect run.stdout.ends_with("NOT met: double precision can't reach it\n")
-    expect printed_number(run.stdout, "total").is_near(0.99e11, printed_number(run.stdout, "error"))
+    expect covers_miss(run, 0.99e11)
   })
 }
 
@@ -321,34 +334,25 @@ test "the help shows how to write a product" with scenarios {
   })
 }
 
-// Whether the run succeeds, and its total truly has the digits that were asked for.
-fn has_digits(input: Str, options: Str, fraction: F64, exact: F64) -> Bool {
-  run = run_command(options, input: input)
-  total = printed_number(run.stdout, "total")
-  run.exit_code == 0
-    and printed_number(run.stdout, "error") <= fraction * total.abs()
-    and total.is_near(exact, fraction * exact.abs())
-}
-
 test "a relative tolerance gets the digits of a tiny product, and of a huge sum below 0"
     with scenarios {
   tiny = "1e-9 breit_wigner(91.19, 2.495)[1] * power(2)[2] 6400..10000 0..1\n"
   huge = "-1e30 gaussian(0.5, 0.2) 0..1 0..1\n1 lorentzian(0.5, 0.01) 0..1 0..1 0..1 0..1 0..1\n"
   with_tool(() => {
-    expect has_digits(tiny, "--relative 1e-6 -j 1", 1e-6, 4.232777949684e-12)
+    expect meets(tiny, :relative(1e-6), 4.232777949684e-12, "-j 1")
 
     // The budget is far too small for six digits of the second term.
-    expect has_digits(huge, "-r 1e-6 -j 4 --max-evaluations 1000000", 1e-6, -2.451235405004e29)
+    expect meets(huge, :relative(1e-6), -2.451235405004e29, "-j 4 --max-evaluations 1000000")
   })
 }
 
 test "with both tolerances, the larger one counts" with scenarios {
   (input, exact) = ("3 exponential(-2) 0..1\n", 1.296997075145)
   with_tool(() => {
-    expect has_digits(input, "-r 1e-8 -t 1e-30", 1e-8, exact)
-    expect meets(input, 1e-8, "-r 1e-30", exact)
+    expect meets(input, :relative(1e-8), exact, "-t 1e-30")
+    expect meets(input, :absolute(1e-8), exact, "-r 1e-30")
     expect run_command("terms -j 1 -t 1e-4 -r 1e-9") == run_command("terms -j 1 -t 1e-4")
-    expect run_command("terms -j 1 -t 1e-9 -r 1e-4") == run_command("terms -j 1 -r 1e-4")
+    expect run_command("terms -j 1 -t 1e-9 -r 1e-4") == run_command("terms -j 1 --relative 1e-4")
   })
 }
 
@@ -383,8 +387,8 @@ test "a peak that the first samples miss is found, though the total starts at 0"
     ("-1e-40 gaussian(0.3, 1e-5) 0..1 0..1", -6.283185307e-50),
     ("1 gaussian(0.3, 1e-3) * gaussian(0.31, 1e-3) 0..1", 2.461573958e-14),
   )
-  options = "-r 1e-6 -j {each(1, 4)}"
-  with_tool(() => { expect has_digits(input, options, 1e-6, exact) })
+  options = "-j {each(1, 4)}"
+  with_tool(() => { expect meets(input, :relative(1e-6), exact, options) })
 }
 
 test "a fraction that isn't above 0 and below 1 is refused, and so is no tolerance at all"
@@ -419,9 +423,9 @@ test "a total that loses its digits by underflow doesn't meet a relative toleran
 
 test "a total that's nearly that small gets the digits that it has" with scenarios {
   with_tool(() => {
-    expect has_digits("1e-300 exponential(-1) 0..1", "-r 1e-12", 1e-12, 6.321205588285577e-301)
-    expect has_digits("1e-300 exponential(-1) 30..31", "-r 1e-6", 1e-6, 5.915145860e-314)
-    expect has_digits("1e-30 gaussian(0, 1) 39..40\n1 log() 0..1", "-r 1e-9", 1e-9, -1.0)
+    expect meets("1e-300 exponential(-1) 0..1", :relative(1e-12), 6.321205588285577e-301)
+    expect meets("1e-300 exponential(-1) 30..31", :relative(1e-6), 5.915145860e-314)
+    expect meets("1e-30 gaussian(0, 1) 39..40\n1 log() 0..1", :relative(1e-9), -1.0)
   })
 }
 
@@ -447,7 +451,7 @@ test "a lone CR ends a comment, and counts in line numbers" with scenarios {
 
     """
   with_tool(() => {
-    expect has_digits("1 power(2) 0..1 # a\r1 power(3) 0..1", "-r 1e-3", 1e-3, 7.0 / 12.0)
+    expect meets("1 power(2) 0..1 # a\r1 power(3) 0..1", :relative(1e-3), 7.0 / 12.0)
     expect run_command("-r 1e-3 -j 1", input: input) == CommandResult { stdout }
   })
 }
@@ -471,8 +475,8 @@ test "a peak in a wide box comes to its true total" with scenarios {
     ("1 gaussian(1.3, 0.8) 0..20 0..20", 0.1, 3.6132835),
     ("1 breit_wigner(2.7, 2.2) -1..99 -1..0 -1..99", 1e-2, 6.5986288),
   )
-  options = "-r {fraction} -j {each(1, 4)}"
-  with_tool(() => { expect has_digits(input, options, fraction, exact) })
+  options = "-j {each(1, 4)}"
+  with_tool(() => { expect meets(input, :relative(fraction), exact, options) })
 }
 
 test "one halving isn't enough for a success on such a peak" with scenarios {
@@ -480,8 +484,7 @@ test "one halving isn't enough for a success on such a peak" with scenarios {
   with_tool(() => {
     run = run_command("-r 1e-2 -j 1 --max-evaluations 51", input: input)
     expect run.exit_code == 1
-    expect printed_number(run.stdout, "total")
-      .is_near(6.145601, printed_number(run.stdout, "error"))
+    expect covers_miss(run, 6.145601)
   })
 }
 
@@ -492,13 +495,13 @@ test "products of logs that are 0 in the middle of their bounds don't stall" wit
     ("1 power(-3)[1] * log()[2] * log()[3] 1e6..1e7 0..2 0..2", 1e-3, 1.8643413e-13),
   )
   with_tool(() => {
-    expect has_digits(input, "-r {tolerance} -j 1 --max-evaluations 10000000", tolerance, exact)
+    expect meets(input, :relative(tolerance), exact, "-j 1 --max-evaluations 10000000")
   })
 }
 
 test "nor does one that has only such logs" with scenarios {
   input = "1 log()[1] * log()[2] * log()[3] * log()[4] 0..2 0..2 0..2 0..2"
   with_tool(() => {
-    expect meets(input, 1e-2, "-j 4 --max-evaluations 10000000", 0.1418536)
+    expect meets(input, :absolute(1e-2), 0.1418536, "-j 4 --max-evaluations 10000000")
   })
 }
