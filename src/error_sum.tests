@@ -2,7 +2,9 @@ data Entry { mantissa: u32, exponent: i8, is_taken_off: Bool }
 
 fn Entry.error(self) -> F64 { F64(@mantissa).ldexp(7 * Int(@exponent)) }
 
-test "its value is that of just the errors that are still counted" (entries: List<Entry>) {
+test "an error sum's value is that of just the errors that are still counted" (
+  entries: List<Entry>,
+) {
   var sum = ErrorSum(), change = ErrorSum()
   for entry in entries {
     sum.add(entry.error())

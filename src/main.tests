@@ -10,7 +10,7 @@ fn refusal(message: Str) -> CommandResult {
   CommandResult { exit_code: 2, stderr: "integrate: {message}\n" }
 }
 
-test "it prints each term, the total and the evaluations" with scenarios {
+test "a run prints each term, the total and the evaluations" with scenarios {
   // The exact contributions are 8 and -√(2π) / 10, which is -0.25066282746310005.
   stdout = """
     line  weight  function                        contribution     error  evaluations
@@ -70,7 +70,7 @@ test "halves whose own rules agree, but which are far from their parent, aren't 
   with_tool(() => { expect meets(tuned, :absolute(1e-6), 0.040678104) })
 }
 
-test "nor are they where rounding is coarse enough for the rules to agree by chance"
+test "halves whose rules agree by chance under coarse rounding aren't taken as exact"
     with scenarios {
   with_tool(() => {
     run = run_command("-t 2 -j 1", input: "1 gaussian(0, 1){" -3e13..7e24".repeat(3)}")
@@ -118,7 +118,8 @@ test "a peak that's lost in the rounding of wide bounds is left in the error" wi
   })
 }
 
-test "so is one whose regions have gone into piles" with scenarios {
+test "a peak that's lost in rounding is left in the error, though its regions are in piles"
+    with scenarios {
   with_tool(() => {
     run = run_command("-t 1e3 -j 1", input: "1 breit_wigner(10, 1e-8) -1e19..200 0..1")
     expect run.exit_code == 1
@@ -421,7 +422,7 @@ test "a total that loses its digits by underflow doesn't meet a relative toleran
   })
 }
 
-test "a total that's nearly that small gets the digits that it has" with scenarios {
+test "a total that's close to underflow gets the digits that it has" with scenarios {
   with_tool(() => {
     expect meets("1e-300 exponential(-1) 0..1", :relative(1e-12), 6.321205588285577e-301)
     expect meets("1e-300 exponential(-1) 30..31", :relative(1e-6), 5.915145860e-314)
@@ -429,7 +430,7 @@ test "a total that's nearly that small gets the digits that it has" with scenari
   })
 }
 
-test "an absolute tolerance doesn't count that underflow" with scenarios {
+test "a total that underflows to 0 when it's weighted meets an absolute tolerance" with scenarios {
   with_tool(() => {
     run = run_command("-t 1e-300", input: "1e-30 gaussian(0, 1) 39..40")
     expect run.exit_code == 0 and run.stdout.contains("total        0\nerror        0\n")
@@ -479,7 +480,7 @@ test "a peak in a wide box comes to its true total" with scenarios {
   with_tool(() => { expect meets(input, :relative(fraction), exact, options) })
 }
 
-test "one halving isn't enough for a success on such a peak" with scenarios {
+test "one halving isn't enough for a success on a peak in a wide box" with scenarios {
   input = "1 breit_wigner(1.2, 0.8) 0..15 0..15\n"
   with_tool(() => {
     run = run_command("-r 1e-2 -j 1 --max-evaluations 51", input: input)
@@ -499,7 +500,7 @@ test "products of logs that are 0 in the middle of their bounds don't stall" wit
   })
 }
 
-test "nor does one that has only such logs" with scenarios {
+test "a product of only logs, each 0 in the middle of its bounds, doesn't stall" with scenarios {
   input = "1 log()[1] * log()[2] * log()[3] * log()[4] 0..2 0..2 0..2 0..2"
   with_tool(() => {
     expect meets(input, :absolute(1e-2), 0.1418536, "-j 4 --max-evaluations 10000000")

@@ -143,12 +143,12 @@ fn compare_drawn(edit rng: Rng, dimensions: Size) -> (Size, Size) {
   (piles_of(terms, regions).sum(pile => pile.size()), deferred)
 }
 
-test "that holds in any number of dimensions, with any bounds" (seed: Int) {
+test "a pile's halves are the scalar sampler's, in any dimensions and bounds" (seed: Int) {
   var rng = random.new(seed)
   _ = compare_drawn(edit rng, rng.between(2, max_dimensions))
 }
 
-test "rows take most such regions, in each number of dimensions" {
+test "rows take most regions of drawn terms, in each number of dimensions" {
   set_time_limit(120s)
   dimensions = each(2..=max_dimensions)
   var rng = random.new(dimensions), compared = 0, deferred = 0

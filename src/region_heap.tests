@@ -3,7 +3,7 @@ import ./measured { whole_region }
 // Nearby weights share a small heap, and distant ones don't.
 type Step = push_nearby(u8) | push_any(i32) | pop
 
-test "it agrees with a sorted list" (steps: List<Step>) {
+test "a region heap agrees with a sorted list" (steps: List<Step>) {
   var heap = RegionHeap(), errors = List<F64>()
   for step in steps {
     region = match step {

@@ -82,7 +82,7 @@ fn draw_box_in(edit rng: Rng, within: term.Term, depth: Size) -> List<Side> {
   })
 }
 
-test "that holds in any number of dimensions, with any bounds" (seed: Int) {
+test "lanes agree with the scalar rule in any dimensions and bounds" (seed: Int) {
   var rng = random.new(seed)
   within = drawn.term(edit rng, rng.between(2, max_dimensions))
   depth = rng.below(12)

@@ -88,7 +88,7 @@ test "a product isn't refused because its ceiling is out of range in a wide box"
   expect solver_finds(text, exact, 1e-6)
 }
 
-test "nor is one whose weight is 0, but one whose values overflow is" {
+test "a product is refused if its values overflow, but not for a huge ceiling with no weight" {
   goal = Goal { tolerance: 1e-6 }
   weightless = parse_terms("0 power(20) * exponential(-1) 0..1e20")
   expect solver.solve(weightless, goal, 1).summary.total.error == 0.0

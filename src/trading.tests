@@ -128,14 +128,16 @@ fn take_many_turns(seed: Int, goal: Goal = Goal { tolerance: 1e-7 }) -> Int {
   piles_traded
 }
 
-test "that still holds once regions are halved in piles" (seed: Int) with Mail = mailboxes(3) {
+test "regions that are halved in piles tile each domain, and the ledger has all their error" (
+  seed: Int,
+) with Mail = mailboxes(3) {
   _ = take_many_turns(seed)
 }
 
-test "that still holds when piles are traded" with Mail = mailboxes(3) {
+test "traded piles tile each domain, and the ledger has all their error" with Mail = mailboxes(3) {
   expect take_many_turns(each(1, 2)) > 0
 }
 
-test "with a relative tolerance, the ledger also has all their value" with Mail = mailboxes(3) {
+test "with a relative tolerance, the ledger has all the regions' value" with Mail = mailboxes(3) {
   expect take_many_turns(each(1..=4), Goal { relative: 1e-7 }) > 0
 }
