@@ -10,6 +10,43 @@ fn refusal(message: Str) -> CommandResult {
   CommandResult { exit_code: 2, stderr: "integrate: {message}\n" }
 }
 
+fn printed_number(stdout: Str, label: Str) -> F64 {
+  line = stdout.lines().first_where(line => line.starts_with(label)) else panic("it's printed")
+  line.trim_prefix(label).trim().to_float() else panic("it's a number")
+}
+
+type Tolerance = absolute(F64) | relative(F64)
+
+fn Tolerance.option(self) -> Text {
+  match self {
+    :absolute(error) => "-t {error}"
+    :relative(fraction) => "-r {fraction}"
+  }
+}
+
+fn Tolerance.for_total(self, total: F64) -> F64 {
+  match self {
+    :absolute(error) => error
+    :relative(fraction) => fraction * total.abs()
+  }
+}
+
+// Whether a run with this tolerance succeeds, and meets it both by its printed error and in truth.
+fn meets(input: Str, tolerance: Tolerance, exact: F64, options: Str = "") -> Bool {
+  run = run_command("{tolerance.option()} {options}", input: input)
+  total = printed_number(run.stdout, "total")
+  run.exit_code == 0
+    and printed_number(run.stdout, "error") <= tolerance.for_total(total)
+    and total.is_near(exact, tolerance.for_total(exact))
+}
+
+// Whether the run's printed error covers the distance from its total to the true one.
+fn covers_miss(run: CommandResult, exact: F64) -> Bool {
+  printed_number(run.stdout, "total").is_near(exact, printed_number(run.stdout, "error"))
+}
+
+// What a run prints, and its exit code.
+
 test "a run prints each term, the total and the evaluations" with scenarios {
   // The exact contributions are 8 and -√(2π) / 10, which is -0.25066282746310005.
   stdout = """
@@ -28,6 +65,48 @@ test "a run prints each term, the total and the evaluations" with scenarios {
   })
 }
 
+test "a product has one row, and its first estimate costs what a plain term's does" with scenarios {
+  input = "0 gaussian(0,1)[2, 1]*power(2)[1] 0..1 0..1\n0 exponential(1)[1] 0..1\n"
+  stdout = """
+    line  weight  function                                     contribution     error  evaluations
+       1       0  gaussian(0,1)[2, 1] * power(2)[1]  0.0000000000000000e+00  0.00e+00           17
+       2       0  exponential(1)[1]                  0.0000000000000000e+00  0.00e+00           15
+
+    total        0
+    error        0
+    evaluations  32
+    status       tolerance met
+
+    """
+  with_tool(() => {
+    expect run_command("-t 1e-6 -j 1", input: input) == CommandResult { stdout }
+
+    cube = "1 cosine(4.3)[1] * exponential(-1)[2] * power(2)[3] 0..1 0..1 0..1\n"
+    expect run_command("-t 1e-3 --max-evaluations 32", input: cube)
+      == refusal("--max-evaluations must be at least 33, to sample each term once")
+  })
+}
+
+test "a term with no weight takes one estimate, even in 16 dimensions or with a pole"
+    with scenarios {
+  terms = "# switched off\n\n0 cosine(1){" 0..1".repeat(16)}\n0 power(-0.5) 0..4  # a pole\n"
+  stdout = """
+    line  weight  function               contribution     error  evaluations
+       3       0  cosine(1)    0.0000000000000000e+00  0.00e+00        66081
+       4       0  power(-0.5)  0.0000000000000000e+00  0.00e+00           15
+
+    total        0
+    error        0
+    evaluations  66096
+    status       tolerance met
+
+    """
+  with_tool(() => {
+    scenarios.write_file("terms.txt", terms)
+    expect run_command("terms.txt --tolerance 1e-6 --threads 2") == CommandResult { stdout }
+  })
+}
+
 test "a run that misses the tolerance says why, and exits with 1" with scenarios {
   with_tool(() => {
     poor = run_command("terms -t 1e-9 -j 2 --max-evaluations 100")
@@ -40,10 +119,206 @@ test "a run that misses the tolerance says why, and exits with 1" with scenarios
   })
 }
 
-fn printed_number(stdout: Str, label: Str) -> F64 {
-  line = stdout.lines().first_where(line => line.starts_with(label)) else panic("it's printed")
-  line.trim_prefix(label).trim().to_float() else panic("it's a number")
+test "output that nobody reads exits with 3" with scenarios {
+  with_tool(() => {
+    process = start_command("terms -t 1")
+    process.close_output()
+    expect process.wait_for_exit(1m) == 3
+  })
 }
+
+test "the help shows how to write a product" with scenarios {
+  with_tool(() => {
+    help = run_command("--help").stdout
+    example = help.lines().first_where(line => line.contains("] * ")) else panic("it has one")
+    expect run_command("-t 1e-9", input: example).exit_code == 0
+  })
+}
+
+// Input, and what is refused.
+
+test "a lone CR ends a comment, and counts in line numbers" with scenarios {
+  input = "0 power(2) 0..1 # a\r0 power(3) 0..1\r\n\r0 log() 0..1\n"
+  stdout = """
+    line  weight  function            contribution     error  evaluations
+       1       0  power(2)  0.0000000000000000e+00  0.00e+00           15
+       2       0  power(3)  0.0000000000000000e+00  0.00e+00           15
+       4       0  log()     0.0000000000000000e+00  0.00e+00           15
+
+    total        0
+    error        0
+    evaluations  45
+    status       tolerance met
+
+    """
+  with_tool(() => {
+    expect meets("1 power(2) 0..1 # a\r1 power(3) 0..1", :relative(1e-3), 7.0 / 12.0)
+    expect run_command("-r 1e-3 -j 1", input: input) == CommandResult { stdout }
+  })
+}
+
+test "bad input is refused with 2" with scenarios {
+  with_tool(() => {
+    expect run_command("x -t 1") == refusal("\"x\": no such file or folder")
+    expect run_command("-t 1", input: "# nothing\n") == refusal("the input has no terms")
+    expect run_command("-t 1", input: "\n1 power(-1) 0..1")
+      == refusal("line 2: the integral diverges at 0")
+    expect run_command("-t 1", input: "1 exponential(1000) 0..1")
+      == refusal("line 1: the term is out of double precision's range")
+    expect run_command("terms -t 1 --max-evaluations 29")
+      == refusal("--max-evaluations must be at least 30, to sample each term once")
+    for options in ["", "-t 0", "-t -1", "-t nan", "-t inf", "-t 1 -j 0", "-t 1 -j 257"] {
+      expect run_command("terms {options}").exit_code == 2
+    }
+  })
+}
+
+test "input with only comments and blank lines is refused for having no terms" with scenarios {
+  with_tool(() => {
+    expect run_command("-t 1e-3", input: "# only a comment\n\n")
+      == refusal("the input has no terms")
+  })
+}
+
+test "a product that's written wrongly or diverges is refused, with its line" with scenarios {
+  (term, word) = each(
+    ("1 gaussian(0, 1)[1] * cosine(2)[3] 0..1 0..1", "axis"),
+    ("1 log() * 0..1", "factor"),
+    ("1 log(){" * log()".repeat(8)} 0..1", "factors"),
+    ("1 cosine(1)[1] * log()[2] 0..1 -1..1", "below"),
+    ("1 power(-0.7)[1] * power(-0.2)[1] * power(-0.1)[1] 0..1 0..1", "diverges"),
+  )
+  with_tool(() => {
+    run = run_command("-t 1e-3", input: "1 power(-1.5) * power(1) 0..1\n{term}\n")
+    expect run.exit_code == 2 and run.stdout == ""
+    expect run.stderr.starts_with("integrate: line 2: ") and run.stderr.contains(word)
+  })
+}
+
+test "a number that's too small for a double is refused, with its line" with scenarios {
+  (input, line) = each(
+    ("1e-330 exponential(1) 0..690\n", 1),
+    ("0e-400 power(0) 0..1\n1e300 power(0) 0..1e-320\n", 2),
+  )
+  with_tool(() => {
+    run = run_command("-r 1e-9", input: input)
+    expect run.exit_code == 2 and run.stdout == ""
+    expect run.stderr.starts_with("integrate: line {line}: ") and run.stderr.contains("too small")
+  })
+}
+
+test "a term that's out of range is refused, and no other term's result is printed" with scenarios {
+  term = each("exponential(1000) 0..1", "exponential(-1) 0..1e300", "power(-1) 1e-300..1")
+  with_tool(() => {
+    expect run_command("-t 1e-3", input: "1 log() 0..1\n1 {term}\n")
+      == refusal("line 2: the term is out of double precision's range")
+  })
+}
+
+test "a fraction that isn't above 0 and below 1 is refused, and so is no tolerance at all"
+    with scenarios {
+  input = "3 exponential(-2) 0..1\n"
+  with_tool(() => {
+    for fraction in ["1", "0", "-0", "-0.5", "1.5", "1e-400", "nan", "inf", "-inf", "1%", ""] {
+      for option in ["--relative", "-r", "-t 1 -r"] {
+        run = run_command("{option} {fraction}", input: input)
+        expect run.exit_code == 2 and run.stdout == "" and run.stderr.contains("--relative")
+      }
+    }
+
+    expect run_command("-j 1", input: input)
+      == refusal("--tolerance or --relative is needed (see --help)")
+  })
+}
+
+// The budget.
+
+test "a budget of one estimate gets that estimate, with an error that covers its miss"
+    with scenarios {
+  input = "1 cosine(4.3) 0..1 0..1 0..1"
+  with_tool(() => {
+    run = run_command("-t 1e-3 --max-evaluations 33", input: input)
+    expect run.exit_code == 1 and run.stdout.contains("evaluations  33\n")
+    expect run.stdout.ends_with("NOT met: the budget of evaluations ran out\n")
+
+    expect printed_number(run.stdout, "total").is_near(0.026595283, 1e-9)
+    expect covers_miss(run, 0.058161101)
+
+    expect run_command("-t 1e-3 --max-evaluations 32", input: input)
+      == refusal("--max-evaluations must be at least 33, to sample each term once")
+  })
+}
+
+test "one halving isn't enough for a success on a peak in a wide box" with scenarios {
+  input = "1 breit_wigner(1.2, 0.8) 0..15 0..15\n"
+  with_tool(() => {
+    run = run_command("-r 1e-2 -j 1 --max-evaluations 51", input: input)
+    expect run.exit_code == 1
+    expect covers_miss(run, 6.145601)
+  })
+}
+
+// Relative tolerances.
+
+test "a relative tolerance gets the digits of a tiny product, and of a huge sum below 0"
+    with scenarios {
+  tiny = "1e-9 breit_wigner(91.19, 2.495)[1] * power(2)[2] 6400..10000 0..1\n"
+  huge = "-1e30 gaussian(0.5, 0.2) 0..1 0..1\n1 lorentzian(0.5, 0.01) 0..1 0..1 0..1 0..1 0..1\n"
+  with_tool(() => {
+    expect meets(tiny, :relative(1e-6), 4.232777949684e-12, "-j 1")
+
+    // The budget is far too small for six digits of the second term.
+    expect meets(huge, :relative(1e-6), -2.451235405004e29, "-j 4 --max-evaluations 1000000")
+  })
+}
+
+test "with both tolerances, the larger one counts" with scenarios {
+  (input, exact) = ("3 exponential(-2) 0..1\n", 1.296997075145)
+  with_tool(() => {
+    expect meets(input, :relative(1e-8), exact, "-t 1e-30")
+    expect meets(input, :absolute(1e-8), exact, "-r 1e-30")
+    expect run_command("terms -j 1 -t 1e-4 -r 1e-9") == run_command("terms -j 1 -t 1e-4")
+    expect run_command("terms -j 1 -t 1e-9 -r 1e-4") == run_command("terms -j 1 --relative 1e-4")
+  })
+}
+
+test "a sum with no weight meets a relative tolerance at once" with scenarios {
+  stdout = """
+    line  weight  function                  contribution     error  evaluations
+       1       0  gaussian(0, 1)  0.0000000000000000e+00  0.00e+00           15
+
+    total        0
+    error        0
+    evaluations  15
+    status       tolerance met
+
+    """
+  with_tool(() => {
+    expect run_command("-r 1e-3 -j 1", input: "0 gaussian(0, 1) 0..1\n") == CommandResult { stdout }
+  })
+}
+
+test "a sum that's really 0 fails a relative tolerance, unless an absolute one is given too"
+    with scenarios {
+  input = "1 log() 0..1\n1 power(0) 0..1\n"
+  with_tool(() => {
+    alone = run_command("-r 1e-6 -j 1", input: input)
+    expect alone.exit_code == 1
+    expect covers_miss(alone, 0.0)
+    expect meets(input, :absolute(1e-9), 0.0, "-r 1e-6 -j 4")
+  })
+}
+
+test "a relative tolerance that doubles can't reach gets the best answer, and exits with 1"
+    with scenarios {
+  with_tool(() => {
+    run = run_command("-r 1e-30 -j 1", input: "3 exponential(-2) 0..1\n")
+    expect run.exit_code == 1 and printed_number(run.stdout, "total").is_near(1.296997075145, 1e-12)
+    expect run.stdout.ends_with("NOT met: double precision can't reach it\n")
+  })
+}
+
+// Rules that agree by accident.
 
 test "smooth terms whose first two rules agree by accident end within the tolerance"
     with scenarios {
@@ -78,20 +353,27 @@ test "halves whose rules agree by chance under coarse rounding aren't taken as e
   })
 }
 
-test "a budget of one estimate gets that estimate, with an error that covers its miss"
-    with scenarios {
-  input = "1 cosine(4.3) 0..1 0..1 0..1"
-  with_tool(() => {
-    run = run_command("-t 1e-3 --max-evaluations 33", input: input)
-    expect run.exit_code == 1 and run.stdout.contains("evaluations  33\n")
-    expect run.stdout.ends_with("NOT met: the budget of evaluations ran out\n")
+// Peaks and wide bounds.
 
-    expect printed_number(run.stdout, "total").is_near(0.026595283, 1e-9)
-    expect covers_miss(run, 0.058161101)
+test "a peak that the first samples miss is found, though the total starts at 0" with scenarios {
+  (input, exact) = each(
+    ("1 gaussian(0.3, 1e-6) 0..1", 2.506628275e-6),
+    ("-1e-40 gaussian(0.3, 1e-5) 0..1 0..1", -6.283185307e-50),
+    ("1 gaussian(0.3, 1e-3) * gaussian(0.31, 1e-3) 0..1", 2.461573958e-14),
+  )
+  options = "-j {each(1, 4)}"
+  with_tool(() => { expect meets(input, :relative(1e-6), exact, options) })
+}
 
-    expect run_command("-t 1e-3 --max-evaluations 32", input: input)
-      == refusal("--max-evaluations must be at least 33, to sample each term once")
-  })
+test "a peak in a wide box comes to its true total" with scenarios {
+  (input, fraction, exact) = each(
+    ("1 breit_wigner(0.7, 0.5) 0..20 0..11", 1e-3, 6.9425242),
+    ("1 breit_wigner(1.2, 0.8) 0..15 0..15", 1e-2, 6.1456010),
+    ("1 gaussian(1.3, 0.8) 0..20 0..20", 0.1, 3.6132835),
+    ("1 breit_wigner(2.7, 2.2) -1..99 -1..0 -1..99", 1e-2, 6.5986288),
+  )
+  options = "-j {each(1, 4)}"
+  with_tool(() => { expect meets(input, :relative(fraction), exact, options) })
 }
 
 test "a term is found beside a bound that's tiny compared with the other one" with scenarios {
@@ -118,87 +400,6 @@ test "a peak that's lost in the rounding of wide bounds is left in the error" wi
   })
 }
 
-test "a peak that's lost in rounding is left in the error, though its regions are in piles"
-    with scenarios {
-  with_tool(() => {
-    run = run_command("-t 1e3 -j 1", input: "1 breit_wigner(10, 1e-8) -1e19..200 0..1")
-    expect run.exit_code == 1
-    expect covers_miss(run, 3.1415927e7)
-  })
-}
-
-test "what underflows before it's weighted is left in the error" with scenarios {
-  (input, exact) =
-    each(("1e300 gaussian(0, 1) 39..40", 1.341828e-32), ("1 power(-3) 1e99..1e150", 5e-199))
-  with_tool(() => {
-    run = run_command("-t {1e-6 * exact}", input: input)
-    expect run.stdout.ends_with("NOT met: double precision can't reach it\n")
-    expect covers_miss(run, exact)
-  })
-}
-
-test "bad input is refused with 2" with scenarios {
-  with_tool(() => {
-    expect run_command("x -t 1") == refusal("\"x\": no such file or folder")
-    expect run_command("-t 1", input: "# nothing\n") == refusal("the input has no terms")
-    expect run_command("-t 1", input: "\n1 power(-1) 0..1")
-      == refusal("line 2: the integral diverges at 0")
-    expect run_command("-t 1", input: "1 exponential(1000) 0..1")
-      == refusal("line 1: the term is out of double precision's range")
-    expect run_command("terms -t 1 --max-evaluations 29")
-      == refusal("--max-evaluations must be at least 30, to sample each term once")
-    for options in ["", "-t 0", "-t -1", "-t nan", "-t inf", "-t 1 -j 0", "-t 1 -j 257"] {
-      expect run_command("terms {options}").exit_code == 2
-    }
-  })
-}
-
-test "input with only comments and blank lines is refused for having no terms" with scenarios {
-  with_tool(() => {
-    expect run_command("-t 1e-3", input: "# only a comment\n\n")
-      == refusal("the input has no terms")
-  })
-}
-
-test "a term that's out of range is refused, and no other term's result is printed" with scenarios {
-  term = each("exponential(1000) 0..1", "exponential(-1) 0..1e300", "power(-1) 1e-300..1")
-  with_tool(() => {
-    expect run_command("-t 1e-3", input: "1 log() 0..1\n1 {term}\n")
-      == refusal("line 2: the term is out of double precision's range")
-  })
-}
-
-test "a term with no weight takes one estimate, even in 16 dimensions or with a pole"
-    with scenarios {
-  terms = "# switched off\n\n0 cosine(1){" 0..1".repeat(16)}\n0 power(-0.5) 0..4  # a pole\n"
-  stdout = """
-    line  weight  function               contribution     error  evaluations
-       3       0  cosine(1)    0.0000000000000000e+00  0.00e+00        66081
-       4       0  power(-0.5)  0.0000000000000000e+00  0.00e+00           15
-
-    total        0
-    error        0
-    evaluations  66096
-    status       tolerance met
-
-    """
-  with_tool(() => {
-    scenarios.write_file("terms.txt", terms)
-    expect run_command("terms.txt --tolerance 1e-6 --threads 2") == CommandResult { stdout }
-  })
-}
-
-test "a sum that's really 0 fails a relative tolerance, unless an absolute one is given too"
-    with scenarios {
-  input = "1 log() 0..1\n1 power(0) 0..1\n"
-  with_tool(() => {
-    alone = run_command("-r 1e-6 -j 1", input: input)
-    expect alone.exit_code == 1
-    expect covers_miss(alone, 0.0)
-    expect meets(input, :absolute(1e-9), 0.0, "-r 1e-6 -j 4")
-  })
-}
-
 test "a peak that's lost in the rounding of wide bounds fails even a loose tolerance"
     with scenarios {
   with_tool(() => {
@@ -208,80 +409,16 @@ test "a peak that's lost in the rounding of wide bounds fails even a loose toler
   })
 }
 
-test "output that nobody reads exits with 3" with scenarios {
+test "a peak that's lost in rounding is left in the error, though its regions are in piles"
+    with scenarios {
   with_tool(() => {
-    process = start_command("terms -t 1")
-    process.close_output()
-    expect process.wait_for_exit(1m) == 3
+    run = run_command("-t 1e3 -j 1", input: "1 breit_wigner(10, 1e-8) -1e19..200 0..1")
+    expect run.exit_code == 1
+    expect covers_miss(run, 3.1415927e7)
   })
 }
 
-test "a product has one row, and its first estimate costs what a plain term's does" with scenarios {
-  input = "0 gaussian(0,1)[2, 1]*power(2)[1] 0..1 0..1\n0 exponential(1)[1] 0..1\n"
-  stdout = """
-    line  weight  function                                     contribution     error  evaluations
-       1       0  gaussian(0,1)[2, 1] * power(2)[1]  0.0000000000000000e+00  0.00e+00           17
-       2       0  exponential(1)[1]                  0.0000000000000000e+00  0.00e+00           15
-
-    total        0
-    error        0
-    evaluations  32
-    status       tolerance met
-
-    """
-  with_tool(() => {
-    expect run_command("-t 1e-6 -j 1", input: input) == CommandResult { stdout }
-
-    cube = "1 cosine(4.3)[1] * exponential(-1)[2] * power(2)[3] 0..1 0..1 0..1\n"
-    expect run_command("-t 1e-3 --max-evaluations 32", input: cube)
-      == refusal("--max-evaluations must be at least 33, to sample each term once")
-  })
-}
-
-test "a product that's written wrongly or diverges is refused, with its line" with scenarios {
-  (term, word) = each(
-    ("1 gaussian(0, 1)[1] * cosine(2)[3] 0..1 0..1", "axis"),
-    ("1 log() * 0..1", "factor"),
-    ("1 log(){" * log()".repeat(8)} 0..1", "factors"),
-    ("1 cosine(1)[1] * log()[2] 0..1 -1..1", "below"),
-    ("1 power(-0.7)[1] * power(-0.2)[1] * power(-0.1)[1] 0..1 0..1", "diverges"),
-  )
-  with_tool(() => {
-    run = run_command("-t 1e-3", input: "1 power(-1.5) * power(1) 0..1\n{term}\n")
-    expect run.exit_code == 2 and run.stdout == ""
-    expect run.stderr.starts_with("integrate: line 2: ") and run.stderr.contains(word)
-  })
-}
-
-type Tolerance = absolute(F64) | relative(F64)
-
-fn Tolerance.option(self) -> Text {
-  match self {
-    :absolute(error) => "-t {error}"
-    :relative(fraction) => "-r {fraction}"
-  }
-}
-
-fn Tolerance.for_total(self, total: F64) -> F64 {
-  match self {
-    :absolute(error) => error
-    :relative(fraction) => fraction * total.abs()
-  }
-}
-
-// Whether a run with this tolerance succeeds, and meets it both by its printed error and in truth.
-fn meets(input: Str, tolerance: Tolerance, exact: F64, options: Str = "") -> Bool {
-  run = run_command("{tolerance.option()} {options}", input: input)
-  total = printed_number(run.stdout, "total")
-  run.exit_code == 0
-    and printed_number(run.stdout, "error") <= tolerance.for_total(total)
-    and total.is_near(exact, tolerance.for_total(exact))
-}
-
-// Whether the run's printed error covers the distance from its total to the true one.
-fn covers_miss(run: CommandResult, exact: F64) -> Bool {
-  printed_number(run.stdout, "total").is_near(exact, printed_number(run.stdout, "error"))
-}
+// Products.
 
 test "a resonance times a flux adds up with a plain term" with scenarios {
   input = "1e6 breit_wigner(91.19, 2.495) * power(-1) * log() 100..1e6\n-2 gaussian(0.5, 0.1) 0..1"
@@ -327,84 +464,33 @@ test "a product that only just converges gets its best answer, with the rest in 
   })
 }
 
-test "the help shows how to write a product" with scenarios {
-  with_tool(() => {
-    help = run_command("--help").stdout
-    example = help.lines().first_where(line => line.contains("] * ")) else panic("it has one")
-    expect run_command("-t 1e-9", input: example).exit_code == 0
-  })
-}
-
-test "a relative tolerance gets the digits of a tiny product, and of a huge sum below 0"
-    with scenarios {
-  tiny = "1e-9 breit_wigner(91.19, 2.495)[1] * power(2)[2] 6400..10000 0..1\n"
-  huge = "-1e30 gaussian(0.5, 0.2) 0..1 0..1\n1 lorentzian(0.5, 0.01) 0..1 0..1 0..1 0..1 0..1\n"
-  with_tool(() => {
-    expect meets(tiny, :relative(1e-6), 4.232777949684e-12, "-j 1")
-
-    // The budget is far too small for six digits of the second term.
-    expect meets(huge, :relative(1e-6), -2.451235405004e29, "-j 4 --max-evaluations 1000000")
-  })
-}
-
-test "with both tolerances, the larger one counts" with scenarios {
-  (input, exact) = ("3 exponential(-2) 0..1\n", 1.296997075145)
-  with_tool(() => {
-    expect meets(input, :relative(1e-8), exact, "-t 1e-30")
-    expect meets(input, :absolute(1e-8), exact, "-r 1e-30")
-    expect run_command("terms -j 1 -t 1e-4 -r 1e-9") == run_command("terms -j 1 -t 1e-4")
-    expect run_command("terms -j 1 -t 1e-9 -r 1e-4") == run_command("terms -j 1 --relative 1e-4")
-  })
-}
-
-test "a relative tolerance that doubles can't reach gets the best answer, and exits with 1"
-    with scenarios {
-  with_tool(() => {
-    run = run_command("-r 1e-30 -j 1", input: "3 exponential(-2) 0..1\n")
-    expect run.exit_code == 1 and printed_number(run.stdout, "total").is_near(1.296997075145, 1e-12)
-    expect run.stdout.ends_with("NOT met: double precision can't reach it\n")
-  })
-}
-
-test "a sum with no weight meets a relative tolerance at once" with scenarios {
-  stdout = """
-    line  weight  function                  contribution     error  evaluations
-       1       0  gaussian(0, 1)  0.0000000000000000e+00  0.00e+00           15
-
-    total        0
-    error        0
-    evaluations  15
-    status       tolerance met
-
-    """
-  with_tool(() => {
-    expect run_command("-r 1e-3 -j 1", input: "0 gaussian(0, 1) 0..1\n") == CommandResult { stdout }
-  })
-}
-
-test "a peak that the first samples miss is found, though the total starts at 0" with scenarios {
-  (input, exact) = each(
-    ("1 gaussian(0.3, 1e-6) 0..1", 2.506628275e-6),
-    ("-1e-40 gaussian(0.3, 1e-5) 0..1 0..1", -6.283185307e-50),
-    ("1 gaussian(0.3, 1e-3) * gaussian(0.31, 1e-3) 0..1", 2.461573958e-14),
+test "products of logs that are 0 in the middle of their bounds don't stall" with scenarios {
+  logs = "log()[2] * log()[3] * log()[4]"
+  (input, tolerance, exact) = each(
+    ("1 exponential(-1)[1] * {logs} 0..1 0..2 0..2 0..2", 1e-2, -0.1461101),
+    ("1 power(-3)[1] * log()[2] * log()[3] 1e6..1e7 0..2 0..2", 1e-3, 1.8643413e-13),
   )
-  options = "-j {each(1, 4)}"
-  with_tool(() => { expect meets(input, :relative(1e-6), exact, options) })
+  with_tool(() => {
+    expect meets(input, :relative(tolerance), exact, "-j 1 --max-evaluations 10000000")
+  })
 }
 
-test "a fraction that isn't above 0 and below 1 is refused, and so is no tolerance at all"
-    with scenarios {
-  input = "3 exponential(-2) 0..1\n"
+test "a product of only logs, each 0 in the middle of its bounds, doesn't stall" with scenarios {
+  input = "1 log()[1] * log()[2] * log()[3] * log()[4] 0..2 0..2 0..2 0..2"
   with_tool(() => {
-    for fraction in ["1", "0", "-0", "-0.5", "1.5", "1e-400", "nan", "inf", "-inf", "1%", ""] {
-      for option in ["--relative", "-r", "-t 1 -r"] {
-        run = run_command("{option} {fraction}", input: input)
-        expect run.exit_code == 2 and run.stdout == "" and run.stderr.contains("--relative")
-      }
-    }
+    expect meets(input, :absolute(1e-2), 0.1418536, "-j 4 --max-evaluations 10000000")
+  })
+}
 
-    expect run_command("-j 1", input: input)
-      == refusal("--tolerance or --relative is needed (see --help)")
+// Underflow.
+
+test "what underflows before it's weighted is left in the error" with scenarios {
+  (input, exact) =
+    each(("1e300 gaussian(0, 1) 39..40", 1.341828e-32), ("1 power(-3) 1e99..1e150", 5e-199))
+  with_tool(() => {
+    run = run_command("-t {1e-6 * exact}", input: input)
+    expect run.stdout.ends_with("NOT met: double precision can't reach it\n")
+    expect covers_miss(run, exact)
   })
 }
 
@@ -434,75 +520,5 @@ test "a total that underflows to 0 when it's weighted meets an absolute toleranc
   with_tool(() => {
     run = run_command("-t 1e-300", input: "1e-30 gaussian(0, 1) 39..40")
     expect run.exit_code == 0 and run.stdout.contains("total        0\nerror        0\n")
-  })
-}
-
-test "a lone CR ends a comment, and counts in line numbers" with scenarios {
-  input = "0 power(2) 0..1 # a\r0 power(3) 0..1\r\n\r0 log() 0..1\n"
-  stdout = """
-    line  weight  function            contribution     error  evaluations
-       1       0  power(2)  0.0000000000000000e+00  0.00e+00           15
-       2       0  power(3)  0.0000000000000000e+00  0.00e+00           15
-       4       0  log()     0.0000000000000000e+00  0.00e+00           15
-
-    total        0
-    error        0
-    evaluations  45
-    status       tolerance met
-
-    """
-  with_tool(() => {
-    expect meets("1 power(2) 0..1 # a\r1 power(3) 0..1", :relative(1e-3), 7.0 / 12.0)
-    expect run_command("-r 1e-3 -j 1", input: input) == CommandResult { stdout }
-  })
-}
-
-test "a number that's too small for a double is refused, with its line" with scenarios {
-  (input, line) = each(
-    ("1e-330 exponential(1) 0..690\n", 1),
-    ("0e-400 power(0) 0..1\n1e300 power(0) 0..1e-320\n", 2),
-  )
-  with_tool(() => {
-    run = run_command("-r 1e-9", input: input)
-    expect run.exit_code == 2 and run.stdout == ""
-    expect run.stderr.starts_with("integrate: line {line}: ") and run.stderr.contains("too small")
-  })
-}
-
-test "a peak in a wide box comes to its true total" with scenarios {
-  (input, fraction, exact) = each(
-    ("1 breit_wigner(0.7, 0.5) 0..20 0..11", 1e-3, 6.9425242),
-    ("1 breit_wigner(1.2, 0.8) 0..15 0..15", 1e-2, 6.1456010),
-    ("1 gaussian(1.3, 0.8) 0..20 0..20", 0.1, 3.6132835),
-    ("1 breit_wigner(2.7, 2.2) -1..99 -1..0 -1..99", 1e-2, 6.5986288),
-  )
-  options = "-j {each(1, 4)}"
-  with_tool(() => { expect meets(input, :relative(fraction), exact, options) })
-}
-
-test "one halving isn't enough for a success on a peak in a wide box" with scenarios {
-  input = "1 breit_wigner(1.2, 0.8) 0..15 0..15\n"
-  with_tool(() => {
-    run = run_command("-r 1e-2 -j 1 --max-evaluations 51", input: input)
-    expect run.exit_code == 1
-    expect covers_miss(run, 6.145601)
-  })
-}
-
-test "products of logs that are 0 in the middle of their bounds don't stall" with scenarios {
-  logs = "log()[2] * log()[3] * log()[4]"
-  (input, tolerance, exact) = each(
-    ("1 exponential(-1)[1] * {logs} 0..1 0..2 0..2 0..2", 1e-2, -0.1461101),
-    ("1 power(-3)[1] * log()[2] * log()[3] 1e6..1e7 0..2 0..2", 1e-3, 1.8643413e-13),
-  )
-  with_tool(() => {
-    expect meets(input, :relative(tolerance), exact, "-j 1 --max-evaluations 10000000")
-  })
-}
-
-test "a product of only logs, each 0 in the middle of its bounds, doesn't stall" with scenarios {
-  input = "1 log()[1] * log()[2] * log()[3] * log()[4] 0..2 0..2 0..2 0..2"
-  with_tool(() => {
-    expect meets(input, :absolute(1e-2), 0.1418536, "-j 4 --max-evaluations 10000000")
   })
 }
