@@ -25,7 +25,7 @@ These hold for every kind of term and tolerance, on any number of threads.
 ### Giving up
 - If the regions that have stopped being halved exceed the tolerance by themselves, the run goes on until they hold half of the error, and then gives up. With `--relative`, they have to exceed the tolerance of the largest total that the other regions' errors allow.
 - A run gives up when it has used 70% of the memory. That's the machine's, the container's, or what `STET_MEMORY` says, as in `STET_MEMORY=2G`.
-- There's no budget unless I ask for one. One that doesn't cover an estimate of each term is refused before any term is sampled.
+- A budget that doesn't cover an estimate of each term is refused before any term is sampled.
 
 ### Refused terms
 - A term is refused as out of range if a sample overflows, if a cosine's angle is beyond 9e15 (however small the other factors are), or if a region's value or error comes to more than 1e290. The exception is the bound on a product's value in a wide region, which counts as 1e290 while the region can still be halved.
